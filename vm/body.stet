@@ -1,0 +1,172 @@
+// The calls that write one function's instructions.
+
+import ./builder { FunctionId }
+import ./source { Action, Arithmetic, BuildError, Comparison, Function, Input, Instruction }
+import ./word { Number }
+
+// A number, or a local of one function.
+pub type Operand { origin: Origin }
+
+type Origin = literal(Int) | local(Name)
+
+// A local or a label remembers its function, so that using it in another one can be refused.
+data Name { function: Size, index: Size }
+
+pub type Label { label: Name }
+
+// A comparison needs two numbers.
+pub type Condition =
+  | less(Operand, Operand)
+  | at_most(Operand, Operand)
+  | equal(Operand, Operand)
+  | not_equal(Operand, Operand)
+
+// A function that's being written. Each method appends to it, and one that computes a value returns
+// a new local that holds the value.
+pub type Body { index: Size, internal function: Function, is_placed: List<Bool> = [] }
+
+pub fn number(value: Int) -> Operand { Operand { origin: :literal(value) } }
+
+internal fn Body.new(index: Size, function: Function) -> Body {
+  Body { index, function: Function { ..function, local_count: function.parameter_count } }
+}
+
+// Returns a parameter, counting from 0.
+pub fn Body.parameter(self, position: Int) -> Operand fails BuildError {
+  if not 0 <= position < @function.parameter_count { fail @function.error(:no_such_parameter) }
+  @operand(position)
+}
+
+// Returns a new local that starts with this value.
+pub fn Body.variable(edit self, value: Operand) -> Operand fails BuildError {
+  @produce(:set, [value])
+}
+
+pub fn Body.set(edit self, local: Operand, value: Operand) fails BuildError {
+  :local(output) = @input(local) else fail @function.error(:sets_a_number)
+  @append(:set, [value], [output])
+}
+
+pub fn Body.add(edit self, a: Operand, b: Operand) -> Operand fails BuildError {
+  @produce(:compute(:add), [a, b])
+}
+
+pub fn Body.subtract(edit self, a: Operand, b: Operand) -> Operand fails BuildError {
+  @produce(:compute(:subtract), [a, b])
+}
+
+pub fn Body.multiply(edit self, a: Operand, b: Operand) -> Operand fails BuildError {
+  @produce(:compute(:multiply), [a, b])
+}
+
+// Rounds toward zero.
+pub fn Body.divide(edit self, a: Operand, b: Operand) -> Operand fails BuildError {
+  @produce(:compute(:divide), [a, b])
+}
+
+// The result has the sign of `a`.
+pub fn Body.remainder(edit self, a: Operand, b: Operand) -> Operand fails BuildError {
+  @produce(:compute(:remainder), [a, b])
+}
+
+pub fn Body.call(edit self, function: FunctionId, arguments: [Operand]) -> ignorable Operand
+    fails BuildError {
+  @produce(:call(function.index), arguments)
+}
+
+pub fn Body.return_with(edit self, value: Operand) fails BuildError {
+  @append(:return_with, [value])
+}
+
+// Returns a new label, which can be jumped to both before and after it's placed.
+pub fn Body.label(edit self) -> Label {
+  @is_placed.push(false)
+  @function.label_count += 1
+  Label { label: Name { function: @index, index: @is_placed.size - 1 } }
+}
+
+pub fn Body.place(edit self, label: Label) fails BuildError {
+  index = @label_index(label)
+  if @is_placed[index] { fail @function.error(:label_placed_twice) }
+  @is_placed[index] = true
+  @append(:label(index), [])
+}
+
+pub fn Body.jump(edit self, label: Label) fails BuildError {
+  @append(:jump(@label_index(label)), [])
+}
+
+pub fn Body.jump_if(edit self, condition: Condition, label: Label) fails BuildError {
+  @branch(condition, true, label)
+}
+
+// What `then` writes is run only if the condition holds.
+pub fn Body.when<E>(edit self, condition: Condition, then: fn(edit Body) fails BuildError | E)
+    fails BuildError | E {
+  end = @label()
+  @branch(condition, false, end)
+  then(edit self)
+  @place(end)
+}
+
+// What `step` writes is run for as long as the condition holds. Only the test is repeated, and not
+// the instructions that computed its operands, so `step` should `set` one of them.
+pub fn Body.repeat_while<E>(
+  edit self,
+  condition: Condition,
+  step: fn(edit Body) fails BuildError | E,
+) fails BuildError | E {
+  @when(condition, (edit body) => {
+    start = body.label()
+    body.place(start)
+    step(edit body)
+    body.jump_if(condition, start)
+  })
+}
+
+internal fn Body.has_unplaced_target(self) -> Bool {
+  @function.instructions.any(each => each.action.target() is some(label) and not @is_placed[label])
+}
+
+// Jumps if the condition comes out as `wanted`.
+fn Body.branch(edit self, condition: Condition, wanted: Bool, label: Label) {
+  (comparison, a, b) = match condition {
+    :less(a, b) => (Comparison.less, a, b)
+    :at_most(a, b) => (Comparison.at_most, a, b)
+    :equal(a, b) => (Comparison.equal, a, b)
+    :not_equal(a, b) => (Comparison.not_equal, a, b)
+  }
+
+  tested = if wanted { comparison } else { comparison.negated() }
+  @append(:jump_if(tested, @label_index(label)), [a, b])
+}
+
+fn Body.produce(edit self, action: Action, operands: [Operand]) -> Operand {
+  output = @function.local_count
+  @append(action, operands, [output])
+  @function.local_count += 1
+  @operand(output)
+}
+
+fn Body.append(edit self, action: Action, operands: [Operand], outputs: [Size] = []) {
+  inputs = operands.map(operand => @input(operand))
+  @function.instructions.push(Instruction { action, inputs, outputs })
+}
+
+fn Body.operand(self, local: Size) -> Operand {
+  Operand { origin: :local(Name { function: @index, index: local }) }
+}
+
+fn Body.input(self, operand: Operand) -> Input {
+  match operand.origin {
+    :literal(value) => :number(Number.of(value) else fail @function.error(:number_out_of_range))
+    :local(local) => :local(@own_index(local, @function.local_count))
+  }
+}
+
+fn Body.label_index(self, label: Label) -> Size { @own_index(label.label, @is_placed.size) }
+
+fn Body.own_index(self, name: Name, count: Size) -> Size {
+  if name.function != @index or name.index >= count { fail @function.error(:foreign_name) }
+  name.index
+}

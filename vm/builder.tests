@@ -1,0 +1,64 @@
+import ./body { number }
+import ./source { Mistake }
+
+fn mistake_in(write: fn(edit Body) fails BuildError) -> Mistake? {
+  var builder = Builder()
+  _ = builder.function("f", 1, write) catch e { return e.mistake }
+  none
+}
+
+test "calls are recorded as instructions, in order" {
+  var builder = Builder()
+  _ = builder.function("f", 1, (edit f) => f.return_with(f.add(f.parameter(0), number(2))))
+  expect builder.source.functions[0].instructions == [
+    Instruction { action: :compute(:add), inputs: [:local(0), :number(2)], outputs: [1] },
+    Instruction { action: :return_with, inputs: [:local(1)] },
+  ]
+}
+
+test "a bad operand is refused" {
+  expect mistake_in((edit f) => f.return_with(f.parameter(each(-1, 1)))) == :no_such_parameter
+  expect mistake_in((edit f) => f.return_with(number(1 << 62))) == :number_out_of_range
+  expect mistake_in((edit f) => f.set(number(1), number(2))) == :sets_a_number
+}
+
+test "a label that's jumped to is placed exactly once" {
+  expect mistake_in((edit f) => f.jump(f.label())) == :label_never_placed
+  expect mistake_in((edit f) => {
+    label = f.label()
+    f.place(label)
+    f.place(label)
+  }) == :label_placed_twice
+}
+
+test "a local can't be used in another function" {
+  var builder = Builder(), leaked = number(0)
+  _ = builder.function("owner", 1, (edit f) => {
+    leaked = f.parameter(0)
+    f.return_with(leaked)
+  })
+
+  expect builder.function("thief", 1, (edit f) => f.return_with(leaked)) fails BuildError {
+    name: "thief",
+    mistake: :foreign_name,
+  }
+}
+
+test "a call has to match a declaration" {
+  var builder = Builder()
+  callee = builder.declare("callee", 2)
+  expect builder.function("f", 0, (edit f) => f.return_with(f.call(callee, [
+    number(1),
+  ]))) fails BuildError { name: "f", mistake: :wrong_argument_count }
+
+  expect mistake_in((edit f) => f.return_with(f.call(callee, []))) == :foreign_name
+}
+
+test "a function is defined once" {
+  var builder = Builder()
+  id = builder.function("f", 0, (edit f) => f.return_with(number(0)))
+  expect builder.define(id, (edit f) => f.return_with(number(1))) fails BuildError {
+    name: "f",
+    mistake: :defined_twice,
+  }
+}

@@ -1,0 +1,115 @@
+// Works out where control can go in a function, and which locals will still be read at each point.
+
+import ./source { BuildError, Function, Instruction }
+
+pub type Flow {
+  // The instructions that can be reached.
+  pub readonly instructions: List<Instruction>,
+  pub readonly label_positions: List<Size?>,
+
+  // For each instruction, the locals that some path from there reads before it sets them, in order.
+  pub readonly live: List<List<Size>>,
+}
+
+pub fn Flow.new(function: Function) -> Flow fails BuildError {
+  if function.instructions.is_empty() { fail function.error(:never_defined) }
+  instructions = reachable(function)
+  var flow = Flow {
+    instructions,
+    label_positions: label_positions(instructions, function.label_count),
+    live: [],
+  }
+
+  flow.live = flow.find_live(function.local_count)
+  if flow.live[0].any(local => local >= function.parameter_count) {
+    fail function.error(:unset_local)
+  }
+
+  flow
+}
+
+pub fn Flow.is_live(self, at: Size, local: Size) -> Bool { holds(@live[at], local) }
+
+pub fn Flow.successors(self, at: Size) -> List<Size> {
+  successors(@instructions, @label_positions, at)
+}
+
+pub fn Flow.position_of(self, label: Size) -> Size { position_of(@label_positions, label) }
+
+fn Flow.predecessors(self) -> List<List<Size>> {
+  var before = List.filled(@instructions.size, List<Size>())
+  for at in 0..@instructions.size {
+    for next in @successors(at) { before[next].push(at) }
+  }
+
+  before
+}
+
+// Walks back from each read of a local to the instructions that set it. Taking one local at a time
+// keeps the work in proportion to the answer, however many short-lived locals there are.
+fn Flow.find_live(self, local_count: Size) -> List<List<Size>> {
+  var readers = List.filled(local_count, List<Size>())
+  for at, instruction in @instructions {
+    for local in instruction.locals_read() { readers[local].push(at) }
+  }
+
+  before = @predecessors()
+  var live = List.filled(@instructions.size, List<Size>())
+  for local in 0..local_count {
+    var pending = readers[local].take()
+    while pending.pop() is some(at) {
+      if live[at].last() == local { continue }
+      live[at].push(local)
+      for previous in before[at] {
+        if not @instructions[previous].outputs.has(local) { pending.push(previous) }
+      }
+    }
+  }
+
+  live
+}
+
+fn reachable(function: Function) -> List<Instruction> {
+  instructions = function.instructions
+  labels = label_positions(instructions, function.label_count)
+  var is_reached = List.filled(instructions.size, false)
+  var pending: List<Size> = [0]
+  while pending.pop() is some(at) {
+    if at == instructions.size { fail function.error(:missing_return) }
+    if not replace(edit is_reached[at], true) {
+      pending.append(successors(instructions, labels, at))
+    }
+  }
+
+  var kept = List<Instruction>()
+  for at, instruction in instructions {
+    if is_reached[at] { kept.push(instruction) }
+  }
+
+  kept
+}
+
+fn label_positions(instructions: [Instruction], label_count: Size) -> List<Size?> {
+  var positions = List<Size?>.filled(label_count, none)
+  for at, instruction in instructions {
+    if instruction.action is :label(label) { positions[label] = at }
+  }
+
+  positions
+}
+
+fn successors(instructions: [Instruction], labels: [Size?], at: Size) -> List<Size> {
+  action = instructions[at].action
+  var next = List<Size>()
+  if action.falls_through() { next.push(at + 1) }
+  if action.target() is some(label) { next.push(position_of(labels, label)) }
+  next
+}
+
+fn position_of(labels: [Size?], label: Size) -> Size {
+  labels[label] else panic("the builder refuses a jump to a label that's never placed")
+}
+
+fn holds(sorted: [Size], local: Size) -> Bool {
+  sorted.get(sorted.partition_point(each => each < local)) == local
+}
