@@ -60,6 +60,16 @@ pub table Comparison.negated(self) -> Comparison {
   :not_equal => :equal
 }
 
+// The same test, for when its two sides are swapped.
+pub table Comparison.mirrored(self) -> Comparison {
+  :less      => :greater
+  :at_most   => :at_least
+  :greater   => :less
+  :at_least  => :at_most
+  :equal     => :equal
+  :not_equal => :not_equal
+}
+
 // The label that an action may jump to.
 pub fn Action.target(self) -> Size? {
   match self {

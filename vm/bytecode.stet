@@ -1,0 +1,89 @@
+// A compiled program.
+//
+// A frame is a run of slots. Slot 0 has the number of the Site to return to, and the locals follow.
+// A caller puts its arguments just past its own frame, where they become the callee's parameters.
+
+import ./word { Word }
+
+pub type Slot = u32
+pub type Address = u32
+
+// A Word that's small enough to go in an op beside two other fields.
+pub type Small = i32
+
+// An op's first field is the slot that it writes, if it writes one.
+pub type Op =
+  | load(Slot, Word)
+  | move(Slot, Slot)
+  | add(Slot, Slot, Slot)
+  | add_small(Slot, Slot, Small)
+  | subtract(Slot, Slot, Slot)
+  | multiply(Slot, Slot, Slot)
+  | divide(Slot, Slot, Slot)
+  | remainder(Slot, Slot, Slot)
+  | jump(Address)
+  | jump_if_less(Slot, Slot, Address)
+  | jump_if_at_most(Slot, Slot, Address)
+  | jump_if_equal(Slot, Slot, Address)
+  | jump_if_not_equal(Slot, Slot, Address)
+  | jump_if_below(Slot, Small, Address)
+  | jump_if_above(Slot, Small, Address)
+  | jump_if_is(Slot, Small, Address)
+  | jump_if_is_not(Slot, Small, Address)
+  | call(Caller, u32)
+  | return_with(Slot)
+  // The machine's own ops, which it reaches by returning from the first frame of a segment.
+  | leave_segment
+  | halt
+
+// What an op needs to pause its frame: the number of its Site, and a copy of that Site's frame
+// size, which saves looking it up.
+pub data Caller { site: u32, frame_size: u32 }
+
+// A place where a frame waits for a value, which goes in the slot `result`.
+pub data Site { next: Address, frame_size: u32, result: Slot }
+
+// `extent` is how many slots a call needs, which are the frame and the arguments that it passes.
+pub data Routine { entry: Address, extent: u32, parameter_count: u32 }
+
+// A segment begins with a frame of one slot, which waits at one of these sites.
+pub table Floor | op: Op {
+  segment       | :leave_segment
+  program       | :halt
+}
+
+// The routines, and their names, are in the order of the source's functions.
+pub data Bytecode {
+  ops: List<Op>,
+  sites: List<Site>,
+  routines: List<Routine> = [],
+  names: List<Text> = [],
+}
+
+pub fn Bytecode.new() -> Bytecode {
+  Bytecode {
+    ops: Floor.all.map(floor => floor.op),
+    sites: Floor.all.map(floor => Site { next: u32(Int(floor)), frame_size: 1, result: 0 }),
+  }
+}
+
+// The name of the function that an op was compiled from.
+pub fn Bytecode.name_at(self, address: Size) -> Str {
+  @names[@routines.partition_point(routine => routine.entry <= address) - 1]
+}
+
+// If the op jumps, replaces its target with that entry of `addresses`.
+pub fn Op.resolve(edit self, addresses: [Address]) {
+  match edit self {
+    :jump(target)
+      | :jump_if_less(_, _, target)
+      | :jump_if_at_most(_, _, target)
+      | :jump_if_equal(_, _, target)
+      | :jump_if_not_equal(_, _, target)
+      | :jump_if_below(_, _, target)
+      | :jump_if_above(_, _, target)
+      | :jump_if_is(_, _, target)
+      | :jump_if_is_not(_, _, target) => target = addresses[target]
+    else => {}
+  }
+}

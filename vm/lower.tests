@@ -1,0 +1,34 @@
+import ./body { Body, number }
+import ./builder { Builder }
+
+// The ops of a program's only function.
+fn ops_of(parameter_count: Size, write: fn(edit Body) fails BuildError) -> List<Op> {
+  var builder = Builder()
+  _ = builder.function("f", parameter_count, write)
+  bytecode = lower(builder.source)
+  copy bytecode.ops[bytecode.routines[0].entry..]
+}
+
+test "a small number goes in its op, and a large one is loaded past the frame" {
+  expect ops_of(1, (edit f) => f.return_with(f.subtract(f.parameter(0), number(5))))
+    == [:add_small(1, 1, -10), :return_with(1)]
+
+  expect ops_of(1, (edit f) => f.return_with(f.add(f.parameter(0), number(1 << 30))))
+    == [:load(4, 1 << 31), :add(1, 1, 4), :return_with(1)]
+}
+
+test "a jump goes to its label's address" {
+  entry = u32(Bytecode.new().ops.size)
+  ops = ops_of(1, (edit f) => {
+    f.when(:less(number(3), f.parameter(0)), (edit then) => then.return_with(number(1)))
+    f.return_with(f.parameter(0))
+  })
+
+  expect ops == [:jump_if_below(1, 7, entry + 3), :load(3, 2), :return_with(3), :return_with(1)]
+}
+
+test "a function that's only declared is refused" {
+  var builder = Builder()
+  _ = builder.declare("later", 0)
+  expect lower(builder.source) fails BuildError { name: "later", mistake: :never_defined }
+}
