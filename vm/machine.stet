@@ -1,0 +1,162 @@
+// Runs bytecode. A Machine is used for one run, so nothing has to be tidied up after a fault.
+
+import hint
+import ./bytecode { Bytecode, Caller, Op, Routine, Site, Slot }
+import ./fault { Cause, Fault }
+import ./stack { Point, Stack }
+import ./word { Word }
+
+pub type Machine {
+  ops: [Op],
+  sites: [Site],
+  routines: [Routine],
+  bytecode: read Bytecode,
+  pub readonly stack: Stack = Stack(),
+
+  // The segment of the running frame, and where that segment ends.
+  segment: Size = 0,
+  limit: Size = 0,
+}
+
+// The address of an op, and the position in the stack's words of the frame that runs it.
+data Cursor { address: Int, frame: Int }
+
+pub fn Machine.new(bytecode: Bytecode) -> Machine {
+  Machine { ops: bytecode.ops, sites: bytecode.sites, routines: bytecode.routines, bytecode }
+}
+
+pub fn Machine.run(edit self, routine: Routine, arguments: [Word]) -> Word fails Fault {
+  start = @stack.begin(:program, Point { segment: 0, top: 0 }, routine.extent)
+  @switch_to(start.segment)
+  for position, argument in arguments { @stack.words[start.top + 1 + position] = argument }
+  @execute(Cursor { address: routine.entry, frame: start.top })
+}
+
+// The cursor is passed by value, and never to a function that isn't inlined as `edit`, so that it
+// stays in registers.
+fn Machine.execute(edit self, start: Cursor) -> Word {
+  var at = start
+  loop {
+    at = match @ops[at.address] {
+      :load(to, value) => @put(at, to, value)
+      :move(to, from) => @put(at, to, @get(at, from))
+      :add(to, a, b) => @compute(at, to, @get(at, a), @get(at, b), word.add)
+      :add_small(to, a, n) => @compute(at, to, @get(at, a), n, word.add)
+      :subtract(to, a, b) => @compute(at, to, @get(at, a), @get(at, b), word.subtract)
+      :multiply(to, a, b) => @compute(at, to, @get(at, a), @get(at, b), word.multiply)
+      :divide(to, a, b) => @compute(at, to, @get(at, a), @divisor(at, b), word.divide)
+      :remainder(to, a, b) => @compute(at, to, @get(at, a), @divisor(at, b), word.remainder)
+      :jump(target) => at.jump_if(true, target)
+      :jump_if_less(a, b, target) => at.jump_if(@number(at, a) < @number(at, b), target)
+      :jump_if_at_most(a, b, target) => at.jump_if(@number(at, a) <= @number(at, b), target)
+      :jump_if_equal(a, b, target) => at.jump_if(@number(at, a) == @number(at, b), target)
+      :jump_if_not_equal(a, b, target) => at.jump_if(@number(at, a) != @number(at, b), target)
+      :jump_if_below(a, n, target) => at.jump_if(@number(at, a) < n, target)
+      :jump_if_above(a, n, target) => at.jump_if(@number(at, a) > n, target)
+      :jump_if_is(a, n, target) => at.jump_if(@number(at, a) == n, target)
+      :jump_if_is_not(a, n, target) => at.jump_if(@number(at, a) != n, target)
+      :call(caller, callee) => @enter(@pause(at, caller), @routines[callee])
+      :return_with(from) => @deliver(at.frame, @get(at, from))
+      :leave_segment => @deliver(@pop_segment(), @get(at, 0))
+      :halt => {
+        @stack.free(@segment)
+        return @get(at, 0)
+      }
+    }
+  }
+}
+
+inline fn Cursor.advanced(self) -> Cursor { Cursor { ..self, address: @address + 1 } }
+
+inline fn Cursor.jump_if(self, is_taken: Bool, target: Int) -> Cursor {
+  if is_taken { Cursor { ..self, address: target } } else { @advanced() }
+}
+
+inline fn Machine.get(self, at: Cursor, slot: Slot) -> Word { @stack.words[at.frame + slot] }
+
+// Writes an op's result, and moves on to the next op.
+inline fn Machine.put(edit self, at: Cursor, slot: Slot, value: Word) -> Cursor {
+  @stack.words[at.frame + slot] = value
+  at.advanced()
+}
+
+inline fn Machine.number(self, at: Cursor, slot: Slot) -> Word {
+  value = @get(at, slot)
+  if not word.is_number(value) { fail @fault(at, :not_a_number) }
+  value
+}
+
+inline fn Machine.divisor(self, at: Cursor, slot: Slot) -> Word {
+  value = @get(at, slot)
+  if value == 0 { fail @fault(at, :division_by_zero) }
+  value
+}
+
+inline fn Machine.compute(
+  edit self,
+  at: Cursor,
+  to: Slot,
+  a: Word,
+  b: Word,
+  operation: fn(Word, Word) -> Word?,
+) -> Cursor {
+  value = operation(a, b)
+    else fail @fault(at, if word.are_numbers(a, b) { :overflow } else { :not_a_number })
+
+  @put(at, to, value)
+}
+
+// Makes the running frame wait at a site, and returns the top of the stack.
+inline fn Machine.pause(edit self, at: Cursor, caller: Caller) -> Int {
+  top = at.frame + caller.frame_size
+  @stack.words[top] = caller.site
+  top
+}
+
+// Continues the frame that waits below `top`.
+inline fn Machine.deliver(edit self, top: Int, value: Word) -> Cursor {
+  site = @sites[@stack.words[top]]
+  frame = top - site.frame_size
+  @stack.words[frame + site.result] = value
+  Cursor { address: site.next, frame }
+}
+
+// Starts a routine whose arguments are just above `top`.
+inline fn Machine.enter(edit self, top: Int, routine: Routine) -> Cursor {
+  frame = @room_at(top, routine.extent)
+  if frame != top {
+    @stack.words.copy_items(top + 1, frame + 1, routine.parameter_count)
+  }
+
+  Cursor { address: routine.entry, frame }
+}
+
+// Returns where a new frame goes, which is `top` unless that needs a new segment.
+inline fn Machine.room_at(edit self, top: Int, extent: u32) -> Int {
+  if top + extent <= @limit { top } else { @push_segment(top, extent) }
+}
+
+fn Machine.push_segment(edit self, top: Int, extent: u32) -> Int {
+  hint.no_inline()
+  point = @stack.extend(Point { segment: @segment, top }, extent)
+  @switch_to(point.segment)
+  point.top
+}
+
+// Frees the running segment, and returns the top of the one below.
+inline fn Machine.pop_segment(edit self) -> Int {
+  below = @stack.segments[@segment].below
+  @stack.free(@segment)
+  @switch_to(below.segment)
+  below.top
+}
+
+inline fn Machine.switch_to(edit self, segment: Size) {
+  @segment = segment
+  @limit = @stack.segments[segment].end
+}
+
+fn Machine.fault(self, at: Cursor, cause: Cause) -> Fault {
+  hint.no_inline()
+  Fault { name: @bytecode.name_at(at.address), cause }
+}
