@@ -7,6 +7,7 @@ pub module
 import ./vm/body
 import ./vm/builder
 import ./vm/fault
+import ./vm/outcome
 import ./vm/program
 import ./vm/source
 
@@ -20,7 +21,10 @@ pub type BuildError = source.BuildError
 pub type Mistake = source.Mistake
 
 pub type Program = program.Program
-pub type Outcome = program.Outcome
+pub type Outcome = outcome.Outcome
+pub type Value = outcome.Value
+pub type PairId = outcome.PairId
+pub type Statistics = outcome.Statistics
 pub type Fault = fault.Fault
 pub type Cause = fault.Cause
 

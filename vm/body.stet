@@ -1,7 +1,7 @@
 // The calls that write one function's instructions.
 
 import ./builder { FunctionId }
-import ./source { Action, Arithmetic, BuildError, Comparison, Function, Input, Instruction }
+import ./source { Action, Arithmetic, BuildError, Function, Input, Instruction, Test }
 import ./word { Number }
 
 // A number, or a local of one function.
@@ -20,6 +20,9 @@ pub type Condition =
   | at_most(Operand, Operand)
   | equal(Operand, Operand)
   | not_equal(Operand, Operand)
+  | is_number(Operand)
+  | is_pair(Operand)
+  | is_continuation(Operand)
 
 // A function that's being written. Each method appends to it, and one that computes a value returns
 // a new local that holds the value.
@@ -67,6 +70,19 @@ pub fn Body.divide(edit self, a: Operand, b: Operand) -> Operand fails BuildErro
 // The result has the sign of `a`.
 pub fn Body.remainder(edit self, a: Operand, b: Operand) -> Operand fails BuildError {
   @produce(:compute(:remainder), [a, b])
+}
+
+// Returns a pair, which never changes. A list is a chain of pairs that ends with 0.
+pub fn Body.pair(edit self, first: Operand, second: Operand) -> Operand fails BuildError {
+  @produce(:pair, [first, second])
+}
+
+// Returns both halves of a pair.
+pub fn Body.split(edit self, pair: Operand) -> (Operand, Operand) fails BuildError {
+  first = @function.local_count
+  @append(:split, [pair], [first, first + 1])
+  @function.local_count += 2
+  (@operand(first), @operand(first + 1))
 }
 
 pub fn Body.call(edit self, function: FunctionId, arguments: [Operand]) -> ignorable Operand
@@ -130,15 +146,20 @@ internal fn Body.has_unplaced_target(self) -> Bool {
 
 // Jumps if the condition comes out as `wanted`.
 fn Body.branch(edit self, condition: Condition, wanted: Bool, label: Label) {
-  (comparison, a, b) = match condition {
-    :less(a, b) => (Comparison.less, a, b)
-    :at_most(a, b) => (Comparison.at_most, a, b)
-    :equal(a, b) => (Comparison.equal, a, b)
-    :not_equal(a, b) => (Comparison.not_equal, a, b)
-  }
+  (tested, operands) = condition.parts()
+  @append(:jump_if(if wanted { tested } else { tested.negated() }, @label_index(label)), operands)
+}
 
-  tested = if wanted { comparison } else { comparison.negated() }
-  @append(:jump_if(tested, @label_index(label)), [a, b])
+fn Condition.parts(self) -> (Test, List<Operand>) {
+  match self {
+    :less(a, b) => (:compare(:less), [a, b])
+    :at_most(a, b) => (:compare(:at_most), [a, b])
+    :equal(a, b) => (:compare(:equal), [a, b])
+    :not_equal(a, b) => (:compare(:not_equal), [a, b])
+    :is_number(value) => (:is_a(:number), [value])
+    :is_pair(value) => (:is_a(:pair), [value])
+    :is_continuation(value) => (:is_a(:continuation), [value])
+  }
 }
 
 fn Body.produce(edit self, action: Action, operands: [Operand]) -> Operand {

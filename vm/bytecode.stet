@@ -3,7 +3,7 @@
 // A frame is a run of slots. Slot 0 has the number of the Site to return to, and the locals follow.
 // A caller puts its arguments just past its own frame, where they become the callee's parameters.
 
-import ./word { Word }
+import ./word { Kind, Word }
 
 pub type Slot = u32
 pub type Address = u32
@@ -11,7 +11,8 @@ pub type Address = u32
 // A Word that's small enough to go in an op beside two other fields.
 pub type Small = i32
 
-// An op's first field is the slot that it writes, if it writes one.
+// An op's first fields are the slots that it writes. One that stores or passes a value takes it
+// over from its slot, so a value that's needed again is retained first.
 pub type Op =
   | load(Slot, Word)
   | move(Slot, Slot)
@@ -21,6 +22,10 @@ pub type Op =
   | multiply(Slot, Slot, Slot)
   | divide(Slot, Slot, Slot)
   | remainder(Slot, Slot, Slot)
+  | retain(Slot)
+  | release(Slot)
+  | pair(Slot, Slot, Slot)
+  | split(Slot, Slot, Slot)
   | jump(Address)
   | jump_if_less(Slot, Slot, Address)
   | jump_if_at_most(Slot, Slot, Address)
@@ -30,6 +35,8 @@ pub type Op =
   | jump_if_above(Slot, Small, Address)
   | jump_if_is(Slot, Small, Address)
   | jump_if_is_not(Slot, Small, Address)
+  | jump_if_kind(Kind, Slot, Address)
+  | jump_unless_kind(Kind, Slot, Address)
   | call(Caller, u32)
   | return_with(Slot)
   // The machine's own ops, which it reaches by returning from the first frame of a segment.
@@ -83,7 +90,9 @@ pub fn Op.resolve(edit self, addresses: [Address]) {
       | :jump_if_below(_, _, target)
       | :jump_if_above(_, _, target)
       | :jump_if_is(_, _, target)
-      | :jump_if_is_not(_, _, target) => target = addresses[target]
+      | :jump_if_is_not(_, _, target)
+      | :jump_if_kind(_, _, target)
+      | :jump_unless_kind(_, _, target) => target = addresses[target]
     else => {}
   }
 }

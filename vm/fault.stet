@@ -5,6 +5,7 @@ pub table Cause        | description: Str {
   wrong_argument_count | "is given the wrong number of arguments"
   number_out_of_range  | "is given a number that needs more than 63 bits"
   not_a_number         | "needs a number, and has something else"
+  not_a_pair           | "splits something that isn't a pair"
   overflow             | "computes a number that needs more than 63 bits"
   division_by_zero     | "divides by zero"
 }

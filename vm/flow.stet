@@ -1,4 +1,7 @@
 // Works out where control can go in a function, and which locals will still be read at each point.
+//
+// A local holds its value only for as long as it's live. After that its slot is never looked at, so
+// the count of a value's holders is exactly the number of places that may still use it.
 
 import ./source { BuildError, Function, Instruction }
 
@@ -8,7 +11,10 @@ pub type Flow {
   pub readonly label_positions: List<Size?>,
 
   // For each instruction, the locals that some path from there reads before it sets them, in order.
-  pub readonly live: List<List<Size>>,
+  pub readonly live: List<List<Size>> = [],
+
+  // The live locals that aren't known to be numbers, and so may hold a pair or a continuation.
+  pub readonly holding: List<List<Size>> = [],
 }
 
 pub fn Flow.new(function: Function) -> Flow fails BuildError {
@@ -17,7 +23,6 @@ pub fn Flow.new(function: Function) -> Flow fails BuildError {
   var flow = Flow {
     instructions,
     label_positions: label_positions(instructions, function.label_count),
-    live: [],
   }
 
   flow.live = flow.find_live(function.local_count)
@@ -25,10 +30,31 @@ pub fn Flow.new(function: Function) -> Flow fails BuildError {
     fail function.error(:unset_local)
   }
 
+  flow.holding = flow.find_holding(function)
   flow
 }
 
 pub fn Flow.is_live(self, at: Size, local: Size) -> Bool { holds(@live[at], local) }
+
+pub fn Flow.is_holding(self, at: Size, local: Size) -> Bool { holds(@holding[at], local) }
+
+// Whether the value that a local has before an instruction may be read after it.
+pub fn Flow.outlives(self, at: Size, local: Size) -> Bool {
+  not @instructions[at].outputs.has(local) and @successors(at).any(next => @is_live(next, local))
+}
+
+// The locals that stop holding a value on the way from an instruction to one that follows it. That
+// leaves out an input which the instruction takes.
+pub fn Flow.dropped(self, at: Size, next: Size) -> List<Size> {
+  instruction = @instructions[at]
+  candidates = if instruction.action is :jump_if(_, _) {
+    @holding[at].filter(local => not instruction.checks_number(local))
+  } else {
+    instruction.outputs.filter(_ => not instruction.outputs_only_numbers())
+  }
+
+  candidates.filter(local => not @is_live(next, local))
+}
 
 pub fn Flow.successors(self, at: Size) -> List<Size> {
   successors(@instructions, @label_positions, at)
@@ -67,6 +93,31 @@ fn Flow.find_live(self, local_count: Size) -> List<List<Size>> {
   }
 
   live
+}
+
+// Walks forward from each place where a local may be given something other than a number.
+fn Flow.find_holding(self, function: Function) -> List<List<Size>> {
+  var starts = List.filled(function.local_count, List<Size>())
+  for parameter in 0..function.parameter_count { starts[parameter].push(0) }
+  for at, instruction in @instructions {
+    if instruction.outputs_only_numbers() { continue }
+    for local in instruction.outputs { starts[local].push(at + 1) }
+  }
+
+  var holding = List.filled(@instructions.size, List<Size>())
+  for local in 0..function.local_count {
+    var pending = starts[local].take()
+    while pending.pop() is some(at) {
+      if holding[at].last() == local or not @is_live(at, local) { continue }
+      holding[at].push(local)
+      instruction = @instructions[at]
+      if not instruction.outputs.has(local) and not instruction.checks_number(local) {
+        pending.append(@successors(at))
+      }
+    }
+  }
+
+  holding
 }
 
 fn reachable(function: Function) -> List<Instruction> {

@@ -3,12 +3,22 @@
 import ./bytecode { Address, Bytecode, Caller, Op, Routine, Site, Slot, Small }
 import ./flow { Flow }
 import ./slots { Layout }
-import ./source { Arithmetic, BuildError, Comparison, Function, Input, Instruction, Source }
+import ./source { Arithmetic, BuildError, Comparison, Function, Input, Instruction, Source, Test }
 import ./word
 
 // The state of compiling one function. Until it ends, a jump's target is an index into `marks`,
-// which has the address of each instruction.
-type Lowering { bytecode: Bytecode, flow: Flow, layout: Layout, marks: List<Address>, extent: Size }
+// which has the address of each instruction and then of each detour.
+type Lowering {
+  bytecode: Bytecode,
+  flow: Flow,
+  layout: Layout,
+  marks: List<Address>,
+  extent: Size,
+  detours: List<Detour> = [],
+}
+
+// A jump that has work to do on the way goes to ops after the function's own, which do that work.
+data Detour { mark: Address, from: Size, to: Size }
 
 pub fn lower(source: Source) -> Bytecode fails BuildError {
   var bytecode = Bytecode.new()
@@ -25,7 +35,9 @@ fn with_function(take bytecode: Bytecode, function: Function) -> Bytecode {
   // A frame that waits needs one more slot, for its site.
   extent = layout.frame_size + 1
   var lowering = Lowering { bytecode, flow, layout, marks, extent }
+  lowering.emit_entry(function.parameter_count)
   lowering.emit_instructions()
+  lowering.emit_detours()
   lowering.finish(function, entry)
 }
 
@@ -42,26 +54,68 @@ fn Lowering.finish(take self, function: Function, entry: Size) -> Bytecode {
   bytecode
 }
 
-fn Lowering.emit_instructions(edit self) {
-  for at in 0..@flow.instructions.size {
-    @marks[at] = @next_address()
-    @emit_instruction(@flow.instructions[at])
+fn Lowering.emit_entry(edit self, parameter_count: Size) {
+  for parameter in 0..parameter_count {
+    if not @flow.is_live(0, parameter) { @emit(:release(@slot(parameter))) }
   }
 }
 
-fn Lowering.emit_instruction(edit self, instruction: Instruction) {
-  Instruction { action, inputs, outputs } = instruction
+fn Lowering.emit_instructions(edit self) {
+  for at in 0..@flow.instructions.size {
+    @marks[at] = @next_address()
+    action = @flow.instructions[at].action
+    if action.takes_inputs() { @retain_inputs(at) }
+    @emit_instruction(at)
+    if action.falls_through() { @emit_edge(at, at + 1) }
+  }
+}
+
+fn Lowering.emit_detours(edit self) {
+  for detour in @detours.take() {
+    @marks[detour.mark] = @next_address()
+    @emit_edge(detour.from, detour.to)
+    @emit(:jump(u32(detour.to)))
+  }
+}
+
+// Emits what has to happen between an instruction and one that follows it.
+fn Lowering.emit_edge(edit self, from: Size, to: Size) {
+  for local in @flow.dropped(from, to) { @emit(:release(@slot(local))) }
+}
+
+// A local gives its value away on its last use, and has to share it on any other.
+fn Lowering.retain_inputs(edit self, at: Size) {
+  var given_away = Set<Size>()
+  for local in @flow.instructions[at].locals_read() {
+    if not @flow.is_holding(at, local) { continue }
+    if @flow.outlives(at, local) or not given_away.add(local) { @emit(:retain(@slot(local))) }
+  }
+}
+
+fn Lowering.emit_instruction(edit self, at: Size) {
+  Instruction { action, inputs, outputs } = copy @flow.instructions[at]
+  results = outputs.map(local => @slot(local))
   match action {
-    :set => @put(@slot(outputs[0]), inputs[0])
-    :compute(arithmetic) => @emit_arithmetic(arithmetic, @slot(outputs[0]), inputs[0], inputs[1])
+    :set => @put(results[0], inputs[0])
+    :compute(arithmetic) => @emit_arithmetic(arithmetic, results[0], inputs[0], inputs[1])
+    :pair => @emit(:pair(results[0], @in_slot(inputs[0], 0), @in_slot(inputs[1], 1)))
+    :split => @emit(:split(results[0], results[1], @in_slot(inputs[0], 0)))
     :label(_) => {}
-    :jump(label) => @emit(:jump(@mark_of(label)))
-    :jump_if(comparison, label) => @emit_branch(comparison, inputs[0], inputs[1], @mark_of(label))
+    :jump(label) => @emit(:jump(@mark_for(at, label)))
+    :jump_if(tested, label) => @emit_test(tested, inputs, @mark_for(at, label))
     :call(callee) => {
       @pass(inputs)
       @emit(:call(@add_site(outputs[0]), u32(callee)))
     }
     :return_with => @emit(:return_with(@in_slot(inputs[0], 0)))
+  }
+}
+
+fn Lowering.emit_test(edit self, tested: Test, inputs: [Input], mark: Address) {
+  match tested {
+    :compare(comparison) => @emit_comparison(comparison, inputs[0], inputs[1], mark)
+    :is_a(kind) => @emit(:jump_if_kind(kind, @in_slot(inputs[0], 0), mark))
+    :is_not_a(kind) => @emit(:jump_unless_kind(kind, @in_slot(inputs[0], 0), mark))
   }
 }
 
@@ -80,8 +134,10 @@ fn Lowering.emit_arithmetic(edit self, arithmetic: Arithmetic, to: Slot, a: Inpu
   })
 }
 
-fn Lowering.emit_branch(edit self, comparison: Comparison, a: Input, b: Input, mark: Address) {
-  if a is :number(_) and b is :local(_) { return @emit_branch(comparison.mirrored(), b, a, mark) }
+fn Lowering.emit_comparison(edit self, comparison: Comparison, a: Input, b: Input, mark: Address) {
+  if a is :number(_) and b is :local(_) {
+    return @emit_comparison(comparison.mirrored(), b, a, mark)
+  }
 
   left = @in_slot(a, 0)
   if small(b) is some(n) {
@@ -147,7 +203,15 @@ fn Lowering.add_site(edit self, output: Size) -> Caller {
 
 fn Lowering.slot(self, local: Size) -> Slot { u32(@layout.slots[local]) }
 
-fn Lowering.mark_of(self, label: Size) -> Address { u32(@flow.position_of(label)) }
+// The mark that takes the instruction at `from` to a label.
+fn Lowering.mark_for(edit self, from: Size, label: Size) -> Address {
+  to = @flow.position_of(label)
+  if @flow.dropped(from, to).is_empty() { return u32(to) }
+  mark = u32(@marks.size)
+  @marks.push(0)
+  @detours.push(Detour { mark, from, to })
+  mark
+}
 
 fn Lowering.next_address(self) -> Address { u32(@bytecode.ops.size) }
 

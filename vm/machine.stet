@@ -3,7 +3,8 @@
 import hint
 import ./bytecode { Bytecode, Caller, Op, Routine, Site, Slot }
 import ./fault { Cause, Fault }
-import ./stack { Point, Stack }
+import ./memory { Memory }
+import ./stack { Point }
 import ./word { Word }
 
 pub type Machine {
@@ -11,7 +12,7 @@ pub type Machine {
   sites: [Site],
   routines: [Routine],
   bytecode: read Bytecode,
-  pub readonly stack: Stack = Stack(),
+  pub memory: Memory = Memory(),
 
   // The segment of the running frame, and where that segment ends.
   segment: Size = 0,
@@ -26,9 +27,9 @@ pub fn Machine.new(bytecode: Bytecode) -> Machine {
 }
 
 pub fn Machine.run(edit self, routine: Routine, arguments: [Word]) -> Word fails Fault {
-  start = @stack.begin(:program, Point { segment: 0, top: 0 }, routine.extent)
+  start = @memory.stack.begin(:program, Point { segment: 0, top: 0 }, routine.extent)
   @switch_to(start.segment)
-  for position, argument in arguments { @stack.words[start.top + 1 + position] = argument }
+  for position, argument in arguments { @memory.stack.words[start.top + 1 + position] = argument }
   @execute(Cursor { address: routine.entry, frame: start.top })
 }
 
@@ -46,6 +47,16 @@ fn Machine.execute(edit self, start: Cursor) -> Word {
       :multiply(to, a, b) => @compute(at, to, @get(at, a), @get(at, b), word.multiply)
       :divide(to, a, b) => @compute(at, to, @get(at, a), @divisor(at, b), word.divide)
       :remainder(to, a, b) => @compute(at, to, @get(at, a), @divisor(at, b), word.remainder)
+      :retain(slot) => {
+        @memory.retain(@get(at, slot))
+        at.advanced()
+      }
+      :release(slot) => {
+        @memory.release(@get(at, slot))
+        at.advanced()
+      }
+      :pair(to, a, b) => @put(at, to, word.of_pair(@memory.pairs.add(@get(at, a), @get(at, b))))
+      :split(first, second, from) => @split(at, first, second, @get(at, from))
       :jump(target) => at.jump_if(true, target)
       :jump_if_less(a, b, target) => at.jump_if(@number(at, a) < @number(at, b), target)
       :jump_if_at_most(a, b, target) => at.jump_if(@number(at, a) <= @number(at, b), target)
@@ -55,11 +66,13 @@ fn Machine.execute(edit self, start: Cursor) -> Word {
       :jump_if_above(a, n, target) => at.jump_if(@number(at, a) > n, target)
       :jump_if_is(a, n, target) => at.jump_if(@number(at, a) == n, target)
       :jump_if_is_not(a, n, target) => at.jump_if(@number(at, a) != n, target)
+      :jump_if_kind(kind, a, target) => at.jump_if(word.kind_of(@get(at, a)) == kind, target)
+      :jump_unless_kind(kind, a, target) => at.jump_if(word.kind_of(@get(at, a)) != kind, target)
       :call(caller, callee) => @enter(@pause(at, caller), @routines[callee])
       :return_with(from) => @deliver(at.frame, @get(at, from))
       :leave_segment => @deliver(@pop_segment(), @get(at, 0))
       :halt => {
-        @stack.free(@segment)
+        @memory.stack.free(@segment)
         return @get(at, 0)
       }
     }
@@ -72,11 +85,11 @@ inline fn Cursor.jump_if(self, is_taken: Bool, target: Int) -> Cursor {
   if is_taken { Cursor { ..self, address: target } } else { @advanced() }
 }
 
-inline fn Machine.get(self, at: Cursor, slot: Slot) -> Word { @stack.words[at.frame + slot] }
+inline fn Machine.get(self, at: Cursor, slot: Slot) -> Word { @memory.stack.words[at.frame + slot] }
 
 // Writes an op's result, and moves on to the next op.
 inline fn Machine.put(edit self, at: Cursor, slot: Slot, value: Word) -> Cursor {
-  @stack.words[at.frame + slot] = value
+  @memory.stack.words[at.frame + slot] = value
   at.advanced()
 }
 
@@ -106,18 +119,25 @@ inline fn Machine.compute(
   @put(at, to, value)
 }
 
+inline fn Machine.split(edit self, at: Cursor, first: Slot, second: Slot, pair: Word) -> Cursor {
+  if word.kind_of(pair) != :pair { fail @fault(at, :not_a_pair) }
+  halves = @memory.split(word.index_in(pair))
+  _ = @put(at, first, halves.0)
+  @put(at, second, halves.1)
+}
+
 // Makes the running frame wait at a site, and returns the top of the stack.
 inline fn Machine.pause(edit self, at: Cursor, caller: Caller) -> Int {
   top = at.frame + caller.frame_size
-  @stack.words[top] = caller.site
+  @memory.stack.words[top] = caller.site
   top
 }
 
 // Continues the frame that waits below `top`.
 inline fn Machine.deliver(edit self, top: Int, value: Word) -> Cursor {
-  site = @sites[@stack.words[top]]
+  site = @sites[@memory.stack.words[top]]
   frame = top - site.frame_size
-  @stack.words[frame + site.result] = value
+  @memory.stack.words[frame + site.result] = value
   Cursor { address: site.next, frame }
 }
 
@@ -125,7 +145,7 @@ inline fn Machine.deliver(edit self, top: Int, value: Word) -> Cursor {
 inline fn Machine.enter(edit self, top: Int, routine: Routine) -> Cursor {
   frame = @room_at(top, routine.extent)
   if frame != top {
-    @stack.words.copy_items(top + 1, frame + 1, routine.parameter_count)
+    @memory.stack.words.copy_items(top + 1, frame + 1, routine.parameter_count)
   }
 
   Cursor { address: routine.entry, frame }
@@ -138,22 +158,22 @@ inline fn Machine.room_at(edit self, top: Int, extent: u32) -> Int {
 
 fn Machine.push_segment(edit self, top: Int, extent: u32) -> Int {
   hint.no_inline()
-  point = @stack.extend(Point { segment: @segment, top }, extent)
+  point = @memory.stack.extend(Point { segment: @segment, top }, extent)
   @switch_to(point.segment)
   point.top
 }
 
 // Frees the running segment, and returns the top of the one below.
 inline fn Machine.pop_segment(edit self) -> Int {
-  below = @stack.segments[@segment].below
-  @stack.free(@segment)
+  below = @memory.stack.segments[@segment].below
+  @memory.stack.free(@segment)
   @switch_to(below.segment)
   below.top
 }
 
 inline fn Machine.switch_to(edit self, segment: Size) {
   @segment = segment
-  @limit = @stack.segments[segment].end
+  @limit = @memory.stack.segments[segment].end
 }
 
 fn Machine.fault(self, at: Cursor, cause: Cause) -> Fault {

@@ -1,17 +1,16 @@
-// A compiled program, and what comes of running it.
+// A compiled program.
 
 import ./builder { Builder, FunctionId }
 import ./bytecode { Bytecode }
 import ./fault { Fault }
 import ./lower
 import ./machine { Machine }
+import ./outcome { Outcome }
 import ./source { BuildError }
-import ./word { Number, Word }
+import ./word { Number }
 
 // Running a program doesn't change it, so it can be run any number of times.
 pub type Program { bytecode: Bytecode }
-
-pub type Outcome { result: Word }
 
 // Compiles everything that the builder has been given.
 pub fn Program.new(builder: Builder) -> Program fails BuildError {
@@ -30,10 +29,6 @@ pub fn Program.run(self, function: FunctionId, arguments: [Int] = []) -> Outcome
   })
 
   var machine = Machine(@bytecode)
-  Outcome { result: machine.run(routine, words) }
-}
-
-// The function's result, if that's a number.
-pub fn Outcome.number(self) -> Int? {
-  if word.is_number(@result) { word.number_in(@result) } else { none }
+  result = machine.run(routine, words)
+  Outcome(result, take machine.memory)
 }

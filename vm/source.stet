@@ -1,18 +1,22 @@
 // A program as the builder records it, before it's compiled. Locals, labels and functions are
 // referred to by number.
 
-import ./word { Number }
+import ./word { Kind, Number }
 
 pub type Input = local(Size) | number(Number)
 pub type Arithmetic = add | subtract | multiply | divide | remainder
 pub type Comparison = less | at_most | greater | at_least | equal | not_equal
 
+pub type Test = compare(Comparison) | is_a(Kind) | is_not_a(Kind)
+
 pub type Action =
   | set
   | compute(Arithmetic)
+  | pair
+  | split
   | label(Size)
   | jump(Size)
-  | jump_if(Comparison, Size)
+  | jump_if(Test, Size)
   | call(Size)
   | return_with
 
@@ -51,7 +55,15 @@ BuildError is Shown {
   fn text(self) -> Text { "{@name} {@mistake.description}" }
 }
 
-pub table Comparison.negated(self) -> Comparison {
+pub fn Test.negated(self) -> Test {
+  match self {
+    :compare(comparison) => :compare(comparison.negated())
+    :is_a(kind) => :is_not_a(kind)
+    :is_not_a(kind) => :is_a(kind)
+  }
+}
+
+table Comparison.negated(self) -> Comparison {
   :less      => :at_least
   :at_most   => :greater
   :greater   => :at_most
@@ -79,6 +91,18 @@ pub fn Action.target(self) -> Size? {
 }
 
 pub fn Action.falls_through(self) -> Bool { self is not (:jump(_) | :return_with) }
+
+// Whether the action passes its inputs on, so that it needs to hold each of them.
+pub fn Action.takes_inputs(self) -> Bool { self is not (:compute(_) | :jump_if(_, _)) }
+
+// Whether the run stops here unless the local is a number.
+pub fn Instruction.checks_number(self, local: Size) -> Bool {
+  @action is (:compute(_) | :jump_if(:compare(_), _)) and @inputs.has(:local(local))
+}
+
+pub fn Instruction.outputs_only_numbers(self) -> Bool {
+  @action is :compute(_) or (@action is :set and @inputs[0] is :number(_))
+}
 
 pub fn Instruction.locals_read(self) -> List<Size> {
   @inputs.filter_map(input => if input is :local(local) { some(local) } else { none })

@@ -1,0 +1,59 @@
+// What a run returns.
+
+import ./memory { Memory }
+import ./pairs { Pair }
+import ./word { Word }
+
+// A continuation can't be resumed once its run is over.
+pub type Value = number(Int) | pair(PairId) | continuation
+
+// An id is only for the Outcome that it came from.
+pub type PairId { index: Int }
+
+pub data Statistics {
+  // What was still allocated at the end, which is just what the result holds.
+  pairs_left: Int,
+  segments_left: Int,
+}
+
+// The pairs stay as the machine left them. Made into a tree, those that share their halves could
+// take exponential space.
+pub type Outcome { result: Word, pairs: List<Pair>, pub readonly statistics: Statistics }
+
+internal fn Outcome.new(result: Word, take memory: Memory) -> Outcome {
+  statistics = Statistics { pairs_left: memory.pairs.in_use, segments_left: memory.stack.in_use }
+  Outcome { result, pairs: take memory.pairs.cells, statistics }
+}
+
+// The function's result.
+pub fn Outcome.value(self) -> Value { value_of(@result) }
+
+pub fn Outcome.split(self, id: PairId) -> (Value, Value) {
+  pair = @pairs[id.index]
+  (value_of(pair.first), value_of(pair.second))
+}
+
+// The result, if it's a number.
+pub fn Outcome.number(self) -> Int? {
+  if @value() is :number(number) { number } else { none }
+}
+
+// The result, if it's a list of numbers that ends with 0.
+pub fn Outcome.numbers(self) -> List<Int>? {
+  var numbers = List<Int>(), rest = @value()
+  while rest is :pair(id) {
+    (:number(number), next) = @split(id) else return none
+    numbers.push(number)
+    rest = next
+  }
+
+  if rest is :number(0) { numbers } else { none }
+}
+
+fn value_of(value: Word) -> Value {
+  match word.kind_of(value) {
+    :number => :number(word.number_in(value))
+    :pair => :pair(PairId { index: word.index_in(value) })
+    :continuation => :continuation
+  }
+}

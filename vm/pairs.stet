@@ -1,0 +1,41 @@
+// The heap of pairs. A pair never changes, so there are no cycles, and counting each one's holders
+// is enough to free it as soon as nothing can reach it.
+
+import ./word { Word }
+
+pub data Pair { first: Word, second: Word, holders: Int }
+
+pub type Pairs {
+  pub cells: List<Pair> = [],
+
+  // The first vacant cell, or -1. Each one's `first` is the next.
+  vacant: Int = -1,
+  pub readonly in_use: Size = 0,
+}
+
+pub fn Pairs.new() -> Pairs { Pairs {} }
+
+// Returns the index of a new pair, which has one holder.
+pub inline fn Pairs.add(edit self, first: Word, second: Word) -> Size {
+  @in_use += 1
+  pair = Pair { first, second, holders: 1 }
+  if @vacant < 0 {
+    @cells.push(pair)
+    return @cells.size - 1
+  }
+
+  index = @vacant
+  @vacant = replace(edit @cells[index], pair).first
+  index
+}
+
+// Takes away one holder. If that was the last, the pair is freed, and this returns true to say that
+// its halves now belong to the caller.
+pub inline fn Pairs.let_go(edit self, index: Int) -> Bool {
+  edit pair = @cells[index]
+  pair.holders -= 1
+  if pair.holders > 0 { return false }
+  pair.first = replace(edit @vacant, index)
+  @in_use -= 1
+  true
+}
