@@ -13,6 +13,9 @@ import ./vm/source
 
 pub type Builder = builder.Builder
 pub type FunctionId = builder.FunctionId
+pub type EffectId = builder.EffectId
+pub type HandlerId = builder.HandlerId
+pub type Request = builder.Request
 pub type Body = body.Body
 pub type Operand = body.Operand
 pub type Condition = body.Condition

@@ -1,4 +1,4 @@
-import effects { Body, BuildError, Builder, Outcome, Program }
+import effects { Body, BuildError, Builder, FunctionId, HandlerId, Outcome, Program, number }
 
 // Adds a function called main, and runs it.
 pub fn run_main(
@@ -13,4 +13,37 @@ pub fn run_main(
 // The result of a program that has only a main, and returns a number.
 pub fn evaluate(arguments: [Int], write: fn(edit Body) fails BuildError) -> Int? {
   run_main(Builder(), arguments, write).number()
+}
+
+// Runs `body` under a handler whose state starts as 0.
+pub fn run_under(take builder: Builder, handler: HandlerId, body: FunctionId) -> Outcome {
+  run_main(builder, [], (edit f) => f.return_with(f.handle(handler, number(0), body, [])))
+}
+
+// Adds a function that runs `body` under a handler.
+pub fn wrap(edit builder: Builder, handler: HandlerId, state: Int, body: FunctionId) -> FunctionId {
+  builder.function("wrapper", 0, (edit f) => {
+    f.return_with(f.handle(handler, number(state), body, []))
+  })
+}
+
+// Adds a function that goes `depth` calls down, each holding a pair, and calls `bottom` there. It
+// returns that result plus `depth`.
+pub fn bury(edit builder: Builder, depth: Int, bottom: FunctionId) -> FunctionId {
+  descend = builder.declare("descend", 1)
+  builder.define(descend, (edit f) => {
+    f.when(
+      :equal(f.parameter(0), number(0)),
+      (edit then) => then.return_with(then.call(bottom, [])),
+    )
+    held = f.pair(number(1), number(0))
+    below = f.call(descend, [f.subtract(f.parameter(0), number(1))])
+    f.return_with(f.add(below, f.split(held).0))
+  })
+
+  builder.function("bury", 0, (edit f) => f.return_with(f.call(descend, [number(depth)])))
+}
+
+pub fn holds_nothing(outcome: Outcome) -> Bool {
+  outcome.statistics.pairs_left == 0 and outcome.statistics.segments_left == 0
 }

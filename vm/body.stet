@@ -1,6 +1,6 @@
 // The calls that write one function's instructions.
 
-import ./builder { FunctionId }
+import ./builder { EffectId, FunctionId, HandlerId }
 import ./source { Action, Arithmetic, BuildError, Function, Input, Instruction, Test }
 import ./word { Number }
 
@@ -88,6 +88,27 @@ pub fn Body.split(edit self, pair: Operand) -> (Operand, Operand) fails BuildErr
 pub fn Body.call(edit self, function: FunctionId, arguments: [Operand]) -> ignorable Operand
     fails BuildError {
   @produce(:call(function.index), arguments)
+}
+
+// Calls `body` under a handler, which starts with `state`. The result is what one of the handler's
+// clauses returns.
+pub fn Body.handle(
+  edit self,
+  handler: HandlerId,
+  state: Operand,
+  body: FunctionId,
+  arguments: [Operand],
+) -> ignorable Operand fails BuildError {
+  var operands: List<Operand> = [state]
+  operands.extend(arguments)
+  @produce(:handle(handler.index, body.index), operands)
+}
+
+// Makes a request of the nearest enclosing handler for the effect. The result is the value that the
+// handler resumes with.
+pub fn Body.perform(edit self, effect: EffectId, arguments: [Operand]) -> ignorable Operand
+    fails BuildError {
+  @produce(:perform(effect.index), arguments)
 }
 
 pub fn Body.return_with(edit self, value: Operand) fails BuildError {

@@ -1,10 +1,16 @@
-// Collects a program's functions.
+// Collects a program's functions, effects and handlers.
 
-import ./body { Body }
-import ./source { BuildError, Function, Instruction, Source }
+import ./body { Body, Operand }
+import ./source { BuildError, Effect, Function, Handler, Instruction, Source, clause_parameters }
 
 // An id is only for the builder that made it, and for the programs compiled from that builder.
 pub type FunctionId { internal index: Size }
+pub type EffectId { internal index: Size }
+pub type HandlerId { internal index: Size }
+
+// What a clause is given. The continuation is the paused work, from the request out to and
+// including the handler.
+pub data Request { continuation: Operand, state: Operand, arguments: List<Operand> }
 
 pub type Builder { internal source: Source }
 
@@ -42,6 +48,69 @@ pub fn Builder.function<E>(
   FunctionId { index: @source.functions.size - 1 }
 }
 
+// Declares a kind of request.
+pub fn Builder.effect(edit self, name: Str, argument_count: Size) -> EffectId {
+  @source.effects.push(Effect { name, argument_count })
+  EffectId { index: @source.effects.size - 1 }
+}
+
+// Declares a handler, which takes no requests until `on` gives it clauses.
+pub fn Builder.handler(edit self, name: Str) -> HandlerId {
+  @source.handlers.push(Handler { name })
+  HandlerId { index: @source.handlers.size - 1 }
+}
+
+// Gives a handler its clause for an effect. The clause runs outside the handler, and what it
+// returns is the result of the `handle` or the `resume` that was running the body.
+pub fn Builder.on<E>(
+  edit self,
+  handler: HandlerId,
+  effect: EffectId,
+  write: fn(edit Body, Request) fails BuildError | E,
+) fails BuildError | E {
+  Effect { name: effect_name, argument_count } = @source.effects.get(effect.index)
+    else fail BuildError { name: "a clause", mistake: :foreign_name }
+
+  name = "{@declared(handler).name}.{effect_name}"
+  if @declared(handler).clauses.has(effect.index) {
+    fail BuildError { name, mistake: :defined_twice }
+  }
+
+  count = argument_count
+  clause = @function(name, clause_parameters + count, (edit body) => {
+    arguments = List.filled_by(count, position => body.parameter(clause_parameters + position))
+    write(edit body, Request {
+      continuation: body.parameter(0),
+      state: body.parameter(1),
+      arguments,
+    })
+  })
+
+  @source.handlers[handler.index].clauses[effect.index] = clause.index
+}
+
+// Gives a handler the clause that runs when its body returns. `write` is passed the handler's state
+// and the body's result. Without one, the body's result is the handler's.
+pub fn Builder.on_return<E>(
+  edit self,
+  handler: HandlerId,
+  write: fn(edit Body, Operand, Operand) fails BuildError | E,
+) fails BuildError | E {
+  name = "{@declared(handler).name}.return"
+  if @declared(handler).on_return is not none { fail BuildError { name, mistake: :defined_twice } }
+  clause = @function(name, 2, (edit body) => {
+    (state, value) = (body.parameter(0), body.parameter(1))
+    write(edit body, state, value)
+  })
+
+  @source.handlers[handler.index].on_return = clause.index
+}
+
+fn Builder.declared(self, handler: HandlerId) -> read Handler {
+  @source.handlers.get(handler.index)
+    else fail BuildError { name: "a clause", mistake: :foreign_name }
+}
+
 fn Builder.checked(self, take body: Body) -> Function {
   if body.has_unplaced_target() { fail body.function.error(:label_never_placed) }
   for instruction in body.function.instructions {
@@ -56,6 +125,11 @@ fn Builder.checked(self, take body: Body) -> Function {
 fn Builder.input_count(self, instruction: Instruction) -> Int? {
   match instruction.action {
     :call(callee) => @source.functions.get(callee)?.parameter_count
+    :handle(handler, body) => {
+      if handler >= @source.handlers.size { return none }
+      1 + (try @source.functions.get(body)).parameter_count
+    }
+    :perform(effect) => @source.effects.get(effect)?.argument_count
     else => instruction.inputs.size
   }
 }

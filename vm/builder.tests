@@ -62,3 +62,38 @@ test "a function is defined once" {
     mistake: :defined_twice,
   }
 }
+
+test "a handler has one clause for each effect, and one for a return" {
+  var builder = Builder()
+  (ask, reader) = (builder.effect("ask", 0), builder.handler("reader"))
+  builder.on(reader, ask, (edit f, request) => f.return_with(request.state))
+  builder.on_return(reader, (edit f, _, value) => f.return_with(value))
+  expect builder.on(
+    reader,
+    ask,
+    (edit f, request) => f.return_with(request.state),
+  ) fails BuildError { name: "reader.ask", mistake: :defined_twice }
+
+  expect builder.on_return(reader, (edit f, _, value) => f.return_with(value)) fails BuildError {
+    name: "reader.return",
+    mistake: :defined_twice,
+  }
+}
+
+test "a request and a handler's body have to match their declarations" {
+  var builder = Builder()
+  (tell, writer, body) =
+    (builder.effect("tell", 1), builder.handler("writer"), builder.declare("body", 1))
+  expect builder.function("f", 0, (edit f) => f.return_with(f.perform(tell, []))) fails BuildError {
+    mistake: :wrong_argument_count,
+    ..,
+  }
+
+  expect builder.function(
+    "f",
+    0,
+    (edit f) => f.return_with(f.handle(writer, number(0), body, [])),
+  ) fails BuildError { mistake: :wrong_argument_count, .. }
+
+  expect mistake_in((edit f) => f.return_with(f.perform(tell, [number(0)]))) == :foreign_name
+}

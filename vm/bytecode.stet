@@ -3,6 +3,7 @@
 // A frame is a run of slots. Slot 0 has the number of the Site to return to, and the locals follow.
 // A caller puts its arguments just past its own frame, where they become the callee's parameters.
 
+import ./source { Effect, Handler, Source }
 import ./word { Kind, Word }
 
 pub type Slot = u32
@@ -38,17 +39,21 @@ pub type Op =
   | jump_if_kind(Kind, Slot, Address)
   | jump_unless_kind(Kind, Slot, Address)
   | call(Caller, u32)
+  | handle(u32, u32, u32)  // A site, a handler and its body. The first argument is the state.
+  | perform(Caller, u32)  // The arguments leave two slots free, for the continuation and the state.
   | return_with(Slot)
   // The machine's own ops, which it reaches by returning from the first frame of a segment.
   | leave_segment
+  | leave_scope
   | halt
 
 // What an op needs to pause its frame: the number of its Site, and a copy of that Site's frame
 // size, which saves looking it up.
 pub data Caller { site: u32, frame_size: u32 }
 
-// A place where a frame waits for a value, which goes in the slot `result`.
-pub data Site { next: Address, frame_size: u32, result: Slot }
+// A place where a frame waits for a value, which goes in the slot `result`. `held` is the slots
+// that may hold a pair or a continuation meanwhile.
+pub data Site { next: Address, frame_size: u32, result: Slot, held: List<Slot> = [] }
 
 // `extent` is how many slots a call needs, which are the frame and the arguments that it passes.
 pub data Routine { entry: Address, extent: u32, parameter_count: u32 }
@@ -56,6 +61,7 @@ pub data Routine { entry: Address, extent: u32, parameter_count: u32 }
 // A segment begins with a frame of one slot, which waits at one of these sites.
 pub table Floor | op: Op {
   segment       | :leave_segment
+  scope         | :leave_scope
   program       | :halt
 }
 
@@ -63,14 +69,19 @@ pub table Floor | op: Op {
 pub data Bytecode {
   ops: List<Op>,
   sites: List<Site>,
+  effects: List<Effect>,
+  handlers: List<Handler>,
   routines: List<Routine> = [],
   names: List<Text> = [],
 }
 
-pub fn Bytecode.new() -> Bytecode {
+// Returns bytecode that has no routines yet.
+pub fn Bytecode.new(source: Source) -> Bytecode {
   Bytecode {
     ops: Floor.all.map(floor => floor.op),
     sites: Floor.all.map(floor => Site { next: u32(Int(floor)), frame_size: 1, result: 0 }),
+    effects: source.effects,
+    handlers: source.handlers,
   }
 }
 

@@ -3,7 +3,9 @@
 import ./bytecode { Address, Bytecode, Caller, Op, Routine, Site, Slot, Small }
 import ./flow { Flow }
 import ./slots { Layout }
-import ./source { Arithmetic, BuildError, Comparison, Function, Input, Instruction, Source, Test }
+import ./source {
+  Arithmetic, BuildError, Comparison, Function, Input, Instruction, Source, Test, clause_parameters,
+}
 import ./word
 
 // The state of compiling one function. Until it ends, a jump's target is an index into `marks`,
@@ -21,7 +23,7 @@ type Lowering {
 data Detour { mark: Address, from: Size, to: Size }
 
 pub fn lower(source: Source) -> Bytecode fails BuildError {
-  var bytecode = Bytecode.new()
+  var bytecode = Bytecode.new(source)
   for function in source.functions { bytecode = with_function(bytecode, function) }
   bytecode
 }
@@ -105,7 +107,15 @@ fn Lowering.emit_instruction(edit self, at: Size) {
     :jump_if(tested, label) => @emit_test(tested, inputs, @mark_for(at, label))
     :call(callee) => {
       @pass(inputs)
-      @emit(:call(@add_site(outputs[0]), u32(callee)))
+      @emit(:call(@add_site(at), u32(callee)))
+    }
+    :handle(handler, body) => {
+      @pass(inputs)
+      @emit(:handle(@add_site(at).site, u32(handler), u32(body)))
+    }
+    :perform(effect) => {
+      @pass(inputs, clause_parameters)
+      @emit(:perform(@add_site(at), u32(effect)))
     }
     :return_with => @emit(:return_with(@in_slot(inputs[0], 0)))
   }
@@ -169,8 +179,8 @@ fn small(input: Input) -> Small? {
   if -(1 << 30) < number < 1 << 30 { i32(word.of_number(number)) } else { none }
 }
 
-fn Lowering.pass(edit self, arguments: [Input]) {
-  for position, argument in arguments { @put(@argument_slot(position), argument) }
+fn Lowering.pass(edit self, arguments: [Input], first: Size = 0) {
+  for position, argument in arguments { @put(@argument_slot(first + position), argument) }
 }
 
 fn Lowering.put(edit self, to: Slot, input: Input) {
@@ -194,10 +204,12 @@ fn Lowering.argument_slot(edit self, position: Size) -> Slot {
   u32(slot)
 }
 
-// Adds the site of the op that's emitted next.
-fn Lowering.add_site(edit self, output: Size) -> Caller {
+// Adds the site where an instruction waits, for the op that's emitted next.
+fn Lowering.add_site(edit self, at: Size) -> Caller {
+  output = @flow.instructions[at].outputs[0]
+  held = @flow.holding[at + 1].filter(local => local != output).map(local => @slot(local))
   frame_size = u32(@layout.frame_size)
-  @bytecode.sites.push(Site { next: @next_address() + 1, frame_size, result: @slot(output) })
+  @bytecode.sites.push(Site { next: @next_address() + 1, frame_size, result: @slot(output), held })
   Caller { site: u32(@bytecode.sites.size - 1), frame_size }
 }
 

@@ -18,7 +18,7 @@ test "a small number goes in its op, and a large one is loaded past the frame" {
 }
 
 test "a jump goes to its label's address" {
-  entry = u32(Bytecode.new().ops.size)
+  entry = u32(Bytecode.new(Source {}).ops.size)
   ops = ops_of(1, (edit f) => {
     f.when(:less(number(3), f.parameter(0)), (edit then) => then.return_with(number(1)))
     f.return_with(f.parameter(0))

@@ -4,7 +4,8 @@ import hint
 import ./bytecode { Bytecode, Caller, Op, Routine, Site, Slot }
 import ./fault { Cause, Fault }
 import ./memory { Memory }
-import ./stack { Point }
+import ./scopes { Scope, outermost }
+import ./stack { Point, nowhere }
 import ./word { Word }
 
 pub type Machine {
@@ -12,7 +13,10 @@ pub type Machine {
   sites: [Site],
   routines: [Routine],
   bytecode: read Bytecode,
-  pub memory: Memory = Memory(),
+  pub memory: Memory,
+
+  // The scope that a request asks first.
+  scope: Size = outermost,
 
   // The segment of the running frame, and where that segment ends.
   segment: Size = 0,
@@ -23,11 +27,17 @@ pub type Machine {
 data Cursor { address: Int, frame: Int }
 
 pub fn Machine.new(bytecode: Bytecode) -> Machine {
-  Machine { ops: bytecode.ops, sites: bytecode.sites, routines: bytecode.routines, bytecode }
+  Machine {
+    ops: bytecode.ops,
+    sites: bytecode.sites,
+    routines: bytecode.routines,
+    bytecode,
+    memory: Memory(bytecode.sites),
+  }
 }
 
 pub fn Machine.run(edit self, routine: Routine, arguments: [Word]) -> Word fails Fault {
-  start = @memory.stack.begin(:program, Point { segment: 0, top: 0 }, routine.extent)
+  start = @memory.stack.begin(:program, outermost, nowhere, routine.extent)
   @switch_to(start.segment)
   for position, argument in arguments { @memory.stack.words[start.top + 1 + position] = argument }
   @execute(Cursor { address: routine.entry, frame: start.top })
@@ -69,8 +79,14 @@ fn Machine.execute(edit self, start: Cursor) -> Word {
       :jump_if_kind(kind, a, target) => at.jump_if(word.kind_of(@get(at, a)) == kind, target)
       :jump_unless_kind(kind, a, target) => at.jump_if(word.kind_of(@get(at, a)) != kind, target)
       :call(caller, callee) => @enter(@pause(at, caller), @routines[callee])
+      :handle(site, handler, body) => {
+        top = @pause(at, Caller { site, frame_size: @sites[site].frame_size })
+        @install(top, top + 1, handler, @routines[body])
+      }
+      :perform(caller, effect) => @perform(at, @pause(at, caller), effect)
       :return_with(from) => @deliver(at.frame, @get(at, from))
       :leave_segment => @deliver(@pop_segment(), @get(at, 0))
+      :leave_scope => @leave_scope(@get(at, 0))
       :halt => {
         @memory.stack.free(@segment)
         return @get(at, 0)
@@ -174,6 +190,54 @@ inline fn Machine.pop_segment(edit self) -> Int {
 inline fn Machine.switch_to(edit self, segment: Size) {
   @segment = segment
   @limit = @memory.stack.segments[segment].end
+}
+
+// Starts a handler's body in a new scope, whose result goes to `top`. The handler's state is at
+// `arguments`, and is followed by the body's own.
+fn Machine.install(edit self, top: Int, arguments: Int, handler: u32, body: Routine) -> Cursor {
+  @scope =
+    @memory.scopes.add(Scope { handler, state: @memory.stack.words[arguments], parent: @scope })
+  start = @memory.stack.begin(:scope, @scope, Point { segment: @segment, top }, body.extent)
+  @memory.scopes.all[@scope].base = start.segment
+  @switch_to(start.segment)
+  @memory.stack.words.copy_items(arguments + 1, start.top + 1, body.parameter_count)
+  Cursor { address: body.entry, frame: start.top }
+}
+
+// Ends the running scope, whose body has returned.
+fn Machine.leave_scope(edit self, value: Word) -> Cursor {
+  Scope { handler, state, parent, .. } = @memory.scopes.all[@scope]
+  @memory.scopes.free(replace(edit @scope, parent))
+  top = @pop_segment()
+  clause = @bytecode.handlers[handler].on_return else {
+    @memory.release(state)
+    return @deliver(top, value)
+  }
+
+  frame = @room_at(top, @routines[clause].extent)
+  @memory.stack.words[frame + 1] = state
+  @memory.stack.words[frame + 2] = value
+  Cursor { address: @routines[clause].entry, frame }
+}
+
+// Cuts the stack at the handler of a request, and starts its clause on what's left.
+fn Machine.perform(edit self, at: Cursor, top: Int, effect: u32) -> Cursor {
+  route = @memory.scopes.route(@bytecode, @scope, effect)
+    else fail @fault(at, :unhandled(@bytecode.effects[effect].name))
+
+  edit scope = @memory.scopes.all[route.scope]
+  @memory.stack.words[top + 1] = word.of_continuation(route.scope)
+  @memory.stack.words[top + 2] = replace(edit scope.state, 0)
+  scope.paused_at = Point { segment: @segment, top }
+  scope.requester = replace(edit @scope, scope.parent)
+  scope.holders = 1
+
+  below = @memory.stack.segments[scope.base].below
+  @switch_to(below.segment)
+  clause = @routines[route.clause]
+  frame = @room_at(below.top, clause.extent)
+  @memory.stack.words.copy_items(top + 1, frame + 1, clause.parameter_count)
+  Cursor { address: clause.entry, frame }
 }
 
 fn Machine.fault(self, at: Cursor, cause: Cause) -> Fault {

@@ -1,5 +1,5 @@
-// A program as the builder records it, before it's compiled. Locals, labels and functions are
-// referred to by number.
+// A program as the builder records it, before it's compiled. Locals, labels, functions,
+// effects and handlers are referred to by number.
 
 import ./word { Kind, Number }
 
@@ -18,6 +18,8 @@ pub type Action =
   | jump(Size)
   | jump_if(Test, Size)
   | call(Size)
+  | handle(Size, Size)  // A handler and its body.
+  | perform(Size)
   | return_with
 
 // An instruction reads all of its inputs before it writes any of its outputs.
@@ -32,7 +34,19 @@ pub data Function {
   instructions: List<Instruction> = [],
 }
 
-pub data Source { functions: List<Function> = [] }
+pub data Effect { name: Text, argument_count: Size }
+
+// A clause is a function, whose parameters are a continuation, the handler's state and then the
+// request's arguments. Those of `on_return` are the state and the body's result.
+pub data Handler { name: Text, clauses: Map<Size, Size> = Map(), on_return: Size? = none }
+
+pub const clause_parameters = 2
+
+pub data Source {
+  functions: List<Function> = [],
+  effects: List<Effect> = [],
+  handlers: List<Handler> = [],
+}
 
 pub table Mistake      | description: Str {
   defined_twice        | "is defined twice"

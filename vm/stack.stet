@@ -4,7 +4,7 @@
 // of a segment are its floor: a frame of one slot, and the site where that frame waits. Returning
 // from the segment's first real frame is then an ordinary return, into the floor.
 
-import ./bytecode { Floor }
+import ./bytecode { Floor, Site }
 import ./word { Word }
 
 // A segment of class c has `smallest << c` words. Each new segment of a stack is twice as large as
@@ -19,7 +19,11 @@ type SizeClass = Int where 0 <= it < class_count
 // is also slot 0 of any frame that's pushed there.
 pub data Point { segment: Size, top: Size }
 
-pub data Segment { start: Size, end: Size, class: SizeClass, below: Point }
+// For a link that's never followed.
+pub const nowhere = Point { segment: 0, top: 0 }
+
+// `scope` is the one whose body the segment belongs to.
+pub data Segment { start: Size, end: Size, class: SizeClass, scope: Size, below: Point }
 
 pub type Stack {
   pub words: List<Word> = [],
@@ -33,14 +37,25 @@ pub type Stack {
 pub fn Stack.new() -> Stack { Stack {} }
 
 // Begins a small stack with room for a frame of `extent` slots, and returns where that frame goes.
-pub fn Stack.begin(edit self, floor: Floor, below: Point, extent: u32) -> Point {
-  @link(floor, below, class_for(extent))
+pub fn Stack.begin(edit self, floor: Floor, scope: Size, below: Point, extent: u32) -> Point {
+  @link(floor, scope, below, class_for(extent))
 }
 
 // Returns where a frame goes that has no room at `below`.
 pub fn Stack.extend(edit self, below: Point, extent: u32) -> Point {
   doubled = min(@segments[below.segment].class + 1, usual_largest_class)
-  @link(:segment, below, max(doubled, class_for(extent)))
+  @link(:segment, @segments[below.segment].scope, below, max(doubled, class_for(extent)))
+}
+
+// Calls `visit` with the position and the site of each frame in a segment, from `point` down.
+pub inline fn Stack.each_frame(self, sites: [Site], point: Point, visit: fn(Int, Site)) {
+  bottom = @segments[point.segment].start + 1
+  var top = Int(point.top)
+  while top > bottom {
+    site = sites[@words[top]]
+    top -= site.frame_size
+    visit(top, site)
+  }
 }
 
 pub inline fn Stack.free(edit self, id: Size) {
@@ -50,9 +65,16 @@ pub inline fn Stack.free(edit self, id: Size) {
   @in_use -= 1
 }
 
-inline fn Stack.link(edit self, floor: Floor, below: Point, class: SizeClass) -> Point {
+inline fn Stack.link(
+  edit self,
+  floor: Floor,
+  scope: Size,
+  below: Point,
+  class: SizeClass,
+) -> Point {
   id = @allocate(class)
   edit segment = @segments[id]
+  segment.scope = scope
   segment.below = below
   @words[segment.start + 1] = Int(floor)
   Point { segment: id, top: segment.start + 1 }
@@ -69,7 +91,7 @@ inline fn Stack.allocate(edit self, class: SizeClass) -> Size {
 fn Stack.carve(edit self, class: SizeClass) -> Size {
   start = @words.size
   @words.grow_by(smallest << class, 0)
-  @segments.push(Segment { start, end: @words.size, class, below: Point { segment: 0, top: 0 } })
+  @segments.push(Segment { start, end: @words.size, class, scope: 0, below: nowhere })
   @segments.size - 1
 }
 

@@ -1,0 +1,88 @@
+// Where a request goes.
+
+import effects { Builder, EffectId, Fault, FunctionId, HandlerId, Program, number }
+import ./helpers { bury, holds_nothing, run_main, run_under, wrap }
+
+// A handler that never resumes, and returns its state plus the request's argument.
+fn catcher(edit builder: Builder, effect: EffectId) -> HandlerId {
+  handler = builder.handler("catcher")
+  builder.on(handler, effect, (edit f, request) => {
+    f.return_with(f.add(request.state, request.arguments[0]))
+  })
+
+  handler
+}
+
+fn thrower(edit builder: Builder, effect: EffectId) -> FunctionId {
+  builder.function("thrower", 0, (edit f) => {
+    f.return_with(f.divide(f.perform(effect, [number(1)]), number(0)))
+  })
+}
+
+test "a request goes to the nearest handler for its kind, and passes the others" {
+  var builder = Builder()
+  (red, blue) = (builder.effect("red", 1), builder.effect("blue", 1))
+  (on_red, on_blue) = (catcher(edit builder, red), catcher(edit builder, blue))
+  (effect, expected) = each((red, 21), (blue, 11))
+  var body = thrower(edit builder, effect)
+  for (handler, state) in [(on_blue, 10), (on_red, 20), (on_blue, 30), (on_red, 40)] {
+    body = wrap(edit builder, handler, state, body)
+  }
+
+  expect Program(builder).run(body).number() == expected
+}
+
+test "a clause's own request goes outward, past its handler and those inside it" {
+  var builder = Builder()
+  throw = builder.effect("throw", 1)
+  other = builder.effect("other", 1)
+  rethrow = builder.handler("rethrow")
+  (effect, expected) = each((throw, 207), (other, 307))
+  builder.on(rethrow, throw, (edit f, _) => f.return_with(f.perform(effect, [number(7)])))
+
+  var body = thrower(edit builder, throw)
+  body = wrap(edit builder, catcher(edit builder, other), 100, body)
+  body = wrap(edit builder, rethrow, 0, body)
+  body = wrap(edit builder, catcher(edit builder, throw), 200, body)
+  body = wrap(edit builder, catcher(edit builder, other), 300, body)
+  expect Program(builder).run(body).number() == expected
+}
+
+test "a return clause gets the state and the result, and its requests go outward too" {
+  var builder = Builder()
+  throw = builder.effect("throw", 1)
+  inner = catcher(edit builder, throw)
+  builder.on_return(inner, (edit f, state, value) => {
+    f.return_with(f.perform(throw, [f.subtract(state, value)]))
+  })
+
+  var body = builder.function("three", 0, (edit f) => f.return_with(number(3)))
+  body = wrap(edit builder, inner, 10, body)
+  body = wrap(edit builder, catcher(edit builder, throw), 100, body)
+  expect Program(builder).run(body).number() == 107
+}
+
+test "a handler that has finished takes no more requests" {
+  var builder = Builder()
+  throw = builder.effect("throw", 1)
+  (handler, body) = (catcher(edit builder, throw), thrower(edit builder, throw))
+  expect run_main(builder, [], (edit f) => {
+    f.handle(handler, number(0), body, [])
+    f.return_with(f.call(body, []))
+  }) fails Fault { name: "thrower", cause: :unhandled("throw") }
+}
+
+test "work that's never resumed is freed without being copied, with all that it held" {
+  var builder = Builder()
+  throw = builder.effect("throw", 1)
+  idle = builder.handler("idle")
+  inner = bury(edit builder, 3000, thrower(edit builder, throw))
+  middle = builder.function("middle", 0, (edit f) => {
+    f.return_with(f.handle(idle, f.pair(number(1), number(2)), inner, []))
+  })
+
+  body = bury(edit builder, 3000, middle)
+  handler = catcher(edit builder, throw)
+  outcome = run_under(builder, handler, body)
+  expect outcome.number() == 1 and holds_nothing(outcome)
+}
