@@ -111,6 +111,17 @@ pub fn Body.perform(edit self, effect: EffectId, arguments: [Operand]) -> ignora
   @produce(:perform(effect.index), arguments)
 }
 
+// Goes on with paused work, whose request gets `value` and whose handler now has `state`. The
+// result is what one of that handler's clauses returns.
+pub fn Body.resume(
+  edit self,
+  continuation: Operand,
+  value: Operand,
+  state: Operand,
+) -> ignorable Operand fails BuildError {
+  @produce(:resume, [continuation, value, state])
+}
+
 pub fn Body.return_with(edit self, value: Operand) fails BuildError {
   @append(:return_with, [value])
 }

@@ -41,6 +41,7 @@ pub type Op =
   | call(Caller, u32)
   | handle(u32, u32, u32)  // A site, a handler and its body. The first argument is the state.
   | perform(Caller, u32)  // The arguments leave two slots free, for the continuation and the state.
+  | resume(u32, Slot, Slot)  // A site, a continuation and a value. The state is the first argument.
   | return_with(Slot)
   // The machine's own ops, which it reaches by returning from the first frame of a segment.
   | leave_segment

@@ -6,6 +6,7 @@ pub type Cause =
   | number_out_of_range
   | not_a_number
   | not_a_pair
+  | not_a_continuation
   | overflow
   | division_by_zero
   | unhandled(Text)
@@ -21,6 +22,7 @@ Fault is Shown {
       :number_out_of_range => " is given a number that needs more than 63 bits"
       :not_a_number => " needs a number, and has something else"
       :not_a_pair => " splits something that isn't a pair"
+      :not_a_continuation => " resumes something that isn't a continuation"
       :overflow => " computes a number that needs more than 63 bits"
       :division_by_zero => " divides by zero"
       :unhandled(effect) => " performs {effect}, which no enclosing handler takes"

@@ -117,6 +117,11 @@ fn Lowering.emit_instruction(edit self, at: Size) {
       @pass(inputs, clause_parameters)
       @emit(:perform(@add_site(at), u32(effect)))
     }
+    :resume => {
+      @pass([inputs[2]])
+      (continuation, value) = (@in_slot(inputs[0], 1), @in_slot(inputs[1], 2))
+      @emit(:resume(@add_site(at).site, continuation, value))
+    }
     :return_with => @emit(:return_with(@in_slot(inputs[0], 0)))
   }
 }

@@ -80,10 +80,14 @@ fn Machine.execute(edit self, start: Cursor) -> Word {
       :jump_unless_kind(kind, a, target) => at.jump_if(word.kind_of(@get(at, a)) != kind, target)
       :call(caller, callee) => @enter(@pause(at, caller), @routines[callee])
       :handle(site, handler, body) => {
-        top = @pause(at, Caller { site, frame_size: @sites[site].frame_size })
+        top = @pause(at, @caller(site))
         @install(top, top + 1, handler, @routines[body])
       }
       :perform(caller, effect) => @perform(at, @pause(at, caller), effect)
+      :resume(site, continuation, value) => {
+        top = @pause(at, @caller(site))
+        @resume(at, top, @get(at, continuation), @get(at, value), @memory.stack.words[top + 1])
+      }
       :return_with(from) => @deliver(at.frame, @get(at, from))
       :leave_segment => @deliver(@pop_segment(), @get(at, 0))
       :leave_scope => @leave_scope(@get(at, 0))
@@ -140,6 +144,10 @@ inline fn Machine.split(edit self, at: Cursor, first: Slot, second: Slot, pair: 
   halves = @memory.split(word.index_in(pair))
   _ = @put(at, first, halves.0)
   @put(at, second, halves.1)
+}
+
+inline fn Machine.caller(self, site: u32) -> Caller {
+  Caller { site, frame_size: @sites[site].frame_size }
 }
 
 // Makes the running frame wait at a site, and returns the top of the stack.
@@ -238,6 +246,26 @@ fn Machine.perform(edit self, at: Cursor, top: Int, effect: u32) -> Cursor {
   frame = @room_at(below.top, clause.extent)
   @memory.stack.words.copy_items(top + 1, frame + 1, clause.parameter_count)
   Cursor { address: clause.entry, frame }
+}
+
+// Links paused work on top of the stack, at `top`, and answers its request.
+fn Machine.resume(
+  edit self,
+  at: Cursor,
+  top: Int,
+  continuation: Word,
+  value: Word,
+  state: Word,
+) -> Cursor {
+  if word.kind_of(continuation) != :continuation { fail @fault(at, :not_a_continuation) }
+  id = @memory.claim_continuation(word.index_in(continuation))
+  edit scope = @memory.scopes.all[id]
+  scope.state = state
+  scope.parent = replace(edit @scope, scope.requester)
+  @memory.stack.segments[scope.base].below = Point { segment: @segment, top }
+  paused_at = scope.paused_at
+  @switch_to(paused_at.segment)
+  @deliver(paused_at.top, value)
 }
 
 fn Machine.fault(self, at: Cursor, cause: Cause) -> Fault {

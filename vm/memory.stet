@@ -3,8 +3,8 @@
 import hint
 import ./bytecode { Site }
 import ./pairs { Pairs }
-import ./scopes { Scopes }
-import ./stack { Stack }
+import ./scopes { Scope, Scopes }
+import ./stack { Point, Segment, Stack }
 import ./word { Word }
 
 pub type Memory {
@@ -12,6 +12,7 @@ pub type Memory {
   pub scopes: Scopes = Scopes(),
   pub stack: Stack = Stack(),
   pub pairs: Pairs = Pairs(),
+  pub readonly continuations_copied: Size = 0,
 
   // Values that `release` has yet to let go of. A list of any length is freed without recursion.
   pending: List<Word> = [],
@@ -20,13 +21,7 @@ pub type Memory {
 pub fn Memory.new(sites: [Site]) -> Memory { Memory { sites } }
 
 // Counts one more holder of a value.
-pub inline fn Memory.retain(edit self, value: Word) {
-  match word.kind_of(value) {
-    :number => {}
-    :pair => @pairs.cells[word.index_in(value)].holders += 1
-    :continuation => @scopes.all[word.index_in(value)].holders += 1
-  }
-}
+pub inline fn Memory.retain(edit self, value: Word) { retain(edit @pairs, edit @scopes, value) }
 
 // Counts one less, and frees all that's left without a holder.
 pub inline fn Memory.release(edit self, value: Word) {
@@ -42,6 +37,77 @@ pub inline fn Memory.split(edit self, index: Int) -> (Word, Word) {
   }
 
   halves
+}
+
+// Gives up a continuation in exchange for paused work that nothing else can resume. That's the
+// continuation itself unless it has another holder.
+pub inline fn Memory.claim_continuation(edit self, id: Size) -> Size {
+  if @scopes.all[id].holders == 1 { return id }
+  @scopes.all[id].holders -= 1
+  @copy_continuation(id)
+}
+
+fn Memory.copy_continuation(edit self, id: Size) -> Size {
+  hint.no_inline()
+  @continuations_copied += 1
+  @add_twins(id)
+
+  var original = @scopes.all[id].paused_at
+  var twin = @copy_segment(original)
+  @scopes.all[@twin_of(id)].paused_at = twin
+  loop {
+    Segment { scope, below, .. } = @stack.segments[original.segment]
+    if @scopes.all[scope].base == original.segment {
+      @finish_twin(scope, twin.segment)
+      if scope == id { return @twin_of(id) }
+    }
+
+    original = below
+    above = replace(edit twin, @copy_segment(original))
+    @stack.segments[above.segment].below = twin
+  }
+}
+
+// Makes a twin of each scope in a continuation. They're all made first, since they refer to each
+// other.
+fn Memory.add_twins(edit self, id: Size) {
+  var scope = @innermost_scope(id)
+  loop {
+    twin = @scopes.add(@scopes.all[scope])
+    @scopes.all[scope].twin = twin
+    if scope == id { return }
+    scope = @scope_below(scope)
+  }
+}
+
+// The outermost twin's parent means nothing until it's resumed, and nor does another's requester.
+fn Memory.finish_twin(edit self, scope: Size, base: Size) {
+  Scope { state, parent, requester, twin, .. } = @scopes.all[scope]
+  @retain(state)
+  @scopes.all[twin].base = base
+  @scopes.all[twin].parent = @twin_of(parent)
+  @scopes.all[twin].requester = @twin_of(requester)
+}
+
+fn Memory.copy_segment(edit self, point: Point) -> Point {
+  @stack.each_frame(@sites, point, (frame, site) => {
+    for slot in site.held {
+      retain(edit @pairs, edit @scopes, @stack.words[frame + slot])
+    }
+  })
+
+  @stack.duplicate(point, @twin_of(@stack.segments[point.segment].scope))
+}
+
+inline fn Memory.twin_of(self, scope: Size) -> Size { @scopes.all[scope].twin }
+
+inline fn Memory.innermost_scope(self, continuation: Size) -> Size {
+  @stack.segments[@scopes.all[continuation].paused_at.segment].scope
+}
+
+// The scope whose segments are next down the stack.
+inline fn Memory.scope_below(self, scope: Size) -> Size {
+  @stack.segments[@stack.segments[@scopes.all[scope].base].below.segment].scope
 }
 
 fn Memory.release_all(edit self, first: Word) {
@@ -79,6 +145,14 @@ fn Memory.release_continuation(edit self, id: Size) {
     }
 
     point = segment.below
+  }
+}
+
+inline fn retain(edit pairs: Pairs, edit scopes: Scopes, value: Word) {
+  match word.kind_of(value) {
+    :number => {}
+    :pair => pairs.cells[word.index_in(value)].holders += 1
+    :continuation => scopes.all[word.index_in(value)].holders += 1
   }
 }
 

@@ -11,6 +11,10 @@ pub type Value = number(Int) | pair(PairId) | continuation
 pub type PairId { index: Int }
 
 pub data Statistics {
+  // How many resumptions had to copy their continuation, and how many segments those had in all.
+  continuations_copied: Int,
+  segments_copied: Int,
+
   // What was still allocated at the end, which is just what the result holds.
   pairs_left: Int,
   segments_left: Int,
@@ -21,7 +25,13 @@ pub data Statistics {
 pub type Outcome { result: Word, pairs: List<Pair>, pub readonly statistics: Statistics }
 
 internal fn Outcome.new(result: Word, take memory: Memory) -> Outcome {
-  statistics = Statistics { pairs_left: memory.pairs.in_use, segments_left: memory.stack.in_use }
+  statistics = Statistics {
+    continuations_copied: memory.continuations_copied,
+    segments_copied: memory.stack.copied,
+    pairs_left: memory.pairs.in_use,
+    segments_left: memory.stack.in_use,
+  }
+
   Outcome { result, pairs: take memory.pairs.cells, statistics }
 }
 

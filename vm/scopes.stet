@@ -28,6 +28,9 @@ pub data Scope {
   paused_at: Point = nowhere,
   requester: Size = 0,
   holders: Int = 0,
+
+  // While a continuation is being copied, the scope that stands for this one in the copy.
+  twin: Size = 0,
 }
 
 // The scope that handles a request, and the number of the routine that's its clause.

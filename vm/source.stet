@@ -20,6 +20,7 @@ pub type Action =
   | call(Size)
   | handle(Size, Size)  // A handler and its body.
   | perform(Size)
+  | resume
   | return_with
 
 // An instruction reads all of its inputs before it writes any of its outputs.

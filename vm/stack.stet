@@ -32,6 +32,7 @@ pub type Stack {
   // The first vacant segment of each class. Each one's `below.segment` is the next, or itself.
   vacant: [Size?; class_count] = [none; class_count],
   pub readonly in_use: Size = 0,
+  pub readonly copied: Size = 0,
 }
 
 pub fn Stack.new() -> Stack { Stack {} }
@@ -45,6 +46,18 @@ pub fn Stack.begin(edit self, floor: Floor, scope: Size, below: Point, extent: u
 pub fn Stack.extend(edit self, below: Point, extent: u32) -> Point {
   doubled = min(@segments[below.segment].class + 1, usual_largest_class)
   @link(:segment, @segments[below.segment].scope, below, max(doubled, class_for(extent)))
+}
+
+// Copies the part of a segment that's in use, which ends at `point`, and returns the same point in
+// the copy. The caller has to say what's below it.
+pub fn Stack.duplicate(edit self, point: Point, scope: Size) -> Point {
+  Segment { start, class, .. } = @segments[point.segment]
+  id = @allocate(class)
+  edit twin = @segments[id]
+  twin.scope = scope
+  @words.copy_items(start, twin.start, point.top + 1 - start)
+  @copied += 1
+  Point { segment: id, top: twin.start + point.top - start }
 }
 
 // Calls `visit` with the position and the site of each frame in a segment, from `point` down.
