@@ -1,0 +1,141 @@
+// Runs random programs on both the machine and the model.
+
+import effects {
+  Body, Builder, EffectId, Fault, FunctionId, HandlerId, Operand, Outcome, Program, Value, number,
+}
+import ./model { Argument, Code, Model, Script, Step }
+import ./scripts
+
+data Names { functions: List<FunctionId>, effects: List<EffectId>, handlers: List<HandlerId> }
+
+fn run_on_machine(script: Script) -> Outcome {
+  var builder = Builder()
+  names = Names {
+    functions: List.filled_by(script.function_count, index => {
+      builder.declare("function {index}", script.code[index].parameter_count)
+    }),
+    effects: List.filled_by(script.effect_count, index => builder.effect("effect {index}", 1)),
+    handlers: List.filled_by(script.handlers.size, index => builder.handler("handler {index}")),
+  }
+
+  for index, id in names.functions {
+    code = script.code[index]
+    builder.define(id, (edit f) => {
+      write_code(edit f, names, code, List.filled_by(code.parameter_count, at => f.parameter(at)))
+    })
+  }
+
+  for index, handler in script.handlers {
+    for effect, clause in handler.clauses {
+      code = script.code[clause else continue]
+      builder.on(names.handlers[index], names.effects[effect], (edit f, request) => {
+        write_code(edit f, names, code, [request.continuation, request.state, request.arguments[0]])
+      })
+    }
+
+    on_return = script.code[handler.on_return else continue]
+    builder.on_return(names.handlers[index], (edit f, state, value) => {
+      write_code(edit f, names, on_return, [state, value])
+    })
+  }
+
+  Program(builder).run(names.functions[0])
+}
+
+fn write_code(edit f: Body, names: Names, code: Code, take locals: List<Operand>) {
+  while locals.size < model.local_count { locals.push(f.variable(number(0))) }
+  labels = List.filled_by(code.steps.size, _ => f.label())
+  for at, step in code.steps {
+    f.place(labels[at])
+    given = step.arguments().map(argument => operand(edit f, locals, argument))
+    match step {
+      :set(to, _) => f.set(locals[to], given[0])
+      :blend(to, _, _) => {
+        sum = f.add(f.multiply(number(31), given[0]), given[1])
+        f.set(locals[to], f.remainder(sum, number(10_007)))
+      }
+      :pair(to, _, _) => f.set(locals[to], f.pair(given[0], given[1]))
+      :split(first, second, _) => {
+        halves = f.split(given[0])
+        f.set(locals[first], halves.0)
+        f.set(locals[second], halves.1)
+      }
+      :call(to, callee, _) => f.set(locals[to], f.call(names.functions[callee], given))
+      :handle(to, handler, body, _) => {
+        f.set(
+          locals[to],
+          f.handle(names.handlers[handler], given[0], names.functions[body], given[1..]),
+        )
+      }
+      :perform(to, effect, _) => f.set(locals[to], f.perform(names.effects[effect], given))
+      :resume(to, _) => f.set(locals[to], f.resume(given[0], given[1], given[2]))
+      :jump_if_kind(:number, _, target) => f.jump_if(:is_number(given[0]), labels[target])
+      :jump_if_kind(:pair, _, target) => f.jump_if(:is_pair(given[0]), labels[target])
+      :jump_if_kind(:continuation, _, target) =>
+        f.jump_if(:is_continuation(given[0]), labels[target])
+      :jump_if_less(_, _, target) => f.jump_if(:less(given[0], given[1]), labels[target])
+      :jump(target) => f.jump(labels[target])
+      :return_with(_) => f.return_with(given[0])
+    }
+  }
+}
+
+fn operand(edit f: Body, locals: [Operand], argument: Argument) -> Operand {
+  match argument {
+    :local(local) => locals[local]
+    :number(value) => number(value)
+    :boxed(local) => f.pair(locals[local], number(0))
+  }
+}
+
+// Pairs may share their halves, so they're compared only so far down.
+fn are_alike(outcome: Outcome, got: Value, plain: Model, wanted: model.Value, depth: Int) -> Bool {
+  match (got, wanted) {
+    (:number(a), :number(b)) => a == b
+    (:continuation, :continuation(_)) => true
+    (:pair(id), :pair(index)) => {
+      (halves, wanted_halves) = (outcome.split(id), plain.pairs[index])
+      depth == 0
+        or (are_alike(outcome, halves.0, plain, wanted_halves.0, depth - 1)
+          and are_alike(outcome, halves.1, plain, wanted_halves.1, depth - 1))
+    }
+    else => false
+  }
+}
+
+// Returns the machine's outcome, or none if the model found the program too long to compare.
+fn compare(seed: u64) -> Outcome? {
+  script = scripts.random_script(seed)
+  var plain = Model(script)
+  wanted = plain.run(3000) catch stop {
+    expect stop == :out_of_fuel
+    return none
+  }
+
+  outcome = run_on_machine(script)
+  expect are_alike(outcome, outcome.value(), plain, wanted, 8)
+  expect outcome.statistics.continuations_copied <= plain.resumed_while_held
+
+  // The result is a pair of numbers, unless the program returned something that holds more.
+  if outcome.value() is :pair(id) and outcome.split(id).1 is :number(_) {
+    expect outcome.statistics.pairs_left == 1 and outcome.statistics.segments_left == 0
+  }
+
+  outcome
+}
+
+test "a random program gets the model's result, with no needless copy and no leak" (seed: u64) {
+  _ = compare(seed)
+}
+
+test "so do a thousand fixed ones, most of which finish and many of which make copies" {
+  set_time_limit(120s)
+  var finished = 0, copying = 0
+  for seed in 0..1000 {
+    outcome = compare(u64(seed)) else continue
+    finished += 1
+    copying += Int(outcome.statistics.continuations_copied > 0)
+  }
+
+  expect finished > 700 and copying > 200
+}
