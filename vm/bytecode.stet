@@ -43,6 +43,10 @@ pub type Op =
   | perform(Caller, u32)  // The arguments leave two slots free, for the continuation and the state.
   | resume(u32, Slot, Slot)  // A site, a continuation and a value. The state is the first argument.
   | return_with(Slot)
+  // These end their frame first. They have its size in place of a site, to find their arguments.
+  | tail_call(u32, u32)
+  | tail_handle(u32, u32, u32)
+  | tail_resume(Slot, Slot, Slot)  // A continuation, a value and a state.
   // The machine's own ops, which it reaches by returning from the first frame of a segment.
   | leave_segment
   | leave_scope

@@ -56,6 +56,26 @@ pub fn Flow.dropped(self, at: Size, next: Size) -> List<Size> {
   candidates.filter(local => not @is_live(next, local))
 }
 
+// Whether all that's left after an instruction is to return its result.
+pub fn Flow.is_tail(self, at: Size) -> Bool {
+  var result_local = @instructions[at].outputs[0], next = at + 1
+
+  // A longer path would be a loop.
+  for _ in 0..@instructions.size {
+    Instruction { action, inputs, outputs } = @instructions[next]
+    match action {
+      :label(_) | :jump(_) => {}
+      :set if inputs[0] == :local(result_local) => result_local = outputs[0]
+      :return_with => return inputs[0] == :local(result_local)
+      else => return false
+    }
+
+    next = @successors(next)[0]
+  }
+
+  false
+}
+
 pub fn Flow.successors(self, at: Size) -> List<Size> {
   successors(@instructions, @label_positions, at)
 }

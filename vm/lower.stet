@@ -107,15 +107,23 @@ fn Lowering.emit_instruction(edit self, at: Size) {
     :jump_if(tested, label) => @emit_test(tested, inputs, @mark_for(at, label))
     :call(callee) => {
       @pass(inputs)
+      if @flow.is_tail(at) { return @emit(:tail_call(@frame_size(), u32(callee))) }
       @emit(:call(@add_site(at), u32(callee)))
     }
     :handle(handler, body) => {
       @pass(inputs)
+      if @flow.is_tail(at) {
+        return @emit(:tail_handle(@frame_size(), u32(handler), u32(body)))
+      }
+
       @emit(:handle(@add_site(at).site, u32(handler), u32(body)))
     }
     :perform(effect) => {
       @pass(inputs, clause_parameters)
       @emit(:perform(@add_site(at), u32(effect)))
+    }
+    :resume if @flow.is_tail(at) => {
+      @emit(:tail_resume(@in_slot(inputs[0], 0), @in_slot(inputs[1], 1), @in_slot(inputs[2], 2)))
     }
     :resume => {
       @pass([inputs[2]])
@@ -213,10 +221,12 @@ fn Lowering.argument_slot(edit self, position: Size) -> Slot {
 fn Lowering.add_site(edit self, at: Size) -> Caller {
   output = @flow.instructions[at].outputs[0]
   held = @flow.holding[at + 1].filter(local => local != output).map(local => @slot(local))
-  frame_size = u32(@layout.frame_size)
+  frame_size = @frame_size()
   @bytecode.sites.push(Site { next: @next_address() + 1, frame_size, result: @slot(output), held })
   Caller { site: u32(@bytecode.sites.size - 1), frame_size }
 }
+
+fn Lowering.frame_size(self) -> u32 { u32(@layout.frame_size) }
 
 fn Lowering.slot(self, local: Size) -> Slot { u32(@layout.slots[local]) }
 

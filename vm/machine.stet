@@ -89,6 +89,21 @@ fn Machine.execute(edit self, start: Cursor) -> Word {
         @resume(at, top, @get(at, continuation), @get(at, value), @memory.stack.words[top + 1])
       }
       :return_with(from) => @deliver(at.frame, @get(at, from))
+      :tail_call(frame_size, callee) => {
+        routine = @routines[callee]
+        @memory.stack.words.copy_items(
+          at.frame + frame_size + 1,
+          at.frame + 1,
+          routine.parameter_count,
+        )
+        @enter(at.frame, routine)
+      }
+      :tail_handle(frame_size, handler, body) => {
+        @install(at.frame, at.frame + frame_size + 1, handler, @routines[body])
+      }
+      :tail_resume(continuation, value, state) => {
+        @resume(at, at.frame, @get(at, continuation), @get(at, value), @get(at, state))
+      }
       :leave_segment => @deliver(@pop_segment(), @get(at, 0))
       :leave_scope => @leave_scope(@get(at, 0))
       :halt => {

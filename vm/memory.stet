@@ -20,6 +20,12 @@ pub type Memory {
 
 pub fn Memory.new(sites: [Site]) -> Memory { Memory { sites } }
 
+// The size of the stack, the pairs and the scopes. Freed ones are kept for reuse, so it never
+// falls.
+pub inline fn Memory.bytes(self) -> Int {
+  8 * @stack.words.size + 48 * @stack.segments.size + 24 * @pairs.cells.size + 72 * @scopes.all.size
+}
+
 // Counts one more holder of a value.
 pub inline fn Memory.retain(edit self, value: Word) { retain(edit @pairs, edit @scopes, value) }
 

@@ -15,6 +15,9 @@ pub data Statistics {
   continuations_copied: Int,
   segments_copied: Int,
 
+  // The memory that the run needed for its segments, pairs and handlers.
+  peak_bytes: Int,
+
   // What was still allocated at the end, which is just what the result holds.
   pairs_left: Int,
   segments_left: Int,
@@ -28,6 +31,7 @@ internal fn Outcome.new(result: Word, take memory: Memory) -> Outcome {
   statistics = Statistics {
     continuations_copied: memory.continuations_copied,
     segments_copied: memory.stack.copied,
+    peak_bytes: memory.bytes(),
     pairs_left: memory.pairs.in_use,
     segments_left: memory.stack.in_use,
   }

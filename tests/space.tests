@@ -1,0 +1,83 @@
+// Programs that go on for a long time in constant space.
+
+import effects { Builder, FunctionId, Program, number }
+
+// Expects `function` to return its argument, and to need no more memory for a larger one.
+fn expect_constant_space(builder: Builder, function: FunctionId) {
+  program = Program(builder)
+  (short, long) = (program.run(function, [10]), program.run(function, [5000]))
+  expect short.number() == 10 and long.number() == 5000
+  expect long.statistics.peak_bytes == short.statistics.peak_bytes
+  expect long.statistics.segments_copied == 0
+}
+
+test "a call whose result is returned takes no stack, even by way of a variable and a jump" {
+  var builder = Builder()
+  count = builder.declare("count", 2)
+  builder.define(count, (edit f) => {
+    (left, done) = (f.parameter(0), f.parameter(1))
+    f.when(:less(number(0), left), (edit then) => {
+      then.set(done, then.call(count, [then.subtract(left, number(1)), then.add(done, number(1))]))
+    })
+
+    f.return_with(done)
+  })
+
+  main = builder.function("main", 1, (edit f) => {
+    f.return_with(f.call(count, [f.parameter(0), number(0)]))
+  })
+
+  expect_constant_space(builder, main)
+}
+
+test "a clause can abandon its body and start another, over and over" {
+  var builder = Builder()
+  (retry, retrier) = (builder.effect("retry", 2), builder.handler("retrier"))
+  attempt = builder.function("attempt", 2, (edit f) => {
+    (wanted, made) = (f.parameter(0), f.parameter(1))
+    f.when(:less(made, wanted), (edit then) => {
+      then.perform(retry, [wanted, then.add(made, number(1))])
+    })
+
+    f.return_with(made)
+  })
+
+  builder.on(retrier, retry, (edit f, request) => {
+    f.return_with(f.handle(retrier, number(0), attempt, request.arguments))
+  })
+
+  main = builder.function("main", 1, (edit f) => {
+    f.return_with(f.handle(retrier, number(0), attempt, [f.parameter(0), number(0)]))
+  })
+
+  expect_constant_space(builder, main)
+}
+
+test "two coroutines can take turns for ever" {
+  var builder = Builder()
+  (pass, turns) = (builder.effect("pass", 0), builder.handler("turns"))
+  player = builder.function("player", 1, (edit f) => {
+    played = f.variable(number(0))
+    f.repeat_while(:less(played, f.parameter(0)), (edit step) => {
+      step.perform(pass, [])
+      step.set(played, step.add(played, number(1)))
+    })
+
+    f.return_with(played)
+  })
+
+  // The state is the other player, or at first the number to start it with.
+  builder.on(turns, pass, (edit f, request) => {
+    f.when(:is_number(request.state), (edit then) => {
+      then.return_with(then.handle(turns, request.continuation, player, [request.state]))
+    })
+
+    f.return_with(f.resume(request.state, number(0), request.continuation))
+  })
+
+  main = builder.function("main", 1, (edit f) => {
+    f.return_with(f.handle(turns, f.parameter(0), player, [f.parameter(0)]))
+  })
+
+  expect_constant_space(builder, main)
+}
