@@ -1,4 +1,6 @@
-import effects { Body, BuildError, Builder, FunctionId, HandlerId, Outcome, Program, number }
+import effects {
+  Body, BuildError, Builder, EffectId, FunctionId, HandlerId, Outcome, Program, number,
+}
 
 // Adds a function called main, and runs it.
 pub fn run_main(
@@ -46,4 +48,33 @@ pub fn bury(edit builder: Builder, depth: Int, bottom: FunctionId) -> FunctionId
 
 pub fn holds_nothing(outcome: Outcome) -> Bool {
   outcome.statistics.pairs_left == 0 and outcome.statistics.segments_left == 0
+}
+
+// A handler that resumes with 1, 2, ... `times`, and adds up the results.
+pub fn repeater(edit builder: Builder, effect: EffectId, times: Int) -> HandlerId {
+  handler = builder.handler("repeater")
+  builder.on(handler, effect, (edit f, request) => {
+    var sum = number(0)
+    for n in 1..=times {
+      sum = f.add(sum, f.resume(request.continuation, number(n), request.state))
+    }
+
+    f.return_with(sum)
+  })
+
+  handler
+}
+
+// A handler that answers with its state, and adds 1 to it.
+pub fn counter(edit builder: Builder, effect: EffectId) -> HandlerId {
+  handler = builder.handler("counter")
+  builder.on(handler, effect, (edit f, request) => {
+    f.return_with(f.resume(request.continuation, request.state, f.add(request.state, number(1))))
+  })
+
+  handler
+}
+
+pub fn asker(edit builder: Builder, effect: EffectId) -> FunctionId {
+  builder.function("asker", 0, (edit f) => f.return_with(f.perform(effect, [])))
 }

@@ -1,35 +1,8 @@
 // What a resumption starts with, and when that takes a copy.
 
-import effects { Builder, EffectId, Fault, FunctionId, HandlerId, Program, number }
-import ./helpers { bury, evaluate, holds_nothing, run_main, run_under, wrap }
-
-// A handler that resumes with 1, 2, ... `times`, and adds up the results.
-fn repeater(edit builder: Builder, effect: EffectId, times: Int) -> HandlerId {
-  handler = builder.handler("repeater")
-  builder.on(handler, effect, (edit f, request) => {
-    var sum = number(0)
-    for n in 1..=times {
-      sum = f.add(sum, f.resume(request.continuation, number(n), request.state))
-    }
-
-    f.return_with(sum)
-  })
-
-  handler
-}
-
-// A handler that answers with its state, and adds 1 to it.
-fn counter(edit builder: Builder, effect: EffectId) -> HandlerId {
-  handler = builder.handler("counter")
-  builder.on(handler, effect, (edit f, request) => {
-    f.return_with(f.resume(request.continuation, request.state, f.add(request.state, number(1))))
-  })
-
-  handler
-}
-
-fn asker(edit builder: Builder, effect: EffectId) -> FunctionId {
-  builder.function("asker", 0, (edit f) => f.return_with(f.perform(effect, [])))
+import effects { Builder, Fault, FunctionId, Program, number }
+import ./helpers {
+  asker, bury, counter, evaluate, holds_nothing, repeater, run_main, run_under, wrap,
 }
 
 test "each resumption starts with the locals as they were captured" {

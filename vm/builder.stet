@@ -86,6 +86,7 @@ pub fn Builder.on<E>(
     })
   })
 
+  @source.functions[clause.index].is_clause = true
   @source.handlers[handler.index].clauses[effect.index] = clause.index
 }
 

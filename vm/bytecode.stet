@@ -47,6 +47,9 @@ pub type Op =
   | tail_call(u32, u32)
   | tail_handle(u32, u32, u32)
   | tail_resume(Slot, Slot, Slot)  // A continuation, a value and a state.
+  // The two ways that a clause stops running in place.
+  | answer(Slot, Slot)             // A value and a state.
+  | capture(u32, u32)              // The size of the clause's frame, and its routine.
   // The machine's own ops, which it reaches by returning from the first frame of a segment.
   | leave_segment
   | leave_scope
@@ -57,11 +60,23 @@ pub type Op =
 pub data Caller { site: u32, frame_size: u32 }
 
 // A place where a frame waits for a value, which goes in the slot `result`. `held` is the slots
-// that may hold a pair or a continuation meanwhile.
-pub data Site { next: Address, frame_size: u32, result: Slot, held: List<Slot> = [] }
+// that may hold a pair or a continuation meanwhile. In a clause that's running in place, the
+// continuation hasn't been made, so its slot only says which scope the clause is for, and isn't
+// held.
+pub data Site {
+  next: Address,
+  frame_size: u32,
+  result: Slot,
+  held: List<Slot> = [],
+  is_in_place: Bool = false,
+}
+
+// Where a clause has its first two parameters.
+pub const continuation_slot: Slot = 1
+pub const state_slot: Slot = 2
 
 // `extent` is how many slots a call needs, which are the frame and the arguments that it passes.
-pub data Routine { entry: Address, extent: u32, parameter_count: u32 }
+pub data Routine { entry: Address, extent: u32, parameter_count: u32, starts_in_place: Bool }
 
 // A segment begins with a frame of one slot, which waits at one of these sites.
 pub table Floor | op: Op {

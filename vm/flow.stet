@@ -82,7 +82,7 @@ pub fn Flow.successors(self, at: Size) -> List<Size> {
 
 pub fn Flow.position_of(self, label: Size) -> Size { position_of(@label_positions, label) }
 
-fn Flow.predecessors(self) -> List<List<Size>> {
+pub fn Flow.predecessors(self) -> List<List<Size>> {
   var before = List.filled(@instructions.size, List<Size>())
   for at in 0..@instructions.size {
     for next in @successors(at) { before[next].push(at) }

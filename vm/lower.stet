@@ -1,5 +1,6 @@
 // Compiles a program's instructions to ops.
 
+import ./answers
 import ./bytecode { Address, Bytecode, Caller, Op, Routine, Site, Slot, Small }
 import ./flow { Flow }
 import ./slots { Layout }
@@ -9,18 +10,25 @@ import ./source {
 import ./word
 
 // The state of compiling one function. Until it ends, a jump's target is an index into `marks`,
-// which has the address of each instruction and then of each detour.
+// which has the address of each instruction, then of each one's in-place version, and then of each
+// detour.
 type Lowering {
   bytecode: Bytecode,
   flow: Flow,
   layout: Layout,
+
+  // The instructions that get a second version, which runs in place (see answers.stet).
+  in_place: List<Bool>,
   marks: List<Address>,
   extent: Size,
   detours: List<Detour> = [],
 }
 
+// One version of an instruction.
+data Place { at: Size, is_in_place: Bool }
+
 // A jump that has work to do on the way goes to ops after the function's own, which do that work.
-data Detour { mark: Address, from: Size, to: Size }
+data Detour { mark: Address, from: Place, to: Size }
 
 pub fn lower(source: Source) -> Bytecode fails BuildError {
   var bytecode = Bytecode.new(source)
@@ -31,12 +39,14 @@ pub fn lower(source: Source) -> Bytecode fails BuildError {
 fn with_function(take bytecode: Bytecode, function: Function) -> Bytecode {
   flow = Flow(function)
   layout = Layout(function, flow)
+  size = flow.instructions.size
+  in_place = if function.is_clause { answers.find_in_place(flow) } else { List.filled(size, false) }
   entry = bytecode.ops.size
-  marks = List<Address>.filled(flow.instructions.size, 0)
+  marks = List<Address>.filled(2 * size, 0)
 
   // A frame that waits needs one more slot, for its site.
   extent = layout.frame_size + 1
-  var lowering = Lowering { bytecode, flow, layout, marks, extent }
+  var lowering = Lowering { bytecode, flow, layout, in_place, marks, extent }
   lowering.emit_entry(function.parameter_count)
   lowering.emit_instructions()
   lowering.emit_detours()
@@ -51,6 +61,7 @@ fn Lowering.finish(take self, function: Function, entry: Size) -> Bytecode {
     entry: u32(entry),
     extent: u32(@extent),
     parameter_count: u32(function.parameter_count),
+    starts_in_place: @in_place[0],
   })
 
   bytecode
@@ -63,26 +74,53 @@ fn Lowering.emit_entry(edit self, parameter_count: Size) {
 }
 
 fn Lowering.emit_instructions(edit self) {
-  for at in 0..@flow.instructions.size {
-    @marks[at] = @next_address()
-    action = @flow.instructions[at].action
-    if action.takes_inputs() { @retain_inputs(at) }
-    @emit_instruction(at)
-    if action.falls_through() { @emit_edge(at, at + 1) }
+  if @in_place[0] {
+    for at in 0..@in_place.size {
+      if @in_place[at] { @emit_version(Place { at, is_in_place: true }) }
+    }
+  }
+
+  for at in 0..@in_place.size { @emit_version(Place { at, is_in_place: false }) }
+}
+
+fn Lowering.emit_version(edit self, place: Place) {
+  @marks[@mark_of(place)] = @next_address()
+  action = @flow.instructions[place.at].action
+  if action.takes_inputs() { @retain_inputs(place.at) }
+  if place.is_in_place and answers.is_answer(@flow, place.at) {
+    inputs = copy @flow.instructions[place.at].inputs
+    return @emit(:answer(@in_slot(inputs[1], 0), @in_slot(inputs[2], 1)))
+  }
+
+  @emit_instruction(place)
+  if action.falls_through() {
+    next = @emit_edge(place, place.at + 1)
+    if next.is_in_place != place.is_in_place { @emit(:jump(@mark_of(next))) }
   }
 }
 
 fn Lowering.emit_detours(edit self) {
   for detour in @detours.take() {
     @marks[detour.mark] = @next_address()
-    @emit_edge(detour.from, detour.to)
-    @emit(:jump(u32(detour.to)))
+    next = @emit_edge(detour.from, detour.to)
+    @emit(:jump(@mark_of(next)))
   }
 }
 
-// Emits what has to happen between an instruction and one that follows it.
-fn Lowering.emit_edge(edit self, from: Size, to: Size) {
-  for local in @flow.dropped(from, to) { @emit(:release(@slot(local))) }
+// Emits what has to happen between an instruction and one that follows it, and returns which
+// version of that one comes next.
+fn Lowering.emit_edge(edit self, from: Place, to: Size) -> Place {
+  next = @following(from, to)
+  if next.is_in_place != from.is_in_place {
+    @emit(:capture(@frame_size(), u32(@bytecode.routines.size)))
+  }
+
+  for local in @flow.dropped(from.at, to) { @emit(:release(@slot(local))) }
+  next
+}
+
+fn Lowering.following(self, from: Place, to: Size) -> Place {
+  Place { at: to, is_in_place: from.is_in_place and @in_place[to] }
 }
 
 // A local gives its value away on its last use, and has to share it on any other.
@@ -94,7 +132,8 @@ fn Lowering.retain_inputs(edit self, at: Size) {
   }
 }
 
-fn Lowering.emit_instruction(edit self, at: Size) {
+fn Lowering.emit_instruction(edit self, place: Place) {
+  at = place.at
   Instruction { action, inputs, outputs } = copy @flow.instructions[at]
   results = outputs.map(local => @slot(local))
   match action {
@@ -103,12 +142,12 @@ fn Lowering.emit_instruction(edit self, at: Size) {
     :pair => @emit(:pair(results[0], @in_slot(inputs[0], 0), @in_slot(inputs[1], 1)))
     :split => @emit(:split(results[0], results[1], @in_slot(inputs[0], 0)))
     :label(_) => {}
-    :jump(label) => @emit(:jump(@mark_for(at, label)))
-    :jump_if(tested, label) => @emit_test(tested, inputs, @mark_for(at, label))
+    :jump(label) => @emit(:jump(@mark_for(place, label)))
+    :jump_if(tested, label) => @emit_test(tested, inputs, @mark_for(place, label))
     :call(callee) => {
       @pass(inputs)
       if @flow.is_tail(at) { return @emit(:tail_call(@frame_size(), u32(callee))) }
-      @emit(:call(@add_site(at), u32(callee)))
+      @emit(:call(@add_site(place), u32(callee)))
     }
     :handle(handler, body) => {
       @pass(inputs)
@@ -116,11 +155,11 @@ fn Lowering.emit_instruction(edit self, at: Size) {
         return @emit(:tail_handle(@frame_size(), u32(handler), u32(body)))
       }
 
-      @emit(:handle(@add_site(at).site, u32(handler), u32(body)))
+      @emit(:handle(@add_site(place).site, u32(handler), u32(body)))
     }
     :perform(effect) => {
       @pass(inputs, clause_parameters)
-      @emit(:perform(@add_site(at), u32(effect)))
+      @emit(:perform(@add_site(place), u32(effect)))
     }
     :resume if @flow.is_tail(at) => {
       @emit(:tail_resume(@in_slot(inputs[0], 0), @in_slot(inputs[1], 1), @in_slot(inputs[2], 2)))
@@ -128,7 +167,7 @@ fn Lowering.emit_instruction(edit self, at: Size) {
     :resume => {
       @pass([inputs[2]])
       (continuation, value) = (@in_slot(inputs[0], 1), @in_slot(inputs[1], 2))
-      @emit(:resume(@add_site(at).site, continuation, value))
+      @emit(:resume(@add_site(place).site, continuation, value))
     }
     :return_with => @emit(:return_with(@in_slot(inputs[0], 0)))
   }
@@ -218,11 +257,22 @@ fn Lowering.argument_slot(edit self, position: Size) -> Slot {
 }
 
 // Adds the site where an instruction waits, for the op that's emitted next.
-fn Lowering.add_site(edit self, at: Size) -> Caller {
+fn Lowering.add_site(edit self, place: Place) -> Caller {
+  Place { at, is_in_place } = place
   output = @flow.instructions[at].outputs[0]
-  held = @flow.holding[at + 1].filter(local => local != output).map(local => @slot(local))
+  held = @flow.holding[at + 1]
+    .filter(local => local != output and not (is_in_place and local == answers.continuation))
+    .map(local => @slot(local))
+
   frame_size = @frame_size()
-  @bytecode.sites.push(Site { next: @next_address() + 1, frame_size, result: @slot(output), held })
+  @bytecode.sites.push(Site {
+    next: @next_address() + 1,
+    frame_size,
+    result: @slot(output),
+    held,
+    is_in_place,
+  })
+
   Caller { site: u32(@bytecode.sites.size - 1), frame_size }
 }
 
@@ -231,13 +281,21 @@ fn Lowering.frame_size(self) -> u32 { u32(@layout.frame_size) }
 fn Lowering.slot(self, local: Size) -> Slot { u32(@layout.slots[local]) }
 
 // The mark that takes the instruction at `from` to a label.
-fn Lowering.mark_for(edit self, from: Size, label: Size) -> Address {
+fn Lowering.mark_for(edit self, from: Place, label: Size) -> Address {
   to = @flow.position_of(label)
-  if @flow.dropped(from, to).is_empty() { return u32(to) }
+  next = @following(from, to)
+  if next.is_in_place == from.is_in_place and @flow.dropped(from.at, to).is_empty() {
+    return @mark_of(next)
+  }
+
   mark = u32(@marks.size)
   @marks.push(0)
   @detours.push(Detour { mark, from, to })
   mark
+}
+
+fn Lowering.mark_of(self, place: Place) -> Address {
+  u32(if place.is_in_place { @in_place.size + place.at } else { place.at })
 }
 
 fn Lowering.next_address(self) -> Address { u32(@bytecode.ops.size) }

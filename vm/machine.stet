@@ -1,7 +1,7 @@
 // Runs bytecode. A Machine is used for one run, so nothing has to be tidied up after a fault.
 
 import hint
-import ./bytecode { Bytecode, Caller, Op, Routine, Site, Slot }
+import ./bytecode { Bytecode, Caller, Op, Routine, Site, Slot, continuation_slot, state_slot }
 import ./fault { Cause, Fault }
 import ./memory { Memory }
 import ./scopes { Scope, outermost }
@@ -103,6 +103,13 @@ fn Machine.execute(edit self, start: Cursor) -> Word {
       }
       :tail_resume(continuation, value, state) => {
         @resume(at, at.frame, @get(at, continuation), @get(at, value), @get(at, state))
+      }
+      :answer(value, state) => @answer(at, @get(at, value), @get(at, state))
+      :capture(frame_size, routine) => {
+        Cursor {
+          ..at.advanced(),
+          frame: @capture(at.frame, frame_size - 1, @routines[routine].extent),
+        }
       }
       :leave_segment => @deliver(@pop_segment(), @get(at, 0))
       :leave_scope => @leave_scope(@get(at, 0))
@@ -243,24 +250,43 @@ fn Machine.leave_scope(edit self, value: Word) -> Cursor {
   Cursor { address: @routines[clause].entry, frame }
 }
 
-// Cuts the stack at the handler of a request, and starts its clause on what's left.
-fn Machine.perform(edit self, at: Cursor, top: Int, effect: u32) -> Cursor {
+// Starts the clause for a request, whose arguments are above `top`. From here on, requests go to
+// the handlers outside the clause's own.
+inline fn Machine.perform(edit self, at: Cursor, top: Int, effect: u32) -> Cursor {
   route = @memory.scopes.route(@bytecode, @scope, effect)
     else fail @fault(at, :unhandled(@bytecode.effects[effect].name))
 
   edit scope = @memory.scopes.all[route.scope]
-  @memory.stack.words[top + 1] = word.of_continuation(route.scope)
-  @memory.stack.words[top + 2] = replace(edit scope.state, 0)
-  scope.paused_at = Point { segment: @segment, top }
+  @memory.stack.words[top + continuation_slot] = word.of_continuation(route.scope)
+  @memory.stack.words[top + state_slot] = replace(edit scope.state, 0)
   scope.requester = replace(edit @scope, scope.parent)
+
+  clause = @routines[route.clause]
+  if clause.starts_in_place { return @enter(top, clause) }
+  Cursor { address: clause.entry, frame: @capture(top, clause.parameter_count, clause.extent) }
+}
+
+// Ends a clause that has run in place.
+inline fn Machine.answer(edit self, at: Cursor, value: Word, state: Word) -> Cursor {
+  edit scope = @memory.scopes.all[word.index_in(@get(at, continuation_slot))]
+  scope.state = state
+  @scope = scope.requester
+  @deliver(at.frame, value)
+}
+
+// Cuts off the stack between a clause's frame and its handler, as a continuation. The frame's
+// `local_count` locals move down to what's left, and this returns their new frame.
+fn Machine.capture(edit self, frame: Int, local_count: u32, extent: u32) -> Int {
+  edit scope = @memory.scopes.all[word.index_in(@memory.stack.words[frame + continuation_slot])]
+  scope.paused_at = Point { segment: @segment, top: frame }
   scope.holders = 1
+  @memory.continuations_captured += 1
 
   below = @memory.stack.segments[scope.base].below
   @switch_to(below.segment)
-  clause = @routines[route.clause]
-  frame = @room_at(below.top, clause.extent)
-  @memory.stack.words.copy_items(top + 1, frame + 1, clause.parameter_count)
-  Cursor { address: clause.entry, frame }
+  moved = @room_at(below.top, extent)
+  @memory.stack.words.copy_items(frame + 1, moved + 1, local_count)
+  moved
 }
 
 // Links paused work on top of the stack, at `top`, and answers its request.

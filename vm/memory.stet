@@ -1,7 +1,7 @@
 // All that a run allocates, and the counting of who holds it.
 
 import hint
-import ./bytecode { Site }
+import ./bytecode { Site, continuation_slot }
 import ./pairs { Pairs }
 import ./scopes { Scope, Scopes }
 import ./stack { Point, Segment, Stack }
@@ -12,6 +12,7 @@ pub type Memory {
   pub scopes: Scopes = Scopes(),
   pub stack: Stack = Stack(),
   pub pairs: Pairs = Pairs(),
+  pub continuations_captured: Size = 0,
   pub readonly continuations_copied: Size = 0,
 
   // Values that `release` has yet to let go of. A list of any length is freed without recursion.
@@ -86,7 +87,8 @@ fn Memory.add_twins(edit self, id: Size) {
   }
 }
 
-// The outermost twin's parent means nothing until it's resumed, and nor does another's requester.
+// The outermost twin's parent means nothing until it's resumed, and nor does the requester of a
+// scope that has no request to answer.
 fn Memory.finish_twin(edit self, scope: Size, base: Size) {
   Scope { state, parent, requester, twin, .. } = @scopes.all[scope]
   @retain(state)
@@ -96,13 +98,16 @@ fn Memory.finish_twin(edit self, scope: Size, base: Size) {
 }
 
 fn Memory.copy_segment(edit self, point: Point) -> Point {
-  @stack.each_frame(@sites, point, (frame, site) => {
-    for slot in site.held {
-      retain(edit @pairs, edit @scopes, @stack.words[frame + slot])
+  twin = @stack.duplicate(point, @twin_of(@stack.segments[point.segment].scope))
+  @stack.each_frame(@sites, twin, (edit frame, site) => {
+    for slot in site.held { retain(edit @pairs, edit @scopes, frame[slot]) }
+    if site.is_in_place {
+      scope = word.index_in(frame[continuation_slot])
+      frame[continuation_slot] = word.of_continuation(@scopes.all[scope].twin)
     }
   })
 
-  @stack.duplicate(point, @twin_of(@stack.segments[point.segment].scope))
+  twin
 }
 
 inline fn Memory.twin_of(self, scope: Size) -> Size { @scopes.all[scope].twin }
@@ -138,8 +143,8 @@ fn Memory.release_continuation(edit self, id: Size) {
 
   var point = @scopes.all[id].paused_at
   loop {
-    @stack.each_frame(@sites, point, (frame, site) => {
-      for slot in site.held { postpone(edit @pending, @stack.words[frame + slot]) }
+    @stack.each_frame(@sites, point, (edit frame, site) => {
+      for slot in site.held { postpone(edit @pending, frame[slot]) }
     })
 
     segment = @stack.segments[point.segment]

@@ -11,6 +11,9 @@ pub type Value = number(Int) | pair(PairId) | continuation
 pub type PairId { index: Int }
 
 pub data Statistics {
+  // How many requests cut the stack. One whose clause simply answers and resumes doesn't.
+  continuations_captured: Int,
+
   // How many resumptions had to copy their continuation, and how many segments those had in all.
   continuations_copied: Int,
   segments_copied: Int,
@@ -29,6 +32,7 @@ pub type Outcome { result: Word, pairs: List<Pair>, pub readonly statistics: Sta
 
 internal fn Outcome.new(result: Word, take memory: Memory) -> Outcome {
   statistics = Statistics {
+    continuations_captured: memory.continuations_captured,
     continuations_copied: memory.continuations_copied,
     segments_copied: memory.stack.copied,
     peak_bytes: memory.bytes(),

@@ -23,10 +23,13 @@ pub data Scope {
   // The body's first segment. What's below that is waiting for the handler's result.
   base: Size = 0,
 
-  // While this scope is a continuation: where the request was made, in which scope, and how many
-  // holders could resume it.
-  paused_at: Point = nowhere,
+  // The scope that made the request which this one has yet to answer. There's at most one, since no
+  // request can reach this scope meanwhile.
   requester: Size = 0,
+
+  // While this scope is a continuation: where the request was made, and how many holders could
+  // resume it.
+  paused_at: Point = nowhere,
   holders: Int = 0,
 
   // While a continuation is being copied, the scope that stands for this one in the copy.

@@ -30,6 +30,7 @@ pub data Instruction { action: Action, inputs: List<Input> = [], outputs: List<S
 pub data Function {
   name: Text,
   parameter_count: Size,
+  is_clause: Bool = false,
   local_count: Size = 0,
   label_count: Size = 0,
   instructions: List<Instruction> = [],

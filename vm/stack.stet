@@ -60,14 +60,19 @@ pub fn Stack.duplicate(edit self, point: Point, scope: Size) -> Point {
   Point { segment: id, top: twin.start + point.top - start }
 }
 
-// Calls `visit` with the position and the site of each frame in a segment, from `point` down.
-pub inline fn Stack.each_frame(self, sites: [Site], point: Point, visit: fn(Int, Site)) {
+// Calls `visit` with the slots and the site of each frame in a segment, from `point` down.
+pub inline fn Stack.each_frame(
+  edit self,
+  sites: [Site],
+  point: Point,
+  visit: fn(edit [Word], Site),
+) {
   bottom = @segments[point.segment].start + 1
   var top = Int(point.top)
   while top > bottom {
     site = sites[@words[top]]
+    visit(edit @words[top - site.frame_size..top], site)
     top -= site.frame_size
-    visit(top, site)
   }
 }
 
