@@ -1,7 +1,7 @@
 // Where a request goes.
 
 import effects { Builder, EffectId, Fault, FunctionId, HandlerId, Program, number }
-import ./helpers { bury, holds_nothing, run_main, run_under, wrap }
+import ./helpers { bury, counter, holds_nothing, run_main, run_under, wrap }
 
 // A handler that never resumes, and returns its state plus the request's argument.
 fn catcher(edit builder: Builder, effect: EffectId) -> HandlerId {
@@ -85,4 +85,45 @@ test "work that's never resumed is freed without being copied, with all that it 
   handler = catcher(edit builder, throw)
   outcome = run_under(builder, handler, body)
   expect outcome.number() == 1 and holds_nothing(outcome)
+}
+
+test "each of very many effects finds its own handler, time after time" {
+  var builder = Builder()
+  kinds = List.filled_by(130, index => builder.effect("effect {index}", 0))
+  var body = builder.function("body", 0, (edit f) => {
+    var list = number(0)
+    for index in [0, 64, 128, 129, 0, 64] { list = f.pair(f.perform(kinds[index], []), list) }
+    f.return_with(list)
+  })
+
+  for index, kind in kinds {
+    body = wrap(edit builder, counter(edit builder, kind), index, body)
+  }
+
+  expect Program(builder).run(body).numbers() == [65, 1, 129, 128, 64, 0]
+}
+
+test "work that's moved, without a copy, stops asking the handler that it used to" {
+  var builder = Builder()
+  (next, pause) = (builder.effect("next", 0), builder.effect("pause", 0))
+  (count, escape) = (counter(edit builder, next), builder.handler("escape"))
+  builder.on(escape, pause, (edit f, request) => f.return_with(request.continuation))
+  body = builder.function("body", 0, (edit f) => {
+    before = f.perform(next, [])
+    f.perform(pause, [])
+    f.return_with(f.pair(before, f.pair(f.perform(next, []), number(0))))
+  })
+
+  inner = wrap(edit builder, builder.handler("idle"), 0, body)
+  start = wrap(edit builder, escape, 0, inner)
+  finish = builder.function("finish", 1, (edit f) => {
+    f.return_with(f.resume(f.parameter(0), number(0), number(0)))
+  })
+
+  middle = builder.function("middle", 0, (edit f) => {
+    f.return_with(f.handle(count, number(500), finish, [f.call(start, [])]))
+  })
+
+  outcome = run_under(builder, count, middle)
+  expect outcome.numbers() == [0, 500] and outcome.statistics.continuations_copied == 0
 }

@@ -32,7 +32,7 @@ pub fn Machine.new(bytecode: Bytecode) -> Machine {
     sites: bytecode.sites,
     routines: bytecode.routines,
     bytecode,
-    memory: Memory(bytecode.sites),
+    memory: Memory(bytecode),
   }
 }
 
@@ -253,7 +253,7 @@ fn Machine.leave_scope(edit self, value: Word) -> Cursor {
 // Starts the clause for a request, whose arguments are above `top`. From here on, requests go to
 // the handlers outside the clause's own.
 inline fn Machine.perform(edit self, at: Cursor, top: Int, effect: u32) -> Cursor {
-  route = @memory.scopes.route(@bytecode, @scope, effect)
+  route = @memory.scopes.route(@bytecode.handlers, @scope, effect)
     else fail @fault(at, :unhandled(@bytecode.effects[effect].name))
 
   edit scope = @memory.scopes.all[route.scope]
@@ -277,7 +277,9 @@ inline fn Machine.answer(edit self, at: Cursor, value: Word, state: Word) -> Cur
 // Cuts off the stack between a clause's frame and its handler, as a continuation. The frame's
 // `local_count` locals move down to what's left, and this returns their new frame.
 fn Machine.capture(edit self, frame: Int, local_count: u32, extent: u32) -> Int {
+  parent_stamp = @memory.scopes.all[@scope].stamp
   edit scope = @memory.scopes.all[word.index_in(@memory.stack.words[frame + continuation_slot])]
+  scope.parent_stamp = parent_stamp
   scope.paused_at = Point { segment: @segment, top: frame }
   scope.holders = 1
   @memory.continuations_captured += 1
@@ -300,9 +302,10 @@ fn Machine.resume(
 ) -> Cursor {
   if word.kind_of(continuation) != :continuation { fail @fault(at, :not_a_continuation) }
   id = @memory.claim_continuation(word.index_in(continuation))
+  @memory.adopt(id, @scope)
   edit scope = @memory.scopes.all[id]
   scope.state = state
-  scope.parent = replace(edit @scope, scope.requester)
+  @scope = scope.requester
   @memory.stack.segments[scope.base].below = Point { segment: @segment, top }
   paused_at = scope.paused_at
   @switch_to(paused_at.segment)

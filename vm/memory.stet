@@ -1,7 +1,7 @@
 // All that a run allocates, and the counting of who holds it.
 
 import hint
-import ./bytecode { Site, continuation_slot }
+import ./bytecode { Bytecode, Site, continuation_slot }
 import ./pairs { Pairs }
 import ./scopes { Scope, Scopes }
 import ./stack { Point, Segment, Stack }
@@ -9,7 +9,7 @@ import ./word { Word }
 
 pub type Memory {
   sites: [Site],
-  pub scopes: Scopes = Scopes(),
+  pub scopes: Scopes,
   pub stack: Stack = Stack(),
   pub pairs: Pairs = Pairs(),
   pub continuations_captured: Size = 0,
@@ -19,12 +19,14 @@ pub type Memory {
   pending: List<Word> = [],
 }
 
-pub fn Memory.new(sites: [Site]) -> Memory { Memory { sites } }
+pub fn Memory.new(bytecode: Bytecode) -> Memory {
+  Memory { sites: bytecode.sites, scopes: Scopes(bytecode.effects.size) }
+}
 
 // The size of the stack, the pairs and the scopes. Freed ones are kept for reuse, so it never
 // falls.
 pub inline fn Memory.bytes(self) -> Int {
-  8 * @stack.words.size + 48 * @stack.segments.size + 24 * @pairs.cells.size + 72 * @scopes.all.size
+  8 * @stack.words.size + 48 * @stack.segments.size + 24 * @pairs.cells.size + @scopes.bytes()
 }
 
 // Counts one more holder of a value.
@@ -54,10 +56,23 @@ pub inline fn Memory.claim_continuation(edit self, id: Size) -> Size {
   @copy_continuation(id)
 }
 
+// Puts a continuation's scopes inside `parent`. Their routes stay good if that's where they were.
+pub inline fn Memory.adopt(edit self, id: Size, parent: Size) {
+  @scopes.all[id].parent = parent
+  if @scopes.all[id].parent_stamp != @scopes.all[parent].stamp {
+    @each_scope(id, (edit scopes, scope) => scopes.forget_routes(scope))
+  }
+}
+
 fn Memory.copy_continuation(edit self, id: Size) -> Size {
   hint.no_inline()
   @continuations_copied += 1
-  @add_twins(id)
+
+  // The scopes refer to each other, so their twins are all made first.
+  @each_scope(id, (edit scopes, scope) => {
+    twin = scopes.add(scopes.all[scope])
+    scopes.all[scope].twin = twin
+  })
 
   var original = @scopes.all[id].paused_at
   var twin = @copy_segment(original)
@@ -72,18 +87,6 @@ fn Memory.copy_continuation(edit self, id: Size) -> Size {
     original = below
     above = replace(edit twin, @copy_segment(original))
     @stack.segments[above.segment].below = twin
-  }
-}
-
-// Makes a twin of each scope in a continuation. They're all made first, since they refer to each
-// other.
-fn Memory.add_twins(edit self, id: Size) {
-  var scope = @innermost_scope(id)
-  loop {
-    twin = @scopes.add(@scopes.all[scope])
-    @scopes.all[scope].twin = twin
-    if scope == id { return }
-    scope = @scope_below(scope)
   }
 }
 
@@ -112,13 +115,16 @@ fn Memory.copy_segment(edit self, point: Point) -> Point {
 
 inline fn Memory.twin_of(self, scope: Size) -> Size { @scopes.all[scope].twin }
 
-inline fn Memory.innermost_scope(self, continuation: Size) -> Size {
-  @stack.segments[@scopes.all[continuation].paused_at.segment].scope
-}
-
-// The scope whose segments are next down the stack.
-inline fn Memory.scope_below(self, scope: Size) -> Size {
-  @stack.segments[@stack.segments[@scopes.all[scope].base].below.segment].scope
+// Visits each scope of a continuation, innermost first. It follows the segments, since the parents
+// skip the scopes that are under a clause which is running in place.
+inline fn Memory.each_scope(edit self, id: Size, visit: fn(edit Scopes, Size)) {
+  var segment = @scopes.all[id].paused_at.segment
+  loop {
+    scope = @stack.segments[segment].scope
+    visit(edit @scopes, scope)
+    if scope == id { return }
+    segment = @stack.segments[@scopes.all[scope].base].below.segment
+  }
 }
 
 fn Memory.release_all(edit self, first: Word) {
