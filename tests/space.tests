@@ -1,6 +1,6 @@
-// Programs that go on for a long time in constant space.
+// How much memory a program takes.
 
-import effects { Builder, FunctionId, Program, number }
+import effects { Builder, Fault, FunctionId, Program, number }
 
 // Expects `function` to return its argument, and to need no more memory for a larger one.
 fn expect_constant_space(builder: Builder, function: FunctionId) {
@@ -80,4 +80,38 @@ test "two coroutines can take turns for ever" {
   })
 
   expect_constant_space(builder, main)
+}
+
+type Runaway = calls | handlers | pairs | copies
+
+test "a program that would take all of the memory is stopped at max_bytes" {
+  runaway = each(Runaway.all)
+  var builder = Builder()
+  (pause, keeper) = (builder.effect("pause", 0), builder.handler("keeper"))
+  builder.on(keeper, pause, (edit f, request) => f.return_with(request.continuation))
+
+  // It resumes what it's given, with the same again, and so runs inside a copy of itself.
+  echo = builder.function("echo", 0, (edit f) => {
+    given = f.perform(pause, [])
+    f.return_with(f.resume(given, given, number(0)))
+  })
+
+  main = builder.declare("main", 1)
+  builder.define(main, (edit f) => {
+    given = f.parameter(0)
+    f.return_with(match runaway {
+      :calls => f.add(f.call(main, [given]), number(1))
+      :handlers => f.handle(keeper, number(0), main, [given])
+      :pairs => f.call(main, [f.pair(given, given)])
+      :copies => {
+        paused = f.handle(keeper, number(0), echo, [])
+        f.resume(paused, paused, number(0))
+      }
+    })
+  })
+
+  expect Program(builder).run(main, [0], max_bytes: 100_000) fails Fault {
+    cause: :out_of_memory,
+    ..,
+  }
 }

@@ -10,6 +10,7 @@ pub type Cause =
   | overflow
   | division_by_zero
   | unhandled(Text)
+  | out_of_memory
 
 // Why a run stopped, and the name of the function that it was in.
 pub data Fault { name: Text, cause: Cause }
@@ -26,6 +27,7 @@ Fault is Shown {
       :overflow => " computes a number that needs more than 63 bits"
       :division_by_zero => " divides by zero"
       :unhandled(effect) => " performs {effect}, which no enclosing handler takes"
+      :out_of_memory => " needs more memory than max_bytes allows"
     }
   }
 }

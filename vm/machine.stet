@@ -26,18 +26,19 @@ pub type Machine {
 // The address of an op, and the position in the stack's words of the frame that runs it.
 data Cursor { address: Int, frame: Int }
 
-pub fn Machine.new(bytecode: Bytecode) -> Machine {
+pub fn Machine.new(bytecode: Bytecode, max_bytes: Int) -> Machine {
   Machine {
     ops: bytecode.ops,
     sites: bytecode.sites,
     routines: bytecode.routines,
     bytecode,
-    memory: Memory(bytecode),
+    memory: Memory(bytecode, max_bytes),
   }
 }
 
 pub fn Machine.run(edit self, routine: Routine, arguments: [Word]) -> Word fails Fault {
   start = @memory.stack.begin(:program, outermost, nowhere, routine.extent)
+  @memory.check_size()
   @switch_to(start.segment)
   for position, argument in arguments { @memory.stack.words[start.top + 1 + position] = argument }
   @execute(Cursor { address: routine.entry, frame: start.top })
@@ -65,7 +66,7 @@ fn Machine.execute(edit self, start: Cursor) -> Word {
         @memory.release(@get(at, slot))
         at.advanced()
       }
-      :pair(to, a, b) => @put(at, to, word.of_pair(@memory.pairs.add(@get(at, a), @get(at, b))))
+      :pair(to, a, b) => @put(at, to, @memory.pair(@get(at, a), @get(at, b)))
       :split(first, second, from) => @split(at, first, second, @get(at, from))
       :jump(target) => at.jump_if(true, target)
       :jump_if_less(a, b, target) => at.jump_if(@number(at, a) < @number(at, b), target)
@@ -205,6 +206,7 @@ inline fn Machine.room_at(edit self, top: Int, extent: u32) -> Int {
 fn Machine.push_segment(edit self, top: Int, extent: u32) -> Int {
   hint.no_inline()
   point = @memory.stack.extend(Point { segment: @segment, top }, extent)
+  @memory.check_size()
   @switch_to(point.segment)
   point.top
 }
@@ -228,6 +230,7 @@ fn Machine.install(edit self, top: Int, arguments: Int, handler: u32, body: Rout
   @scope =
     @memory.scopes.add(Scope { handler, state: @memory.stack.words[arguments], parent: @scope })
   start = @memory.stack.begin(:scope, @scope, Point { segment: @segment, top }, body.extent)
+  @memory.check_size()
   @memory.scopes.all[@scope].base = start.segment
   @switch_to(start.segment)
   @memory.stack.words.copy_items(arguments + 1, start.top + 1, body.parameter_count)

@@ -2,6 +2,7 @@
 
 import hint
 import ./bytecode { Bytecode, Site, continuation_slot }
+import ./fault { Fault }
 import ./pairs { Pairs }
 import ./scopes { Scope, Scopes }
 import ./stack { Point, Segment, Stack }
@@ -9,6 +10,7 @@ import ./word { Word }
 
 pub type Memory {
   sites: [Site],
+  max_bytes: Int,
   pub scopes: Scopes,
   pub stack: Stack = Stack(),
   pub pairs: Pairs = Pairs(),
@@ -19,14 +21,25 @@ pub type Memory {
   pending: List<Word> = [],
 }
 
-pub fn Memory.new(bytecode: Bytecode) -> Memory {
-  Memory { sites: bytecode.sites, scopes: Scopes(bytecode.effects.size) }
+pub fn Memory.new(bytecode: Bytecode, max_bytes: Int) -> Memory {
+  Memory { sites: bytecode.sites, max_bytes, scopes: Scopes(bytecode.effects.size) }
 }
 
 // The size of the stack, the pairs and the scopes. Freed ones are kept for reuse, so it never
 // falls.
 pub inline fn Memory.bytes(self) -> Int {
   8 * @stack.words.size + 48 * @stack.segments.size + 24 * @pairs.cells.size + @scopes.bytes()
+}
+
+// Call this after anything that may have grown the memory.
+pub inline fn Memory.check_size(self) fails Fault {
+  if @bytes() > @max_bytes { fail Fault { name: "the program", cause: :out_of_memory } }
+}
+
+pub inline fn Memory.pair(edit self, first: Word, second: Word) -> Word fails Fault {
+  index = @pairs.add(first, second)
+  if index == @pairs.cells.size - 1 { @check_size() }
+  word.of_pair(index)
 }
 
 // Counts one more holder of a value.
@@ -50,10 +63,12 @@ pub inline fn Memory.split(edit self, index: Int) -> (Word, Word) {
 
 // Gives up a continuation in exchange for paused work that nothing else can resume. That's the
 // continuation itself unless it has another holder.
-pub inline fn Memory.claim_continuation(edit self, id: Size) -> Size {
+pub inline fn Memory.claim_continuation(edit self, id: Size) -> Size fails Fault {
   if @scopes.all[id].holders == 1 { return id }
   @scopes.all[id].holders -= 1
-  @copy_continuation(id)
+  twin = @copy_continuation(id)
+  @check_size()
+  twin
 }
 
 // Puts a continuation's scopes inside `parent`. Their routes stay good if that's where they were.

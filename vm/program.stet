@@ -17,8 +17,14 @@ pub fn Program.new(builder: Builder) -> Program fails BuildError {
   Program { bytecode: lower.lower(builder.source) }
 }
 
-// Calls a function on a new machine.
-pub fn Program.run(self, function: FunctionId, arguments: [Int] = []) -> Outcome fails Fault {
+// Calls a function on a new machine. The run stops as soon as its `peak_bytes` passes `max_bytes`,
+// so set that if the program might recurse or allocate for ever.
+pub fn Program.run(
+  self,
+  function: FunctionId,
+  arguments: [Int] = [],
+  max_bytes: Int = Int.max_value(),
+) -> Outcome fails Fault {
   routine = @bytecode.routines.get(function.index)
     else fail Fault { name: "the function to run", cause: :foreign_function }
 
@@ -28,7 +34,7 @@ pub fn Program.run(self, function: FunctionId, arguments: [Int] = []) -> Outcome
     word.of_number(Number.of(argument) else fail Fault { name, cause: :number_out_of_range })
   })
 
-  var machine = Machine(@bytecode)
+  var machine = Machine(@bytecode, max_bytes)
   result = machine.run(routine, words)
   Outcome(result, take machine.memory)
 }
