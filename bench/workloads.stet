@@ -1,0 +1,183 @@
+// Small programs that each do one thing n times, and return n.
+
+import effects {
+  Body, BuildError, Builder, EffectId, FunctionId, HandlerId, Operand, Program, number,
+}
+
+pub table Workload | title: Str {
+  empty_loop       | "the loop alone"
+  call             | "call and return"
+  answer           | "request and answer"
+  distant_answer   | "the same, past 1,000 other handlers"
+  resume_once      | "capture and resume once"
+  resume_deep      | "the same, 100,000 calls deep"
+  resume_copy      | "resume a copy"
+  early_exit       | "handle, request and abandon"
+  recursion        | "call and return, all nested"
+  nested_handlers  | "handle and ask the outermost, all nested"
+}
+
+pub data Compiled { program: Program, main: FunctionId }
+
+// `step` asks for its argument plus 1.
+type Kit { builder: Builder, step: EffectId }
+
+pub fn Workload.compile(self) -> Compiled {
+  var builder = Builder()
+  step = builder.effect("step", 1)
+  var kit = Kit { builder, step }
+  main = match self {
+    :empty_loop => kit.counting((edit f, count) => f.add(count, number(1)))
+    :call => kit.calling()
+    :answer => kit.under(kit.answerer(), kit.requesting())
+    :distant_answer => kit.under(kit.answerer(), kit.under_idle_handlers(1000, kit.requesting()))
+    :resume_once => kit.pulling(kit.requesting())
+    :resume_deep => kit.pulling(kit.under_calls(100_000, kit.requesting()))
+    :resume_copy => kit.replaying()
+    :early_exit => kit.exiting()
+    :recursion => kit.recursing()
+    :nested_handlers => kit.under(kit.answerer(), kit.nesting())
+  }
+
+  Compiled { program: Program(kit.builder), main }
+}
+
+// Runs a workload, and returns how long each of its n steps took, in nanoseconds.
+pub fn Compiled.time(self, n: Int) -> F64 {
+  start = Clock.monotonic()
+  outcome = @program.run(@main, [n])
+  elapsed = Clock.monotonic() - start
+  if outcome.number() != n { panic("a workload returns its argument") }
+  if outcome.statistics.segments_left != 0 { panic("a workload leaves nothing allocated") }
+  elapsed.float_seconds() * 1e9 / F64(n)
+}
+
+// Adds a function that counts to its argument, by what `increment` writes.
+fn Kit.counting(
+  edit self,
+  increment: fn(edit Body, Operand) -> Operand fails BuildError,
+) -> FunctionId {
+  @builder.function("count", 1, (edit f) => {
+    count = f.variable(number(0))
+    f.repeat_while(:less(count, f.parameter(0)), (edit each_time) => {
+      each_time.set(count, increment(edit each_time, count))
+    })
+
+    f.return_with(count)
+  })
+}
+
+fn Kit.calling(edit self) -> FunctionId {
+  next = @builder.function("next", 1, (edit f) => f.return_with(f.add(f.parameter(0), number(1))))
+  @counting((edit f, count) => f.call(next, [count]))
+}
+
+fn Kit.requesting(edit self) -> FunctionId {
+  step = @step
+  @counting((edit f, count) => f.perform(step, [count]))
+}
+
+fn Kit.answerer(edit self) -> HandlerId {
+  handler = @builder.handler("answerer")
+  @builder.on(handler, @step, (edit f, request) => {
+    next = f.add(request.arguments[0], number(1))
+    f.return_with(f.resume(request.continuation, next, request.state))
+  })
+
+  handler
+}
+
+// A handler that returns the paused work.
+fn Kit.pauser(edit self) -> HandlerId {
+  handler = @builder.handler("pauser")
+  @builder.on(handler, @step, (edit f, request) => f.return_with(request.continuation))
+  handler
+}
+
+fn Kit.pulling(edit self, body: FunctionId) -> FunctionId {
+  handler = @pauser()
+  @builder.function("pull", 1, (edit f) => {
+    (paused, count) = (f.handle(handler, number(0), body, [f.parameter(0)]), f.variable(number(0)))
+    f.repeat_while(:is_continuation(paused), (edit each_time) => {
+      each_time.set(count, each_time.add(count, number(1)))
+      each_time.set(paused, each_time.resume(paused, count, number(0)))
+    })
+
+    f.return_with(paused)
+  })
+}
+
+fn Kit.asking_once(edit self) -> FunctionId {
+  step = @step
+  @builder.function("ask", 1, (edit f) => {
+    f.return_with(f.add(f.perform(step, [f.parameter(0)]), number(1)))
+  })
+}
+
+fn Kit.replaying(edit self) -> FunctionId {
+  (handler, body) = (@pauser(), @asking_once())
+  @builder.function("replay", 1, (edit f) => {
+    (paused, count) = (f.handle(handler, number(0), body, [number(0)]), f.variable(number(0)))
+    f.repeat_while(:less(count, f.parameter(0)), (edit each_time) => {
+      each_time.set(count, each_time.resume(paused, count, number(0)))
+    })
+
+    f.return_with(count)
+  })
+}
+
+fn Kit.exiting(edit self) -> FunctionId {
+  (handler, body) = (@builder.handler("block"), @asking_once())
+  @builder.on(handler, @step, (edit f, request) => {
+    f.return_with(f.add(request.arguments[0], number(1)))
+  })
+
+  @counting((edit f, count) => f.handle(handler, number(0), body, [count]))
+}
+
+fn Kit.recursing(edit self) -> FunctionId {
+  descend = @builder.declare("descend", 1)
+  @builder.define(descend, (edit f) => {
+    f.when(:equal(f.parameter(0), number(0)), (edit then) => then.return_with(number(0)))
+    f.return_with(f.add(f.call(descend, [f.subtract(f.parameter(0), number(1))]), number(1)))
+  })
+
+  descend
+}
+
+fn Kit.nesting(edit self) -> FunctionId {
+  (step, idle, descend) = (@step, @builder.handler("idle"), @builder.declare("descend", 1))
+  @builder.define(descend, (edit f) => {
+    f.when(:equal(f.parameter(0), number(0)), (edit then) => then.return_with(number(0)))
+    below = f.handle(idle, number(0), descend, [f.subtract(f.parameter(0), number(1))])
+    f.return_with(f.perform(step, [below]))
+  })
+
+  descend
+}
+
+fn Kit.under(edit self, handler: HandlerId, body: FunctionId) -> FunctionId {
+  @builder.function("under", 1, (edit f) => {
+    f.return_with(f.handle(handler, number(0), body, [f.parameter(0)]))
+  })
+}
+
+fn Kit.under_idle_handlers(edit self, count: Int, body: FunctionId) -> FunctionId {
+  idle = @builder.handler("idle")
+  var wrapped = body
+  for _ in 0..count { wrapped = @under(idle, wrapped) }
+  wrapped
+}
+
+fn Kit.under_calls(edit self, depth: Int, body: FunctionId) -> FunctionId {
+  descend = @builder.declare("descend", 2)
+  @builder.define(descend, (edit f) => {
+    (left, n) = (f.parameter(0), f.parameter(1))
+    f.when(:equal(left, number(0)), (edit then) => then.return_with(then.call(body, [n])))
+    f.return_with(f.add(f.call(descend, [f.subtract(left, number(1)), n]), number(0)))
+  })
+
+  @builder.function("bury", 1, (edit f) => {
+    f.return_with(f.call(descend, [number(depth), f.parameter(0)]))
+  })
+}
