@@ -19,7 +19,7 @@ pub type Flow {
 
 pub fn Flow.new(function: Function) -> Flow fails BuildError {
   if function.instructions.is_empty() { fail function.error(:never_defined) }
-  instructions = reachable(function)
+  instructions = without_needless_sets(reachable(function), function.local_count)
   var flow = Flow {
     instructions,
     label_positions: label_positions(instructions, function.label_count),
@@ -155,6 +155,31 @@ fn reachable(function: Function) -> List<Instruction> {
   var kept = List<Instruction>()
   for at, instruction in instructions {
     if is_reached[at] { kept.push(instruction) }
+  }
+
+  kept
+}
+
+// Turns `t = a + b; x = t` into `x = a + b`, where nothing else mentions t.
+fn without_needless_sets(
+  take instructions: List<Instruction>,
+  local_count: Size,
+) -> List<Instruction> {
+  var mentions = List.filled(local_count, 0)
+  for instruction in instructions {
+    for local in instruction.locals_read() + instruction.outputs { mentions[local] += 1 }
+  }
+
+  var kept = List<Instruction>()
+  for instruction in take instructions {
+    if instruction.action is :set
+        and instruction.inputs[0] is :local(temporary)
+        and mentions[temporary] == 2
+        and kept.last()?.outputs == [temporary] {
+      kept[kept.size - 1].outputs = instruction.outputs
+    } else {
+      kept.push(instruction)
+    }
   }
 
   kept

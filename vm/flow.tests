@@ -18,7 +18,7 @@ test "a local is live until its last read, and all the way round a loop that rea
     f.return_with(count)
   }))
 
-  expect flow.live == [[0, 1], [0, 1], [1, 2], [0, 1], [0]]
+  expect flow.live == [[0, 1], [0, 1], [0, 1], [0]]
 }
 
 test "a local that's set on only one path can't be read" {

@@ -251,7 +251,7 @@ fn Lowering.in_slot(edit self, input: Input, spare: Size) -> Slot {
 }
 
 fn Lowering.argument_slot(edit self, position: Size) -> Slot {
-  slot = @layout.frame_size + 1 + position
+  slot = @layout.argument_slot(position)
   @extent = max(@extent, slot + 1)
   u32(slot)
 }

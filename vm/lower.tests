@@ -32,3 +32,19 @@ test "a function that's only declared is refused" {
   _ = builder.declare("later", 0)
   expect lower(builder.source) fails BuildError { name: "later", mistake: :never_defined }
 }
+
+test "a result goes straight to the variable or the argument that it's for" {
+  var builder = Builder()
+  id = builder.declare("f", 1)
+  builder.define(id, (edit f) => {
+    n = f.parameter(0)
+    f.set(n, f.call(id, [f.add(n, number(1))]))
+    f.return_with(f.add(n, n))
+  })
+
+  bytecode = lower(builder.source)
+  caller = Caller { site: u32(bytecode.sites.size - 1), frame_size: 2 }
+  expect bytecode.sites[caller.site].result == 1
+  expect bytecode.ops[bytecode.routines[0].entry..]
+    == [:add_small(3, 1, 2), :call(caller, 0), :add(1, 1, 1), :return_with(1)]
+}

@@ -14,7 +14,13 @@ data Span { local: Size, first: Int, last: Int }
 pub fn Layout.new(function: Function, flow: Flow) -> Layout {
   var layout = Layout { slots: List<Size>.filled(function.local_count, 0), frame_size: 1 }
   var in_use = Heap<Span>(), vacant = List<Size>()
+  var arguments = List<(Size, Size)>()
   for span in spans(function, flow) {
+    if argument_position(flow, span) is some(position) {
+      arguments.push((span.local, position))
+      continue
+    }
+
     while in_use.peek() is some(earliest) and earliest.last < span.first {
       vacant.push(layout.slots[earliest.local])
       _ = in_use.pop(ends_sooner)
@@ -24,7 +30,21 @@ pub fn Layout.new(function: Function, flow: Flow) -> Layout {
     in_use.push(span, ends_sooner)
   }
 
+  for (local, position) in arguments { layout.slots[local] = layout.argument_slot(position) }
   layout
+}
+
+// The slot past the frame where a callee will find a parameter.
+pub fn Layout.argument_slot(self, position: Size) -> Size { @frame_size + 1 + position }
+
+// A local that's computed just to be passed by the next instruction can go straight to its place
+// among the arguments.
+fn argument_position(flow: Flow, span: Span) -> Size? {
+  if span.first % 2 == 0 or span.last != span.first + 1 { return none }
+  user = flow.instructions[span.last / 2]
+  first = try user.action.first_parameter()
+  if user.inputs.count(input => input == :local(span.local)) > 1 { return none }
+  first + try user.inputs.find(:local(span.local))
 }
 
 fn Layout.add_slot(edit self) -> Size {

@@ -116,6 +116,15 @@ pub fn Instruction.checks_number(self, local: Size) -> Bool {
   @action is (:compute(_) | :jump_if(:compare(_), _)) and @inputs.has(:local(local))
 }
 
+// If the action passes its inputs as arguments, the number of the parameter that gets the first.
+pub fn Action.first_parameter(self) -> Size? {
+  match self {
+    :call(_) | :handle(_, _) => 0
+    :perform(_) => clause_parameters
+    else => none
+  }
+}
+
 pub fn Instruction.outputs_only_numbers(self) -> Bool {
   @action is :compute(_) or (@action is :set and @inputs[0] is :number(_))
 }
