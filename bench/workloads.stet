@@ -7,6 +7,7 @@ import effects {
 pub table Workload | title: Str {
   empty_loop       | "the loop alone"
   call             | "call and return"
+  crossing_call    | "the same, onto a new segment each time"
   answer           | "request and answer"
   distant_answer   | "the same, past 1,000 other handlers"
   resume_once      | "capture and resume once"
@@ -29,6 +30,7 @@ pub fn Workload.compile(self) -> Compiled {
   main = match self {
     :empty_loop => kit.counting((edit f, count) => f.add(count, number(1)))
     :call => kit.calling()
+    :crossing_call => kit.crossing()
     :answer => kit.under(kit.answerer(), kit.requesting())
     :distant_answer => kit.under(kit.answerer(), kit.under_idle_handlers(1000, kit.requesting()))
     :resume_once => kit.pulling(kit.requesting())
@@ -52,6 +54,18 @@ pub fn Compiled.time(self, n: Int) -> F64 {
   elapsed.float_seconds() * 1e9 / F64(n)
 }
 
+// Times workloads in turn, so that a busy spell on the machine slows them all alike, and returns
+// the best time of each.
+pub fn best_times(chosen: [Workload], n: Int, rounds: Int) -> List<F64> {
+  programs = chosen.map(workload => workload.compile())
+  var best = List.filled(chosen.size, F64.infinity())
+  for _ in 0..rounds {
+    for index, compiled in programs { best[index] = min(best[index], compiled.time(n)) }
+  }
+
+  best
+}
+
 // Adds a function that counts to its argument, by what `increment` writes.
 fn Kit.counting(
   edit self,
@@ -69,6 +83,18 @@ fn Kit.counting(
 
 fn Kit.calling(edit self) -> FunctionId {
   next = @builder.function("next", 1, (edit f) => f.return_with(f.add(f.parameter(0), number(1))))
+  @counting((edit f, count) => f.call(next, [count]))
+}
+
+// The callee needs more room than a first segment has, for a call that it never makes.
+fn Kit.crossing(edit self) -> FunctionId {
+  wide = @builder.function("wide", 40, (edit f) => f.return_with(number(0)))
+  next = @builder.function("next", 1, (edit f) => {
+    count = f.add(f.parameter(0), number(1))
+    f.when(:less(count, number(0)), (edit then) => then.call(wide, List.filled(40, count)))
+    f.return_with(count)
+  })
+
   @counting((edit f, count) => f.call(next, [count]))
 }
 

@@ -175,6 +175,9 @@ fn Lowering.emit_instruction(edit self, place: Place) {
 
 fn Lowering.emit_test(edit self, tested: Test, inputs: [Input], mark: Address) {
   match tested {
+    :compare(comparison) if inputs[0] is :number(_) => {
+      @emit_comparison(comparison.mirrored(), inputs[1], inputs[0], mark)
+    }
     :compare(comparison) => @emit_comparison(comparison, inputs[0], inputs[1], mark)
     :is_a(kind) => @emit(:jump_if_kind(kind, @in_slot(inputs[0], 0), mark))
     :is_not_a(kind) => @emit(:jump_unless_kind(kind, @in_slot(inputs[0], 0), mark))
@@ -197,10 +200,6 @@ fn Lowering.emit_arithmetic(edit self, arithmetic: Arithmetic, to: Slot, a: Inpu
 }
 
 fn Lowering.emit_comparison(edit self, comparison: Comparison, a: Input, b: Input, mark: Address) {
-  if a is :number(_) and b is :local(_) {
-    return @emit_comparison(comparison.mirrored(), b, a, mark)
-  }
-
   left = @in_slot(a, 0)
   if small(b) is some(n) {
     // Numbers are even words, so n + 1 lies between n and the next number.

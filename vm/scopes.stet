@@ -80,7 +80,7 @@ pub fn Scopes.new(effect_count: Size) -> Scopes {
   }
 }
 
-pub inline fn Scopes.bytes(self) -> Int { 80 * @all.size + 16 * @routes.size }
+pub inline fn Scopes.bytes(self) -> Int { 88 * @all.size + 16 * @routes.size }
 
 // Adds a scope, and gives it a new stamp.
 pub inline fn Scopes.add(edit self, scope: Scope) -> Size {

@@ -1,0 +1,83 @@
+// Runs the optimized machine at sizes that the tests are too slow for, and checks what things cost.
+// The costs are only compared with each other, so the computer's own speed doesn't matter.
+
+import effects { Builder, Program, number }
+import ../bench/workloads { Workload }
+
+data Failed { what: Text }
+
+fn check(holds: Bool, what: Str) {
+  if not holds { fail Failed { what } }
+  Console.print("ok: {what}")
+}
+
+fn check_costs() {
+  chosen = [Workload.call, :answer, :distant_answer, :resume_once, :resume_deep]
+
+  // Short rounds, and many, so that some go undisturbed on a busy computer.
+  [call, answer, distant, shallow, deep] = workloads.best_times(chosen, 500_000, 40) else never
+  check(answer < 2.0 * call, "an answer costs less than two calls")
+  check(distant < 2.0 * call, "so does one from past 1,000 other handlers")
+  check(deep < 2.0 * shallow, "capturing 100,000 frames costs about as much as capturing one")
+}
+
+fn check_sizes() {
+  for (workload, n) in [(Workload.recursion, 20_000_000), (:nested_handlers, 1_000_000)] {
+    compiled = workload.compile()
+    check(compiled.program.run(compiled.main, [n]).number() == n, "{workload.title}, {n} deep")
+  }
+
+  for workload in [Workload.answer, :resume_once, :resume_copy, :early_exit] {
+    compiled = workload.compile()
+    outcome = compiled.program.run(compiled.main, [10_000_000], max_bytes: 2000)
+    check(outcome.number() == 10_000_000, "{workload.title}, ten million times in 2 KB")
+  }
+}
+
+// Each continuation is in a frame of the next, so freeing the last frees them all.
+fn check_long_chain() {
+  var builder = Builder()
+  (pause, keeper) = (builder.effect("pause", 0), builder.handler("keeper"))
+  builder.on(keeper, pause, (edit f, request) => f.return_with(request.continuation))
+  link = builder.function("link", 1, (edit f) => {
+    f.perform(pause, [])
+    f.return_with(f.parameter(0))
+  })
+
+  main = builder.function("main", 1, (edit f) => {
+    (left, chain) = (f.parameter(0), f.variable(number(0)))
+    f.repeat_while(:less(number(0), left), (edit step) => {
+      step.set(chain, step.handle(keeper, number(0), link, [chain]))
+      step.set(left, step.subtract(left, number(1)))
+    })
+
+    f.return_with(number(0))
+  })
+
+  counts = Program(builder).run(main, [1_000_000]).statistics
+  check(counts.segments_left == 0, "a chain of a million continuations is freed")
+}
+
+fn check_long_function() {
+  var builder = Builder()
+  next = builder.function("next", 1, (edit f) => f.return_with(f.add(f.parameter(0), number(1))))
+  main = builder.function("main", 0, (edit f) => {
+    count = f.variable(number(0))
+    for wanted in 0..200_000 {
+      f.when(:equal(count, number(wanted)), (edit then) => then.set(count, then.call(next, [
+        count,
+      ])))
+    }
+
+    f.return_with(count)
+  })
+
+  check(Program(builder).run(main).number() == 200_000, "a function with 200,000 branches compiles")
+}
+
+fn main() {
+  check_costs()
+  check_sizes()
+  check_long_chain()
+  check_long_function()
+}
