@@ -1,6 +1,6 @@
 // Where a request goes.
 
-import effects { Builder, EffectId, Fault, FunctionId, HandlerId, Program, number }
+import effects { BuildError, Builder, EffectId, Fault, FunctionId, HandlerId, Program, number }
 import ./helpers { bury, counter, holds_nothing, run_main, run_under, wrap }
 
 // A handler that never resumes, and returns its state plus the request's argument.
@@ -126,4 +126,15 @@ test "work that's moved, without a copy, stops asking the handler that it used t
 
   outcome = run_under(builder, count, middle)
   expect outcome.numbers() == [0, 500] and outcome.statistics.continuations_copied == 0
+}
+
+test "another builder's id can't be used to call a clause" {
+  var other = Builder(), builder = Builder()
+  foreign = other.declare("foreign", 2)
+  _ = counter(edit builder, builder.effect("next", 0))
+  expect Program(builder).run(foreign, [1, 2]) fails Fault { cause: :foreign_function, .. }
+  expect run_main(builder, [], (edit f) => f.return_with(f.call(foreign, [
+    number(1),
+    number(2),
+  ]))) fails BuildError { mistake: :foreign_name, .. }
 }

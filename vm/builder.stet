@@ -125,12 +125,18 @@ fn Builder.checked(self, take body: Body) -> Function {
 // How many inputs an instruction should have, or none if it names something that isn't declared.
 fn Builder.input_count(self, instruction: Instruction) -> Int? {
   match instruction.action {
-    :call(callee) => @source.functions.get(callee)?.parameter_count
+    :call(callee) => @parameter_count_of(callee)
     :handle(handler, body) => {
       if handler >= @source.handlers.size { return none }
-      1 + (try @source.functions.get(body)).parameter_count
+      1 + (try @parameter_count_of(body))
     }
     :perform(effect) => @source.effects.get(effect)?.argument_count
     else => instruction.inputs.size
   }
+}
+
+// Only another builder's id can name a clause, which wouldn't work if it were called.
+fn Builder.parameter_count_of(self, callee: Size) -> Int? {
+  function = try @source.functions.get(callee)
+  if function.is_clause { none } else { function.parameter_count }
 }

@@ -76,7 +76,13 @@ pub const continuation_slot: Slot = 1
 pub const state_slot: Slot = 2
 
 // `extent` is how many slots a call needs, which are the frame and the arguments that it passes.
-pub data Routine { entry: Address, extent: u32, parameter_count: u32, starts_in_place: Bool }
+pub data Routine {
+  entry: Address,
+  extent: u32,
+  parameter_count: u32,
+  is_clause: Bool,
+  starts_in_place: Bool,
+}
 
 // A segment begins with a frame of one slot, which waits at one of these sites.
 pub table Floor | op: Op {

@@ -61,6 +61,7 @@ fn Lowering.finish(take self, function: Function, entry: Size) -> Bytecode {
     entry: u32(entry),
     extent: u32(@extent),
     parameter_count: u32(function.parameter_count),
+    is_clause: function.is_clause,
     starts_in_place: @in_place[0],
   })
 

@@ -25,9 +25,11 @@ pub fn Program.run(
   arguments: [Int] = [],
   max_bytes: Int = Int.max_value(),
 ) -> Outcome fails Fault {
-  routine = @bytecode.routines.get(function.index)
-    else fail Fault { name: "the function to run", cause: :foreign_function }
+  if function.index >= @bytecode.routines.size or @bytecode.routines[function.index].is_clause {
+    fail Fault { name: "the function to run", cause: :foreign_function }
+  }
 
+  routine = @bytecode.routines[function.index]
   name = @bytecode.names[function.index]
   if arguments.size != routine.parameter_count { fail Fault { name, cause: :wrong_argument_count } }
   words = arguments.map(argument => {
