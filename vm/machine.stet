@@ -1,6 +1,5 @@
 // Runs bytecode. A Machine is used for one run, so nothing has to be tidied up after a fault.
 
-import hint
 import ./bytecode { Bytecode, Caller, Op, Routine, Site, Slot, continuation_slot, state_slot }
 import ./fault { Cause, Fault }
 import ./memory { Memory }
@@ -204,7 +203,6 @@ inline fn Machine.room_at(edit self, top: Int, extent: u32) -> Int {
 }
 
 fn Machine.push_segment(edit self, top: Int, extent: u32) -> Int {
-  hint.no_inline()
   point = @memory.stack.extend(Point { segment: @segment, top }, extent)
   @memory.check_size()
   @switch_to(point.segment)
@@ -316,6 +314,5 @@ fn Machine.resume(
 }
 
 fn Machine.fault(self, at: Cursor, cause: Cause) -> Fault {
-  hint.no_inline()
   Fault { name: @bytecode.name_at(at.address), cause }
 }

@@ -1,6 +1,5 @@
 // All that a run allocates, and the counting of who holds it.
 
-import hint
 import ./bytecode { Bytecode, Site, continuation_slot }
 import ./fault { Fault }
 import ./pairs { Pairs }
@@ -80,7 +79,6 @@ pub inline fn Memory.adopt(edit self, id: Size, parent: Size) {
 }
 
 fn Memory.copy_continuation(edit self, id: Size) -> Size {
-  hint.no_inline()
   @continuations_copied += 1
 
   // The scopes refer to each other, so their twins are all made first.
@@ -143,7 +141,6 @@ inline fn Memory.each_scope(edit self, id: Size, visit: fn(edit Scopes, Size)) {
 }
 
 fn Memory.release_all(edit self, first: Word) {
-  hint.no_inline()
   var value = first
   loop {
     index = word.index_in(value)

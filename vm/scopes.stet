@@ -7,7 +7,6 @@
 // Each scope remembers where its requests went, so that a distant handler costs no more than a near
 // one. What it remembers is marked with its stamp, and a new stamp makes it forget.
 
-import hint
 import ./source { Handler }
 import ./stack { Point, nowhere }
 import ./word { Word }
@@ -104,7 +103,6 @@ pub inline fn Scopes.route(edit self, handlers: [Handler], from: Size, effect: u
 
 // Walks outward to a scope that knows the route, and then tells all the scopes that it passed.
 fn Scopes.search(edit self, handlers: [Handler], from: Size, effect: u32) -> Route? {
-  hint.no_inline()
   var last = from
   while last != outermost {
     if (@recall(last, effect) else @own_route(handlers, last, effect)) is some(route) {
