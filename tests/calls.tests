@@ -94,3 +94,32 @@ test "a fault names the function that it was in" {
   expect program.run(invert, [largest + 1]) fails Fault { cause: :number_out_of_range, .. }
   expect Program(Builder()).run(invert, [1]) fails Fault { cause: :foreign_function, .. }
 }
+
+test "a value that's computed for a call can be passed twice" {
+  var builder = Builder()
+  times = builder.function(
+    "times",
+    2,
+    (edit f) => f.return_with(f.multiply(f.parameter(0), f.parameter(1))),
+  )
+  outcome = run_main(builder, [6], (edit f) => {
+    next = f.add(f.parameter(0), number(1))
+    f.return_with(f.call(times, [next, next]))
+  })
+
+  expect outcome.number() == 49
+}
+
+test "a call that's followed by an endless loop compiles" {
+  var builder = Builder()
+  stop = builder.function("stop", 0, (edit f) => f.return_with(f.divide(number(1), number(0))))
+  expect run_main(builder, [], (edit f) => {
+    f.call(stop, [])
+    again = f.label()
+    f.place(again)
+    f.jump(again)
+  }) fails Fault { name: "stop", .. }
+}
+
+expect "{Fault { name: "main", cause: :unhandled("get") }}"
+  == "main performs get, which no enclosing handler takes"

@@ -67,6 +67,7 @@ fn random_code(edit rng: Rng, parameter_count: Int, first_callee: Int) -> Code {
   keeps_continuation = parameter_count == 3 and rng.chance(0.9)
   var writer = Writer { rng: random.new(rng.next()), first_callee, keeps_continuation }
   writer.steps.push(:set(digest, :number(rng.below(100))))
+  if parameter_count == 2 and rng.chance(0.5) { writer.resume_parameter() }
   writer.block(0)
   writer.ending()
   Code { parameter_count, steps: writer.steps }
@@ -86,6 +87,7 @@ fn Writer.statement(edit self, depth: Int) {
     3 | 4 => @guarded(:continuation, from, :resume(to, [:local(from), @argument(), @argument()]))
     5 | 6 if depth < 2 => @branch(depth)
     7 if depth == 0 => @repeat()
+    8 | 9 if @first_callee < function_count => @hand_over(to)
     else => @add(@control(to))
   }
 
@@ -114,7 +116,21 @@ fn Writer.repeat(edit self) {
   @add(:jump_if_less(:local(counter), :number(100), start))
 }
 
+// Handles one body, and passes its result to another under a different handler. With
+// `resume_parameter`, and clauses that return their continuations, that moves paused work about.
+fn Writer.hand_over(edit self, to: Int) {
+  for _ in 0..2 {
+    callee = @rng.between(@first_callee, function_count - 1)
+    @add(:handle(to, @rng.below(handler_count), callee, [:local(digest), :local(to), @argument()]))
+  }
+}
+
+fn Writer.resume_parameter(edit self) {
+  @guarded(:continuation, 0, :resume(0, [:local(0), :local(digest), :local(1)]))
+}
+
 fn Writer.ending(edit self) {
+  if @keeps_continuation and @rng.chance(0.25) { return @add(:return_with(:local(0))) }
   if @rng.chance(0.4) { return @add(:return_with(@argument())) }
   to = @target()
   if @keeps_continuation and @rng.chance(0.8) {

@@ -97,3 +97,23 @@ test "a request and a handler's body have to match their declarations" {
 
   expect mistake_in((edit f) => f.return_with(f.perform(tell, [number(0)]))) == :foreign_name
 }
+
+test "an id that a builder never gave out is refused" {
+  var other = Builder(), builder = Builder()
+  (function, effect, handler) = (other.declare("f", 0), other.effect("e", 0), other.handler("h"))
+  expect builder.define(function, (edit _) => {}) fails BuildError { mistake: :foreign_name, .. }
+  expect builder.on(handler, effect, (edit _, _) => {}) fails BuildError {
+    mistake: :foreign_name,
+    ..,
+  }
+
+  expect builder.on_return(handler, (edit _, _, _) => {}) fails BuildError {
+    mistake: :foreign_name,
+    ..,
+  }
+
+  expect mistake_in((edit f) => f.return_with(f.handle(handler, number(0), function, [])))
+    == :foreign_name
+}
+
+expect "{BuildError { name: "f", mistake: :unset_local }}" == "f can read a local before it's set"
