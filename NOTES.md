@@ -15,4 +15,20 @@
 4. My segments are copied only when the paused work could still be resumed again.
 5. A handler that simply answers and resumes costs about as much as a call.
 6. Work that can never be resumed gives its memory back.
-7. A mistake in my program is reported to me. It never crashes the host or gives a wrong number.
+7. Overflow, a value of the wrong kind or a malformed function is reported to me, and never gives a
+   wrong answer.
+
+## Other rules
+- Overflow, division by zero, a value of the wrong kind and an unhandled request each stop the whole
+  run. A program's handlers can't catch them.
+- Division rounds toward zero, and a remainder has the sign of the dividend.
+- A function that could read a local before it's set, or could reach its end without returning, is
+  refused. Every path counts, even one that its conditions rule out.
+- An id is only for its own builder. One from another is refused if it doesn't fit, but otherwise
+  names whatever has the same number. A `PairId` is likewise only for its own outcome, and one from
+  another may panic.
+- A run has no limit on time, and none on memory unless the host gives `max_bytes`. That's tested
+  just after each allocation, and leaves out the spare room in the machine's lists.
+- A continuation that's returned to the host can't be resumed there.
+- With more than 64 effects, those declared a multiple of 64 apart share a remembered route, so
+  taking turns between two of them searches for the handler each time.
