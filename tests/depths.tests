@@ -1,0 +1,73 @@
+// Reading state from inside a recursion, whose depth decides where in a segment that happens.
+
+import effects { Builder, FunctionId, HandlerId, Outcome, Program, number }
+import ./helpers { asker, holds_nothing }
+
+// `cell` answers with its state. `sum(n)` asks it from n calls down, and adds n + 1 to the answer.
+data Reading { cell: HandlerId, sum: FunctionId }
+
+fn add_reading(edit builder: Builder, argument_count: Size, captures: Bool) -> Reading {
+  (get, cell) = (builder.effect("get", argument_count), builder.handler("cell"))
+  builder.on(cell, get, (edit f, request) => {
+    resumed = f.resume(request.continuation, request.state, request.state)
+    f.return_with(if captures { f.add(resumed, number(0)) } else { resumed })
+  })
+
+  ask = builder.function("ask", 0, (edit f) => {
+    f.return_with(f.perform(get, List.filled_by(argument_count, number)))
+  })
+
+  sum = builder.declare("sum", 1)
+  builder.define(sum, (edit f) => {
+    n = f.parameter(0)
+    f.when(:equal(n, number(0)), (edit then) => {
+      then.return_with(then.add(then.call(ask, []), number(1)))
+    })
+
+    f.return_with(f.add(f.call(sum, [f.subtract(n, number(1))]), number(1)))
+  })
+
+  Reading { cell, sum }
+}
+
+fn expect_uncopied(outcome: Outcome, answer: Int, captured: Int) {
+  expect outcome.number() == answer and holds_nothing(outcome)
+  expect outcome.statistics.continuations_captured == captured
+  expect outcome.statistics.continuations_copied == 0
+}
+
+test "state reads the same at every depth" {
+  (argument_count, captures) = (each(0, 1, 3), each(false, true))
+  var builder = Builder()
+  Reading { cell, sum } = add_reading(edit builder, argument_count, captures)
+  main = builder.function("main", 1, (edit f) => {
+    f.return_with(f.handle(cell, number(7), sum, [f.parameter(0)]))
+  })
+
+  program = Program(builder)
+  for n in 0..=300 {
+    expect_uncopied(program.run(main, [n]), n + 8, Int(captures))
+  }
+}
+
+test "reading state at any depth leaves a paused task as it was" {
+  (argument_count, state) = (each(0, 1, 3), each(1, 0, 7))
+  var builder = Builder()
+  Reading { cell, sum } = add_reading(edit builder, argument_count, false)
+  (pause, keep) = (builder.effect("pause", 0), builder.handler("keep"))
+  builder.on(keep, pause, (edit f, request) => f.return_with(request.continuation))
+  builder.on_return(keep, (edit f, _, value) => f.return_with(f.add(value, number(500))))
+  task = asker(edit builder, pause)
+  both = builder.function("both", 3, (edit f) => {
+    paused = f.handle(keep, number(0), task, [])
+    resumed = f.resume(paused, f.call(sum, [f.parameter(0)]), number(0))
+    f.return_with(f.add(resumed, number(1000)))
+  })
+
+  main = builder.function("main", 1, (edit f) => {
+    f.return_with(f.handle(cell, number(state), both, [f.parameter(0), number(0), number(0)]))
+  })
+
+  program = Program(builder)
+  for n in 0..=129 { expect_uncopied(program.run(main, [n]), n + state + 1501, 1) }
+}
