@@ -78,3 +78,9 @@ pub fn counter(edit builder: Builder, effect: EffectId) -> HandlerId {
 pub fn asker(edit builder: Builder, effect: EffectId) -> FunctionId {
   builder.function("asker", 0, (edit f) => f.return_with(f.perform(effect, [])))
 }
+
+// Makes a function's frame larger, by needing `count` more locals at once.
+pub fn widen_frame(edit f: Body, count: Size) {
+  locals = List.filled_by(count, _ => f.variable(number(1)))
+  for local in locals { _ = f.add(local, local) }
+}
