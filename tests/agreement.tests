@@ -3,25 +3,31 @@
 import effects {
   Body, Builder, EffectId, Fault, FunctionId, HandlerId, Operand, Outcome, Program, Value, number,
 }
+import random { Rng }
+import ./helpers { widen_frame }
 import ./model { Argument, Code, Model, Script, Step }
 import ./scripts
 
 data Names { functions: List<FunctionId>, effects: List<EffectId>, handlers: List<HandlerId> }
 
-fn run_on_machine(script: Script) -> Outcome {
-  var builder = Builder()
+// The seed decides the shape of each frame, which mustn't affect the result.
+fn run_on_machine(script: Script, seed: u64) -> Outcome {
+  var builder = Builder(), rng = random.new(seed)
   names = Names {
     functions: List.filled_by(script.function_count, index => {
       builder.declare("function {index}", script.code[index].parameter_count)
     }),
-    effects: List.filled_by(script.effect_count, index => builder.effect("effect {index}", 1)),
+    effects: List.filled_by(script.argument_counts.size, index => {
+      builder.effect("effect {index}", script.argument_counts[index])
+    }),
     handlers: List.filled_by(script.handlers.size, index => builder.handler("handler {index}")),
   }
 
   for index, id in names.functions {
     code = script.code[index]
     builder.define(id, (edit f) => {
-      write_code(edit f, names, code, List.filled_by(code.parameter_count, at => f.parameter(at)))
+      parameters = List.filled_by(code.parameter_count, at => f.parameter(at))
+      write_code(edit f, edit rng, names, code, parameters)
     })
   }
 
@@ -29,20 +35,30 @@ fn run_on_machine(script: Script) -> Outcome {
     for effect, clause in handler.clauses {
       code = script.code[clause else continue]
       builder.on(names.handlers[index], names.effects[effect], (edit f, request) => {
-        write_code(edit f, names, code, [request.continuation, request.state, request.arguments[0]])
+        parameters = [request.continuation, request.state] + request.arguments
+        write_code(edit f, edit rng, names, code, parameters)
       })
     }
 
     on_return = script.code[handler.on_return else continue]
     builder.on_return(names.handlers[index], (edit f, state, value) => {
-      write_code(edit f, names, on_return, [state, value])
+      write_code(edit f, edit rng, names, on_return, [state, value])
     })
   }
 
   Program(builder).run(names.functions[0])
 }
 
-fn write_code(edit f: Body, names: Names, code: Code, take locals: List<Operand>) {
+fn write_code(edit f: Body, edit rng: Rng, names: Names, code: Code, take locals: List<Operand>) {
+  if rng.chance(0.5) { widen_frame(edit f, rng.below(32)) }
+
+  // A constant takes room past the frame, which would hide another instruction's need for it.
+  var factor = number(31), modulus = number(10_007)
+  if rng.chance(0.7) {
+    factor = f.variable(factor)
+    modulus = f.variable(modulus)
+  }
+
   while locals.size < model.local_count { locals.push(f.variable(number(0))) }
   labels = List.filled_by(code.steps.size, _ => f.label())
   for at, step in code.steps {
@@ -51,8 +67,8 @@ fn write_code(edit f: Body, names: Names, code: Code, take locals: List<Operand>
     match step {
       :set(to, _) => f.set(locals[to], given[0])
       :blend(to, _, _) => {
-        sum = f.add(f.multiply(number(31), given[0]), given[1])
-        f.set(locals[to], f.remainder(sum, number(10_007)))
+        sum = f.add(f.multiply(factor, given[0]), given[1])
+        f.set(locals[to], f.remainder(sum, modulus))
       }
       :pair(to, _, _) => f.set(locals[to], f.pair(given[0], given[1]))
       :split(first, second, _) => {
@@ -112,7 +128,7 @@ fn compare(seed: u64) -> Outcome? {
     return none
   }
 
-  outcome = run_on_machine(script)
+  outcome = run_on_machine(script, seed)
   expect are_alike(outcome, outcome.value(), plain, wanted, 8)
   expect outcome.statistics.continuations_copied <= plain.resumed_while_held
 

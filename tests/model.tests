@@ -30,11 +30,11 @@ pub data Code { parameter_count: Int, steps: List<Step> }
 pub data Handler { clauses: List<Int?>, on_return: Int? }
 
 // The first `function_count` of the code are functions, starting with main, and the rest are
-// clauses. Each effect has one argument.
+// clauses. There's an argument count for each effect.
 pub data Script {
   code: List<Code>,
   function_count: Int,
-  effect_count: Int,
+  argument_counts: List<Int>,
   handlers: List<Handler>,
 }
 
@@ -101,7 +101,7 @@ fn Model.step(edit self, take frame: Frame) -> Value? {
       @stack.push(:handler(handler, values[0]))
       @start(body, values[1..])
     }
-    :perform(_, effect, _) => @perform(effect, values[0])
+    :perform(_, effect, _) => @perform(effect, values)
     :resume(_, _) => @resume(values[0], values[1], values[2])
     else => {}
   }
@@ -135,13 +135,15 @@ fn Model.give(edit self, value: Value) -> Value? {
   value
 }
 
-fn Model.perform(edit self, effect: Int, argument: Value) {
+fn Model.perform(edit self, effect: Int, arguments: [Value]) {
   for depth in reverse 0..@stack.size {
     :handler(handler, state) = copy @stack[depth] else continue
     clause = @script.handlers[handler].clauses[effect] else continue
     @stack[depth] = :handler(handler, :number(0))
     @continuations.push(@stack.split_off(depth))
-    return @start(clause, [:continuation(@continuations.size - 1), state, argument])
+    var given: List<Value> = [:continuation(@continuations.size - 1), state]
+    given.extend(arguments)
+    return @start(clause, given)
   }
 
   fail Stop.unhandled
@@ -263,7 +265,7 @@ test "the model resumes twice, and knows that only the first leaves a holder" {
       Code { parameter_count: 3, steps: clause },
     ],
     function_count: 2,
-    effect_count: 1,
+    argument_counts: [1],
     handlers: [Handler { clauses: [2], on_return: none }],
   })
 

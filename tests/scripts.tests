@@ -5,8 +5,10 @@ import random { Rng }
 import ./model { Argument, Code, Handler, Kind, Script, Step }
 
 const function_count = 6
-const effect_count = 3
 const handler_count = 4
+
+// How many arguments each effect has.
+const argument_counts: List<Int> = [0, 1, 2, 3]
 
 // These two locals are always numbers, and the four below them can be anything.
 const digest = 4
@@ -21,10 +23,10 @@ pub fn random_script(seed: u64) -> Script {
     :return_with(:local(0)),
   ]
   var code: List<Code> = [Code { parameter_count: 0, steps: main }], handlers = List<Handler>()
-  for function in 1..function_count { code.push(random_code(edit rng, 2, function + 1)) }
+  for function in 1..function_count { code.push(random_code(edit rng, none, function + 1)) }
   for _ in 0..handler_count {
-    clauses = List.filled_by(effect_count, _ => maybe_clause(edit rng, edit code, 3))
-    handlers.push(Handler { clauses, on_return: maybe_clause(edit rng, edit code, 2) })
+    clauses = argument_counts.map(count => maybe_clause(edit rng, edit code, count))
+    handlers.push(Handler { clauses, on_return: maybe_clause(edit rng, edit code, none) })
   }
 
   record = [
@@ -35,27 +37,28 @@ pub fn random_script(seed: u64) -> Script {
     :return_with(:local(0)),
   ]
 
-  code.push(Code { parameter_count: 3, steps: record })
+  var clauses = List<Int?>()
+  for count in argument_counts {
+    clauses.push(code.size)
+    code.push(Code { parameter_count: 2 + count, steps: record })
+  }
+
   code.push(Code {
     parameter_count: 2,
     steps: [:pair(0, :local(0), :local(1)), :return_with(:local(0))],
   })
 
-  handlers.push(Handler {
-    clauses: List<Int?>.filled(effect_count, code.size - 2),
-    on_return: code.size - 1,
-  })
-
-  Script { code, function_count, effect_count, handlers }
+  handlers.push(Handler { clauses, on_return: code.size - 1 })
+  Script { code, function_count, argument_counts, handlers }
 }
 
-fn maybe_clause(edit rng: Rng, edit code: List<Code>, parameter_count: Int) -> Int? {
+fn maybe_clause(edit rng: Rng, edit code: List<Code>, argument_count: Int?) -> Int? {
   if rng.chance(0.4) { return none }
 
   // A clause that calls anything multiplies the work, so few do, and they call only the last
   // function.
   first_callee = if rng.chance(0.3) { function_count - 1 } else { function_count }
-  code.push(random_code(edit rng, parameter_count, first_callee))
+  code.push(random_code(edit rng, argument_count, first_callee))
   code.size - 1
 }
 
@@ -63,14 +66,15 @@ fn maybe_clause(edit rng: Rng, edit code: List<Code>, parameter_count: Int) -> I
 // clause's continuation and is never set.
 type Writer { rng: Rng, first_callee: Int, keeps_continuation: Bool, steps: List<Step> = [] }
 
-fn random_code(edit rng: Rng, parameter_count: Int, first_callee: Int) -> Code {
-  keeps_continuation = parameter_count == 3 and rng.chance(0.9)
+// All code has two parameters, and a clause for a request has that request's arguments too.
+fn random_code(edit rng: Rng, argument_count: Int?, first_callee: Int) -> Code {
+  keeps_continuation = argument_count is not none and rng.chance(0.9)
   var writer = Writer { rng: random.new(rng.next()), first_callee, keeps_continuation }
   writer.steps.push(:set(digest, :number(rng.below(100))))
-  if parameter_count == 2 and rng.chance(0.5) { writer.resume_parameter() }
+  if argument_count is none and rng.chance(0.5) { writer.resume_parameter() }
   writer.block(0)
   writer.ending()
-  Code { parameter_count, steps: writer.steps }
+  Code { parameter_count: 2 + (argument_count else 0), steps: writer.steps }
 }
 
 fn Writer.block(edit self, depth: Int) {
@@ -149,7 +153,8 @@ fn Writer.ending(edit self) {
 fn Writer.control(edit self, to: Int) -> Step {
   if @keeps_continuation and @rng.chance(0.4) { return @own_resume(to) }
   if @first_callee == function_count or @rng.chance(0.4) {
-    return :perform(to, @rng.below(effect_count), [@argument()])
+    effect = @rng.below(argument_counts.size)
+    return :perform(to, effect, List.filled_by(argument_counts[effect], _ => @argument()))
   }
 
   callee = min(@first_callee + @rng.below(2), function_count - 1)
