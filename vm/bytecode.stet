@@ -76,6 +76,7 @@ pub const continuation_slot: Slot = 1
 pub const state_slot: Slot = 2
 
 // `extent` is how many slots a call needs, which are the frame and the arguments that it passes.
+// A request's include the continuation and the state. A word past these may be another segment's.
 pub data Routine {
   entry: Address,
   extent: u32,

@@ -231,7 +231,9 @@ fn small(input: Input) -> Small? {
   if -(1 << 30) < number < 1 << 30 { i32(word.of_number(number)) } else { none }
 }
 
+// The machine fills in the parameters before `first`, so they need room even with no arguments.
 fn Lowering.pass(edit self, arguments: [Input], first: Size = 0) {
+  @extent = max(@extent, @layout.argument_slot(first))
   for position, argument in arguments { @put(@argument_slot(first + position), argument) }
 }
 
