@@ -32,7 +32,7 @@ pub fn Builder.define<E>(edit self, id: FunctionId, write: fn(edit Body) fails B
   if not declared.instructions.is_empty() { fail declared.error(:defined_twice) }
   var body = Body(id.index, declared)
   write(edit body)
-  @source.functions[id.index] = @checked(body)
+  @source.functions[id.index] = @checked(declared, body)
 }
 
 // Declares and defines a function.
@@ -42,9 +42,10 @@ pub fn Builder.function<E>(
   parameter_count: Size,
   write: fn(edit Body) fails BuildError | E,
 ) -> FunctionId fails BuildError | E {
-  var body = Body(@source.functions.size, Function { name, parameter_count })
+  declared = Function { name, parameter_count }
+  var body = Body(@source.functions.size, declared)
   write(edit body)
-  @source.functions.push(@checked(body))
+  @source.functions.push(@checked(declared, body))
   FunctionId { index: @source.functions.size - 1 }
 }
 
@@ -112,7 +113,13 @@ fn Builder.declared(self, handler: HandlerId) -> read Handler {
     else fail BuildError { name: "a clause", mistake: :foreign_name }
 }
 
-fn Builder.checked(self, take body: Body) -> Function {
+fn Builder.checked(self, declared: Function, take body: Body) -> Function {
+  // `write` may have replaced the body with another function's.
+  if body.function.parameter_count != declared.parameter_count
+      or body.function.is_clause != declared.is_clause {
+    fail declared.error(:foreign_name)
+  }
+
   if body.has_unplaced_target() { fail body.function.error(:label_never_placed) }
   for instruction in body.function.instructions {
     wanted = @input_count(instruction) else fail body.function.error(:foreign_name)
