@@ -5,7 +5,7 @@ import effects {
 }
 import random { Rng }
 import ./helpers { widen_frame }
-import ./model { Argument, Code, Model, Script, Step }
+import ./model { Argument, Code, Model, Script, Step, Stop }
 import ./scripts
 
 data Names { functions: List<FunctionId>, effects: List<EffectId>, handlers: List<HandlerId> }
@@ -121,11 +121,26 @@ fn are_alike(outcome: Outcome, got: Value, plain: Model, wanted: model.Value, de
 
 // Returns the machine's outcome, or none if the model found the program too long to compare.
 fn compare(seed: u64) -> Outcome? {
-  script = scripts.random_script(seed)
-  var plain = Model(script)
-  wanted = plain.run(3000) catch stop {
+  compare_script(scripts.random_script(seed), seed) catch Stop(stop) {
     expect stop == :out_of_fuel
     return none
+  }
+}
+
+// If the model stops at a fault, the machine has to as well, and then this fails with that stop.
+fn compare_script(script: Script, seed: u64) -> Outcome {
+  var plain = Model(script)
+  wanted = plain.run(3000) catch stop {
+    match stop {
+      :out_of_fuel => {}
+      :unhandled => expect run_on_machine(script, seed) fails Fault { cause: :unhandled(_), .. }
+      :wrong_kind => expect run_on_machine(script, seed) fails Fault {
+        cause: :not_a_number | :not_a_pair | :not_a_continuation,
+        ..,
+      }
+    }
+
+    fail stop
   }
 
   outcome = run_on_machine(script, seed)
@@ -154,4 +169,17 @@ test "so do a thousand fixed ones, most of which finish and many of which make c
   }
 
   expect finished > 700 and copying > 200
+}
+
+test "a careless program gets the model's result or its fault, and never panics" {
+  set_time_limit(120s)
+  var stops = List<Stop>()
+  for seed in 0..500 {
+    _ = compare_script(scripts.careless_script(u64(seed)), u64(seed)) catch Stop(stop) {
+      stops.push(stop)
+    }
+  }
+
+  expect stops.size < 300
+  for fault in [Stop.wrong_kind, :unhandled] { expect stops.count(stop => stop == fault) > 20 }
 }

@@ -52,6 +52,25 @@ pub fn random_script(seed: u64) -> Script {
   Script { code, function_count, argument_counts, handlers }
 }
 
+// A random script with some of its steps turned into jumps to anywhere, and perhaps an effect that
+// the last handler doesn't take. It may skip its guards, and so stop at a fault.
+pub fn careless_script(seed: u64) -> Script {
+  var script = random_script(seed), rng = random.new(~seed)
+  for edit code in script.code[1..] {
+    size = code.steps.size
+    for edit step in code.steps[..size - 1] {
+      if not rng.chance(0.05) { continue }
+      step = :jump_if_kind(Kind.all[rng.below(3)], :local(rng.below(4)), rng.below(size))
+    }
+  }
+
+  if rng.chance(0.2) {
+    script.handlers[handler_count].clauses[rng.below(argument_counts.size)] = none
+  }
+
+  script
+}
+
 fn maybe_clause(edit rng: Rng, edit code: List<Code>, argument_count: Int?) -> Int? {
   if rng.chance(0.4) { return none }
 
