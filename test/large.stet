@@ -75,9 +75,41 @@ fn check_long_function() {
   check(Program(builder).run(main).number() == 200_000, "a function with 200,000 branches compiles")
 }
 
+// Each call reads the state on its way down, so requests are made at the end of each new segment.
+fn check_reading(argument_count: Size, depth: Int) {
+  var builder = Builder()
+  (get, cell) = (builder.effect("get", argument_count), builder.handler("cell"))
+  builder.on(cell, get, (edit f, request) => {
+    f.return_with(f.resume(request.continuation, request.state, request.state))
+  })
+
+  ask = builder.function("ask", 0, (edit f) => {
+    f.return_with(f.perform(get, List.filled_by(argument_count, number)))
+  })
+
+  sum = builder.declare("sum", 1)
+  builder.define(sum, (edit f) => {
+    n = f.parameter(0)
+    f.when(:equal(n, number(0)), (edit then) => then.return_with(n))
+    read_state = f.call(ask, [])
+    f.return_with(f.add(f.call(sum, [f.subtract(n, number(1))]), read_state))
+  })
+
+  main = builder.function("main", 0, (edit f) => {
+    f.return_with(f.handle(cell, number(7), sum, [number(depth)]))
+  })
+
+  check(
+    Program(builder).run(main).number() == 7 * depth,
+    "a request with {argument_count} arguments, at every depth to {depth}",
+  )
+}
+
 fn main() {
   check_costs()
   check_sizes()
   check_long_chain()
   check_long_function()
+  check_reading(0, 20_000_000)
+  check_reading(100_000, 2000)
 }
