@@ -1,12 +1,6 @@
 # Notes
 ## Open questions about the spec
-- **What does "could still be resumed again" mean exactly?** No machine can know what a program will
-  do. Here it means that something still holds the continuation: a local that some path will read,
-  a handler's state, or a pair or continuation that one of those holds.
-- **Is a handler still in place once it has resumed?** The spec doesn't say. Here it is (handlers are
-  deep), since state and search both need that.
-- **Where does a state handler keep its state,** if each resumption starts with the locals as they
-  were? Here each installed handler has one value, which its clause receives and `resume` replaces.
+None.
 
 ## Rules that must always hold
 1. My request goes to the nearest enclosing handler for its kind.
@@ -17,6 +11,15 @@
 6. Work that can never be resumed gives its memory back.
 7. Overflow, a value of the wrong kind or a malformed function is reported to me, and never gives a
    wrong answer.
+8. Paused work "could still be resumed again" when something still holds its continuation: a local
+   that some path will read, a handler's state, or a pair or continuation that one of those holds.
+9. A handler is still in place once it has resumed (handlers are deep).
+10. Each installed handler has one value as its state, which its clause receives and `resume`
+    replaces.
+11. My request gets the same answer at any call depth, whatever its number of arguments and however
+    many locals my functions have.
+12. Running work never disturbs work that's paused.
+13. No program that the builder accepts makes my host program panic.
 
 ## Other rules
 - Overflow, division by zero, a value of the wrong kind and an unhandled request each stop the whole
@@ -27,8 +30,12 @@
 - An id is only for its own builder. One from another is refused if it doesn't fit, but otherwise
   names whatever has the same number. A `PairId` is likewise only for its own outcome, and one from
   another may panic.
+- A `Body` that's put in the place of another function's is refused if it doesn't fit, as when it has
+  a different number of parameters.
 - A run has no limit on time, and none on memory unless the host gives `max_bytes`. That's tested
   just after each allocation, and leaves out the spare room in the machine's lists.
+- Building and compiling have no limit on memory. If they, or a run with no `max_bytes`, need more
+  than the computer has, the host stops as it would for any other allocation.
 - A continuation that's returned to the host can't be resumed there.
 - With more than 64 effects, those declared a multiple of 64 apart share a remembered route, so
   taking turns between two of them searches for the handler each time.
