@@ -31,9 +31,7 @@ pub fn find_in_place(flow: Flow) -> List<Bool> {
     if replace(edit in_place[at], true) { continue }
     for previous in before[at] {
       instruction = flow.instructions[previous]
-      if instruction.inputs.has(:local(continuation)) or instruction.outputs.has(continuation) {
-        continue
-      }
+      if instruction.reads(continuation) or instruction.writes(continuation) { continue }
 
       pending.push(previous)
     }

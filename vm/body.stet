@@ -1,7 +1,9 @@
 // The calls that write one function's instructions.
 
 import ./builder { EffectId, FunctionId, HandlerId }
-import ./source { Action, Arithmetic, BuildError, Function, Input, Instruction, Test }
+import ./source {
+  Action, Arithmetic, BuildError, Function, Input, Instruction, Test, clause_parameters,
+}
 import ./word { Number }
 
 // A number, or a local of one function.
@@ -47,7 +49,7 @@ pub fn Body.variable(edit self, value: Operand) -> Operand fails BuildError {
 
 pub fn Body.set(edit self, local: Operand, value: Operand) fails BuildError {
   :local(output) = @input(local) else fail @function.error(:sets_a_number)
-  @append(:set, [value], [output])
+  @append(:set, [value], [output, none])
 }
 
 pub fn Body.add(edit self, a: Operand, b: Operand) -> Operand fails BuildError {
@@ -87,7 +89,8 @@ pub fn Body.split(edit self, pair: Operand) -> (Operand, Operand) fails BuildErr
 
 pub fn Body.call(edit self, function: FunctionId, arguments: [Operand]) -> ignorable Operand
     fails BuildError {
-  @produce(:call(function.index), arguments)
+  @pass(arguments, 0)
+  @produce(:call(function.index), [])
 }
 
 // Calls `body` under a handler, which starts with `state`. The result is what one of the handler's
@@ -99,16 +102,19 @@ pub fn Body.handle(
   body: FunctionId,
   arguments: [Operand],
 ) -> ignorable Operand fails BuildError {
-  var operands: List<Operand> = [state]
-  operands.extend(arguments)
-  @produce(:handle(handler.index, body.index), operands)
+  _ = @input(state)
+  @pass(arguments, 0)
+  @produce(:handle(handler.index, body.index), [state])
 }
 
 // Makes a request of the nearest enclosing handler for the effect. The result is the value that the
 // handler resumes with.
 pub fn Body.perform(edit self, effect: EffectId, arguments: [Operand]) -> ignorable Operand
     fails BuildError {
-  @produce(:perform(effect.index), arguments)
+  [first, ..] = arguments else return @produce(:perform(effect.index), [])
+  _ = @input(first)
+  @pass(arguments[1..], clause_parameters + 1)
+  @produce(:perform(effect.index), [first])
 }
 
 // Goes on with paused work, whose request gets `value` and whose handler now has `state`. The
@@ -196,14 +202,21 @@ fn Condition.parts(self) -> (Test, List<Operand>) {
 
 fn Body.produce(edit self, action: Action, operands: [Operand]) -> Operand {
   output = @function.local_count
-  @append(action, operands, [output])
+  @append(action, operands, [output, none])
   @function.local_count += 1
   @operand(output)
 }
 
-fn Body.append(edit self, action: Action, operands: [Operand], outputs: [Size] = []) {
-  inputs = operands.map(operand => @input(operand))
-  @function.instructions.push(Instruction { action, inputs, outputs })
+// A host may carry on after a failure, so a call checks all of its operands before it passes any.
+fn Body.pass(edit self, arguments: [Operand], first_parameter: Size) {
+  for argument in arguments { _ = @input(argument) }
+  for position, argument in arguments { @append(:pass(first_parameter + position), [argument]) }
+}
+
+fn Body.append(edit self, action: Action, operands: [Operand], outputs: [Size?; 2] = [none, none]) {
+  var instruction = Instruction { action, outputs }
+  for position, operand in operands { instruction.inputs[position] = @input(operand) }
+  @function.instructions.push(instruction)
 }
 
 fn Body.operand(self, local: Size) -> Operand {

@@ -1,7 +1,7 @@
 // Collects a program's functions, effects and handlers.
 
 import ./body { Body, Operand }
-import ./source { BuildError, Effect, Function, Handler, Instruction, Source, clause_parameters }
+import ./source { Action, BuildError, Effect, Function, Handler, Source, clause_parameters }
 
 // An id is only for the builder that made it, and for the programs compiled from that builder.
 pub type FunctionId { internal index: Size }
@@ -121,24 +121,29 @@ fn Builder.checked(self, declared: Function, take body: Body) -> Function {
   }
 
   if body.has_unplaced_target() { fail body.function.error(:label_never_placed) }
+  var passed = 0
   for instruction in body.function.instructions {
-    wanted = @input_count(instruction) else fail body.function.error(:foreign_name)
-    if instruction.inputs.size != wanted { fail body.function.error(:wrong_argument_count) }
+    if instruction.action is :pass(_) {
+      passed += 1
+      continue
+    }
+
+    if instruction.action is :perform(_) and instruction.inputs[0] is not :unused { passed += 1 }
+    wanted = @argument_count(instruction.action) else fail body.function.error(:foreign_name)
+    if replace(edit passed, 0) != wanted { fail body.function.error(:wrong_argument_count) }
   }
 
   body.function
 }
 
-// How many inputs an instruction should have, or none if it names something that isn't declared.
-fn Builder.input_count(self, instruction: Instruction) -> Int? {
-  match instruction.action {
+// How many arguments an action should have, or none if it names something that isn't declared.
+fn Builder.argument_count(self, action: Action) -> Int? {
+  match action {
     :call(callee) => @parameter_count_of(callee)
-    :handle(handler, body) => {
-      if handler >= @source.handlers.size { return none }
-      1 + (try @parameter_count_of(body))
-    }
+    :handle(handler, body) if handler < @source.handlers.size => @parameter_count_of(body)
+    :handle(_, _) => none
     :perform(effect) => @source.effects.get(effect)?.argument_count
-    else => instruction.inputs.size
+    else => 0
   }
 }
 

@@ -1,5 +1,5 @@
 import ./body { number }
-import ./source { Mistake }
+import ./source { Instruction, Mistake }
 
 fn mistake_in(write: fn(edit Body) fails BuildError) -> Mistake? {
   var builder = Builder()
@@ -11,8 +11,12 @@ test "calls are recorded as instructions, in order" {
   var builder = Builder()
   _ = builder.function("f", 1, (edit f) => f.return_with(f.add(f.parameter(0), number(2))))
   expect builder.source.functions[0].instructions == [
-    Instruction { action: :compute(:add), inputs: [:local(0), :number(2)], outputs: [1] },
-    Instruction { action: :return_with, inputs: [:local(1)] },
+    Instruction {
+      action: :compute(:add),
+      inputs: [:local(0), :number(2), :unused],
+      outputs: [1, none],
+    },
+    Instruction { action: :return_with, inputs: [:local(1), :unused, :unused] },
   ]
 }
 
@@ -52,6 +56,20 @@ test "a call has to match a declaration" {
   ]))) fails BuildError { name: "f", mistake: :wrong_argument_count }
 
   expect mistake_in((edit f) => f.return_with(f.call(callee, []))) == :foreign_name
+}
+
+test "a call that's refused leaves none of its arguments behind" {
+  var builder = Builder()
+  (callee, ask) = (builder.declare("callee", 2), builder.effect("ask", 2))
+  (handler, good, bad) = (builder.handler("handler"), number(1), number(1 << 62))
+  id = builder.function("f", 0, (edit f) => {
+    expect f.call(callee, [good, bad]) fails BuildError { .. }
+    expect f.handle(handler, bad, callee, [good, good]) fails BuildError { .. }
+    expect f.perform(ask, [bad, good]) fails BuildError { .. }
+    f.return_with(good)
+  })
+
+  expect builder.source.functions[id.index].instructions.size == 1
 }
 
 test "a function is defined once" {

@@ -39,7 +39,7 @@ pub type Op =
   | jump_if_kind(Kind, Slot, Address)
   | jump_unless_kind(Kind, Slot, Address)
   | call(Caller, u32)
-  | handle(u32, u32, u32)  // A site, a handler and its body. The first argument is the state.
+  | handle(u32, u32, u32)  // A site, a handler and its body. The state follows the arguments.
   | perform(Caller, u32)  // The arguments leave two slots free, for the continuation and the state.
   | resume(u32, Slot, Slot)  // A site, a continuation and a value. The state is the first argument.
   | return_with(Slot)

@@ -40,7 +40,7 @@ pub fn Flow.is_holding(self, at: Size, local: Size) -> Bool { holds(@holding[at]
 
 // Whether the value that a local has before an instruction may be read after it.
 pub fn Flow.outlives(self, at: Size, local: Size) -> Bool {
-  not @instructions[at].outputs.has(local) and @successors(at).any(next => @is_live(next, local))
+  not @instructions[at].writes(local) and @successors(at).any(next => @is_live(next, local))
 }
 
 // The locals that stop holding a value on the way from an instruction to one that follows it. That
@@ -50,7 +50,9 @@ pub fn Flow.dropped(self, at: Size, next: Size) -> List<Size> {
   candidates = if instruction.action is :jump_if(_, _) {
     @holding[at].filter(local => not instruction.checks_number(local))
   } else {
-    instruction.outputs.filter(_ => not instruction.outputs_only_numbers())
+    instruction.outputs
+      .filter_map(local => local)
+      .filter(_ => not instruction.outputs_only_numbers())
   }
 
   candidates.filter(local => not @is_live(next, local))
@@ -58,14 +60,14 @@ pub fn Flow.dropped(self, at: Size, next: Size) -> List<Size> {
 
 // Whether all that's left after an instruction is to return its result.
 pub fn Flow.is_tail(self, at: Size) -> Bool {
-  var result_local = @instructions[at].outputs[0], next = at + 1
+  var result_local = @instructions[at].output(), next = at + 1
 
   // A longer path would be a loop.
   for _ in 0..@instructions.size {
-    Instruction { action, inputs, outputs } = @instructions[next]
+    Instruction { action, inputs, .. } = @instructions[next]
     match action {
       :label(_) | :jump(_) => {}
-      :set if inputs[0] == :local(result_local) => result_local = outputs[0]
+      :set if inputs[0] == :local(result_local) => result_local = @instructions[next].output()
       :return_with => return inputs[0] == :local(result_local)
       else => return false
     }
@@ -95,9 +97,7 @@ pub fn Flow.predecessors(self) -> List<List<Size>> {
 // keeps the work in proportion to the answer, however many short-lived locals there are.
 fn Flow.find_live(self, local_count: Size) -> List<List<Size>> {
   var readers = List.filled(local_count, List<Size>())
-  for at, instruction in @instructions {
-    for local in instruction.locals_read() { readers[local].push(at) }
-  }
+  for at, instruction in @instructions { instruction.each_read(local => readers[local].push(at)) }
 
   before = @predecessors()
   var live = List.filled(@instructions.size, List<Size>())
@@ -107,7 +107,7 @@ fn Flow.find_live(self, local_count: Size) -> List<List<Size>> {
       if live[at].last() == local { continue }
       live[at].push(local)
       for previous in before[at] {
-        if not @instructions[previous].outputs.has(local) { pending.push(previous) }
+        if not @instructions[previous].writes(local) { pending.push(previous) }
       }
     }
   }
@@ -121,7 +121,7 @@ fn Flow.find_holding(self, function: Function) -> List<List<Size>> {
   for parameter in 0..function.parameter_count { starts[parameter].push(0) }
   for at, instruction in @instructions {
     if instruction.outputs_only_numbers() { continue }
-    for local in instruction.outputs { starts[local].push(at + 1) }
+    instruction.each_written(local => starts[local].push(at + 1))
   }
 
   var holding = List.filled(@instructions.size, List<Size>())
@@ -131,7 +131,7 @@ fn Flow.find_holding(self, function: Function) -> List<List<Size>> {
       if holding[at].last() == local or not @is_live(at, local) { continue }
       holding[at].push(local)
       instruction = @instructions[at]
-      if not instruction.outputs.has(local) and not instruction.checks_number(local) {
+      if not instruction.writes(local) and not instruction.checks_number(local) {
         pending.append(@successors(at))
       }
     }
@@ -167,7 +167,8 @@ fn without_needless_sets(
 ) -> List<Instruction> {
   var mentions = List.filled(local_count, 0)
   for instruction in instructions {
-    for local in instruction.locals_read() + instruction.outputs { mentions[local] += 1 }
+    instruction.each_read(local => { mentions[local] += 1 })
+    instruction.each_written(local => { mentions[local] += 1 })
   }
 
   var kept = List<Instruction>()
@@ -175,7 +176,9 @@ fn without_needless_sets(
     if instruction.action is :set
         and instruction.inputs[0] is :local(temporary)
         and mentions[temporary] == 2
-        and kept.last()?.outputs == [temporary] {
+        and kept.last() is some(last)
+        and last.outputs[0] == temporary
+        and last.outputs[1] is none {
       kept[kept.size - 1].outputs = instruction.outputs
     } else {
       kept.push(instruction)

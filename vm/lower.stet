@@ -13,6 +13,7 @@ import ./word
 // which has the address of each instruction, then of each one's in-place version, and then of each
 // detour.
 type Lowering {
+  functions: [Function],
   bytecode: Bytecode,
   flow: Flow,
   layout: Layout,
@@ -32,11 +33,11 @@ data Detour { mark: Address, from: Place, to: Size }
 
 pub fn lower(source: Source) -> Bytecode fails BuildError {
   var bytecode = Bytecode.new(source)
-  for function in source.functions { bytecode = with_function(bytecode, function) }
+  for function in source.functions { bytecode = with_function(bytecode, source, function) }
   bytecode
 }
 
-fn with_function(take bytecode: Bytecode, function: Function) -> Bytecode {
+fn with_function(take bytecode: Bytecode, source: Source, function: Function) -> Bytecode {
   flow = Flow(function)
   layout = Layout(function, flow)
   size = flow.instructions.size
@@ -46,7 +47,16 @@ fn with_function(take bytecode: Bytecode, function: Function) -> Bytecode {
 
   // A frame that waits needs one more slot, for its site.
   extent = layout.frame_size + 1
-  var lowering = Lowering { bytecode, flow, layout, in_place, marks, extent }
+  var lowering = Lowering {
+    functions: source.functions,
+    bytecode,
+    flow,
+    layout,
+    in_place,
+    marks,
+    extent,
+  }
+
   lowering.emit_entry(function.parameter_count)
   lowering.emit_instructions()
   lowering.emit_detours()
@@ -126,17 +136,18 @@ fn Lowering.following(self, from: Place, to: Size) -> Place {
 
 // A local gives its value away on its last use, and has to share it on any other.
 fn Lowering.retain_inputs(edit self, at: Size) {
-  var given_away = Set<Size>()
-  for local in @flow.instructions[at].locals_read() {
+  inputs = @flow.instructions[at].inputs
+  for position, input in inputs {
+    :local(local) = input else continue
     if not @flow.is_holding(at, local) { continue }
-    if @flow.outlives(at, local) or not given_away.add(local) { @emit(:retain(@slot(local))) }
+    if @flow.outlives(at, local) or inputs[..position].has(input) { @emit(:retain(@slot(local))) }
   }
 }
 
 fn Lowering.emit_instruction(edit self, place: Place) {
   at = place.at
   Instruction { action, inputs, outputs } = copy @flow.instructions[at]
-  results = outputs.map(local => @slot(local))
+  results = outputs.filter_map(local => local).map(local => @slot(local))
   match action {
     :set => @put(results[0], inputs[0])
     :compute(arithmetic) => @emit_arithmetic(arithmetic, results[0], inputs[0], inputs[1])
@@ -145,13 +156,13 @@ fn Lowering.emit_instruction(edit self, place: Place) {
     :label(_) => {}
     :jump(label) => @emit(:jump(@mark_for(place, label)))
     :jump_if(tested, label) => @emit_test(tested, inputs, @mark_for(place, label))
+    :pass(position) => @put(@argument_slot(position), inputs[0])
     :call(callee) => {
-      @pass(inputs)
       if @flow.is_tail(at) { return @emit(:tail_call(@frame_size(), u32(callee))) }
       @emit(:call(@add_site(place), u32(callee)))
     }
     :handle(handler, body) => {
-      @pass(inputs)
+      @pass([inputs[0]], @functions[body].parameter_count)
       if @flow.is_tail(at) {
         return @emit(:tail_handle(@frame_size(), u32(handler), u32(body)))
       }
@@ -159,7 +170,7 @@ fn Lowering.emit_instruction(edit self, place: Place) {
       @emit(:handle(@add_site(place).site, u32(handler), u32(body)))
     }
     :perform(effect) => {
-      @pass(inputs, clause_parameters)
+      @pass(inputs[..Int(inputs[0] is not :unused)], clause_parameters)
       @emit(:perform(@add_site(place), u32(effect)))
     }
     :resume if @flow.is_tail(at) => {
@@ -240,6 +251,7 @@ fn Lowering.pass(edit self, arguments: [Input], first: Size = 0) {
 fn Lowering.put(edit self, to: Slot, input: Input) {
   match input {
     :number(number) => @emit(:load(to, word.of_number(number)))
+    :unused => {}
     :local(local) => if @slot(local) != to { @emit(:move(to, @slot(local))) }
   }
 }
@@ -261,7 +273,7 @@ fn Lowering.argument_slot(edit self, position: Size) -> Slot {
 // Adds the site where an instruction waits, for the op that's emitted next.
 fn Lowering.add_site(edit self, place: Place) -> Caller {
   Place { at, is_in_place } = place
-  output = @flow.instructions[at].outputs[0]
+  output = @flow.instructions[at].output()
   held = @flow.holding[at + 1]
     .filter(local => local != output and not (is_in_place and local == answers.continuation))
     .map(local => @slot(local))

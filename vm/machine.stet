@@ -222,16 +222,16 @@ inline fn Machine.switch_to(edit self, segment: Size) {
   @limit = @memory.stack.segments[segment].end
 }
 
-// Starts a handler's body in a new scope, whose result goes to `top`. The handler's state is at
-// `arguments`, and is followed by the body's own.
+// Starts a handler's body in a new scope, whose result goes to `top`. The body's arguments are at
+// `arguments`, and are followed by the handler's state.
 fn Machine.install(edit self, top: Int, arguments: Int, handler: u32, body: Routine) -> Cursor {
-  @scope =
-    @memory.scopes.add(Scope { handler, state: @memory.stack.words[arguments], parent: @scope })
+  state = @memory.stack.words[arguments + body.parameter_count]
+  @scope = @memory.scopes.add(Scope { handler, state, parent: @scope })
   start = @memory.stack.begin(:scope, @scope, Point { segment: @segment, top }, body.extent)
   @memory.check_size()
   @memory.scopes.all[@scope].base = start.segment
   @switch_to(start.segment)
-  @memory.stack.words.copy_items(arguments + 1, start.top + 1, body.parameter_count)
+  @memory.stack.words.copy_items(arguments, start.top + 1, body.parameter_count)
   Cursor { address: body.entry, frame: start.top }
 }
 

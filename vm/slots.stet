@@ -37,14 +37,13 @@ pub fn Layout.new(function: Function, flow: Flow) -> Layout {
 // The slot past the frame where a callee will find a parameter.
 pub fn Layout.argument_slot(self, position: Size) -> Size { @frame_size + 1 + position }
 
-// A local that's computed just to be passed by the next instruction can go straight to its place
-// among the arguments.
+// A local that's computed just to be passed, with nothing but other arguments on the way, can go
+// straight to its place among them.
 fn argument_position(flow: Flow, span: Span) -> Size? {
-  if span.first % 2 == 0 or span.last != span.first + 1 { return none }
-  user = flow.instructions[span.last / 2]
-  first = try user.action.first_parameter()
-  if user.inputs.count(input => input == :local(span.local)) > 1 { return none }
-  first + try user.inputs.find(:local(span.local))
+  if span.first % 2 == 0 or span.last % 2 == 1 { return none }
+  :pass(position) = flow.instructions[span.last / 2].action else return none
+  between = flow.instructions[span.first / 2 + 1..span.last / 2]
+  if between.all(instruction => instruction.action is :pass(_)) { position } else { none }
 }
 
 fn Layout.add_slot(edit self) -> Size {
@@ -58,7 +57,7 @@ fn spans(function: Function, flow: Flow) -> List<Span> {
   for local in 0..function.parameter_count { extend(edit found, local, 0) }
   for at, instruction in flow.instructions {
     for local in flow.live[at] { extend(edit found, local, 2 * at) }
-    for local in instruction.outputs { extend(edit found, local, 2 * at + 1) }
+    instruction.each_written(local => extend(edit found, local, 2 * at + 1))
   }
 
   found.values()

@@ -3,12 +3,14 @@
 
 import ./word { Kind, Number }
 
-pub type Input = local(Size) | number(Number)
+pub type Input = local(Size) | number(Number) | unused
 pub type Arithmetic = add | subtract | multiply | divide | remainder
 pub type Comparison = less | at_most | greater | at_least | equal | not_equal
 
 pub type Test = compare(Comparison) | is_a(Kind) | is_not_a(Kind)
 
+// A call, a handle or a request comes straight after a `pass` for each of its arguments, except
+// that a request's first argument is its own input.
 pub type Action =
   | set
   | compute(Arithmetic)
@@ -17,14 +19,19 @@ pub type Action =
   | label(Size)
   | jump(Size)
   | jump_if(Test, Size)
+  | pass(Size)  // The number of the parameter that gets the input.
   | call(Size)
-  | handle(Size, Size)  // A handler and its body.
+  | handle(Size, Size)  // A handler and its body. The input is the handler's state.
   | perform(Size)
   | resume
   | return_with
 
 // An instruction reads all of its inputs before it writes any of its outputs.
-pub data Instruction { action: Action, inputs: List<Input> = [], outputs: List<Size> = [] }
+pub data Instruction {
+  action: Action,
+  inputs: [Input; 3] = [:unused, :unused, :unused],
+  outputs: [Size?; 2] = [none, none],
+}
 
 // The parameters are the first locals. There are no instructions until the function is defined.
 pub data Function {
@@ -113,24 +120,29 @@ pub fn Action.takes_inputs(self) -> Bool { self is not (:compute(_) | :jump_if(_
 
 // Whether the run stops here unless the local is a number.
 pub fn Instruction.checks_number(self, local: Size) -> Bool {
-  @action is (:compute(_) | :jump_if(:compare(_), _)) and @inputs.has(:local(local))
+  @action is (:compute(_) | :jump_if(:compare(_), _)) and @reads(local)
 }
 
-// If the action passes its inputs as arguments, the number of the parameter that gets the first.
-pub fn Action.first_parameter(self) -> Size? {
-  match self {
-    :call(_) | :handle(_, _) => 0
-    :perform(_) => clause_parameters
-    else => none
+pub fn Instruction.reads(self, local: Size) -> Bool { @inputs.has(:local(local)) }
+
+pub fn Instruction.writes(self, local: Size) -> Bool { @outputs.has(local) }
+
+pub fn Instruction.output(self) -> Size { @outputs[0] else panic("the action has a result") }
+
+pub inline fn Instruction.each_read(self, visit: fn(Size)) {
+  for input in @inputs {
+    if input is :local(local) { visit(local) }
+  }
+}
+
+pub inline fn Instruction.each_written(self, visit: fn(Size)) {
+  for output in @outputs {
+    if output is some(local) { visit(local) }
   }
 }
 
 pub fn Instruction.outputs_only_numbers(self) -> Bool {
   @action is :compute(_) or (@action is :set and @inputs[0] is :number(_))
-}
-
-pub fn Instruction.locals_read(self) -> List<Size> {
-  @inputs.filter_map(input => if input is :local(local) { some(local) } else { none })
 }
 
 pub fn Function.error(self, mistake: Mistake) -> BuildError { BuildError { name: @name, mistake } }
