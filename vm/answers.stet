@@ -5,35 +5,39 @@
 // put off for as long as the clause may still answer, and an answer is then just a return.
 
 import ./flow { Flow }
+import ./source { Code }
 
 // A clause's first parameter.
 pub const continuation = 0
 
-pub fn is_answer(flow: Flow, at: Size) -> Bool {
-  instruction = flow.instructions[at]
+pub fn is_answer(code: Code, flow: Flow, block: Size, at: Size) -> Bool {
+  instruction = code.instructions[at]
   instruction.action is :resume
     and instruction.inputs[0] == :local(continuation)
     and not instruction.inputs[1..].has(:local(continuation))
-    and flow.is_tail(at)
+    and flow.is_tail(code, block, at)
 }
 
-// For each instruction of a clause, whether some path from there answers without first using the
+// For each block of a clause, whether some path from its start answers without first using the
 // continuation in another way.
-pub fn find_in_place(flow: Flow) -> List<Bool> {
-  var pending = List<Size>()
-  for at in 0..flow.instructions.size {
-    if is_answer(flow, at) { pending.push(at) }
+pub fn find_in_place(code: Code, flow: Flow) -> List<Bool> {
+  var pending = List<Size>(), is_untouched = List<Bool>()
+  for index, block in flow.blocks {
+    first_use = code.instructions[block.start..block.end].find_where(instruction => {
+      instruction.reads(continuation) or instruction.writes(continuation)
+    })
+
+    is_untouched.push(first_use is none)
+    if first_use is some(offset) and is_answer(code, flow, index, block.start + offset) {
+      pending.push(index)
+    }
   }
 
-  before = flow.predecessors()
-  var in_place = List.filled(flow.instructions.size, false)
-  while pending.pop() is some(at) {
-    if replace(edit in_place[at], true) { continue }
-    for previous in before[at] {
-      instruction = flow.instructions[previous]
-      if instruction.reads(continuation) or instruction.writes(continuation) { continue }
-
-      pending.push(previous)
+  var in_place = List.filled(flow.blocks.size, false)
+  while pending.pop() is some(block) {
+    if replace(edit in_place[block], true) { continue }
+    for previous in flow.predecessors.get(block) {
+      if is_untouched[previous] { pending.push(previous) }
     }
   }
 

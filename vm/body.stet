@@ -2,7 +2,7 @@
 
 import ./builder { EffectId, FunctionId, HandlerId }
 import ./source {
-  Action, Arithmetic, BuildError, Function, Input, Instruction, Test, clause_parameters,
+  Action, Arithmetic, BuildError, Code, Function, Input, Instruction, Test, clause_parameters,
 }
 import ./word { Number }
 
@@ -28,12 +28,18 @@ pub type Condition =
 
 // A function that's being written. Each method appends to it, and one that computes a value returns
 // a new local that holds the value.
-pub type Body { index: Size, internal function: Function, is_placed: List<Bool> = [] }
+pub type Body {
+  index: Size,
+  internal function: Function,
+  internal code: Code,
+  is_placed: List<Bool> = [],
+}
 
 pub fn number(value: Int) -> Operand { Operand { origin: :literal(value) } }
 
 internal fn Body.new(index: Size, function: Function) -> Body {
-  Body { index, function: Function { ..function, local_count: function.parameter_count } }
+  count = function.parameter_count
+  Body { index, function, code: Code { parameter_count: count, local_count: count } }
 }
 
 // Returns a parameter, counting from 0.
@@ -81,9 +87,9 @@ pub fn Body.pair(edit self, first: Operand, second: Operand) -> Operand fails Bu
 
 // Returns both halves of a pair.
 pub fn Body.split(edit self, pair: Operand) -> (Operand, Operand) fails BuildError {
-  first = @function.local_count
+  first = @code.local_count
   @append(:split, [pair], [first, first + 1])
-  @function.local_count += 2
+  @code.local_count += 2
   (@operand(first), @operand(first + 1))
 }
 
@@ -135,7 +141,7 @@ pub fn Body.return_with(edit self, value: Operand) fails BuildError {
 // Returns a new label, which can be jumped to both before and after it's placed.
 pub fn Body.label(edit self) -> Label {
   @is_placed.push(false)
-  @function.label_count += 1
+  @code.label_count += 1
   Label { label: Name { function: @index, index: @is_placed.size - 1 } }
 }
 
@@ -179,7 +185,7 @@ pub fn Body.repeat_while<E>(
 }
 
 internal fn Body.has_unplaced_target(self) -> Bool {
-  @function.instructions.any(each => each.action.target() is some(label) and not @is_placed[label])
+  @code.instructions.any(each => each.action.target() is some(label) and not @is_placed[label])
 }
 
 // Jumps if the condition comes out as `wanted`.
@@ -201,9 +207,9 @@ fn Condition.parts(self) -> (Test, List<Operand>) {
 }
 
 fn Body.produce(edit self, action: Action, operands: [Operand]) -> Operand {
-  output = @function.local_count
+  output = @code.local_count
   @append(action, operands, [output, none])
-  @function.local_count += 1
+  @code.local_count += 1
   @operand(output)
 }
 
@@ -216,7 +222,7 @@ fn Body.pass(edit self, arguments: [Operand], first_parameter: Size) {
 fn Body.append(edit self, action: Action, operands: [Operand], outputs: [Size?; 2] = [none, none]) {
   var instruction = Instruction { action, outputs }
   for position, operand in operands { instruction.inputs[position] = @input(operand) }
-  @function.instructions.push(instruction)
+  @code.instructions.push(instruction)
 }
 
 fn Body.operand(self, local: Size) -> Operand {
@@ -226,7 +232,7 @@ fn Body.operand(self, local: Size) -> Operand {
 fn Body.input(self, operand: Operand) -> Input {
   match operand.origin {
     :literal(value) => :number(Number.of(value) else fail @function.error(:number_out_of_range))
-    :local(local) => :local(@own_index(local, @function.local_count))
+    :local(local) => :local(@own_index(local, @code.local_count))
   }
 }
 

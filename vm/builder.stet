@@ -29,7 +29,7 @@ pub fn Builder.define<E>(edit self, id: FunctionId, write: fn(edit Body) fails B
   declared = @source.functions.get(id.index)
     else fail BuildError { name: "a definition", mistake: :foreign_name }
 
-  if not declared.instructions.is_empty() { fail declared.error(:defined_twice) }
+  if not declared.code.instructions.is_empty() { fail declared.error(:defined_twice) }
   var body = Body(id.index, declared)
   write(edit body)
   @source.functions[id.index] = @checked(declared, body)
@@ -122,7 +122,7 @@ fn Builder.checked(self, declared: Function, take body: Body) -> Function {
 
   if body.has_unplaced_target() { fail body.function.error(:label_never_placed) }
   var passed = 0
-  for instruction in body.function.instructions {
+  for instruction in body.code.instructions {
     if instruction.action is :pass(_) {
       passed += 1
       continue
@@ -133,7 +133,7 @@ fn Builder.checked(self, declared: Function, take body: Body) -> Function {
     if replace(edit passed, 0) != wanted { fail body.function.error(:wrong_argument_count) }
   }
 
-  body.function
+  Function { ..body.function, code: body.code }
 }
 
 // How many arguments an action should have, or none if it names something that isn't declared.

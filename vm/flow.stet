@@ -3,212 +3,169 @@
 // A local holds its value only for as long as it's live. After that its slot is never looked at, so
 // the count of a value's holders is exactly the number of places that may still use it.
 
-import ./source { BuildError, Function, Instruction }
+import ./groups { Groups, Member }
+import ./source { Code }
+
+// A run of instructions that's entered only at its start, and left only at its end. `next` and
+// `target` are the blocks that it may fall into and jump to.
+pub data Block { start: Size, end: Size, next: Size? = none, target: Size? = none }
+
+// For each of an instruction's inputs, whether nothing reads that local's value again, and for each
+// of its outputs, whether anything does.
+pub data Usage { is_last_read: [Bool; 3] = [false; 3], is_read_later: [Bool; 2] = [false; 2] }
 
 pub type Flow {
-  // The instructions that can be reached.
-  pub readonly instructions: List<Instruction>,
-  pub readonly label_positions: List<Size?>,
+  pub readonly blocks: List<Block>,
+  pub readonly predecessors: Groups,
 
-  // For each instruction, the locals that some path from there reads before it sets them, in order.
-  pub readonly live: List<List<Size>> = [],
-
-  // The live locals that aren't known to be numbers, and so may hold a pair or a continuation.
-  pub readonly holding: List<List<Size>> = [],
+  // For each block, the locals that some path from its start reads before it sets them, in order.
+  pub readonly live: Groups,
+  pub readonly usage: List<Usage>,
 }
 
-pub fn Flow.new(function: Function) -> Flow fails BuildError {
-  if function.instructions.is_empty() { fail function.error(:never_defined) }
-  instructions = without_needless_sets(reachable(function), function.local_count)
-  var flow = Flow {
-    instructions,
-    label_positions: label_positions(instructions, function.label_count),
+// No path through the code may reach its end.
+pub fn Flow.new(code: Code) -> Flow {
+  blocks = find_blocks(code)
+  var edges = List<Member>()
+  for index, block in blocks {
+    block.each_successor(next => edges.push(Member { group: next, item: index }))
   }
 
-  flow.live = flow.find_live(function.local_count)
-  if flow.live[0].any(local => local >= function.parameter_count) {
-    fail function.error(:unset_local)
-  }
-
-  flow.holding = flow.find_holding(function)
-  flow
+  predecessors = Groups(blocks.size, edges)
+  live = find_live(code, blocks, predecessors)
+  usage = find_usage(code, blocks, live)
+  Flow { blocks, predecessors, live, usage }
 }
 
-pub fn Flow.is_live(self, at: Size, local: Size) -> Bool { holds(@live[at], local) }
-
-pub fn Flow.is_holding(self, at: Size, local: Size) -> Bool { holds(@holding[at], local) }
-
-// Whether the value that a local has before an instruction may be read after it.
-pub fn Flow.outlives(self, at: Size, local: Size) -> Bool {
-  not @instructions[at].writes(local) and @successors(at).any(next => @is_live(next, local))
+pub inline fn Block.each_successor(self, visit: fn(Size)) {
+  if @next is some(next) { visit(next) }
+  if @target is some(target) { visit(target) }
 }
 
-// The locals that stop holding a value on the way from an instruction to one that follows it. That
-// leaves out an input which the instruction takes.
-pub fn Flow.dropped(self, at: Size, next: Size) -> List<Size> {
-  instruction = @instructions[at]
-  candidates = if instruction.action is :jump_if(_, _) {
-    @holding[at].filter(local => not instruction.checks_number(local))
-  } else {
-    instruction.outputs
-      .filter_map(local => local)
-      .filter(_ => not instruction.outputs_only_numbers())
+pub fn Flow.is_live(self, block: Size, local: Size) -> Bool {
+  sorted = @live.get(block)
+  sorted.get(sorted.partition_point(each => each < local)) == local
+}
+
+// If all that happens to the result of an instruction is that it's copied, returns the position of
+// the first instruction that does anything else, and the local that has the result by then.
+pub fn Flow.follow_result(self, code: Code, first_block: Size, at: Size) -> (Size, Size)? {
+  var local = code.instructions[at].output(), block = first_block, next = at + 1
+
+  // A longer path would be a loop.
+  for _ in 0..code.instructions.size {
+    if next == @blocks[block].end {
+      block = try (@blocks[block].target else @blocks[block].next)
+      next = @blocks[block].start
+    }
+
+    instruction = code.instructions[next]
+    match instruction.action {
+      :label(_) | :jump(_) => {}
+      :set if instruction.reads(local) => local = instruction.output()
+      else => return (next, local)
+    }
+
+    next += 1
   }
 
-  candidates.filter(local => not @is_live(next, local))
+  none
 }
 
 // Whether all that's left after an instruction is to return its result.
-pub fn Flow.is_tail(self, at: Size) -> Bool {
-  var result_local = @instructions[at].output(), next = at + 1
+pub fn Flow.is_tail(self, code: Code, block: Size, at: Size) -> Bool {
+  (next, local) = @follow_result(code, block, at) else return false
+  code.instructions[next].action is :return_with and code.instructions[next].reads(local)
+}
 
-  // A longer path would be a loop.
-  for _ in 0..@instructions.size {
-    Instruction { action, inputs, .. } = @instructions[next]
-    match action {
-      :label(_) | :jump(_) => {}
-      :set if inputs[0] == :local(result_local) => result_local = @instructions[next].output()
-      :return_with => return inputs[0] == :local(result_local)
-      else => return false
+fn find_blocks(code: Code) -> List<Block> {
+  var blocks = List<Block>(), label_blocks = List<Size>.filled(code.label_count, 0), start: Size = 0
+  for at, instruction in code.instructions {
+    if instruction.action is :label(label) {
+      if at > start {
+        blocks.push(Block { start: replace(edit start, at), end: at })
+      }
+
+      label_blocks[label] = blocks.size
+    } else if instruction.action is (:jump(_) | :jump_if(_, _) | :return_with) {
+      blocks.push(Block { start: replace(edit start, at + 1), end: at + 1 })
+    }
+  }
+
+  for index, edit block in blocks {
+    last = code.instructions[block.end - 1].action
+    if last.falls_through() { block.next = index + 1 }
+    if last.target() is some(label) { block.target = label_blocks[label] }
+  }
+
+  blocks
+}
+
+// Walks back from each block that needs a local to the blocks that set it. Taking one local at a
+// time keeps the work in proportion to the answer, however many short-lived locals there are.
+fn find_live(code: Code, blocks: [Block], predecessors: Groups) -> Groups {
+  // A local's group has 2b if block b reads it before it sets it, and 2b + 1 if b sets it.
+  var mentions = List<Member>(), latest = List.filled(code.local_count, -1)
+  var is_needed = List.filled(code.local_count, false)
+  mentions.reserve(code.instructions.size)
+  for index, block in blocks {
+    for instruction in code.instructions[block.start..block.end] {
+      instruction.each_read(local => if latest[local] < 2 * index {
+        latest[local] = 2 * index
+        is_needed[local] = true
+        mentions.push(Member { group: local, item: 2 * index })
+      })
+
+      instruction.each_written(local => {
+        latest[local] = 2 * index + 1
+        mentions.push(Member { group: local, item: 2 * index + 1 })
+      })
+    }
+  }
+
+  mentions.retain(mention => is_needed[mention.group])
+  by_local = Groups(code.local_count, mentions)
+  var last_set = List.filled(blocks.size, -1), last_live = List.filled(blocks.size, -1)
+  var live = List<Member>(), pending = List<Size>()
+  for local in 0..code.local_count {
+    for mention in by_local.get(local) {
+      if mention % 2 == 1 { last_set[mention / 2] = local } else { pending.push(mention / 2) }
     }
 
-    next = @successors(next)[0]
-  }
-
-  false
-}
-
-pub fn Flow.successors(self, at: Size) -> List<Size> {
-  successors(@instructions, @label_positions, at)
-}
-
-pub fn Flow.position_of(self, label: Size) -> Size { position_of(@label_positions, label) }
-
-pub fn Flow.predecessors(self) -> List<List<Size>> {
-  var before = List.filled(@instructions.size, List<Size>())
-  for at in 0..@instructions.size {
-    for next in @successors(at) { before[next].push(at) }
-  }
-
-  before
-}
-
-// Walks back from each read of a local to the instructions that set it. Taking one local at a time
-// keeps the work in proportion to the answer, however many short-lived locals there are.
-fn Flow.find_live(self, local_count: Size) -> List<List<Size>> {
-  var readers = List.filled(local_count, List<Size>())
-  for at, instruction in @instructions { instruction.each_read(local => readers[local].push(at)) }
-
-  before = @predecessors()
-  var live = List.filled(@instructions.size, List<Size>())
-  for local in 0..local_count {
-    var pending = readers[local].take()
-    while pending.pop() is some(at) {
-      if live[at].last() == local { continue }
-      live[at].push(local)
-      for previous in before[at] {
-        if not @instructions[previous].writes(local) { pending.push(previous) }
+    while pending.pop() is some(block) {
+      if replace(edit last_live[block], local) == local { continue }
+      live.push(Member { group: block, item: local })
+      for previous in predecessors.get(block) {
+        if last_set[previous] != local { pending.push(previous) }
       }
     }
   }
 
-  live
+  Groups(blocks.size, live)
 }
 
-// Walks forward from each place where a local may be given something other than a number.
-fn Flow.find_holding(self, function: Function) -> List<List<Size>> {
-  var starts = List.filled(function.local_count, List<Size>())
-  for parameter in 0..function.parameter_count { starts[parameter].push(0) }
-  for at, instruction in @instructions {
-    if instruction.outputs_only_numbers() { continue }
-    instruction.each_written(local => starts[local].push(at + 1))
-  }
+fn find_usage(code: Code, blocks: [Block], live: Groups) -> List<Usage> {
+  // While a block is being walked, a local is live if it's marked with that block.
+  var marks = List.filled(code.local_count, -1), all = List.filled(code.instructions.size, Usage {})
+  for index, block in blocks {
+    block.each_successor(next => {
+      for local in live.get(next) { marks[local] = index }
+    })
 
-  var holding = List.filled(@instructions.size, List<Size>())
-  for local in 0..function.local_count {
-    var pending = starts[local].take()
-    while pending.pop() is some(at) {
-      if holding[at].last() == local or not @is_live(at, local) { continue }
-      holding[at].push(local)
-      instruction = @instructions[at]
-      if not instruction.writes(local) and not instruction.checks_number(local) {
-        pending.append(@successors(at))
+    for at in reverse block.start..block.end {
+      edit usage = all[at]
+      instruction = code.instructions[at]
+      for position, output in instruction.outputs {
+        local = output else break
+        usage.is_read_later[position] = replace(edit marks[local], -1) == index
+      }
+
+      for position, input in reverse instruction.inputs {
+        :local(local) = input else continue
+        usage.is_last_read[position] = replace(edit marks[local], index) != index
       }
     }
   }
 
-  holding
-}
-
-fn reachable(function: Function) -> List<Instruction> {
-  instructions = function.instructions
-  labels = label_positions(instructions, function.label_count)
-  var is_reached = List.filled(instructions.size, false)
-  var pending: List<Size> = [0]
-  while pending.pop() is some(at) {
-    if at == instructions.size { fail function.error(:missing_return) }
-    if not replace(edit is_reached[at], true) {
-      pending.append(successors(instructions, labels, at))
-    }
-  }
-
-  var kept = List<Instruction>()
-  for at, instruction in instructions {
-    if is_reached[at] { kept.push(instruction) }
-  }
-
-  kept
-}
-
-// Turns `t = a + b; x = t` into `x = a + b`, where nothing else mentions t.
-fn without_needless_sets(
-  take instructions: List<Instruction>,
-  local_count: Size,
-) -> List<Instruction> {
-  var mentions = List.filled(local_count, 0)
-  for instruction in instructions {
-    instruction.each_read(local => { mentions[local] += 1 })
-    instruction.each_written(local => { mentions[local] += 1 })
-  }
-
-  var kept = List<Instruction>()
-  for instruction in take instructions {
-    if instruction.action is :set
-        and instruction.inputs[0] is :local(temporary)
-        and mentions[temporary] == 2
-        and kept.last() is some(last)
-        and last.outputs[0] == temporary
-        and last.outputs[1] is none {
-      kept[kept.size - 1].outputs = instruction.outputs
-    } else {
-      kept.push(instruction)
-    }
-  }
-
-  kept
-}
-
-fn label_positions(instructions: [Instruction], label_count: Size) -> List<Size?> {
-  var positions = List<Size?>.filled(label_count, none)
-  for at, instruction in instructions {
-    if instruction.action is :label(label) { positions[label] = at }
-  }
-
-  positions
-}
-
-fn successors(instructions: [Instruction], labels: [Size?], at: Size) -> List<Size> {
-  action = instructions[at].action
-  var next = List<Size>()
-  if action.falls_through() { next.push(at + 1) }
-  if action.target() is some(label) { next.push(position_of(labels, label)) }
-  next
-}
-
-fn position_of(labels: [Size?], label: Size) -> Size {
-  labels[label] else panic("the builder refuses a jump to a label that's never placed")
-}
-
-fn holds(sorted: [Size], local: Size) -> Bool {
-  sorted.get(sorted.partition_point(each => each < local)) == local
+  all
 }

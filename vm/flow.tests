@@ -1,6 +1,8 @@
 import ./body { Body, number }
 import ./builder { Builder }
+import ./simplify { Analyzed, checked }
 import ./slots { Layout }
+import ./source { BuildError, Function }
 
 fn function_of(parameter_count: Size, write: fn(edit Body) fails BuildError) -> Function {
   var builder = Builder()
@@ -9,7 +11,7 @@ fn function_of(parameter_count: Size, write: fn(edit Body) fails BuildError) -> 
 }
 
 test "a local is live until its last read, and all the way round a loop that reads it" {
-  flow = Flow(function_of(2, (edit f) => {
+  Analyzed { flow, .. } = checked(function_of(2, (edit f) => {
     (count, step) = (f.parameter(0), f.parameter(1))
     start = f.label()
     f.place(start)
@@ -18,7 +20,11 @@ test "a local is live until its last read, and all the way round a loop that rea
     f.return_with(count)
   }))
 
-  expect flow.live == [[0, 1], [0, 1], [0, 1], [0]]
+  expect flow.blocks.size == 2 and flow.live.get(0) == [0, 1] and flow.live.get(1) == [0]
+
+  // The subtraction replaces the count, and the return uses it up.
+  expect flow.usage.map(usage => usage.is_last_read)
+    == [[false, false, false], [true, false, false], [false, false, false], [true, false, false]]
 }
 
 test "a local that's set on only one path can't be read" {
@@ -28,7 +34,7 @@ test "a local that's set on only one path can't be read" {
     f.return_with(maybe)
   })
 
-  expect Flow(function) fails BuildError { name: "f", mistake: :unset_local }
+  expect checked(function) fails BuildError { name: "f", mistake: :unset_local }
 }
 
 test "every path has to return" {
@@ -36,16 +42,16 @@ test "every path has to return" {
     f.when(:equal(f.parameter(0), number(0)), (edit then) => then.return_with(number(1)))
   })
 
-  expect Flow(function) fails BuildError { name: "f", mistake: :missing_return }
+  expect checked(function) fails BuildError { name: "f", mistake: :missing_return }
 }
 
 test "instructions that can't be reached are left out" {
-  flow = Flow(function_of(0, (edit f) => {
+  Analyzed { code, .. } = checked(function_of(0, (edit f) => {
     f.return_with(number(1))
     _ = f.add(number(1), number(2))
   }))
 
-  expect flow.instructions.size == 1
+  expect code.instructions.size == 1
 }
 
 test "a long chain of temporaries shares one slot, and leaves a live parameter's alone" {
@@ -55,7 +61,8 @@ test "a long chain of temporaries shares one slot, and leaves a live parameter's
     f.return_with(f.add(sum, f.parameter(0)))
   })
 
-  layout = Layout(function, Flow(function))
+  Analyzed { code, flow } = checked(function)
+  layout = Layout(code, flow)
   expect layout.frame_size == 3 and layout.slots[0] == 1
   expect layout.slots[1..=100].all(slot => slot == 2)
 }

@@ -3,33 +3,38 @@
 import ./answers
 import ./bytecode { Address, Bytecode, Caller, Op, Routine, Site, Slot, Small }
 import ./flow { Flow }
+import ./holding { Holding }
+import ./simplify { Analyzed }
 import ./slots { Layout }
 import ./source {
-  Arithmetic, BuildError, Comparison, Function, Input, Instruction, Source, Test, clause_parameters,
+  Arithmetic, BuildError, Code, Comparison, Function, Input, Source, Test, clause_parameters,
 }
 import ./word
 
 // The state of compiling one function. Until it ends, a jump's target is an index into `marks`,
-// which has the address of each instruction, then of each one's in-place version, and then of each
+// which has the address of each block, then of each one's in-place version, and then of each
 // detour.
 type Lowering {
   functions: [Function],
   bytecode: Bytecode,
-  flow: Flow,
+  code: read Code,
+  flow: read Flow,
   layout: Layout,
+  holding: Holding,
 
-  // The instructions that get a second version, which runs in place (see answers.stet).
+  // The blocks that get a second version, which runs in place (see answers.stet).
   in_place: List<Bool>,
   marks: List<Address>,
   extent: Size,
-  detours: List<Detour> = [],
+  detours: List<(Address, Edge)> = [],
 }
 
-// One version of an instruction.
-data Place { at: Size, is_in_place: Bool }
+// One version of a block.
+data Place { block: Size, is_in_place: Bool }
 
-// A jump that has work to do on the way goes to ops after the function's own, which do that work.
-data Detour { mark: Address, from: Place, to: Size }
+// The way from one block to another, with the work to do on the way. A jump that has any goes by a
+// detour, which comes after the function's own ops.
+data Edge { to: Place, captures: Bool, dropped: List<Size> }
 
 pub fn lower(source: Source) -> Bytecode fails BuildError {
   var bytecode = Bytecode.new(source)
@@ -38,27 +43,31 @@ pub fn lower(source: Source) -> Bytecode fails BuildError {
 }
 
 fn with_function(take bytecode: Bytecode, source: Source, function: Function) -> Bytecode {
-  flow = Flow(function)
-  layout = Layout(function, flow)
-  size = flow.instructions.size
-  in_place = if function.is_clause { answers.find_in_place(flow) } else { List.filled(size, false) }
+  Analyzed { code, flow } = simplify.checked(function)
+  layout = Layout(code, flow)
+  size = flow.blocks.size
   entry = bytecode.ops.size
-  marks = List<Address>.filled(2 * size, 0)
 
   // A frame that waits needs one more slot, for its site.
   extent = layout.frame_size + 1
   var lowering = Lowering {
     functions: source.functions,
     bytecode,
+    code,
     flow,
     layout,
-    in_place,
-    marks,
+    holding: Holding(code, flow),
+    in_place: if function.is_clause {
+      answers.find_in_place(code, flow)
+    } else {
+      List.filled(size, false)
+    },
+    marks: List<Address>.filled(2 * size, 0),
     extent,
   }
 
-  lowering.emit_entry(function.parameter_count)
-  lowering.emit_instructions()
+  lowering.emit_entry()
+  lowering.emit_blocks()
   lowering.emit_detours()
   lowering.finish(function, entry)
 }
@@ -78,111 +87,123 @@ fn Lowering.finish(take self, function: Function, entry: Size) -> Bytecode {
   bytecode
 }
 
-fn Lowering.emit_entry(edit self, parameter_count: Size) {
-  for parameter in 0..parameter_count {
+fn Lowering.emit_entry(edit self) {
+  for parameter in 0..@code.parameter_count {
     if not @flow.is_live(0, parameter) { @emit(:release(@slot(parameter))) }
   }
 }
 
-fn Lowering.emit_instructions(edit self) {
+fn Lowering.emit_blocks(edit self) {
   if @in_place[0] {
-    for at in 0..@in_place.size {
-      if @in_place[at] { @emit_version(Place { at, is_in_place: true }) }
+    for block in 0..@in_place.size {
+      if @in_place[block] { @emit_block(Place { block, is_in_place: true }) }
     }
   }
 
-  for at in 0..@in_place.size { @emit_version(Place { at, is_in_place: false }) }
+  for block in 0..@in_place.size { @emit_block(Place { block, is_in_place: false }) }
 }
 
-fn Lowering.emit_version(edit self, place: Place) {
+fn Lowering.emit_block(edit self, place: Place) {
   @marks[@mark_of(place)] = @next_address()
-  action = @flow.instructions[place.at].action
-  if action.takes_inputs() { @retain_inputs(place.at) }
-  if place.is_in_place and answers.is_answer(@flow, place.at) {
-    inputs = copy @flow.instructions[place.at].inputs
-    return @emit(:answer(@in_slot(inputs[1], 0), @in_slot(inputs[2], 1)))
+  @holding.enter(@flow, place.block)
+  block = @flow.blocks[place.block]
+  for at in block.start..block.end {
+    (instruction, usage) = (@code.instructions[at], @flow.usage[at])
+    if instruction.action.takes_inputs() { @retain_inputs(at) }
+    may_fill = @holding.may_fill(instruction)
+    @holding.step(instruction, usage)
+    if instruction.action is (:call(_) | :handle(_, _) | :resume)
+        and @flow.is_tail(@code, place.block, at) {
+      return @emit_tail(place, at)
+    }
+
+    @emit_instruction(place, at)
+    for position, output in instruction.outputs {
+      local = output else break
+      if may_fill and not usage.is_read_later[position] { @emit(:release(@slot(local))) }
+    }
   }
 
-  @emit_instruction(place)
-  if action.falls_through() {
-    next = @emit_edge(place, place.at + 1)
-    if next.is_in_place != place.is_in_place { @emit(:jump(@mark_of(next))) }
-  }
+  edge = @edge(place, block.next else return, false)
+  @emit_work(edge)
+  if edge.captures { @emit(:jump(@mark_of(edge.to))) }
 }
 
 fn Lowering.emit_detours(edit self) {
-  for detour in @detours.take() {
-    @marks[detour.mark] = @next_address()
-    next = @emit_edge(detour.from, detour.to)
-    @emit(:jump(@mark_of(next)))
+  for (mark, edge) in @detours.take() {
+    @marks[mark] = @next_address()
+    @emit_work(edge)
+    @emit(:jump(@mark_of(edge.to)))
   }
 }
 
-// Emits what has to happen between an instruction and one that follows it, and returns which
-// version of that one comes next.
-fn Lowering.emit_edge(edit self, from: Place, to: Size) -> Place {
-  next = @following(from, to)
-  if next.is_in_place != from.is_in_place {
-    @emit(:capture(@frame_size(), u32(@bytecode.routines.size)))
-  }
-
-  for local in @flow.dropped(from.at, to) { @emit(:release(@slot(local))) }
-  next
+// Returns an edge from the block that has just been compiled.
+fn Lowering.edge(self, from: Place, block: Size, is_taken: Bool) -> Edge {
+  to = Place { block, is_in_place: from.is_in_place and @in_place[block] }
+  number = @code.instructions[@flow.blocks[from.block].end - 1].number_shown(is_taken)
+  dropped = @holding.locals.filter(local => number != local and not @flow.is_live(block, local))
+  Edge { to, captures: to.is_in_place != from.is_in_place, dropped }
 }
 
-fn Lowering.following(self, from: Place, to: Size) -> Place {
-  Place { at: to, is_in_place: from.is_in_place and @in_place[to] }
+fn Lowering.emit_work(edit self, edge: Edge) {
+  if edge.captures { @emit(:capture(@frame_size(), u32(@bytecode.routines.size))) }
+  for local in edge.dropped { @emit(:release(@slot(local))) }
 }
 
 // A local gives its value away on its last use, and has to share it on any other.
 fn Lowering.retain_inputs(edit self, at: Size) {
-  inputs = @flow.instructions[at].inputs
-  for position, input in inputs {
+  for position, input in @code.instructions[at].inputs {
     :local(local) = input else continue
-    if not @flow.is_holding(at, local) { continue }
-    if @flow.outlives(at, local) or inputs[..position].has(input) { @emit(:retain(@slot(local))) }
+    if @holding.has(local) and not @flow.usage[at].is_last_read[position] {
+      @emit(:retain(@slot(local)))
+    }
   }
 }
 
-fn Lowering.emit_instruction(edit self, place: Place) {
-  at = place.at
-  Instruction { action, inputs, outputs } = copy @flow.instructions[at]
-  results = outputs.filter_map(local => local).map(local => @slot(local))
-  match action {
-    :set => @put(results[0], inputs[0])
-    :compute(arithmetic) => @emit_arithmetic(arithmetic, results[0], inputs[0], inputs[1])
-    :pair => @emit(:pair(results[0], @in_slot(inputs[0], 0), @in_slot(inputs[1], 1)))
-    :split => @emit(:split(results[0], results[1], @in_slot(inputs[0], 0)))
+fn Lowering.emit_instruction(edit self, place: Place, at: Size) {
+  instruction = @code.instructions[at]
+  inputs = instruction.inputs
+  (to, second) = (@slot_of(instruction.outputs[0]), @slot_of(instruction.outputs[1]))
+  match instruction.action {
+    :set => @put(to, inputs[0])
+    :compute(arithmetic) => @emit_arithmetic(arithmetic, to, inputs[0], inputs[1])
+    :pair => @emit(:pair(to, @in_slot(inputs[0], 0), @in_slot(inputs[1], 1)))
+    :split => @emit(:split(to, second, @in_slot(inputs[0], 0)))
     :label(_) => {}
-    :jump(label) => @emit(:jump(@mark_for(place, label)))
-    :jump_if(tested, label) => @emit_test(tested, inputs, @mark_for(place, label))
+    :jump(_) => @emit(:jump(@mark_for(place)))
+    :jump_if(tested, _) => @emit_test(tested, inputs, @mark_for(place))
     :pass(position) => @put(@argument_slot(position), inputs[0])
-    :call(callee) => {
-      if @flow.is_tail(at) { return @emit(:tail_call(@frame_size(), u32(callee))) }
-      @emit(:call(@add_site(place), u32(callee)))
-    }
+    :call(callee) => @emit(:call(@add_site(place, at), u32(callee)))
     :handle(handler, body) => {
       @pass([inputs[0]], @functions[body].parameter_count)
-      if @flow.is_tail(at) {
-        return @emit(:tail_handle(@frame_size(), u32(handler), u32(body)))
-      }
-
-      @emit(:handle(@add_site(place).site, u32(handler), u32(body)))
+      @emit(:handle(@add_site(place, at).site, u32(handler), u32(body)))
     }
     :perform(effect) => {
       @pass(inputs[..Int(inputs[0] is not :unused)], clause_parameters)
-      @emit(:perform(@add_site(place), u32(effect)))
-    }
-    :resume if @flow.is_tail(at) => {
-      @emit(:tail_resume(@in_slot(inputs[0], 0), @in_slot(inputs[1], 1), @in_slot(inputs[2], 2)))
+      @emit(:perform(@add_site(place, at), u32(effect)))
     }
     :resume => {
       @pass([inputs[2]])
       (continuation, value) = (@in_slot(inputs[0], 1), @in_slot(inputs[1], 2))
-      @emit(:resume(@add_site(place).site, continuation, value))
+      @emit(:resume(@add_site(place, at).site, continuation, value))
     }
     :return_with => @emit(:return_with(@in_slot(inputs[0], 0)))
   }
+}
+
+// Emits a call, a handle or a resumption whose result is the function's.
+fn Lowering.emit_tail(edit self, place: Place, at: Size) {
+  inputs = @code.instructions[at].inputs
+  @emit(match @code.instructions[at].action {
+    :call(callee) => :tail_call(@frame_size(), u32(callee))
+    :handle(handler, body) => {
+      @pass([inputs[0]], @functions[body].parameter_count)
+      :tail_handle(@frame_size(), u32(handler), u32(body))
+    }
+    _ if place.is_in_place and answers.is_answer(@code, @flow, place.block, at) =>
+      :answer(@in_slot(inputs[1], 0), @in_slot(inputs[2], 1))
+    else => :tail_resume(@in_slot(inputs[0], 0), @in_slot(inputs[1], 1), @in_slot(inputs[2], 2))
+  })
 }
 
 fn Lowering.emit_test(edit self, tested: Test, inputs: [Input], mark: Address) {
@@ -271,10 +292,10 @@ fn Lowering.argument_slot(edit self, position: Size) -> Slot {
 }
 
 // Adds the site where an instruction waits, for the op that's emitted next.
-fn Lowering.add_site(edit self, place: Place) -> Caller {
-  Place { at, is_in_place } = place
-  output = @flow.instructions[at].output()
-  held = @flow.holding[at + 1]
+fn Lowering.add_site(edit self, place: Place, at: Size) -> Caller {
+  is_in_place = place.is_in_place
+  output = @code.instructions[at].output()
+  held = @holding.locals
     .filter(local => local != output and not (is_in_place and local == answers.continuation))
     .map(local => @slot(local))
 
@@ -294,22 +315,20 @@ fn Lowering.frame_size(self) -> u32 { u32(@layout.frame_size) }
 
 fn Lowering.slot(self, local: Size) -> Slot { u32(@layout.slots[local]) }
 
-// The mark that takes the instruction at `from` to a label.
-fn Lowering.mark_for(edit self, from: Place, label: Size) -> Address {
-  to = @flow.position_of(label)
-  next = @following(from, to)
-  if next.is_in_place == from.is_in_place and @flow.dropped(from.at, to).is_empty() {
-    return @mark_of(next)
-  }
+fn Lowering.slot_of(self, output: Size?) -> Slot { @slot(output else return 0) }
 
+// The mark for the jump that ends a block.
+fn Lowering.mark_for(edit self, from: Place) -> Address {
+  edge = @edge(from, @flow.blocks[from.block].target else panic("the block ends in a jump"), true)
+  if not edge.captures and edge.dropped.is_empty() { return @mark_of(edge.to) }
   mark = u32(@marks.size)
   @marks.push(0)
-  @detours.push(Detour { mark, from, to })
+  @detours.push((mark, edge))
   mark
 }
 
 fn Lowering.mark_of(self, place: Place) -> Address {
-  u32(if place.is_in_place { @in_place.size + place.at } else { place.at })
+  u32(if place.is_in_place { @in_place.size + place.block } else { place.block })
 }
 
 fn Lowering.next_address(self) -> Address { u32(@bytecode.ops.size) }

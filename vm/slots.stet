@@ -2,32 +2,38 @@
 // share one, which keeps frames small and so makes deep stacks and copies cheap.
 
 import ./flow { Flow }
-import ./source { Function }
+import ./source { Code }
 
 // Slot 0 says where to return to, and the parameters come next.
 pub data Layout { slots: List<Size>, frame_size: Size }
 
-// The part of a function where a local needs its slot. Instruction i reads at time 2i, and writes
-// at time 2i + 1, so its output can have the slot of an input that isn't needed afterward.
-data Span { local: Size, first: Int, last: Int }
+// The part of a function where each local needs its slot, or -1, and the locals in the order that
+// they start to. Instruction i reads at time 2i, and writes at time 2i + 1, so its output can have
+// the slot of an input that isn't needed afterward.
+type Spans { first: List<Int>, last: List<Int>, order: List<Size> = [] }
 
-pub fn Layout.new(function: Function, flow: Flow) -> Layout {
-  var layout = Layout { slots: List<Size>.filled(function.local_count, 0), frame_size: 1 }
-  var in_use = Heap<Span>(), vacant = List<Size>()
+data Tenancy { slot: Size, last: Int }
+
+pub fn Layout.new(code: Code, flow: Flow) -> Layout {
+  spans = Spans(code, flow)
+  var layout = Layout { slots: List<Size>.filled(code.local_count, 0), frame_size: 1 }
+  var in_use = Heap<Tenancy>(), vacant = List<Size>()
   var arguments = List<(Size, Size)>()
-  for span in spans(function, flow) {
-    if argument_position(flow, span) is some(position) {
-      arguments.push((span.local, position))
+  for local in spans.order {
+    (first, last) = (spans.first[local], spans.last[local])
+    if argument_position(code, first, last) is some(position) {
+      arguments.push((local, position))
       continue
     }
 
-    while in_use.peek() is some(earliest) and earliest.last < span.first {
-      vacant.push(layout.slots[earliest.local])
+    while in_use.peek() is some(earliest) and earliest.last < first {
+      vacant.push(earliest.slot)
       _ = in_use.pop(ends_sooner)
     }
 
-    layout.slots[span.local] = vacant.pop() else layout.add_slot()
-    in_use.push(span, ends_sooner)
+    slot = vacant.pop() else layout.add_slot()
+    layout.slots[local] = slot
+    in_use.push(Tenancy { slot, last }, ends_sooner)
   }
 
   for (local, position) in arguments { layout.slots[local] = layout.argument_slot(position) }
@@ -39,10 +45,10 @@ pub fn Layout.argument_slot(self, position: Size) -> Size { @frame_size + 1 + po
 
 // A local that's computed just to be passed, with nothing but other arguments on the way, can go
 // straight to its place among them.
-fn argument_position(flow: Flow, span: Span) -> Size? {
-  if span.first % 2 == 0 or span.last % 2 == 1 { return none }
-  :pass(position) = flow.instructions[span.last / 2].action else return none
-  between = flow.instructions[span.first / 2 + 1..span.last / 2]
+fn argument_position(code: Code, first: Int, last: Int) -> Size? {
+  if first % 2 == 0 or last % 2 == 1 { return none }
+  :pass(position) = code.instructions[last / 2].action else return none
+  between = code.instructions[first / 2 + 1..last / 2]
   if between.all(instruction => instruction.action is :pass(_)) { position } else { none }
 }
 
@@ -51,20 +57,37 @@ fn Layout.add_slot(edit self) -> Size {
   @frame_size - 1
 }
 
-// Returns the spans in the order that they start, with the parameters first.
-fn spans(function: Function, flow: Flow) -> List<Span> {
-  var found = Map<Size, Span>()
-  for local in 0..function.parameter_count { extend(edit found, local, 0) }
-  for at, instruction in flow.instructions {
-    for local in flow.live[at] { extend(edit found, local, 2 * at) }
-    instruction.each_written(local => extend(edit found, local, 2 * at + 1))
+// The parameters come first.
+fn Spans.new(code: Code, flow: Flow) -> Spans {
+  var spans = Spans {
+    first: List.filled(code.local_count, -1),
+    last: List.filled(code.local_count, -1),
   }
 
-  found.values()
+  spans.order.reserve(code.local_count)
+  for local in 0..code.parameter_count { spans.extend(local, 0) }
+  for index, block in flow.blocks {
+    for local in flow.live.get(index) { spans.extend(local, 2 * block.start) }
+    for at in block.start..block.end {
+      code.instructions[at].each_read(local => spans.extend(local, 2 * at))
+      code.instructions[at].each_written(local => spans.extend(local, 2 * at + 1))
+    }
+
+    block.each_successor(next => {
+      for local in flow.live.get(next) { spans.extend(local, 2 * block.end - 1) }
+    })
+  }
+
+  spans
 }
 
-fn extend(edit found: Map<Size, Span>, local: Size, time: Int) {
-  found.get_or_insert(local, Span { local, first: time, last: time }).last = time
+inline fn Spans.extend(edit self, local: Size, time: Int) {
+  if @first[local] < 0 {
+    @first[local] = time
+    @order.push(local)
+  }
+
+  @last[local] = time
 }
 
-fn ends_sooner(a: Span, b: Span) -> Bool { a.last < b.last }
+fn ends_sooner(a: Tenancy, b: Tenancy) -> Bool { a.last < b.last }

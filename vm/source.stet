@@ -33,14 +33,20 @@ pub data Instruction {
   outputs: [Size?; 2] = [none, none],
 }
 
-// The parameters are the first locals. There are no instructions until the function is defined.
+// The parameters are the first locals.
+pub data Code {
+  parameter_count: Size = 0,
+  local_count: Size = 0,
+  label_count: Size = 0,
+  instructions: List<Instruction> = [],
+}
+
+// There are no instructions until the function is defined.
 pub data Function {
   name: Text,
   parameter_count: Size,
   is_clause: Bool = false,
-  local_count: Size = 0,
-  label_count: Size = 0,
-  instructions: List<Instruction> = [],
+  code: Code = Code {},
 }
 
 pub data Effect { name: Text, argument_count: Size }
@@ -118,9 +124,18 @@ pub fn Action.falls_through(self) -> Bool { self is not (:jump(_) | :return_with
 // Whether the action passes its inputs on, so that it needs to hold each of them.
 pub fn Action.takes_inputs(self) -> Bool { self is not (:compute(_) | :jump_if(_, _)) }
 
-// Whether the run stops here unless the local is a number.
-pub fn Instruction.checks_number(self, local: Size) -> Bool {
-  @action is (:compute(_) | :jump_if(:compare(_), _)) and @reads(local)
+// Whether the run stops at the action unless its inputs are numbers.
+pub fn Action.checks_numbers(self) -> Bool { self is (:compute(_) | :jump_if(:compare(_), _)) }
+
+// The local that has to be a number, given whether the instruction jumps.
+pub fn Instruction.number_shown(self, is_taken: Bool) -> Size? {
+  :jump_if(tested, _) = @action else return none
+  :local(local) = @inputs[0] else return none
+  if tested == (if is_taken { Test.is_a(:number) } else { :is_not_a(:number) }) {
+    local
+  } else {
+    none
+  }
 }
 
 pub fn Instruction.reads(self, local: Size) -> Bool { @inputs.has(:local(local)) }
@@ -141,8 +156,26 @@ pub inline fn Instruction.each_written(self, visit: fn(Size)) {
   }
 }
 
-pub fn Instruction.outputs_only_numbers(self) -> Bool {
-  @action is :compute(_) or (@action is :set and @inputs[0] is :number(_))
+// A label that isn't placed is given 0.
+pub fn Code.label_positions(self) -> List<Size> {
+  var positions = List<Size>.filled(@label_count, 0)
+  for at, instruction in @instructions {
+    if instruction.action is :label(label) { positions[label] = at }
+  }
+
+  positions
+}
+
+// Keeps the instructions whose positions pass a test.
+pub inline fn Code.keep_where(edit self, is_kept: fn(Size) -> Bool) {
+  var kept: Size = 0
+  for at in 0..@instructions.size {
+    if not is_kept(at) { continue }
+    if kept != at { @instructions[kept] = @instructions[at] }
+    kept += 1
+  }
+
+  @instructions.truncate(kept)
 }
 
 pub fn Function.error(self, mistake: Mistake) -> BuildError { BuildError { name: @name, mistake } }
