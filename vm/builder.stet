@@ -1,6 +1,7 @@
 // Collects a program's functions, effects and handlers.
 
 import ./body { Body, Operand }
+import ./packing
 import ./source { Action, BuildError, Effect, Function, Handler, Source, clause_parameters }
 
 // An id is only for the builder that made it, and for the programs compiled from that builder.
@@ -29,7 +30,7 @@ pub fn Builder.define<E>(edit self, id: FunctionId, write: fn(edit Body) fails B
   declared = @source.functions.get(id.index)
     else fail BuildError { name: "a definition", mistake: :foreign_name }
 
-  if not declared.code.instructions.is_empty() { fail declared.error(:defined_twice) }
+  if not declared.packed.is_empty() { fail declared.error(:defined_twice) }
   var body = Body(id.index, declared)
   write(edit body)
   @source.functions[id.index] = @checked(declared, body)
@@ -133,7 +134,8 @@ fn Builder.checked(self, declared: Function, take body: Body) -> Function {
     if replace(edit passed, 0) != wanted { fail body.function.error(:wrong_argument_count) }
   }
 
-  Function { ..body.function, code: body.code }
+  if body.code.instructions.is_empty() { return body.function }
+  Function { ..body.function, packed: packing.pack(body.code) }
 }
 
 // How many arguments an action should have, or none if it names something that isn't declared.

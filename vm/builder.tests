@@ -10,7 +10,7 @@ fn mistake_in(write: fn(edit Body) fails BuildError) -> Mistake? {
 test "calls are recorded as instructions, in order" {
   var builder = Builder()
   _ = builder.function("f", 1, (edit f) => f.return_with(f.add(f.parameter(0), number(2))))
-  expect builder.source.functions[0].code.instructions == [
+  expect packing.unpack(builder.source.functions[0].packed).instructions == [
     Instruction {
       action: :compute(:add),
       inputs: [:local(0), :number(2), :unused],
@@ -69,7 +69,7 @@ test "a call that's refused leaves none of its arguments behind" {
     f.return_with(good)
   })
 
-  expect builder.source.functions[id.index].code.instructions.size == 1
+  expect packing.unpack(builder.source.functions[id.index].packed).instructions.size == 1
 }
 
 test "a function is defined once" {

@@ -1,14 +1,15 @@
 // Checks a function's code, and rewrites it to do the same with fewer instructions.
 
 import ./flow { Flow }
+import ./packing
 import ./source { BuildError, Code, Function }
 
 pub data Analyzed { code: Code, flow: Flow }
 
 // Returns the code that can be reached, unless the function is malformed.
 pub fn checked(function: Function) -> Analyzed fails BuildError {
-  var code = copy function.code
-  if code.instructions.is_empty() { fail function.error(:never_defined) }
+  if function.packed.is_empty() { fail function.error(:never_defined) }
+  var code = packing.unpack(function.packed)
   if not drop_unreachable(edit code) { fail function.error(:missing_return) }
   drop_needless_sets(edit code)
   flow = Flow(code)

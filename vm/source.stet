@@ -35,18 +35,18 @@ pub data Instruction {
 
 // The parameters are the first locals.
 pub data Code {
-  parameter_count: Size = 0,
-  local_count: Size = 0,
+  parameter_count: Size,
+  local_count: Size,
   label_count: Size = 0,
   instructions: List<Instruction> = [],
 }
 
-// There are no instructions until the function is defined.
+// The code is packed (see packing.stet), and is empty until the function has some instructions.
 pub data Function {
   name: Text,
   parameter_count: Size,
   is_clause: Bool = false,
-  code: Code = Code {},
+  packed: List<u8> = [],
 }
 
 pub data Effect { name: Text, argument_count: Size }
