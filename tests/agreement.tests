@@ -8,12 +8,18 @@ import ./helpers { widen_frame }
 import ./model { Argument, Code, Model, Script, Step, Stop }
 import ./scripts
 
-data Names { functions: List<FunctionId>, effects: List<EffectId>, handlers: List<HandlerId> }
+// `distant` has each function again, under enough idle handlers that its routes are remembered.
+data Names {
+  functions: List<FunctionId>,
+  effects: List<EffectId>,
+  handlers: List<HandlerId>,
+  distant: List<FunctionId> = [],
+}
 
 // The seed decides the shape of each frame, which mustn't affect the result.
 fn run_on_machine(script: Script, seed: u64) -> Outcome {
   var builder = Builder(), rng = random.new(seed)
-  names = Names {
+  var names = Names {
     functions: List.filled_by(script.function_count, index => {
       builder.declare("function {index}", script.code[index].parameter_count)
     }),
@@ -22,6 +28,25 @@ fn run_on_machine(script: Script, seed: u64) -> Outcome {
     }),
     handlers: List.filled_by(script.handlers.size, index => builder.handler("handler {index}")),
   }
+
+  idle = builder.handler("idle")
+  names.distant = List.filled_by(names.functions.size, index => {
+    count = script.code[index].parameter_count
+    descend = builder.declare("descend", count + 1)
+    builder.define(descend, (edit f) => {
+      (given, left) = (List.filled_by(count, at => f.parameter(at)), f.parameter(count))
+      f.when(:equal(left, number(0)), (edit then) => {
+        then.return_with(then.call(names.functions[index], given))
+      })
+
+      f.return_with(f.handle(idle, number(0), descend, given + [f.subtract(left, number(1))]))
+    })
+
+    builder.function("distant", count, (edit f) => {
+      given = List.filled_by(count, at => f.parameter(at))
+      f.return_with(f.call(descend, given + [number(1 + rng.below(5))]))
+    })
+  })
 
   for index, id in names.functions {
     code = script.code[index]
@@ -78,10 +103,8 @@ fn write_code(edit f: Body, edit rng: Rng, names: Names, code: Code, take locals
       }
       :call(to, callee, _) => f.set(locals[to], f.call(names.functions[callee], given))
       :handle(to, handler, body, _) => {
-        f.set(
-          locals[to],
-          f.handle(names.handlers[handler], given[0], names.functions[body], given[1..]),
-        )
+        start = if rng.chance(0.3) { names.distant[body] } else { names.functions[body] }
+        f.set(locals[to], f.handle(names.handlers[handler], given[0], start, given[1..]))
       }
       :perform(to, effect, _) => f.set(locals[to], f.perform(names.effects[effect], given))
       :resume(to, _) => f.set(locals[to], f.resume(given[0], given[1], given[2]))

@@ -114,7 +114,12 @@ test "work that's moved, without a copy, stops asking the handler that it used t
     f.return_with(f.pair(before, f.pair(f.perform(next, []), number(0))))
   })
 
-  inner = wrap(edit builder, builder.handler("idle"), 0, body)
+  // Past a few handlers, the route is remembered.
+  var inner = body
+  for _ in 0..each(1, 2, 3, 10) {
+    inner = wrap(edit builder, builder.handler("idle"), 0, inner)
+  }
+
   start = wrap(edit builder, escape, 0, inner)
   finish = builder.function("finish", 1, (edit f) => {
     f.return_with(f.resume(f.parameter(0), number(0), number(0)))

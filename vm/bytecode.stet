@@ -3,7 +3,8 @@
 // A frame is a run of slots. Slot 0 has the number of the Site to return to, and the locals follow.
 // A caller puts its arguments just past its own frame, where they become the callee's parameters.
 
-import ./source { Effect, Handler, Source }
+import ./clauses { Clause }
+import ./source { Effect, Source }
 import ./word { Kind, Word }
 
 pub type Slot = u32
@@ -39,7 +40,7 @@ pub type Op =
   | jump_if_kind(Kind, Slot, Address)
   | jump_unless_kind(Kind, Slot, Address)
   | call(Caller, u32)
-  | handle(u32, u32, u32)  // A site, a handler and its body. The state follows the arguments.
+  | handle(u32, u32, u32)  // A site, a handler's row and its body. The state follows the arguments.
   | perform(Caller, u32)  // The arguments leave two slots free, for the continuation and the state.
   | resume(u32, Slot, Slot)  // A site, a continuation and a value. The state is the first argument.
   | return_with(Slot)
@@ -78,11 +79,11 @@ pub const state_slot: Slot = 2
 // `extent` is how many slots a call needs, which are the frame and the arguments that it passes.
 // A request's include the continuation and the state. A word past these may be another segment's.
 pub data Routine {
-  entry: Address,
-  extent: u32,
-  parameter_count: u32,
-  is_clause: Bool,
-  starts_in_place: Bool,
+  entry: Address = 0,
+  extent: u32 = 0,
+  parameter_count: u32 = 0,
+  is_clause: Bool = false,
+  starts_in_place: Bool = false,
 }
 
 // A segment begins with a frame of one slot, which waits at one of these sites.
@@ -97,7 +98,7 @@ pub data Bytecode {
   ops: List<Op>,
   sites: List<Site>,
   effects: List<Effect>,
-  handlers: List<Handler>,
+  clauses: List<Clause> = [],
   routines: List<Routine> = [],
   names: List<Text> = [],
 }
@@ -108,7 +109,6 @@ pub fn Bytecode.new(source: Source) -> Bytecode {
     ops: Floor.all.map(floor => floor.op),
     sites: Floor.all.map(floor => Site { next: u32(Int(floor)), frame_size: 1, result: 0 }),
     effects: source.effects,
-    handlers: source.handlers,
   }
 }
 

@@ -2,6 +2,7 @@
 
 import ./answers
 import ./bytecode { Address, Bytecode, Caller, Op, Routine, Site, Slot, Small }
+import ./clauses { Row }
 import ./flow { Flow }
 import ./holding { Holding }
 import ./simplify { Analyzed }
@@ -16,6 +17,7 @@ import ./word
 // detour.
 type Lowering {
   functions: [Function],
+  rows: [Row],
   bytecode: Bytecode,
   code: read Code,
   flow: read Flow,
@@ -38,11 +40,18 @@ data Edge { to: Place, captures: Bool, dropped: List<Size> }
 
 pub fn lower(source: Source) -> Bytecode fails BuildError {
   var bytecode = Bytecode.new(source)
-  for function in source.functions { bytecode = with_function(bytecode, source, function) }
+  rows = clauses.choose_rows(source.handlers)
+  for function in source.functions { bytecode = with_function(bytecode, source, rows, function) }
+  bytecode.clauses = clauses.fill(source.handlers, rows, bytecode.routines)
   bytecode
 }
 
-fn with_function(take bytecode: Bytecode, source: Source, function: Function) -> Bytecode {
+fn with_function(
+  take bytecode: Bytecode,
+  source: Source,
+  rows: [Row],
+  function: Function,
+) -> Bytecode {
   Analyzed { code, flow } = simplify.checked(function)
   layout = Layout(code, flow)
   size = flow.blocks.size
@@ -52,6 +61,7 @@ fn with_function(take bytecode: Bytecode, source: Source, function: Function) ->
   extent = layout.frame_size + 1
   var lowering = Lowering {
     functions: source.functions,
+    rows,
     bytecode,
     code,
     flow,
@@ -176,7 +186,7 @@ fn Lowering.emit_instruction(edit self, place: Place, at: Size) {
     :call(callee) => @emit(:call(@add_site(place, at), u32(callee)))
     :handle(handler, body) => {
       @pass([inputs[0]], @functions[body].parameter_count)
-      @emit(:handle(@add_site(place, at).site, u32(handler), u32(body)))
+      @emit(:handle(@add_site(place, at).site, @rows[handler], u32(body)))
     }
     :perform(effect) => {
       @pass(inputs[..Int(inputs[0] is not :unused)], clause_parameters)
@@ -198,7 +208,7 @@ fn Lowering.emit_tail(edit self, place: Place, at: Size) {
     :call(callee) => :tail_call(@frame_size(), u32(callee))
     :handle(handler, body) => {
       @pass([inputs[0]], @functions[body].parameter_count)
-      :tail_handle(@frame_size(), u32(handler), u32(body))
+      :tail_handle(@frame_size(), @rows[handler], u32(body))
     }
     _ if place.is_in_place and answers.is_answer(@code, @flow, place.block, at) =>
       :answer(@in_slot(inputs[1], 0), @in_slot(inputs[2], 1))

@@ -1,6 +1,7 @@
 // Runs bytecode. A Machine is used for one run, so nothing has to be tidied up after a fault.
 
 import ./bytecode { Bytecode, Caller, Op, Routine, Site, Slot, continuation_slot, state_slot }
+import ./clauses { Row, column_of, return_column }
 import ./fault { Cause, Fault }
 import ./memory { Memory }
 import ./scopes { Scope, outermost }
@@ -224,9 +225,9 @@ inline fn Machine.switch_to(edit self, segment: Size) {
 
 // Starts a handler's body in a new scope, whose result goes to `top`. The body's arguments are at
 // `arguments`, and are followed by the handler's state.
-fn Machine.install(edit self, top: Int, arguments: Int, handler: u32, body: Routine) -> Cursor {
+fn Machine.install(edit self, top: Int, arguments: Int, row: Row, body: Routine) -> Cursor {
   state = @memory.stack.words[arguments + body.parameter_count]
-  @scope = @memory.scopes.add(Scope { handler, state, parent: @scope })
+  @scope = @memory.scopes.add(Scope { row, state, parent: u32(@scope) })
   start = @memory.stack.begin(:scope, @scope, Point { segment: @segment, top }, body.extent)
   @memory.check_size()
   @memory.scopes.all[@scope].base = start.segment
@@ -237,32 +238,37 @@ fn Machine.install(edit self, top: Int, arguments: Int, handler: u32, body: Rout
 
 // Ends the running scope, whose body has returned.
 fn Machine.leave_scope(edit self, value: Word) -> Cursor {
-  Scope { handler, state, parent, .. } = @memory.scopes.all[@scope]
-  @memory.scopes.free(replace(edit @scope, parent))
+  Scope { row, state, parent, .. } = @memory.scopes.all[@scope]
+  @memory.free_scope(replace(edit @scope, parent))
   top = @pop_segment()
-  clause = @bytecode.handlers[handler].on_return else {
+  if not clauses.has(@bytecode.clauses, row, return_column) {
     @memory.release(state)
     return @deliver(top, value)
   }
 
-  frame = @room_at(top, @routines[clause].extent)
+  clause = @bytecode.clauses[row + return_column].routine
+  frame = @room_at(top, clause.extent)
   @memory.stack.words[frame + 1] = state
   @memory.stack.words[frame + 2] = value
-  Cursor { address: @routines[clause].entry, frame }
+  Cursor { address: clause.entry, frame }
 }
 
 // Starts the clause for a request, whose arguments are above `top`. From here on, requests go to
 // the handlers outside the clause's own.
 inline fn Machine.perform(edit self, at: Cursor, top: Int, effect: u32) -> Cursor {
-  route = @memory.scopes.route(@bytecode.handlers, @scope, effect)
-    else fail @fault(at, :unhandled(@bytecode.effects[effect].name))
+  var id = u32(@scope)
+  if not clauses.has(@bytecode.clauses, @memory.scopes.all[id].row, column_of(effect)) {
+    id = @memory.routes.search(edit @memory.scopes.all, @bytecode.clauses, id, effect)
+    if id == outermost { fail @fault(at, :unhandled(@bytecode.effects[effect].name)) }
+    @memory.check_size()
+  }
 
-  edit scope = @memory.scopes.all[route.scope]
-  @memory.stack.words[top + continuation_slot] = word.of_continuation(route.scope)
+  edit scope = @memory.scopes.all[id]
+  @memory.stack.words[top + continuation_slot] = word.of_continuation(id)
   @memory.stack.words[top + state_slot] = replace(edit scope.state, 0)
   scope.requester = replace(edit @scope, scope.parent)
 
-  clause = @routines[route.clause]
+  clause = @bytecode.clauses[scope.row + column_of(effect)].routine
   if clause.starts_in_place { return @enter(top, clause) }
   Cursor { address: clause.entry, frame: @capture(top, clause.parameter_count, clause.extent) }
 }
@@ -278,9 +284,7 @@ inline fn Machine.answer(edit self, at: Cursor, value: Word, state: Word) -> Cur
 // Cuts off the stack between a clause's frame and its handler, as a continuation. The frame's
 // `local_count` locals move down to what's left, and this returns their new frame.
 fn Machine.capture(edit self, frame: Int, local_count: u32, extent: u32) -> Int {
-  parent_stamp = @memory.scopes.all[@scope].stamp
   edit scope = @memory.scopes.all[word.index_in(@memory.stack.words[frame + continuation_slot])]
-  scope.parent_stamp = parent_stamp
   scope.paused_at = Point { segment: @segment, top: frame }
   scope.holders = 1
   @memory.continuations_captured += 1

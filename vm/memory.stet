@@ -3,6 +3,7 @@
 import ./bytecode { Bytecode, Site, continuation_slot }
 import ./fault { Fault }
 import ./pairs { Pairs }
+import ./routes { Routes, no_memo }
 import ./scopes { Scope, Scopes }
 import ./stack { Point, Segment, Stack }
 import ./word { Word }
@@ -10,7 +11,8 @@ import ./word { Word }
 pub type Memory {
   sites: [Site],
   max_bytes: Int,
-  pub scopes: Scopes,
+  pub routes: Routes,
+  pub scopes: Scopes = Scopes(),
   pub stack: Stack = Stack(),
   pub pairs: Pairs = Pairs(),
   pub continuations_captured: Size = 0,
@@ -21,13 +23,17 @@ pub type Memory {
 }
 
 pub fn Memory.new(bytecode: Bytecode, max_bytes: Int) -> Memory {
-  Memory { sites: bytecode.sites, max_bytes, scopes: Scopes(bytecode.effects.size) }
+  Memory { sites: bytecode.sites, max_bytes, routes: Routes(bytecode.effects.size) }
 }
 
 // The size of the stack, the pairs and the scopes. Freed ones are kept for reuse, so it never
 // falls.
 pub inline fn Memory.bytes(self) -> Int {
-  8 * @stack.words.size + 48 * @stack.segments.size + 24 * @pairs.cells.size + @scopes.bytes()
+  8 * @stack.words.size
+    + 48 * @stack.segments.size
+    + 24 * @pairs.cells.size
+    + 72 * @scopes.all.size
+    + @routes.bytes()
 }
 
 // Call this after anything that may have grown the memory.
@@ -72,19 +78,28 @@ pub inline fn Memory.claim_continuation(edit self, id: Size) -> Size fails Fault
 
 // Puts a continuation's scopes inside `parent`. Their routes stay good if that's where they were.
 pub inline fn Memory.adopt(edit self, id: Size, parent: Size) {
-  @scopes.all[id].parent = parent
-  if @scopes.all[id].parent_stamp != @scopes.all[parent].stamp {
-    @each_scope(id, (edit scopes, scope) => scopes.forget_routes(scope))
+  @scopes.all[id].parent = u32(parent)
+  memo = @scopes.all[id].memo
+  if memo != no_memo and not @routes.are_good_under(memo, @scopes.all[parent].memo) {
+    @each_scope(
+      id,
+      (edit memory, scope) => memory.routes.forget(edit memory.scopes.all[scope].memo),
+    )
   }
+}
+
+pub inline fn Memory.free_scope(edit self, id: Size) {
+  @routes.forget(edit @scopes.all[id].memo)
+  @scopes.free(id)
 }
 
 fn Memory.copy_continuation(edit self, id: Size) -> Size {
   @continuations_copied += 1
 
   // The scopes refer to each other, so their twins are all made first.
-  @each_scope(id, (edit scopes, scope) => {
-    twin = scopes.add(scopes.all[scope])
-    scopes.all[scope].twin = twin
+  @each_scope(id, (edit memory, scope) => {
+    twin = memory.scopes.add(memory.scopes.all[scope])
+    memory.scopes.all[scope].twin = twin
   })
 
   var original = @scopes.all[id].paused_at
@@ -109,7 +124,7 @@ fn Memory.finish_twin(edit self, scope: Size, base: Size) {
   Scope { state, parent, requester, twin, .. } = @scopes.all[scope]
   @retain(state)
   @scopes.all[twin].base = base
-  @scopes.all[twin].parent = @twin_of(parent)
+  @scopes.all[twin].parent = u32(@twin_of(parent))
   @scopes.all[twin].requester = @twin_of(requester)
 }
 
@@ -130,11 +145,11 @@ inline fn Memory.twin_of(self, scope: Size) -> Size { @scopes.all[scope].twin }
 
 // Visits each scope of a continuation, innermost first. It follows the segments, since the parents
 // skip the scopes that are under a clause which is running in place.
-inline fn Memory.each_scope(edit self, id: Size, visit: fn(edit Scopes, Size)) {
+inline fn Memory.each_scope(edit self, id: Size, visit: fn(edit Memory, Size)) {
   var segment = @scopes.all[id].paused_at.segment
   loop {
     scope = @stack.segments[segment].scope
-    visit(edit @scopes, scope)
+    visit(edit self, scope)
     if scope == id { return }
     segment = @stack.segments[@scopes.all[scope].base].below.segment
   }
@@ -169,7 +184,7 @@ fn Memory.release_continuation(edit self, id: Size) {
     @stack.free(point.segment)
     if @scopes.all[segment.scope].base == point.segment {
       postpone(edit @pending, @scopes.all[segment.scope].state)
-      @scopes.free(segment.scope)
+      @free_scope(segment.scope)
       if segment.scope == id { return }
     }
 
