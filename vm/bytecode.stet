@@ -62,14 +62,23 @@ pub data Caller { site: u32, frame_size: u32 }
 
 // A place where a frame waits for a value, which goes in the slot `result`. `held` is the slots
 // that may hold a pair or a continuation meanwhile. In a clause that's running in place, the
-// continuation hasn't been made, so its slot only says which scope the clause is for, and isn't
-// held.
+// continuation hasn't been made, so its slot has an Asker, and isn't held.
 pub data Site {
   next: Address,
   frame_size: u32,
   result: Slot,
   held: List<Slot> = [],
   is_in_place: Bool = false,
+}
+
+// What a clause that's running in place has for its continuation: the scope that it belongs to, and
+// the scope that made the request.
+pub data Asker { scope: u32, requester: u32 }
+
+pub inline fn Asker.word(self) -> Word { Int.wrap((u64(@requester) << 32) | @scope) }
+
+pub inline fn Asker.of(packed: Word) -> Asker {
+  Asker { scope: u32.wrap(packed), requester: u32.wrap(packed >> 32) }
 }
 
 // Where a clause has its first two parameters.
@@ -86,7 +95,7 @@ pub data Routine {
   starts_in_place: Bool = false,
 }
 
-// A segment begins with a frame of one slot, which waits at one of these sites.
+// A segment's floor is a frame of no size, which waits at one of these sites.
 pub table Floor | op: Op {
   segment       | :leave_segment
   scope         | :leave_scope
@@ -107,7 +116,7 @@ pub data Bytecode {
 pub fn Bytecode.new(source: Source) -> Bytecode {
   Bytecode {
     ops: Floor.all.map(floor => floor.op),
-    sites: Floor.all.map(floor => Site { next: u32(Int(floor)), frame_size: 1, result: 0 }),
+    sites: Floor.all.map(floor => Site { next: u32(Int(floor)), frame_size: 0, result: 0 }),
     effects: source.effects,
   }
 }

@@ -1,11 +1,13 @@
 // Runs bytecode. A Machine is used for one run, so nothing has to be tidied up after a fault.
 
-import ./bytecode { Bytecode, Caller, Op, Routine, Site, Slot, continuation_slot, state_slot }
+import ./bytecode {
+  Asker, Bytecode, Caller, Op, Routine, Site, Slot, continuation_slot, state_slot,
+}
 import ./clauses { Row, column_of, return_column }
 import ./fault { Cause, Fault }
 import ./memory { Memory }
-import ./scopes { Scope, outermost }
-import ./stack { Point, nowhere }
+import ./routes { no_memo }
+import ./stack { Point, Segment, SegmentId, class_for, outermost }
 import ./word { Word }
 
 pub type Machine {
@@ -16,10 +18,10 @@ pub type Machine {
   pub memory: Memory,
 
   // The scope that a request asks first.
-  scope: Size = outermost,
+  scope: SegmentId = outermost,
 
   // The segment of the running frame, and where that segment ends.
-  segment: Size = 0,
+  segment: SegmentId = outermost,
   limit: Size = 0,
 }
 
@@ -37,7 +39,8 @@ pub fn Machine.new(bytecode: Bytecode, max_bytes: Int) -> Machine {
 }
 
 pub fn Machine.run(edit self, routine: Routine, arguments: [Word]) -> Word fails Fault {
-  start = @memory.stack.begin(:program, outermost, nowhere, routine.extent)
+  start =
+    @memory.stack.begin(:program, Point { segment: outermost, top: 0 }, class_for(routine.extent))
   @memory.check_size()
   @switch_to(start.segment)
   for position, argument in arguments { @memory.stack.words[start.top + 1 + position] = argument }
@@ -212,13 +215,13 @@ fn Machine.push_segment(edit self, top: Int, extent: u32) -> Int {
 
 // Frees the running segment, and returns the top of the one below.
 inline fn Machine.pop_segment(edit self) -> Int {
-  below = @memory.stack.segments[@segment].below
-  @memory.stack.free(@segment)
+  below = @memory.stack.segments[@segment].link()
+  @memory.free_segment(@segment)
   @switch_to(below.segment)
   below.top
 }
 
-inline fn Machine.switch_to(edit self, segment: Size) {
+inline fn Machine.switch_to(edit self, segment: SegmentId) {
   @segment = segment
   @limit = @memory.stack.segments[segment].end
 }
@@ -227,10 +230,10 @@ inline fn Machine.switch_to(edit self, segment: Size) {
 // `arguments`, and are followed by the handler's state.
 fn Machine.install(edit self, top: Int, arguments: Int, row: Row, body: Routine) -> Cursor {
   state = @memory.stack.words[arguments + body.parameter_count]
-  @scope = @memory.scopes.add(Scope { row, state, parent: u32(@scope) })
-  start = @memory.stack.begin(:scope, @scope, Point { segment: @segment, top }, body.extent)
+  start = @memory.stack.begin(:scope, Point { segment: @segment, top }, class_for(body.extent))
   @memory.check_size()
-  @memory.scopes.all[@scope].base = start.segment
+  edit scope = @memory.stack.segments[start.segment]
+  (scope.row, scope.state, scope.parent) = (row, state, replace(edit @scope, start.segment))
   @switch_to(start.segment)
   @memory.stack.words.copy_items(arguments, start.top + 1, body.parameter_count)
   Cursor { address: body.entry, frame: start.top }
@@ -238,8 +241,8 @@ fn Machine.install(edit self, top: Int, arguments: Int, row: Row, body: Routine)
 
 // Ends the running scope, whose body has returned.
 fn Machine.leave_scope(edit self, value: Word) -> Cursor {
-  Scope { row, state, parent, .. } = @memory.scopes.all[@scope]
-  @memory.free_scope(replace(edit @scope, parent))
+  Segment { row, state, parent, .. } = @memory.stack.segments[@scope]
+  @scope = parent
   top = @pop_segment()
   if not clauses.has(@bytecode.clauses, row, return_column) {
     @memory.release(state)
@@ -256,17 +259,17 @@ fn Machine.leave_scope(edit self, value: Word) -> Cursor {
 // Starts the clause for a request, whose arguments are above `top`. From here on, requests go to
 // the handlers outside the clause's own.
 inline fn Machine.perform(edit self, at: Cursor, top: Int, effect: u32) -> Cursor {
-  var id = u32(@scope)
-  if not clauses.has(@bytecode.clauses, @memory.scopes.all[id].row, column_of(effect)) {
-    id = @memory.routes.search(edit @memory.scopes.all, @bytecode.clauses, id, effect)
+  var id = @scope
+  if not clauses.has(@bytecode.clauses, @memory.stack.segments[id].row, column_of(effect)) {
+    id = @memory.routes.search(edit @memory.stack.segments, @bytecode.clauses, id, effect)
     if id == outermost { fail @fault(at, :unhandled(@bytecode.effects[effect].name)) }
     @memory.check_size()
   }
 
-  edit scope = @memory.scopes.all[id]
-  @memory.stack.words[top + continuation_slot] = word.of_continuation(id)
+  edit scope = @memory.stack.segments[id]
+  @memory.stack.words[top + continuation_slot] =
+    Asker { scope: id, requester: replace(edit @scope, scope.parent) }.word()
   @memory.stack.words[top + state_slot] = replace(edit scope.state, 0)
-  scope.requester = replace(edit @scope, scope.parent)
 
   clause = @bytecode.clauses[scope.row + column_of(effect)].routine
   if clause.starts_in_place { return @enter(top, clause) }
@@ -275,21 +278,23 @@ inline fn Machine.perform(edit self, at: Cursor, top: Int, effect: u32) -> Curso
 
 // Ends a clause that has run in place.
 inline fn Machine.answer(edit self, at: Cursor, value: Word, state: Word) -> Cursor {
-  edit scope = @memory.scopes.all[word.index_in(@get(at, continuation_slot))]
-  scope.state = state
-  @scope = scope.requester
+  Asker { scope, requester } = Asker.of(@get(at, continuation_slot))
+  @memory.stack.segments[scope].state = state
+  @scope = requester
   @deliver(at.frame, value)
 }
 
 // Cuts off the stack between a clause's frame and its handler, as a continuation. The frame's
 // `local_count` locals move down to what's left, and this returns their new frame.
 fn Machine.capture(edit self, frame: Int, local_count: u32, extent: u32) -> Int {
-  edit scope = @memory.scopes.all[word.index_in(@memory.stack.words[frame + continuation_slot])]
-  scope.paused_at = Point { segment: @segment, top: frame }
-  scope.holders = 1
+  asker = Asker.of(@memory.stack.words[frame + continuation_slot])
+  @memory.stack.words[frame + continuation_slot] = word.of_continuation(asker.scope)
+  edit scope = @memory.stack.segments[asker.scope]
+  below = scope.relink(Point { segment: @segment, top: frame })
+  scope.parent = asker.requester
+  scope.holders() = 1
   @memory.continuations_captured += 1
 
-  below = @memory.stack.segments[scope.base].below
   @switch_to(below.segment)
   moved = @room_at(below.top, extent)
   @memory.stack.words.copy_items(frame + 1, moved + 1, local_count)
@@ -306,13 +311,12 @@ fn Machine.resume(
   state: Word,
 ) -> Cursor {
   if word.kind_of(continuation) != :continuation { fail @fault(at, :not_a_continuation) }
-  id = @memory.claim_continuation(word.index_in(continuation))
-  @memory.adopt(id, @scope)
-  edit scope = @memory.scopes.all[id]
+  id = @memory.claim_continuation(u32(word.index_in(continuation)))
+  if @memory.stack.segments[id].memo != no_memo { @memory.check_routes(id, @scope) }
+  edit scope = @memory.stack.segments[id]
   scope.state = state
-  @scope = scope.requester
-  @memory.stack.segments[scope.base].below = Point { segment: @segment, top }
-  paused_at = scope.paused_at
+  swap(edit scope.parent, edit @scope)
+  paused_at = scope.relink(Point { segment: @segment, top })
   @switch_to(paused_at.segment)
   @deliver(paused_at.top, value)
 }

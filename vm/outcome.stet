@@ -34,7 +34,7 @@ internal fn Outcome.new(result: Word, take memory: Memory) -> Outcome {
   statistics = Statistics {
     continuations_captured: memory.continuations_captured,
     continuations_copied: memory.continuations_copied,
-    segments_copied: memory.stack.copied,
+    segments_copied: memory.segments_copied,
     peak_bytes: memory.bytes(),
     pairs_left: memory.pairs.in_use,
     segments_left: memory.stack.in_use,

@@ -5,7 +5,7 @@
 
 import hint
 import ./clauses { Clause, column_of }
-import ./scopes { Scope, outermost }
+import ./stack { Segment, SegmentId, outermost }
 
 // The most scopes that a search passes without leaving memos.
 const near = 3
@@ -22,7 +22,7 @@ pub const no_memo: MemoId = 0
 // a memo too, and the routes are good only under the one that's stamped `parent_stamp`.
 data Memo { stamp: Int = 0, parent_stamp: Int? = none }
 
-data Route { effect: u32, scope: u32 }
+data Route { effect: u32, scope: SegmentId }
 
 const unknown = Route { effect: 0, scope: outermost }
 
@@ -45,11 +45,11 @@ pub fn Routes.bytes(self) -> Int { 24 * @memos.size + 8 * @places.size }
 // Returns the nearest scope that takes an effect, starting with `from`, or else `outermost`.
 pub fn Routes.search(
   edit self,
-  edit scopes: [Scope],
+  edit scopes: [Segment],
   table: [Clause],
-  from: u32,
+  from: SegmentId,
   effect: u32,
-) -> u32 {
+) -> SegmentId {
   var id = from, passed = 0
   while id != outermost {
     scope = scopes[id]
@@ -86,14 +86,20 @@ pub inline fn Routes.forget(edit self, edit memo: MemoId) {
   @vacant.push(replace(edit memo, no_memo))
 }
 
-inline fn Routes.recall(self, memo: MemoId, effect: u32) -> u32 {
+inline fn Routes.recall(self, memo: MemoId, effect: u32) -> SegmentId {
   if memo == no_memo { return outermost }
   route = @places[@place_of(memo, effect)]
   if route.effect == effect { route.scope } else { outermost }
 }
 
 // Tells a route to each scope from `from` out to `last`, which knows it already.
-fn Routes.remember(edit self, edit scopes: [Scope], from: u32, last: u32, route: Route) {
+fn Routes.remember(
+  edit self,
+  edit scopes: [Segment],
+  from: SegmentId,
+  last: SegmentId,
+  route: Route,
+) {
   hint.no_inline()
   var id = from
   while id != last {
@@ -106,7 +112,7 @@ fn Routes.remember(edit self, edit scopes: [Scope], from: u32, last: u32, route:
 }
 
 // Returns a scope's memo, which is new if it had none.
-fn Routes.memo_of(edit self, edit scope: Scope) -> MemoId {
+fn Routes.memo_of(edit self, edit scope: Segment) -> MemoId {
   if scope.memo != no_memo { return scope.memo }
   scope.memo = @vacant.pop() else @grow()
   @last_stamp += 1

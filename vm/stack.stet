@@ -1,10 +1,17 @@
 // Stack segments, which are all carved from one list of words.
 //
-// A stack grows by linking a new segment on top, so a frame stays where it is. The first two words
-// of a segment are its floor: a frame of one slot, and the site where that frame waits. Returning
-// from the segment's first real frame is then an ordinary return, into the floor.
+// A stack grows by linking a new segment on top, so a frame stays where it is. The first word of a
+// segment is its floor, which is where its first frame returns to. Leaving a segment is then an
+// ordinary return.
+//
+// A *scope* is one installation of a handler. Its body starts on a new segment, which stands for
+// the scope, so a request can cut the stack there by changing one link. A *continuation* is a scope
+// that has been cut off, along with everything above it, so capturing one allocates nothing.
 
-import ./bytecode { Floor, Site }
+import hint
+import ./bytecode { Floor }
+import ./clauses { Row, no_clauses }
+import ./routes { MemoId, no_memo }
 import ./word { Word }
 
 // A segment of class c has `smallest << c` words. Each new segment of a stack is twice as large as
@@ -13,109 +20,119 @@ const smallest = 32
 const usual_largest_class = 7
 const class_count = 29
 
-type SizeClass = Int where 0 <= it < class_count
+pub type SizeClass = u8 where it < class_count
+pub type SegmentId = u32
 
-// The top of a stack that's waiting for a value. The word at `top` is the number of its Site, and
-// is also slot 0 of any frame that's pushed there.
-pub data Point { segment: Size, top: Size }
+// The segment and the scope that a run starts in. It has no handler.
+pub const outermost: SegmentId = 0
 
-// For a link that's never followed.
-pub const nowhere = Point { segment: 0, top: 0 }
+// The top of a stack that's waiting for a value. The word at `top` says where that goes, and is
+// also slot 0 of any frame that's pushed there.
+pub data Point { segment: SegmentId, top: Int }
 
-// `scope` is the one whose body the segment belongs to.
-pub data Segment { start: Size, end: Size, class: SizeClass, scope: Size, below: Point }
+// A continuation has nothing below it, no parent and no state, so it reuses those fields. It links
+// to where the request was made, `parent` is the scope that made it, and `state` counts its
+// holders.
+pub data Segment {
+  end: Int,
+  class: SizeClass,
+
+  // What's below, and is waiting for this segment's result. A vacant one links to the next.
+  link_segment: SegmentId = outermost,
+  link_top: Int = 0,
+
+  // The rest keep these values unless the segment is a scope. Its parent is asked next, for a
+  // request that it doesn't take. The state is 0 while a clause has it.
+  parent: SegmentId = outermost,
+  row: Row = no_clauses,
+  memo: MemoId = no_memo,
+  state: Word = 0,
+}
+
+pub inline fn Segment.link(self) -> Point { Point { segment: @link_segment, top: @link_top } }
+
+// Links the segment to a point, and returns what it was linked to.
+pub inline fn Segment.relink(edit self, point: Point) -> ignorable Point {
+  Point {
+    segment: replace(edit @link_segment, point.segment),
+    top: replace(edit @link_top, point.top),
+  }
+}
+
+pub inline fn Segment.holders(self) -> edit Int { @state }
+
+pub inline fn Segment.start(self) -> Int { @end - (smallest << @class) }
 
 pub type Stack {
   pub words: List<Word> = [],
   pub segments: List<Segment> = [],
 
-  // The first vacant segment of each class. Each one's `below.segment` is the next, or itself.
-  vacant: [Size?; class_count] = [none; class_count],
-  pub readonly in_use: Size = 0,
-  pub readonly copied: Size = 0,
+  // The first vacant segment of each class, or `outermost`.
+  vacant: [SegmentId; class_count] = [outermost; class_count],
+  pub readonly in_use: Int = 0,
 }
 
 pub fn Stack.new() -> Stack { Stack {} }
 
-// Begins a small stack with room for a frame of `extent` slots, and returns where that frame goes.
-pub fn Stack.begin(edit self, floor: Floor, scope: Size, below: Point, extent: u32) -> Point {
-  @link(floor, scope, below, class_for(extent))
+pub fn Stack.bytes(self) -> Int { 8 * @words.size + 48 * @segments.size }
+
+// Links a new segment to `below`, and returns where its first frame goes.
+pub inline fn Stack.begin(edit self, floor: Floor, below: Point, class: SizeClass) -> Point {
+  id = @allocate(class)
+  edit segment = @segments[id]
+  segment = Segment { end: segment.end, class, link_segment: below.segment, link_top: below.top }
+  top = segment.start()
+  @words[top] = Int(floor)
+  Point { segment: id, top }
 }
 
 // Returns where a frame goes that has no room at `below`.
 pub fn Stack.extend(edit self, below: Point, extent: u32) -> Point {
   doubled = min(@segments[below.segment].class + 1, usual_largest_class)
-  @link(:segment, @segments[below.segment].scope, below, max(doubled, class_for(extent)))
+  @begin(:segment, below, max(doubled, class_for(extent)))
 }
 
 // Copies the part of a segment that's in use, which ends at `point`, and returns the same point in
-// the copy. The caller has to say what's below it.
-pub fn Stack.duplicate(edit self, point: Point, scope: Size) -> Point {
-  Segment { start, class, .. } = @segments[point.segment]
-  id = @allocate(class)
+// the copy. That has the same links, and no memo.
+pub inline fn Stack.duplicate(edit self, point: Point) -> Point {
+  original = @segments[point.segment]
+  id = @allocate(original.class)
   edit twin = @segments[id]
-  twin.scope = scope
-  @words.copy_items(start, twin.start, point.top + 1 - start)
-  @copied += 1
-  Point { segment: id, top: twin.start + point.top - start }
+  twin = Segment { ..original, end: twin.end, memo: no_memo }
+  (start, distance) = (original.start(), twin.end - original.end)
+  @words.copy_items(start, start + distance, point.top + 1 - start)
+  Point { segment: id, top: point.top + distance }
 }
 
-// Calls `visit` with the slots and the site of each frame in a segment, from `point` down.
-pub inline fn Stack.each_frame(
-  edit self,
-  sites: [Site],
-  point: Point,
-  visit: fn(edit [Word], Site),
-) {
-  bottom = @segments[point.segment].start + 1
-  var top = Int(point.top)
-  while top > bottom {
-    site = sites[@words[top]]
-    visit(edit @words[top - site.frame_size..top], site)
-    top -= site.frame_size
-  }
-}
-
-pub inline fn Stack.free(edit self, id: Size) {
+// The segment's memo has to be forgotten first.
+pub inline fn Stack.free(edit self, id: SegmentId) {
   edit segment = @segments[id]
-  segment.below.segment = @vacant[segment.class] else id
-  @vacant[segment.class] = id
+  segment.link_segment = replace(edit @vacant[segment.class], id)
   @in_use -= 1
 }
 
-inline fn Stack.link(
-  edit self,
-  floor: Floor,
-  scope: Size,
-  below: Point,
-  class: SizeClass,
-) -> Point {
-  id = @allocate(class)
-  edit segment = @segments[id]
-  segment.scope = scope
-  segment.below = below
-  @words[segment.start + 1] = Int(floor)
-  Point { segment: id, top: segment.start + 1 }
-}
-
-inline fn Stack.allocate(edit self, class: SizeClass) -> Size {
+inline fn Stack.allocate(edit self, class: SizeClass) -> SegmentId {
   @in_use += 1
-  id = @vacant[class] else return @carve(class)
-  next = @segments[id].below.segment
-  @vacant[class] = if next == id { none } else { next }
+  id = @vacant[class]
+  if id == outermost {
+    hint.cold_path()
+    return @carve(class)
+  }
+
+  @vacant[class] = @segments[id].link_segment
   id
 }
 
-fn Stack.carve(edit self, class: SizeClass) -> Size {
-  start = @words.size
+fn Stack.carve(edit self, class: SizeClass) -> SegmentId {
+  hint.no_inline()
   @words.grow_by(smallest << class, 0)
-  @segments.push(Segment { start, end: @words.size, class, scope: 0, below: nowhere })
-  @segments.size - 1
+  @segments.push(Segment { end: @words.size, class })
+  u32(@segments.size - 1)
 }
 
-// The smallest class that has room for a floor and a frame.
-fn class_for(extent: u32) -> SizeClass {
-  claim 1 + extent <= smallest << result
+// The smallest class that has room for a frame.
+pub fn class_for(extent: u32) -> SizeClass {
+  claim extent <= smallest << result
 
-  (Int(extent) / smallest).bit_width()
+  u8((Int(extent) / smallest).bit_width())
 }
