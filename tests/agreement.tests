@@ -77,6 +77,11 @@ fn run_on_machine(script: Script, seed: u64) -> Outcome {
 fn write_code(edit f: Body, edit rng: Rng, names: Names, code: Code, take locals: List<Operand>) {
   if rng.chance(0.5) { widen_frame(edit f, rng.below(32)) }
 
+  // These are read at some returns, so they push the other locals to higher slots. Some go past the
+  // slots that a link can describe, and some past those that an op can name.
+  ballast_size = if rng.chance(0.02) { 240 + rng.below(20) } else { rng.below(2) * rng.below(14) }
+  ballast = List.filled_by(ballast_size, _ => f.variable(number(0)))
+
   // A constant takes room past the frame, which would hide another instruction's need for it.
   var factor = number(31), modulus = number(10_007)
   if rng.chance(0.7) {
@@ -114,7 +119,13 @@ fn write_code(edit f: Body, edit rng: Rng, names: Names, code: Code, take locals
         f.jump_if(:is_continuation(given[0]), labels[target])
       :jump_if_less(_, _, target) => f.jump_if(:less(given[0], given[1]), labels[target])
       :jump(target) => f.jump(labels[target])
-      :return_with(_) => f.return_with(given[0])
+      :return_with(_) => {
+        if rng.chance(0.5) {
+          for local in ballast { _ = f.add(local, local) }
+        }
+
+        f.return_with(given[0])
+      }
     }
   }
 }

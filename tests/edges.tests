@@ -10,9 +10,9 @@ type Passing = call | handle | answer | capture_at_once | capture_later
 
 type Using = set | multiply | compare | pair | resume | return_with
 
-// Expects `write` to compute `wanted`, in a function that has up to 70 extra locals. Its
-// parameters are 1 and a continuation that adds 500 to its answer. A small frame goes in the
-// segment before a paused task's, and a larger one in the last segment.
+// Expects `write` to compute `wanted`, in a function that has up to 70 extra locals, or about as
+// many as an op can name. Its parameters are 1 and a continuation that adds 500 to its answer. A
+// small frame goes in the segment before a paused task's, and a larger one in the last segment.
 fn expect_at_every_edge(
   take builder: Builder,
   handler: HandlerId,
@@ -24,7 +24,8 @@ fn expect_at_every_edge(
   builder.on_return(keeper, (edit f, _, value) => f.return_with(f.add(value, number(500))))
   task = asker(edit builder, pause)
   is_tail = each(false, true)
-  for extra_locals in 0..=70 {
+  for extra_locals in List.filled_by(71, count => count)
+      + List.filled_by(16, count => 244 + count) {
     var trial = copy builder
     subject = trial.function("subject", 2, (edit f) => {
       widen_frame(edit f, extra_locals)

@@ -1,14 +1,18 @@
 // Compiles a program's instructions to ops.
 
 import ./answers
-import ./bytecode { Address, Bytecode, Caller, Op, Routine, Site, Slot, Small }
+import ./bytecode {
+  Address, Bytecode, Callee, LargeFrame, Op, Operand, Routine, Slot, Small, argument_slot,
+}
 import ./clauses { Row }
 import ./flow { Flow }
+import ./frames { Frame }
 import ./holding { Holding }
+import ./links { Site, last_held_slot }
 import ./simplify { Analyzed }
 import ./slots { Layout }
 import ./source {
-  Arithmetic, BuildError, Code, Comparison, Function, Input, Source, Test, clause_parameters,
+  Arithmetic, BuildError, Code, Comparison, Function, Input, Instruction, Source, Test,
 }
 import ./word
 
@@ -16,18 +20,16 @@ import ./word
 // which has the address of each block, then of each one's in-place version, and then of each
 // detour.
 type Lowering {
-  functions: [Function],
   rows: [Row],
   bytecode: Bytecode,
   code: read Code,
   flow: read Flow,
-  layout: Layout,
+  frame: Frame,
   holding: Holding,
 
   // The blocks that get a second version, which runs in place (see answers.stet).
   in_place: List<Bool>,
   marks: List<Address>,
-  extent: Size,
   detours: List<(Address, Edge)> = [],
 }
 
@@ -41,31 +43,28 @@ data Edge { to: Place, captures: Bool, dropped: List<Size> }
 pub fn lower(source: Source) -> Bytecode fails BuildError {
   var bytecode = Bytecode.new(source)
   rows = clauses.choose_rows(source.handlers)
-  for function in source.functions { bytecode = with_function(bytecode, source, rows, function) }
+  for function in source.functions { bytecode = with_function(bytecode, rows, function) }
+  for edit op in bytecode.ops {
+    if edit op is :call(_, callee) {
+      Routine { entry, extent, .. } = bytecode.routines[callee.entry]
+      callee = Callee { entry, extent }
+    }
+  }
+
   bytecode.clauses = clauses.fill(source.handlers, rows, bytecode.routines)
   bytecode
 }
 
-fn with_function(
-  take bytecode: Bytecode,
-  source: Source,
-  rows: [Row],
-  function: Function,
-) -> Bytecode {
+fn with_function(take bytecode: Bytecode, rows: [Row], function: Function) -> Bytecode {
   Analyzed { code, flow } = simplify.checked(function)
-  layout = Layout(code, flow)
   size = flow.blocks.size
   entry = bytecode.ops.size
-
-  // A frame that waits needs one more slot, for its site.
-  extent = layout.frame_size + 1
   var lowering = Lowering {
-    functions: source.functions,
     rows,
     bytecode,
     code,
     flow,
-    layout,
+    frame: Frame(code, Layout(code, flow)),
     holding: Holding(code, flow),
     in_place: if function.is_clause {
       answers.find_in_place(code, flow)
@@ -73,7 +72,6 @@ fn with_function(
       List.filled(size, false)
     },
     marks: List<Address>.filled(2 * size, 0),
-    extent,
   }
 
   lowering.emit_entry()
@@ -88,7 +86,9 @@ fn Lowering.finish(take self, function: Function, entry: Size) -> Bytecode {
   bytecode.names.push(function.name)
   bytecode.routines.push(Routine {
     entry: u32(entry),
-    extent: u32(@extent),
+    extent: u32(
+      if function.is_clause { max(@frame.extent, argument_slot + 1) } else { @frame.extent }
+    ),
     parameter_count: u32(function.parameter_count),
     is_clause: function.is_clause,
     starts_in_place: @in_place[0],
@@ -98,8 +98,9 @@ fn Lowering.finish(take self, function: Function, entry: Size) -> Bytecode {
 }
 
 fn Lowering.emit_entry(edit self) {
+  @frame.emit_entry(edit @bytecode.ops, @code.parameter_count)
   for parameter in 0..@code.parameter_count {
-    if not @flow.is_live(0, parameter) { @emit(:release(@slot(parameter))) }
+    if not @flow.is_live(0, parameter) { @release(parameter) }
   }
 }
 
@@ -127,10 +128,15 @@ fn Lowering.emit_block(edit self, place: Place) {
       return @emit_tail(place, at)
     }
 
-    @emit_instruction(place, at)
+    if instruction.action is (:call(_) | :handle(_, _) | :perform(_) | :resume) {
+      @emit_waiting(place, at)
+      continue
+    }
+
+    @emit_instruction(place, instruction)
     for position, output in instruction.outputs {
       local = output else break
-      if may_fill and not usage.is_read_later[position] { @emit(:release(@slot(local))) }
+      if may_fill and not usage.is_read_later[position] { @release(local) }
     }
   }
 
@@ -157,7 +163,7 @@ fn Lowering.edge(self, from: Place, block: Size, is_taken: Bool) -> Edge {
 
 fn Lowering.emit_work(edit self, edge: Edge) {
   if edge.captures { @emit(:capture(@frame_size(), u32(@bytecode.routines.size))) }
-  for local in edge.dropped { @emit(:release(@slot(local))) }
+  for local in edge.dropped { @release(local) }
 }
 
 // A local gives its value away on its last use, and has to share it on any other.
@@ -165,39 +171,58 @@ fn Lowering.retain_inputs(edit self, at: Size) {
   for position, input in @code.instructions[at].inputs {
     :local(local) = input else continue
     if @holding.has(local) and not @flow.usage[at].is_last_read[position] {
-      @emit(:retain(@slot(local)))
+      @emit(:retain(@in_slot(input, 0)))
     }
   }
 }
 
-fn Lowering.emit_instruction(edit self, place: Place, at: Size) {
-  instruction = @code.instructions[at]
+fn Lowering.release(edit self, local: Size) { @emit(:release(@in_slot(:local(local), 0))) }
+
+fn Lowering.emit_instruction(edit self, place: Place, instruction: Instruction) {
   inputs = instruction.inputs
-  (to, second) = (@slot_of(instruction.outputs[0]), @slot_of(instruction.outputs[1]))
   match instruction.action {
-    :set => @put(to, inputs[0])
-    :compute(arithmetic) => @emit_arithmetic(arithmetic, to, inputs[0], inputs[1])
-    :pair => @emit(:pair(to, @in_slot(inputs[0], 0), @in_slot(inputs[1], 1)))
-    :split => @emit(:split(to, second, @in_slot(inputs[0], 0)))
-    :label(_) => {}
+    :set => return @frame.put(edit @bytecode.ops, @frame.slot(instruction.output()), inputs[0])
+    :compute(arithmetic) =>
+      @emit_arithmetic(arithmetic, @result(instruction, 0), inputs[0], inputs[1])
+    :pair => @emit(:pair(@result(instruction, 0), @operand(inputs[0], 0), @operand(inputs[1], 1)))
+    :split =>
+      @emit(:split(@result(instruction, 0), @result(instruction, 1), @in_slot(inputs[0], 0)))
     :jump(_) => @emit(:jump(@mark_for(place)))
     :jump_if(tested, _) => @emit_test(tested, inputs, @mark_for(place))
-    :pass(position) => @put(@argument_slot(position), inputs[0])
-    :call(callee) => @emit(:call(@add_site(place, at), u32(callee)))
-    :handle(handler, body) => {
-      @pass([inputs[0]], @functions[body].parameter_count)
-      @emit(:handle(@add_site(place, at).site, @rows[handler], u32(body)))
-    }
+    :pass(position) => @frame.put(edit @bytecode.ops, @frame.size + 1 + position, inputs[0])
+    :return_with => @emit(:return_with(@operand(inputs[0], 0)))
+    else => {}
+  }
+
+  for spare, output in instruction.outputs {
+    @frame.store(edit @bytecode.ops, output else break, spare)
+  }
+}
+
+// Emits a call, a handle, a request or a resumption, which the frame waits for.
+fn Lowering.emit_waiting(edit self, place: Place, at: Size) {
+  instruction = @code.instructions[at]
+  (site, large_frame) = @site(place, at)
+  op: Op = match instruction.action {
+    :call(callee) => :call(site, Callee { entry: u32(callee) })
+    :handle(handler, body) =>
+      :handle(@wait_operand(instruction, 0), site, @rows[handler], u32(body))
     :perform(effect) => {
-      @pass(inputs[..Int(inputs[0] is not :unused)], clause_parameters)
-      @emit(:perform(@add_site(place, at), u32(effect)))
+      more = max(@bytecode.effects[effect].argument_count - 1, 0)
+      :perform(@wait_operand(instruction, 0), site, u32(effect), u32(more))
     }
-    :resume => {
-      @pass([inputs[2]])
-      (continuation, value) = (@in_slot(inputs[0], 1), @in_slot(inputs[1], 2))
-      @emit(:resume(@add_site(place, at).site, continuation, value))
+    else => {
+      continuation = @frame.wait_slot(edit @bytecode.ops, instruction.inputs[0], 0)
+      :resume(continuation, @wait_operand(instruction, 1), @wait_operand(instruction, 2), site)
     }
-    :return_with => @emit(:return_with(@in_slot(inputs[0], 0)))
+  }
+
+  if @frame.is_wide { @emit(:slide(@frame.slide())) }
+  @emit(op)
+  if large_frame is some(frame) { @bytecode.large_frames[@next_address()] = frame }
+  if @frame.is_wide {
+    @emit(:slide(-@frame.slide()))
+    frames.move(edit @bytecode.ops, @frame.slot(instruction.output()), @frame.slide())
   }
 }
 
@@ -206,13 +231,11 @@ fn Lowering.emit_tail(edit self, place: Place, at: Size) {
   inputs = @code.instructions[at].inputs
   @emit(match @code.instructions[at].action {
     :call(callee) => :tail_call(@frame_size(), u32(callee))
-    :handle(handler, body) => {
-      @pass([inputs[0]], @functions[body].parameter_count)
-      :tail_handle(@frame_size(), @rows[handler], u32(body))
-    }
+    :handle(handler, body) =>
+      :tail_handle(@operand(inputs[0], 0), @frame_size(), @rows[handler], u32(body))
     _ if place.is_in_place and answers.is_answer(@code, @flow, place.block, at) =>
-      :answer(@in_slot(inputs[1], 0), @in_slot(inputs[2], 1))
-    else => :tail_resume(@in_slot(inputs[0], 0), @in_slot(inputs[1], 1), @in_slot(inputs[2], 2))
+      :answer(@operand(inputs[1], 0), @operand(inputs[2], 1))
+    else => :tail_resume(@in_slot(inputs[0], 0), @operand(inputs[1], 1), @operand(inputs[2], 2))
   })
 }
 
@@ -273,59 +296,40 @@ fn small(input: Input) -> Small? {
   if -(1 << 30) < number < 1 << 30 { i32(word.of_number(number)) } else { none }
 }
 
-// The machine fills in the parameters before `first`, so they need room even with no arguments.
-fn Lowering.pass(edit self, arguments: [Input], first: Size = 0) {
-  @extent = max(@extent, @layout.argument_slot(first))
-  for position, argument in arguments { @put(@argument_slot(first + position), argument) }
-}
-
-fn Lowering.put(edit self, to: Slot, input: Input) {
-  match input {
-    :number(number) => @emit(:load(to, word.of_number(number)))
-    :unused => {}
-    :local(local) => if @slot(local) != to { @emit(:move(to, @slot(local))) }
-  }
-}
-
-// Returns a slot that has the input. A number is loaded into the slot of the argument `spare`.
-fn Lowering.in_slot(edit self, input: Input, spare: Size) -> Slot {
-  if input is :local(local) { return @slot(local) }
-  slot = @argument_slot(spare)
-  @put(slot, input)
-  slot
-}
-
-fn Lowering.argument_slot(edit self, position: Size) -> Slot {
-  slot = @layout.argument_slot(position)
-  @extent = max(@extent, slot + 1)
-  u32(slot)
-}
-
-// Adds the site where an instruction waits, for the op that's emitted next.
-fn Lowering.add_site(edit self, place: Place, at: Size) -> Caller {
-  is_in_place = place.is_in_place
+// Describes the frame as it waits for an instruction, which `holding` has moved past.
+fn Lowering.site(self, place: Place, at: Size) -> (Site, LargeFrame?) {
   output = @code.instructions[at].output()
-  held = @holding.locals
-    .filter(local => local != output and not (is_in_place and local == answers.continuation))
-    .map(local => @slot(local))
+  result_slot = if @frame.is_wide { 0 } else { @frame.slot(output) }
+  var site = Site.new(u8(@frame.size - @frame.slide()), u8(result_slot)), far_held = List<u32>()
+  if not @flow.usage[at].is_read_later[0] { site = site.discarding() }
+  if place.is_in_place { site = site.in_place() }
+  for local in @holding.locals {
+    if local == output or (place.is_in_place and local == answers.continuation) { continue }
+    slot = @frame.slot(local)
+    if slot <= last_held_slot { site = site.holding(slot) } else { far_held.push(u32(slot)) }
+  }
 
-  frame_size = @frame_size()
-  @bytecode.sites.push(Site {
-    next: @next_address() + 1,
-    frame_size,
-    result: @slot(output),
-    held,
-    is_in_place,
-  })
-
-  Caller { site: u32(@bytecode.sites.size - 1), frame_size }
+  if far_held.is_empty() and not @frame.is_wide { return (site, none) }
+  (site.large(), LargeFrame { size: @frame_size(), held: far_held })
 }
 
-fn Lowering.frame_size(self) -> u32 { u32(@layout.frame_size) }
+inline fn Lowering.in_slot(edit self, input: Input, spare: Size) -> Slot {
+  @frame.near(edit @bytecode.ops, input, spare)
+}
 
-fn Lowering.slot(self, local: Size) -> Slot { u32(@layout.slots[local]) }
+fn Lowering.operand(edit self, input: Input, spare: Size) -> Operand {
+  @frame.operand(edit @bytecode.ops, input, spare)
+}
 
-fn Lowering.slot_of(self, output: Size?) -> Slot { @slot(output else return 0) }
+fn Lowering.wait_operand(edit self, instruction: Instruction, position: Size) -> Operand {
+  @frame.wait_operand(edit @bytecode.ops, instruction.inputs[position], position)
+}
+
+inline fn Lowering.result(self, instruction: Instruction, position: Size) -> Slot {
+  @frame.destination(instruction.outputs[position] else panic("the action has a result"), position)
+}
+
+fn Lowering.frame_size(self) -> u32 { u32(@frame.size) }
 
 // The mark for the jump that ends a block.
 fn Lowering.mark_for(edit self, from: Place) -> Address {

@@ -1,19 +1,21 @@
 // Runs bytecode. A Machine is used for one run, so nothing has to be tidied up after a fault.
 
+import hint
 import ./bytecode {
-  Asker, Bytecode, Caller, Op, Routine, Site, Slot, continuation_slot, state_slot,
+  Address, Asker, Bytecode, Op, Operand, Routine, Slot, argument_slot, continuation_slot,
+  state_slot, window,
 }
-import ./clauses { Row, column_of, return_column }
+import ./clauses { Clause, Row, column_of, return_column }
 import ./fault { Cause, Fault }
+import ./links { Link, Site }
 import ./memory { Memory }
 import ./routes { no_memo }
 import ./stack { Point, Segment, SegmentId, class_for, outermost }
-import ./word { Word }
+import ./word { Kind, Word }
 
 pub type Machine {
-  ops: [Op],
-  sites: [Site],
   routines: [Routine],
+  clauses: [Clause],
   bytecode: read Bytecode,
   pub memory: Memory,
 
@@ -22,7 +24,7 @@ pub type Machine {
 
   // The segment of the running frame, and where that segment ends.
   segment: SegmentId = outermost,
-  limit: Size = 0,
+  limit: Int = 0,
 }
 
 // The address of an op, and the position in the stack's words of the frame that runs it.
@@ -30,31 +32,42 @@ data Cursor { address: Int, frame: Int }
 
 pub fn Machine.new(bytecode: Bytecode, max_bytes: Int) -> Machine {
   Machine {
-    ops: bytecode.ops,
-    sites: bytecode.sites,
     routines: bytecode.routines,
+    clauses: bytecode.clauses,
     bytecode,
     memory: Memory(bytecode, max_bytes),
   }
 }
 
 pub fn Machine.run(edit self, routine: Routine, arguments: [Word]) -> Word fails Fault {
-  start =
-    @memory.stack.begin(:program, Point { segment: outermost, top: 0 }, class_for(routine.extent))
-  @memory.check_size()
+  below = Point { segment: outermost, top: 0 }
+  start = @memory.begin(:program, below, class_for(routine.extent))
   @switch_to(start.segment)
   for position, argument in arguments { @memory.stack.words[start.top + 1 + position] = argument }
-  @execute(Cursor { address: routine.entry, frame: start.top })
+  @execute(@bytecode.ops, routine.entry, start.top)
 }
 
-// The cursor is passed by value, and never to a function that isn't inlined as `edit`, so that it
-// stays in registers.
-fn Machine.execute(edit self, start: Cursor) -> Word {
-  var at = start
+// The cursor is passed by value, and never to a function that isn't inlined, so that it stays in
+// registers.
+fn Machine.execute(edit self, ops: [Op], entry: Address, frame: Int) -> Word {
+  hint.no_inline()
+  var at = @cursor(entry, frame)
   loop {
-    at = match @ops[at.address] {
+    // This is why reading or writing a slot needs no test of its own.
+    invariant 0 <= at.frame and at.frame + window <= @memory.stack.words.size
+
+    at = match ops[at.address] {
       :load(to, value) => @put(at, to, value)
       :move(to, from) => @put(at, to, @get(at, from))
+      :load_far(to, value) => {
+        @memory.stack.words[at.frame + to] = value
+        at.advanced()
+      }
+      :move_far(to, from) => {
+        @memory.stack.words[at.frame + to] = @memory.stack.words[at.frame + from]
+        at.advanced()
+      }
+      :slide(distance) => @cursor(at.address + 1, at.frame + distance)
       :add(to, a, b) => @compute(at, to, @get(at, a), @get(at, b), word.add)
       :add_small(to, a, n) => @compute(at, to, @get(at, a), n, word.add)
       :subtract(to, a, b) => @compute(at, to, @get(at, a), @get(at, b), word.subtract)
@@ -69,7 +82,7 @@ fn Machine.execute(edit self, start: Cursor) -> Word {
         @memory.release(@get(at, slot))
         at.advanced()
       }
-      :pair(to, a, b) => @put(at, to, @memory.pair(@get(at, a), @get(at, b)))
+      :pair(to, a, b) => @put(at, to, @memory.pair(@value(at, a), @value(at, b)))
       :split(first, second, from) => @split(at, first, second, @get(at, from))
       :jump(target) => at.jump_if(true, target)
       :jump_if_less(a, b, target) => at.jump_if(@number(at, a) < @number(at, b), target)
@@ -80,49 +93,49 @@ fn Machine.execute(edit self, start: Cursor) -> Word {
       :jump_if_above(a, n, target) => at.jump_if(@number(at, a) > n, target)
       :jump_if_is(a, n, target) => at.jump_if(@number(at, a) == n, target)
       :jump_if_is_not(a, n, target) => at.jump_if(@number(at, a) != n, target)
-      :jump_if_kind(kind, a, target) => at.jump_if(word.kind_of(@get(at, a)) == kind, target)
-      :jump_unless_kind(kind, a, target) => at.jump_if(word.kind_of(@get(at, a)) != kind, target)
-      :call(caller, callee) => @enter(@pause(at, caller), @routines[callee])
-      :handle(site, handler, body) => {
-        top = @pause(at, @caller(site))
-        @install(top, top + 1, handler, @routines[body])
+      :jump_if_kind(kind, a, target) => at.jump_if(kind.includes(@get(at, a)), target)
+      :jump_unless_kind(kind, a, target) => at.jump_if(not kind.includes(@get(at, a)), target)
+      :call(site, callee) => @enter(@wait(at, site), callee.entry, callee.extent)
+      :handle(state, site, row, body) => {
+        top = @wait(at, site)
+        @install(top, top + 1, row, @value(at, state), @routines[body])
       }
-      :perform(caller, effect) => @perform(at, @pause(at, caller), effect)
-      :resume(site, continuation, value) => {
-        top = @pause(at, @caller(site))
-        @resume(at, top, @get(at, continuation), @get(at, value), @memory.stack.words[top + 1])
+      :perform(argument, site, effect, more) => {
+        @perform(at, @wait(at, site), effect, @value(at, argument), more)
       }
-      :return_with(from) => @deliver(at.frame, @get(at, from))
+      :resume(continuation, value, state, site) => {
+        @resume(at, @wait(at, site), @get(at, continuation), @value(at, value), @value(at, state))
+      }
+      :return_with(value) => @deliver(at.frame, @value(at, value))
       :tail_call(frame_size, callee) => {
         routine = @routines[callee]
-        @memory.stack.words.copy_items(
-          at.frame + frame_size + 1,
-          at.frame + 1,
-          routine.parameter_count,
-        )
-        @enter(at.frame, routine)
+        @memory.stack.move_words(at.frame + frame_size + 1, at.frame + 1, routine.parameter_count)
+        @enter(at.frame, routine.entry, routine.extent)
       }
-      :tail_handle(frame_size, handler, body) => {
-        @install(at.frame, at.frame + frame_size + 1, handler, @routines[body])
+      :tail_handle(state, frame_size, row, body) => {
+        @install(at.frame, at.frame + frame_size + 1, row, @value(at, state), @routines[body])
       }
       :tail_resume(continuation, value, state) => {
-        @resume(at, at.frame, @get(at, continuation), @get(at, value), @get(at, state))
+        @resume(at, at.frame, @get(at, continuation), @value(at, value), @value(at, state))
       }
-      :answer(value, state) => @answer(at, @get(at, value), @get(at, state))
+      :answer(value, state) => @answer(at, @value(at, value), @value(at, state))
       :capture(frame_size, routine) => {
-        Cursor {
-          ..at.advanced(),
-          frame: @capture(at.frame, frame_size - 1, @routines[routine].extent),
-        }
+        @cursor(at.address + 1, @capture_late(at.frame, frame_size, @routines[routine].extent))
       }
       :leave_segment => @deliver(@pop_segment(), @get(at, 0))
       :leave_scope => @leave_scope(@get(at, 0))
       :halt => {
-        @memory.stack.free(@segment)
+        @memory.free_segment(@segment)
         return @get(at, 0)
       }
     }
   }
+}
+
+inline fn Machine.cursor(self, address: Int, frame: Int) -> Cursor {
+  require 0 <= frame and frame + window <= @memory.stack.words.size
+
+  Cursor { address, frame }
 }
 
 inline fn Cursor.advanced(self) -> Cursor { Cursor { ..self, address: @address + 1 } }
@@ -133,21 +146,32 @@ inline fn Cursor.jump_if(self, is_taken: Bool, target: Int) -> Cursor {
 
 inline fn Machine.get(self, at: Cursor, slot: Slot) -> Word { @memory.stack.words[at.frame + slot] }
 
+inline fn Machine.set(edit self, at: Cursor, slot: Slot, value: Word) {
+  @memory.stack.words[at.frame + slot] = value
+}
+
 // Writes an op's result, and moves on to the next op.
 inline fn Machine.put(edit self, at: Cursor, slot: Slot, value: Word) -> Cursor {
-  @memory.stack.words[at.frame + slot] = value
+  @set(at, slot, value)
   at.advanced()
+}
+
+inline fn Machine.value(self, at: Cursor, operand: Operand) -> Word {
+  match operand {
+    :slot(slot) => @get(at, slot)
+    :number(value) => value
+  }
 }
 
 inline fn Machine.number(self, at: Cursor, slot: Slot) -> Word {
   value = @get(at, slot)
-  if not word.is_number(value) { fail @fault(at, :not_a_number) }
+  if not word.is_number(value) { fail @fault(at.address, :not_a_number) }
   value
 }
 
 inline fn Machine.divisor(self, at: Cursor, slot: Slot) -> Word {
   value = @get(at, slot)
-  if value == 0 { fail @fault(at, :division_by_zero) }
+  if value == 0 { fail @fault(at.address, :division_by_zero) }
   value
 }
 
@@ -159,56 +183,66 @@ inline fn Machine.compute(
   b: Word,
   operation: fn(Word, Word) -> Word?,
 ) -> Cursor {
-  value = operation(a, b)
-    else fail @fault(at, if word.are_numbers(a, b) { :overflow } else { :not_a_number })
-
-  @put(at, to, value)
+  if not word.are_numbers(a, b) { fail @fault(at.address, :not_a_number) }
+  @put(at, to, operation(a, b) else fail @fault(at.address, :overflow))
 }
 
 inline fn Machine.split(edit self, at: Cursor, first: Slot, second: Slot, pair: Word) -> Cursor {
-  if word.kind_of(pair) != :pair { fail @fault(at, :not_a_pair) }
+  if not Kind.pair.includes(pair) { fail @fault(at.address, :not_a_pair) }
   halves = @memory.split(word.index_in(pair))
-  _ = @put(at, first, halves.0)
+  @set(at, first, halves.0)
   @put(at, second, halves.1)
 }
 
-inline fn Machine.caller(self, site: u32) -> Caller {
-  Caller { site, frame_size: @sites[site].frame_size }
-}
-
 // Makes the running frame wait at a site, and returns the top of the stack.
-inline fn Machine.pause(edit self, at: Cursor, caller: Caller) -> Int {
-  top = at.frame + caller.frame_size
-  @memory.stack.words[top] = caller.site
-  top
+inline fn Machine.wait(edit self, at: Cursor, site: Site) -> Int {
+  link = Link.new(site, u32(at.address + 1), Link(@get(at, 0)))
+  @set(at, site.frame_size(), link.word())
+  at.frame + site.frame_size()
 }
 
 // Continues the frame that waits below `top`.
 inline fn Machine.deliver(edit self, top: Int, value: Word) -> Cursor {
-  site = @sites[@memory.stack.words[top]]
-  frame = top - site.frame_size
-  @memory.stack.words[frame + site.result] = value
-  Cursor { address: site.next, frame }
+  link = Link(@memory.stack.words[top])
+  at = @cursor(link.next(), top - link.site().frame_size())
+  @set(at, link.site().result_slot(), value)
+  if link.must_release(value) {
+    hint.cold_path()
+    @memory.release(value)
+  }
+
+  at
 }
 
 // Starts a routine whose arguments are just above `top`.
-inline fn Machine.enter(edit self, top: Int, routine: Routine) -> Cursor {
-  frame = @room_at(top, routine.extent)
-  if frame != top {
-    @memory.stack.words.copy_items(top + 1, frame + 1, routine.parameter_count)
-  }
-
-  Cursor { address: routine.entry, frame }
+inline fn Machine.enter(edit self, top: Int, entry: Address, extent: u32) -> Cursor {
+  if top + extent <= @limit { return @cursor(entry, top) }
+  hint.cold_path()
+  @cursor(entry, @enter_new_segment(top, extent))
 }
 
-// Returns where a new frame goes, which is `top` unless that needs a new segment.
-inline fn Machine.room_at(edit self, top: Int, extent: u32) -> Int {
-  if top + extent <= @limit { top } else { @push_segment(top, extent) }
+// Returns the new frame. A call doesn't say how many arguments it has, so this moves all the words
+// that could be one.
+fn Machine.enter_new_segment(edit self, top: Int, extent: u32) -> Int {
+  hint.no_inline()
+  count = @limit - top - 1
+  frame = @push_segment(top, extent)
+  @memory.stack.move_words(top + 1, frame + 1, count)
+  frame
 }
 
+// Returns the start of a routine whose frame is at `top`, unless that needs a new segment.
+inline fn Machine.start_at(edit self, top: Int, routine: Routine) -> Cursor {
+  if top + routine.extent <= @limit { return @cursor(routine.entry, top) }
+  hint.cold_path()
+  @cursor(routine.entry, @push_segment(top, routine.extent))
+}
+
+// Returns where the new segment's first frame goes.
 fn Machine.push_segment(edit self, top: Int, extent: u32) -> Int {
-  point = @memory.stack.extend(Point { segment: @segment, top }, extent)
-  @memory.check_size()
+  hint.no_inline()
+  class = @memory.stack.class_above(@segment, extent)
+  point = @memory.begin(:segment, Point { segment: @segment, top }, class)
   @switch_to(point.segment)
   point.top
 }
@@ -226,54 +260,85 @@ inline fn Machine.switch_to(edit self, segment: SegmentId) {
   @limit = @memory.stack.segments[segment].end
 }
 
-// Starts a handler's body in a new scope, whose result goes to `top`. The body's arguments are at
-// `arguments`, and are followed by the handler's state.
-fn Machine.install(edit self, top: Int, arguments: Int, row: Row, body: Routine) -> Cursor {
-  state = @memory.stack.words[arguments + body.parameter_count]
-  start = @memory.stack.begin(:scope, Point { segment: @segment, top }, class_for(body.extent))
-  @memory.check_size()
+// Starts a handler's body in a new scope, whose result goes to `top`.
+inline fn Machine.install(
+  edit self,
+  top: Int,
+  arguments: Int,
+  row: Row,
+  state: Word,
+  body: Routine,
+) -> Cursor {
+  start = @memory.begin(:scope, Point { segment: @segment, top }, class_for(body.extent))
   edit scope = @memory.stack.segments[start.segment]
   (scope.row, scope.state, scope.parent) = (row, state, replace(edit @scope, start.segment))
   @switch_to(start.segment)
-  @memory.stack.words.copy_items(arguments, start.top + 1, body.parameter_count)
-  Cursor { address: body.entry, frame: start.top }
+  @memory.stack.move_words(arguments, start.top + 1, body.parameter_count)
+  @cursor(body.entry, start.top)
 }
 
 // Ends the running scope, whose body has returned.
-fn Machine.leave_scope(edit self, value: Word) -> Cursor {
+inline fn Machine.leave_scope(edit self, value: Word) -> Cursor {
   Segment { row, state, parent, .. } = @memory.stack.segments[@scope]
   @scope = parent
   top = @pop_segment()
-  if not clauses.has(@bytecode.clauses, row, return_column) {
+  if not clauses.has(@clauses, row, return_column) {
     @memory.release(state)
     return @deliver(top, value)
   }
 
-  clause = @bytecode.clauses[row + return_column].routine
-  frame = @room_at(top, clause.extent)
-  @memory.stack.words[frame + 1] = state
-  @memory.stack.words[frame + 2] = value
-  Cursor { address: clause.entry, frame }
+  at = @start_at(top, @clauses[row + return_column].routine)
+  @set(at, 1, state)
+  @set(at, 2, value)
+  at
 }
 
-// Starts the clause for a request, whose arguments are above `top`. From here on, requests go to
-// the handlers outside the clause's own.
-inline fn Machine.perform(edit self, at: Cursor, top: Int, effect: u32) -> Cursor {
+// Starts the clause for a request. From here on, requests go to the handlers outside the clause's
+// own. Any `more` arguments after the first are in their places above `top`.
+inline fn Machine.perform(
+  edit self,
+  at: Cursor,
+  top: Int,
+  effect: u32,
+  argument: Word,
+  more: u32,
+) -> Cursor {
   var id = @scope
-  if not clauses.has(@bytecode.clauses, @memory.stack.segments[id].row, column_of(effect)) {
-    id = @memory.routes.search(edit @memory.stack.segments, @bytecode.clauses, id, effect)
-    if id == outermost { fail @fault(at, :unhandled(@bytecode.effects[effect].name)) }
-    @memory.check_size()
+  if not clauses.has(@clauses, @memory.stack.segments[id].row, column_of(effect)) {
+    id = @search(at.address, effect)
   }
 
   edit scope = @memory.stack.segments[id]
-  @memory.stack.words[top + continuation_slot] =
-    Asker { scope: id, requester: replace(edit @scope, scope.parent) }.word()
-  @memory.stack.words[top + state_slot] = replace(edit scope.state, 0)
+  clause = @clauses[scope.row + column_of(effect)].routine
+  state = replace(edit scope.state, 0)
+  asker = Asker { scope: id, requester: replace(edit @scope, scope.parent) }
+  (base, continuation) = if clause.starts_in_place {
+    (top, asker.word())
+  } else {
+    (@capture(top, asker), word.of_continuation(id))
+  }
 
-  clause = @bytecode.clauses[scope.row + column_of(effect)].routine
-  if clause.starts_in_place { return @enter(top, clause) }
-  Cursor { address: clause.entry, frame: @capture(top, clause.parameter_count, clause.extent) }
+  start = @start_at(base, clause)
+  @set(start, continuation_slot, continuation)
+  @set(start, state_slot, state)
+  @set(start, argument_slot, argument)
+  if more > 0 and start.frame != top {
+    @memory.stack.move_words(top + argument_slot + 1, start.frame + argument_slot + 1, more)
+  }
+
+  start
+}
+
+// Returns the nearest scope that takes an effect.
+fn Machine.search(edit self, address: Int, effect: u32) -> SegmentId {
+  hint.no_inline()
+  id = @memory.routes.search(edit @memory.stack.segments, @clauses, @scope, effect)
+  if id == outermost {
+    fail @fault(address, :unhandled(@bytecode.effects[effect].name))
+  }
+
+  @memory.check_size()
+  id
 }
 
 // Ends a clause that has run in place.
@@ -284,25 +349,31 @@ inline fn Machine.answer(edit self, at: Cursor, value: Word, state: Word) -> Cur
   @deliver(at.frame, value)
 }
 
-// Cuts off the stack between a clause's frame and its handler, as a continuation. The frame's
-// `local_count` locals move down to what's left, and this returns their new frame.
-fn Machine.capture(edit self, frame: Int, local_count: u32, extent: u32) -> Int {
-  asker = Asker.of(@memory.stack.words[frame + continuation_slot])
-  @memory.stack.words[frame + continuation_slot] = word.of_continuation(asker.scope)
+// Cuts off the stack between a request at `top` and its handler, as a continuation. Returns the top
+// of what's left.
+inline fn Machine.capture(edit self, top: Int, asker: Asker) -> Int {
   edit scope = @memory.stack.segments[asker.scope]
-  below = scope.relink(Point { segment: @segment, top: frame })
+  below = scope.relink(Point { segment: @segment, top })
   scope.parent = asker.requester
   scope.holders() = 1
   @memory.continuations_captured += 1
-
   @switch_to(below.segment)
-  moved = @room_at(below.top, extent)
-  @memory.stack.words.copy_items(frame + 1, moved + 1, local_count)
+  below.top
+}
+
+// Captures the continuation of a clause that has been running in place. Its frame moves down to
+// what's left of the stack, and this returns where.
+fn Machine.capture_late(edit self, frame: Int, frame_size: u32, extent: u32) -> Int {
+  asker = Asker.of(@memory.stack.words[frame + continuation_slot])
+  @memory.stack.words[frame + continuation_slot] = word.of_continuation(asker.scope)
+  top = @capture(frame, asker)
+  moved = if top + extent <= @limit { top } else { @push_segment(top, extent) }
+  @memory.stack.move_words(frame + 1, moved + 1, frame_size - 1)
   moved
 }
 
 // Links paused work on top of the stack, at `top`, and answers its request.
-fn Machine.resume(
+inline fn Machine.resume(
   edit self,
   at: Cursor,
   top: Int,
@@ -310,9 +381,10 @@ fn Machine.resume(
   value: Word,
   state: Word,
 ) -> Cursor {
-  if word.kind_of(continuation) != :continuation { fail @fault(at, :not_a_continuation) }
-  id = @memory.claim_continuation(u32(word.index_in(continuation)))
-  if @memory.stack.segments[id].memo != no_memo { @memory.check_routes(id, @scope) }
+  if not Kind.continuation.includes(continuation) { fail @fault(at.address, :not_a_continuation) }
+  var id = u32(word.index_in(continuation))
+  paused = @memory.stack.segments[id]
+  if paused.holders() != 1 or paused.memo != no_memo { id = @memory.claim_continuation(id, @scope) }
   edit scope = @memory.stack.segments[id]
   scope.state = state
   swap(edit scope.parent, edit @scope)
@@ -321,6 +393,7 @@ fn Machine.resume(
   @deliver(paused_at.top, value)
 }
 
-fn Machine.fault(self, at: Cursor, cause: Cause) -> Fault {
-  Fault { name: @bytecode.name_at(at.address), cause }
+fn Machine.fault(self, address: Int, cause: Cause) -> Fault {
+  hint.no_inline()
+  Fault { name: @bytecode.name_at(address), cause }
 }

@@ -1,14 +1,16 @@
 // All that a run allocates, and the counting of who holds it.
 
-import ./bytecode { Asker, Bytecode, Site, continuation_slot }
+import hint
+import ./bytecode { Asker, Bytecode, Floor, continuation_slot }
 import ./fault { Fault }
+import ./links { Link }
 import ./pairs { Pairs }
 import ./routes { Routes, no_memo }
-import ./stack { Point, SegmentId, Stack, outermost }
+import ./stack { Point, SegmentId, SizeClass, Stack, outermost }
 import ./word { Word }
 
 pub type Memory {
-  sites: [Site],
+  bytecode: read Bytecode,
   max_bytes: Int,
   pub routes: Routes,
   pub stack: Stack = Stack(),
@@ -25,7 +27,7 @@ pub type Memory {
 }
 
 pub fn Memory.new(bytecode: Bytecode, max_bytes: Int) -> Memory {
-  Memory { sites: bytecode.sites, max_bytes, routes: Routes(bytecode.effects.size) }
+  Memory { bytecode, max_bytes, routes: Routes(bytecode.effects.size) }
 }
 
 // The size of the stack, the pairs and the routes. Freed ones are kept for reuse, so it never
@@ -38,9 +40,19 @@ pub inline fn Memory.check_size(self) fails Fault {
 }
 
 pub inline fn Memory.pair(edit self, first: Word, second: Word) -> Word fails Fault {
-  index = @pairs.add(first, second)
-  if index == @pairs.cells.size - 1 { @check_size() }
-  word.of_pair(index)
+  if not @pairs.has_vacant() {
+    hint.cold_path()
+    @grow_pairs()
+  }
+
+  word.of_pair(@pairs.add(first, second))
+}
+
+// Links a new segment to `below`, and returns where its first frame goes.
+pub inline fn Memory.begin(edit self, floor: Floor, below: Point, class: SizeClass) -> Point
+    fails Fault {
+  @make_vacant(class)
+  @stack.begin(floor, below, class)
 }
 
 // Counts one more holder of a value.
@@ -68,22 +80,26 @@ pub inline fn Memory.split(edit self, index: Int) -> (Word, Word) {
   halves
 }
 
-// Gives up a continuation in exchange for paused work that nothing else can resume. That's the
-// continuation itself unless it has another holder.
-pub inline fn Memory.claim_continuation(edit self, id: SegmentId) -> SegmentId fails Fault {
-  if @stack.segments[id].holders() == 1 { return id }
-  @stack.segments[id].holders() -= 1
-  twin = @copy_continuation(id)
-  @check_size()
-  twin
-}
+// Gives up a continuation in exchange for paused work that nothing else can resume, and whose
+// routes are good under `parent`. That's the continuation itself unless it has another holder.
+pub fn Memory.claim_continuation(edit self, id: SegmentId, parent: SegmentId) -> SegmentId
+    fails Fault {
+  hint.no_inline()
+  edit paused = @stack.segments[id]
+  if paused.holders() > 1 {
+    paused.holders() -= 1
+    @continuations_copied += 1
+    return if paused.link_segment == id { @copy_segment(paused.link()) } else { @copy_segments(id) }
+  }
 
-// Makes a continuation's scopes forget their routes, unless those are good under `parent`.
-pub fn Memory.check_routes(edit self, id: SegmentId, parent: SegmentId) {
-  if @routes.are_good_under(@stack.segments[id].memo, @stack.segments[parent].memo) { return }
-  @each_segment(id, (edit memory, point) => {
-    memory.routes.forget(edit memory.stack.segments[point.segment].memo)
-  })
+  if paused.memo != no_memo
+      and not @routes.are_good_under(paused.memo, @stack.segments[parent].memo) {
+    @each_segment(id, (edit memory, point) => {
+      memory.routes.forget(edit memory.stack.segments[point.segment].memo)
+    })
+  }
+
+  id
 }
 
 pub inline fn Memory.free_segment(edit self, id: SegmentId) {
@@ -91,43 +107,66 @@ pub inline fn Memory.free_segment(edit self, id: SegmentId) {
   @stack.free(id)
 }
 
-fn Memory.copy_continuation(edit self, id: SegmentId) -> SegmentId {
-  @continuations_copied += 1
+inline fn Memory.make_vacant(edit self, class: SizeClass) {
+  if @stack.has_vacant(class) { return }
+  hint.cold_path()
+  @grow_stack(class)
+}
+
+fn Memory.grow_stack(edit self, class: SizeClass) {
+  hint.no_inline()
+  @stack.carve(class)
+  @check_size()
+}
+
+fn Memory.grow_pairs(edit self) {
+  hint.no_inline()
+  @pairs.grow()
+  @check_size()
+}
+
+// Returns the same point in a copy of a segment, whose frames are holders of their values too.
+inline fn Memory.duplicate(edit self, point: Point) -> Point {
+  @make_vacant(@stack.segments[point.segment].class)
+  @segments_copied += 1
+  @each_held(point.top, (edit memory, value) => memory.retain(value))
+  @stack.duplicate(point)
+}
+
+// Copies a continuation that's one segment.
+inline fn Memory.copy_segment(edit self, point: Point) -> SegmentId {
+  twin = @duplicate(point)
+  edit segment = @stack.segments[twin.segment]
+  segment.relink(twin)
+  segment.parent = twin.segment
+  twin.segment
+}
+
+fn Memory.copy_segments(edit self, id: SegmentId) -> SegmentId {
+  hint.no_inline()
 
   // The segments refer to each other, so their twins are all made first.
   @twins.grow_to(@stack.segments.size, outermost)
   @each_segment(id, (edit memory, point) => {
-    memory.twins[point.segment] = memory.stack.duplicate(point).segment
-    memory.segments_copied += 1
-  })
-
-  @each_segment(id, (edit memory, point) => {
-    memory.finish_twin(memory.twins[point.segment])
-    memory.share_frames(memory.twin_of(point))
+    memory.twins[point.segment] = memory.duplicate(point).segment
     if point.segment != id { memory.retain(memory.stack.segments[point.segment].state) }
   })
 
+  @each_segment(id, (edit memory, point) => memory.finish_twin(memory.twin_of(point)))
   @twins[id]
 }
 
-// Makes the copied frames below `point` holders of their values.
-fn Memory.share_frames(edit self, point: Point) {
-  @each_frame(point, (edit memory, frame, site) => {
-    for slot in site.held { memory.retain(memory.stack.words[frame + slot]) }
-    if site.is_in_place {
-      edit slot = memory.stack.words[frame + continuation_slot]
-      Asker { scope, requester } = Asker.of(slot)
-      slot = Asker { scope: memory.twins[scope], requester: memory.twins[requester] }.word()
-    }
-  })
-}
-
 // Makes a copied segment refer to the other copies, and not to their originals.
-fn Memory.finish_twin(edit self, twin: SegmentId) {
-  link = @twin_of(@stack.segments[twin].link())
-  edit segment = @stack.segments[twin]
+fn Memory.finish_twin(edit self, twin: Point) {
+  link = @twin_of(@stack.segments[twin.segment].link())
+  edit segment = @stack.segments[twin.segment]
   segment.relink(link)
   segment.parent = @twins[segment.parent]
+  @each_frame(twin.top, (edit memory, frame, waiting) => if waiting.is_in_place() {
+    edit slot = memory.stack.words[frame + continuation_slot]
+    Asker { scope, requester } = Asker.of(slot)
+    slot = Asker { scope: memory.twins[scope], requester: memory.twins[requester] }.word()
+  })
 }
 
 fn Memory.twin_of(self, point: Point) -> Point {
@@ -139,7 +178,8 @@ fn Memory.twin_of(self, point: Point) -> Point {
 }
 
 // Visits the top of each of a continuation's segments, innermost first. `visit` may free it.
-inline fn Memory.each_segment(edit self, id: SegmentId, visit: fn(edit Memory, Point)) {
+inline fn Memory.each_segment<E>(edit self, id: SegmentId, visit: fn(edit Memory, Point) fails E)
+    fails E {
   var point = @stack.segments[id].link()
   loop {
     below = @stack.segments[point.segment].link()
@@ -149,18 +189,40 @@ inline fn Memory.each_segment(edit self, id: SegmentId, visit: fn(edit Memory, P
   }
 }
 
-// Visits the position and the site of each frame in a segment, from `point` down.
-inline fn Memory.each_frame(edit self, point: Point, visit: fn(edit Memory, Int, Site)) {
-  (bottom, sites) = (@stack.segments[point.segment].start(), @sites)
-  var top = point.top
-  while top > bottom {
-    site = sites[@stack.words[top]]
-    top -= site.frame_size
-    visit(edit self, top, site)
+// Visits the position and the link of each frame from `top` down, until the rest of the segment's
+// need no attention.
+inline fn Memory.each_frame(edit self, top: Int, visit: fn(edit Memory, Int, Link)) {
+  var frame = top
+  loop {
+    link = Link(@stack.words[frame])
+    if not link.holds() { return }
+    frame -= if link.is_large() { @large_frame_size(link) } else { link.site().frame_size() }
+    visit(edit self, frame, link)
   }
 }
 
+fn Memory.large_frame_size(self, link: Link) -> u32 {
+  hint.no_inline()
+  @bytecode.large_frames[link.next()].size
+}
+
+// Visits the values that a segment's frames hold, from `top` down.
+inline fn Memory.each_held(edit self, top: Int, visit: fn(edit Memory, Word)) {
+  bytecode = @bytecode
+  @each_frame(top, (edit memory, frame, link) => {
+    if link.is_large() {
+      hint.cold_path()
+      for slot in bytecode.large_frames[link.next()].held {
+        visit(edit memory, memory.stack.words[frame + slot])
+      }
+    }
+
+    link.each_held(slot => visit(edit memory, memory.stack.words[frame + slot]))
+  })
+}
+
 fn Memory.release_all(edit self, first: Word) {
+  hint.no_inline()
   var value = first
   loop {
     index = word.index_in(value)
@@ -184,15 +246,9 @@ fn Memory.release_continuation(edit self, id: SegmentId) {
   @stack.segments[id].holders() -= 1
   if @stack.segments[id].holders() > 0 { return }
   @each_segment(id, (edit memory, point) => {
-    memory.empty_frames(point)
+    memory.each_held(point.top, Memory.postpone)
     if point.segment != id { memory.postpone(memory.stack.segments[point.segment].state) }
     memory.free_segment(point.segment)
-  })
-}
-
-fn Memory.empty_frames(edit self, point: Point) {
-  @each_frame(point, (edit memory, frame, site) => {
-    for slot in site.held { memory.postpone(memory.stack.words[frame + slot]) }
   })
 }
 

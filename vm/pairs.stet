@@ -15,17 +15,17 @@ pub type Pairs {
 
 pub fn Pairs.new() -> Pairs { Pairs {} }
 
-// Returns the index of a new pair, which has one holder.
+pub inline fn Pairs.has_vacant(self) -> Bool { @vacant >= 0 }
+
+pub fn Pairs.grow(edit self) {
+  @cells.push(Pair { first: replace(edit @vacant, @cells.size), second: 0, holders: 0 })
+}
+
+// Fills a vacant cell with a pair that has one holder, and returns its index.
 pub inline fn Pairs.add(edit self, first: Word, second: Word) -> Size {
   @in_use += 1
-  pair = Pair { first, second, holders: 1 }
-  if @vacant < 0 {
-    @cells.push(pair)
-    return @cells.size - 1
-  }
-
   index = @vacant
-  @vacant = replace(edit @cells[index], pair).first
+  @vacant = replace(edit @cells[index], Pair { first, second, holders: 1 }).first
   index
 }
 

@@ -4,7 +4,8 @@
 import ./flow { Flow }
 import ./source { Code }
 
-// Slot 0 says where to return to, and the parameters come next.
+// Slot 0 says where to return to, and the parameters come next. Past the frame are the link that it
+// waits by, and then the arguments that it passes.
 pub data Layout { slots: List<Size>, frame_size: Size }
 
 // The part of a function where each local needs its slot, or -1, and the locals in the order that
@@ -36,12 +37,9 @@ pub fn Layout.new(code: Code, flow: Flow) -> Layout {
     in_use.push(Tenancy { slot, last }, ends_sooner)
   }
 
-  for (local, position) in arguments { layout.slots[local] = layout.argument_slot(position) }
+  for (local, position) in arguments { layout.slots[local] = layout.frame_size + 1 + position }
   layout
 }
-
-// The slot past the frame where a callee will find a parameter.
-pub fn Layout.argument_slot(self, position: Size) -> Size { @frame_size + 1 + position }
 
 // A local that's computed just to be passed, with nothing but other arguments on the way, can go
 // straight to its place among them.

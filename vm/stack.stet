@@ -8,8 +8,7 @@
 // the scope, so a request can cut the stack there by changing one link. A *continuation* is a scope
 // that has been cut off, along with everything above it, so capturing one allocates nothing.
 
-import hint
-import ./bytecode { Floor }
+import ./bytecode { Floor, window }
 import ./clauses { Row, no_clauses }
 import ./routes { MemoId, no_memo }
 import ./word { Word }
@@ -64,7 +63,8 @@ pub inline fn Segment.holders(self) -> edit Int { @state }
 pub inline fn Segment.start(self) -> Int { @end - (smallest << @class) }
 
 pub type Stack {
-  pub words: List<Word> = [],
+  // The last `window` words are in no segment, so that any frame has that many after its start.
+  pub words: List<Word>,
   pub segments: List<Segment> = [],
 
   // The first vacant segment of each class, or `outermost`.
@@ -72,35 +72,34 @@ pub type Stack {
   pub readonly in_use: Int = 0,
 }
 
-pub fn Stack.new() -> Stack { Stack {} }
+pub fn Stack.new() -> Stack { Stack { words: List.filled(window, 0) } }
 
-pub fn Stack.bytes(self) -> Int { 8 * @words.size + 48 * @segments.size }
+pub fn Stack.bytes(self) -> Int { 8 * (@words.size - window) + 48 * @segments.size }
 
-// Links a new segment to `below`, and returns where its first frame goes.
+// Links a vacant segment to `below`, and returns where its first frame goes.
 pub inline fn Stack.begin(edit self, floor: Floor, below: Point, class: SizeClass) -> Point {
   id = @allocate(class)
   edit segment = @segments[id]
   segment = Segment { end: segment.end, class, link_segment: below.segment, link_top: below.top }
   top = segment.start()
-  @words[top] = Int(floor)
+  @words[top] = floor.link().word()
   Point { segment: id, top }
 }
 
-// Returns where a frame goes that has no room at `below`.
-pub fn Stack.extend(edit self, below: Point, extent: u32) -> Point {
-  doubled = min(@segments[below.segment].class + 1, usual_largest_class)
-  @begin(:segment, below, max(doubled, class_for(extent)))
+// The class for a frame that has no room in a segment.
+pub fn Stack.class_above(self, id: SegmentId, extent: u32) -> SizeClass {
+  max(min(@segments[id].class + 1, usual_largest_class), class_for(extent))
 }
 
-// Copies the part of a segment that's in use, which ends at `point`, and returns the same point in
-// the copy. That has the same links, and no memo.
+// Copies the part of a segment that's in use, which ends at `point`, to a vacant one. Returns the
+// same point in the copy. That has the same links, and no memo.
 pub inline fn Stack.duplicate(edit self, point: Point) -> Point {
   original = @segments[point.segment]
   id = @allocate(original.class)
   edit twin = @segments[id]
   twin = Segment { ..original, end: twin.end, memo: no_memo }
   (start, distance) = (original.start(), twin.end - original.end)
-  @words.copy_items(start, start + distance, point.top + 1 - start)
+  @move_words(start, start + distance, point.top + 1 - start)
   Point { segment: id, top: point.top + distance }
 }
 
@@ -111,23 +110,24 @@ pub inline fn Stack.free(edit self, id: SegmentId) {
   @in_use -= 1
 }
 
-inline fn Stack.allocate(edit self, class: SizeClass) -> SegmentId {
-  @in_use += 1
-  id = @vacant[class]
-  if id == outermost {
-    hint.cold_path()
-    return @carve(class)
-  }
-
-  @vacant[class] = @segments[id].link_segment
-  id
+// Copies words down, or to another segment. Most runs are too short for a call to pay.
+pub inline fn Stack.move_words(edit self, from: Int, to: Int, count: Int) {
+  if count > 8 { return @words.copy_items(from, to, count) }
+  for offset in 0..count { @words[to + offset] = @words[from + offset] }
 }
 
-fn Stack.carve(edit self, class: SizeClass) -> SegmentId {
-  hint.no_inline()
+pub inline fn Stack.has_vacant(self, class: SizeClass) -> Bool { @vacant[class] != outermost }
+
+// Adds a vacant segment. The first is `outermost`, and has to be used at once.
+pub fn Stack.carve(edit self, class: SizeClass) {
   @words.grow_by(smallest << class, 0)
-  @segments.push(Segment { end: @words.size, class })
-  u32(@segments.size - 1)
+  @segments.push(Segment { end: @words.size - window, class })
+  @vacant[class] = u32(@segments.size - 1)
+}
+
+inline fn Stack.allocate(edit self, class: SizeClass) -> SegmentId {
+  @in_use += 1
+  replace(edit @vacant[class], @segments[@vacant[class]].link_segment)
 }
 
 // The smallest class that has room for a frame.

@@ -2,9 +2,18 @@ const nowhere = Point { segment: outermost, top: 0 }
 
 fn Stack.room_at(self, point: Point) -> Int { @segments[point.segment].end - point.top }
 
+fn Stack.add(edit self, below: Point, class: SizeClass) -> Point {
+  if not @has_vacant(class) { @carve(class) }
+  @begin(:segment, below, class)
+}
+
+fn Stack.extend(edit self, below: Point, extent: u32) -> Point {
+  @add(below, @class_above(below.segment, extent))
+}
+
 test "segments double in size up to a limit, and each is linked to the last" {
   var stack = Stack(), sizes = List<Int>()
-  var point = stack.begin(:program, nowhere, class_for(4))
+  var point = stack.add(nowhere, class_for(4))
   for _ in 0..9 {
     below = point
     point = stack.extend(below, 4)
@@ -18,16 +27,16 @@ test "segments double in size up to a limit, and each is linked to the last" {
 test "a frame of any size gets a segment that holds it" {
   extent: u32 = each(1, 31, 32, 63, 64, 100_000)
   var stack = Stack()
-  first = stack.begin(:program, nowhere, class_for(extent))
+  first = stack.add(nowhere, class_for(extent))
   second = stack.extend(first, extent)
   expect stack.room_at(first) >= extent and stack.room_at(second) >= extent
 }
 
 test "freed segments are reused, each by one stack" {
   var stack = Stack()
-  first = stack.begin(:program, nowhere, class_for(4))
-  points = List.filled_by(3, _ => stack.begin(:scope, first, class_for(4)))
+  first = stack.add(nowhere, class_for(4))
+  points = List.filled_by(3, _ => stack.add(first, class_for(4)))
   for point in points { stack.free(point.segment) }
   expect stack.in_use == 1
-  expect List.filled_by(4, _ => stack.begin(:scope, first, class_for(4)).segment) == [3, 2, 1, 4]
+  expect List.filled_by(4, _ => stack.add(first, class_for(4)).segment) == [3, 2, 1, 4]
 }

@@ -8,7 +8,13 @@
 
 pub type Word = Int
 pub type Number = Int where -(1 << 62) <= it < 1 << 62
-pub type Kind = number | pair | continuation
+
+// A word is of a kind if its bits in `mask` are `tag`.
+pub table Kind | mask: Int | tag: Int {
+  number       | 1         | 0
+  pair         | 3         | 1
+  continuation | 3         | 3
+}
 
 pub fn of_number(number: Number) -> Word {
   claim is_number(result) and number_in(result) == number
@@ -38,6 +44,12 @@ pub fn are_numbers(a: Word, b: Word) -> Bool {
 
 pub fn kind_of(word: Word) -> Kind {
   if is_number(word) { :number } else if (word & 2) == 0 { :pair } else { :continuation }
+}
+
+pub inline fn Kind.includes(self, word: Word) -> Bool {
+  claim result == (kind_of(word) == self)
+
+  (word & @mask) == @tag
 }
 
 pub fn number_in(word: Word) -> Number { word >> 1 }
