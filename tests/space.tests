@@ -1,6 +1,7 @@
 // How much memory a program takes.
 
 import effects { Builder, Fault, FunctionId, Program, number }
+import ./helpers { bury }
 
 // Expects `function` to return its argument, and to need no more memory for a larger one.
 fn expect_constant_space(builder: Builder, function: FunctionId) {
@@ -80,6 +81,31 @@ test "two coroutines can take turns for ever" {
   })
 
   expect_constant_space(builder, main)
+}
+
+test "a paused task takes little more than its frame, even if it has been deeper" {
+  (depth, most_bytes) = each((0, 150), (100, 500))
+  var builder = Builder()
+  (pause, keeper) = (builder.effect("pause", 0), builder.handler("keeper"))
+  builder.on(keeper, pause, (edit f, request) => f.return_with(request.continuation))
+  zero = builder.function("zero", 0, (edit f) => f.return_with(number(0)))
+  dive = bury(edit builder, depth, zero)
+  task = builder.function("task", 0, (edit f) => {
+    if depth > 0 { f.call(dive, []) }
+    f.return_with(f.perform(pause, []))
+  })
+
+  main = builder.function("main", 1, (edit f) => {
+    (left, tasks) = (f.parameter(0), f.variable(number(0)))
+    f.repeat_while(:less(number(0), left), (edit step) => {
+      step.set(tasks, step.pair(step.handle(keeper, number(0), task, []), tasks))
+      step.set(left, step.subtract(left, number(1)))
+    })
+
+    f.return_with(tasks)
+  })
+
+  expect Program(builder).run(main, [500]).statistics.peak_bytes < 500 * most_bytes
 }
 
 type Runaway = calls | handlers | pairs | copies

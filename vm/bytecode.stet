@@ -5,6 +5,7 @@
 
 import ./clauses { Clause }
 import ./links { Link, Site }
+import ./sizes { SizeClass }
 import ./source { Effect, Source }
 import ./word { Kind, Word }
 
@@ -94,6 +95,7 @@ pub data Routine {
   entry: Address = 0,
   extent: u32 = 0,
   parameter_count: u32 = 0,
+  class: SizeClass = 0,
   is_clause: Bool = false,
   starts_in_place: Bool = false,
 }
@@ -127,6 +129,25 @@ pub fn Bytecode.new(source: Source) -> Bytecode {
 // The name of the function that an op was compiled from.
 pub fn Bytecode.name_at(self, address: Size) -> Str {
   @names[@routines.partition_point(routine => routine.entry <= address) - 1]
+}
+
+pub fn Bytecode.ops_of(self, routine: Size) -> [Op] {
+  @ops[@routines[routine].entry..(@routines.get(routine + 1)?.entry else u32(@ops.size))]
+}
+
+// What may run on top of a frame, in the same segment.
+pub type Visitor = callee(u32) | clause_for(u32) | any_clause
+
+// Only use this while callees are known by their numbers.
+pub inline fn Op.visitor(self) -> Visitor? {
+  match self {
+    :call(_, callee) => :callee(callee.entry)
+    :tail_call(_, callee) => :callee(callee)
+    :perform(_, _, effect, _) => :clause_for(effect)
+    :handle(_, _, _, _) | :tail_handle(_, _, _, _) | :resume(_, _, _, _) | :tail_resume(_, _, _) =>
+      :any_clause
+    else => none
+  }
 }
 
 // If the op jumps, replaces its target with that entry of `addresses`.

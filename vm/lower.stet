@@ -10,6 +10,7 @@ import ./frames { Frame }
 import ./holding { Holding }
 import ./links { Site, last_held_slot }
 import ./simplify { Analyzed }
+import ./sizes
 import ./slots { Layout }
 import ./source {
   Arithmetic, BuildError, Code, Comparison, Function, Input, Instruction, Source, Test,
@@ -44,6 +45,7 @@ pub fn lower(source: Source) -> Bytecode fails BuildError {
   var bytecode = Bytecode.new(source)
   rows = clauses.choose_rows(source.handlers)
   for function in source.functions { bytecode = with_function(bytecode, rows, function) }
+  sizes.choose_classes(edit bytecode, source.handlers)
   for edit op in bytecode.ops {
     if edit op is :call(_, callee) {
       Routine { entry, extent, .. } = bytecode.routines[callee.entry]

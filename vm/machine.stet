@@ -10,7 +10,7 @@ import ./fault { Cause, Fault }
 import ./links { Link, Site }
 import ./memory { Memory }
 import ./routes { no_memo }
-import ./stack { Point, Segment, SegmentId, class_for, outermost }
+import ./stack { Point, Segment, SegmentId, outermost }
 import ./word { Kind, Word }
 
 pub type Machine {
@@ -41,7 +41,7 @@ pub fn Machine.new(bytecode: Bytecode, max_bytes: Int) -> Machine {
 
 pub fn Machine.run(edit self, routine: Routine, arguments: [Word]) -> Word fails Fault {
   below = Point { segment: outermost, top: 0 }
-  start = @memory.begin(:program, below, class_for(routine.extent))
+  start = @memory.begin(:program, below, routine.class)
   @switch_to(start.segment)
   for position, argument in arguments { @memory.stack.words[start.top + 1 + position] = argument }
   @execute(@bytecode.ops, routine.entry, start.top)
@@ -269,7 +269,8 @@ inline fn Machine.install(
   state: Word,
   body: Routine,
 ) -> Cursor {
-  start = @memory.begin(:scope, Point { segment: @segment, top }, class_for(body.extent))
+  class = @memory.stack.class_to_start(body.class)
+  start = @memory.begin(:scope, Point { segment: @segment, top }, class)
   edit scope = @memory.stack.segments[start.segment]
   (scope.row, scope.state, scope.parent) = (row, state, replace(edit @scope, start.segment))
   @switch_to(start.segment)

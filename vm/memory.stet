@@ -6,7 +6,8 @@ import ./fault { Fault }
 import ./links { Link }
 import ./pairs { Pairs }
 import ./routes { Routes, no_memo }
-import ./stack { Point, SegmentId, SizeClass, Stack, outermost }
+import ./sizes { SizeClass }
+import ./stack { Point, SegmentId, Stack, outermost }
 import ./word { Word }
 
 pub type Memory {

@@ -11,15 +11,13 @@
 import ./bytecode { Floor, window }
 import ./clauses { Row, no_clauses }
 import ./routes { MemoId, no_memo }
+import ./sizes { SizeClass, class_count, roomy, size_of }
 import ./word { Word }
 
-// A segment of class c has `smallest << c` words. Each new segment of a stack is twice as large as
-// the last, up to `usual_largest_class`, so a shallow stack is small and a deep one has few links.
-const smallest = 32
-const usual_largest_class = 7
-const class_count = 29
+// Stacks stop taking roomy segments early once there are this many, so that very many of them don't
+// each keep one.
+const most_borrowed = 16
 
-pub type SizeClass = u8 where it < class_count
 pub type SegmentId = u32
 
 // The segment and the scope that a run starts in. It has no handler.
@@ -60,7 +58,7 @@ pub inline fn Segment.relink(edit self, point: Point) -> ignorable Point {
 
 pub inline fn Segment.holders(self) -> edit Int { @state }
 
-pub inline fn Segment.start(self) -> Int { @end - (smallest << @class) }
+pub inline fn Segment.start(self) -> Int { @end - size_of(@class) }
 
 pub type Stack {
   // The last `window` words are in no segment, so that any frame has that many after its start.
@@ -69,6 +67,7 @@ pub type Stack {
 
   // The first vacant segment of each class, or `outermost`.
   vacant: [SegmentId; class_count] = [outermost; class_count],
+  roomy_count: Int = 0,
   pub readonly in_use: Int = 0,
 }
 
@@ -86,9 +85,20 @@ pub inline fn Stack.begin(edit self, floor: Floor, below: Point, class: SizeClas
   Point { segment: id, top }
 }
 
+// The class for a handler's body that asks for `wanted`. A roomy segment is only vacant once some
+// stack has outgrown its first, so a program whose bodies do that is saved from doing it each time.
+pub inline fn Stack.class_to_start(self, wanted: SizeClass) -> SizeClass {
+  if wanted < roomy and @has_vacant(roomy) and @roomy_count < most_borrowed {
+    roomy
+  } else {
+    wanted
+  }
+}
+
 // The class for a frame that has no room in a segment.
 pub fn Stack.class_above(self, id: SegmentId, extent: u32) -> SizeClass {
-  max(min(@segments[id].class + 1, usual_largest_class), class_for(extent))
+  needed = max(sizes.doubled(@segments[id].class), sizes.class_for(extent))
+  if @roomy_count < most_borrowed { max(needed, roomy) } else { needed }
 }
 
 // Copies the part of a segment that's in use, which ends at `point`, to a vacant one. Returns the
@@ -120,19 +130,13 @@ pub inline fn Stack.has_vacant(self, class: SizeClass) -> Bool { @vacant[class] 
 
 // Adds a vacant segment. The first is `outermost`, and has to be used at once.
 pub fn Stack.carve(edit self, class: SizeClass) {
-  @words.grow_by(smallest << class, 0)
+  @words.grow_by(size_of(class), 0)
   @segments.push(Segment { end: @words.size - window, class })
   @vacant[class] = u32(@segments.size - 1)
+  @roomy_count += Int(class == roomy)
 }
 
 inline fn Stack.allocate(edit self, class: SizeClass) -> SegmentId {
   @in_use += 1
   replace(edit @vacant[class], @segments[@vacant[class]].link_segment)
-}
-
-// The smallest class that has room for a frame.
-pub fn class_for(extent: u32) -> SizeClass {
-  claim extent <= smallest << result
-
-  u8((Int(extent) / smallest).bit_width())
 }

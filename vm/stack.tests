@@ -1,3 +1,5 @@
+import ./sizes { class_for }
+
 const nowhere = Point { segment: outermost, top: 0 }
 
 fn Stack.room_at(self, point: Point) -> Int { @segments[point.segment].end - point.top }
@@ -12,20 +14,20 @@ fn Stack.extend(edit self, below: Point, extent: u32) -> Point {
 }
 
 test "segments double in size up to a limit, and each is linked to the last" {
-  var stack = Stack(), sizes = List<Int>()
+  var stack = Stack(), rooms = List<Int>()
   var point = stack.add(nowhere, class_for(4))
   for _ in 0..9 {
     below = point
     point = stack.extend(below, 4)
     expect stack.segments[point.segment].link() == below
-    sizes.push(stack.room_at(point))
+    rooms.push(stack.room_at(point))
   }
 
-  expect sizes == [64, 128, 256, 512, 1024, 2048, 4096, 4096, 4096]
+  expect rooms == [256, 512, 1024, 2048, 4096, 4096, 4096, 4096, 4096]
 }
 
 test "a frame of any size gets a segment that holds it" {
-  extent: u32 = each(1, 31, 32, 63, 64, 100_000)
+  extent: u32 = each(1, 2, 3, 31, 32, 63, 64, 65, 128, 129, 256, 257, 100_000)
   var stack = Stack()
   first = stack.add(nowhere, class_for(extent))
   second = stack.extend(first, extent)
