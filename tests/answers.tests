@@ -24,6 +24,19 @@ test "a handler that simply answers captures nothing" {
   expect outcome.number() == 999 * 1000 / 2 and outcome.statistics.continuations_captured == 0
 }
 
+test "nor does one that first puts its continuation in a variable" {
+  var builder = Builder()
+  (next, handler) = (builder.effect("next", 0), builder.handler("saver"))
+  builder.on(handler, next, (edit f, request) => {
+    saved = f.variable(request.continuation)
+    f.return_with(f.resume(saved, number(2), request.state))
+  })
+
+  body = summer(edit builder, next, 10)
+  outcome = run_under(builder, handler, body)
+  expect outcome.number() == 20 and outcome.statistics.continuations_captured == 0
+}
+
 test "a clause that sometimes answers captures only when it doesn't" {
   var builder = Builder()
   (next, rationed) = (builder.effect("next", 0), builder.handler("rationed"))

@@ -58,7 +58,7 @@ pub fn lower(source: Source) -> Bytecode fails BuildError {
 }
 
 fn with_function(take bytecode: Bytecode, rows: [Row], function: Function) -> Bytecode {
-  Analyzed { code, flow } = simplify.checked(function)
+  Analyzed { code, flow } = simplify.simplified(function)
   size = flow.blocks.size
   entry = bytecode.ops.size
   var lowering = Lowering {

@@ -1,10 +1,24 @@
 // Checks a function's code, and rewrites it to do the same with fewer instructions.
 
+import ./copies
 import ./flow { Flow }
 import ./packing
 import ./source { BuildError, Code, Function }
 
 pub data Analyzed { code: Code, flow: Flow }
+
+// Each pass can make work for the others, but a few rounds get nearly all that there is.
+const most_rounds = 4
+
+pub fn simplified(function: Function) -> Analyzed fails BuildError {
+  var analyzed = checked(function)
+  for _ in 0..most_rounds {
+    if not copies.drop_copies(edit analyzed.code, analyzed.flow) { break }
+    analyzed.flow = Flow(analyzed.code)
+  }
+
+  analyzed
+}
 
 // Returns the code that can be reached, unless the function is malformed.
 pub fn checked(function: Function) -> Analyzed fails BuildError {

@@ -156,6 +156,16 @@ pub inline fn Instruction.each_written(self, visit: fn(Size)) {
   }
 }
 
+pub inline fn Instruction.rename(edit self, new_name: fn(Size) -> Size) {
+  for edit input in @inputs {
+    if edit input is :local(local) { local = new_name(local) }
+  }
+
+  for edit output in @outputs {
+    if edit output is some(local) { local = new_name(local) }
+  }
+}
+
 // A label that isn't placed is given 0.
 pub fn Code.label_positions(self) -> List<Size> {
   var positions = List<Size>.filled(@label_count, 0)
