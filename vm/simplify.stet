@@ -2,6 +2,7 @@
 
 import ./copies
 import ./flow { Flow }
+import ./jumps
 import ./packing
 import ./source { BuildError, Code, Function }
 
@@ -13,11 +14,21 @@ const most_rounds = 4
 pub fn simplified(function: Function) -> Analyzed fails BuildError {
   var analyzed = checked(function)
   for _ in 0..most_rounds {
+    analyzed.straighten()
     if not copies.drop_copies(edit analyzed.code, analyzed.flow) { break }
     analyzed.flow = Flow(analyzed.code)
   }
 
   analyzed
+}
+
+fn Analyzed.straighten(edit self) {
+  if not @code.instructions.any(each => each.action is :jump(_)) { return }
+  jumps.thread(edit @code)
+  _ = drop_unreachable(edit @code)
+  jumps.tidy(edit @code)
+  drop_needless_sets(edit @code)
+  @flow = Flow(@code)
 }
 
 // Returns the code that can be reached, unless the function is malformed.

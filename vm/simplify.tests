@@ -30,3 +30,30 @@ test "two parameters never become one" {
     f.return_with(f.parameter(0))
   }) == [:set, :return_with]
 }
+
+test "a loop that's tested at its top is tested at its bottom too, in place of its jump" {
+  expect actions_of(1, (edit f) => {
+    (top, end, n) = (f.label(), f.label(), f.parameter(0))
+    f.place(top)
+    f.jump_if(:equal(n, number(0)), end)
+    f.set(n, f.subtract(n, number(1)))
+    f.jump(top)
+    f.place(end)
+    f.return_with(n)
+  }).map(action => action.name)
+    == ["jump_if", "label", "compute", "jump_if", "label", "return_with"]
+}
+
+test "a flag that's set just to be tested is replaced by a jump" {
+  expect actions_of(1, (edit f) => {
+    (flag, check, other) = (f.variable(number(7)), f.label(), f.label())
+    f.jump_if(:is_pair(f.parameter(0)), other)
+    f.set(flag, number(0))
+    f.jump(check)
+    f.place(other)
+    f.set(flag, number(1))
+    f.place(check)
+    f.when(:equal(flag, number(0)), (edit then) => then.return_with(number(5)))
+    f.return_with(number(6))
+  }).map(action => action.name) == ["jump_if", "return_with", "label", "return_with"]
+}

@@ -101,6 +101,17 @@ table Comparison.negated(self) -> Comparison {
   :not_equal => :equal
 }
 
+pub fn Comparison.holds(self, a: Int, b: Int) -> Bool {
+  match self {
+    :less => a < b
+    :at_most => a <= b
+    :greater => a > b
+    :at_least => a >= b
+    :equal => a == b
+    :not_equal => a != b
+  }
+}
+
 // The same test, for when its two sides are swapped.
 pub table Comparison.mirrored(self) -> Comparison {
   :less      => :greater
