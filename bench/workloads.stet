@@ -66,6 +66,11 @@ pub fn best_times(chosen: [Workload], n: Int, rounds: Int) -> List<F64> {
   best
 }
 
+// Makes a function too long to be inlined, without changing what it compiles to.
+pub fn keep_from_inlining(edit f: Body) {
+  for _ in 0..40 { f.place(f.label()) }
+}
+
 // Adds a function that counts to its argument, by what `increment` writes.
 fn Kit.counting(
   edit self,
@@ -82,7 +87,11 @@ fn Kit.counting(
 }
 
 fn Kit.calling(edit self) -> FunctionId {
-  next = @builder.function("next", 1, (edit f) => f.return_with(f.add(f.parameter(0), number(1))))
+  next = @builder.function("next", 1, (edit f) => {
+    keep_from_inlining(edit f)
+    f.return_with(f.add(f.parameter(0), number(1)))
+  })
+
   @counting((edit f, count) => f.call(next, [count]))
 }
 
@@ -164,6 +173,7 @@ fn Kit.exiting(edit self) -> FunctionId {
 fn Kit.recursing(edit self) -> FunctionId {
   descend = @builder.declare("descend", 1)
   @builder.define(descend, (edit f) => {
+    keep_from_inlining(edit f)
     f.when(:equal(f.parameter(0), number(0)), (edit then) => then.return_with(number(0)))
     f.return_with(f.add(f.call(descend, [f.subtract(f.parameter(0), number(1))]), number(1)))
   })
@@ -198,6 +208,7 @@ fn Kit.under_idle_handlers(edit self, count: Int, body: FunctionId) -> FunctionI
 fn Kit.under_calls(edit self, depth: Int, body: FunctionId) -> FunctionId {
   descend = @builder.declare("descend", 2)
   @builder.define(descend, (edit f) => {
+    keep_from_inlining(edit f)
     (left, n) = (f.parameter(0), f.parameter(1))
     f.when(:equal(left, number(0)), (edit then) => then.return_with(then.call(body, [n])))
     f.return_with(f.add(f.call(descend, [f.subtract(left, number(1)), n]), number(0)))

@@ -84,11 +84,13 @@ fn check_reading(argument_count: Size, depth: Int) {
   })
 
   ask = builder.function("ask", 0, (edit f) => {
+    workloads.keep_from_inlining(edit f)
     f.return_with(f.perform(get, List.filled_by(argument_count, number)))
   })
 
   sum = builder.declare("sum", 1)
   builder.define(sum, (edit f) => {
+    workloads.keep_from_inlining(edit f)
     n = f.parameter(0)
     f.when(:equal(n, number(0)), (edit then) => then.return_with(n))
     read_state = f.call(ask, [])

@@ -1,7 +1,7 @@
 // Reading state from inside a recursion, whose depth decides where in a segment that happens.
 
 import effects { Builder, FunctionId, HandlerId, Outcome, Program, number }
-import ./helpers { asker, holds_nothing }
+import ./helpers { asker, holds_nothing, keep_from_inlining }
 
 // `cell` answers with its state. `sum(n)` asks it from n calls down, and adds n + 1 to the answer.
 data Reading { cell: HandlerId, sum: FunctionId }
@@ -13,12 +13,15 @@ fn add_reading(edit builder: Builder, argument_count: Size, captures: Bool) -> R
     f.return_with(if captures { f.add(resumed, number(0)) } else { resumed })
   })
 
+  is_inlined = each(false, true)
   ask = builder.function("ask", 0, (edit f) => {
+    if not is_inlined { keep_from_inlining(edit f) }
     f.return_with(f.perform(get, List.filled_by(argument_count, number)))
   })
 
   sum = builder.declare("sum", 1)
   builder.define(sum, (edit f) => {
+    if not is_inlined { keep_from_inlining(edit f) }
     n = f.parameter(0)
     f.when(:equal(n, number(0)), (edit then) => {
       then.return_with(then.add(then.call(ask, []), number(1)))

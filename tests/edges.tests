@@ -3,7 +3,7 @@
 // when there's no next segment.
 
 import effects { Body, BuildError, Builder, HandlerId, Operand, number }
-import ./helpers { asker, holds_nothing, run_under, widen_frame }
+import ./helpers { asker, holds_nothing, keep_from_inlining, run_under, widen_frame }
 
 // Each of these passes arguments. The last three are requests, named for what their clause does.
 type Passing = call | handle | answer | capture_at_once | capture_later
@@ -28,6 +28,7 @@ fn expect_at_every_edge(
       + List.filled_by(16, count => 244 + count) {
     var trial = copy builder
     subject = trial.function("subject", 2, (edit f) => {
+      keep_from_inlining(edit f)
       widen_frame(edit f, extra_locals)
       value = write(edit f)
       f.return_with(if is_tail { value } else { f.add(value, number(0)) })
@@ -55,6 +56,7 @@ test "any number of arguments can be passed from the end of a segment" {
   (passing, count) = (each(Passing.all), each(0..=4))
   var builder = Builder()
   callee = builder.function("callee", count, (edit f) => {
+    keep_from_inlining(edit f)
     f.return_with(total(edit f, List.filled_by(count, at => f.parameter(at))))
   })
 

@@ -34,6 +34,7 @@ pub fn wrap(edit builder: Builder, handler: HandlerId, state: Int, body: Functio
 pub fn bury(edit builder: Builder, depth: Int, bottom: FunctionId) -> FunctionId {
   descend = builder.declare("descend", 1)
   builder.define(descend, (edit f) => {
+    keep_from_inlining(edit f)
     f.when(
       :equal(f.parameter(0), number(0)),
       (edit then) => then.return_with(then.call(bottom, [])),
@@ -83,4 +84,9 @@ pub fn asker(edit builder: Builder, effect: EffectId) -> FunctionId {
 pub fn widen_frame(edit f: Body, count: Size) {
   locals = List.filled_by(count, _ => f.variable(number(1)))
   for local in locals { _ = f.add(local, local) }
+}
+
+// Makes a function too long to be inlined, without changing what it compiles to.
+pub fn keep_from_inlining(edit f: Body) {
+  for _ in 0..40 { f.place(f.label()) }
 }

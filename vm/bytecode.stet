@@ -109,6 +109,9 @@ pub table Floor | op: Op {
 
 pub inline fn Floor.link(self) -> Link { Link.new(Site.new(0, 0), u32(Int(self)), Link(0)) }
 
+// The ops from an address up to the next origin's were compiled from this function.
+pub data Origin { start: Address, function: u32 }
+
 // The routines, and their names, are in the order of the source's functions.
 pub data Bytecode {
   ops: List<Op>,
@@ -119,6 +122,7 @@ pub data Bytecode {
   large_frames: Map<Address, LargeFrame> = Map(),
   routines: List<Routine> = [],
   names: List<Text> = [],
+  origins: List<Origin> = [],
 }
 
 // Returns bytecode that has no routines yet.
@@ -128,7 +132,7 @@ pub fn Bytecode.new(source: Source) -> Bytecode {
 
 // The name of the function that an op was compiled from.
 pub fn Bytecode.name_at(self, address: Size) -> Str {
-  @names[@routines.partition_point(routine => routine.entry <= address) - 1]
+  @names[@origins[@origins.partition_point(origin => origin.start <= address) - 1].function]
 }
 
 pub fn Bytecode.ops_of(self, routine: Size) -> [Op] {

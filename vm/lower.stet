@@ -2,14 +2,14 @@
 
 import ./answers
 import ./bytecode {
-  Address, Bytecode, Callee, LargeFrame, Op, Operand, Routine, Slot, Small, argument_slot,
+  Address, Bytecode, Callee, LargeFrame, Op, Operand, Origin, Routine, Slot, Small, argument_slot,
 }
 import ./clauses { Row }
 import ./flow { Flow }
 import ./frames { Frame }
 import ./holding { Holding }
 import ./links { Site, last_held_slot }
-import ./simplify { Analyzed }
+import ./simplify { Analyzed, Simplifier }
 import ./sizes
 import ./slots { Layout }
 import ./source {
@@ -44,7 +44,11 @@ data Edge { to: Place, captures: Bool, dropped: List<Size> }
 pub fn lower(source: Source) -> Bytecode fails BuildError {
   var bytecode = Bytecode.new(source)
   rows = clauses.choose_rows(source.handlers)
-  for function in source.functions { bytecode = with_function(bytecode, rows, function) }
+  var simplifier = Simplifier(source.functions)
+  for index, function in source.functions {
+    bytecode = with_function(bytecode, rows, function, simplifier.simplified(index))
+  }
+
   sizes.choose_classes(edit bytecode, source.handlers)
   for edit op in bytecode.ops {
     if edit op is :call(_, callee) {
@@ -57,8 +61,13 @@ pub fn lower(source: Source) -> Bytecode fails BuildError {
   bytecode
 }
 
-fn with_function(take bytecode: Bytecode, rows: [Row], function: Function) -> Bytecode {
-  Analyzed { code, flow } = simplify.simplified(function)
+fn with_function(
+  take bytecode: Bytecode,
+  rows: [Row],
+  function: Function,
+  analyzed: Analyzed,
+) -> Bytecode {
+  Analyzed { code, flow } = analyzed
   size = flow.blocks.size
   entry = bytecode.ops.size
   var lowering = Lowering {
@@ -122,6 +131,7 @@ fn Lowering.emit_block(edit self, place: Place) {
   block = @flow.blocks[place.block]
   for at in block.start..block.end {
     (instruction, usage) = (@code.instructions[at], @flow.usage[at])
+    @note_origin(instruction)
     if instruction.action.takes_inputs() { @retain_inputs(at) }
     may_fill = @holding.may_fill(instruction)
     @holding.step(instruction, usage)
@@ -145,6 +155,14 @@ fn Lowering.emit_block(edit self, place: Place) {
   edge = @edge(place, block.next else return, false)
   @emit_work(edge)
   if edge.captures { @emit(:jump(@mark_of(edge.to))) }
+}
+
+inline fn Lowering.note_origin(edit self, instruction: Instruction) {
+  if not instruction.action.may_fault() { return }
+  function = u32(instruction.origin else @bytecode.routines.size)
+  if @bytecode.origins.last()?.function != function {
+    @bytecode.origins.push(Origin { start: @next_address(), function })
+  }
 }
 
 fn Lowering.emit_detours(edit self) {

@@ -8,10 +8,11 @@ import leb128
 import ./source { Action, Arithmetic, Code, Comparison, Instruction, Test }
 import ./word { Kind }
 
+// Origins aren't kept.
 pub fn pack(code: Code) -> List<u8> {
   var bytes = List<u8>()
   bytes.reserve(8 * code.instructions.size)
-  for count in [code.parameter_count, code.local_count, code.label_count, code.instructions.size] {
+  for count in [code.instructions.size, code.parameter_count, code.local_count, code.label_count] {
     put(edit bytes, count)
   }
 
@@ -41,13 +42,18 @@ pub fn pack(code: Code) -> List<u8> {
   bytes
 }
 
+pub fn instruction_count(bytes: [u8]) -> Size {
+  var reader = Reader { bytes }
+  if bytes.is_empty() { 0 } else { reader.next() }
+}
+
 pub fn unpack(bytes: [u8]) -> Code {
   var reader = Reader { bytes }
   var code = Code {
+    instructions: List.filled(reader.next(), Instruction { action: :set }),
     parameter_count: reader.next(),
     local_count: reader.next(),
     label_count: reader.next(),
-    instructions: List.filled(reader.next(), Instruction { action: :set }),
   }
 
   for edit instruction in code.instructions {

@@ -2,6 +2,7 @@
 
 import ./copies
 import ./flow { Flow }
+import ./inlining
 import ./jumps
 import ./packing
 import ./source { BuildError, Code, Function }
@@ -11,15 +12,70 @@ pub data Analyzed { code: Code, flow: Flow }
 // Each pass can make work for the others, but a few rounds get nearly all that there is.
 const most_rounds = 4
 
-pub fn simplified(function: Function) -> Analyzed fails BuildError {
-  var analyzed = checked(function)
-  for _ in 0..most_rounds {
-    analyzed.straighten()
-    if not copies.drop_copies(edit analyzed.code, analyzed.flow) { break }
-    analyzed.flow = Flow(analyzed.code)
+// The most instructions that a function can be written with, and still be inlined.
+const largest_inlined = 32
+
+// A function that's small enough to inline is simplified when it's first called, and kept packed.
+type Callee = unseen | kept | inlined(packed: List<u8>, is_recursive: Bool)
+
+pub type Simplifier { functions: [Function], callees: List<Callee> }
+
+pub fn Simplifier.new(functions: [Function]) -> Simplifier {
+  Simplifier { functions, callees: List.filled(functions.size, Callee.unseen) }
+}
+
+pub fn Simplifier.simplified(edit self, index: Size) -> Analyzed fails BuildError {
+  var analyzed = with_loops(@functions[index], index)
+  is_hot = @functions[index].is_clause or analyzed.has_loop() or analyzed.code.calls(index)
+  if inlining.inline_calls(edit analyzed.code, is_hot, callee => @code_to_inline(callee, index)) {
+    analyzed.refresh()
   }
 
+  analyzed.shorten()
   analyzed
+}
+
+// A recursive function is only inlined in itself.
+fn Simplifier.code_to_inline(edit self, callee: Size, caller: Size) -> Code? {
+  if @callees[callee] is :unseen { @callees[callee] = prepare(@functions[callee], callee) }
+  :inlined(packed, is_recursive) = @callees[callee] else return none
+  if is_recursive and callee != caller { none } else { packing.unpack(packed) }
+}
+
+fn prepare(function: Function, index: Size) -> Callee {
+  if packing.instruction_count(function.packed) > largest_inlined { return :kept }
+
+  // One that's malformed is refused when its own turn comes.
+  var analyzed = with_loops(function, index) catch _ { return :kept }
+  analyzed.shorten()
+  :inlined(packing.pack(analyzed.code), analyzed.code.calls(index))
+}
+
+fn with_loops(function: Function, index: Size) -> Analyzed fails BuildError {
+  var analyzed = checked(function)
+  if inlining.make_loops(edit analyzed.code, analyzed.flow, index) { analyzed.refresh() }
+  analyzed
+}
+
+fn Analyzed.has_loop(self) -> Bool {
+  @flow.blocks.size.any_below(
+    index => @flow.blocks[index].target is some(target) and target <= index
+  )
+}
+
+fn Analyzed.shorten(edit self) {
+  for _ in 0..most_rounds {
+    @straighten()
+    if not copies.drop_copies(edit @code, @flow) { break }
+    @flow = Flow(@code)
+  }
+}
+
+// Call this after rewriting the code.
+fn Analyzed.refresh(edit self) {
+  _ = drop_unreachable(edit @code)
+  drop_needless_sets(edit @code)
+  @flow = Flow(@code)
 }
 
 fn Analyzed.straighten(edit self) {
@@ -27,8 +83,7 @@ fn Analyzed.straighten(edit self) {
   jumps.thread(edit @code)
   _ = drop_unreachable(edit @code)
   jumps.tidy(edit @code)
-  drop_needless_sets(edit @code)
-  @flow = Flow(@code)
+  @refresh()
 }
 
 // Returns the code that can be reached, unless the function is malformed.

@@ -5,7 +5,8 @@ import ./source { Action }
 fn actions_of(parameter_count: Size, write: fn(edit Body) fails BuildError) -> List<Action> {
   var builder = Builder()
   _ = builder.function("f", parameter_count, write)
-  simplified(builder.source.functions[0]).code.instructions.map(each => each.action)
+  var simplifier = Simplifier(builder.source.functions)
+  simplifier.simplified(0).code.instructions.map(each => each.action)
 }
 
 test "a copy is dropped, even if its original is still needed or it had another value first" {

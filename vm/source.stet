@@ -31,6 +31,9 @@ pub data Instruction {
   action: Action,
   inputs: [Input; 3] = [:unused, :unused, :unused],
   outputs: [Size?; 2] = [none, none],
+
+  // If it has been inlined, the function that it came from, which is named if it faults.
+  origin: Size? = none,
 }
 
 // The parameters are the first locals.
@@ -138,6 +141,10 @@ pub fn Action.takes_inputs(self) -> Bool { self is not (:compute(_) | :jump_if(_
 // Whether the run stops at the action unless its inputs are numbers.
 pub fn Action.checks_numbers(self) -> Bool { self is (:compute(_) | :jump_if(:compare(_), _)) }
 
+pub fn Action.may_fault(self) -> Bool {
+  @checks_numbers() or self is (:split | :perform(_) | :resume)
+}
+
 // The local that has to be a number, given whether the instruction jumps.
 pub fn Instruction.number_shown(self, is_taken: Bool) -> Size? {
   :jump_if(tested, _) = @action else return none
@@ -175,6 +182,15 @@ pub inline fn Instruction.rename(edit self, new_name: fn(Size) -> Size) {
   for edit output in @outputs {
     if edit output is some(local) { local = new_name(local) }
   }
+}
+
+// Returns the first of the new locals.
+pub fn Code.add_locals(edit self, count: Size) -> Size {
+  replace(edit @local_count, @local_count + count)
+}
+
+pub fn Code.calls(self, function: Size) -> Bool {
+  @instructions.any(each => each.action == :call(function))
 }
 
 // A label that isn't placed is given 0.

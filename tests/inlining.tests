@@ -1,0 +1,80 @@
+// Calls that the compiler replaces with the callee's code, or with a jump.
+
+import effects { BuildError, Builder, Program, number }
+import ./helpers { asker, holds_nothing, run_main, run_under }
+
+test "a clause that resumes through a helper captures nothing" {
+  var builder = Builder()
+  (ask, handler) = (builder.effect("ask", 0), builder.handler("handler"))
+  go_on = builder.function("go_on", 2, (edit f) => {
+    f.return_with(f.resume(f.parameter(0), f.parameter(1), number(0)))
+  })
+
+  builder.on(handler, ask, (edit f, request) => {
+    f.return_with(f.call(go_on, [request.continuation, number(42)]))
+  })
+
+  body = asker(edit builder, ask)
+  outcome = run_under(builder, handler, body)
+  expect outcome.number() == 42 and outcome.statistics.continuations_captured == 0
+}
+
+test "a callee that sets its parameter leaves the caller's local alone" {
+  var builder = Builder()
+  double = builder.function("double", 1, (edit f) => {
+    f.set(f.parameter(0), f.add(f.parameter(0), f.parameter(0)))
+    f.return_with(f.parameter(0))
+  })
+
+  outcome = run_main(builder, [5], (edit f) => {
+    f.return_with(f.subtract(f.call(double, [f.parameter(0)]), f.parameter(0)))
+  })
+
+  expect outcome.number() == 5
+}
+
+test "a function that calls itself last can swap its parameters" {
+  var builder = Builder()
+  swap_times = builder.declare("swap_times", 3)
+  builder.define(swap_times, (edit f) => {
+    (a, b, left) = (f.parameter(0), f.parameter(1), f.parameter(2))
+    f.when(:equal(left, number(0)), (edit then) => then.return_with(then.split(a).0))
+    f.return_with(f.call(swap_times, [b, a, f.subtract(left, number(1))]))
+  })
+
+  times = each(0..4)
+  outcome = run_main(builder, [times], (edit f) => {
+    (a, b) = (f.pair(number(10), number(0)), f.pair(number(20), number(0)))
+    f.return_with(f.call(swap_times, [a, b, f.parameter(0)]))
+  })
+
+  expect outcome.number() == [10, 20][times % 2] and holds_nothing(outcome)
+}
+
+test "two functions that call each other last take no stack" {
+  var builder = Builder()
+  (is_even, is_odd) = (builder.declare("is_even", 1), builder.declare("is_odd", 1))
+  for (function, other, at_zero) in [(is_even, is_odd, 1), (is_odd, is_even, 0)] {
+    builder.define(function, (edit f) => {
+      f.when(:equal(f.parameter(0), number(0)), (edit then) => then.return_with(number(at_zero)))
+      f.return_with(f.call(other, [f.subtract(f.parameter(0), number(1))]))
+    })
+  }
+
+  expect Program(builder).run(is_even, [5001], max_bytes: 1000).number() == 0
+}
+
+test "a malformed callee is the one that's refused, after any malformed function before it" {
+  is_caller_malformed = each(false, true)
+  var builder = Builder()
+  (caller, callee) = (builder.declare("caller", 0), builder.declare("callee", 0))
+  builder.define(caller, (edit f) => {
+    value = f.call(callee, [])
+    if not is_caller_malformed { f.return_with(value) }
+  })
+
+  builder.define(callee, (edit f) => { _ = f.variable(number(1)) })
+  name = if is_caller_malformed { "caller" } else { "callee" }
+  expect Program(builder) fails BuildError { name: refused, mistake: :missing_return }
+    and refused == name
+}
