@@ -1,11 +1,13 @@
 // Runs random programs on both the machine and the model.
 
 import effects {
-  Body, Builder, EffectId, Fault, FunctionId, HandlerId, Operand, Outcome, Program, Value, number,
+  Body, Builder, Cause, Condition, EffectId, Fault, FunctionId, HandlerId, Operand, Outcome,
+  Program, Value, number,
 }
 import random { Rng }
-import ./helpers { widen_frame }
-import ./model { Argument, Code, Model, Script, Step, Stop }
+import ./helpers { holds_nothing, widen_frame }
+import ./idioms
+import ./model { Argument, Code, Comparison, Model, Script, Step, Stop }
 import ./scripts
 
 // `distant` has each function again, under enough idle handlers that its routes are remembered.
@@ -75,16 +77,25 @@ fn run_on_machine(script: Script, seed: u64) -> Outcome {
 }
 
 fn write_code(edit f: Body, edit rng: Rng, names: Names, code: Code, take locals: List<Operand>) {
-  if rng.chance(0.5) { widen_frame(edit f, rng.below(32)) }
+  // Plain code stays short enough to be inlined.
+  is_plain = rng.chance(0.5)
+  if not is_plain and rng.chance(0.5) { widen_frame(edit f, rng.below(32)) }
 
   // These are read at some returns, so they push the other locals to higher slots. Some go past the
   // slots that a link can describe, and some past those that an op can name.
-  ballast_size = if rng.chance(0.02) { 240 + rng.below(20) } else { rng.below(2) * rng.below(14) }
+  ballast_size = if is_plain {
+    0
+  } else if rng.chance(0.04) {
+    240 + rng.below(20)
+  } else {
+    rng.below(14)
+  }
+
   ballast = List.filled_by(ballast_size, _ => f.variable(number(0)))
 
   // A constant takes room past the frame, which would hide another instruction's need for it.
   var factor = number(31), modulus = number(10_007)
-  if rng.chance(0.7) {
+  if not is_plain and rng.chance(0.7) {
     factor = f.variable(factor)
     modulus = f.variable(modulus)
   }
@@ -92,7 +103,7 @@ fn write_code(edit f: Body, edit rng: Rng, names: Names, code: Code, take locals
   while locals.size < model.local_count { locals.push(f.variable(number(0))) }
   labels = List.filled_by(code.steps.size, _ => f.label())
   for at, step in code.steps {
-    f.place(labels[at])
+    if not is_plain or code.steps.any(other => target_of(other) == at) { f.place(labels[at]) }
     given = step.arguments().map(argument => operand(edit f, locals, argument))
     match step {
       :set(to, _) => f.set(locals[to], given[0])
@@ -100,6 +111,13 @@ fn write_code(edit f: Body, edit rng: Rng, names: Names, code: Code, take locals
         sum = f.add(f.multiply(factor, given[0]), given[1])
         f.set(locals[to], f.remainder(sum, modulus))
       }
+      :compute(to, arithmetic, _, _) => f.set(locals[to], match arithmetic {
+        :add => f.add(given[0], given[1])
+        :subtract => f.subtract(given[0], given[1])
+        :multiply => f.multiply(given[0], given[1])
+        :divide => f.divide(given[0], given[1])
+        :remainder => f.remainder(given[0], given[1])
+      })
       :pair(to, _, _) => f.set(locals[to], f.pair(given[0], given[1]))
       :split(first, second, _) => {
         halves = f.split(given[0])
@@ -117,7 +135,8 @@ fn write_code(edit f: Body, edit rng: Rng, names: Names, code: Code, take locals
       :jump_if_kind(:pair, _, target) => f.jump_if(:is_pair(given[0]), labels[target])
       :jump_if_kind(:continuation, _, target) =>
         f.jump_if(:is_continuation(given[0]), labels[target])
-      :jump_if_less(_, _, target) => f.jump_if(:less(given[0], given[1]), labels[target])
+      :jump_if(comparison, _, _, target) =>
+        f.jump_if(condition(comparison, given[0], given[1]), labels[target])
       :jump(target) => f.jump(labels[target])
       :return_with(_) => {
         if rng.chance(0.5) {
@@ -127,6 +146,23 @@ fn write_code(edit f: Body, edit rng: Rng, names: Names, code: Code, take locals
         f.return_with(given[0])
       }
     }
+  }
+}
+
+fn target_of(step: Step) -> Int? {
+  match step {
+    :jump(target) | :jump_if_kind(_, _, target) | :jump_if(_, _, _, target) => target
+    else => none
+  }
+}
+
+fn condition(comparison: Comparison, a: Operand, b: Operand) -> Condition {
+  match comparison {
+    :less => :less(a, b)
+    :at_most => :at_most(a, b)
+    :greater => :less(b, a)
+    :equal => :equal(a, b)
+    :not_equal => :not_equal(a, b)
   }
 }
 
@@ -161,17 +197,35 @@ fn compare(seed: u64) -> Outcome? {
   }
 }
 
-// If the model stops at a fault, the machine has to as well, and then this fails with that stop.
+// The name that the machine gives to a piece of the script's code.
+fn name_of(script: Script, code: Int) -> Text {
+  for index, handler in script.handlers {
+    if handler.on_return == code { return "handler {index}.return" }
+    if handler.clauses.find(code) is some(effect) { return "handler {index}.effect {effect}" }
+  }
+
+  "function {code}"
+}
+
+fn stop_for(cause: Cause) -> Stop? {
+  match cause {
+    :not_a_number | :not_a_pair | :not_a_continuation => :wrong_kind
+    :overflow => :overflow
+    :division_by_zero => :division_by_zero
+    :unhandled(_) => :unhandled
+    else => none
+  }
+}
+
+// If the model stops at a fault, the machine has to as well, in the same function, and then this
+// fails with that stop.
 fn compare_script(script: Script, seed: u64) -> Outcome {
   var plain = Model(script)
   wanted = plain.run(3000) catch stop {
-    match stop {
-      :out_of_fuel => {}
-      :unhandled => expect run_on_machine(script, seed) fails Fault { cause: :unhandled(_), .. }
-      :wrong_kind => expect run_on_machine(script, seed) fails Fault {
-        cause: :not_a_number | :not_a_pair | :not_a_continuation,
-        ..,
-      }
+    if stop != :out_of_fuel {
+      expect run_on_machine(script, seed) fails Fault { name, cause }
+        and stop_for(cause) == stop
+        and name == name_of(script, plain.running)
     }
 
     fail stop
@@ -181,8 +235,9 @@ fn compare_script(script: Script, seed: u64) -> Outcome {
   expect are_alike(outcome, outcome.value(), plain, wanted, 8)
   expect outcome.statistics.continuations_copied <= plain.resumed_while_held
 
-  // The result is a pair of numbers, unless the program returned something that holds more.
-  if outcome.value() is :pair(id) and outcome.split(id).1 is :number(_) {
+  // Nothing is left but the result, if that's a number or a pair of numbers.
+  if outcome.value() is :number(_) { expect holds_nothing(outcome) }
+  if outcome.value() is :pair(id) and outcome.split(id) is (:number(_), :number(_)) {
     expect outcome.statistics.pairs_left == 1 and outcome.statistics.segments_left == 0
   }
 
@@ -216,4 +271,23 @@ test "a careless program gets the model's result or its fault, and never panics"
 
   expect stops.size < 300
   for fault in [Stop.wrong_kind, :unhandled] { expect stops.count(stop => stop == fault) > 20 }
+}
+
+test "a program of short functions and clauses gets the model's result or its fault" (seed: u64) {
+  _ = compare_script(idioms.idiomatic_script(seed), seed) catch Stop(_) {}
+}
+
+test "so do two thousand fixed ones, which end in every way" {
+  set_time_limit(120s)
+  var stops = List<Stop>()
+  for seed in 0..2000 {
+    _ = compare_script(idioms.idiomatic_script(u64(seed)), u64(seed)) catch Stop(stop) {
+      stops.push(stop)
+    }
+  }
+
+  expect stops.size < 1000
+  for fault in [Stop.wrong_kind, :overflow, :division_by_zero] {
+    expect stops.count(stop => stop == fault) > 10
+  }
 }

@@ -4,6 +4,8 @@
 pub const local_count = 6
 
 pub type Kind = number | pair | continuation
+pub type Arithmetic = add | subtract | multiply | divide | remainder
+pub type Comparison = less | at_most | greater | equal | not_equal
 
 // `boxed` is a new pair of a local and 0.
 pub type Argument = local(Int) | number(Int) | boxed(Int)
@@ -12,6 +14,7 @@ pub type Argument = local(Int) | number(Int) | boxed(Int)
 pub type Step =
   | set(Int, Argument)
   | blend(Int, Argument, Argument)
+  | compute(Int, Arithmetic, Argument, Argument)
   | pair(Int, Argument, Argument)
   | split(Int, Int, Argument)
   | call(Int, Int, List<Argument>)
@@ -19,7 +22,7 @@ pub type Step =
   | perform(Int, Int, List<Argument>)
   | resume(Int, List<Argument>)
   | jump_if_kind(Kind, Argument, Int)
-  | jump_if_less(Argument, Argument, Int)
+  | jump_if(Comparison, Argument, Argument, Int)
   | jump(Int)
   | return_with(Argument)
 
@@ -39,7 +42,7 @@ pub data Script {
 }
 
 pub type Value = number(Int) | pair(Int) | continuation(Int)
-pub type Stop = wrong_kind | unhandled | out_of_fuel
+pub type Stop = wrong_kind | overflow | division_by_zero | unhandled | out_of_fuel
 
 // `at` is the next step, and `result` is the local that's waiting for a value, if one is.
 data Frame { code: Int, at: Int, locals: List<Value>, result: Int? = none }
@@ -54,6 +57,9 @@ pub type Model {
 
   // How many resumptions left their continuation where the program could still get at it.
   pub readonly resumed_while_held: Int = 0,
+
+  // The code that took the last step.
+  pub readonly running: Int = 0,
 }
 
 pub fn Model.new(script: Script) -> Model { Model { script } }
@@ -73,11 +79,14 @@ fn Model.step(edit self, take frame: Frame) -> Value? {
   step = copy @script.code[frame.code].steps[frame.at]
   values = step.arguments().map(argument => @evaluate(frame, argument))
   frame.at += 1
+  @running = frame.code
   match step {
     :set(to, _) => frame.locals[to] = values[0]
     :blend(to, _, _) => {
       frame.locals[to] = :number((31 * number_in(values[0]) + number_in(values[1])) % 10_007)
     }
+    :compute(to, arithmetic, _, _) =>
+      frame.locals[to] = :number(compute(arithmetic, values[0], values[1]))
     :pair(to, _, _) => frame.locals[to] = @pair(values[0], values[1])
     :split(first, second, _) => {
       :pair(index) = values[0] else fail Stop.wrong_kind
@@ -85,7 +94,7 @@ fn Model.step(edit self, take frame: Frame) -> Value? {
       frame.locals[second] = @pairs[index].1
     }
     :jump_if_kind(kind, _, target) => if kind_of(values[0]) == kind { frame.at = target }
-    :jump_if_less(_, _, target) => if number_in(values[0]) < number_in(values[1]) {
+    :jump_if(comparison, _, _, target) => if compare(comparison, values[0], values[1]) {
       frame.at = target
     }
     :jump(target) => frame.at = target
@@ -198,10 +207,11 @@ fn may_read(steps: [Step], from: Int, local: Int) -> Bool {
     match step {
       :return_with(_) => {}
       :jump(target) => pending.push(target)
-      :jump_if_kind(_, _, target) | :jump_if_less(_, _, target) => pending.extend([at + 1, target])
+      :jump_if_kind(_, _, target) | :jump_if(_, _, _, target) => pending.extend([at + 1, target])
       :split(first, second, _) => if first != local and second != local { pending.push(at + 1) }
       :set(to, _)
         | :blend(to, _, _)
+        | :compute(to, _, _, _)
         | :pair(to, _, _)
         | :call(to, _, _)
         | :handle(to, _, _, _)
@@ -217,7 +227,7 @@ pub fn Step.arguments(self) -> List<Argument> {
   match self {
     :jump(_) => []
     :set(_, a) | :split(_, _, a) | :jump_if_kind(_, a, _) | :return_with(a) => [a]
-    :blend(_, a, b) | :pair(_, a, b) | :jump_if_less(a, b, _) => [a, b]
+    :blend(_, a, b) | :compute(_, _, a, b) | :pair(_, a, b) | :jump_if(_, a, b, _) => [a, b]
     :call(_, _, list) | :handle(_, _, _, list) | :perform(_, _, list) | :resume(_, list) => list
   }
 }
@@ -233,6 +243,32 @@ fn Model.evaluate(edit self, frame: Frame, argument: Argument) -> Value {
 fn Model.pair(edit self, first: Value, second: Value) -> Value {
   @pairs.push((first, second))
   :pair(@pairs.size - 1)
+}
+
+fn compute(arithmetic: Arithmetic, left: Value, right: Value) -> Int {
+  if arithmetic is (:divide | :remainder) and right == :number(0) { fail Stop.division_by_zero }
+  (a, b) = (i128(number_in(left)), i128(number_in(right)))
+  exact = match arithmetic {
+    :add => a + b
+    :subtract => a - b
+    :multiply => a * b
+    :divide => a / b
+    :remainder => a % b
+  }
+
+  if not -(1 << 62) <= exact < 1 << 62 { fail Stop.overflow }
+  Int(exact)
+}
+
+fn compare(comparison: Comparison, left: Value, right: Value) -> Bool {
+  (a, b) = (number_in(left), number_in(right))
+  match comparison {
+    :less => a < b
+    :at_most => a <= b
+    :greater => a > b
+    :equal => a == b
+    :not_equal => a != b
+  }
 }
 
 fn number_in(value: Value) -> Int {

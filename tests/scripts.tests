@@ -125,7 +125,7 @@ fn Writer.branch(edit self, depth: Int) {
   @block(depth + 1)
   if @rng.chance(0.4) { @ending() }
   @steps[start] = if @rng.chance(0.5) {
-    :jump_if_less(:local(digest), :number(@rng.choice([50, 2000]) else 0), @steps.size)
+    :jump_if(:less, :local(digest), :number(@rng.choice([50, 2000]) else 0), @steps.size)
   } else {
     :jump_if_kind(Kind.all[@rng.below(3)], :local(@target()), @steps.size)
   }
@@ -136,7 +136,7 @@ fn Writer.repeat(edit self) {
   start = @steps.size
   @block(1)
   @add(:blend(counter, :local(counter), :number(1)))
-  @add(:jump_if_less(:local(counter), :number(100), start))
+  @add(:jump_if(:less, :local(counter), :number(100), start))
 }
 
 // Handles one body, and passes its result to another under a different handler. With
