@@ -2,7 +2,8 @@
 //
 // Most handlers take few of the effects, so the rows overlap, and each entry says whose it is.
 
-import ./bytecode { Routine }
+import ./bytecode { Address }
+import ./shortcuts { Start }
 import ./source { Handler }
 
 pub type Row = u32
@@ -15,9 +16,9 @@ pub const return_column = 0
 
 pub inline fn column_of(effect: u32) -> Int { 1 + Int(effect) }
 
-pub data Clause { row: Row, routine: Routine }
+pub data Clause { row: Row, entry: Address, extent: u32, start: Start }
 
-const vacant = Clause { row: u32.max_value(), routine: Routine {} }
+const vacant = Clause { row: u32.max_value(), entry: 0, extent: 0, start: :captured }
 
 // Gives each handler the first row, after the last handler's, where its clauses don't collide.
 pub fn choose_rows(handlers: [Handler]) -> List<Row> {
@@ -42,13 +43,14 @@ pub fn choose_rows(handlers: [Handler]) -> List<Row> {
   rows
 }
 
-pub fn fill(handlers: [Handler], rows: [Row], routines: [Routine]) -> List<Clause> {
+// `clause_of` is given a row and a function.
+pub fn fill(handlers: [Handler], rows: [Row], clause_of: fn(Row, Size) -> Clause) -> List<Clause> {
   var clauses = List<Clause>()
   for index, handler in handlers {
     row = rows[index]
     for (column, function) in entries_of(handler) {
       clauses.grow_to(row + column + 1, vacant)
-      clauses[row + column] = Clause { row, routine: routines[function] }
+      clauses[row + column] = clause_of(row, function)
     }
   }
 
@@ -67,26 +69,26 @@ fn entries_of(handler: Handler) -> List<(Int, Int)> {
 }
 
 test "each handler finds its own clauses, and no others" (taken: List<List<u8>>) {
-  var handlers = List<Handler>(), routines = List<Routine>()
+  var handlers = List<Handler>(), function_count: Size = 0
   for effects in taken {
     var handler = Handler { name: "" }
     for effect in effects {
-      handler.clauses[effect % 16] = routines.size
-      routines.push(Routine { entry: u32(routines.size) })
+      handler.clauses[effect % 16] = function_count
+      function_count += 1
     }
 
     handlers.push(handler)
   }
 
   rows = choose_rows(handlers)
-  clauses = fill(handlers, rows, routines)
+  clauses = fill(handlers, rows, (row, function) => Clause { ..vacant, row, entry: u32(function) })
   for index, row in rows {
     expect not has(clauses, row, return_column)
     for effect in 0..20 {
       column = column_of(u32(effect))
       wanted = handlers[index].clauses.get(effect)
       expect has(clauses, row, column) == (wanted is not none)
-      if wanted is some(function) { expect clauses[row + column].routine.entry == function }
+      if wanted is some(function) { expect clauses[row + column].entry == function }
     }
   }
 }

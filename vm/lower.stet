@@ -4,11 +4,12 @@ import ./answers
 import ./bytecode {
   Address, Bytecode, Callee, LargeFrame, Op, Operand, Origin, Routine, Slot, Small, argument_slot,
 }
-import ./clauses { Row }
+import ./clauses { Clause, Row }
 import ./flow { Flow }
 import ./frames { Frame }
 import ./holding { Holding }
 import ./links { Site, last_held_slot }
+import ./shortcuts
 import ./simplify { Analyzed, Simplifier }
 import ./sizes
 import ./slots { Layout }
@@ -57,7 +58,17 @@ pub fn lower(source: Source) -> Bytecode fails BuildError {
     }
   }
 
-  bytecode.clauses = clauses.fill(source.handlers, rows, bytecode.routines)
+  bytecode.clauses = clauses.fill(source.handlers, rows, (row, function) => {
+    routine = bytecode.routines[function]
+    start = if routine.is_clause {
+      shortcuts.start_of(routine, bytecode.ops[routine.entry..])
+    } else {
+      :captured
+    }
+
+    Clause { row, entry: routine.entry, extent: routine.extent, start }
+  })
+
   bytecode
 }
 

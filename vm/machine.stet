@@ -100,9 +100,8 @@ fn Machine.execute(edit self, ops: [Op], entry: Address, frame: Int) -> Word {
         top = @wait(at, site)
         @install(top, top + 1, row, @value(at, state), @routines[body])
       }
-      :perform(argument, site, effect, more) => {
-        @perform(at, @wait(at, site), effect, @value(at, argument), more)
-      }
+      :perform(argument, site, effect, more) =>
+        @perform(at, site, effect, @value(at, argument), more)
       :resume(continuation, value, state, site) => {
         @resume(at, @wait(at, site), @get(at, continuation), @value(at, value), @value(at, state))
       }
@@ -231,11 +230,11 @@ fn Machine.enter_new_segment(edit self, top: Int, extent: u32) -> Int {
   frame
 }
 
-// Returns the start of a routine whose frame is at `top`, unless that needs a new segment.
-inline fn Machine.start_at(edit self, top: Int, routine: Routine) -> Cursor {
-  if top + routine.extent <= @limit { return @cursor(routine.entry, top) }
+// Returns the start of a clause whose frame is at `top`, unless that needs a new segment.
+inline fn Machine.start_at(edit self, top: Int, clause: Clause) -> Cursor {
+  if top + clause.extent <= @limit { return @cursor(clause.entry, top) }
   hint.cold_path()
-  @cursor(routine.entry, @push_segment(top, routine.extent))
+  @cursor(clause.entry, @push_segment(top, clause.extent))
 }
 
 // Returns where the new segment's first frame goes.
@@ -288,49 +287,98 @@ inline fn Machine.leave_scope(edit self, value: Word) -> Cursor {
     return @deliver(top, value)
   }
 
-  at = @start_at(top, @clauses[row + return_column].routine)
+  at = @start_at(top, @clauses[row + return_column])
   @set(at, 1, state)
   @set(at, 2, value)
   at
 }
 
-// Starts the clause for a request. From here on, requests go to the handlers outside the clause's
-// own. Any `more` arguments after the first are in their places above `top`.
+// Makes a request. Any `more` arguments after the first are in their places past the frame.
 inline fn Machine.perform(
   edit self,
   at: Cursor,
-  top: Int,
+  site: Site,
   effect: u32,
   argument: Word,
   more: u32,
 ) -> Cursor {
-  var id = @scope
-  if not clauses.has(@clauses, @memory.stack.segments[id].row, column_of(effect)) {
-    id = @search(at.address, effect)
+  id = @route(at.address, effect)
+  edit scope = @memory.stack.segments[id]
+  (start, state) = (@clauses[scope.row + column_of(effect)].start, scope.state)
+  if word.are_numbers(argument, state) {
+    if start is :read { return @put(at, site.result_slot(), state) }
+    if start is :write(value) {
+      scope.state = argument
+      return @put(at, site.result_slot(), value)
+    }
+
+    if start is :pause {
+      return @deliver(@pause(at, site, id), word.of_continuation(id))
+    }
+
+    if start is :pause_with(is_continuation_first, piece) {
+      (continuation, value) = (word.of_continuation(id), piece.value(argument, state))
+      pair = if is_continuation_first {
+        @memory.pair(continuation, value)
+      } else {
+        @memory.pair(value, continuation)
+      }
+
+      return @deliver(@pause(at, site, id), pair)
+    }
+
+    if start is :exit(piece) {
+      top = @pause(at, site, id)
+      @memory.abandon(id)
+      return @deliver(top, piece.value(argument, state))
+    }
   }
 
-  edit scope = @memory.stack.segments[id]
-  clause = @clauses[scope.row + column_of(effect)].routine
+  @start_clause(@wait(at, site), Asker { scope: id, requester: @scope }, effect, argument, more)
+}
+
+// Captures the running frame's request to a scope, and returns the top of what's left.
+inline fn Machine.pause(edit self, at: Cursor, site: Site, scope: SegmentId) -> Int {
+  @capture(@wait(at, site), Asker { scope, requester: @scope })
+}
+
+// Starts the clause for a request that waits at `top`. From here on, requests go to the handlers
+// outside the clause's own.
+inline fn Machine.start_clause(
+  edit self,
+  top: Int,
+  asker: Asker,
+  effect: u32,
+  argument: Word,
+  more: u32,
+) -> Cursor {
+  edit scope = @memory.stack.segments[asker.scope]
+  clause = @clauses[scope.row + column_of(effect)]
   state = replace(edit scope.state, 0)
-  asker = Asker { scope: id, requester: replace(edit @scope, scope.parent) }
-  (base, continuation) = if clause.starts_in_place {
+  @scope = scope.parent
+  (base, continuation) = if clause.start.is_in_place() {
     (top, asker.word())
   } else {
-    (@capture(top, asker), word.of_continuation(id))
+    (@capture(top, asker), word.of_continuation(asker.scope))
   }
 
-  start = @start_at(base, clause)
-  @set(start, continuation_slot, continuation)
-  @set(start, state_slot, state)
-  @set(start, argument_slot, argument)
-  if more > 0 and start.frame != top {
-    @memory.stack.move_words(top + argument_slot + 1, start.frame + argument_slot + 1, more)
+  at = @start_at(base, clause)
+  @set(at, continuation_slot, continuation)
+  @set(at, state_slot, state)
+  @set(at, argument_slot, argument)
+  if more > 0 and at.frame != top {
+    @memory.stack.move_words(top + argument_slot + 1, at.frame + argument_slot + 1, more)
   }
 
-  start
+  at
 }
 
 // Returns the nearest scope that takes an effect.
+inline fn Machine.route(edit self, address: Int, effect: u32) -> SegmentId {
+  is_nearest = clauses.has(@clauses, @memory.stack.segments[@scope].row, column_of(effect))
+  if is_nearest { @scope } else { @search(address, effect) }
+}
+
 fn Machine.search(edit self, address: Int, effect: u32) -> SegmentId {
   hint.no_inline()
   id = @memory.routes.search(edit @memory.stack.segments, @clauses, @scope, effect)
@@ -355,7 +403,7 @@ inline fn Machine.answer(edit self, at: Cursor, value: Word, state: Word) -> Cur
 inline fn Machine.capture(edit self, top: Int, asker: Asker) -> Int {
   edit scope = @memory.stack.segments[asker.scope]
   below = scope.relink(Point { segment: @segment, top })
-  scope.parent = asker.requester
+  @scope = replace(edit scope.parent, asker.requester)
   scope.holders() = 1
   @memory.continuations_captured += 1
   @switch_to(below.segment)

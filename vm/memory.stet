@@ -4,11 +4,11 @@ import hint
 import ./bytecode { Asker, Bytecode, Floor, continuation_slot }
 import ./fault { Fault }
 import ./links { Link }
-import ./pairs { Pairs }
+import ./pairs { Pair, Pairs }
 import ./routes { Routes, no_memo }
 import ./sizes { SizeClass }
 import ./stack { Point, SegmentId, Stack, outermost }
-import ./word { Word }
+import ./word { Kind, Word }
 
 pub type Memory {
   bytecode: read Bytecode,
@@ -20,7 +20,8 @@ pub type Memory {
   pub readonly continuations_copied: Int = 0,
   pub readonly segments_copied: Int = 0,
 
-  // Values that `release` has yet to let go of. A list of any length is freed without recursion.
+  // Values that have lost their last holder, and have yet to be freed. A list of any length is
+  // freed without recursion.
   pending: List<Word> = [],
 
   // While a continuation is being copied, the segment that stands for each of its own in the copy.
@@ -67,18 +68,31 @@ pub inline fn Memory.retain(edit self, value: Word) {
 
 // Counts one less, and frees all that's left without a holder.
 pub inline fn Memory.release(edit self, value: Word) {
-  if not word.is_number(value) { @release_all(value) }
+  if not word.is_number(value) { @release_counted(value) }
+}
+
+// Frees a continuation that has just been captured, and so has one holder.
+pub inline fn Memory.abandon(edit self, id: SegmentId) {
+  paused_at = @stack.segments[id].link()
+  if paused_at.segment == id and not Link(@stack.words[paused_at.top]).holds() {
+    return @free_segment(id)
+  }
+
+  @free_all(word.of_continuation(id))
 }
 
 // Gives up a pair in exchange for its halves.
 pub inline fn Memory.split(edit self, index: Int) -> (Word, Word) {
-  halves = (@pairs.cells[index].first, @pairs.cells[index].second)
-  if not @pairs.let_go(index) {
-    @retain(halves.0)
-    @retain(halves.1)
+  Pair { first, second, holders } = @pairs.cells[index]
+  if holders == 1 {
+    @pairs.free(index)
+  } else {
+    @pairs.cells[index].holders = holders - 1
+    @retain(first)
+    @retain(second)
   }
 
-  halves
+  (first, second)
 }
 
 // Gives up a continuation in exchange for paused work that nothing else can resume, and whose
@@ -222,37 +236,52 @@ inline fn Memory.each_held(edit self, top: Int, visit: fn(edit Memory, Word)) {
   })
 }
 
-fn Memory.release_all(edit self, first: Word) {
+fn Memory.release_counted(edit self, value: Word) {
+  hint.no_inline()
+  if @lose_holder(value) { @free_all(value) }
+}
+
+// Returns whether that was the value's last holder.
+inline fn Memory.lose_holder(edit self, value: Word) -> Bool {
+  edit holders = if Kind.pair.includes(value) {
+    @pairs.cells[word.index_in(value)].holders
+  } else {
+    @stack.segments[word.index_in(value)].holders()
+  }
+
+  holders -= 1
+  holders == 0
+}
+
+// Frees a value that has no holders, and then all that's left without one.
+fn Memory.free_all(edit self, first: Word) {
   hint.no_inline()
   var value = first
   loop {
     index = word.index_in(value)
-    if word.kind_of(value) == :pair {
-      @release_pair(index)
-    } else {
-      @release_continuation(u32(index))
-    }
-
+    if Kind.pair.includes(value) { @free_pair(index) } else { @free_continuation(u32(index)) }
     value = @pending.pop() else return
   }
 }
 
-fn Memory.release_pair(edit self, index: Int) {
-  halves = [@pairs.cells[index].first, @pairs.cells[index].second]
-  if not @pairs.let_go(index) { return }
-  for half in halves { @postpone(half) }
+inline fn Memory.free_pair(edit self, index: Int) {
+  Pair { first, second, .. } = @pairs.cells[index]
+  @pairs.free(index)
+  @release_later(first)
+  @release_later(second)
 }
 
-fn Memory.release_continuation(edit self, id: SegmentId) {
-  @stack.segments[id].holders() -= 1
-  if @stack.segments[id].holders() > 0 { return }
+inline fn Memory.free_continuation(edit self, id: SegmentId) {
   @each_segment(id, (edit memory, point) => {
-    memory.each_held(point.top, Memory.postpone)
-    if point.segment != id { memory.postpone(memory.stack.segments[point.segment].state) }
+    memory.each_held(point.top, Memory.release_later)
+    if point.segment != id {
+      memory.release_later(memory.stack.segments[point.segment].state)
+    }
+
     memory.free_segment(point.segment)
   })
 }
 
-inline fn Memory.postpone(edit self, value: Word) {
-  if not word.is_number(value) { @pending.push(value) }
+inline fn Memory.release_later(edit self, value: Word) {
+  if not word.is_number(value) and @lose_holder(value) { @pending.push(value) }
 }

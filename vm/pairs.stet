@@ -10,7 +10,7 @@ pub type Pairs {
 
   // The first vacant cell, or -1. Each one's `first` is the next.
   vacant: Int = -1,
-  pub readonly in_use: Size = 0,
+  pub readonly in_use: Int = 0,
 }
 
 pub fn Pairs.new() -> Pairs { Pairs {} }
@@ -29,13 +29,7 @@ pub inline fn Pairs.add(edit self, first: Word, second: Word) -> Size {
   index
 }
 
-// Takes away one holder. If that was the last, the pair is freed, and this returns true to say that
-// its halves now belong to the caller.
-pub inline fn Pairs.let_go(edit self, index: Int) -> Bool {
-  edit pair = @cells[index]
-  pair.holders -= 1
-  if pair.holders > 0 { return false }
-  pair.first = replace(edit @vacant, index)
+pub inline fn Pairs.free(edit self, index: Int) {
+  @cells[index].first = replace(edit @vacant, index)
   @in_use -= 1
-  true
 }
