@@ -108,6 +108,43 @@ test "a paused task takes little more than its frame, even if it has been deeper
   expect Program(builder).run(main, [500]).statistics.peak_bytes < 500 * most_bytes
 }
 
+test "a request that's passed outward by many handlers takes no stack for them" {
+  var builder = Builder()
+  (ask, relay) = (builder.effect("ask", 1), builder.handler("relay"))
+  builder.on(relay, ask, (edit f, request) => {
+    answer = f.perform(ask, [f.add(request.arguments[0], number(1))])
+    f.return_with(f.resume(request.continuation, answer, request.state))
+  })
+
+  echo = builder.handler("echo")
+  builder.on(echo, ask, (edit f, request) => {
+    f.return_with(f.resume(request.continuation, request.arguments[0], request.state))
+  })
+
+  // It goes under n relays, and makes a request there if it's told to.
+  nest = builder.declare("nest", 2)
+  builder.define(nest, (edit f) => {
+    (left, is_asking) = (f.parameter(0), f.parameter(1))
+    f.when(:less(number(0), left), (edit then) => {
+      then.return_with(then.handle(relay, number(0), nest, [
+        then.subtract(left, number(1)),
+        is_asking,
+      ]))
+    })
+
+    f.when(:equal(is_asking, number(0)), (edit then) => then.return_with(number(0)))
+    f.return_with(f.perform(ask, [number(0)]))
+  })
+
+  main = builder.function("main", 1, (edit f) => {
+    f.return_with(f.handle(echo, number(0), nest, [number(500), f.parameter(0)]))
+  })
+
+  program = Program(builder)
+  (asking, silent) = (program.run(main, [1]), program.run(main, [0]))
+  expect asking.number() == 500 and asking.statistics.peak_bytes == silent.statistics.peak_bytes
+}
+
 type Runaway = calls | handlers | pairs | copies
 
 test "a program that would take all of the memory is stopped at max_bytes" {

@@ -5,7 +5,7 @@
 // put off for as long as the clause may still answer, and an answer is then just a return.
 
 import ./flow { Flow }
-import ./source { Code }
+import ./source { Code, Input }
 
 // A clause's first parameter.
 pub const continuation = 0
@@ -16,6 +16,16 @@ pub fn is_answer(code: Code, flow: Flow, block: Size, at: Size) -> Bool {
     and instruction.inputs[0] == :local(continuation)
     and not instruction.inputs[1..].has(:local(continuation))
     and flow.is_tail(code, block, at)
+}
+
+// If a clause answers with the result of a request, and does nothing else in between, returns the
+// state that it resumes with. The answer can then go straight to the first requester.
+pub fn forwarded_state(code: Code, flow: Flow, block: Size, at: Size) -> Input? {
+  (next_block, next) = try flow.after(code, block, at)
+  answer = code.instructions[at].output()
+  [_, value, state] = code.instructions[next].inputs else never
+  if value != :local(answer) or state == :local(answer) { return none }
+  if is_answer(code, flow, next_block, next) { state } else { none }
 }
 
 // For each block of a clause, whether some path from its start answers without first using the

@@ -59,9 +59,10 @@ pub type Op =
   | tail_call(u32, u32)
   | tail_handle(Operand, u32, u32, u32)
   | tail_resume(Slot, Operand, Operand)
-  // The two ways that a clause stops running in place.
-  | answer(Operand, Operand)  // A value and a state.
-  | capture(u32, u32)         // The size of the clause's frame, and its routine.
+  // The ways that a clause stops running in place.
+  | answer(Operand, Operand)        // A value and a state.
+  | forward(Operand, Operand, u32)  // An argument, a state and the effect to ask for the answer.
+  | capture(u32, u32)               // The size of the clause's frame, and its routine.
   // The machine's own ops, which it reaches by returning from the first frame of a segment.
   | leave_segment
   | leave_scope
@@ -147,7 +148,7 @@ pub inline fn Op.visitor(self) -> Visitor? {
   match self {
     :call(_, callee) => :callee(callee.entry)
     :tail_call(_, callee) => :callee(callee)
-    :perform(_, _, effect, _) => :clause_for(effect)
+    :perform(_, _, effect, _) | :forward(_, _, effect) => :clause_for(effect)
     :handle(_, _, _, _) | :tail_handle(_, _, _, _) | :resume(_, _, _, _) | :tail_resume(_, _, _) =>
       :any_clause
     else => none

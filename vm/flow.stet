@@ -47,26 +47,20 @@ pub fn Flow.is_live(self, block: Size, local: Size) -> Bool {
   sorted.get(sorted.partition_point(each => each < local)) == local
 }
 
-// If all that happens to the result of an instruction is that it's copied, returns the position of
-// the first instruction that does anything else, and the local that has the result by then.
-pub fn Flow.follow_result(self, code: Code, first_block: Size, at: Size) -> (Size, Size)? {
-  var local = code.instructions[at].output(), block = first_block, next = at + 1
+// Returns the block and the position of the next instruction that's neither a label nor a jump,
+// unless there's an endless loop first. The one at `at` has to have just one way on.
+pub fn Flow.after(self, code: Code, first_block: Size, at: Size) -> (Size, Size)? {
+  var block = first_block, next = at
 
   // A longer path would be a loop.
   for _ in 0..code.instructions.size {
+    next += 1
     if next == @blocks[block].end {
       block = try (@blocks[block].target else @blocks[block].next)
       next = @blocks[block].start
     }
 
-    instruction = code.instructions[next]
-    match instruction.action {
-      :label(_) | :jump(_) => {}
-      :set if instruction.reads(local) => local = instruction.output()
-      else => return (next, local)
-    }
-
-    next += 1
+    if code.instructions[next].action is not (:label(_) | :jump(_)) { return (block, next) }
   }
 
   none
@@ -74,8 +68,16 @@ pub fn Flow.follow_result(self, code: Code, first_block: Size, at: Size) -> (Siz
 
 // Whether all that's left after an instruction is to return its result.
 pub fn Flow.is_tail(self, code: Code, block: Size, at: Size) -> Bool {
-  (next, local) = @follow_result(code, block, at) else return false
-  code.instructions[next].action is :return_with and code.instructions[next].reads(local)
+  var place = (block, at)
+  for _ in 0..code.instructions.size {
+    local = code.instructions[place.1].output()
+    place = @after(code, place.0, place.1) else return false
+    next = code.instructions[place.1]
+    if not next.reads(local) { return false }
+    if next.action is not :set { return next.action is :return_with }
+  }
+
+  false
 }
 
 fn find_blocks(code: Code) -> List<Block> {

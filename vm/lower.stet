@@ -133,6 +133,7 @@ fn Lowering.emit_blocks(edit self) {
     }
   }
 
+  if @in_place.all(is_in_place => is_in_place) { return }
   for block in 0..@in_place.size { @emit_block(Place { block, is_in_place: false }) }
 }
 
@@ -151,6 +152,7 @@ fn Lowering.emit_block(edit self, place: Place) {
       return @emit_tail(place, at)
     }
 
+    if place.is_in_place and @emit_forward(place.block, at) { return }
     if instruction.action is (:call(_) | :handle(_, _) | :perform(_) | :resume) {
       @emit_waiting(place, at)
       continue
@@ -255,6 +257,16 @@ fn Lowering.emit_waiting(edit self, place: Place, at: Size) {
     @emit(:slide(-@frame.slide()))
     frames.move(edit @bytecode.ops, @frame.slot(instruction.output()), @frame.slide())
   }
+}
+
+// Emits the end of a clause that passes a request outward, if that's what the instruction does.
+fn Lowering.emit_forward(edit self, block: Size, at: Size) -> Bool {
+  instruction = @code.instructions[at]
+  :perform(effect) = instruction.action else return false
+  if @bytecode.effects[effect].argument_count > 1 { return false }
+  state = answers.forwarded_state(@code, @flow, block, at) else return false
+  @emit(:forward(@operand(instruction.inputs[0], 0), @operand(state, 1), u32(effect)))
+  true
 }
 
 // Emits a call, a handle or a resumption whose result is the function's.

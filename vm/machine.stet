@@ -118,6 +118,8 @@ fn Machine.execute(edit self, ops: [Op], entry: Address, frame: Int) -> Word {
         @resume(at, at.frame, @get(at, continuation), @value(at, value), @value(at, state))
       }
       :answer(value, state) => @answer(at, @value(at, value), @value(at, state))
+      :forward(argument, state, effect) =>
+        @forward(at, effect, @value(at, argument), @value(at, state))
       :capture(frame_size, routine) => {
         @cursor(at.address + 1, @capture_late(at.frame, frame_size, @routines[routine].extent))
       }
@@ -396,6 +398,25 @@ inline fn Machine.answer(edit self, at: Cursor, value: Word, state: Word) -> Cur
   @memory.stack.segments[scope].state = state
   @scope = requester
   @deliver(at.frame, value)
+}
+
+// Ends a clause that has run in place, by making a request whose answer goes to its own requester.
+inline fn Machine.forward(
+  edit self,
+  at: Cursor,
+  effect: u32,
+  argument: Word,
+  state: Word,
+) -> Cursor {
+  Asker { scope, requester } = Asker.of(@get(at, continuation_slot))
+  @memory.stack.segments[scope].state = state
+  @start_clause(
+    at.frame,
+    Asker { scope: @route(at.address, effect), requester },
+    effect,
+    argument,
+    0,
+  )
 }
 
 // Cuts off the stack between a request at `top` and its handler, as a continuation. Returns the top
