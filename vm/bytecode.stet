@@ -63,10 +63,37 @@ pub type Op =
   | answer(Operand, Operand)        // A value and a state.
   | forward(Operand, Operand, u32)  // An argument, a state and the effect to ask for the answer.
   | capture(u32, u32)               // The size of the clause's frame, and its routine.
+  // These are fused (see fusing.stet), and most are named for their two ops. A `step` adds a small
+  // number.
+  | step_below(Step, Small, Address)
+  | step_above(Step, Small, Address)
+  | step_is(Step, Small, Address)
+  | step_is_not(Step, Small, Address)
+  | step_less(Step, Slot, Address)
+  | step_at_most(Step, Slot, Address)
+  | step_return(Step)
+  | step_call(Slot, Slot, i8, Site, Callee)
+  | add_return(Slot, Slot)
+  | add_jump(Slot, Slot, Slot, Match)
+  | subtract_jump(Slot, Slot, Slot, Match)
+  | remainder_jump(Slot, Slot, Slot, Bool, Address)  // Whether it jumps on 0, or on anything else.
+  | move_move(Slot, Slot, Slot, Slot)
+  | move_call(Slot, Slot, Site, Callee)
+  | retain_move(Slot, Slot)
+  | retain_split(Slot, Slot, Slot)
+  | release_jump(Slot, Address)
+  | jump_splitting(Slot, Slot, Slot, Ways)  // Splits a value if it's a pair, and jumps by its kind.
   // The machine's own ops, which it reaches by returning from the first frame of a segment.
   | leave_segment
   | leave_scope
   | halt
+
+pub data Step { to: Slot, from: Slot, by: i16 }
+
+// A jump that's taken if whether a result equals the `other` slot is as `wanted`.
+pub data Match { other: Slot, wanted: Bool, target: Address }
+
+pub data Ways { if_pair: Address, if_number: Address, if_continuation: Address }
 
 // Until every function is compiled, `entry` is the number of the routine.
 pub data Callee { entry: Address, extent: u32 = 0 }

@@ -2,8 +2,8 @@
 
 import hint
 import ./bytecode {
-  Address, Asker, Bytecode, Op, Operand, Routine, Slot, argument_slot, continuation_slot,
-  state_slot, window,
+  Address, Asker, Bytecode, Callee, Match, Op, Operand, Routine, Slot, Step, argument_slot,
+  continuation_slot, state_slot, window,
 }
 import ./clauses { Clause, Row, column_of, return_column }
 import ./fault { Cause, Fault }
@@ -68,12 +68,12 @@ fn Machine.execute(edit self, ops: [Op], entry: Address, frame: Int) -> Word {
         at.advanced()
       }
       :slide(distance) => @cursor(at.address + 1, at.frame + distance)
-      :add(to, a, b) => @compute(at, to, @get(at, a), @get(at, b), word.add)
-      :add_small(to, a, n) => @compute(at, to, @get(at, a), n, word.add)
-      :subtract(to, a, b) => @compute(at, to, @get(at, a), @get(at, b), word.subtract)
-      :multiply(to, a, b) => @compute(at, to, @get(at, a), @get(at, b), word.multiply)
-      :divide(to, a, b) => @compute(at, to, @get(at, a), @divisor(at, b), word.divide)
-      :remainder(to, a, b) => @compute(at, to, @get(at, a), @divisor(at, b), word.remainder)
+      :add(to, a, b) => @put(at, to, @compute(at, a, @get(at, b), word.add))
+      :add_small(to, a, n) => @put(at, to, @add_small(at, a, n))
+      :subtract(to, a, b) => @put(at, to, @compute(at, a, @get(at, b), word.subtract))
+      :multiply(to, a, b) => @put(at, to, @compute(at, a, @get(at, b), word.multiply))
+      :divide(to, a, b) => @put(at, to, @compute(at, a, @divisor(at, b), word.divide))
+      :remainder(to, a, b) => @put(at, to, @compute(at, a, @divisor(at, b), word.remainder))
       :retain(slot) => {
         @memory.retain(@get(at, slot))
         at.advanced()
@@ -83,7 +83,7 @@ fn Machine.execute(edit self, ops: [Op], entry: Address, frame: Int) -> Word {
         at.advanced()
       }
       :pair(to, a, b) => @put(at, to, @memory.pair(@value(at, a), @value(at, b)))
-      :split(first, second, from) => @split(at, first, second, @get(at, from))
+      :split(first, second, from) => @put_halves(at, first, second, @memory.split(@pair(at, from)))
       :jump(target) => at.jump_if(true, target)
       :jump_if_less(a, b, target) => at.jump_if(@number(at, a) < @number(at, b), target)
       :jump_if_at_most(a, b, target) => at.jump_if(@number(at, a) <= @number(at, b), target)
@@ -95,7 +95,7 @@ fn Machine.execute(edit self, ops: [Op], entry: Address, frame: Int) -> Word {
       :jump_if_is_not(a, n, target) => at.jump_if(@number(at, a) != n, target)
       :jump_if_kind(kind, a, target) => at.jump_if(kind.includes(@get(at, a)), target)
       :jump_unless_kind(kind, a, target) => at.jump_if(not kind.includes(@get(at, a)), target)
-      :call(site, callee) => @enter(@wait(at, site), callee.entry, callee.extent)
+      :call(site, callee) => @call(at, site, callee)
       :handle(state, site, row, body) => {
         top = @wait(at, site)
         @install(top, top + 1, row, @value(at, state), @routines[body])
@@ -122,6 +122,54 @@ fn Machine.execute(edit self, ops: [Op], entry: Address, frame: Int) -> Word {
         @forward(at, effect, @value(at, argument), @value(at, state))
       :capture(frame_size, routine) => {
         @cursor(at.address + 1, @capture_late(at.frame, frame_size, @routines[routine].extent))
+      }
+      :step_below(step, n, target) => at.advanced().jump_if(@step(at, step) < n, target)
+      :step_above(step, n, target) => at.advanced().jump_if(@step(at, step) > n, target)
+      :step_is(step, n, target) => at.advanced().jump_if(@step(at, step) == n, target)
+      :step_is_not(step, n, target) => at.advanced().jump_if(@step(at, step) != n, target)
+      :step_less(step, b, target) =>
+        at.advanced().jump_if(@step(at, step) < @number(at.advanced(), b), target)
+      :step_at_most(step, b, target) =>
+        at.advanced().jump_if(@step(at, step) <= @number(at.advanced(), b), target)
+      :step_return(step) => @deliver(at.frame, @add_small(at, step.from, step.by))
+      :step_call(to, a, n, site, callee) => @call(@put(at, to, @add_small(at, a, n)), site, callee)
+      :add_return(a, b) => @deliver(at.frame, @compute(at, a, @get(at, b), word.add))
+      :add_jump(to, a, b, jump) =>
+        @put_and_match(at, to, @compute(at, a, @get(at, b), word.add), jump)
+      :subtract_jump(to, a, b, jump) =>
+        @put_and_match(at, to, @compute(at, a, @get(at, b), word.subtract), jump)
+      :remainder_jump(to, a, b, wants_zero, target) => {
+        value = @compute(at, a, @divisor(at, b), word.remainder)
+        @put(at, to, value).jump_if((value == 0) == wants_zero, target)
+      }
+      :move_move(to, from, next_to, next_from) => {
+        next = @put(at, to, @get(at, from))
+        @put(next, next_to, @get(next, next_from))
+      }
+      :move_call(to, from, site, callee) => @call(@put(at, to, @get(at, from)), site, callee)
+      :retain_move(to, from) => {
+        @memory.retain(@get(at, from))
+        @put(at.advanced(), to, @get(at, from))
+      }
+      :retain_split(first, second, from) => {
+        next = at.advanced()
+        @put_halves(next, first, second, @memory.share_halves(@pair(next, from)))
+      }
+      :release_jump(slot, target) => {
+        @memory.release(@get(at, slot))
+        at.jump_if(true, target)
+      }
+      :jump_splitting(first, second, from, ways) => {
+        value = @get(at, from)
+        if Kind.pair.includes(value) {
+          @put_halves(at, first, second, @memory.split(word.index_in(value)))
+            .jump_if(true, ways.if_pair)
+        } else {
+          at.jump_if(
+            true,
+            if word.is_number(value) { ways.if_number } else { ways.if_continuation },
+          )
+        }
       }
       :leave_segment => @deliver(@pop_segment(), @get(at, 0))
       :leave_scope => @leave_scope(@get(at, 0))
@@ -176,23 +224,61 @@ inline fn Machine.divisor(self, at: Cursor, slot: Slot) -> Word {
   value
 }
 
-inline fn Machine.compute(
-  edit self,
-  at: Cursor,
-  to: Slot,
-  a: Word,
-  b: Word,
-  operation: fn(Word, Word) -> Word?,
-) -> Cursor {
-  if not word.are_numbers(a, b) { fail @fault(at.address, :not_a_number) }
-  @put(at, to, operation(a, b) else fail @fault(at.address, :overflow))
+// Returns the index of the pair in a slot.
+inline fn Machine.pair(self, at: Cursor, slot: Slot) -> Int {
+  value = @get(at, slot)
+  if not Kind.pair.includes(value) { fail @fault(at.address, :not_a_pair) }
+  word.index_in(value)
 }
 
-inline fn Machine.split(edit self, at: Cursor, first: Slot, second: Slot, pair: Word) -> Cursor {
-  if not Kind.pair.includes(pair) { fail @fault(at.address, :not_a_pair) }
-  halves = @memory.split(word.index_in(pair))
+inline fn Machine.compute(
+  self,
+  at: Cursor,
+  left: Slot,
+  b: Word,
+  operation: fn(Word, Word) -> Word?,
+) -> Word {
+  a = @get(at, left)
+  if not word.are_numbers(a, b) { fail @fault(at.address, :not_a_number) }
+  operation(a, b) else fail @fault(at.address, :overflow)
+}
+
+// `n` is a number's word.
+inline fn Machine.add_small(self, at: Cursor, slot: Slot, n: Word) -> Word {
+  @number(at, slot).checked_add(n) else fail @fault(at.address, :overflow)
+}
+
+// Returns the sum, as well as writing it.
+inline fn Machine.step(edit self, at: Cursor, step: Step) -> Word {
+  sum = @add_small(at, step.from, step.by)
+  @set(at, step.to, sum)
+  sum
+}
+
+inline fn Machine.put_and_match(
+  edit self,
+  at: Cursor,
+  slot: Slot,
+  value: Word,
+  jump: Match,
+) -> Cursor {
+  next = @put(at, slot, value)
+  next.jump_if((value == @number(next, jump.other)) == jump.wanted, jump.target)
+}
+
+inline fn Machine.put_halves(
+  edit self,
+  at: Cursor,
+  first: Slot,
+  second: Slot,
+  halves: (Word, Word),
+) -> Cursor {
   @set(at, first, halves.0)
   @put(at, second, halves.1)
+}
+
+inline fn Machine.call(edit self, at: Cursor, site: Site, callee: Callee) -> Cursor {
+  @enter(@wait(at, site), callee.entry, callee.extent)
 }
 
 // Makes the running frame wait at a site, and returns the top of the stack.

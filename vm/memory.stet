@@ -95,6 +95,14 @@ pub inline fn Memory.split(edit self, index: Int) -> (Word, Word) {
   (first, second)
 }
 
+// Becomes a holder of a pair's halves, as well as of the pair.
+pub inline fn Memory.share_halves(edit self, index: Int) -> (Word, Word) {
+  Pair { first, second, .. } = @pairs.cells[index]
+  @retain(first)
+  @retain(second)
+  (first, second)
+}
+
 // Gives up a continuation in exchange for paused work that nothing else can resume, and whose
 // routes are good under `parent`. That's the continuation itself unless it has another holder.
 pub fn Memory.claim_continuation(edit self, id: SegmentId, parent: SegmentId) -> SegmentId

@@ -3,6 +3,7 @@
 import ./builder { Builder, FunctionId }
 import ./bytecode { Bytecode }
 import ./fault { Fault }
+import ./fusing
 import ./lower
 import ./machine { Machine }
 import ./outcome { Outcome }
@@ -14,7 +15,9 @@ pub type Program { bytecode: Bytecode }
 
 // Compiles everything that the builder has been given.
 pub fn Program.new(builder: Builder) -> Program fails BuildError {
-  Program { bytecode: lower.lower(builder.source) }
+  var bytecode = lower.lower(builder.source)
+  fusing.fuse(edit bytecode.ops)
+  Program { bytecode }
 }
 
 // Calls a function on a new machine. The run stops as soon as its `peak_bytes` passes `max_bytes`,

@@ -1,0 +1,93 @@
+// Fuses ops that often come together, since choosing the next op costs more than most ops do.
+//
+// A fused op does its own work and the next one's, and then skips that one. The next op stays where
+// it is, so a jump may still go there, and a fault still has its own address.
+
+import arrays
+import ./bytecode { Address, Match, Op, Slot, Step, Ways }
+import ./word { Kind }
+
+pub fn fuse(edit ops: [Op]) {
+  // Going forward means that each op is fused with a plain one.
+  for at in 0..ops.size - 1 {
+    if fused(ops[at], ops[at + 1]) is some(op) { ops[at] = op }
+  }
+
+  for at in 0..ops.size {
+    if splitting_jump(ops, at) is some(op) { ops[at] = op }
+  }
+}
+
+inline fn fused(op: Op, next: Op) -> Op? {
+  match op {
+    :add_small(to, a, n) => after_add_small(to, a, try i16.of(n), next)
+    :add(to, a, b) if next == :return_with(:slot(to)) => :add_return(a, b)
+    :add(to, a, b) => :add_jump(to, a, b, try match_of(to, next))
+    :subtract(to, a, b) => :subtract_jump(to, a, b, try match_of(to, next))
+    :remainder(to, a, b) => match next {
+      :jump_if_is(tested, 0, target) if tested == to => :remainder_jump(to, a, b, true, target)
+      :jump_if_is_not(tested, 0, target) if tested == to => :remainder_jump(to, a, b, false, target)
+      else => none
+    }
+    :move(to, from) => match next {
+      :move(next_to, next_from) => :move_move(to, from, next_to, next_from)
+      :call(site, callee) => :move_call(to, from, site, callee)
+      else => none
+    }
+    :retain(slot) => match next {
+      :move(to, from) if from == slot => :retain_move(to, from)
+      :split(first, second, from) if from == slot => :retain_split(first, second, from)
+      else => none
+    }
+    :release(slot) if next is :jump(target) => :release_jump(slot, target)
+    else => none
+  }
+}
+
+fn after_add_small(to: Slot, a: Slot, n: i16, next: Op) -> Op? {
+  step = Step { to, from: a, by: n }
+  match next {
+    :jump_if_below(tested, limit, target) if tested == to => :step_below(step, limit, target)
+    :jump_if_above(tested, limit, target) if tested == to => :step_above(step, limit, target)
+    :jump_if_is(tested, limit, target) if tested == to => :step_is(step, limit, target)
+    :jump_if_is_not(tested, limit, target) if tested == to => :step_is_not(step, limit, target)
+    :jump_if_less(tested, limit, target) if tested == to => :step_less(step, limit, target)
+    :jump_if_at_most(tested, limit, target) if tested == to => :step_at_most(step, limit, target)
+    :return_with(value) if value == :slot(to) => :step_return(step)
+    :call(site, callee) => :step_call(to, a, try i8.of(n), site, callee)
+    else => none
+  }
+}
+
+// If an op jumps by whether a slot equals another, describes that.
+fn match_of(slot: Slot, op: Op) -> Match? {
+  (:jump_if_equal(a, b, target) | :jump_if_not_equal(a, b, target)) = op else return none
+  if a != slot and b != slot { return none }
+  Match { other: if a == slot { b } else { a }, wanted: op is :jump_if_equal(_, _, _), target }
+}
+
+// If the op tests a value's kind, and a pair is then split, returns an op that does both.
+fn splitting_jump(ops: [Op], at: Size) -> Op? {
+  (:jump_if_kind(kind, slot, target) | :jump_unless_kind(kind, slot, target)) =
+    ops[at] else return none
+  is_wanted = ops[at] is :jump_if_kind(_, _, _)
+  next =
+    arrays.map(Kind.all, each => if (each == kind) == is_wanted { target } else { u32(at + 1) })
+  :split(first, second, from) = ops[next[Int(Kind.pair)]] else return none
+  if from != slot { return none }
+  :jump_splitting(first, second, from, Ways {
+    if_pair: next[Int(Kind.pair)] + 1,
+    if_number: past_release(ops, next[Int(Kind.number)], slot),
+    if_continuation: next[Int(Kind.continuation)],
+  })
+}
+
+// Releasing a number does nothing.
+fn past_release(ops: [Op], at: Address, number: Slot) -> Address {
+  match ops[at] {
+    :release(slot) if slot == number => at + 1
+    :release_jump(slot, target) if slot == number => target
+    :jump(target) => target
+    else => at
+  }
+}
