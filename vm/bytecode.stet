@@ -18,8 +18,13 @@ pub type Address = u32
 // A Word that's small enough to go in an op beside two other fields.
 pub type Small = i32
 
-// A slot, or the word of a tiny number.
-pub type Operand = slot(Slot) | number(i8)
+// A slot, or the word of a tiny number. Either is read as `(frame[slot] & mask) | number`, which
+// needs no branch.
+pub data Operand { slot: Slot, mask: i8, number: i8 }
+
+pub fn Operand.of_slot(slot: Slot) -> Operand { Operand { slot, mask: -1, number: 0 } }
+
+pub fn Operand.of_number(number: i8) -> Operand { Operand { slot: 0, mask: 0, number } }
 
 // An op's first fields are the slots that it writes. One that stores or passes a value takes it
 // over from its slot, so a value that's needed again is retained first.
@@ -51,14 +56,21 @@ pub type Op =
   | jump_if_kind(Kind, Slot, Address)
   | jump_unless_kind(Kind, Slot, Address)
   | call(Site, Callee)
-  | handle(Operand, Site, u32, u32)  // A state, a site, a handler's row and its body.
+  | handle(Operand, Site, u32, u32)   // A state, a site, a handler's row and its body.
   | perform(Operand, Site, u32, u32)  // An argument, a site, an effect and how many more it has.
-  | resume(Slot, Operand, Operand, Site)  // A continuation, a value and a state.
-  | return_with(Operand)
+  // These are for an effect that has a clause with that shortcut.
+  | perform_read(Request)
+  | perform_write(Request)
+  | perform_pause(Request)
+  | perform_pause_with(Request)
+  | perform_exit(Request)
+  | resume(Resumption, Site)
+  | return_with(Slot)
+  | return_number(Word)
   // These end their frame first. They have its size in place of a site, to find their arguments.
   | tail_call(u32, u32)
   | tail_handle(Operand, u32, u32, u32)
-  | tail_resume(Slot, Operand, Operand)
+  | tail_resume(Resumption)
   // The ways that a clause stops running in place.
   | answer(Operand, Operand)        // A value and a state.
   | forward(Operand, Operand, u32)  // An argument, a state and the effect to ask for the answer.
@@ -88,6 +100,8 @@ pub type Op =
   | leave_scope
   | halt
 
+pub data Request { argument: Operand, site: Site, effect: u32 }
+pub data Resumption { continuation: Slot, value: Operand, state: Operand }
 pub data Step { to: Slot, from: Slot, by: i16 }
 
 // A jump that's taken if whether a result equals the `other` slot is as `wanted`.
@@ -176,8 +190,7 @@ pub inline fn Op.visitor(self) -> Visitor? {
     :call(_, callee) => :callee(callee.entry)
     :tail_call(_, callee) => :callee(callee)
     :perform(_, _, effect, _) | :forward(_, _, effect) => :clause_for(effect)
-    :handle(_, _, _, _) | :tail_handle(_, _, _, _) | :resume(_, _, _, _) | :tail_resume(_, _, _) =>
-      :any_clause
+    :handle(_, _, _, _) | :tail_handle(_, _, _, _) | :resume(_, _) | :tail_resume(_) => :any_clause
     else => none
   }
 }

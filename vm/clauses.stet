@@ -57,8 +57,16 @@ pub fn fill(handlers: [Handler], rows: [Row], clause_of: fn(Row, Size) -> Clause
   clauses
 }
 
+pub inline fn find(clauses: [Clause], row: Row, column: Int) -> Clause? {
+  if row + column < clauses.size and clauses[row + column].row == row {
+    clauses[row + column]
+  } else {
+    none
+  }
+}
+
 pub inline fn has(clauses: [Clause], row: Row, column: Int) -> Bool {
-  clauses.get(row + column) is some(clause) and clause.row == row
+  find(clauses, row, column) is not none
 }
 
 // The column and the function of each of a handler's clauses.

@@ -85,7 +85,7 @@ pub inline fn Frame.near(edit self, edit ops: List<Op>, input: Input, spare: Siz
 }
 
 pub fn Frame.operand(edit self, edit ops: List<Op>, input: Input, spare: Size) -> Operand {
-  tiny(input) else :slot(@near(edit ops, input, spare))
+  tiny(input) else Operand.of_slot(@near(edit ops, input, spare))
 }
 
 // Returns a near slot for an op to write a local to. Call `store` after the op.
@@ -111,7 +111,7 @@ pub fn Frame.wait_slot(edit self, edit ops: List<Op>, input: Input, spare: Size)
 }
 
 pub fn Frame.wait_operand(edit self, edit ops: List<Op>, input: Input, spare: Size) -> Operand {
-  tiny(input) else :slot(@wait_slot(edit ops, input, spare))
+  tiny(input) else Operand.of_slot(@wait_slot(edit ops, input, spare))
 }
 
 pub inline fn move(edit ops: List<Op>, to: Size, from: Size) {
@@ -123,8 +123,8 @@ pub inline fn move(edit ops: List<Op>, to: Size, from: Size) {
 
 fn tiny(input: Input) -> Operand? {
   match input {
-    :number(number) => :number(try i8.of(word.of_number(number)))
+    :number(number) => Operand.of_number(try i8.of(word.of_number(number)))
     :local(_) => none
-    :unused => :number(0)
+    :unused => Operand.of_number(0)
   }
 }

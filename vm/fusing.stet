@@ -21,7 +21,7 @@ pub fn fuse(edit ops: [Op]) {
 inline fn fused(op: Op, next: Op) -> Op? {
   match op {
     :add_small(to, a, n) => after_add_small(to, a, try i16.of(n), next)
-    :add(to, a, b) if next == :return_with(:slot(to)) => :add_return(a, b)
+    :add(to, a, b) if next == :return_with(to) => :add_return(a, b)
     :add(to, a, b) => :add_jump(to, a, b, try match_of(to, next))
     :subtract(to, a, b) => :subtract_jump(to, a, b, try match_of(to, next))
     :remainder(to, a, b) => match next {
@@ -53,7 +53,7 @@ fn after_add_small(to: Slot, a: Slot, n: i16, next: Op) -> Op? {
     :jump_if_is_not(tested, limit, target) if tested == to => :step_is_not(step, limit, target)
     :jump_if_less(tested, limit, target) if tested == to => :step_less(step, limit, target)
     :jump_if_at_most(tested, limit, target) if tested == to => :step_at_most(step, limit, target)
-    :return_with(value) if value == :slot(to) => :step_return(step)
+    :return_with(value) if value == to => :step_return(step)
     :call(site, callee) => :step_call(to, a, try i8.of(n), site, callee)
     else => none
   }

@@ -2,7 +2,8 @@
 
 import ./answers
 import ./bytecode {
-  Address, Bytecode, Callee, LargeFrame, Op, Operand, Origin, Routine, Slot, Small, argument_slot,
+  Address, Bytecode, Callee, LargeFrame, Op, Operand, Origin, Resumption, Routine, Slot, Small,
+  argument_slot,
 }
 import ./clauses { Clause, Row }
 import ./flow { Flow }
@@ -69,6 +70,7 @@ pub fn lower(source: Source) -> Bytecode fails BuildError {
     Clause { row, entry: routine.entry, extent: routine.extent, start }
   })
 
+  shortcuts.specialize(edit bytecode, source.handlers, rows)
   bytecode
 }
 
@@ -223,7 +225,8 @@ fn Lowering.emit_instruction(edit self, place: Place, instruction: Instruction) 
     :jump(_) => @emit(:jump(@mark_for(place)))
     :jump_if(tested, _) => @emit_test(tested, inputs, @mark_for(place))
     :pass(position) => @frame.put(edit @bytecode.ops, @frame.size + 1 + position, inputs[0])
-    :return_with => @emit(:return_with(@operand(inputs[0], 0)))
+    :return_with if inputs[0] is :number(number) => @emit(:return_number(word.of_number(number)))
+    :return_with => @emit(:return_with(@in_slot(inputs[0], 0)))
     else => {}
   }
 
@@ -246,7 +249,8 @@ fn Lowering.emit_waiting(edit self, place: Place, at: Size) {
     }
     else => {
       continuation = @frame.wait_slot(edit @bytecode.ops, instruction.inputs[0], 0)
-      :resume(continuation, @wait_operand(instruction, 1), @wait_operand(instruction, 2), site)
+      (value, state) = (@wait_operand(instruction, 1), @wait_operand(instruction, 2))
+      :resume(Resumption { continuation, value, state }, site)
     }
   }
 
@@ -278,7 +282,11 @@ fn Lowering.emit_tail(edit self, place: Place, at: Size) {
       :tail_handle(@operand(inputs[0], 0), @frame_size(), @rows[handler], u32(body))
     _ if place.is_in_place and answers.is_answer(@code, @flow, place.block, at) =>
       :answer(@operand(inputs[1], 0), @operand(inputs[2], 1))
-    else => :tail_resume(@in_slot(inputs[0], 0), @operand(inputs[1], 1), @operand(inputs[2], 2))
+    else => :tail_resume(Resumption {
+      continuation: @in_slot(inputs[0], 0),
+      value: @operand(inputs[1], 1),
+      state: @operand(inputs[2], 2),
+    })
   })
 }
 

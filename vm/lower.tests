@@ -11,10 +11,10 @@ fn ops_of(parameter_count: Size, write: fn(edit Body) fails BuildError) -> List<
 
 test "a small number goes in its op, and a large one is loaded past the frame" {
   expect ops_of(1, (edit f) => f.return_with(f.subtract(f.parameter(0), number(5))))
-    == [:add_small(1, 1, -10), :return_with(:slot(1))]
+    == [:add_small(1, 1, -10), :return_with(1)]
 
   expect ops_of(1, (edit f) => f.return_with(f.add(f.parameter(0), number(1 << 30))))
-    == [:load(4, 1 << 31), :add(1, 1, 4), :return_with(:slot(1))]
+    == [:load(4, 1 << 31), :add(1, 1, 4), :return_with(1)]
 }
 
 test "a jump goes to its label's address" {
@@ -24,7 +24,7 @@ test "a jump goes to its label's address" {
     f.return_with(f.parameter(0))
   })
 
-  expect ops == [:jump_if_below(1, 7, entry + 2), :return_with(:number(2)), :return_with(:slot(1))]
+  expect ops == [:jump_if_below(1, 7, entry + 2), :return_number(2), :return_with(1)]
 }
 
 test "a function that's only declared is refused" {
@@ -47,5 +47,5 @@ test "a result goes straight to the variable or the argument that it's for" {
   bytecode = lower(builder.source)
   Routine { entry, extent, .. } = bytecode.routines[0]
   call = Op.call(Site.new(2, 1), Callee { entry, extent })
-  expect bytecode.ops[entry..] == [:add_small(3, 1, 2), call, :add(1, 1, 1), :return_with(:slot(1))]
+  expect bytecode.ops[entry..] == [:add_small(3, 1, 2), call, :add(1, 1, 1), :return_with(1)]
 }

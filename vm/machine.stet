@@ -1,9 +1,11 @@
 // Runs bytecode. A Machine is used for one run, so nothing has to be tidied up after a fault.
 
+part control
+
 import hint
 import ./bytecode {
-  Address, Asker, Bytecode, Callee, Match, Op, Operand, Routine, Slot, Step, argument_slot,
-  continuation_slot, state_slot, window,
+  Address, Asker, Bytecode, Callee, Match, Op, Operand, Request, Resumption, Routine, Slot, Step,
+  argument_slot, continuation_slot, state_slot, window,
 }
 import ./clauses { Clause, Row, column_of, return_column }
 import ./fault { Cause, Fault }
@@ -41,7 +43,8 @@ pub fn Machine.new(bytecode: Bytecode, max_bytes: Int) -> Machine {
 
 pub fn Machine.run(edit self, routine: Routine, arguments: [Word]) -> Word fails Fault {
   below = Point { segment: outermost, top: 0 }
-  start = @memory.begin(:program, below, routine.class)
+  @memory.make_vacant(routine.class)
+  start = @memory.stack.begin(:program, below, routine.class)
   @switch_to(start.segment)
   for position, argument in arguments { @memory.stack.words[start.top + 1 + position] = argument }
   @execute(@bytecode.ops, routine.entry, start.top)
@@ -50,6 +53,8 @@ pub fn Machine.run(edit self, routine: Routine, arguments: [Word]) -> Word fails
 // The cursor is passed by value, and never to a function that isn't inlined, so that it stays in
 // registers.
 fn Machine.execute(edit self, ops: [Op], entry: Address, frame: Int) -> Word {
+  require ops.size < u32.max_value() - 2
+
   hint.no_inline()
   var at = @cursor(entry, frame)
   loop {
@@ -82,7 +87,13 @@ fn Machine.execute(edit self, ops: [Op], entry: Address, frame: Int) -> Word {
         @memory.release(@get(at, slot))
         at.advanced()
       }
-      :pair(to, a, b) => @put(at, to, @memory.pair(@value(at, a), @value(at, b)))
+      :pair(to, a, b) => if @memory.pairs.has_vacant() {
+        @put(at, to, @memory.pair(@value(at, a), @value(at, b)))
+      } else {
+        hint.cold_path()
+        @memory.grow_pairs()
+        at
+      }
       :split(first, second, from) => @put_halves(at, first, second, @memory.split(@pair(at, from)))
       :jump(target) => at.jump_if(true, target)
       :jump_if_less(a, b, target) => at.jump_if(@number(at, a) < @number(at, b), target)
@@ -98,26 +109,35 @@ fn Machine.execute(edit self, ops: [Op], entry: Address, frame: Int) -> Word {
       :call(site, callee) => @call(at, site, callee)
       :handle(state, site, row, body) => {
         top = @wait(at, site)
-        @install(top, top + 1, row, @value(at, state), @routines[body])
+        @install(at, top, top + 1, row, @value(at, state), @routines[body])
       }
       :perform(argument, site, effect, more) =>
-        @perform(at, site, effect, @value(at, argument), more)
-      :resume(continuation, value, state, site) => {
-        @resume(at, @wait(at, site), @get(at, continuation), @value(at, value), @value(at, state))
-      }
-      :return_with(value) => @deliver(at.frame, @value(at, value))
+        @perform(at, Request { argument, site, effect }, more)
+      :perform_read(request) => @perform_read(at, request)
+      :perform_write(request) => @perform_write(at, request)
+      :perform_pause(request) => @perform_pause(at, request)
+      :perform_pause_with(request) => @perform_pause_with(at, request)
+      :perform_exit(request) => @perform_exit(at, request)
+      :resume(resumption, site) => @resume(at, @wait(at, site), resumption)
+      :return_with(slot) => @deliver(at.frame, @get(at, slot))
+      :return_number(value) => @deliver(at.frame, value)
       :tail_call(frame_size, callee) => {
         routine = @routines[callee]
         @memory.stack.move_words(at.frame + frame_size + 1, at.frame + 1, routine.parameter_count)
         @enter(at.frame, routine.entry, routine.extent)
       }
       :tail_handle(state, frame_size, row, body) => {
-        @install(at.frame, at.frame + frame_size + 1, row, @value(at, state), @routines[body])
+        @install(at, at.frame, at.frame + frame_size + 1, row, @value(at, state), @routines[body])
       }
-      :tail_resume(continuation, value, state) => {
-        @resume(at, at.frame, @get(at, continuation), @value(at, value), @value(at, state))
+      :tail_resume(resumption) => @resume(at, at.frame, resumption)
+      :answer(value, state) => {
+        @answer(
+          at.frame,
+          Asker.of(@get(at, continuation_slot)),
+          @value(at, value),
+          @value(at, state),
+        )
       }
-      :answer(value, state) => @answer(at, @value(at, value), @value(at, state))
       :forward(argument, state, effect) =>
         @forward(at, effect, @value(at, argument), @value(at, state))
       :capture(frame_size, routine) => {
@@ -172,7 +192,7 @@ fn Machine.execute(edit self, ops: [Op], entry: Address, frame: Int) -> Word {
         }
       }
       :leave_segment => @deliver(@pop_segment(), @get(at, 0))
-      :leave_scope => @leave_scope(@get(at, 0))
+      :leave_scope => @checked(@leave_scope(@get(at, 0)))
       :halt => {
         @memory.free_segment(@segment)
         return @get(at, 0)
@@ -186,6 +206,9 @@ inline fn Machine.cursor(self, address: Int, frame: Int) -> Cursor {
 
   Cursor { address, frame }
 }
+
+// Tests a cursor that a function has returned, since the loop can't know that it's good.
+inline fn Machine.checked(self, at: Cursor) -> Cursor { @cursor(at.address, at.frame) }
 
 inline fn Cursor.advanced(self) -> Cursor { Cursor { ..self, address: @address + 1 } }
 
@@ -206,10 +229,7 @@ inline fn Machine.put(edit self, at: Cursor, slot: Slot, value: Word) -> Cursor 
 }
 
 inline fn Machine.value(self, at: Cursor, operand: Operand) -> Word {
-  match operand {
-    :slot(slot) => @get(at, slot)
-    :number(value) => value
-  }
+  (@get(at, operand.slot) & operand.mask) | operand.number
 }
 
 inline fn Machine.number(self, at: Cursor, slot: Slot) -> Word {
@@ -228,6 +248,13 @@ inline fn Machine.divisor(self, at: Cursor, slot: Slot) -> Word {
 inline fn Machine.pair(self, at: Cursor, slot: Slot) -> Int {
   value = @get(at, slot)
   if not Kind.pair.includes(value) { fail @fault(at.address, :not_a_pair) }
+  word.index_in(value)
+}
+
+// Returns the index of the continuation in a slot.
+inline fn Machine.continuation(self, at: Cursor, slot: Slot) -> Int {
+  value = @get(at, slot)
+  if not Kind.continuation.includes(value) { fail @fault(at.address, :not_a_continuation) }
   word.index_in(value)
 }
 
@@ -275,278 +302,6 @@ inline fn Machine.put_halves(
 ) -> Cursor {
   @set(at, first, halves.0)
   @put(at, second, halves.1)
-}
-
-inline fn Machine.call(edit self, at: Cursor, site: Site, callee: Callee) -> Cursor {
-  @enter(@wait(at, site), callee.entry, callee.extent)
-}
-
-// Makes the running frame wait at a site, and returns the top of the stack.
-inline fn Machine.wait(edit self, at: Cursor, site: Site) -> Int {
-  link = Link.new(site, u32(at.address + 1), Link(@get(at, 0)))
-  @set(at, site.frame_size(), link.word())
-  at.frame + site.frame_size()
-}
-
-// Continues the frame that waits below `top`.
-inline fn Machine.deliver(edit self, top: Int, value: Word) -> Cursor {
-  link = Link(@memory.stack.words[top])
-  at = @cursor(link.next(), top - link.site().frame_size())
-  @set(at, link.site().result_slot(), value)
-  if link.must_release(value) {
-    hint.cold_path()
-    @memory.release(value)
-  }
-
-  at
-}
-
-// Starts a routine whose arguments are just above `top`.
-inline fn Machine.enter(edit self, top: Int, entry: Address, extent: u32) -> Cursor {
-  if top + extent <= @limit { return @cursor(entry, top) }
-  hint.cold_path()
-  @cursor(entry, @enter_new_segment(top, extent))
-}
-
-// Returns the new frame. A call doesn't say how many arguments it has, so this moves all the words
-// that could be one.
-fn Machine.enter_new_segment(edit self, top: Int, extent: u32) -> Int {
-  hint.no_inline()
-  count = @limit - top - 1
-  frame = @push_segment(top, extent)
-  @memory.stack.move_words(top + 1, frame + 1, count)
-  frame
-}
-
-// Returns the start of a clause whose frame is at `top`, unless that needs a new segment.
-inline fn Machine.start_at(edit self, top: Int, clause: Clause) -> Cursor {
-  if top + clause.extent <= @limit { return @cursor(clause.entry, top) }
-  hint.cold_path()
-  @cursor(clause.entry, @push_segment(top, clause.extent))
-}
-
-// Returns where the new segment's first frame goes.
-fn Machine.push_segment(edit self, top: Int, extent: u32) -> Int {
-  hint.no_inline()
-  class = @memory.stack.class_above(@segment, extent)
-  point = @memory.begin(:segment, Point { segment: @segment, top }, class)
-  @switch_to(point.segment)
-  point.top
-}
-
-// Frees the running segment, and returns the top of the one below.
-inline fn Machine.pop_segment(edit self) -> Int {
-  below = @memory.stack.segments[@segment].link()
-  @memory.free_segment(@segment)
-  @switch_to(below.segment)
-  below.top
-}
-
-inline fn Machine.switch_to(edit self, segment: SegmentId) {
-  @segment = segment
-  @limit = @memory.stack.segments[segment].end
-}
-
-// Starts a handler's body in a new scope, whose result goes to `top`.
-inline fn Machine.install(
-  edit self,
-  top: Int,
-  arguments: Int,
-  row: Row,
-  state: Word,
-  body: Routine,
-) -> Cursor {
-  class = @memory.stack.class_to_start(body.class)
-  start = @memory.begin(:scope, Point { segment: @segment, top }, class)
-  edit scope = @memory.stack.segments[start.segment]
-  (scope.row, scope.state, scope.parent) = (row, state, replace(edit @scope, start.segment))
-  @switch_to(start.segment)
-  @memory.stack.move_words(arguments, start.top + 1, body.parameter_count)
-  @cursor(body.entry, start.top)
-}
-
-// Ends the running scope, whose body has returned.
-inline fn Machine.leave_scope(edit self, value: Word) -> Cursor {
-  Segment { row, state, parent, .. } = @memory.stack.segments[@scope]
-  @scope = parent
-  top = @pop_segment()
-  if not clauses.has(@clauses, row, return_column) {
-    @memory.release(state)
-    return @deliver(top, value)
-  }
-
-  at = @start_at(top, @clauses[row + return_column])
-  @set(at, 1, state)
-  @set(at, 2, value)
-  at
-}
-
-// Makes a request. Any `more` arguments after the first are in their places past the frame.
-inline fn Machine.perform(
-  edit self,
-  at: Cursor,
-  site: Site,
-  effect: u32,
-  argument: Word,
-  more: u32,
-) -> Cursor {
-  id = @route(at.address, effect)
-  edit scope = @memory.stack.segments[id]
-  (start, state) = (@clauses[scope.row + column_of(effect)].start, scope.state)
-  if word.are_numbers(argument, state) {
-    if start is :read { return @put(at, site.result_slot(), state) }
-    if start is :write(value) {
-      scope.state = argument
-      return @put(at, site.result_slot(), value)
-    }
-
-    if start is :pause {
-      return @deliver(@pause(at, site, id), word.of_continuation(id))
-    }
-
-    if start is :pause_with(is_continuation_first, piece) {
-      (continuation, value) = (word.of_continuation(id), piece.value(argument, state))
-      pair = if is_continuation_first {
-        @memory.pair(continuation, value)
-      } else {
-        @memory.pair(value, continuation)
-      }
-
-      return @deliver(@pause(at, site, id), pair)
-    }
-
-    if start is :exit(piece) {
-      top = @pause(at, site, id)
-      @memory.abandon(id)
-      return @deliver(top, piece.value(argument, state))
-    }
-  }
-
-  @start_clause(@wait(at, site), Asker { scope: id, requester: @scope }, effect, argument, more)
-}
-
-// Captures the running frame's request to a scope, and returns the top of what's left.
-inline fn Machine.pause(edit self, at: Cursor, site: Site, scope: SegmentId) -> Int {
-  @capture(@wait(at, site), Asker { scope, requester: @scope })
-}
-
-// Starts the clause for a request that waits at `top`. From here on, requests go to the handlers
-// outside the clause's own.
-inline fn Machine.start_clause(
-  edit self,
-  top: Int,
-  asker: Asker,
-  effect: u32,
-  argument: Word,
-  more: u32,
-) -> Cursor {
-  edit scope = @memory.stack.segments[asker.scope]
-  clause = @clauses[scope.row + column_of(effect)]
-  state = replace(edit scope.state, 0)
-  @scope = scope.parent
-  (base, continuation) = if clause.start.is_in_place() {
-    (top, asker.word())
-  } else {
-    (@capture(top, asker), word.of_continuation(asker.scope))
-  }
-
-  at = @start_at(base, clause)
-  @set(at, continuation_slot, continuation)
-  @set(at, state_slot, state)
-  @set(at, argument_slot, argument)
-  if more > 0 and at.frame != top {
-    @memory.stack.move_words(top + argument_slot + 1, at.frame + argument_slot + 1, more)
-  }
-
-  at
-}
-
-// Returns the nearest scope that takes an effect.
-inline fn Machine.route(edit self, address: Int, effect: u32) -> SegmentId {
-  is_nearest = clauses.has(@clauses, @memory.stack.segments[@scope].row, column_of(effect))
-  if is_nearest { @scope } else { @search(address, effect) }
-}
-
-fn Machine.search(edit self, address: Int, effect: u32) -> SegmentId {
-  hint.no_inline()
-  id = @memory.routes.search(edit @memory.stack.segments, @clauses, @scope, effect)
-  if id == outermost {
-    fail @fault(address, :unhandled(@bytecode.effects[effect].name))
-  }
-
-  @memory.check_size()
-  id
-}
-
-// Ends a clause that has run in place.
-inline fn Machine.answer(edit self, at: Cursor, value: Word, state: Word) -> Cursor {
-  Asker { scope, requester } = Asker.of(@get(at, continuation_slot))
-  @memory.stack.segments[scope].state = state
-  @scope = requester
-  @deliver(at.frame, value)
-}
-
-// Ends a clause that has run in place, by making a request whose answer goes to its own requester.
-inline fn Machine.forward(
-  edit self,
-  at: Cursor,
-  effect: u32,
-  argument: Word,
-  state: Word,
-) -> Cursor {
-  Asker { scope, requester } = Asker.of(@get(at, continuation_slot))
-  @memory.stack.segments[scope].state = state
-  @start_clause(
-    at.frame,
-    Asker { scope: @route(at.address, effect), requester },
-    effect,
-    argument,
-    0,
-  )
-}
-
-// Cuts off the stack between a request at `top` and its handler, as a continuation. Returns the top
-// of what's left.
-inline fn Machine.capture(edit self, top: Int, asker: Asker) -> Int {
-  edit scope = @memory.stack.segments[asker.scope]
-  below = scope.relink(Point { segment: @segment, top })
-  @scope = replace(edit scope.parent, asker.requester)
-  scope.holders() = 1
-  @memory.continuations_captured += 1
-  @switch_to(below.segment)
-  below.top
-}
-
-// Captures the continuation of a clause that has been running in place. Its frame moves down to
-// what's left of the stack, and this returns where.
-fn Machine.capture_late(edit self, frame: Int, frame_size: u32, extent: u32) -> Int {
-  asker = Asker.of(@memory.stack.words[frame + continuation_slot])
-  @memory.stack.words[frame + continuation_slot] = word.of_continuation(asker.scope)
-  top = @capture(frame, asker)
-  moved = if top + extent <= @limit { top } else { @push_segment(top, extent) }
-  @memory.stack.move_words(frame + 1, moved + 1, frame_size - 1)
-  moved
-}
-
-// Links paused work on top of the stack, at `top`, and answers its request.
-inline fn Machine.resume(
-  edit self,
-  at: Cursor,
-  top: Int,
-  continuation: Word,
-  value: Word,
-  state: Word,
-) -> Cursor {
-  if not Kind.continuation.includes(continuation) { fail @fault(at.address, :not_a_continuation) }
-  var id = u32(word.index_in(continuation))
-  paused = @memory.stack.segments[id]
-  if paused.holders() != 1 or paused.memo != no_memo { id = @memory.claim_continuation(id, @scope) }
-  edit scope = @memory.stack.segments[id]
-  scope.state = state
-  swap(edit scope.parent, edit @scope)
-  paused_at = scope.relink(Point { segment: @segment, top })
-  @switch_to(paused_at.segment)
-  @deliver(paused_at.top, value)
 }
 
 fn Machine.fault(self, address: Int, cause: Cause) -> Fault {

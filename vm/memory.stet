@@ -1,7 +1,7 @@
 // All that a run allocates, and the counting of who holds it.
 
 import hint
-import ./bytecode { Asker, Bytecode, Floor, continuation_slot }
+import ./bytecode { Asker, Bytecode, continuation_slot }
 import ./fault { Fault }
 import ./links { Link }
 import ./pairs { Pair, Pairs }
@@ -41,20 +41,9 @@ pub inline fn Memory.check_size(self) fails Fault {
   if @bytes() > @max_bytes { fail Fault { name: "the program", cause: :out_of_memory } }
 }
 
-pub inline fn Memory.pair(edit self, first: Word, second: Word) -> Word fails Fault {
-  if not @pairs.has_vacant() {
-    hint.cold_path()
-    @grow_pairs()
-  }
-
+// There has to be a vacant cell, which `grow_pairs` adds.
+pub inline fn Memory.pair(edit self, first: Word, second: Word) -> Word {
   word.of_pair(@pairs.add(first, second))
-}
-
-// Links a new segment to `below`, and returns where its first frame goes.
-pub inline fn Memory.begin(edit self, floor: Floor, below: Point, class: SizeClass) -> Point
-    fails Fault {
-  @make_vacant(class)
-  @stack.begin(floor, below, class)
 }
 
 // Counts one more holder of a value.
@@ -68,7 +57,7 @@ pub inline fn Memory.retain(edit self, value: Word) {
 
 // Counts one less, and frees all that's left without a holder.
 pub inline fn Memory.release(edit self, value: Word) {
-  if not word.is_number(value) { @release_counted(value) }
+  if not word.is_number(value) and @lose_holder(value) { @free_all(value) }
 }
 
 // Frees a continuation that has just been captured, and so has one holder.
@@ -105,9 +94,8 @@ pub inline fn Memory.share_halves(edit self, index: Int) -> (Word, Word) {
 
 // Gives up a continuation in exchange for paused work that nothing else can resume, and whose
 // routes are good under `parent`. That's the continuation itself unless it has another holder.
-pub fn Memory.claim_continuation(edit self, id: SegmentId, parent: SegmentId) -> SegmentId
+pub inline fn Memory.claim_continuation(edit self, id: SegmentId, parent: SegmentId) -> SegmentId
     fails Fault {
-  hint.no_inline()
   edit paused = @stack.segments[id]
   if paused.holders() > 1 {
     paused.holders() -= 1
@@ -130,7 +118,7 @@ pub inline fn Memory.free_segment(edit self, id: SegmentId) {
   @stack.free(id)
 }
 
-inline fn Memory.make_vacant(edit self, class: SizeClass) {
+pub inline fn Memory.make_vacant(edit self, class: SizeClass) fails Fault {
   if @stack.has_vacant(class) { return }
   hint.cold_path()
   @grow_stack(class)
@@ -142,7 +130,7 @@ fn Memory.grow_stack(edit self, class: SizeClass) {
   @check_size()
 }
 
-fn Memory.grow_pairs(edit self) {
+pub fn Memory.grow_pairs(edit self) fails Fault {
   hint.no_inline()
   @pairs.grow()
   @check_size()
@@ -242,11 +230,6 @@ inline fn Memory.each_held(edit self, top: Int, visit: fn(edit Memory, Word)) {
 
     link.each_held(slot => visit(edit memory, memory.stack.words[frame + slot]))
   })
-}
-
-fn Memory.release_counted(edit self, value: Word) {
-  hint.no_inline()
-  if @lose_holder(value) { @free_all(value) }
 }
 
 // Returns whether that was the value's last holder.

@@ -1,12 +1,20 @@
 // Recognizes the clauses that are so simple that a request can do their work itself, with no frame.
 //
-// A shortcut is only taken if the state and the argument are numbers, so it has no holders to count
-// and can't fault. Any other request runs the clause's ops.
+// A shortcut is only taken if the values that it would share or drop are numbers, so it has no
+// holders to count, and it can't fault. Any other request runs the clause's ops.
 
-import ./bytecode { Op, Operand, Routine, argument_slot, continuation_slot, state_slot }
+import ./bytecode {
+  Bytecode, Op, Operand, Request, Routine, argument_slot, continuation_slot, state_slot,
+}
+import ./clauses { Row, column_of }
+import ./source { Handler }
+import ./word { Word }
 
 // A value that a clause has at hand.
 pub type Piece = argument | state | number(i8)
+
+// A pair of the continuation and a piece.
+pub data Pairing { piece: Piece, is_continuation_first: Bool }
 
 pub type Start =
   // These have no shortcut.
@@ -17,16 +25,51 @@ pub type Start =
   | write(i8)  // With a number. The argument becomes the state.
   // These return to the handler's caller.
   | exit(Piece)
-  | pause                                           // With the continuation.
-  | pause_with(is_continuation_first: Bool, Piece)  // With a pair.
+  | pause                // With the continuation.
+  | pause_with(Pairing)  // With a pair.
 
 pub inline fn Start.is_in_place(self) -> Bool { self is (:in_place | :read | :write(_)) }
 
-pub inline fn Piece.value(self, argument: Int, state: Int) -> Int {
+pub inline fn Piece.value(self, argument: Word, state: Word) -> Word {
   match self {
     :argument => argument
     :state => state
     :number(value) => value
+  }
+}
+
+pub inline fn Pairing.halves(
+  self,
+  continuation: Word,
+  argument: Word,
+  state: Word,
+) -> (Word, Word) {
+  value = @piece.value(argument, state)
+  if @is_continuation_first { (continuation, value) } else { (value, continuation) }
+}
+
+// Changes each request to the op for a shortcut, if one of its effect's clauses has any. Those ops
+// work for every clause, but are slower for the others.
+pub fn specialize(edit bytecode: Bytecode, handlers: [Handler], rows: [Row]) {
+  var starts = List.filled(bytecode.effects.size, Start.captured)
+  for index, handler in handlers {
+    for effect, _ in handler.clauses {
+      start = bytecode.clauses[rows[index] + column_of(u32(effect))].start
+      if start is not (:in_place | :captured) { starts[effect] = start }
+    }
+  }
+
+  for edit op in bytecode.ops {
+    :perform(argument, site, effect, _) = op else continue
+    request = Request { argument, site, effect }
+    op = match starts[effect] {
+      :read if argument.mask == 0 => :perform_read(request)
+      :write(_) => :perform_write(request)
+      :pause => :perform_pause(request)
+      :pause_with(_) => :perform_pause_with(request)
+      :exit(_) => :perform_exit(request)
+      else => continue
+    }
   }
 }
 
@@ -48,24 +91,24 @@ fn find(ops: [Op]) -> Start? {
     rest = rest[1..]
   }
 
-  (continuation, state) = (Operand.slot(continuation_slot), Operand.slot(state_slot))
+  (continuation, state) = (Operand.of_slot(continuation_slot), Operand.of_slot(state_slot))
   match rest {
     [:answer(value, next), ..] if value == state and next == state => :read
-    [:answer(:number(value), next), ..] if next == :slot(argument_slot) => :write(value)
-    [:return_with(value), ..] if is_abandoned => :exit(try piece_in(value))
-    [:return_with(value), ..] if value == continuation => :pause
-    [:pair(to, a, b), :return_with(from), ..] if from == :slot(to) and [a, b].has(continuation) => {
-      :pause_with(a == continuation, try piece_in(if a == continuation { b } else { a }))
+    [:answer(value, next), ..] if value.mask == 0 and next == Operand.of_slot(argument_slot) =>
+      :write(value.number)
+    [:return_number(value), ..] if is_abandoned => :exit(:number(try i8.of(value)))
+    [:return_with(slot), ..] if is_abandoned => :exit(try piece_in(Operand.of_slot(slot)))
+    [:return_with(slot), ..] if slot == continuation_slot => :pause
+    [:pair(to, a, b), :return_with(from), ..] if from == to and [a, b].has(continuation) => {
+      piece = try piece_in(if a == continuation { b } else { a })
+      :pause_with(Pairing { piece, is_continuation_first: a == continuation })
     }
     else => none
   }
 }
 
 fn piece_in(operand: Operand) -> Piece? {
-  match operand {
-    :number(value) => :number(value)
-    :slot(slot) if slot == state_slot => :state
-    :slot(slot) if slot == argument_slot => :argument
-    else => none
-  }
+  if operand.mask == 0 { return :number(operand.number) }
+  if operand.slot == state_slot { return :state }
+  if operand.slot == argument_slot { :argument } else { none }
 }
