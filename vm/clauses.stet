@@ -43,14 +43,18 @@ pub fn choose_rows(handlers: [Handler]) -> List<Row> {
   rows
 }
 
-// `clause_of` is given a row and a function.
-pub fn fill(handlers: [Handler], rows: [Row], clause_of: fn(Row, Size) -> Clause) -> List<Clause> {
+// `clause_of` is given a row, an effect unless the clause is for a return, and a function.
+pub fn fill(
+  handlers: [Handler],
+  rows: [Row],
+  clause_of: fn(Row, u32?, Size) -> Clause,
+) -> List<Clause> {
   var clauses = List<Clause>()
   for index, handler in handlers {
     row = rows[index]
     for (column, function) in entries_of(handler) {
       clauses.grow_to(row + column + 1, vacant)
-      clauses[row + column] = clause_of(row, function)
+      clauses[row + column] = clause_of(row, u32.of(column - column_of(0)), function)
     }
   }
 
@@ -89,7 +93,8 @@ test "each handler finds its own clauses, and no others" (taken: List<List<u8>>)
   }
 
   rows = choose_rows(handlers)
-  clauses = fill(handlers, rows, (row, function) => Clause { ..vacant, row, entry: u32(function) })
+  clauses =
+    fill(handlers, rows, (row, _, function) => Clause { ..vacant, row, entry: u32(function) })
   for index, row in rows {
     expect not has(clauses, row, return_column)
     for effect in 0..20 {

@@ -224,14 +224,17 @@ fn Machine.ask(
   more: u32,
 ) -> Cursor {
   hint.no_inline()
-  id = @search(@scope, effect)
+  var id = @search(@scope, effect)
   if id == outermost {
     fail @fault(address, :unhandled(@bytecode.effects[effect].name))
   }
 
+  if @clause(id, effect).start is :relay(_) and word.is_number(argument) {
+    id = @past_relays(id, effect, argument)
+  }
+
   asker = Asker { scope: id, requester }
-  edit scope = @memory.stack.segments[id]
-  (clause, state) = (@clauses[scope.row + column_of(effect)], scope.state)
+  (clause, state) = (@clause(id, effect), @memory.stack.segments[id].state)
   if word.are_numbers(argument, state) {
     match clause.start {
       :read => return @answer(top, asker, state, state)
@@ -243,11 +246,30 @@ fn Machine.ask(
         return @deliver(@capture(top, asker), @memory.pair(halves.0, halves.1))
       }
       :exit(piece) => return @exit(top, asker, piece.value(argument, state))
-      :in_place | :captured => {}
+      :in_place | :captured | :relay(_) => {}
     }
   }
 
   @start_clause(top, asker, clause, argument, more)
+}
+
+// Returns the first scope, from `first` outward, whose clause has to run. If nothing takes the
+// request, that's the last relay, so that the fault is its own.
+fn Machine.past_relays(edit self, first: SegmentId, effect: u32, argument: Word) -> SegmentId {
+  hint.no_inline()
+  var id = first
+  while @clause(id, effect).start is :relay(filter) {
+    (last, is_passed) = filter.skip(@memory.stack.segments, id, argument)
+    if not is_passed { return last }
+    id = @search(@memory.stack.segments[last].parent, effect)
+    if id == outermost { return last }
+  }
+
+  id
+}
+
+inline fn Machine.clause(self, scope: SegmentId, effect: u32) -> Clause {
+  @clauses[@memory.stack.segments[scope].row + column_of(effect)]
 }
 
 // Returns the nearest scope that takes an effect, starting with `from`, or else `outermost`.

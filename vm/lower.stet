@@ -59,10 +59,10 @@ pub fn lower(source: Source) -> Bytecode fails BuildError {
     }
   }
 
-  bytecode.clauses = clauses.fill(source.handlers, rows, (row, function) => {
+  bytecode.clauses = clauses.fill(source.handlers, rows, (row, effect, function) => {
     routine = bytecode.routines[function]
-    start = if routine.is_clause {
-      shortcuts.start_of(routine, bytecode.ops[routine.entry..])
+    start = if effect is some(asked) {
+      shortcuts.start_of(bytecode.ops, routine, asked)
     } else {
       :captured
     }

@@ -7,6 +7,7 @@ import ./bytecode {
   Bytecode, Op, Operand, Request, Routine, argument_slot, continuation_slot, state_slot,
 }
 import ./clauses { Row, column_of }
+import ./relays { Filter }
 import ./source { Handler }
 import ./word { Word }
 
@@ -23,12 +24,16 @@ pub type Start =
   // These answer.
   | read       // With the state, which stays.
   | write(i8)  // With a number. The argument becomes the state.
+  // This may pass the request outward (see relays.stet).
+  | relay(Filter)
   // These return to the handler's caller.
   | exit(Piece)
   | pause                // With the continuation.
   | pause_with(Pairing)  // With a pair.
 
-pub inline fn Start.is_in_place(self) -> Bool { self is (:in_place | :read | :write(_)) }
+pub inline fn Start.is_in_place(self) -> Bool {
+  self is (:in_place | :read | :write(_) | :relay(_))
+}
 
 pub inline fn Piece.value(self, argument: Word, state: Word) -> Word {
   match self {
@@ -55,7 +60,7 @@ pub fn specialize(edit bytecode: Bytecode, handlers: [Handler], rows: [Row]) {
   for index, handler in handlers {
     for effect, _ in handler.clauses {
       start = bytecode.clauses[rows[index] + column_of(u32(effect))].start
-      if start is not (:in_place | :captured) { starts[effect] = start }
+      if start is not (:in_place | :captured | :relay(_)) { starts[effect] = start }
     }
   }
 
@@ -73,10 +78,13 @@ pub fn specialize(edit bytecode: Bytecode, handlers: [Handler], rows: [Row]) {
   }
 }
 
-// `ops` start with the clause's first.
-pub fn start_of(clause: Routine, ops: [Op]) -> Start {
-  shortcut = if clause.parameter_count <= argument_slot { find(ops) } else { none }
-  shortcut else if clause.starts_in_place { :in_place } else { :captured }
+pub fn start_of(ops: [Op], clause: Routine, effect: u32) -> Start {
+  if clause.parameter_count <= argument_slot {
+    if find(ops[clause.entry..]) is some(shortcut) { return shortcut }
+    if relays.filter_of(ops, clause.entry, effect) is some(filter) { return :relay(filter) }
+  }
+
+  if clause.starts_in_place { :in_place } else { :captured }
 }
 
 fn find(ops: [Op]) -> Start? {

@@ -1,0 +1,73 @@
+// Recognizes a clause that tests its argument against its state, and passes a request that isn't
+// its own outward unchanged. A request can go past a long run of those without starting any.
+
+import hint
+import ./bytecode { Address, Op, Operand, argument_slot, state_slot }
+import ./stack { Segment, SegmentId }
+import ./word { Word }
+
+// The arguments that a relay passes on.
+pub type Filter = unequal | indivisible
+
+// Returns the filter of the clause at `entry`, if it's a relay for an effect.
+pub fn filter_of(ops: [Op], entry: Address, effect: u32) -> Filter? {
+  (filter, passing) = match ops[entry..] {
+    [:jump_if_equal(a, b, _), ..] if are_argument_and_state(a, b) => (Filter.unequal, entry + 1)
+    [:jump_if_not_equal(a, b, target), ..] if are_argument_and_state(a, b) =>
+      (Filter.unequal, target)
+    [:remainder(to, a, b), jump, ..]
+      if (a, b) == (argument_slot, state_slot) and to > argument_slot => match jump {
+        :jump_if_is(tested, 0, _) if tested == to => (Filter.indivisible, entry + 2)
+        :jump_if_is_not(tested, 0, target) if tested == to => (Filter.indivisible, target)
+        else => return none
+      }
+    else => return none
+  }
+
+  unchanged = Op.forward(Operand.of_slot(argument_slot), Operand.of_slot(state_slot), effect)
+  if ops[passing] == unchanged { filter } else { none }
+}
+
+fn are_argument_and_state(a: u8, b: u8) -> Bool {
+  (min(a, b), max(a, b)) == (state_slot, argument_slot)
+}
+
+// Goes outward from a relay's scope through those of the same handler, while they'd pass a number
+// on. Returns the last that it reaches, and whether that one would too. A scope whose state isn't
+// suited to the quick test stops it, and is left to its clause.
+pub fn Filter.skip(self, scopes: [Segment], first: SegmentId, argument: Word) -> (SegmentId, Bool) {
+  match self {
+    :unequal => skip_while(scopes, first, state => word.is_number(state) and state != argument)
+    :indivisible => {
+      // Both words are doubled, and so is their remainder. Small ones divide faster.
+      dividend = u32.of(argument) else return (first, false)
+      skip_while(scopes, first, state => {
+        word.is_number(state) and 0 < state <= u32.max_value() and dividend % u32(state) != 0
+      })
+    }
+  }
+}
+
+inline fn skip_while(
+  scopes: [Segment],
+  first: SegmentId,
+  passes: fn(Word) -> Bool,
+) -> (SegmentId, Bool) {
+  row = scopes[first].row
+  var id = first
+  while passes(scopes[id].state) {
+    // A parent was usually made just before its child. Testing for that lets the processor go on
+    // without waiting to read where it is.
+    parent = scopes[id].parent
+    if parent == Int(id) - 1 and scopes[id - 1].row == row {
+      id -= 1
+      continue
+    }
+
+    hint.cold_path()
+    if scopes[parent].row != row { return (id, true) }
+    id = parent
+  }
+
+  (id, false)
+}
