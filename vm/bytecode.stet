@@ -56,8 +56,8 @@ pub type Op =
   | jump_if_kind(Kind, Slot, Address)
   | jump_unless_kind(Kind, Slot, Address)
   | call(Site, Callee)
-  | handle(Operand, Site, u32, u32)   // A state, a site, a handler's row and its body.
-  | perform(Operand, Site, u32, u32)  // An argument, a site, an effect and how many more it has.
+  | handle(Operand, Site, u32, u32)  // A state, a site, a handler's row and its body.
+  | perform(Request)
   // These are for an effect that has a clause with that shortcut.
   | perform_read(Request)
   | perform_write(Request)
@@ -100,7 +100,9 @@ pub type Op =
   | leave_scope
   | halt
 
+// Only the first argument is here. Any others are past the frame.
 pub data Request { argument: Operand, site: Site, effect: u32 }
+
 pub data Resumption { continuation: Slot, value: Operand, state: Operand }
 pub data Step { to: Slot, from: Slot, by: i16 }
 
@@ -189,7 +191,7 @@ pub inline fn Op.visitor(self) -> Visitor? {
   match self {
     :call(_, callee) => :callee(callee.entry)
     :tail_call(_, callee) => :callee(callee)
-    :perform(_, _, effect, _) | :forward(_, _, effect) => :clause_for(effect)
+    :perform(Request { effect, .. }) | :forward(_, _, effect) => :clause_for(effect)
     :handle(_, _, _, _) | :tail_handle(_, _, _, _) | :resume(_, _) | :tail_resume(_) => :any_clause
     else => none
   }

@@ -2,8 +2,8 @@
 
 import ./answers
 import ./bytecode {
-  Address, Bytecode, Callee, LargeFrame, Op, Operand, Origin, Resumption, Routine, Slot, Small,
-  argument_slot,
+  Address, Bytecode, Callee, LargeFrame, Op, Operand, Origin, Request, Resumption, Routine, Slot,
+  Small, argument_slot,
 }
 import ./clauses { Clause, Row }
 import ./flow { Flow }
@@ -243,10 +243,8 @@ fn Lowering.emit_waiting(edit self, place: Place, at: Size) {
     :call(callee) => :call(site, Callee { entry: u32(callee) })
     :handle(handler, body) =>
       :handle(@wait_operand(instruction, 0), site, @rows[handler], u32(body))
-    :perform(effect) => {
-      more = max(@bytecode.effects[effect].argument_count - 1, 0)
-      :perform(@wait_operand(instruction, 0), site, u32(effect), u32(more))
-    }
+    :perform(effect) =>
+      :perform(Request { argument: @wait_operand(instruction, 0), site, effect: u32(effect) })
     else => {
       continuation = @frame.wait_slot(edit @bytecode.ops, instruction.inputs[0], 0)
       (value, state) = (@wait_operand(instruction, 1), @wait_operand(instruction, 2))

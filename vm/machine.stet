@@ -1,6 +1,6 @@
 // Runs bytecode. A Machine is used for one run, so nothing has to be tidied up after a fault.
 
-part control
+part control, rare
 
 import hint
 import ./bytecode {
@@ -47,15 +47,23 @@ pub fn Machine.run(edit self, routine: Routine, arguments: [Word]) -> Word fails
   start = @memory.stack.begin(:program, below, routine.class)
   @switch_to(start.segment)
   for position, argument in arguments { @memory.stack.words[start.top + 1 + position] = argument }
-  @execute(@bytecode.ops, routine.entry, start.top)
+  ops = @bytecode.ops
+  var at = Cursor { address: routine.entry, frame: start.top }
+  loop {
+    at = @execute(ops, at.address, at.frame)
+    if ops[at.address] is :halt { break }
+    at = @run_rare(ops[at.address], at.address, at.frame)
+  }
+
+  @memory.free_segment(@segment)
+  @get(at, 0)
 }
 
-// The cursor is passed by value, and never to a function that isn't inlined, so that it stays in
-// registers.
-fn Machine.execute(edit self, ops: [Op], entry: Address, frame: Int) -> Word {
+// Runs ops until it comes to one that it leaves to its caller, and returns that. Nothing here moves
+// the stack's words, so their address stays in a register along with the cursor.
+inline fn Machine.execute(edit self, ops: [Op], entry: Int, frame: Int) -> Cursor {
   require ops.size < u32.max_value() - 2
 
-  hint.no_inline()
   var at = @cursor(entry, frame)
   loop {
     // This is why reading or writing a slot needs no test of its own.
@@ -87,12 +95,9 @@ fn Machine.execute(edit self, ops: [Op], entry: Address, frame: Int) -> Word {
         @memory.release(@get(at, slot))
         at.advanced()
       }
-      :pair(to, a, b) => if @memory.pairs.has_vacant() {
+      :pair(to, a, b) => {
+        if not @memory.pairs.has_vacant() { return at }
         @put(at, to, @memory.pair(@value(at, a), @value(at, b)))
-      } else {
-        hint.cold_path()
-        @memory.grow_pairs()
-        at
       }
       :split(first, second, from) => @put_halves(at, first, second, @memory.split(@pair(at, from)))
       :jump(target) => at.jump_if(true, target)
@@ -106,43 +111,30 @@ fn Machine.execute(edit self, ops: [Op], entry: Address, frame: Int) -> Word {
       :jump_if_is_not(a, n, target) => at.jump_if(@number(at, a) != n, target)
       :jump_if_kind(kind, a, target) => at.jump_if(kind.includes(@get(at, a)), target)
       :jump_unless_kind(kind, a, target) => at.jump_if(not kind.includes(@get(at, a)), target)
-      :call(site, callee) => @call(at, site, callee)
+      :call(site, callee) => @call(at, site, callee) else return at
       :handle(state, site, row, body) => {
         top = @wait(at, site)
-        @install(at, top, top + 1, row, @value(at, state), @routines[body])
+        @install(top, top + 1, row, @value(at, state), @routines[body]) else return at
       }
-      :perform(argument, site, effect, more) =>
-        @perform(at, Request { argument, site, effect }, more)
-      :perform_read(request) => @perform_read(at, request)
-      :perform_write(request) => @perform_write(at, request)
-      :perform_pause(request) => @perform_pause(at, request)
-      :perform_pause_with(request) => @perform_pause_with(at, request)
-      :perform_exit(request) => @perform_exit(at, request)
-      :resume(resumption, site) => @resume(at, @wait(at, site), resumption)
+      :perform(request) => @perform(at, request) else return at
+      :perform_read(request) => @perform_read(at, request) else return at
+      :perform_write(request) => @perform_write(at, request) else return at
+      :perform_pause(request) => @perform_pause(at, request) else return at
+      :perform_pause_with(request) => @perform_pause_with(at, request) else return at
+      :perform_exit(request) => @perform_exit(at, request) else return at
+      :resume(resumption, site) => @resume(at, @wait(at, site), resumption) else return at
       :return_with(slot) => @deliver(at.frame, @get(at, slot))
       :return_number(value) => @deliver(at.frame, value)
-      :tail_call(frame_size, callee) => {
-        routine = @routines[callee]
-        @memory.stack.move_words(at.frame + frame_size + 1, at.frame + 1, routine.parameter_count)
-        @enter(at.frame, routine.entry, routine.extent)
-      }
+      :tail_call(frame_size, callee) => @tail_call(at, frame_size, @routines[callee]) else return at
       :tail_handle(state, frame_size, row, body) => {
-        @install(at, at.frame, at.frame + frame_size + 1, row, @value(at, state), @routines[body])
+        arguments = at.frame + frame_size + 1
+        @install(at.frame, arguments, row, @value(at, state), @routines[body]) else return at
       }
-      :tail_resume(resumption) => @resume(at, at.frame, resumption)
-      :answer(value, state) => {
-        @answer(
-          at.frame,
-          Asker.of(@get(at, continuation_slot)),
-          @value(at, value),
-          @value(at, state),
-        )
-      }
+      :tail_resume(resumption) => @resume(at, at.frame, resumption) else return at
+      :answer(value, state) =>
+        @answer(at.frame, @own_asker(at), @value(at, value), @value(at, state))
       :forward(argument, state, effect) =>
-        @forward(at, effect, @value(at, argument), @value(at, state))
-      :capture(frame_size, routine) => {
-        @cursor(at.address + 1, @capture_late(at.frame, frame_size, @routines[routine].extent))
-      }
+        @forward(at, effect, @value(at, argument), @value(at, state)) else return at
       :step_below(step, n, target) => at.advanced().jump_if(@step(at, step) < n, target)
       :step_above(step, n, target) => at.advanced().jump_if(@step(at, step) > n, target)
       :step_is(step, n, target) => at.advanced().jump_if(@step(at, step) == n, target)
@@ -152,7 +144,10 @@ fn Machine.execute(edit self, ops: [Op], entry: Address, frame: Int) -> Word {
       :step_at_most(step, b, target) =>
         at.advanced().jump_if(@step(at, step) <= @number(at.advanced(), b), target)
       :step_return(step) => @deliver(at.frame, @add_small(at, step.from, step.by))
-      :step_call(to, a, n, site, callee) => @call(@put(at, to, @add_small(at, a, n)), site, callee)
+      :step_call(to, a, n, site, callee) => {
+        next = @put(at, to, @add_small(at, a, n))
+        @call(next, site, callee) else return next
+      }
       :add_return(a, b) => @deliver(at.frame, @compute(at, a, @get(at, b), word.add))
       :add_jump(to, a, b, jump) =>
         @put_and_match(at, to, @compute(at, a, @get(at, b), word.add), jump)
@@ -166,7 +161,10 @@ fn Machine.execute(edit self, ops: [Op], entry: Address, frame: Int) -> Word {
         next = @put(at, to, @get(at, from))
         @put(next, next_to, @get(next, next_from))
       }
-      :move_call(to, from, site, callee) => @call(@put(at, to, @get(at, from)), site, callee)
+      :move_call(to, from, site, callee) => {
+        next = @put(at, to, @get(at, from))
+        @call(next, site, callee) else return next
+      }
       :retain_move(to, from) => {
         @memory.retain(@get(at, from))
         @put(at.advanced(), to, @get(at, from))
@@ -192,11 +190,7 @@ fn Machine.execute(edit self, ops: [Op], entry: Address, frame: Int) -> Word {
         }
       }
       :leave_segment => @deliver(@pop_segment(), @get(at, 0))
-      :leave_scope => @checked(@leave_scope(@get(at, 0)))
-      :halt => {
-        @memory.free_segment(@segment)
-        return @get(at, 0)
-      }
+      :capture(_, _) | :leave_scope | :halt => return at
     }
   }
 }
@@ -206,9 +200,6 @@ inline fn Machine.cursor(self, address: Int, frame: Int) -> Cursor {
 
   Cursor { address, frame }
 }
-
-// Tests a cursor that a function has returned, since the loop can't know that it's good.
-inline fn Machine.checked(self, at: Cursor) -> Cursor { @cursor(at.address, at.frame) }
 
 inline fn Cursor.advanced(self) -> Cursor { Cursor { ..self, address: @address + 1 } }
 
@@ -251,11 +242,10 @@ inline fn Machine.pair(self, at: Cursor, slot: Slot) -> Int {
   word.index_in(value)
 }
 
-// Returns the index of the continuation in a slot.
-inline fn Machine.continuation(self, at: Cursor, slot: Slot) -> Int {
+inline fn Machine.continuation(self, at: Cursor, slot: Slot) -> SegmentId {
   value = @get(at, slot)
   if not Kind.continuation.includes(value) { fail @fault(at.address, :not_a_continuation) }
-  word.index_in(value)
+  u32(word.index_in(value))
 }
 
 inline fn Machine.compute(

@@ -60,6 +60,12 @@ pub inline fn Memory.release(edit self, value: Word) {
   if not word.is_number(value) and @lose_holder(value) { @free_all(value) }
 }
 
+// This is `release`, for where it's seldom needed.
+pub fn Memory.discard(edit self, value: Word) {
+  hint.no_inline()
+  @release(value)
+}
+
 // Frees a continuation that has just been captured, and so has one holder.
 pub inline fn Memory.abandon(edit self, id: SegmentId) {
   paused_at = @stack.segments[id].link()

@@ -7,8 +7,8 @@ import hint
 import ./clauses { Clause, column_of }
 import ./stack { Segment, SegmentId, outermost }
 
-// The most scopes that a search passes without leaving memos.
-const near = 3
+// The most steps that a search takes without leaving memos. Following a memo is one step.
+pub const near = 3
 
 // A memo has a place for each effect's route, unless there are more effects than this. Then they
 // share places, so that its size has a bound.
@@ -60,7 +60,7 @@ pub fn Routes.search(
     }
 
     if found != outermost {
-      if passed > near {
+      if passed + Int(found != id) > near {
         @remember(edit scopes, from, id, Route { effect, scope: found })
       }
 
@@ -72,6 +72,12 @@ pub fn Routes.search(
   }
 
   outermost
+}
+
+// Returns the scope to ask after one that doesn't take an effect.
+pub inline fn Routes.next(self, scope: Segment, effect: u32) -> SegmentId {
+  remembered = @recall(scope.memo, effect)
+  if remembered == outermost { scope.parent } else { remembered }
 }
 
 // Whether a scope's routes are good, if its parent is to be the scope that has `parent_memo`.

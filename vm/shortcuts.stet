@@ -3,9 +3,7 @@
 // A shortcut is only taken if the values that it would share or drop are numbers, so it has no
 // holders to count, and it can't fault. Any other request runs the clause's ops.
 
-import ./bytecode {
-  Bytecode, Op, Operand, Request, Routine, argument_slot, continuation_slot, state_slot,
-}
+import ./bytecode { Bytecode, Op, Operand, Routine, argument_slot, continuation_slot, state_slot }
 import ./clauses { Row, column_of }
 import ./relays { Filter }
 import ./source { Handler }
@@ -65,12 +63,12 @@ pub fn specialize(edit bytecode: Bytecode, handlers: [Handler], rows: [Row]) {
   }
 
   for edit op in bytecode.ops {
-    :perform(argument, site, effect, _) = op else continue
-    request = Request { argument, site, effect }
-    op = match starts[effect] {
-      :read if argument.mask == 0 => :perform_read(request)
+    :perform(request) = op else continue
+    is_constant = request.argument.mask == 0
+    op = match starts[request.effect] {
+      :read if is_constant => :perform_read(request)
       :write(_) => :perform_write(request)
-      :pause => :perform_pause(request)
+      :pause if is_constant => :perform_pause(request)
       :pause_with(_) => :perform_pause_with(request)
       :exit(_) => :perform_exit(request)
       else => continue

@@ -1,0 +1,177 @@
+// Runs an op that the machine's loop has left, because it may need memory or a search.
+
+part of machine
+
+// Returns the next op, which is the same one if all that it lacked was memory.
+fn Machine.run_rare(edit self, op: Op, address: Int, frame: Int) -> Cursor {
+  hint.no_inline()
+  at = @cursor(address, frame)
+  match op {
+    :pair(_, _, _) => {
+      @memory.grow_pairs()
+      at
+    }
+    :handle(_, _, _, body) | :tail_handle(_, _, _, body) => {
+      @memory.make_vacant(@routines[body].class)
+      at
+    }
+    :call(site, callee) => {
+      // A call doesn't say how many arguments it has, so this moves all that could be one.
+      top = @wait(at, site)
+      @start_above(top, callee, top + 1, @limit - top - 1)
+    }
+    :tail_call(frame_size, callee) => {
+      Routine { entry, extent, parameter_count, .. } = @routines[callee]
+      @start_above(frame, Callee { entry, extent }, frame + frame_size + 1, parameter_count)
+    }
+    :perform(request)
+        | :perform_read(request)
+        | :perform_write(request)
+        | :perform_pause(request)
+        | :perform_pause_with(request)
+        | :perform_exit(request) => {
+      @ask(address, @wait(at, request.site), @scope, request.effect, @value(at, request.argument))
+    }
+    :forward(argument, _, effect) =>
+      @ask(address, frame, @own_asker(at).requester, effect, @value(at, argument))
+    :resume(resumption, site) => @resume_any(at, @wait(at, site), resumption)
+    :tail_resume(resumption) => @resume_any(at, frame, resumption)
+    :capture(frame_size, routine) => @capture_late(at, frame_size, @routines[routine].extent)
+    :leave_scope => @leave_scope(@get(at, 0))
+    else => panic("the loop finishes every other op")
+  }
+}
+
+// Starts a callee on a new segment, whose result goes to `top`.
+fn Machine.start_above(edit self, top: Int, callee: Callee, arguments: Int, count: Int) -> Cursor {
+  frame = @push_segment(top, callee.extent)
+  @memory.stack.move_words(arguments, frame + 1, count)
+  Cursor { address: callee.entry, frame }
+}
+
+// Returns where a frame goes, which is `top` unless that needs a new segment.
+inline fn Machine.room_at(edit self, top: Int, extent: u32) -> Int {
+  if @has_room(top, extent) { top } else { @push_segment(top, extent) }
+}
+
+// Returns where the new segment's first frame goes.
+fn Machine.push_segment(edit self, top: Int, extent: u32) -> Int {
+  class = @memory.stack.class_above(@segment, extent)
+  @memory.make_vacant(class)
+  point = @memory.stack.begin(:segment, Point { segment: @segment, top }, class)
+  @switch_to(point.segment)
+  point.top
+}
+
+// Ends the running scope, whose body has returned.
+fn Machine.leave_scope(edit self, value: Word) -> Cursor {
+  Segment { row, state, parent, .. } = @memory.stack.segments[@scope]
+  @scope = parent
+  top = @pop_segment()
+  clause = clauses.find(@clauses, row, return_column) else {
+    @memory.release(state)
+    return @deliver(top, value)
+  }
+
+  at = @cursor(clause.entry, @room_at(top, clause.extent))
+  @set(at, 1, state)
+  @set(at, 2, value)
+  at
+}
+
+// Makes any request, which waits at `top`. `address` is the op to blame if it's unhandled.
+fn Machine.ask(
+  edit self,
+  address: Int,
+  top: Int,
+  requester: SegmentId,
+  effect: u32,
+  argument: Word,
+) -> Cursor {
+  var id = @search(@scope, effect)
+  if id == outermost {
+    fail @fault(address, :unhandled(@bytecode.effects[effect].name))
+  }
+
+  if @clause(id, effect).start is :relay(_) and word.is_number(argument) {
+    id = @past_relays(id, effect, argument)
+  }
+
+  asker = Asker { scope: id, requester }
+  (clause, state) = (@clause(id, effect), @memory.stack.segments[id].state)
+  if word.are_numbers(argument, state) {
+    match clause.start {
+      :read => return @answer(top, asker, state, state)
+      :write(value) => return @answer(top, asker, value, argument)
+      :pause => return @pause(top, asker)
+      :pause_with(pairing) => {
+        (first, second) = pairing.halves(word.of_continuation(id), argument, state)
+        if not @memory.pairs.has_vacant() { @memory.grow_pairs() }
+        return @deliver(@capture(top, asker), @memory.pair(first, second))
+      }
+      :exit(piece) => return @exit(top, asker, piece.value(argument, state))
+      :in_place | :captured | :relay(_) => {}
+    }
+  }
+
+  at = if clause.start.is_in_place() {
+    @start_in_place(@cursor(clause.entry, @room_at(top, clause.extent)), asker, argument)
+  } else {
+    start = @cursor(clause.entry, @room_at(@capture(top, asker), clause.extent))
+    @give_parameters(start, [word.of_continuation(id), state, argument])
+  }
+
+  more = @bytecode.effects[effect].argument_count - 1
+  if more > 0 and at.frame != top {
+    @memory.stack.move_words(top + argument_slot + 1, at.frame + argument_slot + 1, more)
+  }
+
+  at
+}
+
+// Returns the first scope, from `first` outward, whose clause has to run. If nothing takes the
+// request, that's the last relay, so that the fault is its own.
+fn Machine.past_relays(edit self, first: SegmentId, effect: u32, argument: Word) -> SegmentId {
+  hint.no_inline()
+  var id = first
+  while @clause(id, effect).start is :relay(filter) {
+    (last, is_passed) = filter.skip(@memory.stack.segments, id, argument)
+    if not is_passed { return last }
+    id = @search(@memory.stack.segments[last].parent, effect)
+    if id == outermost { return last }
+  }
+
+  id
+}
+
+inline fn Machine.clause(self, scope: SegmentId, effect: u32) -> Clause {
+  @clauses[@memory.stack.segments[scope].row + column_of(effect)]
+}
+
+// Returns the nearest scope that takes an effect, starting with `from`, or else `outermost`.
+inline fn Machine.search(edit self, from: SegmentId, effect: u32) -> SegmentId {
+  if clauses.has(@clauses, @memory.stack.segments[from].row, column_of(effect)) { return from }
+  id = @memory.routes.search(edit @memory.stack.segments, @clauses, from, effect)
+  @memory.check_size()
+  id
+}
+
+// Captures the continuation of a clause that has been running in place. Its frame moves down to
+// what's left of the stack.
+fn Machine.capture_late(edit self, at: Cursor, frame_size: u32, extent: u32) -> Cursor {
+  asker = @own_asker(at)
+  @set(at, continuation_slot, word.of_continuation(asker.scope))
+  frame = @room_at(@capture(at.frame, asker), extent)
+  @memory.stack.move_words(at.frame + 1, frame + 1, frame_size - 1)
+  Cursor { address: at.address + 1, frame }
+}
+
+inline fn Machine.resume_any(edit self, at: Cursor, top: Int, resumption: Resumption) -> Cursor {
+  (value, state) = (@value(at, resumption.value), @value(at, resumption.state))
+  @link(
+    top,
+    @memory.claim_continuation(@continuation(at, resumption.continuation), @scope),
+    value,
+    state,
+  )
+}
