@@ -1,6 +1,6 @@
 // Clauses that answer and resume, and so run in place.
 
-import effects { Builder, EffectId, FunctionId, Program, number }
+import effects { Builder, EffectId, Fault, FunctionId, Program, number }
 import ./helpers { asker, counter, holds_nothing, repeater, run_under, wrap }
 
 // Adds a function that adds up the answers to `times` requests.
@@ -35,6 +35,25 @@ test "nor does one that first puts its continuation in a variable" {
   body = summer(edit builder, next, 10)
   outcome = run_under(builder, handler, body)
   expect outcome.number() == 20 and outcome.statistics.continuations_captured == 0
+}
+
+test "a sum can be both the answer and the new state, and its overflow is the clause's" {
+  var builder = Builder()
+  (next, handler) = (builder.effect("next", 0), builder.handler("stepper"))
+  builder.on(handler, next, (edit f, request) => {
+    sum = f.add(request.state, number(1))
+    f.return_with(f.resume(request.continuation, sum, sum))
+  })
+
+  body = summer(edit builder, next, 3)
+  main = builder.function("main", 1, (edit f) => {
+    f.return_with(f.handle(handler, f.parameter(0), body, []))
+  })
+
+  program = Program(builder)
+  expect program.run(main, [10]).number() == 11 + 12 + 13
+  expect program.run(main, [(1 << 62) - 1]) fails Fault { name, cause: :overflow }
+    and name.contains("stepper")
 }
 
 test "a clause that sometimes answers captures only when it doesn't" {

@@ -23,7 +23,7 @@ pub fn is_answer(code: Code, flow: Flow, block: Size, at: Size) -> Bool {
 pub fn forwarded_state(code: Code, flow: Flow, block: Size, at: Size) -> Input? {
   (next_block, next) = try flow.after(code, block, at)
   answer = code.instructions[at].output()
-  [_, value, state] = code.instructions[next].inputs else never
+  [_, value, state] = code.instructions[next].inputs
   if value != :local(answer) or state == :local(answer) { return none }
   if is_answer(code, flow, next_block, next) { state } else { none }
 }

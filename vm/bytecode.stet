@@ -84,6 +84,7 @@ pub type Op =
   | step_less(Step, Slot, Address)
   | step_at_most(Step, Slot, Address)
   | step_return(Step)
+  | step_answer(Step, Operand)  // The sum is the answer, and the other is the state.
   | step_call(Slot, Slot, i8, Site, Callee)
   | add_return(Slot, Slot)
   | add_jump(Slot, Slot, Slot, Match)

@@ -4,7 +4,7 @@
 // it is, so a jump may still go there, and a fault still has its own address.
 
 import arrays
-import ./bytecode { Address, Match, Op, Slot, Step, Ways }
+import ./bytecode { Address, Match, Op, Operand, Slot, Step, Ways }
 import ./word { Kind }
 
 pub fn fuse(edit ops: [Op]) {
@@ -54,6 +54,7 @@ fn after_add_small(to: Slot, a: Slot, n: i16, next: Op) -> Op? {
     :jump_if_less(tested, limit, target) if tested == to => :step_less(step, limit, target)
     :jump_if_at_most(tested, limit, target) if tested == to => :step_at_most(step, limit, target)
     :return_with(value) if value == to => :step_return(step)
+    :answer(value, state) if value == Operand.of_slot(to) => :step_answer(step, state)
     :call(site, callee) => :step_call(to, a, try i8.of(n), site, callee)
     else => none
   }

@@ -144,6 +144,8 @@ inline fn Machine.execute(edit self, ops: [Op], entry: Int, frame: Int) -> Curso
       :step_at_most(step, b, target) =>
         at.advanced().jump_if(@step(at, step) <= @number(at.advanced(), b), target)
       :step_return(step) => @deliver(at.frame, @add_small(at, step.from, step.by))
+      :step_answer(step, state) =>
+        @answer(at.frame, @own_asker(at), @step(at, step), @value(at, state))
       :step_call(to, a, n, site, callee) => {
         next = @put(at, to, @add_small(at, a, n))
         @call(next, site, callee) else return next

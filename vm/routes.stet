@@ -24,12 +24,12 @@ data Memo { stamp: Int = 0, parent_stamp: Int? = none }
 
 data Route { effect: u32, scope: SegmentId }
 
-const unknown = Route { effect: 0, scope: outermost }
+const unknown = Route { effect: u32.max_value(), scope: outermost }
 
 pub type Routes {
-  width: Size,
+  width: u8,
 
-  // The first is `no_memo`, which has no places. These stay empty until a memo is needed.
+  // The first is `no_memo`, which knows nothing. These stay empty until a memo is needed.
   memos: List<Memo> = [],
   places: List<Route> = [],
   vacant: List<MemoId> = [],
@@ -37,7 +37,7 @@ pub type Routes {
 }
 
 pub fn Routes.new(effect_count: Size) -> Routes {
-  Routes { width: min(1 << max(effect_count - 1, 0).bit_width(), widest_memo) }
+  Routes { width: u8(min(1 << max(effect_count - 1, 0).bit_width(), widest_memo)) }
 }
 
 pub fn Routes.bytes(self) -> Int { 24 * @memos.size + 8 * @places.size }
@@ -56,7 +56,7 @@ pub fn Routes.search(
     found = if clauses.has(table, scope.row, column_of(effect)) {
       id
     } else {
-      @recall(scope.memo, effect)
+      @recall(scope.memo, effect, outermost)
     }
 
     if found != outermost {
@@ -76,8 +76,7 @@ pub fn Routes.search(
 
 // Returns the scope to ask after one that doesn't take an effect.
 pub inline fn Routes.next(self, scope: Segment, effect: u32) -> SegmentId {
-  remembered = @recall(scope.memo, effect)
-  if remembered == outermost { scope.parent } else { remembered }
+  @recall(scope.memo, effect, scope.parent)
 }
 
 // Whether a scope's routes are good, if its parent is to be the scope that has `parent_memo`.
@@ -92,10 +91,13 @@ pub inline fn Routes.forget(edit self, edit memo: MemoId) {
   @vacant.push(replace(edit memo, no_memo))
 }
 
-inline fn Routes.recall(self, memo: MemoId, effect: u32) -> SegmentId {
-  if memo == no_memo { return outermost }
-  route = @places[@place_of(memo, effect)]
-  if route.effect == effect { route.scope } else { outermost }
+inline fn Routes.recall(self, memo: MemoId, effect: u32, otherwise: SegmentId) -> SegmentId {
+  place = @place_of(memo, effect)
+  if place < @places.size and @places[place].effect == effect {
+    @places[place].scope
+  } else {
+    otherwise
+  }
 }
 
 // Tells a route to each scope from `from` out to `last`, which knows it already.
@@ -130,10 +132,10 @@ fn Routes.memo_of(edit self, edit scope: Segment) -> MemoId {
 
 fn Routes.grow(edit self) -> MemoId {
   @memos.grow_to(max(@memos.size, 1) + 1, Memo {})
-  @places.grow_by(@width, unknown)
+  @places.grow_to(@memos.size * @width, unknown)
   u32(@memos.size - 1)
 }
 
 inline fn Routes.place_of(self, memo: MemoId, effect: u32) -> Int {
-  (Int(memo) - 1) * @width + (Int(effect) & (@width - 1))
+  Int(memo) * Int(@width) + (Int(effect) & (Int(@width) - 1))
 }
