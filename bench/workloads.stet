@@ -97,8 +97,13 @@ fn Kit.calling(edit self) -> FunctionId {
 
 // The callee needs more room than a first segment has, for a call that it never makes.
 fn Kit.crossing(edit self) -> FunctionId {
-  wide = @builder.function("wide", 40, (edit f) => f.return_with(number(0)))
+  wide = @builder.function("wide", 40, (edit f) => {
+    keep_from_inlining(edit f)
+    f.return_with(number(0))
+  })
+
   next = @builder.function("next", 1, (edit f) => {
+    keep_from_inlining(edit f)
     count = f.add(f.parameter(0), number(1))
     f.when(:less(count, number(0)), (edit then) => then.call(wide, List.filled(40, count)))
     f.return_with(count)
