@@ -71,7 +71,13 @@ pub type Stack {
   pub readonly in_use: Int = 0,
 }
 
-pub fn Stack.new() -> Stack { Stack { words: List.filled(window, 0) } }
+// There's room for a few small segments, so that a short run never moves its words.
+pub fn Stack.new() -> Stack {
+  var words = List<Word>()
+  words.reserve(window + 64)
+  words.grow_by(window, 0)
+  Stack { words }
+}
 
 pub fn Stack.bytes(self) -> Int { 8 * (@words.size - window) + 48 * @segments.size }
 
