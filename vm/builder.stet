@@ -30,7 +30,7 @@ pub fn Builder.define<E>(edit self, id: FunctionId, write: fn(edit Body) fails B
   declared = @source.functions.get(id.index)
     else fail BuildError { name: "a definition", mistake: :foreign_name }
 
-  if not declared.packed.is_empty() { fail declared.error(:defined_twice) }
+  if declared.packed is not none { fail declared.error(:defined_twice) }
   var body = Body(id.index, declared)
   write(edit body)
   @source.functions[id.index] = @checked(declared, body)

@@ -7,10 +7,15 @@ fn mistake_in(write: fn(edit Body) fails BuildError) -> Mistake? {
   none
 }
 
+fn recorded(builder: Builder, id: FunctionId) -> List<Instruction> {
+  packed = builder.source.functions[id.index].packed else return []
+  packed.unpack().instructions
+}
+
 test "calls are recorded as instructions, in order" {
   var builder = Builder()
-  _ = builder.function("f", 1, (edit f) => f.return_with(f.add(f.parameter(0), number(2))))
-  expect packing.unpack(builder.source.functions[0].packed).instructions == [
+  id = builder.function("f", 1, (edit f) => f.return_with(f.add(f.parameter(0), number(2))))
+  expect recorded(builder, id) == [
     Instruction {
       action: :compute(:add),
       inputs: [:local(0), :number(2), :unused],
@@ -69,7 +74,7 @@ test "a call that's refused leaves none of its arguments behind" {
     f.return_with(good)
   })
 
-  expect packing.unpack(builder.source.functions[id.index].packed).instructions.size == 1
+  expect recorded(builder, id).size == 1
 }
 
 test "a function is defined once" {

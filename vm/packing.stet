@@ -8,8 +8,11 @@ import leb128
 import ./source { Action, Arithmetic, Code, Comparison, Instruction, Test }
 import ./word { Kind }
 
+// Only `pack` writes the bytes, so reading can trust them.
+pub type Packed { bytes: List<u8> }
+
 // Origins aren't kept.
-pub fn pack(code: Code) -> List<u8> {
+pub fn pack(code: Code) -> Packed {
   var bytes = List<u8>()
   bytes.reserve(8 * code.instructions.size)
   for count in [code.instructions.size, code.parameter_count, code.local_count, code.label_count] {
@@ -39,16 +42,16 @@ pub fn pack(code: Code) -> List<u8> {
   }
 
   bytes.shrink_to_fit()
-  bytes
+  Packed { bytes }
 }
 
-pub fn instruction_count(bytes: [u8]) -> Size {
-  var reader = Reader { bytes }
-  if bytes.is_empty() { 0 } else { reader.next() }
+pub fn Packed.instruction_count(self) -> Size {
+  var reader = Reader { bytes: @bytes }
+  reader.next()
 }
 
-pub fn unpack(bytes: [u8]) -> Code {
-  var reader = Reader { bytes }
+pub fn Packed.unpack(self) -> Code {
+  var reader = Reader { bytes: @bytes }
   var code = Code {
     instructions: List.filled(reader.next(), Instruction { action: :set }),
     parameter_count: reader.next(),

@@ -22,5 +22,5 @@ test "any code is unpacked as it was" (
     instructions: parts.map(((action, inputs, outputs)) => well_formed(action, inputs, outputs)),
   }
 
-  expect unpack(pack(code)) == code
+  expect pack(code).unpack() == code
 }

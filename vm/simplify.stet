@@ -4,7 +4,7 @@ import ./copies
 import ./flow { Flow }
 import ./inlining
 import ./jumps
-import ./packing
+import ./packing { Packed }
 import ./source { BuildError, Code, Function }
 
 pub data Analyzed { code: Code, flow: Flow }
@@ -16,7 +16,7 @@ const most_rounds = 4
 const largest_inlined = 32
 
 // A function that's small enough to inline is simplified when it's first called, and kept packed.
-type Callee = unseen | kept | inlined(packed: List<u8>, is_recursive: Bool)
+type Callee = unseen | kept | inlined(packed: Packed, is_recursive: Bool)
 
 pub type Simplifier { functions: [Function], callees: List<Callee> }
 
@@ -39,11 +39,12 @@ pub fn Simplifier.simplified(edit self, index: Size) -> Analyzed fails BuildErro
 fn Simplifier.code_to_inline(edit self, callee: Size, caller: Size) -> Code? {
   if @callees[callee] is :unseen { @callees[callee] = prepare(@functions[callee], callee) }
   :inlined(packed, is_recursive) = @callees[callee] else return none
-  if is_recursive and callee != caller { none } else { packing.unpack(packed) }
+  if is_recursive and callee != caller { none } else { packed.unpack() }
 }
 
 fn prepare(function: Function, index: Size) -> Callee {
-  if packing.instruction_count(function.packed) > largest_inlined { return :kept }
+  packed = function.packed else return :kept
+  if packed.instruction_count() > largest_inlined { return :kept }
 
   // One that's malformed is refused when its own turn comes.
   var analyzed = with_loops(function, index) catch _ { return :kept }
@@ -88,8 +89,8 @@ fn Analyzed.straighten(edit self) {
 
 // Returns the code that can be reached, unless the function is malformed.
 pub fn checked(function: Function) -> Analyzed fails BuildError {
-  if function.packed.is_empty() { fail function.error(:never_defined) }
-  var code = packing.unpack(function.packed)
+  packed = function.packed else fail function.error(:never_defined)
+  var code = packed.unpack()
   if not drop_unreachable(edit code) { fail function.error(:missing_return) }
   drop_needless_sets(edit code)
   flow = Flow(code)

@@ -1,6 +1,7 @@
 // A program as the builder records it, before it's compiled. Locals, labels, functions,
 // effects and handlers are referred to by number.
 
+import ./packing { Packed }
 import ./word { Kind, Number }
 
 pub type Input = local(Size) | number(Number) | unused
@@ -44,12 +45,12 @@ pub data Code {
   instructions: List<Instruction> = [],
 }
 
-// The code is packed (see packing.stet), and is empty until the function has some instructions.
+// `packed` is none until the function has some instructions.
 pub data Function {
   name: Text,
   parameter_count: Size,
   is_clause: Bool = false,
-  packed: List<u8> = [],
+  packed: Packed? = none,
 }
 
 pub data Effect { name: Text, argument_count: Size }
