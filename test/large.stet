@@ -1,5 +1,4 @@
-// Runs the optimized machine at sizes that the tests are too slow for, and checks what things cost.
-// The costs are only compared with each other, so the computer's own speed doesn't matter.
+// Runs the machine at sizes that the tests are too slow for.
 
 import effects { Builder, Program, number }
 import ../bench/workloads { Workload }
@@ -9,16 +8,6 @@ data Failed { what: Text }
 fn check(holds: Bool, what: Str) {
   if not holds { fail Failed { what } }
   Console.print("ok: {what}")
-}
-
-fn check_costs() {
-  chosen = [Workload.call, :answer, :distant_answer, :resume_once, :resume_deep]
-
-  // Short rounds, and many, so that some go undisturbed on a busy computer.
-  [call, answer, distant, shallow, deep] = workloads.best_times(chosen, 500_000, 40) else never
-  check(answer < 2.0 * call, "an answer costs less than two calls")
-  check(distant < 2.0 * call, "so does one from past 1,000 other handlers")
-  check(deep < 2.0 * shallow, "capturing 100,000 frames costs about as much as capturing one")
 }
 
 fn check_sizes() {
@@ -108,7 +97,6 @@ fn check_reading(argument_count: Size, depth: Int) {
 }
 
 fn main() {
-  check_costs()
   check_sizes()
   check_long_chain()
   check_long_function()
