@@ -3,7 +3,6 @@
 // A fused op does its own work and the next one's, and then skips that one. The next op stays where
 // it is, so a jump may still go there, and a fault still has its own address.
 
-import arrays
 import ./bytecode { Address, Match, Op, Operand, Slot, Step, Ways }
 import ./word { Kind }
 
@@ -71,9 +70,15 @@ fn match_of(slot: Slot, op: Op) -> Match? {
 fn splitting_jump(ops: [Op], at: Size) -> Op? {
   (:jump_if_kind(kind, slot, target) | :jump_unless_kind(kind, slot, target)) =
     ops[at] else return none
-  is_wanted = ops[at] is :jump_if_kind(_, _, _)
-  next =
-    arrays.map(Kind.all, each => if (each == kind) == is_wanted { target } else { u32(at + 1) })
+  (if_kind, otherwise) = if ops[at] is :jump_if_kind(_, _, _) {
+    (target, u32(at + 1))
+  } else {
+    (u32(at + 1), target)
+  }
+
+  // Where each kind of value goes.
+  var next = [otherwise; 3]
+  next[Int(kind)] = if_kind
   :split(first, second, from) = ops[next[Int(Kind.pair)]] else return none
   if from != slot { return none }
   :jump_splitting(first, second, from, Ways {

@@ -3,7 +3,6 @@
 // A handler's body starts on a segment that's only as large as it's likely to need, since there may
 // be very many of them. A stack that outgrows that doubles, so a deep one has few links.
 
-import arrays
 import ./bytecode { Bytecode }
 import ./source { Handler }
 
@@ -21,9 +20,14 @@ const most_spare = 32
 
 pub type SizeClass = u8 where it < class_count
 
-const sizes: [Int; class_count] = arrays.filled_by(class => {
-  if class < fine_classes { 2 * (class + 1) } else { 128 << (class - fine_classes) }
-})
+const sizes = all_sizes()
+
+fn all_sizes() -> [Int; class_count] {
+  var words = [0; class_count]
+  for class in 0..fine_classes { words[class] = 2 * (class + 1) }
+  for class in fine_classes..class_count { words[class] = 128 << (class - fine_classes) }
+  words
+}
 
 pub inline fn size_of(class: SizeClass) -> Int { sizes[class] }
 
