@@ -7,7 +7,7 @@ None.
 2. A handler's own requests go outward, never to itself or to a handler inside it.
 3. Each resumption starts with the locals exactly as they were captured, whatever the others did.
 4. My segments are copied only when the paused work could still be resumed again.
-5. A handler that simply answers and resumes costs about as much as a call.
+5. A handler that simply answers and resumes costs about as much as a call that isn't inlined.
 6. Work that can never be resumed gives its memory back.
 7. Overflow, a value of the wrong kind or a malformed function is reported to me, and never gives a
    wrong answer.
@@ -37,5 +37,8 @@ None.
 - Building and compiling have no limit on memory. If they, or a run with no `max_bytes`, need more
   than the computer has, the host stops as it would for any other allocation.
 - A continuation that's returned to the host can't be resumed there.
-- With more than 64 effects, those declared a multiple of 64 apart share a remembered route, so
-  taking turns between two of them searches for the handler each time.
+- A run's statistics count what the machine did with the compiled program. Inlining can save a
+  capture or a segment, so they aren't a count of the instructions as written.
+- The route to a handler is remembered if it's more than three handlers out. With more than 64
+  effects, those declared a multiple of 64 apart share a remembered route, so taking turns between
+  two of them searches for the handler each time.
