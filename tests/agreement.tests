@@ -18,9 +18,12 @@ data Names {
   distant: List<FunctionId> = [],
 }
 
-// The seed decides the shape of each frame, which mustn't affect the result.
-fn run_on_machine(script: Script, seed: u64) -> Outcome {
-  var builder = Builder(), rng = random.new(seed)
+// How the frames are shaped, which mustn't affect the result. `wide_share` is the chance that a
+// function which isn't plain has about as many locals as an op can name, or more.
+data Shaping { seed: u64, wide_share: F64 = 0.04 }
+
+fn run_on_machine(script: Script, shaping: Shaping) -> Outcome {
+  var builder = Builder(), rng = random.new(shaping.seed)
   var names = Names {
     functions: List.filled_by(script.function_count, index => {
       builder.declare("function {index}", script.code[index].parameter_count)
@@ -54,7 +57,7 @@ fn run_on_machine(script: Script, seed: u64) -> Outcome {
     code = script.code[index]
     builder.define(id, (edit f) => {
       parameters = List.filled_by(code.parameter_count, at => f.parameter(at))
-      write_code(edit f, edit rng, names, code, parameters)
+      write_code(edit f, edit rng, shaping.wide_share, names, code, parameters)
     })
   }
 
@@ -63,35 +66,42 @@ fn run_on_machine(script: Script, seed: u64) -> Outcome {
       code = script.code[clause else continue]
       builder.on(names.handlers[index], names.effects[effect], (edit f, request) => {
         parameters = [request.continuation, request.state] + request.arguments
-        write_code(edit f, edit rng, names, code, parameters)
+        write_code(edit f, edit rng, shaping.wide_share, names, code, parameters)
       })
     }
 
     on_return = script.code[handler.on_return else continue]
     builder.on_return(names.handlers[index], (edit f, state, value) => {
-      write_code(edit f, edit rng, names, on_return, [state, value])
+      write_code(edit f, edit rng, shaping.wide_share, names, on_return, [state, value])
     })
   }
 
   Program(builder).run(names.functions[0])
 }
 
-fn write_code(edit f: Body, edit rng: Rng, names: Names, code: Code, take locals: List<Operand>) {
+fn write_code(
+  edit f: Body,
+  edit rng: Rng,
+  wide_share: F64,
+  names: Names,
+  code: Code,
+  take locals: List<Operand>,
+) {
   // Plain code stays short enough to be inlined.
   is_plain = rng.chance(0.5)
   if not is_plain and rng.chance(0.5) { widen_frame(edit f, rng.below(32)) }
 
-  // These are read at some returns, so they push the other locals to higher slots. Some go past the
-  // slots that a link can describe, and some past those that an op can name.
+  // These are checked at some returns, so they push the other locals to higher slots. Some go past
+  // the slots that a link can describe, and some past those that an op can name.
   ballast_size = if is_plain {
     0
-  } else if rng.chance(0.04) {
-    240 + rng.below(20)
+  } else if rng.chance(wide_share) {
+    240 + rng.below(if rng.chance(0.7) { 20 } else { 60 })
   } else {
     rng.below(14)
   }
 
-  ballast = List.filled_by(ballast_size, _ => f.variable(number(0)))
+  ballast = Ballast(edit f, ballast_size, rng.chance(0.5))
 
   // A constant takes room past the frame, which would hide another instruction's need for it.
   var factor = number(31), modulus = number(10_007)
@@ -139,14 +149,34 @@ fn write_code(edit f: Body, edit rng: Rng, names: Names, code: Code, take locals
         f.jump_if(condition(comparison, given[0], given[1]), labels[target])
       :jump(target) => f.jump(labels[target])
       :return_with(_) => {
-        if rng.chance(0.5) {
-          for local in ballast { _ = f.add(local, local) }
-        }
-
+        if rng.chance(0.5) { ballast.check(edit f) }
         f.return_with(given[0])
       }
     }
   }
+}
+
+// Locals that hold the numbers from 1 up, each in a pair if `is_boxed`.
+data Ballast { locals: List<Operand>, is_boxed: Bool }
+
+fn Ballast.new(edit f: Body, size: Int, is_boxed: Bool) -> Ballast {
+  locals = List.filled_by(size, at => {
+    if is_boxed { f.pair(number(at + 1), number(0)) } else { f.variable(number(at + 1)) }
+  })
+
+  Ballast { locals, is_boxed }
+}
+
+// Stops the run at a fault that the model doesn't have, unless the numbers add up as they did.
+fn Ballast.check(self, edit f: Body) {
+  size = @locals.size
+  if size == 0 { return }
+  var sum = number(0)
+  for local in @locals {
+    sum = f.add(sum, if @is_boxed { f.split(local).0 } else { local })
+  }
+
+  f.when(:not_equal(sum, number(size * (size + 1) / 2)), (edit then) => { _ = then.split(sum) })
 }
 
 fn target_of(step: Step) -> Int? {
@@ -191,7 +221,7 @@ fn are_alike(outcome: Outcome, got: Value, plain: Model, wanted: model.Value, de
 
 // Returns the machine's outcome, or none if the model found the program too long to compare.
 fn compare(seed: u64) -> Outcome? {
-  compare_script(scripts.random_script(seed), seed) catch Stop(stop) {
+  compare_script(scripts.random_script(seed), Shaping { seed }) catch Stop(stop) {
     expect stop == :out_of_fuel
     return none
   }
@@ -219,11 +249,11 @@ fn stop_for(cause: Cause) -> Stop? {
 
 // If the model stops at a fault, the machine has to as well, in the same function, and then this
 // fails with that stop.
-fn compare_script(script: Script, seed: u64) -> Outcome {
+fn compare_script(script: Script, shaping: Shaping) -> Outcome {
   var plain = Model(script)
   wanted = plain.run(3000) catch stop {
     if stop != :out_of_fuel {
-      expect run_on_machine(script, seed) fails Fault { name, cause }
+      expect run_on_machine(script, shaping) fails Fault { name, cause }
         and stop_for(cause) == stop
         and name == name_of(script, plain.running)
     }
@@ -231,7 +261,7 @@ fn compare_script(script: Script, seed: u64) -> Outcome {
     fail stop
   }
 
-  outcome = run_on_machine(script, seed)
+  outcome = run_on_machine(script, shaping)
   expect are_alike(outcome, outcome.value(), plain, wanted, 8)
   expect outcome.statistics.continuations_copied <= plain.resumed_while_held
 
@@ -264,7 +294,9 @@ test "a careless program gets the model's result or its fault, and never panics"
   set_time_limit(120s)
   var stops = List<Stop>()
   for seed in 0..500 {
-    _ = compare_script(scripts.careless_script(u64(seed)), u64(seed)) catch Stop(stop) {
+    _ = compare_script(scripts.careless_script(u64(seed)), Shaping {
+      seed: u64(seed),
+    }) catch Stop(stop) {
       stops.push(stop)
     }
   }
@@ -274,14 +306,16 @@ test "a careless program gets the model's result or its fault, and never panics"
 }
 
 test "a program of short functions and clauses gets the model's result or its fault" (seed: u64) {
-  _ = compare_script(idioms.idiomatic_script(seed), seed) catch Stop(_) {}
+  _ = compare_script(idioms.idiomatic_script(seed), Shaping { seed }) catch Stop(_) {}
 }
 
 test "so do two thousand fixed ones, which end in every way" {
   set_time_limit(120s)
   var stops = List<Stop>()
   for seed in 0..2000 {
-    _ = compare_script(idioms.idiomatic_script(u64(seed)), u64(seed)) catch Stop(stop) {
+    _ = compare_script(idioms.idiomatic_script(u64(seed)), Shaping {
+      seed: u64(seed),
+    }) catch Stop(stop) {
       stops.push(stop)
     }
   }
@@ -290,4 +324,16 @@ test "so do two thousand fixed ones, which end in every way" {
   for fault in [Stop.wrong_kind, :overflow, :division_by_zero] {
     expect stops.count(stop => stop == fault) > 10
   }
+}
+
+test "so do programs in which half of the frames are wide" {
+  set_time_limit(120s)
+  var finished = 0
+  for seed in u64(0)..120 {
+    script = if seed % 2 == 0 { scripts.random_script(seed) } else { idioms.idiomatic_script(seed) }
+    _ = compare_script(script, Shaping { seed, wide_share: 1.0 }) catch Stop(_) { continue }
+    finished += 1
+  }
+
+  expect finished > 60
 }
