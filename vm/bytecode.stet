@@ -20,7 +20,8 @@ pub type Small = i32
 
 // A slot, or the word of a tiny number. Either is read as `(frame[slot] & mask) | number`, which
 // needs no branch.
-pub data Operand { slot: Slot, mask: i8, number: i8 }
+pub type Operand { pub readonly slot: Slot, pub readonly mask: i8, pub readonly number: i8 }
+  claim (@mask == 0 and @slot == 0) or (@mask == -1 and @number == 0)
 
 pub fn Operand.of_slot(slot: Slot) -> Operand { Operand { slot, mask: -1, number: 0 } }
 

@@ -4,6 +4,8 @@
 part of machine
 
 inline fn Machine.call(edit self, at: Cursor, site: Site, callee: Callee) -> Cursor? {
+  claim (old self).state_at(at).has_called(@state_at(result else at), site, callee)
+
   top = @wait(at, site)
   if @has_room(top, callee.extent) { @cursor(callee.entry, top) } else { none }
 }
@@ -25,6 +27,9 @@ inline fn Machine.wait(edit self, at: Cursor, site: Site) -> Int {
 
 // Continues the frame that waits below `top`.
 inline fn Machine.deliver(edit self, top: Int, value: Word) -> Cursor {
+  claim if value % 2 == 0 { @memory.stack.segments == old @memory.stack.segments }
+  claim @state_at(result).continues(old @memory.stack.words[top], top, value)
+
   link = Link(@memory.stack.words[top])
   at = @cursor(link.next(), top - link.site().frame_size())
   @set(at, link.site().result_slot(), value)
@@ -160,6 +165,9 @@ inline fn Machine.own_asker(self, at: Cursor) -> Asker { Asker.of(@get(at, conti
 
 // Answers a request that waits at `top`, and hasn't been captured.
 inline fn Machine.answer(edit self, top: Int, asker: Asker, value: Word, state: Word) -> Cursor {
+  claim @state_at(result).continues(old @memory.stack.words[top], top, value)
+  claim if value % 2 == 0 { @memory.stack.segments[asker.scope].state == state }
+
   @memory.stack.segments[asker.scope].state = state
   @scope = asker.requester
   @deliver(top, value)

@@ -5,6 +5,7 @@
 // are also where a constant goes if it doesn't fit in its op.
 
 import ./bytecode { Op, Operand, Slot, window }
+import ./meaning { State }
 import ./slots { Layout }
 import ./source { Code, Input }
 import ./word
@@ -122,6 +123,10 @@ pub inline fn move(edit ops: List<Op>, to: Size, from: Size) {
 }
 
 fn tiny(input: Input) -> Operand? {
+  claim if input is :number(n) and result is some(operand) {
+    every state: State { state.value(operand) == 2 * n }
+  }
+
   match input {
     :number(number) => Operand.of_number(try i8.of(word.of_number(number)))
     :local(_) => none

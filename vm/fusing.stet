@@ -4,20 +4,40 @@
 // it is, so a jump may still go there, and a fault still has its own address.
 
 import ./bytecode { Address, Match, Op, Operand, Slot, Step, Ways }
+import ./meaning { State }
 import ./word { Kind }
 
 pub fn fuse(edit ops: [Op]) {
-  // Going forward means that each op is fused with a plain one.
-  for at in 0..ops.size - 1 {
-    if fused(ops[at], ops[at + 1]) is some(op) { ops[at] = op }
-  }
-
+  fuse_neighbors(edit ops)
   for at in 0..ops.size {
     if splitting_jump(ops, at) is some(op) { ops[at] = op }
   }
 }
 
+fn fuse_neighbors(edit ops: [Op]) {
+  claim every at in 0..ops.size {
+    ops[at] == (old ops)[at]
+      or (at + 1 < ops.size and does_both(ops[at], (old ops)[at], (old ops)[at + 1]))
+  }
+
+  // Going forward means that each op is fused with a plain one.
+  for at in 0..ops.size - 1 {
+    if fused(ops[at], ops[at + 1]) is some(op) { ops[at] = op }
+  }
+}
+
+// Whether an op means the same as two others in turn, whatever the slots hold.
+spec fn does_both(op: Op, first: Op, second: Op) -> Bool {
+  opaque
+  every state: State {
+    wanted = state.meaning_of_both(first, second)
+    if state.has(1) and wanted is not :unspecified { state.meaning_of(op) == wanted }
+  }
+}
+
 inline fn fused(op: Op, next: Op) -> Op? {
+  claim if result is some(both) { does_both(both, op, next) }
+
   match op {
     :add_small(to, a, n) => after_add_small(to, a, try i16.of(n), next)
     :add(to, a, b) if next == :return_with(to) => :add_return(a, b)

@@ -54,6 +54,10 @@ fn Site.with_bits(self, bits: u32) -> Site { Site(u32(self) | bits) }
 
 // `own` is the link in slot 0 of the frame that waits.
 pub inline fn Link.new(site: Site, next: Address, own: Link) -> Link {
+  claim result.next() == next by bits
+  claim result.site().frame_size() == site.frame_size() by bits
+  claim result.site().result_slot() == site.result_slot() by bits
+
   Link(Int.wrap((u64(next) << 32) | u32(site)) | (Int(own) & holds))
 }
 

@@ -5,6 +5,7 @@ import ./bytecode {
   Address, Bytecode, Callee, LargeFrame, Op, Operand, Origin, Request, Resumption, Routine, Slot,
   Small, argument_slot,
 }
+import ./choosing
 import ./clauses { Clause, Row }
 import ./flow { Flow }
 import ./frames { Frame }
@@ -301,48 +302,20 @@ fn Lowering.emit_test(edit self, tested: Test, inputs: [Input], mark: Address) {
 
 fn Lowering.emit_arithmetic(edit self, arithmetic: Arithmetic, to: Slot, a: Input, b: Input) {
   left = @in_slot(a, 0)
-  if arithmetic == :add and small(b) is some(n) { return @emit(:add_small(to, left, n)) }
-  if arithmetic == :subtract and small(b) is some(n) { return @emit(:add_small(to, left, -n)) }
+  if b is :number(n) and choosing.compute_with_number(arithmetic, to, left, n) is some(op) {
+    return @emit(op)
+  }
 
-  right = @in_slot(b, 1)
-  @emit(match arithmetic {
-    :add => :add(to, left, right)
-    :subtract => :subtract(to, left, right)
-    :multiply => :multiply(to, left, right)
-    :divide => :divide(to, left, right)
-    :remainder => :remainder(to, left, right)
-  })
+  @emit(choosing.compute(arithmetic, to, left, @in_slot(b, 1)))
 }
 
 fn Lowering.emit_comparison(edit self, comparison: Comparison, a: Input, b: Input, mark: Address) {
   left = @in_slot(a, 0)
-  if small(b) is some(n) {
-    // Numbers are even words, so n + 1 lies between n and the next number.
-    return @emit(match comparison {
-      :less => :jump_if_below(left, n, mark)
-      :at_most => :jump_if_below(left, n + 1, mark)
-      :greater => :jump_if_above(left, n, mark)
-      :at_least => :jump_if_above(left, n - 1, mark)
-      :equal => :jump_if_is(left, n, mark)
-      :not_equal => :jump_if_is_not(left, n, mark)
-    })
+  if b is :number(n) and choosing.compare_with_number(comparison, left, n, mark) is some(op) {
+    return @emit(op)
   }
 
-  right = @in_slot(b, 1)
-  @emit(match comparison {
-    :less => :jump_if_less(left, right, mark)
-    :at_most => :jump_if_at_most(left, right, mark)
-    :greater => :jump_if_less(right, left, mark)
-    :at_least => :jump_if_at_most(right, left, mark)
-    :equal => :jump_if_equal(left, right, mark)
-    :not_equal => :jump_if_not_equal(left, right, mark)
-  })
-}
-
-// Returns a number's word if it fits in an op, even when it's negated or changed by 1.
-fn small(input: Input) -> Small? {
-  :number(number) = input else return none
-  if -(1 << 30) < number < 1 << 30 { i32(word.of_number(number)) } else { none }
+  @emit(choosing.compare(comparison, left, @in_slot(b, 1), mark))
 }
 
 // Describes the frame as it waits for an instruction, which `holding` has moved past.

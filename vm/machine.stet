@@ -10,8 +10,10 @@ import ./bytecode {
 import ./clauses { Clause, Row, column_of, return_column }
 import ./fault { Cause, Fault }
 import ./links { Link, Site }
+import ./meaning { State, calculate }
 import ./memory { Memory }
 import ./routes { no_memo }
+import ./source { Arithmetic }
 import ./stack { Point, Segment, SegmentId, outermost }
 import ./word { Kind, Word }
 
@@ -51,8 +53,9 @@ pub fn Machine.run(edit self, routine: Routine, arguments: [Word]) -> Word fails
   var at = Cursor { address: routine.entry, frame: start.top }
   loop {
     at = @execute(ops, at.address, at.frame)
-    if ops[at.address] is :halt { break }
-    at = @run_rare(ops[at.address], at.address, at.frame)
+
+    // Reading the op here, and not in `run_rare`, would cost an instruction for every op.
+    at = @run_rare(at.address, at.frame) else break
   }
 
   @memory.free_segment(@segment)
@@ -69,132 +72,162 @@ inline fn Machine.execute(edit self, ops: [Op], entry: Int, frame: Int) -> Curso
     // This is why reading or writing a slot needs no test of its own.
     invariant 0 <= at.frame and at.frame + window <= @memory.stack.words.size
 
-    at = match ops[at.address] {
-      :load(to, value) => @put(at, to, value)
-      :move(to, from) => @put(at, to, @get(at, from))
-      :load_far(to, value) => {
-        @memory.stack.words[at.frame + to] = value
-        at.advanced()
-      }
-      :move_far(to, from) => {
-        @memory.stack.words[at.frame + to] = @memory.stack.words[at.frame + from]
-        at.advanced()
-      }
-      :slide(distance) => @cursor(at.address + 1, at.frame + distance)
-      :add(to, a, b) => @put(at, to, @compute(at, a, @get(at, b), word.add))
-      :add_small(to, a, n) => @put(at, to, @add_small(at, a, n))
-      :subtract(to, a, b) => @put(at, to, @compute(at, a, @get(at, b), word.subtract))
-      :multiply(to, a, b) => @put(at, to, @compute(at, a, @get(at, b), word.multiply))
-      :divide(to, a, b) => @put(at, to, @compute(at, a, @divisor(at, b), word.divide))
-      :remainder(to, a, b) => @put(at, to, @compute(at, a, @divisor(at, b), word.remainder))
-      :retain(slot) => {
-        @memory.retain(@get(at, slot))
-        at.advanced()
-      }
-      :release(slot) => {
-        @memory.release(@get(at, slot))
-        at.advanced()
-      }
-      :pair(to, a, b) => {
-        if not @memory.pairs.has_vacant() { return at }
-        @put(at, to, @memory.pair(@value(at, a), @value(at, b)))
-      }
-      :split(first, second, from) => @put_halves(at, first, second, @memory.split(@pair(at, from)))
-      :jump(target) => at.jump_if(true, target)
-      :jump_if_less(a, b, target) => at.jump_if(@number(at, a) < @number(at, b), target)
-      :jump_if_at_most(a, b, target) => at.jump_if(@number(at, a) <= @number(at, b), target)
-      :jump_if_equal(a, b, target) => at.jump_if(@number(at, a) == @number(at, b), target)
-      :jump_if_not_equal(a, b, target) => at.jump_if(@number(at, a) != @number(at, b), target)
-      :jump_if_below(a, n, target) => at.jump_if(@number(at, a) < n, target)
-      :jump_if_above(a, n, target) => at.jump_if(@number(at, a) > n, target)
-      :jump_if_is(a, n, target) => at.jump_if(@number(at, a) == n, target)
-      :jump_if_is_not(a, n, target) => at.jump_if(@number(at, a) != n, target)
-      :jump_if_kind(kind, a, target) => at.jump_if(kind.includes(@get(at, a)), target)
-      :jump_unless_kind(kind, a, target) => at.jump_if(not kind.includes(@get(at, a)), target)
-      :call(site, callee) => @call(at, site, callee) else return at
-      :handle(state, site, row, body) => {
-        top = @wait(at, site)
-        @install(top, top + 1, row, @value(at, state), @routines[body]) else return at
-      }
-      :perform(request) => @perform(at, request) else return at
-      :perform_read(request) => @perform_read(at, request) else return at
-      :perform_write(request) => @perform_write(at, request) else return at
-      :perform_pause(request) => @perform_pause(at, request) else return at
-      :perform_pause_with(request) => @perform_pause_with(at, request) else return at
-      :perform_exit(request) => @perform_exit(at, request) else return at
-      :resume(resumption, site) => @resume(at, @wait(at, site), resumption) else return at
-      :return_with(slot) => @deliver(at.frame, @get(at, slot))
-      :return_number(value) => @deliver(at.frame, value)
-      :tail_call(frame_size, callee) => @tail_call(at, frame_size, @routines[callee]) else return at
-      :tail_handle(state, frame_size, row, body) => {
-        arguments = at.frame + frame_size + 1
-        @install(at.frame, arguments, row, @value(at, state), @routines[body]) else return at
-      }
-      :tail_resume(resumption) => @resume(at, at.frame, resumption) else return at
-      :answer(value, state) =>
-        @answer(at.frame, @own_asker(at), @value(at, value), @value(at, state))
-      :forward(argument, state, effect) =>
-        @forward(at, effect, @value(at, argument), @value(at, state)) else return at
-      :step_below(step, n, target) => at.advanced().jump_if(@step(at, step) < n, target)
-      :step_above(step, n, target) => at.advanced().jump_if(@step(at, step) > n, target)
-      :step_is(step, n, target) => at.advanced().jump_if(@step(at, step) == n, target)
-      :step_is_not(step, n, target) => at.advanced().jump_if(@step(at, step) != n, target)
-      :step_less(step, b, target) =>
-        at.advanced().jump_if(@step(at, step) < @number(at.advanced(), b), target)
-      :step_at_most(step, b, target) =>
-        at.advanced().jump_if(@step(at, step) <= @number(at.advanced(), b), target)
-      :step_return(step) => @deliver(at.frame, @add_small(at, step.from, step.by))
-      :step_answer(step, state) =>
-        @answer(at.frame, @own_asker(at), @step(at, step), @value(at, state))
-      :step_call(to, a, n, site, callee) => {
-        next = @put(at, to, @add_small(at, a, n))
-        @call(next, site, callee) else return next
-      }
-      :add_return(a, b) => @deliver(at.frame, @compute(at, a, @get(at, b), word.add))
-      :add_jump(to, a, b, jump) =>
-        @put_and_match(at, to, @compute(at, a, @get(at, b), word.add), jump)
-      :subtract_jump(to, a, b, jump) =>
-        @put_and_match(at, to, @compute(at, a, @get(at, b), word.subtract), jump)
-      :remainder_jump(to, a, b, wants_zero, target) => {
-        value = @compute(at, a, @divisor(at, b), word.remainder)
-        @put(at, to, value).jump_if((value == 0) == wants_zero, target)
-      }
-      :move_move(to, from, next_to, next_from) => {
-        next = @put(at, to, @get(at, from))
-        @put(next, next_to, @get(next, next_from))
-      }
-      :move_call(to, from, site, callee) => {
-        next = @put(at, to, @get(at, from))
-        @call(next, site, callee) else return next
-      }
-      :retain_move(to, from) => {
-        @memory.retain(@get(at, from))
-        @put(at.advanced(), to, @get(at, from))
-      }
-      :retain_split(first, second, from) => {
-        next = at.advanced()
-        @put_halves(next, first, second, @memory.share_halves(@pair(next, from)))
-      }
-      :release_jump(slot, target) => {
-        @memory.release(@get(at, slot))
-        at.jump_if(true, target)
-      }
-      :jump_splitting(first, second, from, ways) => {
-        value = @get(at, from)
-        if Kind.pair.includes(value) {
-          @put_halves(at, first, second, @memory.split(word.index_in(value)))
-            .jump_if(true, ways.if_pair)
-        } else {
-          at.jump_if(
-            true,
-            if word.is_number(value) { ways.if_number } else { ways.if_continuation },
-          )
-        }
-      }
-      :leave_segment => @deliver(@pop_segment(), @get(at, 0))
-      :capture(_, _) | :leave_scope | :halt => return at
-    }
+    at = @run_op(ops, at) else return at
   }
+}
+
+// Returns the next op, or none if this one is left to `run_rare`.
+inline fn Machine.run_op(edit self, ops: [Op], at: Cursor) -> Cursor? {
+  spec before = (old self).state_at(at)
+  spec meaning = before.meaning_of(ops[at.address])
+
+  claim if meaning is :goes_on(state) {
+    succeeds and result is some(next) and @state_at(next) == state
+  }
+
+  claim if meaning is :stops(address, wanted) {
+    fails Fault(fault) and (old self).blames(fault, address, wanted)
+  }
+
+  claim if meaning is (:returns(value) | :answers(value, _)) {
+    succeeds and result is some(next) and @state_at(next).continues(before.get(0), at.frame, value)
+  }
+
+  claim if meaning is :answers(value, state) and value % 2 == 0 {
+    @memory.stack.segments.get((old self).own_asker(at).scope)?.state == state
+  }
+
+  claim if meaning is :calls(state, site, callee) {
+    succeeds and state.has_called(@state_at(result else at), site, callee)
+  }
+
+  match ops[at.address] {
+    :load(to, value) => @put(at, to, value)
+    :move(to, from) => @put(at, to, @get(at, from))
+    :load_far(to, value) => {
+      @memory.stack.words[at.frame + to] = value
+      at.advanced()
+    }
+    :move_far(to, from) => {
+      @memory.stack.words[at.frame + to] = @memory.stack.words[at.frame + from]
+      at.advanced()
+    }
+    :slide(distance) => @cursor(at.address + 1, at.frame + distance)
+    :add(to, a, b) => @put(at, to, @compute(at, :add, a, b))
+    :add_small(to, a, n) => @put(at, to, @add_small(at, a, n))
+    :subtract(to, a, b) => @put(at, to, @compute(at, :subtract, a, b))
+    :multiply(to, a, b) => @put(at, to, @compute(at, :multiply, a, b))
+    :divide(to, a, b) => @put(at, to, @compute(at, :divide, a, b))
+    :remainder(to, a, b) => @put(at, to, @compute(at, :remainder, a, b))
+    :retain(slot) => {
+      @memory.retain(@get(at, slot))
+      at.advanced()
+    }
+    :release(slot) => {
+      @memory.release(@get(at, slot))
+      at.advanced()
+    }
+    :pair(to, a, b) => {
+      if not @memory.pairs.has_vacant() { return none }
+      @put(at, to, @memory.pair(@value(at, a), @value(at, b)))
+    }
+    :split(first, second, from) => @put_halves(at, first, second, @memory.split(@pair(at, from)))
+    :jump(target) => at.jump_if(true, target)
+    :jump_if_less(a, b, target) => at.jump_if(@number(at, a) < @number(at, b), target)
+    :jump_if_at_most(a, b, target) => at.jump_if(@number(at, a) <= @number(at, b), target)
+    :jump_if_equal(a, b, target) => at.jump_if(@number(at, a) == @number(at, b), target)
+    :jump_if_not_equal(a, b, target) => at.jump_if(@number(at, a) != @number(at, b), target)
+    :jump_if_below(a, n, target) => at.jump_if(@number(at, a) < n, target)
+    :jump_if_above(a, n, target) => at.jump_if(@number(at, a) > n, target)
+    :jump_if_is(a, n, target) => at.jump_if(@number(at, a) == n, target)
+    :jump_if_is_not(a, n, target) => at.jump_if(@number(at, a) != n, target)
+    :jump_if_kind(kind, a, target) => at.jump_if(kind.includes(@get(at, a)), target)
+    :jump_unless_kind(kind, a, target) => at.jump_if(not kind.includes(@get(at, a)), target)
+    :call(site, callee) => @call(at, site, callee)
+    :handle(state, site, row, body) => {
+      top = @wait(at, site)
+      @install(top, top + 1, row, @value(at, state), @routines[body])
+    }
+    :perform(request) => @perform(at, request)
+    :perform_read(request) => @perform_read(at, request)
+    :perform_write(request) => @perform_write(at, request)
+    :perform_pause(request) => @perform_pause(at, request)
+    :perform_pause_with(request) => @perform_pause_with(at, request)
+    :perform_exit(request) => @perform_exit(at, request)
+    :resume(resumption, site) => @resume(at, @wait(at, site), resumption)
+    :return_with(slot) => @deliver(at.frame, @get(at, slot))
+    :return_number(value) => @deliver(at.frame, value)
+    :tail_call(frame_size, callee) => @tail_call(at, frame_size, @routines[callee])
+    :tail_handle(state, frame_size, row, body) => {
+      arguments = at.frame + frame_size + 1
+      @install(at.frame, arguments, row, @value(at, state), @routines[body])
+    }
+    :tail_resume(resumption) => @resume(at, at.frame, resumption)
+    :answer(value, state) => @answer(at.frame, @own_asker(at), @value(at, value), @value(at, state))
+    :forward(argument, state, effect) =>
+      @forward(at, effect, @value(at, argument), @value(at, state))
+    :step_below(step, n, target) => at.advanced().jump_if(@step(at, step) < n, target)
+    :step_above(step, n, target) => at.advanced().jump_if(@step(at, step) > n, target)
+    :step_is(step, n, target) => at.advanced().jump_if(@step(at, step) == n, target)
+    :step_is_not(step, n, target) => at.advanced().jump_if(@step(at, step) != n, target)
+    :step_less(step, b, target) =>
+      at.advanced().jump_if(@step(at, step) < @number(at.advanced(), b), target)
+    :step_at_most(step, b, target) =>
+      at.advanced().jump_if(@step(at, step) <= @number(at.advanced(), b), target)
+    :step_return(step) => @deliver(at.frame, @add_small(at, step.from, step.by))
+    :step_answer(step, state) =>
+      @answer(at.frame, @own_asker(at), @step(at, step), @value(at, state))
+    :step_call(to, a, n, site, callee) => {
+      next = @put(at, to, @add_small(at, a, n))
+      @call(next, site, callee) else next
+    }
+    :add_return(a, b) => @deliver(at.frame, @compute(at, :add, a, b))
+    :add_jump(to, a, b, jump) => @put_and_match(at, to, @compute(at, :add, a, b), jump)
+    :subtract_jump(to, a, b, jump) => @put_and_match(at, to, @compute(at, :subtract, a, b), jump)
+    :remainder_jump(to, a, b, wants_zero, target) => {
+      value = @compute(at, :remainder, a, b)
+      @put(at, to, value).jump_if((value == 0) == wants_zero, target)
+    }
+    :move_move(to, from, next_to, next_from) => {
+      next = @put(at, to, @get(at, from))
+      @put(next, next_to, @get(next, next_from))
+    }
+    :move_call(to, from, site, callee) => {
+      next = @put(at, to, @get(at, from))
+      @call(next, site, callee) else next
+    }
+    :retain_move(to, from) => {
+      @memory.retain(@get(at, from))
+      @put(at.advanced(), to, @get(at, from))
+    }
+    :retain_split(first, second, from) => {
+      next = at.advanced()
+      @put_halves(next, first, second, @memory.share_halves(@pair(next, from)))
+    }
+    :release_jump(slot, target) => {
+      @memory.release(@get(at, slot))
+      at.jump_if(true, target)
+    }
+    :jump_splitting(first, second, from, ways) => {
+      value = @get(at, from)
+      if Kind.pair.includes(value) {
+        @put_halves(at, first, second, @memory.split(word.index_in(value)))
+          .jump_if(true, ways.if_pair)
+      } else {
+        at.jump_if(true, if word.is_number(value) { ways.if_number } else { ways.if_continuation })
+      }
+    }
+    :leave_segment => @deliver(@pop_segment(), @get(at, 0))
+    :capture(_, _) | :leave_scope | :halt => none
+  }
+}
+
+spec fn Machine.state_at(self, at: Cursor) -> State {
+  State { address: at.address, frame: at.frame, words: @memory.stack.words }
+}
+
+spec fn Machine.blames(self, fault: Fault, address: Int, cause: Cause) -> Bool {
+  fault.cause == cause and if 0 <= address < 1 << 56 { fault.name == @bytecode.name_at(address) }
 }
 
 inline fn Machine.cursor(self, address: Int, frame: Int) -> Cursor {
@@ -222,18 +255,14 @@ inline fn Machine.put(edit self, at: Cursor, slot: Slot, value: Word) -> Cursor 
 }
 
 inline fn Machine.value(self, at: Cursor, operand: Operand) -> Word {
+  claim result == @state_at(at).value(operand)
+
   (@get(at, operand.slot) & operand.mask) | operand.number
 }
 
 inline fn Machine.number(self, at: Cursor, slot: Slot) -> Word {
   value = @get(at, slot)
   if not word.is_number(value) { fail @fault(at.address, :not_a_number) }
-  value
-}
-
-inline fn Machine.divisor(self, at: Cursor, slot: Slot) -> Word {
-  value = @get(at, slot)
-  if value == 0 { fail @fault(at.address, :division_by_zero) }
   value
 }
 
@@ -253,17 +282,40 @@ inline fn Machine.continuation(self, at: Cursor, slot: Slot) -> SegmentId {
 inline fn Machine.compute(
   self,
   at: Cursor,
+  arithmetic: Arithmetic,
   left: Slot,
-  b: Word,
-  operation: fn(Word, Word) -> Word?,
+  right: Slot,
 ) -> Word {
-  a = @get(at, left)
+  spec wanted = calculate(arithmetic, @state_at(at).get(left), @state_at(at).get(right))
+
+  claim if succeeds { wanted is :gives(value) and result == value }
+  claim if fails Fault(fault) {
+    wanted is :stops(cause) and @blames(fault, at.address, cause)
+  }
+
+  (a, b) = (@get(at, left), @get(at, right))
+  if arithmetic is (:divide | :remainder) and b == 0 { fail @fault(at.address, :division_by_zero) }
   if not word.are_numbers(a, b) { fail @fault(at.address, :not_a_number) }
-  operation(a, b) else fail @fault(at.address, :overflow)
+  value = match arithmetic {
+    :add => word.add(a, b)
+    :subtract => word.subtract(a, b)
+    :multiply => word.multiply(a, b)
+    :divide => word.divide(a, b)
+    :remainder => word.remainder(a, b)
+  }
+
+  value else fail @fault(at.address, :overflow)
 }
 
 // `n` is a number's word.
 inline fn Machine.add_small(self, at: Cursor, slot: Slot, n: Word) -> Word {
+  spec wanted = calculate(:add, @state_at(at).get(slot), n)
+
+  claim if n % 2 == 0 and succeeds { wanted is :gives(value) and result == value }
+  claim if n % 2 == 0 and fails Fault(fault) {
+    wanted is :stops(cause) and @blames(fault, at.address, cause)
+  }
+
   @number(at, slot).checked_add(n) else fail @fault(at.address, :overflow)
 }
 

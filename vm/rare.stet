@@ -2,11 +2,12 @@
 
 part of machine
 
-// Returns the next op, which is the same one if all that it lacked was memory.
-fn Machine.run_rare(edit self, op: Op, address: Int, frame: Int) -> Cursor {
+// Returns the next op, which is the same one if all that it lacked was memory, or none if the run
+// is over.
+fn Machine.run_rare(edit self, address: Int, frame: Int) -> Cursor? {
   hint.no_inline()
   at = @cursor(address, frame)
-  match op {
+  match @bytecode.ops[address] {
     :pair(_, _, _) => {
       @memory.grow_pairs()
       at
@@ -38,6 +39,7 @@ fn Machine.run_rare(edit self, op: Op, address: Int, frame: Int) -> Cursor {
     :tail_resume(resumption) => @resume_any(at, frame, resumption)
     :capture(frame_size, routine) => @capture_late(at, frame_size, @routines[routine].extent)
     :leave_scope => @leave_scope(@get(at, 0))
+    :halt => none
     else => panic("the loop finishes every other op")
   }
 }

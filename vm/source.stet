@@ -1,6 +1,7 @@
 // A program as the builder records it, before it's compiled. Locals, labels, functions,
 // effects and handlers are referred to by number.
 
+import ./meaning { is_true }
 import ./packing { Packed }
 import ./word { Kind, Number }
 
@@ -106,6 +107,8 @@ table Comparison.negated(self) -> Comparison {
 }
 
 pub fn Comparison.holds(self, a: Int, b: Int) -> Bool {
+  claim result == is_true(self, a, b)
+
   match self {
     :less => a < b
     :at_most => a <= b
@@ -124,6 +127,15 @@ pub table Comparison.mirrored(self) -> Comparison {
   :at_least  => :at_most
   :equal     => :equal
   :not_equal => :not_equal
+}
+
+claim every comparison: Comparison {
+  every a: Int {
+    every b: Int {
+      is_true(comparison.mirrored(), b, a) == is_true(comparison, a, b)
+        and is_true(comparison.negated(), a, b) != is_true(comparison, a, b)
+    }
+  }
 }
 
 // The label that an action may jump to.

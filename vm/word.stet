@@ -34,7 +34,11 @@ pub fn of_continuation(index: Size) -> Word {
   index * 4 + 3
 }
 
-pub fn is_number(word: Word) -> Bool { (word & 1) == 0 }
+pub fn is_number(word: Word) -> Bool {
+  claim result == (word % 2 == 0)
+
+  (word & 1) == 0
+}
 
 pub fn are_numbers(a: Word, b: Word) -> Bool {
   claim result == (is_number(a) and is_number(b)) by bits
@@ -52,7 +56,11 @@ pub inline fn Kind.includes(self, word: Word) -> Bool {
   (word & @mask) == @tag
 }
 
-pub fn number_in(word: Word) -> Number { word >> 1 }
+pub fn number_in(word: Word) -> Number {
+  claim if is_number(word) { 2 * result == word }
+
+  word >> 1
+}
 
 pub fn index_in(word: Word) -> Int { word >> 2 }
 
