@@ -176,6 +176,11 @@ pub spec fn State.has_called(self, after: State, site: Site, callee: Callee) -> 
       or (after.address == @address and after.frame == @frame))
 }
 
+// Whether each word fits in 64 bits, as the machine's do.
+pub spec fn State.has_words(self) -> Bool {
+  every each in @words { -(1 << 63) <= each < 1 << 63 }
+}
+
 pub spec fn State.has(self, slot: Slot) -> Bool { 0 <= @frame + slot < @words.size }
 
 pub spec fn State.get(self, slot: Slot) -> Int {

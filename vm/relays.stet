@@ -3,14 +3,50 @@
 
 import hint
 import ./bytecode { Address, Op, Operand, argument_slot, state_slot }
+import ./meaning { State }
 import ./stack { Segment, SegmentId }
 import ./word { Word }
 
 // The arguments that a relay passes on.
 pub type Filter = unequal | indivisible
 
+// These are words.
+pub spec fn Filter.passes(self, argument: Int, state: Int) -> Bool {
+  argument % 2 == 0 and state % 2 == 0 and match self {
+    :unequal => argument != state
+    :indivisible => state != 0 and (argument / 2) % (state / 2) != 0
+  }
+}
+
+// Whether all that a clause does, in some number of ops, is to pass its request outward unchanged.
+spec fn forwards(ops: [Op], from: State, effect: u32, steps: Int) -> Bool {
+  op = ops.get(from.address) else return false
+  if op is :forward(argument, state, asked) {
+    return asked == effect
+      and argument == Operand.of_slot(argument_slot)
+      and state == Operand.of_slot(state_slot)
+  }
+
+  :goes_on(next) = from.plainly(op) else return false
+  steps > 0
+    and (every slot in 0..=argument_slot { next.get(slot) == from.get(slot) })
+    and forwards(ops, next, effect, steps - 1)
+}
+
 // Returns the filter of the clause at `entry`, if it's a relay for an effect.
 pub fn filter_of(ops: [Op], entry: Address, effect: u32) -> Filter? {
+  claim if result is some(filter) {
+    every given: State {
+      if given.address == entry
+          and given.has(0)
+          and given.has(255)
+          and given.has_words()
+          and filter.passes(given.get(argument_slot), given.get(state_slot)) {
+        forwards(ops, given, effect, 2)
+      }
+    }
+  }
+
   (filter, passing) = match ops[entry..] {
     [:jump_if_equal(a, b, _), ..] if are_argument_and_state(a, b) => (Filter.unequal, entry + 1)
     [:jump_if_not_equal(a, b, target), ..] if are_argument_and_state(a, b) =>

@@ -5,6 +5,7 @@
 
 import ./bytecode { Bytecode, Op, Operand, Routine, argument_slot, continuation_slot, state_slot }
 import ./clauses { Row, column_of }
+import ./meaning { State }
 import ./relays { Filter }
 import ./source { Handler }
 import ./word { Word }
@@ -86,8 +87,19 @@ pub fn start_of(ops: [Op], clause: Routine, effect: u32) -> Start {
 }
 
 fn find(ops: [Op]) -> Start? {
+  // A shortcut ends just as the clause's ops would, whatever it's given.
+  claim if result is some(start) {
+    every given: State {
+      if given.has_words() { start.ending(given) == ending_of(ops, given, false) }
+    }
+  }
+
   var rest = ops, is_abandoned = false
   loop {
+    invariant every given: State {
+      ending_of(rest, given, is_abandoned) == ending_of(ops, given, false)
+    }
+
     match rest[0] {
       :retain(slot) | :release(slot) if slot == state_slot or slot == argument_slot => {}
       :release(slot) if slot == continuation_slot => is_abandoned = true
@@ -99,11 +111,12 @@ fn find(ops: [Op]) -> Start? {
 
   (continuation, state) = (Operand.of_slot(continuation_slot), Operand.of_slot(state_slot))
   match rest {
+    [:return_number(value), ..] if is_abandoned => :exit(:number(try i8.of(value)))
+    [:return_with(slot), ..] if is_abandoned => :exit(try piece_in(Operand.of_slot(slot)))
+    _ if is_abandoned => none
     [:answer(value, next), ..] if value == state and next == state => :read
     [:answer(value, next), ..] if value.mask == 0 and next == Operand.of_slot(argument_slot) =>
       :write(value.number)
-    [:return_number(value), ..] if is_abandoned => :exit(:number(try i8.of(value)))
-    [:return_with(slot), ..] if is_abandoned => :exit(try piece_in(Operand.of_slot(slot)))
     [:return_with(slot), ..] if slot == continuation_slot => :pause
     [:pair(to, a, b), :return_with(from), ..] if from == to and [a, b].has(continuation) => {
       piece = try piece_in(if a == continuation { b } else { a })
@@ -117,4 +130,47 @@ fn piece_in(operand: Operand) -> Piece? {
   if operand.mask == 0 { return :number(operand.number) }
   if operand.slot == state_slot { return :state }
   if operand.slot == argument_slot { :argument } else { none }
+}
+
+// How a clause ends, in words.
+spec type Ending =
+  | answers(Int, Int)  // A value and a state.
+  | abandons(Int)      // It gives up its continuation, and returns a value.
+  | returns(Int)
+  | returns_pair(Int, Int)
+  | unspecified
+
+// How a clause's ops end, if its state and its argument are numbers, which have no holders to
+// count.
+spec fn ending_of(ops: [Op], given: State, is_abandoned: Bool) -> Ending {
+  first = ops.first() else return :unspecified
+  match first {
+    :release(slot) if slot == continuation_slot => ending_of(ops[1..], given, true)
+    :retain(slot) | :release(slot) if slot == state_slot or slot == argument_slot =>
+      ending_of(ops[1..], given, is_abandoned)
+    :pair(to, a, b) if not is_abandoned and ops.get(1) == :return_with(to) =>
+      :returns_pair(given.value(a), given.value(b))
+    op => match given.plainly(op) {
+      :answers(value, state) if not is_abandoned => :answers(value, state)
+      :returns(value) => if is_abandoned { :abandons(value) } else { :returns(value) }
+      else => :unspecified
+    }
+  }
+}
+
+// What the machine does for a shortcut.
+spec fn Start.ending(self, given: State) -> Ending {
+  continuation = Int.wrap(given.get(continuation_slot))
+  (state, argument) = (Int.wrap(given.get(state_slot)), Int.wrap(given.get(argument_slot)))
+  match self {
+    :read => :answers(state, state)
+    :write(value) => :answers(value, argument)
+    :exit(piece) => :abandons(piece.value(argument, state))
+    :pause => :returns(continuation)
+    :pause_with(pairing) => {
+      (first, second) = pairing.halves(continuation, argument, state)
+      :returns_pair(first, second)
+    }
+    :in_place | :captured | :relay(_) => :unspecified
+  }
 }
