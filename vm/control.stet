@@ -79,8 +79,24 @@ data Taker { scope: SegmentId, state: Word, clause: Clause }
 
 // Finds what takes an effect, unless that needs a search.
 inline fn Machine.taker(self, effect: u32) -> Taker? {
+  claim if result is some(taker) {
+    @memory.stack.segments.get(taker.scope) is some(scope)
+      and taker.state == scope.state
+      and taker.clause == @clause(taker.scope, effect)
+  }
+
+  claim if @is_settled(@scope) and result is some(taker) {
+    taker.scope == @nearest(@scope, effect) and taker.scope != outermost
+  }
+
   var id = @scope, passed = 0
   loop {
+    invariant if @is_settled(@scope) {
+      id == outermost
+        or id == @nearest(@scope, effect)
+        or (@is_settled(id) and @nearest(id, effect) == @nearest(@scope, effect))
+    }
+
     scope = @memory.stack.segments[id]
     if clauses.find(@clauses, scope.row, column_of(effect)) is some(clause) {
       return Taker { scope: id, state: scope.state, clause }
@@ -88,6 +104,14 @@ inline fn Machine.taker(self, effect: u32) -> Taker? {
 
     hint.cold_path()
     if passed >= routes.near { return none }
+    proof if @is_settled(@scope) {
+      if id == outermost {
+        routes.outermost_has_no_routes(@memory.routes, @memory.stack.segments, @clauses, effect)
+      } else {
+        routes.next_skips_no_taker(@memory.routes, @memory.stack.segments, @clauses, id, effect)
+      }
+    }
+
     id = @memory.routes.next(scope, effect)
     passed += 1
   }

@@ -7,11 +7,12 @@ import ./bytecode {
   Address, Asker, Bytecode, Callee, Match, Op, Operand, Request, Resumption, Routine, Slot, Step,
   argument_slot, continuation_slot, state_slot, window,
 }
-import ./clauses { Clause, Row, column_of, return_column }
+import ./clauses { Clause, Row, column_of, no_clauses, return_column }
 import ./fault { Cause, Fault }
 import ./links { Link, Site }
 import ./meaning { State, calculate }
 import ./memory { Memory }
+import ./nesting { takes }
 import ./routes { no_memo }
 import ./source { Arithmetic }
 import ./stack { Point, Segment, SegmentId, outermost }
@@ -224,6 +225,23 @@ inline fn Machine.run_op(edit self, ops: [Op], at: Cursor) -> Cursor? {
 
 spec fn Machine.state_at(self, at: Cursor) -> State {
   State { address: at.address, frame: at.frame, words: @memory.stack.words }
+}
+
+// What the claims about requests take as given, of the scopes from one outward: that they end at
+// the outermost, which has no handler, and that their routes were learned where they are now.
+spec fn Machine.is_settled(self, id: SegmentId) -> Bool {
+  scopes = @memory.stack.segments
+  @memory.routes.are_sound(scopes, @clauses)
+    and @memory.routes.are_current(scopes, id, scopes.size)
+    and scopes.first() is some(last)
+    and last.memo == no_memo
+    and last.parent == outermost
+    and last.row == no_clauses
+    and every clause in @clauses { clause.row != no_clauses }
+}
+
+spec fn Machine.nearest(self, id: SegmentId, effect: u32) -> SegmentId {
+  nesting.nearest(@memory.stack.segments, @clauses, id, effect, @memory.stack.segments.size)
 }
 
 spec fn Machine.blames(self, fault: Fault, address: Int, cause: Cause) -> Bool {

@@ -112,7 +112,7 @@ pub inline fn Memory.claim_continuation(edit self, id: SegmentId, parent: Segmen
   if paused.memo != no_memo
       and not @routes.are_good_under(paused.memo, @stack.segments[parent].memo) {
     @each_segment(id, (edit memory, point) => {
-      memory.routes.forget(edit memory.stack.segments[point.segment].memo)
+      memory.routes.forget(edit memory.stack.segments, point.segment)
     })
   }
 
@@ -120,7 +120,7 @@ pub inline fn Memory.claim_continuation(edit self, id: SegmentId, parent: Segmen
 }
 
 pub inline fn Memory.free_segment(edit self, id: SegmentId) {
-  @routes.forget(edit @stack.segments[id].memo)
+  @routes.forget(edit @stack.segments, id)
   @stack.free(id)
 }
 

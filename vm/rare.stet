@@ -152,8 +152,27 @@ inline fn Machine.clause(self, scope: SegmentId, effect: u32) -> Clause {
 
 // Returns the nearest scope that takes an effect, starting with `from`, or else `outermost`.
 inline fn Machine.search(edit self, from: SegmentId, effect: u32) -> SegmentId {
+  claim nesting.differ_only_in_memos(@memory.stack.segments, old @memory.stack.segments)
+  claim if succeeds and (old self).is_settled(from) { result == (old self).nearest(from, effect) }
+  claim every id: SegmentId {
+    if (old self).is_settled(from) and (old self).is_settled(id) { @is_settled(id) }
+  }
+
   if clauses.has(@clauses, @memory.stack.segments[from].row, column_of(effect)) { return from }
   id = @memory.routes.search(edit @memory.stack.segments, @clauses, from, effect)
+  prove every other: SegmentId {
+    if (old self).is_settled(from) and (old self).is_settled(other) { @is_settled(other) }
+  } by {
+    routes.stay_current(
+      @memory.routes,
+      @memory.stack.segments,
+      old @memory.routes,
+      old @memory.stack.segments,
+      other,
+      @memory.stack.segments.size,
+    )
+  }
+
   @memory.check_size()
   id
 }

@@ -3,8 +3,11 @@
 // A search that goes far leaves a memo in each scope that it passed, so that a distant handler
 // costs no more than a near one. Other scopes have no memo, and so take no memory here.
 
+part proofs/routes
+
 import hint
 import ./clauses { Clause, column_of }
+import ./nesting { differ_only_in_memos, is_nested, nearest, takes }
 import ./stack { Segment, SegmentId, outermost }
 
 // The most steps that a search takes without leaving memos. Following a memo is one step.
@@ -26,6 +29,9 @@ data Route { effect: u32, scope: SegmentId }
 
 const unknown = Route { effect: u32.max_value(), scope: outermost }
 
+// A route that the memo with some stamp has been told.
+data Told { stamp: Int, route: Route }
+
 pub type Routes {
   width: u8,
 
@@ -34,10 +40,50 @@ pub type Routes {
   places: List<Route> = [],
   vacant: List<MemoId> = [],
   last_stamp: Int = 0,
+
+  // A route stays here when another takes its place, since other memos may have learned it from
+  // this.
+  told: ProofOnly<List<Told>> = proof_only([]),
 }
 
 pub fn Routes.new(effect_count: Size) -> Routes {
+  claim every table: List<Clause> { result.are_sound([], table) }
+
   Routes { width: u8(min(1 << max(effect_count - 1, 0).bit_width(), widest_memo)) }
+}
+
+// Whether the memos agree with each other. This doesn't depend on how the scopes are linked, so
+// capturing and resuming can't make it false.
+pub spec fn Routes.are_sound(self, scopes: [Segment], table: [Clause]) -> Bool {
+  opaque
+  @are_tidy(scopes) and @are_all_told(scopes) and @are_grounded_but(scopes, table, -1, unknown)
+}
+
+// Whether the scopes from `id` outward end at the outermost one, and each one's routes were learned
+// under the parent that it has now.
+pub spec fn Routes.are_current(self, scopes: [Segment], id: SegmentId, steps: Int) -> Bool {
+  scope = scopes.get(id) else return false
+  if id == outermost { return scope.memo == no_memo }
+  steps > 0 and @fit_parent(scopes, id) and @are_current(scopes, scope.parent, steps - 1)
+}
+
+pub spec fn Routes.fit_parent(self, scopes: [Segment], id: Int) -> Bool {
+  scope = scopes.get(id) else return false
+  parent = scopes.get(scope.parent) else return false
+  if @parent_stamp_of(scope) is some(stamp) { stamp == @stamp_of(parent) } else { true }
+}
+
+// Whether the scopes whose routes fitted their parents before still do, and the outermost has
+// gained no memo.
+pub spec fn Routes.still_fit(
+  self,
+  scopes: [Segment],
+  before: Routes,
+  scopes_before: [Segment],
+) -> Bool {
+  scopes.first()?.memo == scopes_before.first()?.memo and every id in 0..scopes.size {
+    if before.fit_parent(scopes_before, id) { @fit_parent(scopes, id) }
+  }
 }
 
 pub fn Routes.bytes(self) -> Int { 24 * @memos.size + 8 * @places.size }
@@ -50,8 +96,30 @@ pub fn Routes.search(
   from: SegmentId,
   effect: u32,
 ) -> SegmentId {
+  spec steps = (old scopes).size
+  spec is_ready =
+    (old self).are_sound(old scopes, table) and (old self).are_current(old scopes, from, steps)
+
+  claim if is_ready { result == nearest(old scopes, table, from, effect, steps) }
+  claim if is_ready {
+    @are_sound(scopes, table) and @still_fit(scopes, old self, old scopes)
+  }
+
+  claim differ_only_in_memos(scopes, old scopes)
+
   var id = from, passed = 0
+  spec var path: [SegmentId] = [from]
   while id != outermost {
+    invariant if is_ready {
+      @are_current(scopes, id, steps - passed)
+        and nearest(scopes, table, id, effect, steps - passed)
+          == nearest(scopes, table, from, effect, steps)
+        and @lead_past(scopes, table, path, effect)
+    }
+
+    invariant path.size > 0 and path[0] == from and path[path.size - 1] == id
+    invariant every at in 0..path.size - 1 { path[at] != outermost }
+
     scope = scopes[id]
     found = if clauses.has(table, scope.row, column_of(effect)) {
       id
@@ -60,8 +128,15 @@ pub fn Routes.search(
     }
 
     if found != outermost {
+      route = Route { effect, scope: found }
+      proof if is_ready and not takes(table, scope, effect) {
+        recalled_was_told(self, scopes, table, id, effect, outermost)
+        told_is_nearest(self, scopes, table, id, route, steps - passed)
+      }
+
+      prove if is_ready { @has_grounds(scopes, table, id, route) }
       if passed + Int(found != id) > near {
-        @remember(edit scopes, from, id, Route { effect, scope: found })
+        @remember(edit scopes, from, id, route, proof_only(table), proof_only(path))
       }
 
       return found
@@ -69,6 +144,7 @@ pub fn Routes.search(
 
     id = scope.parent
     passed += 1
+    spec path = path + [id]
   }
 
   outermost
@@ -85,10 +161,15 @@ pub inline fn Routes.are_good_under(self, memo: MemoId, parent_memo: MemoId) -> 
   stamp == @memos[parent_memo].stamp
 }
 
-pub inline fn Routes.forget(edit self, edit memo: MemoId) {
-  if memo == no_memo { return }
+pub inline fn Routes.forget(edit self, edit scopes: [Segment], id: SegmentId) {
+  claim differ_only_in_memos(scopes, old scopes) and scopes[id].memo == no_memo
+  claim every table: List<Clause> {
+    if (old self).are_sound(old scopes, table) { @are_sound(scopes, table) }
+  }
+
+  if scopes[id].memo == no_memo { return }
   hint.cold_path()
-  @vacant.push(replace(edit memo, no_memo))
+  @vacant.push(replace(edit scopes[id].memo, no_memo))
 }
 
 inline fn Routes.recall(self, memo: MemoId, effect: u32, otherwise: SegmentId) -> SegmentId {
@@ -100,34 +181,125 @@ inline fn Routes.recall(self, memo: MemoId, effect: u32, otherwise: SegmentId) -
   }
 }
 
-// Tells a route to each scope from `from` out to `last`, which knows it already.
+// Tells a route to each scope from `from` out to `last`, which knows it already. `path` is those
+// scopes.
 fn Routes.remember(
   edit self,
   edit scopes: [Segment],
   from: SegmentId,
   last: SegmentId,
   route: Route,
+  table: ProofOnly<[Clause]>,
+  path: ProofOnly<[SegmentId]>,
 ) {
+  spec is_ready = (old self).are_sound(old scopes, table)
+    and (old self).lead_past(old scopes, table, path, route.effect)
+    and path.size > 0
+    and not path.has(outermost)
+    and path[0] == from
+    and path[path.size - 1] == last
+    and (old self).has_grounds(old scopes, table, last, route)
+
+  claim if is_ready {
+    @are_sound(scopes, table) and @still_fit(scopes, old self, old scopes)
+  }
+
+  claim differ_only_in_memos(scopes, old scopes)
+
   hint.no_inline()
   var id = from
+  spec var done = 0
   while id != last {
+    invariant differ_only_in_memos(scopes, old scopes)
+    invariant if is_ready { 0 <= done < path.size and path[done] == id }
+    invariant if is_ready { @are_tidy(scopes) and @are_all_told(scopes) }
+    invariant if is_ready { @are_grounded_but(scopes, table, id, route) }
+    invariant if is_ready { @still_fit(scopes, old self, old scopes) }
+    invariant if is_ready { @has_grounds(scopes, table, last, route) }
+
     parent = scopes[id].parent
-    (memo, parent_memo) = (@memo_of(edit scopes[id]), @memo_of(edit scopes[parent]))
-    @places[@place_of(memo, route.effect)] = route
-    @memos[memo].parent_stamp = @memos[parent_memo].stamp
+    spec earlier = self
+    spec earlier_scopes = scopes
+    prove if is_ready {
+      @fit_parent(scopes, id) and not takes(table, scopes[id], route.effect)
+    }
+
+    @give_memo(edit scopes, id)
+    @give_memo(edit scopes, parent)
+    prove if is_ready { @still_fit(scopes, earlier, earlier_scopes) }
+    prove if is_ready { @are_grounded_but(scopes, table, id, route) }
+    prove if is_ready { @has_grounds(scopes, table, last, route) }
+    @tell(scopes, id, route, table)
     id = parent
+    spec done += 1
   }
 }
 
-// Returns a scope's memo, which is new if it had none.
-fn Routes.memo_of(edit self, edit scope: Segment) -> MemoId {
-  if scope.memo != no_memo { return scope.memo }
-  scope.memo = @vacant.pop() else @grow()
+// Tells a scope a route that its parent knows, or is about to. Both have to have memos.
+inline fn Routes.tell(
+  edit self,
+  scopes: [Segment],
+  id: SegmentId,
+  route: Route,
+  table: ProofOnly<[Clause]>,
+) {
+  spec is_ready = (old self).are_tidy(scopes)
+    and (old self).fit_parent(scopes, id)
+    and scopes[id].memo != no_memo
+    and scopes[scopes[id].parent].memo != no_memo
+
+  claim if is_ready { @are_tidy(scopes) }
+  claim if is_ready { @still_fit(scopes, old self, scopes) }
+  claim if is_ready and (old self).are_all_told(scopes) { @are_all_told(scopes) }
+  claim if is_ready
+      and (old self).are_grounded_but(scopes, table, id, route)
+      and not takes(table, scopes[id], route.effect) {
+    @are_grounded_but(scopes, table, scopes[id].parent, route)
+  }
+
+  claim every other in 0..scopes.size {
+    if is_ready and (old self).has_grounds(scopes, table, other, route) {
+      @has_grounds(scopes, table, other, route)
+    }
+  }
+
+  memo = scopes[id].memo
+  parent_stamp = @memos[scopes[scopes[id].parent].memo].stamp
+  @places[@place_of(memo, route.effect)] = route
+  @memos[memo].parent_stamp = parent_stamp
+  @told = proof_only(
+    @told + [Told { stamp: @memos[memo].stamp, route }, Told { stamp: parent_stamp, route }]
+  )
+}
+
+// Gives a scope a new memo, unless it has one.
+fn Routes.give_memo(edit self, edit scopes: [Segment], id: SegmentId) {
+  spec was_tidy = (old self).are_tidy(old scopes)
+
+  claim differ_only_in_memos(scopes, old scopes) and @told == old @told
+  claim if was_tidy { @are_tidy(scopes) and scopes[id].memo != no_memo }
+  claim if was_tidy and (old self).are_all_told(old scopes) { @are_all_told(scopes) }
+  claim if was_tidy {
+    every other in 0..scopes.size {
+      (before, after) = ((old scopes)[other], scopes[other])
+      @parent_stamp_of(after) == (old self).parent_stamp_of(before)
+        and if other == id and before.memo == no_memo {
+          @stamp_of(after) > old @last_stamp
+        } else {
+          after.memo == before.memo and @stamp_of(after) == (old self).stamp_of(before)
+        }
+    }
+  }
+
+  claim @last_stamp >= old @last_stamp
+
+  if scopes[id].memo != no_memo { return }
+  memo = @vacant.pop() else @grow()
+  scopes[id].memo = memo
   @last_stamp += 1
-  @memos[scope.memo] = Memo { stamp: @last_stamp }
-  start = @place_of(scope.memo, 0)
+  @memos[memo] = Memo { stamp: @last_stamp }
+  start = @place_of(memo, 0)
   @places[start..start + @width].fill(unknown)
-  scope.memo
 }
 
 fn Routes.grow(edit self) -> MemoId {
@@ -137,5 +309,8 @@ fn Routes.grow(edit self) -> MemoId {
 }
 
 inline fn Routes.place_of(self, memo: MemoId, effect: u32) -> Int {
+  claim if effect == 0 { result == memo * @width }
+  claim if @width >= 1 { memo * @width <= result < (memo + 1) * @width }
+
   Int(memo) * Int(@width) + (Int(effect) & (Int(@width) - 1))
 }

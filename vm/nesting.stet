@@ -1,0 +1,54 @@
+// Which scope a request belongs to, by the plainest search: ask each in turn, from the inside out.
+// Only claims use this.
+//
+// `steps` bounds a walk outward. It makes no difference, so long as it's enough to reach the end.
+
+import ./clauses { Clause }
+import ./stack { Segment, SegmentId, outermost }
+
+pub spec fn takes(table: [Clause], scope: Segment, effect: u32) -> Bool {
+  table.get(scope.row + 1 + effect) is some(clause) and clause.row == scope.row
+}
+
+// The first scope from `id` outward that takes an effect, or else `outermost`.
+pub spec fn nearest(
+  scopes: [Segment],
+  table: [Clause],
+  id: SegmentId,
+  effect: u32,
+  steps: Int,
+) -> SegmentId {
+  claim result == outermost or (scopes.get(result) is some(found) and takes(table, found, effect))
+
+  scope = scopes.get(id) else return outermost
+  if id == outermost or steps <= 0 { return outermost }
+  if takes(table, scope, effect) {
+    id
+  } else {
+    nearest(scopes, table, scope.parent, effect, steps - 1)
+  }
+}
+
+// Whether the scopes from `id` outward end at the outermost one, as running work's do.
+pub spec fn is_nested(scopes: [Segment], id: SegmentId, steps: Int) -> Bool {
+  scope = scopes.get(id) else return false
+  id == outermost or (steps > 0 and is_nested(scopes, scope.parent, steps - 1))
+}
+
+// Whether two lists of scopes differ in nothing but their memos.
+pub spec fn differ_only_in_memos(a: [Segment], b: [Segment]) -> Bool {
+  a.size == b.size and every id in 0..a.size { a[id] == Segment { ..b[id], memo: a[id].memo } }
+}
+
+pub proof fn more_steps_change_nothing(
+  scopes: [Segment],
+  table: [Clause],
+  id: SegmentId,
+  effect: u32,
+  steps: Int,
+  more: Int,
+) {
+  require is_nested(scopes, id, steps), steps <= more
+  claim is_nested(scopes, id, more)
+  claim nearest(scopes, table, id, effect, more) == nearest(scopes, table, id, effect, steps)
+}
