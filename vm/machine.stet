@@ -1,6 +1,6 @@
 // Runs bytecode. A Machine is used for one run, so nothing has to be tidied up after a fault.
 
-part control, rare
+part control, rare, proofs/requests
 
 import hint
 import ./bytecode {
@@ -13,7 +13,8 @@ import ./links { Link, Site }
 import ./meaning { State, calculate }
 import ./memory { Memory }
 import ./nesting { takes }
-import ./routes { no_memo }
+import ./relays { Filter, Skipped }
+import ./routes { Routes, no_memo }
 import ./source { Arithmetic }
 import ./stack { Point, Segment, SegmentId, outermost }
 import ./word { Kind, Word }
@@ -242,6 +243,32 @@ spec fn Machine.is_settled(self, id: SegmentId) -> Bool {
 
 spec fn Machine.nearest(self, id: SegmentId, effect: u32) -> SegmentId {
   nesting.nearest(@memory.stack.segments, @clauses, id, effect, @memory.stack.segments.size)
+}
+
+spec fn Machine.receiver(self, id: SegmentId, effect: u32, argument: Int) -> SegmentId {
+  nesting.receiver(
+    @memory.stack.segments, @clauses, id, effect, argument, @memory.stack.segments.size,
+  )
+}
+
+spec fn Machine.filter_at(self, id: SegmentId, effect: u32) -> Filter? {
+  scope = @memory.stack.segments.get(id) else return none
+  nesting.filter_in(@clauses, scope, effect)
+}
+
+// Whether a scope has a clause for a request that's made at `from`, and starting that one leads to
+// the same receiver as starting each relay on the way.
+spec fn Machine.may_start(
+  self,
+  id: SegmentId,
+  from: SegmentId,
+  effect: u32,
+  argument: Int,
+) -> Bool {
+  id != outermost
+    and @memory.stack.segments.get(id) is some(scope)
+    and takes(@clauses, scope, effect)
+    and @receiver(id, effect, argument) == @receiver(from, effect, argument)
 }
 
 spec fn Machine.blames(self, fault: Fault, address: Int, cause: Cause) -> Bool {

@@ -4,6 +4,7 @@
 // `steps` bounds a walk outward. It makes no difference, so long as it's enough to reach the end.
 
 import ./clauses { Clause }
+import ./relays { Filter }
 import ./stack { Segment, SegmentId, outermost }
 
 pub spec fn takes(table: [Clause], scope: Segment, effect: u32) -> Bool {
@@ -27,6 +28,30 @@ pub spec fn nearest(
   } else {
     nearest(scopes, table, scope.parent, effect, steps - 1)
   }
+}
+
+// The first scope from `id` outward that takes a request and isn't a relay that would pass it on,
+// or else `outermost`.
+pub spec fn receiver(
+  scopes: [Segment],
+  table: [Clause],
+  id: SegmentId,
+  effect: u32,
+  argument: Int,
+  steps: Int,
+) -> SegmentId {
+  scope = scopes.get(id) else return outermost
+  if id == outermost or steps <= 0 { return outermost }
+  is_passed =
+    filter_in(table, scope, effect) is some(filter) and filter.passes(argument, scope.state)
+  if takes(table, scope, effect) and not is_passed { return id }
+  receiver(scopes, table, scope.parent, effect, argument, steps - 1)
+}
+
+// A scope's filter, if it's a relay for an effect.
+pub spec fn filter_in(table: [Clause], scope: Segment, effect: u32) -> Filter? {
+  clause = table.get(scope.row + 1 + effect) else return none
+  if clause.row == scope.row and clause.start is :relay(filter) { filter } else { none }
 }
 
 // Whether the scopes from `id` outward end at the outermost one, as running work's do.

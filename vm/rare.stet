@@ -90,15 +90,7 @@ fn Machine.ask(
   effect: u32,
   argument: Word,
 ) -> Cursor {
-  var id = @search(@scope, effect)
-  if id == outermost {
-    fail @fault(address, :unhandled(@bytecode.effects[effect].name))
-  }
-
-  if @clause(id, effect).start is :relay(_) and word.is_number(argument) {
-    id = @past_relays(id, effect, argument)
-  }
-
+  id = @find_receiver(address, effect, argument)
   asker = Asker { scope: id, requester }
   (clause, state) = (@clause(id, effect), @memory.stack.segments[id].state)
   if word.are_numbers(argument, state) {
@@ -131,15 +123,71 @@ fn Machine.ask(
   at
 }
 
+// Returns the scope whose clause a request starts. That's the nearest that takes the effect, unless
+// the request can go past that and some others, which would only pass it on.
+inline fn Machine.find_receiver(edit self, address: Int, effect: u32, argument: Word) -> SegmentId {
+  spec before = old self
+  spec is_settled = before.is_settled(before.scope)
+  spec nearest = before.nearest(before.scope, effect)
+
+  claim nesting.differ_only_in_memos(@memory.stack.segments, before.memory.stack.segments)
+  claim if is_settled and fails Fault { cause: :unhandled(_), .. } { nearest == outermost }
+  claim if is_settled and succeeds {
+    before.may_start(result, before.scope, effect, argument)
+      and (result == nearest or before.filter_at(nearest, effect) is not none)
+  }
+
+  id = @search(@scope, effect)
+  if id == outermost {
+    fail @fault(address, :unhandled(@bytecode.effects[effect].name))
+  }
+
+  proof if is_settled {
+    nearest_may_start(before, before.scope, effect, argument)
+    memos_change_no_receiver(self, before, effect, argument)
+  }
+
+  if @clause(id, effect).start is :relay(_) and word.is_number(argument) {
+    @past_relays(id, effect, argument)
+  } else {
+    id
+  }
+}
+
 // Returns the first scope, from `first` outward, whose clause has to run. If nothing takes the
 // request, that's the last relay, so that the fault is its own.
 fn Machine.past_relays(edit self, first: SegmentId, effect: u32, argument: Word) -> SegmentId {
+  spec before = old self
+  spec is_ready = argument % 2 == 0
+    and before.is_settled(first)
+    and before.may_start(first, first, effect, argument)
+
+  claim nesting.differ_only_in_memos(@memory.stack.segments, before.memory.stack.segments)
+  claim if is_ready and succeeds { before.may_start(result, first, effect, argument) }
+  claim never fails Fault { cause: :unhandled(_), .. }
+
   hint.no_inline()
   var id = first
   while @clause(id, effect).start is :relay(filter) {
-    (last, is_passed) = filter.skip(@memory.stack.segments, id, argument)
+    invariant nesting.differ_only_in_memos(@memory.stack.segments, before.memory.stack.segments)
+    invariant if is_ready {
+      @is_settled(id) and before.may_start(id, first, effect, argument)
+    }
+
+    Skipped { last, is_passed, path } = filter.skip(@memory.stack.segments, id, argument)
+    proof if is_ready {
+      memos_change_no_receiver(self, before, effect, argument)
+      relays_pass_it_on(self, filter, path, effect, argument, path.size - 1)
+    }
+
     if not is_passed { return last }
-    id = @search(@memory.stack.segments[last].parent, effect)
+    parent = @memory.stack.segments[last].parent
+    proof if is_ready {
+      relay_passes_it_on(self, last, effect, argument)
+      nearest_may_start(self, parent, effect, argument)
+    }
+
+    id = @search(parent, effect)
     if id == outermost { return last }
   }
 

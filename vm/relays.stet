@@ -68,42 +68,83 @@ fn are_argument_and_state(a: u8, b: u8) -> Bool {
   (min(a, b), max(a, b)) == (state_slot, argument_slot)
 }
 
+// The last scope that a request reached, whether that one would pass it on too, and the way there.
+pub data Skipped { last: SegmentId, is_passed: Bool, path: ProofOnly<List<SegmentId>> }
+
 // Goes outward from a relay's scope through those of the same handler, while they'd pass a number
-// on. Returns the last that it reaches, and whether that one would too. A scope whose state isn't
-// suited to the quick test stops it, and is left to its clause.
-pub fn Filter.skip(self, scopes: [Segment], first: SegmentId, argument: Word) -> (SegmentId, Bool) {
+// on. A scope whose state isn't suited to the quick test stops it, and is left to its clause.
+pub fn Filter.skip(self, scopes: [Segment], first: SegmentId, argument: Word) -> Skipped {
+  claim result.path.first() == first and result.path.last() == result.last
+  claim if argument % 2 == 0 and first < scopes.size { @carries(scopes, argument, result.path) }
+  claim if argument % 2 == 0 and result.is_passed { @passes(argument, scopes[result.last].state) }
+
   match self {
-    :unequal => skip_while(scopes, first, state => word.is_number(state) and state != argument)
-    :indivisible => {
-      // Both words are doubled, and so is their remainder. Small ones divide faster.
-      dividend = u32.of(argument) else return (first, false)
-      skip_while(scopes, first, state => {
-        word.is_number(state) and 0 < state <= u32.max_value() and dividend % u32(state) != 0
-      })
+    :unequal => Filter.unequal.skip_while_passing(scopes, first, argument)
+    :indivisible if u32.of(argument) is none => Skipped {
+      last: first,
+      is_passed: false,
+      path: proof_only([first]),
     }
+    :indivisible => Filter.indivisible.skip_while_passing(scopes, first, argument)
   }
 }
 
-inline fn skip_while(
+// Whether a path goes outward through the scopes of one handler, and each but the last passes a
+// number.
+pub spec fn Filter.carries(self, scopes: [Segment], argument: Int, path: [SegmentId]) -> Bool {
+  path.size > 0 and (every id in path { id < scopes.size }) and every at in 1..path.size {
+    inner = scopes[path[at - 1]]
+    inner.parent == path[at]
+      and inner.row == scopes[path[at]].row
+      and @passes(argument, inner.state)
+  }
+}
+
+inline fn Filter.skip_while_passing(
+  self,
   scopes: [Segment],
   first: SegmentId,
-  passes: fn(Word) -> Bool,
-) -> (SegmentId, Bool) {
+  argument: Word,
+) -> Skipped {
+  claim result.path.first() == first and result.path.last() == result.last
+  claim if argument % 2 == 0 and first < scopes.size { @carries(scopes, argument, result.path) }
+  claim if argument % 2 == 0 and result.is_passed { @passes(argument, scopes[result.last].state) }
+
   row = scopes[first].row
   var id = first
-  while passes(scopes[id].state) {
+  spec var path: [SegmentId] = [first]
+  while @quickly_passes(argument, scopes[id].state) {
+    invariant if argument % 2 == 0 { @carries(scopes, argument, path) }
+    invariant path.first() == first and path.last() == id
+    invariant id < scopes.size and scopes[id].row == row
+
     // A parent was usually made just before its child. Testing for that lets the processor go on
     // without waiting to read where it is.
     parent = scopes[id].parent
     if parent == Int(id) - 1 and scopes[id - 1].row == row {
       id -= 1
+      spec path = path + [id]
       continue
     }
 
     hint.cold_path()
-    if scopes[parent].row != row { return (id, true) }
+    if scopes[parent].row != row {
+      return Skipped { last: id, is_passed: true, path: proof_only(path) }
+    }
+
     id = parent
+    spec path = path + [id]
   }
 
-  (id, false)
+  Skipped { last: id, is_passed: false, path: proof_only(path) }
+}
+
+inline fn Filter.quickly_passes(self, argument: Word, state: Word) -> Bool {
+  claim if result and argument % 2 == 0 { @passes(argument, state) }
+
+  word.is_number(state) and match self {
+    :unequal => state != argument
+    // Both words are doubled, and so is their remainder. Small ones divide faster.
+    :indivisible => 0 < state <= u32.max_value() and u32(argument) % u32(state) != 0
+  }
 }
