@@ -123,6 +123,10 @@ inline fn Machine.asker(self, taker: Taker) -> Asker {
 
 // Any arguments after the first are already in their places past the frame.
 inline fn Machine.perform(edit self, at: Cursor, request: Request) -> Cursor? {
+  claim if (old self).is_settled(old @scope) and result is some(next) {
+    @has_started(old self, (old self).nearest(old @scope, request.effect), request.effect, next)
+  }
+
   taker = try @taker(request.effect)
   top = @wait(at, request.site)
   if taker.clause.start is not :in_place or not @has_room(top, taker.clause.extent) { return none }
@@ -189,6 +193,7 @@ inline fn Machine.own_asker(self, at: Cursor) -> Asker { Asker.of(@get(at, conti
 
 // Answers a request that waits at `top`, and hasn't been captured.
 inline fn Machine.answer(edit self, top: Int, asker: Asker, value: Word, state: Word) -> Cursor {
+  claim @scope == asker.requester
   claim @state_at(result).continues(old @memory.stack.words[top], top, value)
   claim if value % 2 == 0 { @memory.stack.segments[asker.scope].state == state }
 
@@ -205,8 +210,13 @@ inline fn Machine.forward(
   argument: Word,
   state: Word,
 ) -> Cursor? {
+  claim if (old self).is_settled(old @scope) and result is some(next) {
+    @has_started(old self, (old self).nearest(old @scope, effect), effect, next)
+  }
+
   Asker { scope, requester } = @own_asker(at)
   @memory.stack.segments[scope].state = state
+  proof if (old self).is_settled(@scope) { states_change_no_route(self, old self, effect) }
   taker = try @taker(effect)
   if taker.clause.start is not :in_place or not @has_room(at.frame, taker.clause.extent) {
     return none
@@ -232,6 +242,22 @@ inline fn Machine.exit(edit self, top: Int, asker: Asker, value: Word) -> Cursor
 // Cuts off the stack between a request at `top` and its handler, as a continuation. Returns the top
 // of what's left.
 inline fn Machine.capture(edit self, top: Int, asker: Asker) -> Int {
+  spec before = old @memory.stack.segments
+  spec scope = before[asker.scope]
+
+  // What runs next is outside the handler, and so are its requests.
+  claim @scope == scope.parent and @segment == scope.link_segment and result == scope.link_top
+
+  // The work is left just as it was, and only its handler's scope records where it stopped.
+  claim @memory.stack.words == old @memory.stack.words
+  claim @memory.stack.segments == before.with_item_at(asker.scope, Segment {
+    ..scope,
+    link_segment: old @segment,
+    link_top: top,
+    parent: asker.requester,
+    state: 1,
+  })
+
   edit scope = @memory.stack.segments[asker.scope]
   below = scope.relink(Point { segment: @segment, top })
   @scope = replace(edit scope.parent, asker.requester)

@@ -271,6 +271,15 @@ spec fn Machine.may_start(
     and @receiver(id, effect, argument) == @receiver(from, effect, argument)
 }
 
+// Whether `at` is the start of a scope's clause, whose own requests go to the scopes outside that
+// one.
+spec fn Machine.has_started(self, before: Machine, id: SegmentId, effect: u32, at: Cursor) -> Bool {
+  scope = before.memory.stack.segments.get(id) else return false
+  @scope == scope.parent
+    and @clauses.get(scope.row + 1 + effect) is some(clause)
+    and at.address == clause.entry
+}
+
 spec fn Machine.blames(self, fault: Fault, address: Int, cause: Cause) -> Bool {
   fault.cause == cause and if 0 <= address < 1 << 56 { fault.name == @bytecode.name_at(address) }
 }

@@ -74,6 +74,49 @@ pub proof fn more_steps_change_nothing(
   more: Int,
 ) {
   require is_nested(scopes, id, steps), steps <= more
-  claim is_nested(scopes, id, more)
+  claim is_nested(scopes, id, more) and depth(scopes, id, more) == depth(scopes, id, steps)
   claim nearest(scopes, table, id, effect, more) == nearest(scopes, table, id, effect, steps)
+}
+
+// How many handlers enclose the work in a scope, its own included.
+pub spec fn depth(scopes: [Segment], id: SegmentId, steps: Int) -> Int {
+  claim result >= 0
+
+  scope = scopes.get(id) else return 0
+  if id == outermost or steps <= 0 { 0 } else { 1 + depth(scopes, scope.parent, steps - 1) }
+}
+
+// A request that starts at a handler's parent, as its clause's do, never comes to that handler or
+// to one inside it.
+pub proof fn own_requests_go_outward(
+  scopes: [Segment],
+  table: [Clause],
+  id: SegmentId,
+  effect: u32,
+  steps: Int,
+) {
+  require is_nested(scopes, id, steps), id != outermost
+
+  spec taker = nearest(scopes, table, scopes[id].parent, effect, steps - 1)
+  claim depth(scopes, taker, steps) < depth(scopes, id, steps)
+
+  nearest_is_no_deeper(scopes, table, scopes[id].parent, effect, steps - 1, steps)
+}
+
+proof fn nearest_is_no_deeper(
+  scopes: [Segment],
+  table: [Clause],
+  id: SegmentId,
+  effect: u32,
+  steps: Int,
+  more: Int,
+) {
+  require is_nested(scopes, id, steps), steps <= more
+  decreases max(steps, 0)
+  claim depth(scopes, nearest(scopes, table, id, effect, steps), more) <= depth(scopes, id, steps)
+
+  more_steps_change_nothing(scopes, table, id, effect, steps, more)
+  if id != outermost {
+    nearest_is_no_deeper(scopes, table, scopes[id].parent, effect, steps - 1, more)
+  }
 }

@@ -67,6 +67,9 @@ fn Machine.push_segment(edit self, top: Int, extent: u32) -> Int {
 
 // Ends the running scope, whose body has returned.
 fn Machine.leave_scope(edit self, value: Word) -> Cursor {
+  // The return clause's requests go outward too.
+  claim @scope == (old @memory.stack.segments)[old @scope].parent
+
   Segment { row, state, parent, .. } = @memory.stack.segments[@scope]
   @scope = parent
   top = @pop_segment()
@@ -108,19 +111,40 @@ fn Machine.ask(
     }
   }
 
-  at = if clause.start.is_in_place() {
-    @start_in_place(@cursor(clause.entry, @room_at(top, clause.extent)), asker, argument)
-  } else {
-    start = @cursor(clause.entry, @room_at(@capture(top, asker), clause.extent))
-    @give_parameters(start, [word.of_continuation(id), state, argument])
-  }
-
+  at = @start_clause(top, asker, clause, argument)
   more = @bytecode.effects[effect].argument_count - 1
   if more > 0 and at.frame != top {
     @memory.stack.move_words(top + argument_slot + 1, at.frame + argument_slot + 1, more)
   }
 
   at
+}
+
+inline fn Machine.start_clause(
+  edit self,
+  top: Int,
+  asker: Asker,
+  clause: Clause,
+  argument: Word,
+) -> Cursor {
+  // The clause's own requests go outward, whether it runs in place or not.
+  claim if succeeds {
+    scopes = if clause.start.is_in_place() {
+      @memory.stack.segments
+    } else {
+      old @memory.stack.segments
+    }
+
+    result.address == clause.entry and @scope == scopes[asker.scope].parent
+  }
+
+  if clause.start.is_in_place() {
+    return @start_in_place(@cursor(clause.entry, @room_at(top, clause.extent)), asker, argument)
+  }
+
+  state = @memory.stack.segments[asker.scope].state
+  start = @cursor(clause.entry, @room_at(@capture(top, asker), clause.extent))
+  @give_parameters(start, [word.of_continuation(asker.scope), state, argument])
 }
 
 // Returns the scope whose clause a request starts. That's the nearest that takes the effect, unless

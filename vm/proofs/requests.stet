@@ -1,4 +1,5 @@
-// Why a request that goes past relays ends up where it would have if each of them had run.
+// Lemmas about where a request goes. Most show that one which goes past relays ends up where it
+// would have if each of them had run.
 
 part of machine
 
@@ -131,4 +132,33 @@ proof fn relays_pass_it_on(
     relays_pass_it_on(machine, filter, path, effect, argument, count - 1)
     relay_passes_it_on(machine, path[count - 1], effect, argument)
   }
+}
+
+proof fn states_change_no_route(a: Machine, b: Machine, effect: u32) {
+  spec (now, before) = (a.memory.stack.segments, b.memory.stack.segments)
+
+  require a.scope == b.scope, a.clauses == b.clauses, identical(a.memory.routes, b.memory.routes)
+  require b.is_settled(b.scope), now.size == before.size
+  require every id in 0..now.size { now[id] == Segment { ..before[id], state: now[id].state } }
+
+  claim a.is_settled(a.scope) and a.nearest(a.scope, effect) == b.nearest(b.scope, effect)
+
+  routes.links_change_no_soundness(a.memory.routes, now, before, a.clauses)
+  same_route(a.memory.routes, now, before, a.clauses, a.scope, effect, now.size)
+}
+
+proof fn same_route(
+  memos: Routes,
+  now: [Segment],
+  before: [Segment],
+  table: [Clause],
+  id: SegmentId,
+  effect: u32,
+  steps: Int,
+) {
+  require memos.are_current(before, id, steps), now.size == before.size
+  require every at in 0..now.size { now[at] == Segment { ..before[at], state: now[at].state } }
+  claim memos.are_current(now, id, steps)
+  claim nesting.nearest(now, table, id, effect, steps)
+    == nesting.nearest(before, table, id, effect, steps)
 }

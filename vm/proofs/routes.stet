@@ -216,3 +216,20 @@ pub proof fn stay_current(
   require before.are_current(scopes_before, id, steps)
   claim routes.are_current(scopes, id, steps)
 }
+
+// The memos stay sound however scopes are linked, cut off, started or copied, if a new one has no
+// memo.
+pub proof fn links_change_no_soundness(
+  routes: Routes,
+  scopes: [Segment],
+  before: [Segment],
+  table: [Clause],
+) {
+  require routes.are_sound(before, table)
+  require every id, scope in scopes {
+    scope.memo == no_memo
+      or (before.get(id) is some(was) and scope.memo == was.memo and scope.row == was.row)
+  }
+
+  claim routes.are_sound(scopes, table)
+}
