@@ -269,6 +269,11 @@ inline fn Machine.capture(edit self, top: Int, asker: Asker) -> Int {
 
 // The resumption's result goes to `top`.
 inline fn Machine.resume(edit self, at: Cursor, top: Int, resumption: Resumption) -> Cursor? {
+  // Work that something else can resume is never run itself.
+  claim if succeeds and result is not none {
+    (old @memory.stack.segments)[(old self).get(at, resumption.continuation) / 4].state == 1
+  }
+
   id = @continuation(at, resumption.continuation)
   paused = @memory.stack.segments[id]
   if paused.holders() != 1 or paused.memo != no_memo { return none }
@@ -278,6 +283,22 @@ inline fn Machine.resume(edit self, at: Cursor, top: Int, resumption: Resumption
 // Links paused work on top of the stack, and answers its request. It has to have no other holder,
 // and routes that are good here.
 inline fn Machine.link(edit self, top: Int, id: SegmentId, value: Word, state: Word) -> Cursor {
+  spec before = old @memory.stack.segments
+  spec paused = before[id]
+
+  claim @scope == paused.parent and @segment == paused.link_segment
+  claim @state_at(result)
+    .continues(old @memory.stack.words[paused.link_top], paused.link_top, value)
+  claim if value % 2 == 0 {
+    @memory.stack.segments == before.with_item_at(id, Segment {
+      ..paused,
+      link_segment: old @segment,
+      link_top: top,
+      parent: old @scope,
+      state,
+    })
+  }
+
   edit scope = @memory.stack.segments[id]
   scope.state = state
   swap(edit scope.parent, edit @scope)

@@ -38,13 +38,27 @@ pub fn Site.discarding(self) -> Site { @with_bits(discards) }
 
 pub fn Site.in_place(self) -> Site { @with_bits(in_place | holds) }
 
-pub fn Site.large(self) -> Site { @with_bits(large | holds) }
+pub fn Site.large(self) -> Site {
+  claim result.is_large() by bits
+  claim every slot in 1..=12 { result.holds_slot(slot) or not @holds_slot(slot) } by bits
+
+  @with_bits(large | holds)
+}
 
 pub fn Site.holding(self, slot: Size) -> Site {
   require 1 <= slot <= last_held_slot
+  claim every other in 1..=12 {
+    result.holds_slot(other) or not (other == slot or @holds_slot(other))
+  } by bits
 
   @with_bits((u32(8) << slot) | holds)
 }
+
+pub spec fn Site.holds_slot(self, slot: Int) -> Bool {
+  1 <= slot <= last_held_slot and ((u32(self) >> (3 + slot)) & 1) == 1 and (u32(self) & holds) != 0
+}
+
+pub spec fn Site.is_large(self) -> Bool { (u32(self) & large) != 0 and (u32(self) & holds) != 0 }
 
 pub inline fn Site.frame_size(self) -> Slot { u8(u32(self) >> 24) }
 

@@ -320,12 +320,30 @@ fn Lowering.emit_comparison(edit self, comparison: Comparison, a: Input, b: Inpu
 
 // Describes the frame as it waits for an instruction, which `holding` has moved past.
 fn Lowering.site(self, place: Place, at: Size) -> (Site, LargeFrame?) {
+  // Each local that may hold a pair or a continuation is listed, so that a copy becomes its holder
+  // too.
+  claim every local in @holding.locals {
+    slot = @frame.slot(local)
+    local == @code.instructions[at].output()
+      or (place.is_in_place and local == answers.continuation)
+      or result.0.holds_slot(slot)
+      or (result.0.is_large() and result.1 is some(large) and large.held.any(held => held == slot))
+  }
+
   output = @code.instructions[at].output()
   result_slot = if @frame.is_wide { 0 } else { @frame.slot(output) }
   var site = Site.new(u8(@frame.size - @frame.slide()), u8(result_slot)), far_held = List<u32>()
   if not @flow.usage[at].is_read_later[0] { site = site.discarding() }
   if place.is_in_place { site = site.in_place() }
-  for local in @holding.locals {
+  for index, local in @holding.locals {
+    invariant every earlier in @holding.locals[..index] {
+      slot = @frame.slot(earlier)
+      earlier == output
+        or (place.is_in_place and earlier == answers.continuation)
+        or site.holds_slot(slot)
+        or far_held.any(held => held == slot)
+    }
+
     if local == output or (place.is_in_place and local == answers.continuation) { continue }
     slot = @frame.slot(local)
     if slot <= last_held_slot { site = site.holding(slot) } else { far_held.push(u32(slot)) }

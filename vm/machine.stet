@@ -1,6 +1,6 @@
 // Runs bytecode. A Machine is used for one run, so nothing has to be tidied up after a fault.
 
-part control, rare, proofs/requests
+part control, rare, proofs/requests, proofs/resuming
 
 import hint
 import ./bytecode {
@@ -16,7 +16,7 @@ import ./nesting { takes }
 import ./relays { Filter, Skipped }
 import ./routes { Routes, no_memo }
 import ./source { Arithmetic }
-import ./stack { Point, Segment, SegmentId, outermost }
+import ./stack { Point, Segment, SegmentId, Stack, outermost }
 import ./word { Kind, Word }
 
 pub type Machine {
@@ -80,6 +80,7 @@ inline fn Machine.execute(edit self, ops: [Op], entry: Int, frame: Int) -> Curso
 
 // Returns the next op, or none if this one is left to `run_rare`.
 inline fn Machine.run_op(edit self, ops: [Op], at: Cursor) -> Cursor? {
+  claim Stack.duplicate never called
   spec before = (old self).state_at(at)
   spec meaning = before.meaning_of(ops[at.address])
 

@@ -102,6 +102,22 @@ pub inline fn Memory.share_halves(edit self, index: Int) -> (Word, Word) {
 // routes are good under `parent`. That's the continuation itself unless it has another holder.
 pub inline fn Memory.claim_continuation(edit self, id: SegmentId, parent: SegmentId) -> SegmentId
     fails Fault {
+  spec holders = (old @stack.segments)[id].state
+
+  claim @continuations_copied == old @continuations_copied + Int(holders > 1)
+  claim if holders <= 1 { Stack.duplicate never called }
+  claim if holders <= 1 {
+    succeeds and result == id and @stack.words == old @stack.words
+  }
+
+  claim if holders > 1 and succeeds { Stack.duplicate called }
+
+  // Work that's resumed somewhere else doesn't keep its routes to the handlers that it has left.
+  claim if holders <= 1 and succeeds and parent != id {
+    memo = @stack.segments[id].memo
+    memo == no_memo or @routes.are_good_under(memo, @stack.segments[parent].memo)
+  }
+
   edit paused = @stack.segments[id]
   if paused.holders() > 1 {
     paused.holders() -= 1
@@ -152,6 +168,15 @@ inline fn Memory.duplicate(edit self, point: Point) -> Point {
 
 // Copies a continuation that's one segment.
 inline fn Memory.copy_segment(edit self, point: Point) -> SegmentId {
+  // The copy stops at its own top, asks its own handler first, and has no routes.
+  claim if succeeds {
+    (original, twin) = ((old @stack.segments)[point.segment], @stack.segments[result])
+    twin.link_segment == result
+      and twin.parent == result
+      and twin.memo == no_memo
+      and twin.end - twin.link_top == original.end - point.top
+  }
+
   twin = @duplicate(point)
   edit segment = @stack.segments[twin.segment]
   segment.relink(twin)

@@ -5,6 +5,10 @@ part of machine
 // Returns the next op, which is the same one if all that it lacked was memory, or none if the run
 // is over.
 fn Machine.run_rare(edit self, address: Int, frame: Int) -> Cursor? {
+  claim if @bytecode.ops[address] is not (:resume(_, _) | :tail_resume(_)) {
+    Stack.duplicate never called
+  }
+
   hint.no_inline()
   at = @cursor(address, frame)
   match @bytecode.ops[address] {
@@ -58,6 +62,10 @@ inline fn Machine.room_at(edit self, top: Int, extent: u32) -> Int {
 
 // Returns where the new segment's first frame goes.
 fn Machine.push_segment(edit self, top: Int, extent: u32) -> Int {
+  claim if succeeds {
+    @memory.stack.keeps_words_outside(old @memory.stack, result, result + 1)
+  }
+
   class = @memory.stack.class_above(@segment, extent)
   @memory.make_vacant(class)
   point = @memory.stack.begin(:segment, Point { segment: @segment, top }, class)
@@ -252,6 +260,15 @@ inline fn Machine.search(edit self, from: SegmentId, effect: u32) -> SegmentId {
 // Captures the continuation of a clause that has been running in place. Its frame moves down to
 // what's left of the stack.
 fn Machine.capture_late(edit self, at: Cursor, frame_size: u32, extent: u32) -> Cursor {
+  // The clause keeps all of its locals, however many it has. The first is now a real continuation.
+  claim if succeeds
+      and (result.frame + frame_size <= at.frame or at.frame + frame_size <= result.frame) {
+    every slot in 2..frame_size {
+      at.frame + slot >= old @memory.stack.words.size
+        or @memory.stack.words[result.frame + slot] == (old @memory.stack.words)[at.frame + slot]
+    }
+  }
+
   asker = @own_asker(at)
   @set(at, continuation_slot, word.of_continuation(asker.scope))
   frame = @room_at(@capture(at.frame, asker), extent)
@@ -260,6 +277,10 @@ fn Machine.capture_late(edit self, at: Cursor, frame_size: u32, extent: u32) -> 
 }
 
 inline fn Machine.resume_any(edit self, at: Cursor, top: Int, resumption: Resumption) -> Cursor {
+  claim if Stack.duplicate called {
+    (old @memory.stack.segments)[(old self).get(at, resumption.continuation) / 4].state > 1
+  }
+
   (value, state) = (@value(at, resumption.value), @value(at, resumption.state))
   @link(
     top,

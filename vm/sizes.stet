@@ -29,7 +29,11 @@ fn all_sizes() -> [Int; class_count] {
   words
 }
 
-pub inline fn size_of(class: SizeClass) -> Int { sizes[class] }
+pub inline fn size_of(class: SizeClass) -> Int {
+  claim result >= 2
+
+  sizes[class]
+}
 
 // The smallest class that has room for a frame.
 pub fn class_for(extent: Int) -> SizeClass {

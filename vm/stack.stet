@@ -60,6 +60,8 @@ pub inline fn Segment.holders(self) -> edit Int { @state }
 
 pub inline fn Segment.start(self) -> Int { @end - size_of(@class) }
 
+pub spec fn Segment.has(self, position: Int) -> Bool { @end - size_of(@class) <= position < @end }
+
 pub type Stack {
   // The last `window` words are in no segment, so that any frame has that many after its start.
   pub words: List<Word>,
@@ -73,16 +75,53 @@ pub type Stack {
 
 // There's room for a few small segments, so that a short run never moves its words.
 pub fn Stack.new() -> Stack {
+  claim result.is_laid_out()
+
   var words = List<Word>()
   words.reserve(window + 64)
   words.grow_by(window, 0)
   Stack { words }
 }
 
+// Whether no two segments share a word, and none has a word of the last window.
+pub spec fn Stack.is_laid_out(self) -> Bool {
+  @words.size >= window
+    and (every segment in @segments {
+      size_of(segment.class) <= segment.end <= @words.size - window
+    })
+    and every later in 0..@segments.size {
+      every earlier in 0..later {
+        @segments[earlier].end <= @segments[later].end - size_of(@segments[later].class)
+      }
+    }
+}
+
+// Whether each segment that there was is still where it was.
+pub spec fn Stack.keeps_layout(self, before: Stack) -> Bool {
+  @segments.size >= before.segments.size
+    and (every id, was in before.segments {
+      @segments[id].end == was.end and @segments[id].class == was.class
+    })
+    and if before.is_laid_out() { @is_laid_out() }
+}
+
+// Whether the words that there were are the same, except perhaps for those from `from` up to `to`.
+pub spec fn Stack.keeps_words_outside(self, before: Stack, from: Int, to: Int) -> Bool {
+  @words.size >= before.words.size and every position in 0..before.words.size {
+    from <= position < to or @words[position] == before.words[position]
+  }
+}
+
 pub fn Stack.bytes(self) -> Int { 8 * (@words.size - window) + 48 * @segments.size }
 
 // Links a vacant segment to `below`, and returns where its first frame goes.
 pub inline fn Stack.begin(edit self, floor: Floor, below: Point, class: SizeClass) -> Point {
+  claim @keeps_layout(old self)
+  claim @segments.get(result.segment) is some(begun)
+    and begun.class == class
+    and result.top == begun.start()
+  claim @keeps_words_outside(old self, result.top, result.top + 1)
+
   id = @allocate(class)
   edit segment = @segments[id]
   segment = Segment { end: segment.end, class, link_segment: below.segment, link_top: below.top }
@@ -110,17 +149,35 @@ pub fn Stack.class_above(self, id: SegmentId, extent: u32) -> SizeClass {
 // Copies the part of a segment that's in use, which ends at `point`, to a vacant one. Returns the
 // same point in the copy. That has the same links, and no memo.
 pub inline fn Stack.duplicate(edit self, point: Point) -> Point {
-  original = @segments[point.segment]
-  id = @allocate(original.class)
+  spec original = (old @segments)[point.segment]
+
+  claim @keeps_layout(old self)
+  claim @segments.get(result.segment) is some(twin)
+    and twin == Segment { ..original, end: twin.end, memo: no_memo }
+  claim if original.has(point.top)
+      and (old self).is_laid_out()
+      and result.segment != point.segment {
+    twin = @segments[result.segment]
+    @keeps_words_outside(old self, twin.start(), twin.end)
+      and twin.end - result.top == original.end - point.top
+      and every below in 0..=point.top - original.start() {
+        @words[result.top - below] == (old @words)[point.top - below]
+      }
+  }
+
+  source = @segments[point.segment]
+  id = @allocate(source.class)
   edit twin = @segments[id]
-  twin = Segment { ..original, end: twin.end, memo: no_memo }
-  (start, distance) = (original.start(), twin.end - original.end)
+  twin = Segment { ..source, end: twin.end, memo: no_memo }
+  (start, distance) = (source.start(), twin.end - source.end)
   @move_words(start, start + distance, point.top + 1 - start)
   Point { segment: id, top: point.top + distance }
 }
 
 // The segment's memo has to be forgotten first.
 pub inline fn Stack.free(edit self, id: SegmentId) {
+  claim @keeps_layout(old self)
+
   edit segment = @segments[id]
   segment.link_segment = replace(edit @vacant[segment.class], id)
   @in_use -= 1
@@ -128,6 +185,11 @@ pub inline fn Stack.free(edit self, id: SegmentId) {
 
 // Copies words down, or to another segment. Most runs are too short for a call to pay.
 pub inline fn Stack.move_words(edit self, from: Int, to: Int, count: Int) {
+  claim @keeps_words_outside(old self, to, to + count) and @words.size == old @words.size
+  claim if to <= from or from + count <= to {
+    every offset in 0..count { @words[to + offset] == (old @words)[from + offset] }
+  }
+
   if count > 8 { return @words.copy_items(from, to, count) }
   for offset in 0..count { @words[to + offset] = @words[from + offset] }
 }
@@ -136,6 +198,8 @@ pub inline fn Stack.has_vacant(self, class: SizeClass) -> Bool { @vacant[class] 
 
 // Adds a vacant segment. The first is `outermost`, and has to be used at once.
 pub fn Stack.carve(edit self, class: SizeClass) {
+  claim @keeps_layout(old self)
+
   @words.grow_by(size_of(class), 0)
   @segments.push(Segment { end: @words.size - window, class })
   @vacant[class] = u32(@segments.size - 1)
@@ -143,6 +207,9 @@ pub fn Stack.carve(edit self, class: SizeClass) {
 }
 
 inline fn Stack.allocate(edit self, class: SizeClass) -> SegmentId {
+  // Only a segment that's used after it's freed could break this.
+  require @segments[@vacant[class]].class == class
+
   @in_use += 1
   replace(edit @vacant[class], @segments[@vacant[class]].link_segment)
 }
