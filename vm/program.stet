@@ -1,7 +1,7 @@
 // A compiled program.
 
+import ./bounds { Checked }
 import ./builder { Builder, FunctionId }
-import ./bytecode { Bytecode }
 import ./fault { Fault }
 import ./fusing
 import ./lower
@@ -11,13 +11,13 @@ import ./source { BuildError }
 import ./word { Number }
 
 // Running a program doesn't change it, so it can be run any number of times.
-pub type Program { bytecode: Bytecode }
+pub type Program { code: Checked }
 
 // Compiles everything that the builder has been given.
 pub fn Program.new(builder: Builder) -> Program fails BuildError {
   var bytecode = lower.lower(builder.source)
   fusing.fuse(edit bytecode.ops)
-  Program { bytecode }
+  Program { code: Checked.of(bytecode) else panic("compiled code keeps to its frames") }
 }
 
 // Calls a function on a new machine. The run stops as soon as its `peak_bytes` passes `max_bytes`,
@@ -28,18 +28,19 @@ pub fn Program.run(
   arguments: [Int] = [],
   max_bytes: Int = Int.max_value(),
 ) -> Outcome fails Fault {
-  if function.index >= @bytecode.routines.size or @bytecode.routines[function.index].is_clause {
+  bytecode = @code.bytecode
+  if function.index >= bytecode.routines.size or bytecode.routines[function.index].is_clause {
     fail Fault { name: "the function to run", cause: :foreign_function }
   }
 
-  routine = @bytecode.routines[function.index]
-  name = @bytecode.names[function.index]
+  routine = bytecode.routines[function.index]
+  name = bytecode.names[function.index]
   if arguments.size != routine.parameter_count { fail Fault { name, cause: :wrong_argument_count } }
   words = arguments.map(argument => {
     word.of_number(Number.of(argument) else fail Fault { name, cause: :number_out_of_range })
   })
 
-  var machine = Machine(@bytecode, max_bytes)
+  var machine = Machine(bytecode, max_bytes)
   result = machine.run(routine, words)
   Outcome(result, take machine.memory)
 }
