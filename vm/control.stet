@@ -4,6 +4,10 @@
 part of machine
 
 inline fn Machine.call(edit self, at: Cursor, site: Site, callee: Callee) -> Cursor? {
+  proved require @may_wait(at, site)
+  proved require bounds.starts_with(@rooms, callee.entry, callee.extent)
+  claim @is_in_bounds(result else at)
+  claim if (old self).has_window(at) { @has_window(result else at) }
   claim (old self).state_at(at).has_called(@state_at(result else at), site, callee)
 
   top = @wait(at, site)
@@ -11,8 +15,14 @@ inline fn Machine.call(edit self, at: Cursor, site: Site, callee: Callee) -> Cur
 }
 
 inline fn Machine.tail_call(edit self, at: Cursor, frame_size: u32, callee: Routine) -> Cursor? {
+  proved require @is_in_bounds(at)
+    and @may_write(at.frame, 1)
+    and bounds.routine_fits(@rooms, callee)
+  claim @is_in_bounds(result else at)
+  claim if (old self).has_window(at) { @has_window(result else at) }
+
   if not @has_room(at.frame, callee.extent) { return none }
-  @memory.stack.move_words(at.frame + frame_size + 1, at.frame + 1, callee.parameter_count)
+  @move_words(at.frame + frame_size + 1, at.frame + 1, callee.parameter_count)
   at.jump_if(true, callee.entry)
 }
 
@@ -20,6 +30,8 @@ inline fn Machine.has_room(self, top: Int, extent: u32) -> Bool { top + extent <
 
 // Makes the running frame wait at a site, and returns the top of the stack.
 inline fn Machine.wait(edit self, at: Cursor, site: Site) -> Int {
+  proved require @may_write(at.frame + site.frame_size(), 1)
+
   link = Link.new(site, u32(at.address + 1), Link(@get(at, 0)))
   @set(at, site.frame_size(), link.word())
   at.frame + site.frame_size()
@@ -27,11 +39,15 @@ inline fn Machine.wait(edit self, at: Cursor, site: Site) -> Int {
 
 // Continues the frame that waits below `top`.
 inline fn Machine.deliver(edit self, top: Int, value: Word) -> Cursor {
+  claim @is_in_bounds(result) and @has_window(result)
   claim if value % 2 == 0 { @memory.stack.segments == old @memory.stack.segments }
   claim @state_at(result).continues(old @memory.stack.words[top], top, value)
 
   link = Link(@memory.stack.words[top])
   at = @cursor(link.next(), top - link.site().frame_size())
+  @is_intact = proof_only(
+    @is_in_bounds(at) and @may_write(at.frame + link.site().result_slot(), 1) and @is_intact
+  )
   @set(at, link.site().result_slot(), value)
   if link.must_release(value) {
     hint.cold_path()
@@ -45,14 +61,22 @@ inline fn Machine.deliver(edit self, top: Int, value: Word) -> Cursor {
 inline fn Machine.pop_segment(edit self) -> Int {
   id = @segment
   below = @memory.stack.segments[id].link()
-  @switch_to(below.segment)
+  top = @return_to(below)
   @memory.free_segment(id)
-  below.top
+  top
 }
 
 inline fn Machine.switch_to(edit self, segment: SegmentId) {
   @segment = segment
   @limit = @memory.stack.segments[segment].end
+  @start = proof_only(max(@limit - size_of(@memory.stack.segments[segment].class), Int.min_value()))
+}
+
+// Goes back to the segment of a stack that has been waiting, and returns its top.
+inline fn Machine.return_to(edit self, point: Point) -> Int {
+  @switch_to(point.segment)
+  @is_intact = proof_only(@may_write(point.top, 1) and @is_intact)
+  point.top
 }
 
 // Starts a handler's body in a new scope, whose result goes to `top`.
@@ -64,13 +88,20 @@ inline fn Machine.install(
   state: Word,
   body: Routine,
 ) -> Cursor? {
+  proved require bounds.routine_fits(@rooms, body)
+  claim if result is some(next) {
+    @is_in_bounds(next) and @has_window(next)
+  } else {
+    identical(self, old self)
+  }
+
   class = @memory.stack.class_to_start(body.class)
   if not @memory.stack.has_vacant(class) { return none }
   start = @memory.stack.begin(:scope, Point { segment: @segment, top }, class)
   edit scope = @memory.stack.segments[start.segment]
   (scope.row, scope.state, scope.parent) = (row, state, replace(edit @scope, start.segment))
   @switch_to(start.segment)
-  @memory.stack.move_words(arguments, start.top + 1, body.parameter_count)
+  @move_words(arguments, start.top + 1, body.parameter_count)
   @cursor(body.entry, start.top)
 }
 
@@ -81,8 +112,9 @@ data Taker { scope: SegmentId, state: Word, clause: Clause }
 inline fn Machine.taker(self, effect: u32) -> Taker? {
   claim if result is some(taker) {
     @memory.stack.segments.get(taker.scope) is some(scope)
+      and takes(@clauses, scope, effect)
       and taker.state == scope.state
-      and taker.clause == @clause(taker.scope, effect)
+      and taker.clause == @clauses[scope.row + 1 + effect]
   }
 
   claim if @is_settled(@scope) and result is some(taker) {
@@ -123,11 +155,15 @@ inline fn Machine.asker(self, taker: Taker) -> Asker {
 
 // Any arguments after the first are already in their places past the frame.
 inline fn Machine.perform(edit self, at: Cursor, request: Request) -> Cursor? {
+  proved require @may_wait(at, request.site)
+  claim @is_in_bounds(result else at)
+  claim if (old self).has_window(at) { @has_window(result else at) }
   claim if (old self).is_settled(old @scope) and result is some(next) {
     @has_started(old self, (old self).nearest(old @scope, request.effect), request.effect, next)
   }
 
   taker = try @taker(request.effect)
+  proof clause_is_checked(self, taker.scope, request.effect)
   top = @wait(at, request.site)
   if taker.clause.start is not :in_place or not @has_room(top, taker.clause.extent) { return none }
   @start_in_place(@cursor(taker.clause.entry, top), @asker(taker), @value(at, request.argument))
@@ -136,12 +172,20 @@ inline fn Machine.perform(edit self, at: Cursor, request: Request) -> Cursor? {
 // These are `perform` for an effect that's likely to have a certain shortcut (see shortcuts.stet).
 
 inline fn Machine.perform_read(edit self, at: Cursor, request: Request) -> Cursor? {
+  proved require @may_wait(at, request.site)
+  claim @is_in_bounds(result else at)
+  claim if (old self).has_window(at) { @has_window(result else at) }
+
   taker = try @taker(request.effect)
   if taker.clause.start is not :read or not word.is_number(taker.state) { return none }
   @put(at, request.site.result_slot(), taker.state)
 }
 
 inline fn Machine.perform_write(edit self, at: Cursor, request: Request) -> Cursor? {
+  proved require @may_wait(at, request.site)
+  claim @is_in_bounds(result else at)
+  claim if (old self).has_window(at) { @has_window(result else at) }
+
   taker = try @taker(request.effect)
   :write(value) = taker.clause.start else return none
   if not word.is_number(taker.state) { return none }
@@ -150,12 +194,20 @@ inline fn Machine.perform_write(edit self, at: Cursor, request: Request) -> Curs
 }
 
 inline fn Machine.perform_pause(edit self, at: Cursor, request: Request) -> Cursor? {
+  proved require @may_wait(at, request.site)
+  claim @is_in_bounds(result else at)
+  claim if (old self).has_window(at) { @has_window(result else at) }
+
   taker = try @taker(request.effect)
   if taker.clause.start is not :pause or not word.is_number(taker.state) { return none }
   @pause(@wait(at, request.site), @asker(taker))
 }
 
 inline fn Machine.perform_pause_with(edit self, at: Cursor, request: Request) -> Cursor? {
+  proved require @may_wait(at, request.site)
+  claim @is_in_bounds(result else at)
+  claim if (old self).has_window(at) { @has_window(result else at) }
+
   taker = try @taker(request.effect)
   :pause_with(pairing) = taker.clause.start else return none
   argument = @value(at, request.argument)
@@ -166,6 +218,10 @@ inline fn Machine.perform_pause_with(edit self, at: Cursor, request: Request) ->
 }
 
 inline fn Machine.perform_exit(edit self, at: Cursor, request: Request) -> Cursor? {
+  proved require @may_wait(at, request.site)
+  claim @is_in_bounds(result else at)
+  claim if (old self).has_window(at) { @has_window(result else at) }
+
   taker = try @taker(request.effect)
   :exit(piece) = taker.clause.start else return none
   argument = @value(at, request.argument)
@@ -176,12 +232,16 @@ inline fn Machine.perform_exit(edit self, at: Cursor, request: Request) -> Curso
 
 // From here on, requests go to the handlers outside the clause's own.
 inline fn Machine.start_in_place(edit self, at: Cursor, asker: Asker, argument: Word) -> Cursor {
+  proved require @may_write(at.frame, argument_slot + 1)
+
   edit scope = @memory.stack.segments[asker.scope]
   @scope = scope.parent
   @give_parameters(at, [asker.word(), replace(edit scope.state, 0), argument])
 }
 
 inline fn Machine.give_parameters(edit self, at: Cursor, given: [Word; 3]) -> Cursor {
+  proved require @may_write(at.frame, argument_slot + 1)
+
   @set(at, continuation_slot, given[0])
   @set(at, state_slot, given[1])
   @set(at, argument_slot, given[2])
@@ -193,6 +253,7 @@ inline fn Machine.own_asker(self, at: Cursor) -> Asker { Asker.of(@get(at, conti
 
 // Answers a request that waits at `top`, and hasn't been captured.
 inline fn Machine.answer(edit self, top: Int, asker: Asker, value: Word, state: Word) -> Cursor {
+  claim @is_in_bounds(result) and @has_window(result)
   claim @scope == asker.requester
   claim @state_at(result).continues(old @memory.stack.words[top], top, value)
   claim if value % 2 == 0 { @memory.stack.segments[asker.scope].state == state }
@@ -210,6 +271,9 @@ inline fn Machine.forward(
   argument: Word,
   state: Word,
 ) -> Cursor? {
+  proved require @is_in_bounds(at) and @may_write(at.frame, 1)
+  claim @is_in_bounds(result else at)
+  claim if (old self).has_window(at) { @has_window(result else at) }
   claim if (old self).is_settled(old @scope) and result is some(next) {
     @has_started(old self, (old self).nearest(old @scope, effect), effect, next)
   }
@@ -218,6 +282,7 @@ inline fn Machine.forward(
   @memory.stack.segments[scope].state = state
   proof if (old self).is_settled(@scope) { states_change_no_route(self, old self, effect) }
   taker = try @taker(effect)
+  proof clause_is_checked(self, taker.scope, effect)
   if taker.clause.start is not :in_place or not @has_room(at.frame, taker.clause.extent) {
     return none
   }
@@ -263,12 +328,19 @@ inline fn Machine.capture(edit self, top: Int, asker: Asker) -> Int {
   @scope = replace(edit scope.parent, asker.requester)
   scope.holders() = 1
   @memory.continuations_captured += 1
-  @switch_to(below.segment)
-  below.top
+  @return_to(below)
 }
 
 // The resumption's result goes to `top`.
 inline fn Machine.resume(edit self, at: Cursor, top: Int, resumption: Resumption) -> Cursor? {
+  claim if succeeds {
+    if result is some(next) {
+      @is_in_bounds(next) and @has_window(next)
+    } else {
+      identical(self, old self)
+    }
+  }
+
   // Work that something else can resume is never run itself.
   claim if succeeds and result is not none {
     (old @memory.stack.segments)[(old self).get(at, resumption.continuation) / 4].state == 1

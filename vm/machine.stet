@@ -1,8 +1,9 @@
 // Runs bytecode. A Machine is used for one run, so nothing has to be tidied up after a fault.
 
-part control, rare, proofs/requests, proofs/resuming
+part control, rare, proofs/requests, proofs/resuming, proofs/writes
 
 import hint
+import ./bounds { Checked, Room }
 import ./bytecode {
   Address, Asker, Bytecode, Callee, Match, Op, Operand, Request, Resumption, Routine, Slot, Step,
   argument_slot, continuation_slot, state_slot, window,
@@ -15,6 +16,7 @@ import ./memory { Memory }
 import ./nesting { takes }
 import ./relays { Filter, Skipped }
 import ./routes { Routes, no_memo }
+import ./sizes { size_of }
 import ./source { Arithmetic }
 import ./stack { Point, Segment, SegmentId, Stack, outermost }
 import ./word { Kind, Word }
@@ -31,29 +33,53 @@ pub type Machine {
   // The segment of the running frame, and where that segment ends.
   segment: SegmentId = outermost,
   limit: Int = 0,
+
+  // Where that segment starts, and the room that each op counts on.
+  start: ProofOnly<Int> = proof_only(0),
+  rooms: ProofOnly<List<Room>>,
+
+  // Whether each frame that has gone on after waiting was found as it was left, inside its segment.
+  // The claims about writes hold for as long as this does. It isn't proved, but audit.tests checks
+  // it.
+  is_intact: ProofOnly<Bool> = proof_only(true),
 }
+  claim @routines == @bytecode.routines and @clauses == @bytecode.clauses
+  claim is_checked(@bytecode, @rooms)
 
 // The address of an op, and the position in the stack's words of the frame that runs it.
 data Cursor { address: Int, frame: Int }
 
-pub fn Machine.new(bytecode: Bytecode, max_bytes: Int) -> Machine {
+pub fn Machine.new(code: Checked, max_bytes: Int) -> Machine {
+  bytecode = code.bytecode
   Machine {
     routines: bytecode.routines,
     clauses: bytecode.clauses,
     bytecode,
     memory: Memory(bytecode, max_bytes),
+    rooms: code.rooms,
   }
 }
 
-pub fn Machine.run(edit self, routine: Routine, arguments: [Word]) -> Word fails Fault {
+pub fn Machine.run(edit self, function: Size, arguments: [Word]) -> Word fails Fault {
+  require arguments.size == @routines[function].parameter_count
+
+  routine = @routines[function]
+  proof routine_is_checked(self, function)
   below = Point { segment: outermost, top: 0 }
   @memory.make_vacant(routine.class)
   start = @memory.stack.begin(:program, below, routine.class)
   @switch_to(start.segment)
-  for position, argument in arguments { @memory.stack.words[start.top + 1 + position] = argument }
+  for position, argument in arguments {
+    invariant @is_in_bounds(Cursor { address: routine.entry, frame: start.top })
+
+    @write(start.top + 1 + position, argument)
+  }
+
   ops = @bytecode.ops
   var at = Cursor { address: routine.entry, frame: start.top }
   loop {
+    invariant @is_in_bounds(at)
+
     at = @execute(ops, at.address, at.frame)
 
     // Reading the op here, and not in `run_rare`, would cost an instruction for every op.
@@ -68,11 +94,14 @@ pub fn Machine.run(edit self, routine: Routine, arguments: [Word]) -> Word fails
 // the stack's words, so their address stays in a register along with the cursor.
 inline fn Machine.execute(edit self, ops: [Op], entry: Int, frame: Int) -> Cursor {
   require ops.size < u32.max_value() - 2
+  proved require ops == @bytecode.ops and @is_in_bounds(Cursor { address: entry, frame })
+  claim if succeeds { @is_in_bounds(result) }
 
   var at = @cursor(entry, frame)
   loop {
     // This is why reading or writing a slot needs no test of its own.
     invariant 0 <= at.frame and at.frame + window <= @memory.stack.words.size
+    invariant @is_in_bounds(at)
 
     at = @run_op(ops, at) else return at
   }
@@ -80,9 +109,13 @@ inline fn Machine.execute(edit self, ops: [Op], entry: Int, frame: Int) -> Curso
 
 // Returns the next op, or none if this one is left to `run_rare`.
 inline fn Machine.run_op(edit self, ops: [Op], at: Cursor) -> Cursor? {
-  claim Stack.duplicate never called
   spec before = (old self).state_at(at)
   spec meaning = before.meaning_of(ops[at.address])
+
+  proved require ops == @bytecode.ops and @is_in_bounds(at)
+  claim if succeeds { @is_in_bounds(result else at) }
+  claim if (old self).has_window(at) and succeeds { @has_window(result else at) }
+  claim Stack.duplicate never called
 
   claim if meaning is :goes_on(state) {
     succeeds and result is some(next) and @state_at(next) == state
@@ -104,15 +137,16 @@ inline fn Machine.run_op(edit self, ops: [Op], at: Cursor) -> Cursor? {
     succeeds and state.has_called(@state_at(result else at), site, callee)
   }
 
+  proof op_is_checked(self, at.address)
   match ops[at.address] {
     :load(to, value) => @put(at, to, value)
     :move(to, from) => @put(at, to, @get(at, from))
     :load_far(to, value) => {
-      @memory.stack.words[at.frame + to] = value
+      @write(at.frame + to, value)
       at.advanced()
     }
     :move_far(to, from) => {
-      @memory.stack.words[at.frame + to] = @memory.stack.words[at.frame + from]
+      @write(at.frame + to, @memory.stack.words[at.frame + from])
       at.advanced()
     }
     :slide(distance) => @cursor(at.address + 1, at.frame + distance)
@@ -225,6 +259,33 @@ inline fn Machine.run_op(edit self, ops: [Op], at: Cursor) -> Cursor? {
   }
 }
 
+spec fn Machine.has_window(self, at: Cursor) -> Bool {
+  0 <= at.frame and at.frame + window <= @memory.stack.words.size
+}
+
+spec fn Machine.may_write(self, position: Int, count: Int) -> Bool {
+  if @is_intact { @start <= position and position + count <= @limit }
+}
+
+// Whether the running segment has all the room that an op counts on.
+spec fn Machine.is_in_bounds(self, at: Cursor) -> Bool {
+  if @is_intact { @has_room_for(at.address, at.frame) }
+}
+
+// Whether a frame has room for its link and its result, and for the op that it goes on with.
+spec fn Machine.may_wait(self, at: Cursor, site: Site) -> Bool {
+  @is_in_bounds(at)
+    and (if @is_intact { @has_room_for(at.address + 1, at.frame) })
+    and @may_write(at.frame + site.frame_size(), 1)
+    and @may_write(at.frame + site.result_slot(), 1)
+}
+
+spec fn Machine.has_room_for(self, address: Int, frame: Int) -> Bool {
+  @rooms.get(address) is some(room)
+    and @start <= frame - room.behind
+    and frame + room.ahead <= @limit
+}
+
 spec fn Machine.state_at(self, at: Cursor) -> State {
   State { address: at.address, frame: at.frame, words: @memory.stack.words }
 }
@@ -299,12 +360,29 @@ inline fn Cursor.jump_if(self, is_taken: Bool, target: Int) -> Cursor {
 
 inline fn Machine.get(self, at: Cursor, slot: Slot) -> Word { @memory.stack.words[at.frame + slot] }
 
+// The machine writes words only through this and `move_words`, and so only in the running segment.
+inline fn Machine.write(edit self, position: Int, value: Word) {
+  proved require @may_write(position, 1)
+
+  @memory.stack.words[position] = value
+}
+
+inline fn Machine.move_words(edit self, from: Int, to: Int, count: Int) {
+  proved require count <= 0 or @may_write(to, count)
+
+  @memory.stack.move_words(from, to, count)
+}
+
 inline fn Machine.set(edit self, at: Cursor, slot: Slot, value: Word) {
-  @memory.stack.words[at.frame + slot] = value
+  proved require @may_write(at.frame + slot, 1)
+
+  @write(at.frame + slot, value)
 }
 
 // Writes an op's result, and moves on to the next op.
 inline fn Machine.put(edit self, at: Cursor, slot: Slot, value: Word) -> Cursor {
+  proved require @may_write(at.frame + slot, 1)
+
   @set(at, slot, value)
   at.advanced()
 }
@@ -376,6 +454,8 @@ inline fn Machine.add_small(self, at: Cursor, slot: Slot, n: Word) -> Word {
 
 // Returns the sum, as well as writing it.
 inline fn Machine.step(edit self, at: Cursor, step: Step) -> Word {
+  proved require @may_write(at.frame + step.to, 1)
+
   sum = @add_small(at, step.from, step.by)
   @set(at, step.to, sum)
   sum
@@ -388,6 +468,8 @@ inline fn Machine.put_and_match(
   value: Word,
   jump: Match,
 ) -> Cursor {
+  proved require @may_write(at.frame + slot, 1)
+
   next = @put(at, slot, value)
   next.jump_if((value == @number(next, jump.other)) == jump.wanted, jump.target)
 }
@@ -399,6 +481,8 @@ inline fn Machine.put_halves(
   second: Slot,
   halves: (Word, Word),
 ) -> Cursor {
+  proved require @may_write(at.frame + first, 1) and @may_write(at.frame + second, 1)
+
   @set(at, first, halves.0)
   @put(at, second, halves.1)
 }

@@ -40,7 +40,7 @@ pub fn Program.run(
     word.of_number(Number.of(argument) else fail Fault { name, cause: :number_out_of_range })
   })
 
-  var machine = Machine(bytecode, max_bytes)
-  result = machine.run(routine, words)
+  var machine = Machine(@code, max_bytes)
+  result = machine.run(function.index, words)
   Outcome(result, take machine.memory)
 }

@@ -5,12 +5,15 @@ part of machine
 // Returns the next op, which is the same one if all that it lacked was memory, or none if the run
 // is over.
 fn Machine.run_rare(edit self, address: Int, frame: Int) -> Cursor? {
+  proved require @is_in_bounds(Cursor { address, frame })
+  claim if succeeds and result is some(next) { @is_in_bounds(next) }
   claim if @bytecode.ops[address] is not (:resume(_, _) | :tail_resume(_)) {
     Stack.duplicate never called
   }
 
   hint.no_inline()
   at = @cursor(address, frame)
+  proof op_is_checked(self, address)
   match @bytecode.ops[address] {
     :pair(_, _, _) => {
       @memory.grow_pairs()
@@ -23,7 +26,7 @@ fn Machine.run_rare(edit self, address: Int, frame: Int) -> Cursor? {
     :call(site, callee) => {
       // A call doesn't say how many arguments it has, so this moves all that could be one.
       top = @wait(at, site)
-      @start_above(top, callee, top + 1, @limit - top - 1)
+      @start_above(top, callee, top + 1, min(@limit - top, callee.extent) - 1)
     }
     :tail_call(frame_size, callee) => {
       Routine { entry, extent, parameter_count, .. } = @routines[callee]
@@ -50,18 +53,25 @@ fn Machine.run_rare(edit self, address: Int, frame: Int) -> Cursor? {
 
 // Starts a callee on a new segment, whose result goes to `top`.
 fn Machine.start_above(edit self, top: Int, callee: Callee, arguments: Int, count: Int) -> Cursor {
+  proved require bounds.starts_with(@rooms, callee.entry, callee.extent) and count < callee.extent
+  claim if succeeds { @is_in_bounds(result) }
+
   frame = @push_segment(top, callee.extent)
-  @memory.stack.move_words(arguments, frame + 1, count)
+  @move_words(arguments, frame + 1, count)
   Cursor { address: callee.entry, frame }
 }
 
 // Returns where a frame goes, which is `top` unless that needs a new segment.
 inline fn Machine.room_at(edit self, top: Int, extent: u32) -> Int {
+  proved require @may_write(top, 1)
+  claim if succeeds { @may_write(result, extent) }
+
   if @has_room(top, extent) { top } else { @push_segment(top, extent) }
 }
 
 // Returns where the new segment's first frame goes.
 fn Machine.push_segment(edit self, top: Int, extent: u32) -> Int {
+  claim if succeeds { @start == result and result + extent <= @limit }
   claim if succeeds {
     @memory.stack.keeps_words_outside(old @memory.stack, result, result + 1)
   }
@@ -75,6 +85,8 @@ fn Machine.push_segment(edit self, top: Int, extent: u32) -> Int {
 
 // Ends the running scope, whose body has returned.
 fn Machine.leave_scope(edit self, value: Word) -> Cursor {
+  claim if succeeds { @is_in_bounds(result) }
+
   // The return clause's requests go outward too.
   claim @scope == (old @memory.stack.segments)[old @scope].parent
 
@@ -86,6 +98,7 @@ fn Machine.leave_scope(edit self, value: Word) -> Cursor {
     return @deliver(top, value)
   }
 
+  proof return_clause_is_checked(self, row)
   at = @cursor(clause.entry, @room_at(top, clause.extent))
   @set(at, 1, state)
   @set(at, 2, value)
@@ -101,9 +114,13 @@ fn Machine.ask(
   effect: u32,
   argument: Word,
 ) -> Cursor {
+  proved require @may_write(top, 1)
+  claim if succeeds { @is_in_bounds(result) }
+
   id = @find_receiver(address, effect, argument)
   asker = Asker { scope: id, requester }
   (clause, state) = (@clause(id, effect), @memory.stack.segments[id].state)
+  proof clause_is_checked(self, id, effect)
   if word.are_numbers(argument, state) {
     match clause.start {
       :read => return @answer(top, asker, state, state)
@@ -122,7 +139,7 @@ fn Machine.ask(
   at = @start_clause(top, asker, clause, argument)
   more = @bytecode.effects[effect].argument_count - 1
   if more > 0 and at.frame != top {
-    @memory.stack.move_words(top + argument_slot + 1, at.frame + argument_slot + 1, more)
+    @move_words(top + argument_slot + 1, at.frame + argument_slot + 1, more)
   }
 
   at
@@ -135,6 +152,9 @@ inline fn Machine.start_clause(
   clause: Clause,
   argument: Word,
 ) -> Cursor {
+  proved require @may_write(top, 1) and clause.extent > argument_slot
+  claim if succeeds { @may_write(result.frame, clause.extent) }
+
   // The clause's own requests go outward, whether it runs in place or not.
   claim if succeeds {
     scopes = if clause.start.is_in_place() {
@@ -227,7 +247,8 @@ fn Machine.past_relays(edit self, first: SegmentId, effect: u32, argument: Word)
 }
 
 inline fn Machine.clause(self, scope: SegmentId, effect: u32) -> Clause {
-  @clauses[@memory.stack.segments[scope].row + column_of(effect)]
+  clauses.find(@clauses, @memory.stack.segments[scope].row, column_of(effect))
+    else panic("the scope takes the effect")
 }
 
 // Returns the nearest scope that takes an effect, starting with `from`, or else `outermost`.
@@ -260,6 +281,10 @@ inline fn Machine.search(edit self, from: SegmentId, effect: u32) -> SegmentId {
 // Captures the continuation of a clause that has been running in place. Its frame moves down to
 // what's left of the stack.
 fn Machine.capture_late(edit self, at: Cursor, frame_size: u32, extent: u32) -> Cursor {
+  proved require @may_write(at.frame + continuation_slot, 1) and frame_size <= extent
+  proved require bounds.starts_with(@rooms, at.address + 1, extent)
+  claim if succeeds { @is_in_bounds(result) }
+
   // The clause keeps all of its locals, however many it has. The first is now a real continuation.
   claim if succeeds
       and (result.frame + frame_size <= at.frame or at.frame + frame_size <= result.frame) {
@@ -272,11 +297,12 @@ fn Machine.capture_late(edit self, at: Cursor, frame_size: u32, extent: u32) -> 
   asker = @own_asker(at)
   @set(at, continuation_slot, word.of_continuation(asker.scope))
   frame = @room_at(@capture(at.frame, asker), extent)
-  @memory.stack.move_words(at.frame + 1, frame + 1, frame_size - 1)
+  @move_words(at.frame + 1, frame + 1, frame_size - 1)
   Cursor { address: at.address + 1, frame }
 }
 
 inline fn Machine.resume_any(edit self, at: Cursor, top: Int, resumption: Resumption) -> Cursor {
+  claim if succeeds { @is_in_bounds(result) }
   claim if Stack.duplicate called {
     (old @memory.stack.segments)[(old self).get(at, resumption.continuation) / 4].state > 1
   }

@@ -133,6 +133,9 @@ pub inline fn Stack.begin(edit self, floor: Floor, below: Point, class: SizeClas
 // The class for a handler's body that asks for `wanted`. A roomy segment is only vacant once some
 // stack has outgrown its first, so a program whose bodies do that is saved from doing it each time.
 pub inline fn Stack.class_to_start(self, wanted: SizeClass) -> SizeClass {
+  claim size_of(result) >= size_of(wanted)
+
+  proof sizes.classes_grow()
   if wanted < roomy and @has_vacant(roomy) and @roomy_count < most_borrowed {
     roomy
   } else {
@@ -142,6 +145,9 @@ pub inline fn Stack.class_to_start(self, wanted: SizeClass) -> SizeClass {
 
 // The class for a frame that has no room in a segment.
 pub fn Stack.class_above(self, id: SegmentId, extent: u32) -> SizeClass {
+  claim size_of(result) >= extent
+
+  proof sizes.classes_grow()
   needed = max(sizes.doubled(@segments[id].class), sizes.class_for(extent))
   if @roomy_count < most_borrowed { max(needed, roomy) } else { needed }
 }

@@ -16,6 +16,7 @@ pub fn Machine.capture_and_resume(
 ) -> (Int, Int) {
   spec words = old @memory.stack.words
 
+  proved require @may_write(frame + site.frame_size(), 1)
   claim result == (address + 1, frame) and @scope == old @scope and @segment == old @segment
   claim @memory.stack.words[frame + site.result_slot()] == value
   claim every position in 0..words.size {
