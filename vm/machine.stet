@@ -39,8 +39,8 @@ pub type Machine {
   rooms: ProofOnly<List<Room>>,
 
   // Whether each frame that has gone on after waiting was found as it was left, inside its segment.
-  // The claims about writes hold for as long as this does. It isn't proved, but audit.tests checks
-  // it.
+  // The claims about writes hold for as long as this does. It isn't proved, but machine.tests
+  // checks it.
   is_intact: ProofOnly<Bool> = proof_only(true),
 }
   claim @routines == @bytecode.routines and @clauses == @bytecode.clauses
@@ -61,22 +61,8 @@ pub fn Machine.new(code: Checked, max_bytes: Int) -> Machine {
 }
 
 pub fn Machine.run(edit self, function: Size, arguments: [Word]) -> Word fails Fault {
-  require arguments.size == @routines[function].parameter_count
-
-  routine = @routines[function]
-  proof routine_is_checked(self, function)
-  below = Point { segment: outermost, top: 0 }
-  @memory.make_vacant(routine.class)
-  start = @memory.stack.begin(:program, below, routine.class)
-  @switch_to(start.segment)
-  for position, argument in arguments {
-    invariant @is_in_bounds(Cursor { address: routine.entry, frame: start.top })
-
-    @write(start.top + 1 + position, argument)
-  }
-
   ops = @bytecode.ops
-  var at = Cursor { address: routine.entry, frame: start.top }
+  var at = @enter(function, arguments)
   loop {
     invariant @is_in_bounds(at)
 
@@ -88,6 +74,27 @@ pub fn Machine.run(edit self, function: Size, arguments: [Word]) -> Word fails F
 
   @memory.free_segment(@segment)
   @get(at, 0)
+}
+
+// Starts the run's first frame.
+inline fn Machine.enter(edit self, function: Size, arguments: [Word]) -> Cursor {
+  require arguments.size == @routines[function].parameter_count
+  claim if succeeds { @is_in_bounds(result) }
+
+  routine = @routines[function]
+  proof routine_is_checked(self, function)
+  below = Point { segment: outermost, top: 0 }
+  @memory.make_vacant(routine.class)
+  start = @memory.stack.begin(:program, below, routine.class)
+  @switch_to(start.segment)
+  at = Cursor { address: routine.entry, frame: start.top }
+  for position, argument in arguments {
+    invariant @is_in_bounds(at)
+
+    @write(at.frame + 1 + position, argument)
+  }
+
+  at
 }
 
 // Runs ops until it comes to one that it leaves to its caller, and returns that. Nothing here moves

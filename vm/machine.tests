@@ -1,0 +1,205 @@
+// Runs random programs an op at a time, and checks what the machine's claims take as given: that a
+// frame goes on inside its segment, that scopes and routes are in order, and that holders are
+// counted exactly. A slip in one of those shows here at once, even if the program's result would
+// hide it.
+
+import ../tests/building { Shaping }
+import ../tests/idioms
+import ../tests/model { Script }
+import ../tests/scripts
+import ./fusing
+import ./lower
+
+// How much there was to check, so that a test can tell that it was enough.
+data Tally { ops: Int = 0, routes: Int = 0, counts: Int = 0, copies: Int = 0 }
+
+fn audit(script: Script, shaping: Shaping, edit tally: Tally) {
+  (builder, main) = building.build(script, shaping)
+  var bytecode = lower.lower(builder.source)
+  fusing.fuse(edit bytecode.ops)
+  rooms = bounds.rooms_of(bytecode)
+  code = Checked.of(bytecode) else panic("compiled code keeps to its frames")
+  expect bytecode.clauses.all(clause => clause.row != no_clauses)
+
+  var machine = Machine(code, Int.max_value())
+  var at = machine.enter(main.index, [])
+  for _ in 0..1500 {
+    machine.expect_room(at, rooms[at.address])
+    machine.expect_settled(edit tally)
+    machine.expect_counts_at(at, edit tally)
+    (words, segment) = (copy machine.memory.stack.words, machine.segment)
+    copied = machine.memory.segments_copied
+    at = machine.run_one(at) else break
+    machine.expect_only_changed(words, segment, machine.memory.segments_copied - copied)
+    tally.ops += 1
+  }
+
+  tally.copies += machine.memory.continuations_copied
+}
+
+// Returns none if the run is over. The tests against the model check how it ended.
+fn Machine.run_one(edit self, at: Cursor) -> Cursor? {
+  (@run_op(@bytecode.ops, at) else @run_rare(at.address, at.frame)) catch Fault(_) { none }
+}
+
+fn Machine.expect_room(self, at: Cursor, room: Room) {
+  segment = @memory.stack.segments[@segment]
+  expect @limit == segment.end
+  expect segment.start() <= at.frame - room.behind and at.frame + max(room.ahead, 1) <= segment.end
+}
+
+// The segments of the running work, innermost first.
+fn Machine.running_segments(self) -> List<SegmentId> {
+  var ids: List<SegmentId> = [@segment]
+  while ids[ids.size - 1] != outermost {
+    expect ids.size <= @memory.stack.in_use
+    ids.push(@memory.stack.segments[ids[ids.size - 1]].link_segment)
+  }
+
+  ids
+}
+
+// An op may write in the segments where it started and ended, and in the copies that it made.
+fn Machine.expect_only_changed(self, before: [Word], first: SegmentId, copied: Int) {
+  allowed = [first] + @running_segments()[..max(copied, 1)]
+  var start = 0
+  for id, segment in @memory.stack.segments {
+    expect segment.start() == start
+    if segment.end + window <= before.size and not allowed.has(u32(id)) {
+      expect @memory.stack.words[start..segment.end] == before[start..segment.end]
+    }
+
+    start = segment.end
+  }
+
+  expect @memory.stack.words[start..] == [0; window]
+}
+
+// This is what `is_settled` says of the running scope, and what follows from it.
+fn Machine.expect_settled(self, edit tally: Tally) {
+  (scopes, running) = (@memory.stack.segments, @running_segments())
+  last = scopes[outermost]
+  expect last.memo == no_memo and last.parent == outermost and last.row == no_clauses
+  var id = @scope
+  while id != outermost {
+    scope = scopes[id]
+    expect running.find(id) is some(own) and running[own + 1..].has(scope.parent)
+    if scope.memo != no_memo {
+      expect @memory.routes.are_good_under(scope.memo, scopes[scope.parent].memo)
+      for effect in 0..u32(@bytecode.effects.size) {
+        next = @memory.routes.next(scope, effect)
+        if next == scope.parent { continue }
+        expect next == @search_plainly(id, effect)
+        tally.routes += 1
+      }
+    }
+
+    id = scope.parent
+  }
+}
+
+fn Machine.search_plainly(self, from: SegmentId, effect: u32) -> SegmentId {
+  var id = from
+  while id != outermost
+      and not clauses.has(@clauses, @memory.stack.segments[id].row, column_of(effect)) {
+    id = @memory.stack.segments[id].parent
+  }
+
+  id
+}
+
+// All that the running frame holds is known just as it resumes, which is when the counts decide
+// whether to copy.
+fn Machine.expect_counts_at(edit self, at: Cursor, edit tally: Tally) {
+  (resumption, top) = match @bytecode.ops[at.address] {
+    :resume(resumption, site) => (resumption, @wait(at, site))
+    :tail_resume(resumption) => (resumption, at.frame)
+    else => return
+  }
+
+  var census = Census {}
+  census.pending.push(@get(at, resumption.continuation))
+  census.pending.extend([@value(at, resumption.value), @value(at, resumption.state)])
+  census.visit_stack(self, Point { segment: @segment, top }, outermost)
+  census.visit_pending(self)
+  for value, count in census.holders {
+    index = word.index_in(value)
+    expect count
+      == if Kind.pair.includes(value) {
+        @memory.pairs.cells[index].holders
+      } else {
+        @memory.stack.segments[index].state
+      }
+  }
+
+  expect census.segments.size == @memory.stack.in_use
+  expect census.holders.count((value, _) => Kind.pair.includes(value)) == @memory.pairs.in_use
+  tally.counts += 1
+}
+
+// All that can be reached, and how many holders each pair and continuation really has.
+type Census {
+  holders: Map<Word, Int> = Map(),
+  segments: Set<SegmentId> = Set(),
+  pending: List<Word> = [],
+}
+
+fn Census.visit_pending(edit self, machine: Machine) {
+  while @pending.pop() is some(value) {
+    if word.is_number(value) { continue }
+    @holders.increment(value)
+    if @holders[value] > 1 { continue }
+    index = word.index_in(value)
+    if Kind.pair.includes(value) {
+      pair = machine.memory.pairs.cells[index]
+      @pending.extend([pair.first, pair.second])
+    } else {
+      @visit_stack(machine, machine.memory.stack.segments[index].link(), u32(index))
+    }
+  }
+}
+
+// Goes down every frame from a top to the floor of the `last` segment.
+fn Census.visit_stack(edit self, machine: Machine, top: Point, last: SegmentId) {
+  words = machine.memory.stack.words
+  var point = top
+  loop {
+    segment = machine.memory.stack.segments[point.segment]
+    expect @segments.add(point.segment) and segment.start() <= point.top < segment.end
+    var frame = point.top
+    while frame > segment.start() {
+      link = Link(words[frame])
+      large = machine.bytecode.large_frames.get(link.next())
+      frame -= large?.size else u32(link.site().frame_size())
+      link.each_held(slot => @pending.push(words[frame + slot]))
+      if large is some(far) { @pending.append(far.held.map(slot => words[frame + slot])) }
+    }
+
+    expect frame == segment.start()
+    if point.segment == last { return }
+    @pending.push(segment.state)
+    point = segment.link()
+  }
+}
+
+fn audit_seed(seed: u64, edit tally: Tally) {
+  script = match seed % 4 {
+    0 => idioms.idiomatic_script(seed)
+    1 => scripts.careless_script(seed)
+    else => scripts.random_script(seed)
+  }
+
+  audit(script, Shaping { seed, wide_share: if seed % 7 == 0 { 0.3 } else { 0.0 } }, edit tally)
+}
+
+test "a random program keeps the machine in order at every op" (seed: u64) {
+  var tally = Tally {}
+  audit_seed(seed, edit tally)
+}
+
+test "so do some fixed ones, which remember routes and make copies" {
+  set_time_limit(120s)
+  var tally = Tally {}
+  for seed in u64(0)..600 { audit_seed(seed, edit tally) }
+  expect tally.ops > 50_000 and tally.routes > 1000 and tally.counts > 1000 and tally.copies > 1000
+}
