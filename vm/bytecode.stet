@@ -124,7 +124,12 @@ pub data LargeFrame { size: u32, held: List<u32> }
 // the scope that made the request.
 pub data Asker { scope: u32, requester: u32 }
 
-pub inline fn Asker.word(self) -> Word { Int.wrap((u64(@requester) << 32) | @scope) }
+pub inline fn Asker.word(self) -> Word {
+  claim Asker.of(result).scope == @scope by bits
+  claim Asker.of(result).requester == @requester by bits
+
+  Int.wrap((u64(@requester) << 32) | @scope)
+}
 
 pub inline fn Asker.of(packed: Word) -> Asker {
   Asker { scope: u32.wrap(packed), requester: u32.wrap(packed >> 32) }

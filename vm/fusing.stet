@@ -4,7 +4,7 @@
 // it is, so a jump may still go there, and a fault still has its own address.
 
 import ./bytecode { Address, Match, Op, Operand, Slot, Step, Ways }
-import ./meaning { State }
+import ./meaning { State, parts_of }
 import ./word { Kind }
 
 pub fn fuse(edit ops: [Op]) {
@@ -37,6 +37,11 @@ spec fn does_both(op: Op, first: Op, second: Op) -> Bool {
 
 inline fn fused(op: Op, next: Op) -> Op? {
   claim if result is some(both) { does_both(both, op, next) }
+
+  // An op's meaning leaves out the counting of holders, so this says whose are counted.
+  claim if result is some(both) and op is (:retain(_) | :release(_)) {
+    parts_of(both) == (op, next)
+  }
 
   match op {
     :add_small(to, a, n) => after_add_small(to, a, try i16.of(n), next)
@@ -88,6 +93,15 @@ fn match_of(slot: Slot, op: Op) -> Match? {
 
 // If the op tests a value's kind, and a pair is then split, returns an op that does both.
 fn splitting_jump(ops: [Op], at: Size) -> Op? {
+  claim if result is some(op) {
+    op is :jump_splitting(first, second, slot, ways)
+      and way_of(ops, at, slot, :pair) == ways.if_pair - 1
+      and ops[ways.if_pair - 1] == :split(first, second, slot)
+      and way_of(ops, at, slot, :continuation) == ways.if_continuation
+      and way_of(ops, at, slot, :number) is some(way)
+      and only_releases(ops, way, ways.if_number, slot)
+  }
+
   (:jump_if_kind(kind, slot, target) | :jump_unless_kind(kind, slot, target)) =
     ops[at] else return none
   (if_kind, otherwise) = if ops[at] is :jump_if_kind(_, _, _) {
@@ -106,6 +120,31 @@ fn splitting_jump(ops: [Op], at: Size) -> Op? {
     if_number: past_release(ops, next[Int(Kind.number)], slot),
     if_continuation: next[Int(Kind.continuation)],
   })
+}
+
+// Where the op at a position sends a value of some kind, if it tests a slot's kind.
+spec fn way_of(ops: [Op], at: Int, slot: Slot, kind: Kind) -> Int? {
+  match ops.get(at) {
+    some(:jump_if_kind(tested, from, target)) if from == slot => if kind == tested {
+      target
+    } else {
+      at + 1
+    }
+    some(:jump_unless_kind(tested, from, target)) if from == slot => if kind != tested {
+      target
+    } else {
+      at + 1
+    }
+    else => none
+  }
+}
+
+// Whether all that happens between two addresses is a jump, or the release of one slot, or both.
+spec fn only_releases(ops: [Op], from: Int, to: Address, slot: Slot) -> Bool {
+  from == to
+    or ops.get(from) == :jump(to)
+    or ops.get(from) == :release_jump(slot, to)
+    or (ops.get(from) == :release(slot) and to == from + 1)
 }
 
 // Releasing a number does nothing.

@@ -58,7 +58,7 @@ pub spec fn State.plainly(self, op: Op) -> Meaning {
   }
 }
 
-spec fn parts_of(op: Op) -> (Op, Op)? {
+pub spec fn parts_of(op: Op) -> (Op, Op)? {
   match op {
     :step_below(step, n, target) => (op_of(step), :jump_if_below(step.to, n, target))
     :step_above(step, n, target) => (op_of(step), :jump_if_above(step.to, n, target))
@@ -78,6 +78,7 @@ spec fn parts_of(op: Op) -> (Op, Op)? {
     :move_move(to, from, next_to, next_from) => (:move(to, from), :move(next_to, next_from))
     :move_call(to, from, site, callee) => (:move(to, from), :call(site, callee))
     :retain_move(to, from) => (:retain(from), :move(to, from))
+    :retain_split(first, second, from) => (:retain(from), :split(first, second, from))
     :release_jump(slot, target) => (:release(slot), :jump(target))
     else => none
   }

@@ -136,6 +136,8 @@ pub inline fn Memory.claim_continuation(edit self, id: SegmentId, parent: Segmen
 }
 
 pub inline fn Memory.free_segment(edit self, id: SegmentId) {
+  claim @stack.segments[id].memo == no_memo
+
   @routes.forget(edit @stack.segments, id)
   @stack.free(id)
 }
