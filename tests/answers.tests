@@ -112,3 +112,17 @@ test "a clause that's copied while it runs in place answers its own copy of the 
   outcome = run_under(builder, twice, inner)
   expect outcome.number() == 11 + 12 + 21 + 22 and holds_nothing(outcome)
 }
+
+test "an answer from further out can be both a clause's answer and its new state" {
+  var builder = Builder()
+  (ask, next) = (builder.effect("ask", 0), builder.effect("next", 0))
+  (cache, count) = (builder.handler("cache"), counter(edit builder, next))
+  builder.on(cache, ask, (edit f, request) => {
+    fetched = f.perform(next, [])
+    f.return_with(f.resume(request.continuation, fetched, fetched))
+  })
+
+  builder.on_return(cache, (edit f, state, value) => f.return_with(f.multiply(state, value)))
+  body = wrap(edit builder, count, 7, wrap(edit builder, cache, 1, asker(edit builder, ask)))
+  expect Program(builder).run(body).number() == 7 * 7
+}

@@ -1,7 +1,7 @@
 // The clauses that a request does the work of itself, if it's given only numbers.
 
 import effects { Body, Builder, Operand, number }
-import ./helpers { holds_nothing, run_main }
+import ./helpers { holds_nothing, run_main, wrap }
 
 type Shape =
   | read
@@ -35,6 +35,9 @@ test "each simple clause does the same with a number as with a pair" {
   )
 
   (is_state_boxed, is_argument_boxed) = (each(false, true), each(false, true))
+
+  // A request that has to search for its handler takes another way through the machine.
+  distance = each(0, 5)
   var builder = Builder()
   (ask, handler) = (builder.effect("ask", 1), builder.handler("handler"))
   builder.on(handler, ask, (edit f, request) => {
@@ -54,12 +57,14 @@ test "each simple clause does the same with a number as with a pair" {
     f.return_with(f.add(unboxed(edit f, value), f.multiply(number(100), unboxed(edit f, state))))
   })
 
-  body = builder.function("body", 0, (edit f) => {
+  var body = builder.function("body", 0, (edit f) => {
     held = f.pair(number(0), number(0))
     answer = f.perform(ask, [boxed(edit f, 3, is_argument_boxed)])
     f.return_with(f.add(unboxed(edit f, answer), f.split(held).0))
   })
 
+  idle = builder.handler("idle")
+  for _ in 0..distance { body = wrap(edit builder, idle, 0, body) }
   outcome = run_main(builder, [], (edit f) => {
     got = f.handle(handler, boxed(edit f, 20, is_state_boxed), body, [])
     f.return_with(match shape {

@@ -1,7 +1,7 @@
 // How much memory a program takes.
 
 import effects { Builder, Fault, FunctionId, Program, number }
-import ./helpers { bury }
+import ./helpers { asker, bury, counter, run_under, wrap }
 
 // Expects `function` to return its argument, and to need no more memory for a larger one.
 fn expect_constant_space(builder: Builder, function: FunctionId) {
@@ -177,4 +177,20 @@ test "a program that would take all of the memory is stopped at max_bytes" {
     cause: :out_of_memory,
     ..,
   }
+}
+
+test "the routes that a finished handler remembered give their memory back" {
+  var builder = Builder()
+  next = builder.effect("next", 0)
+  (count, idle) = (counter(edit builder, next), builder.handler("idle"))
+  var distant = asker(edit builder, next)
+  for _ in 0..8 { distant = wrap(edit builder, idle, 0, distant) }
+  body = builder.function("body", 0, (edit f) => {
+    got = f.variable(number(0))
+    f.repeat_while(:less(got, number(1000)), (edit step) => step.set(got, step.call(distant, [])))
+    f.return_with(got)
+  })
+
+  outcome = run_under(builder, count, body)
+  expect outcome.number() == 1000 and outcome.statistics.peak_bytes < 5000
 }

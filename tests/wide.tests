@@ -2,7 +2,9 @@
 // 250. Each local has a value of its own, so one that's lost or overwritten shows.
 
 import effects { Body, Builder, Operand, number }
-import ./helpers { asker, holds_nothing, keep_from_inlining, repeater, run_main, run_under }
+import ./helpers {
+  asker, holds_nothing, keep_from_inlining, repeater, run_main, run_under, widen_frame, wrap,
+}
 
 const widths: List<Int> = [11, 12, 13, 247, 248, 249, 250, 251, 252, 253, 254, 255, 256, 257, 600]
 
@@ -105,4 +107,64 @@ test "hundreds of arguments each arrive in their place" {
 
   outcome = run_under(builder, handler, body)
   expect outcome.number() == weight_of(width) and holds_nothing(outcome)
+}
+
+test "so do those of a run, and of a tail call that needs a new segment" {
+  width = each(widths)
+  var builder = Builder()
+  callee = builder.function("callee", width, (edit f) => {
+    widen_frame(edit f, 5000)
+    f.return_with(weigh(edit f, List.filled_by(width, at => f.pair(f.parameter(at), number(0)))))
+  })
+
+  outcome = run_main(builder, List.filled_by(width, at => at + 1), (edit f) => {
+    f.return_with(f.call(callee, List.filled_by(width, at => f.parameter(at))))
+  })
+
+  expect outcome.number() == weight_of(width)
+}
+
+// The ops that take a value and a state.
+type Ending = answer | forward | resume | tail_resume
+
+test "an op's operands are kept apart when each is far, or is a constant that doesn't fit in it" {
+  (ending, is_far) = (each(Ending.all), each(false, true))
+  var builder = Builder()
+  (ask, echo) = (builder.effect("ask", 0), builder.effect("echo", 1))
+  (inner, outer) = (builder.handler("inner"), builder.handler("outer"))
+  builder.on(outer, echo, (edit f, request) => {
+    f.return_with(f.resume(request.continuation, request.arguments[0], request.state))
+  })
+
+  finish = builder.function("finish", 1, (edit f) => {
+    keep_from_inlining(edit f)
+    pairs = numbered_pairs(edit f, if is_far { 300 } else { 0 })
+    paused = f.split(f.pair(f.parameter(0), number(0))).0
+    (value, state) = operands(edit f, pairs)
+    resumed = f.resume(paused, value, state)
+    f.return_with(if ending == :resume { f.add(resumed, number(0)) } else { resumed })
+  })
+
+  builder.on(inner, ask, (edit f, request) => {
+    if ending is (:resume | :tail_resume) {
+      return f.return_with(f.call(finish, [request.continuation]))
+    }
+
+    (value, state) = operands(edit f, numbered_pairs(edit f, if is_far { 300 } else { 0 }))
+    answer = if ending == :forward { f.perform(echo, [value]) } else { value }
+    f.return_with(f.resume(request.continuation, answer, state))
+  })
+
+  builder.on_return(inner, (edit f, state, value) => f.return_with(f.subtract(state, value)))
+  body = wrap(edit builder, inner, 0, asker(edit builder, ask))
+  outcome = run_under(builder, outer, body)
+  expect outcome.number() == 5000 - 300 and holds_nothing(outcome)
+}
+
+// Returns 300 and 5000. If there are any pairs, these are locals that come after all of those.
+fn operands(edit f: Body, pairs: [Operand]) -> (Operand, Operand) {
+  if pairs.is_empty() { return (number(300), number(5000)) }
+  locals = (f.variable(number(300)), f.variable(number(5000)))
+  _ = weigh(edit f, pairs)
+  locals
 }
