@@ -139,8 +139,12 @@ test "an op's operands are kept apart when each is far, or is a constant that do
   finish = builder.function("finish", 1, (edit f) => {
     keep_from_inlining(edit f)
     pairs = numbered_pairs(edit f, if is_far { 300 } else { 0 })
-    paused = f.split(f.pair(f.parameter(0), number(0))).0
+
+    // The box keeps the parameter's slot, so the continuation is far too.
+    box = f.pair(f.parameter(0), number(0))
+    paused = f.split(box).0
     (value, state) = operands(edit f, pairs)
+    _ = f.split(box)
     resumed = f.resume(paused, value, state)
     f.return_with(if ending == :resume { f.add(resumed, number(0)) } else { resumed })
   })
