@@ -191,6 +191,7 @@ pub inline fn Stack.free(edit self, id: SegmentId) {
 
 // Copies words down, or to another segment. Most runs are too short for a call to pay.
 pub inline fn Stack.move_words(edit self, from: Int, to: Int, count: Int) {
+  claim if count > 0 { 0 <= to and to + count <= @words.size and 0 <= from }
   claim @keeps_words_outside(old self, to, to + count) and @words.size == old @words.size
   claim if to <= from or from + count <= to {
     every offset in 0..count { @words[to + offset] == (old @words)[from + offset] }
