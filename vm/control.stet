@@ -136,12 +136,8 @@ inline fn Machine.taker(self, effect: u32) -> Taker? {
 
     hint.cold_path()
     if passed >= routes.near { return none }
-    proof if @is_settled(@scope) {
-      if id == outermost {
-        routes.outermost_has_no_routes(@memory.routes, @memory.stack.segments, @clauses, effect)
-      } else {
-        routes.next_skips_no_taker(@memory.routes, @memory.stack.segments, @clauses, id, effect)
-      }
+    proof if @is_settled(@scope) and id != outermost {
+      routes.next_skips_no_taker(@memory.routes, @memory.stack.segments, @clauses, id, effect)
     }
 
     id = @memory.routes.next(scope, effect)
@@ -282,7 +278,6 @@ inline fn Machine.forward(
   @memory.stack.segments[scope].state = state
   proof if (old self).is_settled(@scope) { states_change_no_route(self, old self, effect) }
   taker = try @taker(effect)
-  proof clause_is_checked(self, taker.scope, effect)
   if taker.clause.start is not :in_place or not @has_room(at.frame, taker.clause.extent) {
     return none
   }

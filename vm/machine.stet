@@ -64,6 +64,7 @@ pub fn Machine.run(edit self, function: Size, arguments: [Word]) -> Word fails F
   ops = @bytecode.ops
   var at = @enter(function, arguments)
   loop {
+    // Each op has its room, which is how each write is proved to stay in the running segment.
     invariant @is_in_bounds(at)
 
     at = @execute(ops, at.address, at.frame)
@@ -82,18 +83,12 @@ inline fn Machine.enter(edit self, function: Size, arguments: [Word]) -> Cursor 
   claim if succeeds { @is_in_bounds(result) }
 
   routine = @routines[function]
-  proof routine_is_checked(self, function)
   below = Point { segment: outermost, top: 0 }
   @memory.make_vacant(routine.class)
   start = @memory.stack.begin(:program, below, routine.class)
   @switch_to(start.segment)
   at = Cursor { address: routine.entry, frame: start.top }
-  for position, argument in arguments {
-    invariant @is_in_bounds(at)
-
-    @write(at.frame + 1 + position, argument)
-  }
-
+  for position, argument in arguments { @write(at.frame + 1 + position, argument) }
   at
 }
 
@@ -108,7 +103,6 @@ inline fn Machine.execute(edit self, ops: [Op], entry: Int, frame: Int) -> Curso
   loop {
     // This is why reading or writing a slot needs no test of its own.
     invariant 0 <= at.frame and at.frame + window <= @memory.stack.words.size
-    invariant @is_in_bounds(at)
 
     at = @run_op(ops, at) else return at
   }

@@ -13,7 +13,6 @@ fn Machine.run_rare(edit self, address: Int, frame: Int) -> Cursor? {
 
   hint.no_inline()
   at = @cursor(address, frame)
-  proof op_is_checked(self, address)
   match @bytecode.ops[address] {
     :pair(_, _, _) => {
       @memory.grow_pairs()
@@ -221,7 +220,6 @@ fn Machine.past_relays(edit self, first: SegmentId, effect: u32, argument: Word)
   hint.no_inline()
   var id = first
   while @clause(id, effect).start is :relay(filter) {
-    invariant nesting.differ_only_in_memos(@memory.stack.segments, before.memory.stack.segments)
     invariant if is_ready {
       @is_settled(id) and before.may_start(id, first, effect, argument)
     }

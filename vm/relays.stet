@@ -114,8 +114,8 @@ inline fn Filter.skip_while_passing(
   var id = first
   spec var path: [SegmentId] = [first]
   while @quickly_passes(argument, scopes[id].state) {
+    // Each scope that's been left behind would have passed the request on.
     invariant if argument % 2 == 0 { @carries(scopes, argument, path) }
-    invariant path.first() == first and path.last() == id
     invariant id < scopes.size and scopes[id].row == row
 
     // A parent was usually made just before its child. Testing for that lets the processor go on

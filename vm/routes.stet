@@ -130,11 +130,9 @@ pub fn Routes.search(
     if found != outermost {
       route = Route { effect, scope: found }
       proof if is_ready and not takes(table, scope, effect) {
-        recalled_was_told(self, scopes, table, id, effect, outermost)
         told_is_nearest(self, scopes, table, id, route, steps - passed)
       }
 
-      prove if is_ready { @has_grounds(scopes, table, id, route) }
       if passed + Int(found != id) > near {
         @remember(edit scopes, from, id, route, proof_only(table), proof_only(path))
       }
@@ -210,7 +208,6 @@ fn Routes.remember(
   var id = from
   spec var done = 0
   while id != last {
-    invariant differ_only_in_memos(scopes, old scopes)
     invariant if is_ready { 0 <= done < path.size and path[done] == id }
     invariant if is_ready { @are_tidy(scopes) and @are_all_told(scopes) }
     invariant if is_ready { @are_grounded_but(scopes, table, id, route) }

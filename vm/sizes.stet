@@ -35,14 +35,6 @@ pub inline fn size_of(class: SizeClass) -> Int {
   sizes[class]
 }
 
-pub proof fn classes_grow() {
-  claim every a: SizeClass {
-    every b: SizeClass {
-      if a <= b { size_of(a) <= size_of(b) }
-    }
-  }
-}
-
 // The smallest class that has room for a frame.
 pub fn class_for(extent: Int) -> SizeClass {
   require 1 <= extent <= 1 << 33

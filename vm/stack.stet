@@ -135,7 +135,6 @@ pub inline fn Stack.begin(edit self, floor: Floor, below: Point, class: SizeClas
 pub inline fn Stack.class_to_start(self, wanted: SizeClass) -> SizeClass {
   claim size_of(result) >= size_of(wanted)
 
-  proof sizes.classes_grow()
   if wanted < roomy and @has_vacant(roomy) and @roomy_count < most_borrowed {
     roomy
   } else {
@@ -147,7 +146,6 @@ pub inline fn Stack.class_to_start(self, wanted: SizeClass) -> SizeClass {
 pub fn Stack.class_above(self, id: SegmentId, extent: u32) -> SizeClass {
   claim size_of(result) >= extent
 
-  proof sizes.classes_grow()
   needed = max(sizes.doubled(@segments[id].class), sizes.class_for(extent))
   if @roomy_count < most_borrowed { max(needed, roomy) } else { needed }
 }

@@ -143,7 +143,6 @@ proof fn states_change_no_route(a: Machine, b: Machine, effect: u32) {
 
   claim a.is_settled(a.scope) and a.nearest(a.scope, effect) == b.nearest(b.scope, effect)
 
-  routes.links_change_no_soundness(a.memory.routes, now, before, a.clauses)
   same_route(a.memory.routes, now, before, a.clauses, a.scope, effect, now.size)
 }
 

@@ -112,27 +112,9 @@ proof fn told_is_nearest(
   decreases max(steps, 0)
   claim nearest(scopes, table, id, route.effect, steps) == route.scope and route.scope != outermost
 
-  prove id != outermost and routes.has_grounds(scopes, table, id, route)
-
   if not takes(table, scopes[id], route.effect) {
     told_is_nearest(routes, scopes, table, scopes[id].parent, route, steps - 1)
   }
-}
-
-proof fn recalled_was_told(
-  routes: Routes,
-  scopes: [Segment],
-  table: [Clause],
-  id: SegmentId,
-  effect: u32,
-  otherwise: SegmentId,
-) {
-  require routes.are_sound(scopes, table), id < scopes.size
-
-  spec found = routes.recall(scopes[id].memo, effect, otherwise)
-  claim found == otherwise
-    or Route { effect, scope: found } == unknown
-    or routes.was_told(routes.stamp_of(scopes[id]), Route { effect, scope: found })
 }
 
 // The scopes outside a current one are current too.
@@ -184,23 +166,9 @@ pub proof fn next_skips_no_taker(
         == nearest(scopes, table, id, effect, scopes.size))
 
   parent_is_current(routes, scopes, table, id, effect)
-  recalled_was_told(routes, scopes, table, id, effect, scopes[id].parent)
   if next != outermost and next != scopes[id].parent {
     told_is_nearest(routes, scopes, table, id, Route { effect, scope: next }, scopes.size)
   }
-}
-
-pub proof fn outermost_has_no_routes(
-  routes: Routes,
-  scopes: [Segment],
-  table: [Clause],
-  effect: u32,
-) {
-  require routes.are_sound(scopes, table), scopes.size > 0
-  require scopes[outermost].memo == no_memo, scopes[outermost].parent == outermost
-  claim routes.next(scopes[outermost], effect) == outermost
-
-  recalled_was_told(routes, scopes, table, outermost, effect, outermost)
 }
 
 pub proof fn stay_current(

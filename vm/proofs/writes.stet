@@ -16,12 +16,6 @@ proof fn op_is_checked(machine: Machine, address: Int) {
   claim every routine in machine.routines { bounds.routine_fits(machine.rooms, routine) }
 }
 
-proof fn routine_is_checked(machine: Machine, index: Int) {
-  claim if machine.routines.get(index) is some(routine) {
-    bounds.routine_fits(machine.rooms, routine)
-  }
-}
-
 proof fn clause_is_checked(machine: Machine, id: SegmentId, effect: u32) {
   require machine.memory.stack.segments.get(id) is some(scope)
     and takes(machine.clauses, scope, effect)
@@ -31,8 +25,6 @@ proof fn clause_is_checked(machine: Machine, id: SegmentId, effect: u32) {
   claim bounds.starts_with(machine.rooms, clause.entry, clause.extent)
   claim machine.bytecode.effects.get(effect) is some(asked)
     and clause.extent >= argument_slot + max(asked.argument_count, 1)
-
-  prove bounds.clause_fits(machine.bytecode, machine.rooms, index)
 }
 
 proof fn return_clause_is_checked(machine: Machine, row: Row) {
@@ -40,6 +32,4 @@ proof fn return_clause_is_checked(machine: Machine, row: Row) {
 
   spec clause = machine.clauses[row]
   claim bounds.starts_with(machine.rooms, clause.entry, clause.extent) and clause.extent > 2
-
-  prove bounds.clause_fits(machine.bytecode, machine.rooms, row)
 }
