@@ -67,6 +67,11 @@ inline fn Machine.pop_segment(edit self) -> Int {
 }
 
 inline fn Machine.switch_to(edit self, segment: SegmentId) {
+  // The claims about writes are in terms of these two, so they have to be the segment's own.
+  claim every position: Int {
+    (@start <= position < @limit) == @memory.stack.segments[segment].has(position)
+  }
+
   @segment = segment
   @limit = @memory.stack.segments[segment].end
   @start = proof_only(max(@limit - size_of(@memory.stack.segments[segment].class), Int.min_value()))
