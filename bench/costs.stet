@@ -11,11 +11,22 @@ fn check_under_twice(time: F64, yardstick: F64, what: Str) {
 }
 
 fn main() {
-  chosen = [Workload.call, :answer, :distant_answer, :resume_once, :resume_deep]
+  chosen = [
+    Workload.call,
+    :answer,
+    :distant_answer,
+    :keyed_answer,
+    :pair_state,
+    :resume_once,
+    :resume_deep,
+  ]
 
   // Short rounds, and many, so that some go undisturbed on a busy computer.
-  [call, answer, distant, shallow, deep] = workloads.best_times(chosen, 500_000, 200) else never
+  [call, answer, distant, keyed, pair, shallow, deep] =
+    workloads.best_times(chosen, 500_000, 200) else never
   check_under_twice(answer, call, "an answer costs less than two calls")
   check_under_twice(distant, call, "so does one from past 1,000 other handlers")
+  check_under_twice(keyed, call, "so does one by a clause that might have passed it on")
+  check_under_twice(pair, call, "so does reading a state that's a pair")
   check_under_twice(deep, shallow, "capturing 100,000 frames costs about as much as capturing one")
 }

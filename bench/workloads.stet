@@ -10,6 +10,8 @@ pub table Workload | title: Str {
   crossing_call    | "the same, onto a new segment each time"
   answer           | "request and answer"
   distant_answer   | "the same, past 1,000 other handlers"
+  keyed_answer     | "an answer by a clause that might have passed it on"
+  pair_state       | "read a state that's a pair"
   resume_once      | "capture and resume once"
   resume_deep      | "the same, 100,000 calls deep"
   resume_copy      | "resume a copy"
@@ -33,6 +35,8 @@ pub fn Workload.compile(self) -> Compiled {
     :crossing_call => kit.crossing()
     :answer => kit.under(kit.answerer(), kit.requesting())
     :distant_answer => kit.under(kit.answerer(), kit.under_idle_handlers(1000, kit.requesting()))
+    :keyed_answer => kit.under(kit.keyed_answerer(), kit.requesting())
+    :pair_state => kit.reading_pair()
     :resume_once => kit.pulling(kit.requesting())
     :resume_deep => kit.pulling(kit.under_calls(100_000, kit.requesting()))
     :resume_copy => kit.replaying()
@@ -125,6 +129,38 @@ fn Kit.answerer(edit self) -> HandlerId {
   })
 
   handler
+}
+
+// A handler that answers if the argument is its state, as it always is, and otherwise asks outward.
+fn Kit.keyed_answerer(edit self) -> HandlerId {
+  (step, handler) = (@step, @builder.handler("keyed"))
+  @builder.on(handler, step, (edit f, request) => {
+    f.when(:not_equal(request.arguments[0], request.state), (edit then) => {
+      answer = then.perform(step, request.arguments)
+      then.return_with(then.resume(request.continuation, answer, request.state))
+    })
+
+    next = f.add(request.state, number(1))
+    f.return_with(f.resume(request.continuation, next, next))
+  })
+
+  handler
+}
+
+fn Kit.reading_pair(edit self) -> FunctionId {
+  (get, cell) = (@builder.effect("get", 0), @builder.handler("cell"))
+  @builder.on(cell, get, (edit f, request) => {
+    f.return_with(f.resume(request.continuation, request.state, request.state))
+  })
+
+  body = @counting((edit f, count) => {
+    f.perform(get, [])
+    f.add(count, number(1))
+  })
+
+  @builder.function("with_pair", 1, (edit f) => {
+    f.return_with(f.handle(cell, f.pair(number(1), number(0)), body, [f.parameter(0)]))
+  })
 }
 
 // A handler that returns the paused work.
