@@ -39,7 +39,34 @@ fn audit(script: Script, shaping: Shaping, edit tally: Tally) {
 
 // Returns none if the run is over. The tests against the model check how it ended.
 fn Machine.run_one(edit self, at: Cursor) -> Cursor? {
-  (@run_op(@bytecode.ops, at) else @run_rare(at.address, at.frame)) catch Fault(_) { none }
+  next = @run_op(@bytecode.ops, at) catch Fault(_) { return none }
+  if next is not none { return next }
+  expect not @could_call_clause(at)
+  @run_rare(at.address, at.frame) catch Fault(_) { none }
+}
+
+// Whether an op is a request whose clause may answer, and needs neither a search nor a new segment.
+// Leaving the loop for one of those would double its cost.
+fn Machine.could_call_clause(self, at: Cursor) -> Bool {
+  (effect, argument, top) = match @bytecode.ops[at.address] {
+    :perform(request)
+      | :perform_read(request)
+      | :perform_write(request)
+      | :perform_pause(request)
+      | :perform_pause_with(request)
+      | :perform_exit(request) =>
+        (request.effect, @value(at, request.argument), at.frame + request.site.frame_size())
+    :forward(passed, _, asked) => (asked, @value(at, passed), at.frame)
+    else => return false
+  }
+
+  Taker { clause, state, .. } = @taker(effect) else return false
+  is_passed_on = clause.start is :relay(filter) and match filter {
+    :unequal => argument != state
+    :indivisible => state != 0 and argument % state != 0
+  }
+
+  clause.start.is_in_place() and not is_passed_on and @has_room(top, clause.extent)
 }
 
 fn Machine.expect_room(self, at: Cursor, room: Room) {
