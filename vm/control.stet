@@ -166,8 +166,14 @@ inline fn Machine.perform(edit self, at: Cursor, request: Request) -> Cursor? {
   taker = try @taker(request.effect)
   proof clause_is_checked(self, taker.scope, request.effect)
   top = @wait(at, request.site)
-  if taker.clause.start is not :in_place or not @has_room(top, taker.clause.extent) { return none }
-  @start_in_place(@cursor(taker.clause.entry, top), @asker(taker), @value(at, request.argument))
+  argument = @value(at, request.argument)
+  if not @can_call(taker, top, argument) { return none }
+  @start_in_place(@cursor(taker.clause.entry, top), @asker(taker), argument)
+}
+
+// Whether a request that waits at `top` can start its clause right there, like a callee.
+inline fn Machine.can_call(self, taker: Taker, top: Int, argument: Word) -> Bool {
+  taker.clause.start.is_called(argument, taker.state) and @has_room(top, taker.clause.extent)
 }
 
 // These are `perform` for an effect that's likely to have a certain shortcut (see shortcuts.stet).
@@ -178,7 +184,12 @@ inline fn Machine.perform_read(edit self, at: Cursor, request: Request) -> Curso
   claim if (old self).has_window(at) { @has_window(result else at) }
 
   taker = try @taker(request.effect)
-  if taker.clause.start is not :read or not word.is_number(taker.state) { return none }
+  if taker.clause.start is not :read { return none }
+  if not word.is_number(taker.state) {
+    hint.cold_path()
+    if not request.site.is_discarding() { @memory.retain(taker.state) }
+  }
+
   @put(at, request.site.result_slot(), taker.state)
 }
 
@@ -189,8 +200,12 @@ inline fn Machine.perform_write(edit self, at: Cursor, request: Request) -> Curs
 
   taker = try @taker(request.effect)
   :write(value) = taker.clause.start else return none
-  if not word.is_number(taker.state) { return none }
   @memory.stack.segments[taker.scope].state = @value(at, request.argument)
+  if not word.is_number(taker.state) {
+    hint.cold_path()
+    @memory.discard(taker.state)
+  }
+
   @put(at, request.site.result_slot(), value)
 }
 
@@ -283,10 +298,7 @@ inline fn Machine.forward(
   @memory.stack.segments[scope].state = state
   proof if (old self).is_settled(@scope) { states_change_no_route(self, old self, effect) }
   taker = try @taker(effect)
-  if taker.clause.start is not :in_place or not @has_room(at.frame, taker.clause.extent) {
-    return none
-  }
-
+  if not @can_call(taker, at.frame, argument) { return none }
   @start_in_place(
     at.jump_if(true, taker.clause.entry),
     Asker { scope: taker.scope, requester },

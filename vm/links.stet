@@ -64,6 +64,8 @@ pub inline fn Site.frame_size(self) -> Slot { u8(u32(self) >> 24) }
 
 pub inline fn Site.result_slot(self) -> Slot { u8.wrap(u32(self) >> 16) }
 
+pub inline fn Site.is_discarding(self) -> Bool { (u32(self) & discards) != 0 }
+
 fn Site.with_bits(self, bits: u32) -> Site { Site(u32(self) | bits) }
 
 // `own` is the link in slot 0 of the frame that waits.

@@ -139,6 +139,11 @@ inline fn Filter.skip_while_passing(
   Skipped { last: id, is_passed: false, path: proof_only(path) }
 }
 
+// Whether `skip` would go past a relay that has this state.
+pub inline fn Filter.skips(self, argument: Word, state: Word) -> Bool {
+  (self is :unequal or u32.of(argument) is not none) and @quickly_passes(argument, state)
+}
+
 inline fn Filter.quickly_passes(self, argument: Word, state: Word) -> Bool {
   claim if result and argument % 2 == 0 { @passes(argument, state) }
 

@@ -1,8 +1,10 @@
 // Recognizes the clauses that are so simple that a request can do their work itself, with no frame.
 //
-// A shortcut is only taken if the values that it would share or drop are numbers, so it has no
-// holders to count, and it can't fault. Any other request runs the clause's ops.
+// A shortcut can't fault. The ops that read and write the state count its holders. Otherwise a
+// shortcut is only taken if the values that it would share or drop are numbers, and any other
+// request runs the clause's ops.
 
+import hint
 import ./bytecode { Bytecode, Op, Operand, Routine, argument_slot, continuation_slot, state_slot }
 import ./clauses { Row, column_of }
 import ./meaning { State }
@@ -34,6 +36,13 @@ pub inline fn Start.is_in_place(self) -> Bool {
   self is (:in_place | :read | :write(_) | :relay(_))
 }
 
+// Whether a request may start the clause in place. It goes past a relay that would pass it on.
+pub inline fn Start.is_called(self, argument: Word, state: Word) -> Bool {
+  if self is :in_place { return true }
+  hint.cold_path()
+  if self is :relay(filter) { not filter.skips(argument, state) } else { @is_in_place() }
+}
+
 pub inline fn Piece.value(self, argument: Word, state: Word) -> Word {
   match self {
     :argument => argument
@@ -52,14 +61,14 @@ pub inline fn Pairing.halves(
   if @is_continuation_first { (continuation, value) } else { (value, continuation) }
 }
 
-// Changes each request to the op for a shortcut, if one of its effect's clauses has any. Those ops
+// Changes each request to the op for a shortcut, if its effect is expected to have one. Those ops
 // work for every clause, but are slower for the others.
 pub fn specialize(edit bytecode: Bytecode, handlers: [Handler], rows: [Row]) {
   var starts = List.filled(bytecode.effects.size, Start.captured)
   for index, handler in handlers {
     for effect, _ in handler.clauses {
       start = bytecode.clauses[rows[index] + column_of(u32(effect))].start
-      if start is not (:in_place | :captured | :relay(_)) { starts[effect] = start }
+      starts[effect] = expected_of(starts[effect], start)
     }
   }
 
@@ -75,6 +84,16 @@ pub fn specialize(edit bytecode: Bytecode, handlers: [Handler], rows: [Row]) {
       else => continue
     }
   }
+}
+
+// What to expect of an effect whose clauses start in two ways. An answer has to cost about as much
+// as a call, so one is never slowed for the sake of another clause's shortcut.
+fn expected_of(a: Start, b: Start) -> Start {
+  if a.is_in_place() and b.is_in_place() {
+    return if (a, b) is ((:read, :read) | (:write(_), :write(_))) { a } else { :in_place }
+  }
+
+  if a.is_in_place() or b is :captured { a } else { b }
 }
 
 pub fn start_of(ops: [Op], clause: Routine, effect: u32) -> Start {
