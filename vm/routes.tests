@@ -1,0 +1,30 @@
+const handler: SegmentId = 1
+
+// One handler that takes every effect, and some idle ones inside it.
+type Nest { routes: Routes, scopes: List<Segment>, table: List<Clause> }
+
+fn Nest.new(effect_count: Size, idle_count: Size) -> Nest {
+  var scopes = List.filled(2 + idle_count, Segment { end: 0, class: 0 })
+  for id in 1..scopes.size { scopes[id].parent = u32(id - 1) }
+  scopes[handler].row = 1
+  table = List.filled(2 + effect_count, Clause { row: 1, entry: 0, extent: 0, start: :in_place })
+  Nest { routes: Routes(effect_count), scopes, table }
+}
+
+// Makes each request from the innermost scope. Returns whether all of their routes were known.
+fn Nest.ask(edit self, effects: [u32]) -> ignorable Bool {
+  innermost = u32(@scopes.size - 1)
+  var were_known = true
+  for effect in effects {
+    if @routes.next(@scopes[innermost], effect) != handler { were_known = false }
+    expect @routes.search(edit @scopes, @table, innermost, effect) == handler
+  }
+
+  were_known
+}
+
+test "two effects that were declared 64 apart can take turns, and soon need no search" {
+  var nest = Nest(130, 10)
+  for _ in 0..100 { nest.ask([0, 64]) }
+  expect nest.ask([0, 64])
+}
