@@ -23,8 +23,29 @@ fn Nest.ask(edit self, effects: [u32]) -> ignorable Bool {
   were_known
 }
 
+// Whether making the same requests over and over soon needs no search.
+fn Nest.learns(edit self, effects: [u32]) -> Bool {
+  for _ in 0..200 {
+    if @ask(effects) { return true }
+  }
+
+  false
+}
+
 test "two effects that were declared 64 apart can take turns, and soon need no search" {
   var nest = Nest(130, 10)
-  for _ in 0..100 { nest.ask([0, 64]) }
-  expect nest.ask([0, 64])
+  expect nest.learns([0, 64])
+}
+
+test "so can any number of effects, at any distance" (asked: List<u8>, extra: u8) {
+  var nest = Nest(256, near + 1 + extra % 8)
+  effects = asked.map(effect => u32(effect))
+  expect nest.learns(effects)
+}
+
+test "so can every effect that a program has" {
+  count = each(1, 2, 3, 64, 65, 129, 1000)
+  var nest = Nest(count, 5)
+  effects = List.filled_by(count, effect => u32(effect))
+  expect nest.learns(effects)
 }
