@@ -39,6 +39,6 @@ None.
 - A continuation that's returned to the host can't be resumed there.
 - A run's statistics count what the machine did with the compiled program. Inlining can save a
   capture or a segment, so they aren't a count of the instructions as written.
-- The route to a handler is remembered if it's more than three handlers out. With more than 64
-  effects, those declared a multiple of 64 apart share a remembered route, so taking turns between
-  two of them searches for the handler each time.
+- The route to a handler is remembered if it's more than three handlers out. Each handler on the way
+  keeps room for up to 64 effects' routes. That doubles whenever they keep displacing each other,
+  until every effect has its own.

@@ -103,6 +103,30 @@ test "each of very many effects finds its own handler, time after time" {
   expect Program(builder).run(body).numbers() == [65, 1, 129, 128, 64, 0]
 }
 
+test "they still do when they're asked so often that each needs a route of its own" {
+  var builder = Builder()
+  kinds = List.filled_by(140, index => builder.effect("effect {index}", 0))
+  var body = builder.function("body", 0, (edit f) => {
+    (list, round) = (f.variable(number(0)), f.variable(number(0)))
+    f.repeat_while(:at_most(round, number(300)), (edit step) => {
+      step.set(list, number(0))
+      for index in [10, 74, 138] {
+        step.set(list, step.pair(step.perform(kinds[index], []), list))
+      }
+
+      step.set(round, step.add(round, number(1)))
+    })
+
+    f.return_with(list)
+  })
+
+  for index, kind in kinds {
+    body = wrap(edit builder, counter(edit builder, kind), index, body)
+  }
+
+  expect Program(builder).run(body).numbers() == [438, 374, 310]
+}
+
 test "work that's moved, without a copy, stops asking the handler that it used to" {
   var builder = Builder()
   (next, pause) = (builder.effect("next", 0), builder.effect("pause", 0))

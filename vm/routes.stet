@@ -14,8 +14,11 @@ import ./stack { Segment, SegmentId, outermost }
 pub const near = 3
 
 // A memo has a place for each effect's route, unless there are more effects than this. Then they
-// share places, so that its size has a bound.
-const widest_memo = 64
+// share places, until that has cost more than wider memos would.
+const widest_at_first = 64
+
+// The limit saves a guard on finding a memo's places.
+type Width = u32 where it <= 1 << 30
 
 pub type MemoId = u32
 
@@ -33,7 +36,10 @@ const unknown = Route { effect: u32.max_value(), scope: outermost }
 data Told { stamp: Int, route: Route }
 
 pub type Routes {
-  width: u8,
+  width: Width,
+
+  // How many times a route has taken the place of another effect's.
+  displaced: Int = 0,
 
   // The first is `no_memo`, which knows nothing. These stay empty until a memo is needed.
   memos: List<Memo> = [],
@@ -49,7 +55,7 @@ pub type Routes {
 pub fn Routes.new(effect_count: Size) -> Routes {
   claim every table: List<Clause> { result.are_sound([], table) }
 
-  Routes { width: u8(min(1 << max(effect_count - 1, 0).bit_width(), widest_memo)) }
+  Routes { width: u32(min(1 << max(effect_count - 1, 0).bit_width(), widest_at_first)) }
 }
 
 // Whether the memos agree with each other. This doesn't depend on how the scopes are linked, so
@@ -135,6 +141,7 @@ pub fn Routes.search(
 
       if passed + Int(found != id) > near {
         @remember(edit scopes, from, id, route, proof_only(table), proof_only(path))
+        if @displaced > @places.size { @widen() }
       }
 
       return found
@@ -262,7 +269,8 @@ inline fn Routes.tell(
 
   memo = scopes[id].memo
   parent_stamp = @memos[scopes[scopes[id].parent].memo].stamp
-  @places[@place_of(memo, route.effect)] = route
+  previous = replace(edit @places[@place_of(memo, route.effect)], route)
+  if previous != unknown { @displaced += 1 }
   @memos[memo].parent_stamp = parent_stamp
   @told = proof_only(
     @told + [Told { stamp: @memos[memo].stamp, route }, Told { stamp: parent_stamp, route }]
@@ -297,6 +305,14 @@ fn Routes.give_memo(edit self, edit scopes: [Segment], id: SegmentId) {
   @memos[memo] = Memo { stamp: @last_stamp }
   start = @place_of(memo, 0)
   @places[start..start + @width].fill(unknown)
+}
+
+// Doubles each memo's places, and forgets the routes that they had. None is displaced once every
+// effect has a place of its own, so it stops there.
+fn Routes.widen(edit self) {
+  hint.no_inline()
+  @width *= 2
+  @places = List.filled(@memos.size * @width, unknown)
 }
 
 fn Routes.grow(edit self) -> MemoId {

@@ -49,3 +49,15 @@ test "so can every effect that a program has" {
   effects = List.filled_by(count, effect => u32(effect))
   expect nest.learns(effects)
 }
+
+test "memos grow only when routes keep displacing each other" {
+  var nest = Nest(1000, 10)
+  nest.ask([0])
+  bytes = nest.routes.bytes()
+  nest.ask([64, 128, 0])
+  for _ in 0..200 { nest.ask([0, 1, 66, 999]) }
+  expect nest.routes.bytes() == bytes
+
+  for _ in 0..200 { nest.ask([0, 64]) }
+  expect nest.routes.bytes() < 2 * bytes
+}
