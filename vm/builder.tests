@@ -140,3 +140,10 @@ test "an id that a builder never gave out is refused" {
 }
 
 expect "{BuildError { name: "f", mistake: :unset_local }}" == "f can read a local before it's set"
+
+test "a function with more parameters than a frame could have is refused" {
+  var builder = Builder()
+  expect builder.function("f", 1 << 56, (edit f) => {
+    f.return_with(f.add(number(1), number(1)))
+  }) fails BuildError { name: "f", .. }
+}
