@@ -147,3 +147,24 @@ test "a function with more parameters than a frame could have is refused" {
     f.return_with(f.add(number(1), number(1)))
   }) fails BuildError { name: "f", .. }
 }
+
+test "so is any such count, however it's given" (past: Size) {
+  count = each(1 << 32, (1 << 56) - 2, 1 << 56, max(past, 1 << 32))
+  var builder = Builder()
+  expect builder.function("f", count, (edit f) => f.return_with(number(0))) fails BuildError {
+    name: "f",
+    ..,
+  }
+
+  later = builder.declare("later", count)
+  expect builder.define(later, (edit f) => f.return_with(number(0))) fails BuildError {
+    name: "later",
+    ..,
+  }
+
+  (handler, effect) = (builder.handler("h"), builder.effect("e", count))
+  expect builder.on(handler, effect, (edit f, _) => f.return_with(number(0))) fails BuildError {
+    name: "h.e",
+    ..,
+  }
+}
