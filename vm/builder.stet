@@ -13,6 +13,10 @@ pub type HandlerId { internal index: Size }
 // including the handler.
 pub data Request { continuation: Operand, state: Operand, arguments: List<Operand> }
 
+// A frame's slots are numbered in 32 bits, and its locals and the arguments that it passes need
+// some too.
+const most_parameters = 1 << 30
+
 pub type Builder { internal source: Source }
 
 pub fn Builder.new() -> Builder { Builder { source: Source {} } }
@@ -31,6 +35,7 @@ pub fn Builder.define<E>(edit self, id: FunctionId, write: fn(edit Body) fails B
     else fail BuildError { name: "a definition", mistake: :foreign_name }
 
   if declared.packed is not none { fail declared.error(:defined_twice) }
+  check_parameter_count(declared.name, declared.parameter_count)
   var body = Body(id.index, declared)
   write(edit body)
   @source.functions[id.index] = @checked(declared, body)
@@ -43,6 +48,7 @@ pub fn Builder.function<E>(
   parameter_count: Size,
   write: fn(edit Body) fails BuildError | E,
 ) -> FunctionId fails BuildError | E {
+  check_parameter_count(name, parameter_count)
   declared = Function { name, parameter_count }
   var body = Body(@source.functions.size, declared)
   write(edit body)
@@ -79,6 +85,7 @@ pub fn Builder.on<E>(
   }
 
   count = argument_count
+  check_parameter_count(name, clause_parameters + count)
   clause = @function(name, clause_parameters + count, (edit body) => {
     arguments = List.filled_by(count, position => body.parameter(clause_parameters + position))
     write(edit body, Request {
@@ -107,6 +114,10 @@ pub fn Builder.on_return<E>(
   })
 
   @source.handlers[handler.index].on_return = clause.index
+}
+
+fn check_parameter_count(name: Str, count: Int) {
+  if count > most_parameters { fail BuildError { name, mistake: :too_many_parameters } }
 }
 
 fn Builder.declared(self, handler: HandlerId) -> read Handler {

@@ -145,7 +145,7 @@ test "a function with more parameters than a frame could have is refused" {
   var builder = Builder()
   expect builder.function("f", 1 << 56, (edit f) => {
     f.return_with(f.add(number(1), number(1)))
-  }) fails BuildError { name: "f", .. }
+  }) fails BuildError { name: "f", mistake: :too_many_parameters }
 }
 
 test "so is any such count, however it's given" (past: Size) {

@@ -80,6 +80,7 @@ pub table Mistake      | description: Str {
   label_placed_twice   | "places a label twice"
   label_never_placed   | "jumps to a label that it never places"
   wrong_argument_count | "passes the wrong number of arguments"
+  too_many_parameters  | "has more parameters than a frame can hold"
 }
 
 // Why a program couldn't be built, and the name of the function that's at fault.
