@@ -29,4 +29,7 @@ fn main() {
   check_under_twice(keyed, call, "so does one by a clause that might have passed it on")
   check_under_twice(pair, call, "so does reading a state that's a pair")
   check_under_twice(deep, shallow, "capturing 100,000 frames costs about as much as capturing one")
+
+  [moved, moved_deep] = workloads.best_times([:move_once, :move_deep], 500_000, 15) else never
+  check_under_twice(moved_deep, moved, "so does resuming a million under other handlers")
 }

@@ -14,6 +14,8 @@ pub table Workload | title: Str {
   pair_state       | "read a state that's a pair"
   resume_once      | "capture and resume once"
   resume_deep      | "the same, 100,000 calls deep"
+  move_once        | "ask far out, pause, and resume under four new handlers"
+  move_deep        | "the same, a million calls deep"
   resume_copy      | "resume a copy"
   early_exit       | "handle, request and abandon"
   recursion        | "call and return, all nested"
@@ -39,6 +41,8 @@ pub fn Workload.compile(self) -> Compiled {
     :pair_state => kit.reading_pair()
     :resume_once => kit.pulling(kit.requesting())
     :resume_deep => kit.pulling(kit.under_calls(100_000, kit.requesting()))
+    :move_once => kit.moving(0)
+    :move_deep => kit.moving(1_000_000)
     :resume_copy => kit.replaying()
     :early_exit => kit.exiting()
     :recursion => kit.recursing()
@@ -181,6 +185,32 @@ fn Kit.pulling(edit self, body: FunctionId) -> FunctionId {
 
     f.return_with(paused)
   })
+}
+
+// The work learns a route each time that it runs, which is no good where it's next resumed.
+fn Kit.moving(edit self, depth: Int) -> FunctionId {
+  (step, pause, keeper) = (@step, @builder.effect("pause", 0), @builder.handler("keeper"))
+  @builder.on(keeper, pause, (edit f, request) => f.return_with(request.continuation))
+  task = @counting((edit f, count) => {
+    f.perform(pause, [])
+    f.perform(step, [count])
+  })
+
+  resume = @builder.function("resume", 1, (edit f) => {
+    f.return_with(f.resume(f.parameter(0), number(0), number(0)))
+  })
+
+  (body, go_on) = (@under_calls(depth, task), @under_idle_handlers(4, resume))
+  move = @builder.function("move", 1, (edit f) => {
+    paused = f.handle(keeper, number(0), body, [f.parameter(0)])
+    f.repeat_while(:is_continuation(paused), (edit each_time) => {
+      each_time.set(paused, each_time.call(go_on, [paused]))
+    })
+
+    f.return_with(paused)
+  })
+
+  @under(@answerer(), move)
 }
 
 fn Kit.asking_once(edit self) -> FunctionId {
