@@ -112,6 +112,11 @@ pub inline fn Memory.claim_continuation(edit self, id: SegmentId, parent: Segmen
 
   claim if holders > 1 and succeeds { Stack.duplicate called }
 
+  // Without a copy, it makes no difference how many calls deep the work is.
+  claim if holders <= 1 {
+    Memory.each_segment never called and Memory.each_frame never called
+  }
+
   // Work that's resumed somewhere else doesn't keep its routes to the handlers that it has left.
   claim if holders <= 1 and succeeds and parent != id {
     memo = @stack.segments[id].memo
