@@ -7,6 +7,7 @@ import ../tests/building { Shaping }
 import ../tests/idioms
 import ../tests/model { Script }
 import ../tests/scripts
+import ./bytecode { Floor }
 import ./fusing
 import ./lower
 
@@ -25,6 +26,7 @@ fn audit(script: Script, shaping: Shaping, edit tally: Tally) {
   var at = machine.enter(main.index, [])
   for _ in 0..1500 {
     machine.expect_room(at, rooms[at.address])
+    machine.expect_bases()
     machine.expect_settled(edit tally)
     machine.expect_counts_at(at, edit tally)
     (words, segment) = (copy machine.memory.stack.words, machine.segment)
@@ -84,6 +86,21 @@ fn Machine.running_segments(self) -> List<SegmentId> {
   }
 
   ids
+}
+
+fn Machine.expect_bases(self) {
+  var scope = outermost
+  for id in reverse @running_segments() {
+    segment = @memory.stack.segments[id]
+
+    // The floor of the running segment may have just been given its result.
+    if id == @segment {
+      expect segment.base == id or segment.base == scope
+    } else {
+      if @memory.stack.words[segment.start()] == Floor.scope.link().word() { scope = id }
+      expect segment.base == scope
+    }
+  }
 }
 
 // An op may write in the segments where it started and ended, and in the copies that it made.

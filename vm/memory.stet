@@ -132,12 +132,21 @@ pub inline fn Memory.claim_continuation(edit self, id: SegmentId, parent: Segmen
 
   if paused.memo != no_memo
       and not @routes.are_good_under(paused.memo, @stack.segments[parent].memo) {
-    @each_segment(id, (edit memory, point) => {
-      memory.routes.forget(edit memory.stack.segments, point.segment)
-    })
+    @forget_routes(id)
   }
 
   id
+}
+
+// Forgets the routes of each of a continuation's scopes. Going by their parents would miss those
+// that a clause is running on top of.
+fn Memory.forget_routes(edit self, id: SegmentId) {
+  var scope = id
+  loop {
+    scope = @stack.segments[@stack.segments[scope].link_segment].base
+    @routes.forget(edit @stack.segments, scope)
+    if scope == id { return }
+  }
 }
 
 pub inline fn Memory.free_segment(edit self, id: SegmentId) {
@@ -180,6 +189,7 @@ inline fn Memory.copy_segment(edit self, point: Point) -> SegmentId {
     (original, twin) = ((old @stack.segments)[point.segment], @stack.segments[result])
     twin.link_segment == result
       and twin.parent == result
+      and twin.base == result
       and twin.memo == no_memo
       and twin.end - twin.link_top == original.end - point.top
   }
@@ -187,7 +197,7 @@ inline fn Memory.copy_segment(edit self, point: Point) -> SegmentId {
   twin = @duplicate(point)
   edit segment = @stack.segments[twin.segment]
   segment.relink(twin)
-  segment.parent = twin.segment
+  (segment.base, segment.parent) = (twin.segment, twin.segment)
   twin.segment
 }
 
@@ -210,7 +220,7 @@ fn Memory.finish_twin(edit self, twin: Point) {
   link = @twin_of(@stack.segments[twin.segment].link())
   edit segment = @stack.segments[twin.segment]
   segment.relink(link)
-  segment.parent = @twins[segment.parent]
+  (segment.base, segment.parent) = (@twins[segment.base], @twins[segment.parent])
   @each_frame(twin.top, (edit memory, frame, waiting) => if waiting.is_in_place() {
     edit slot = memory.stack.words[frame + continuation_slot]
     Asker { scope, requester } = Asker.of(slot)

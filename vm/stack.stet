@@ -38,6 +38,9 @@ pub data Segment {
   link_segment: SegmentId = outermost,
   link_top: Int = 0,
 
+  // The scope whose body this segment is part of. That's the segment itself, if it's a scope.
+  base: SegmentId = outermost,
+
   // The rest keep these values unless the segment is a scope. Its parent is asked next, for a
   // request that it doesn't take. The state is 0 while a clause has it.
   parent: SegmentId = outermost,
@@ -123,8 +126,16 @@ pub inline fn Stack.begin(edit self, floor: Floor, below: Point, class: SizeClas
   claim @keeps_words_outside(old self, result.top, result.top + 1)
 
   id = @allocate(class)
+  base = if floor is :segment { @segments[below.segment].base } else { id }
   edit segment = @segments[id]
-  segment = Segment { end: segment.end, class, link_segment: below.segment, link_top: below.top }
+  segment = Segment {
+    end: segment.end,
+    class,
+    link_segment: below.segment,
+    link_top: below.top,
+    base,
+  }
+
   top = segment.start()
   @words[top] = floor.link().word()
   Point { segment: id, top }
