@@ -38,9 +38,12 @@ spec fn does_both(op: Op, first: Op, second: Op) -> Bool {
 inline fn fused(op: Op, next: Op) -> Op? {
   claim if result is some(both) { does_both(both, op, next) }
 
-  // An op's meaning leaves out the counting of holders, so this says whose are counted.
-  claim if result is some(both) and op is (:retain(_) | :release(_)) {
+  // That leaves out the counting of holders, and any op that has no meaning. So the parts have to
+  // be these very ops, unless both are among those whose meaning is all that they do.
+  claim if result is some(both) {
     parts_of(both) == (op, next)
+      or (op is (:add(_, _, _) | :subtract(_, _, _))
+        and next is (:return_with(_) | :jump_if_equal(_, _, _) | :jump_if_not_equal(_, _, _)))
   }
 
   match op {
