@@ -353,9 +353,11 @@ inline fn Machine.resume(edit self, at: Cursor, top: Int, resumption: Resumption
     }
   }
 
-  // Work that something else can resume is never run itself.
+  // Work that something else can resume is never run itself, and nor is work whose routes may be
+  // stale.
   claim if succeeds and result is not none {
-    (old @memory.stack.segments)[(old self).get(at, resumption.continuation) / 4].state == 1
+    resumed = (old @memory.stack.segments)[(old self).get(at, resumption.continuation) / 4]
+    resumed.state == 1 and resumed.memo == no_memo
   }
 
   id = @continuation(at, resumption.continuation)

@@ -300,9 +300,15 @@ fn Machine.capture_late(edit self, at: Cursor, frame_size: u32, extent: u32) -> 
 }
 
 inline fn Machine.resume_any(edit self, at: Cursor, top: Int, resumption: Resumption) -> Cursor {
+  spec named = (old self).get(at, resumption.continuation) / 4
+
   claim if succeeds { @is_in_bounds(result) }
-  claim if Stack.duplicate called {
-    (old @memory.stack.segments)[(old self).get(at, resumption.continuation) / 4].state > 1
+  claim if Stack.duplicate called { (old @memory.stack.segments)[named].state > 1 }
+  claim if succeeds and (old @memory.stack.segments)[named].state > 1 { Stack.duplicate called }
+
+  // What runs is what was claimed, with routes that are good under the scope that resumes it.
+  claim before Machine.link(id: linked) {
+    Memory.claim_continuation(parent: old @scope) returned linked
   }
 
   (value, state) = (@value(at, resumption.value), @value(at, resumption.state))
