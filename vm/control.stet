@@ -100,6 +100,12 @@ inline fn Machine.install(
     identical(self, old self)
   }
 
+  // The body asks its own handler first, and then those that its caller would have.
+  claim if result is not none {
+    installed = @memory.stack.segments[@scope]
+    installed.row == row and installed.state == state and installed.parent == old @scope
+  }
+
   class = @memory.stack.class_to_start(body.class)
   if not @memory.stack.has_vacant(class) { return none }
   start = @memory.stack.begin(:scope, Point { segment: @segment, top }, class)
@@ -183,6 +189,11 @@ inline fn Machine.perform_read(edit self, at: Cursor, request: Request) -> Curso
   claim @is_in_bounds(result else at)
   claim if (old self).has_window(at) { @has_window(result else at) }
 
+  claim if (old self).is_settled(old @scope) and result is not none {
+    nearest = (old self).nearest(old @scope, request.effect)
+    @get(at, request.site.result_slot()) == (old @memory.stack.segments)[nearest].state
+  }
+
   taker = try @taker(request.effect)
   if taker.clause.start is not :read { return none }
   if not word.is_number(taker.state) {
@@ -197,6 +208,14 @@ inline fn Machine.perform_write(edit self, at: Cursor, request: Request) -> Curs
   proved require @may_wait(at, request.site)
   claim @is_in_bounds(result else at)
   claim if (old self).has_window(at) { @has_window(result else at) }
+
+  // Only the nearest handler changes, if its old state was a number and so frees nothing.
+  claim if (old self).is_settled(old @scope) and result is not none {
+    (before, nearest) = (old @memory.stack.segments, (old self).nearest(old @scope, request.effect))
+    written = Segment { ..before[nearest], state: (old self).value(at, request.argument) }
+    before[nearest].state % 2 != 0
+      or @memory.stack.segments == before.with_item_at(nearest, written)
+  }
 
   taker = try @taker(request.effect)
   :write(value) = taker.clause.start else return none

@@ -116,6 +116,19 @@ fn Machine.ask(
   proved require @may_write(top, 1)
   claim if succeeds { @is_in_bounds(result) }
 
+  // Whichever way the request is met, it's by the scope that the search found.
+  claim before Machine.start_clause(asker: given) {
+    given.requester == requester and Machine.find_receiver returned given.scope
+  }
+
+  claim before Machine.answer(asker: given) {
+    given.requester == requester and Machine.find_receiver returned given.scope
+  }
+
+  claim before Machine.capture(asker: given) {
+    given.requester == requester and Machine.find_receiver returned given.scope
+  }
+
   id = @find_receiver(address, effect, argument)
   asker = Asker { scope: id, requester }
   (clause, state) = (@clause(id, effect), @memory.stack.segments[id].state)
@@ -282,6 +295,11 @@ fn Machine.capture_late(edit self, at: Cursor, frame_size: u32, extent: u32) -> 
   proved require @may_write(at.frame + continuation_slot, 1) and frame_size <= extent
   proved require bounds.starts_with(@rooms, at.address + 1, extent)
   claim if succeeds { @is_in_bounds(result) }
+
+  // The clause is still outside its own handler.
+  claim if succeeds {
+    @scope == (old @memory.stack.segments)[(old self).own_asker(at).scope].parent
+  }
 
   // The clause keeps all of its locals, however many it has. The first is now a real continuation.
   claim if succeeds
