@@ -157,6 +157,44 @@ test "work that's moved, without a copy, stops asking the handler that it used t
   expect outcome.numbers() == [0, 500] and outcome.statistics.continuations_copied == 0
 }
 
+test "so does deep work that was paused by one of its own handlers' clauses" {
+  var builder = Builder()
+  (next, tell) = (builder.effect("next", 0), builder.effect("tell", 0))
+  (count, pause) = (counter(edit builder, next), builder.effect("pause", 0))
+  (escape, listener) = (builder.handler("escape"), builder.handler("listener"))
+  builder.on(escape, pause, (edit f, request) => f.return_with(request.continuation))
+
+  // This runs in place, on top of the handlers that have the routes.
+  builder.on(listener, tell, (edit f, request) => {
+    f.perform(pause, [])
+    f.return_with(f.resume(request.continuation, number(0), request.state))
+  })
+
+  var inner = builder.function("body", 0, (edit f) => {
+    f.perform(next, [])
+    f.perform(tell, [])
+    f.return_with(f.perform(next, []))
+  })
+
+  depth = each(0, 200)
+  for _ in 0..5 {
+    buried = bury(edit builder, depth, inner)
+    inner = wrap(edit builder, builder.handler("idle"), 0, buried)
+  }
+
+  start = wrap(edit builder, escape, 0, wrap(edit builder, listener, 0, inner))
+  finish = builder.function("finish", 1, (edit f) => {
+    f.return_with(f.resume(f.parameter(0), number(0), number(0)))
+  })
+
+  middle = builder.function("middle", 0, (edit f) => {
+    f.return_with(f.handle(count, number(500), finish, [f.call(start, [])]))
+  })
+
+  outcome = run_under(builder, count, middle)
+  expect outcome.number() == 500 + 5 * depth and outcome.statistics.continuations_copied == 0
+}
+
 test "another builder's id can't be used to call a clause" {
   var other = Builder(), builder = Builder()
   foreign = other.declare("foreign", 2)

@@ -1,4 +1,4 @@
-// The clauses that a request does the work of itself, if it's given only numbers.
+// The clauses that a request does the work of itself.
 
 import effects { Body, Builder, Operand, number }
 import ./helpers { holds_nothing, run_main, wrap }
@@ -80,4 +80,23 @@ test "each simple clause does the same with a number as with a pair" {
 
   expect outcome.number() == wanted and holds_nothing(outcome)
   expect outcome.statistics.continuations_captured == captured
+}
+
+test "a read of a pair holds it only if its result is used" {
+  var builder = Builder()
+  (get, cell) = (builder.effect("get", 0), builder.handler("cell"))
+  builder.on(cell, get, (edit f, request) => {
+    f.return_with(f.resume(request.continuation, request.state, request.state))
+  })
+
+  body = builder.function("body", 0, (edit f) => {
+    f.perform(get, [])
+    f.return_with(f.add(f.split(f.perform(get, [])).0, f.split(f.perform(get, [])).0))
+  })
+
+  outcome = run_main(builder, [], (edit f) => {
+    f.return_with(f.handle(cell, f.pair(number(20), number(0)), body, []))
+  })
+
+  expect outcome.number() == 40 and holds_nothing(outcome)
 }
