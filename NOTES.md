@@ -1,6 +1,19 @@
 # Notes
 ## Open questions about the spec
-None.
+1. Does work that's resumed in a loop count as "could still be resumed again" on the last pass? Here
+   it does (rule 8), so n resumptions in a loop make n copies, even if n is 1. The alternative is for
+   the compiler to test the loop's condition before it resumes, where it can.
+2. Should an id from another builder or outcome always be refused? Here a `FunctionId` can silently
+   run another function, and a `PairId` can panic. Telling them apart would need a tag from the host,
+   or a source of random numbers, for each builder and run.
+3. Must a function that keeps thousands of values at once compile cheaply? Here that's quadratic. A
+   list of the results of 20,000 calls takes 1.1 GB, and 4,000 take 200 MB if each one branches.
+   Time alone is quadratic in a chain of else-ifs: about a second for 20,000. The alternatives are a
+   limit that the host sets, or another way to record what's live.
+4. Must a copy be as small as a new task? Here it takes a segment of its original's size, which may
+   be a borrowed one of 2 KB. So 100,000 kept copies of one small task take 10 MB, or 212 MB if the
+   program first went 30 calls deep. The alternative is to record the room that each waiting frame
+   needs, which would slow every copy.
 
 ## Rules that must always hold
 1. My request goes to the nearest enclosing handler for its kind.
