@@ -90,3 +90,14 @@ pub fn widen_frame(edit f: Body, count: Size) {
 pub fn keep_from_inlining(edit f: Body) {
   for _ in 0..40 { f.place(f.label()) }
 }
+
+// Adds `down(n)`, which returns n from that many nested calls.
+pub fn add_down(edit builder: Builder) -> FunctionId {
+  down = builder.declare("down", 1)
+  builder.define(down, (edit f) => {
+    f.when(:equal(f.parameter(0), number(0)), (edit then) => then.return_with(number(0)))
+    f.return_with(f.add(f.call(down, [f.subtract(f.parameter(0), number(1))]), number(1)))
+  })
+
+  down
+}

@@ -1,0 +1,111 @@
+// How much memory it takes to keep many copies of paused work.
+
+import effects {
+  Body, BuildError, Builder, EffectId, FunctionId, HandlerId, Operand, Outcome, Program, number,
+}
+import ./helpers { add_down }
+
+// `keeper` returns the continuation of a `pause`.
+data Parts { pause: EffectId, keeper: HandlerId, down: FunctionId }
+
+fn add_parts(edit builder: Builder) -> Parts {
+  (pause, keeper) = (builder.effect("pause", 0), builder.handler("keeper"))
+  builder.on(keeper, pause, (edit f, request) => f.return_with(request.continuation))
+  Parts { pause, keeper, down: add_down(edit builder) }
+}
+
+// Writes a loop that lists what `item` makes of each number from 1 to `count`.
+fn list_of(
+  edit f: Body,
+  count: Int,
+  item: fn(edit Body, Operand) -> Operand fails BuildError,
+) -> Operand {
+  (list, n) = (f.variable(number(0)), f.variable(number(1)))
+  f.repeat_while(:at_most(n, number(count)), (edit step) => {
+    step.set(list, step.pair(item(edit step, n), list))
+    step.set(n, step.add(n, number(1)))
+  })
+
+  list
+}
+
+// Writes a loop that uses up a list.
+fn drain(edit f: Body, list: Operand, visit: fn(edit Body, Operand) fails BuildError) {
+  f.repeat_while(:is_pair(list), (edit step) => {
+    (item, rest) = step.split(list)
+    step.set(list, rest)
+    visit(edit step, item)
+  })
+}
+
+// Resumes each continuation in a list with 0, and returns the sum of the results.
+fn finish_all(edit f: Body, waiting: Operand) {
+  sum = f.variable(number(0))
+  drain(edit f, waiting, (edit step, paused) => {
+    step.set(sum, step.add(sum, step.resume(paused, number(0), number(0))))
+  })
+
+  f.return_with(sum)
+}
+
+// Keeps 100,000 copies of a task at its second pause, and then finishes them.
+fn keep_copies(depth_before: Int, depth_after: Int?, max_bytes: Int) -> Outcome {
+  var builder = Builder()
+  Parts { pause, keeper, down } = add_parts(edit builder)
+  task = builder.function("task", 0, (edit f) => {
+    var answer = f.perform(pause, [])
+    f.perform(pause, [])
+    if depth_after is some(depth) { answer = f.add(answer, f.call(down, [number(depth)])) }
+    f.return_with(answer)
+  })
+
+  main = builder.function("main", 0, (edit f) => {
+    f.call(down, [number(depth_before)])
+    first = f.handle(keeper, number(0), task, [])
+    kept = list_of(edit f, 100_000, (edit step, n) => step.resume(first, n, number(0)))
+    finish_all(edit f, kept)
+  })
+
+  Program(builder).run(main, [], max_bytes)
+}
+
+test "an earlier recursion doesn't make kept copies larger" {
+  (depth, max_bytes) = each((30, 21_000_000), (100_000, 23_000_000))
+  expect keep_copies(depth, none, max_bytes).number() == 5_000_050_000
+}
+
+test "nor copies of copies" {
+  var builder = Builder()
+  Parts { pause, keeper, down } = add_parts(edit builder)
+  task = builder.function("task", 0, (edit f) => {
+    var sum = number(0)
+    for _ in 0..17 { sum = f.add(sum, f.perform(pause, [])) }
+    f.perform(pause, [])
+    f.return_with(sum)
+  })
+
+  main = builder.function("main", 0, (edit f) => {
+    f.call(down, [number(30)])
+    waiting = f.pair(f.handle(keeper, number(0), task, []), number(0))
+    for _ in 0..17 {
+      next = f.variable(number(0))
+      drain(edit f, waiting, (edit step, paused) => {
+        for answer in [0, 1] {
+          step.set(next, step.pair(step.resume(paused, number(answer), number(0)), next))
+        }
+      })
+
+      f.set(waiting, next)
+    }
+
+    finish_all(edit f, waiting)
+  })
+
+  outcome = Program(builder).run(main, max_bytes: 32_000_000)
+  expect outcome.number() == 1_114_112 and outcome.statistics.continuations_copied == 131_071
+}
+
+test "a small copy can still go deep" {
+  set_time_limit(120s)
+  expect keep_copies(30, 1000, 80_000_000).number() == 5_100_050_000
+}
