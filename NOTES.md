@@ -10,10 +10,6 @@
    list of the results of 20,000 calls takes 1.1 GB, and 4,000 take 200 MB if each one branches.
    Time alone is quadratic in a chain of else-ifs: about a second for 20,000. The alternatives are a
    limit that the host sets, or another way to record what's live.
-4. Must a copy be as small as a new task? Here it takes a segment of its original's size, which may
-   be a borrowed one of 2 KB. So 100,000 kept copies of one small task take 10 MB, or 212 MB if the
-   program first went 30 calls deep. The alternative is to record the room that each waiting frame
-   needs, which would slow every copy.
 
 ## Rules that must always hold
 1. My request goes to the nearest enclosing handler for its kind.
@@ -33,6 +29,9 @@
     many locals my functions have.
 12. Running work never disturbs work that's paused.
 13. No program that the builder accepts makes my host program panic.
+14. A kept copy takes about as much memory as a new task that's paused at the same place, whatever
+    ran before. A run that keeps copies takes at most twice the `peak_bytes`, plus 100,000, of the
+    same run with as many new tasks.
 
 ## Other rules
 - Overflow, division by zero, a value of the wrong kind and an unhandled request each stop the whole
@@ -52,7 +51,8 @@
   than the computer has, the host stops as it would for any other allocation.
 - A continuation that's returned to the host can't be resumed there.
 - A run's statistics count what the machine did with the compiled program. Inlining can save a
-  capture or a segment, so they aren't a count of the instructions as written.
+  capture or a segment, so they aren't a count of the instructions as written. Work that has been
+  moved to smaller segments may have more of them to copy.
 - The route to a handler is remembered if it's more than three handlers out. Each handler on the way
   keeps room for up to 64 effects' routes. That doubles whenever they keep displacing each other,
   until every effect has its own.

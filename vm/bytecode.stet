@@ -186,6 +186,11 @@ pub fn Bytecode.name_at(self, address: Size) -> Str {
   @names[@origins[@origins.partition_point(origin => origin.start <= address) - 1].function]
 }
 
+// The routine that an op is part of.
+pub fn Bytecode.routine_at(self, address: Address) -> Routine {
+  @routines[@routines.partition_point(routine => routine.entry <= address) - 1]
+}
+
 pub fn Bytecode.ops_of(self, routine: Size) -> [Op] {
   @ops[@routines[routine].entry..(@routines.get(routine + 1)?.entry else u32(@ops.size))]
 }

@@ -108,7 +108,7 @@ inline fn Machine.install(
 
   class = @memory.stack.class_to_start(body.class)
   if not @memory.stack.has_vacant(class) { return none }
-  start = @memory.stack.begin(:scope, Point { segment: @segment, top }, class)
+  start = @memory.stack.begin(:scope, Point { segment: @segment, top }, class, body.class)
   edit scope = @memory.stack.segments[start.segment]
   (scope.row, scope.state, scope.parent) = (row, state, replace(edit @scope, start.segment))
   @switch_to(start.segment)

@@ -85,7 +85,7 @@ inline fn Machine.enter(edit self, function: Size, arguments: [Word]) -> Cursor 
   routine = @routines[function]
   below = Point { segment: outermost, top: 0 }
   @memory.make_vacant(routine.class)
-  start = @memory.stack.begin(:program, below, routine.class)
+  start = @memory.stack.begin(:program, below, routine.class, routine.class)
   @switch_to(start.segment)
   at = Cursor { address: routine.entry, frame: start.top }
   for position, argument in arguments { @write(at.frame + 1 + position, argument) }

@@ -5,7 +5,6 @@
 
 import ../tests/building { Shaping }
 import ../tests/idioms
-import ../tests/model { Script }
 import ../tests/scripts
 import ./bytecode { Floor }
 import ./fusing
@@ -14,16 +13,28 @@ import ./lower
 // How much there was to check, so that a test can tell that it was enough.
 data Tally { ops: Int = 0, routes: Int = 0, counts: Int = 0, copies: Int = 0 }
 
-fn audit(script: Script, shaping: Shaping, edit tally: Tally) {
+// Returns a random program, and the number of its main function.
+fn compile(seed: u64) -> (Checked, Size) {
+  script = match seed % 4 {
+    0 => idioms.idiomatic_script(seed)
+    1 => scripts.careless_script(seed)
+    else => scripts.random_script(seed)
+  }
+
+  shaping = Shaping { seed, wide_share: if seed % 7 == 0 { 0.3 } else { 0.0 } }
   (builder, main) = building.build(script, shaping)
   var bytecode = lower.lower(builder.source)
   fusing.fuse(edit bytecode.ops)
-  rooms = bounds.rooms_of(bytecode)
-  code = Checked.of(bytecode) else panic("compiled code keeps to its frames")
-  expect bytecode.clauses.all(clause => clause.row != no_clauses)
+  (Checked.of(bytecode) else panic("compiled code keeps to its frames"), main.index)
+}
+
+fn audit(seed: u64, edit tally: Tally) {
+  (code, main) = compile(seed)
+  rooms = bounds.rooms_of(code.bytecode)
+  expect code.bytecode.clauses.all(clause => clause.row != no_clauses)
 
   var machine = Machine(code, Int.max_value())
-  var at = machine.enter(main.index, [])
+  var at = machine.enter(main, [])
   for _ in 0..1500 {
     machine.expect_room(at, rooms[at.address])
     machine.expect_bases()
@@ -226,24 +237,77 @@ fn Census.visit_stack(edit self, machine: Machine, top: Point, last: SegmentId) 
   }
 }
 
-fn audit_seed(seed: u64, edit tally: Tally) {
-  script = match seed % 4 {
-    0 => idioms.idiomatic_script(seed)
-    1 => scripts.careless_script(seed)
-    else => scripts.random_script(seed)
-  }
-
-  audit(script, Shaping { seed, wide_share: if seed % 7 == 0 { 0.3 } else { 0.0 } }, edit tally)
-}
-
 test "a random program keeps the machine in order at every op" (seed: u64) {
   var tally = Tally {}
-  audit_seed(seed, edit tally)
+  audit(seed, edit tally)
 }
 
 test "so do some fixed ones, which remember routes and make copies" {
   set_time_limit(120s)
   var tally = Tally {}
-  for seed in u64(0)..600 { audit_seed(seed, edit tally) }
+  for seed in u64(0)..600 { audit(seed, edit tally) }
   expect tally.ops > 50_000 and tally.routes > 1000 and tally.counts > 1000 and tally.copies > 1000
+}
+
+// What a waiting frame goes on with, and the scope whose body it's part of.
+data Saved { next: Address, locals: List<Word>, scope: SegmentId }
+
+fn Machine.saved_frames(self, id: SegmentId) -> List<Saved> {
+  stack = @memory.stack
+  var frames = List<Saved>(), point = stack.segments[id].link()
+  loop {
+    segment = stack.segments[point.segment]
+    while point.top > segment.start() {
+      link = Link(stack.words[point.top])
+      size = @bytecode.large_frames.get(link.next())?.size else u32(link.site().frame_size())
+      locals = stack.words[point.top - size + 1..point.top]
+      frames.push(Saved { next: link.next(), locals, scope: segment.base })
+      point.top -= size
+    }
+
+    if point.segment == id { return frames }
+    point = segment.link()
+  }
+}
+
+// If the op is a resumption, repacks its continuation. Returns whether that moved its top frame.
+fn Machine.repack_at(edit self, at: Cursor) -> Bool {
+  (:resume(resumption, _) | :tail_resume(resumption)) = @bytecode.ops[at.address] else return false
+  id = @continuation(at, resumption.continuation) catch _ { return false }
+  (frames, top) = (@saved_frames(id), @memory.stack.segments[id].link())
+  @memory.repack(id)
+  expect @saved_frames(id) == frames and not @memory.stack.segments[id].is_borrowed()
+  @memory.stack.segments[id].link() != top
+}
+
+test "repacking before every resumption changes no frame, no count of holders and no result" {
+  set_time_limit(120s)
+  var tally = Tally {}, moved = 0, finished = 0
+  for seed in u64(0)..600 {
+    (code, main) = compile(seed)
+    rooms = bounds.rooms_of(code.bytecode)
+    var machine = Machine(code, Int.max_value())
+    var at = machine.enter(main, [])
+    for _ in 0..1500 {
+      if not machine.memory.stack.has_vacant(sizes.roomy) {
+        machine.memory.stack.carve(sizes.roomy)
+      }
+
+      moved += Int(machine.repack_at(at))
+      machine.expect_room(at, rooms[at.address])
+      machine.expect_bases()
+      machine.expect_counts_at(at, edit tally)
+      at = machine.run_one(at) else break
+    }
+
+    if code.bytecode.ops[at.address] is not :halt { continue }
+    var plain = Machine(code, Int.max_value())
+    result = plain.run(main, [])
+    if word.is_number(result) { expect machine.get(at, 0) == result }
+    expect machine.memory.continuations_copied == plain.memory.continuations_copied
+    expect machine.memory.pairs.in_use == plain.memory.pairs.in_use
+    finished += 1
+  }
+
+  expect moved > 100 and finished > 300
 }

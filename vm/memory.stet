@@ -1,5 +1,7 @@
 // All that a run allocates, and the counting of who holds it.
 
+part repacking
+
 import hint
 import ./bytecode { Asker, Bytecode, continuation_slot }
 import ./fault { Fault }
@@ -127,7 +129,9 @@ pub inline fn Memory.claim_continuation(edit self, id: SegmentId, parent: Segmen
   if paused.holders() > 1 {
     paused.holders() -= 1
     @continuations_copied += 1
-    return if paused.link_segment == id { @copy_segment(paused.link()) } else { @copy_segments(id) }
+    (top, borrowed) = (paused.link(), Int(paused.is_borrowed()))
+    is_simple = top.segment == id and @stack.can_lend_to_copy(borrowed)
+    return if is_simple { @copy_segment(top) } else { @copy_segments(id) }
   }
 
   if paused.memo != no_memo
@@ -203,6 +207,7 @@ inline fn Memory.copy_segment(edit self, point: Point) -> SegmentId {
 
 fn Memory.copy_segments(edit self, id: SegmentId) -> SegmentId {
   hint.no_inline()
+  if not @stack.can_lend_to_copy(@count_borrowed(id)) { @repack(id) }
 
   // The segments refer to each other, so their twins are all made first.
   @twins.grow_to(@stack.segments.size, outermost)
@@ -255,9 +260,13 @@ inline fn Memory.each_frame(edit self, top: Int, visit: fn(edit Memory, Int, Lin
   loop {
     link = Link(@stack.words[frame])
     if not link.holds() { return }
-    frame -= if link.is_large() { @large_frame_size(link) } else { link.site().frame_size() }
+    frame -= @frame_size(link)
     visit(edit self, frame, link)
   }
+}
+
+inline fn Memory.frame_size(self, link: Link) -> u32 {
+  if link.is_large() { @large_frame_size(link) } else { link.site().frame_size() }
 }
 
 fn Memory.large_frame_size(self, link: Link) -> u32 {

@@ -75,9 +75,10 @@ fn Machine.push_segment(edit self, top: Int, extent: u32) -> Int {
     @memory.stack.keeps_words_outside(old @memory.stack, result, result + 1)
   }
 
-  class = @memory.stack.class_above(@segment, extent)
+  wanted = @memory.stack.class_above(@segment, extent)
+  class = @memory.stack.class_to_grow(wanted)
   @memory.make_vacant(class)
-  point = @memory.stack.begin(:segment, Point { segment: @segment, top }, class)
+  point = @memory.stack.begin(:segment, Point { segment: @segment, top }, class, wanted)
   @switch_to(point.segment)
   point.top
 }

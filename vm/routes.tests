@@ -4,7 +4,7 @@ const handler: SegmentId = 1
 type Nest { routes: Routes, scopes: List<Segment>, table: List<Clause> }
 
 fn Nest.new(effect_count: Size, idle_count: Size) -> Nest {
-  var scopes = List.filled(2 + idle_count, Segment { end: 0, class: 0 })
+  var scopes = List.filled(2 + idle_count, Segment { end: 0, class: 0, wanted: 0 })
   for id in 1..scopes.size { scopes[id].parent = u32(id - 1) }
   scopes[handler].row = 1
   table = List.filled(2 + effect_count, Clause { row: 1, entry: 0, extent: 0, start: :in_place })

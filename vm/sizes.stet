@@ -7,7 +7,7 @@ import ./bytecode { Bytecode }
 import ./source { Handler }
 
 // The first classes go up two words at a time, and the rest double. `roomy` is like any other,
-// except that a handler's body borrows one if it's vacant (see `Stack.class_to_start`).
+// except that a few stacks may borrow one in place of a smaller one (see stack.stet).
 pub const class_count = 64
 const fine_classes = 32
 pub const roomy: SizeClass = 33

@@ -1,6 +1,6 @@
 // Stack segments, which are all carved from one list of words.
 //
-// A stack grows by linking a new segment on top, so a frame stays where it is. The first word of a
+// A stack grows by linking a new segment on top, so growing moves no frame. The first word of a
 // segment is its floor, which is where its first frame returns to. Leaving a segment is then an
 // ordinary return.
 //
@@ -18,6 +18,10 @@ import ./word { Word }
 // each keep one.
 const most_borrowed = 16
 
+// Copies go on borrowing until there are this many, which is 84 KB. A search that backtracks needs
+// only one for each choice that it's in the middle of.
+const most_borrowed_by_copies = 40
+
 pub type SegmentId = u32
 
 // The segment and the scope that a run starts in. It has no handler.
@@ -33,6 +37,9 @@ pub data Point { segment: SegmentId, top: Int }
 pub data Segment {
   end: Int,
   class: SizeClass,
+
+  // The class that its stack asked for. It's smaller than `class` if the segment is *borrowed*.
+  wanted: SizeClass,
 
   // What's below, and is waiting for this segment's result. A vacant one links to the next.
   link_segment: SegmentId = outermost,
@@ -62,6 +69,8 @@ pub inline fn Segment.relink(edit self, point: Point) -> ignorable Point {
 pub inline fn Segment.holders(self) -> edit Int { @state }
 
 pub inline fn Segment.start(self) -> Int { @end - size_of(@class) }
+
+pub inline fn Segment.is_borrowed(self) -> Bool { @wanted != @class }
 
 pub spec fn Segment.has(self, position: Int) -> Bool { @end - size_of(@class) <= position < @end }
 
@@ -118,7 +127,13 @@ pub spec fn Stack.keeps_words_outside(self, before: Stack, from: Int, to: Int) -
 pub fn Stack.bytes(self) -> Int { 8 * (@words.size - window) + 48 * @segments.size }
 
 // Links a vacant segment to `below`, and returns where its first frame goes.
-pub inline fn Stack.begin(edit self, floor: Floor, below: Point, class: SizeClass) -> Point {
+pub inline fn Stack.begin(
+  edit self,
+  floor: Floor,
+  below: Point,
+  class: SizeClass,
+  wanted: SizeClass,
+) -> Point {
   claim @keeps_layout(old self)
   claim @segments.get(result.segment) is some(begun)
     and begun.class == class
@@ -131,6 +146,7 @@ pub inline fn Stack.begin(edit self, floor: Floor, below: Point, class: SizeClas
   segment = Segment {
     end: segment.end,
     class,
+    wanted,
     link_segment: below.segment,
     link_top: below.top,
     base,
@@ -153,12 +169,35 @@ pub inline fn Stack.class_to_start(self, wanted: SizeClass) -> SizeClass {
   }
 }
 
-// The class for a frame that has no room in a segment.
+// The class that a frame asks for if it has no room in a segment.
 pub fn Stack.class_above(self, id: SegmentId, extent: u32) -> SizeClass {
   claim size_of(result) >= extent
 
-  needed = max(sizes.doubled(@segments[id].class), sizes.class_for(extent))
-  if @roomy_count < most_borrowed { max(needed, roomy) } else { needed }
+  max(sizes.doubled(@segments[id].class), sizes.class_for(extent))
+}
+
+// The class for a stack that has outgrown a segment, and asks for `wanted`.
+pub inline fn Stack.class_to_grow(self, wanted: SizeClass) -> SizeClass {
+  claim size_of(result) >= size_of(wanted)
+
+  if @roomy_count < most_borrowed { max(wanted, roomy) } else { wanted }
+}
+
+// Whether work that has `count` borrowed segments may be copied as it is.
+pub inline fn Stack.can_lend_to_copy(self, count: Size) -> Bool {
+  count == 0 or @roomy_count <= most_borrowed_by_copies - count
+}
+
+// Cuts a segment down to the size that its stack asked for. The words past its new end are never
+// used again, which is little to lose since so few segments are ever borrowed.
+pub fn Stack.trim(edit self, id: SegmentId) {
+  require size_of(@segments[id].wanted) <= size_of(@segments[id].class)
+  claim if (old self).is_laid_out() { @is_laid_out() }
+  claim @segments[id].start() == (old @segments)[id].start() and @words == old @words
+
+  edit segment = @segments[id]
+  segment.end = segment.start() + size_of(segment.wanted)
+  segment.class = segment.wanted
 }
 
 // Copies the part of a segment that's in use, which ends at `point`, to a vacant one. Returns the
@@ -217,7 +256,7 @@ pub fn Stack.carve(edit self, class: SizeClass) {
   claim @keeps_layout(old self)
 
   @words.grow_by(size_of(class), 0)
-  @segments.push(Segment { end: @words.size - window, class })
+  @segments.push(Segment { end: @words.size - window, class, wanted: class })
   @vacant[class] = u32(@segments.size - 1)
   @roomy_count += Int(class == roomy)
 }

@@ -6,11 +6,11 @@ fn Stack.room_at(self, point: Point) -> Int { @segments[point.segment].end - poi
 
 fn Stack.add(edit self, below: Point, class: SizeClass) -> Point {
   if not @has_vacant(class) { @carve(class) }
-  @begin(:segment, below, class)
+  @begin(:segment, below, class, class)
 }
 
 fn Stack.extend(edit self, below: Point, extent: u32) -> Point {
-  @add(below, @class_above(below.segment, extent))
+  @add(below, @class_to_grow(@class_above(below.segment, extent)))
 }
 
 test "segments double in size up to a limit, and each is linked to the last" {

@@ -1,0 +1,83 @@
+// Moves paused work off the segments that it has borrowed.
+//
+// A copy has the same sizes of segment as its original, which makes copying fast. So before there
+// can be many copies, the original is *repacked*, once: its frames are stacked again, as a new task
+// that borrowed nothing would have them. Just leaving the spare room out of each copy wouldn't do,
+// since a copy may go on to pause somewhere much shallower.
+
+part of memory
+
+// A waiting frame, whose link is at `top`.
+data Waiting { top: Int, size: u32, extent: u32 }
+
+inline fn Memory.count_borrowed(edit self, id: SegmentId) -> Size {
+  var count: Size = 0
+  @each_segment(id, (edit memory, point) => {
+    count += Int(memory.stack.segments[point.segment].is_borrowed())
+  })
+
+  count
+}
+
+// The continuation's scopes keep their ids, so nothing that refers to one has to change.
+pub fn Memory.repack(edit self, id: SegmentId) fails Fault {
+  hint.no_inline()
+  var above = id
+  loop {
+    top = @repack_body(@stack.segments[above].link())
+    @stack.segments[above].relink(top)
+    above = @stack.segments[top.segment].base
+    if above == id { return }
+  }
+}
+
+// Repacks the frames from `top` down to the floor of their scope, and returns their new top.
+fn Memory.repack_body(edit self, top: Point) -> Point {
+  scope = @stack.segments[top.segment].base
+  var frames = List<Waiting>(), emptied = List<SegmentId>(), point = top
+  loop {
+    frames.append(@frames_below(point))
+    if point.segment == scope { break }
+    emptied.push(point.segment)
+    point = @stack.segments[point.segment].link()
+  }
+
+  @stack.trim(scope)
+  point.top = @stack.segments[scope].start()
+  for frame in reverse frames { point = @restack(frame, point) }
+  for id in emptied { @free_segment(id) }
+  point
+}
+
+// The frames of one segment, innermost first.
+fn Memory.frames_below(self, point: Point) -> List<Waiting> {
+  var frames = List<Waiting>(), top = point.top
+  while top > @stack.segments[point.segment].start() {
+    link = Link(@stack.words[top])
+    size = @frame_size(link)
+    frames.push(Waiting { top, size, extent: @bytecode.routine_at(link.next()).extent })
+    top -= size
+  }
+
+  frames
+}
+
+// Moves a frame to the top of a stack, and returns the new top.
+fn Memory.restack(edit self, frame: Waiting, below: Point) -> Point {
+  start = @room_above(below, frame.extent)
+  link = Link(@stack.words[frame.top])
+  @stack.move_words(frame.top - frame.size + 1, start.top + 1, frame.size - 1)
+
+  // A link also speaks for the frames below it in its segment, which may now be other ones.
+  top = start.top + frame.size
+  @stack.words[top] = Link.new(link.site(), link.next(), Link(@stack.words[start.top])).word()
+  Point { segment: start.segment, top }
+}
+
+// Returns where a frame goes, which is `below` unless that needs a new segment.
+fn Memory.room_above(edit self, below: Point, extent: u32) -> Point {
+  if below.top + extent <= @stack.segments[below.segment].end { return below }
+  class = @stack.class_above(below.segment, extent)
+  @make_vacant(class)
+  @stack.begin(:segment, below, class, class)
+}
