@@ -208,6 +208,7 @@ inline fn Memory.copy_segment(edit self, point: Point) -> SegmentId {
 fn Memory.copy_segments(edit self, id: SegmentId) -> SegmentId {
   hint.no_inline()
   if not @stack.can_lend_to_copy(@count_borrowed(id)) { @repack(id) }
+  if @stack.segments[@stack.segments[id].link_segment].base == id { return @copy_body(id) }
 
   // The segments refer to each other, so their twins are all made first.
   @twins.grow_to(@stack.segments.size, outermost)
@@ -218,6 +219,26 @@ fn Memory.copy_segments(edit self, id: SegmentId) -> SegmentId {
 
   @each_segment(id, (edit memory, point) => memory.finish_twin(memory.twin_of(point)))
   @twins[id]
+}
+
+// Copies a continuation that has no other scope inside it, and so no clause that's running in
+// place.
+inline fn Memory.copy_body(edit self, id: SegmentId) -> SegmentId {
+  var point = @stack.segments[id].link(), lowest = point
+  while lowest.segment != id { lowest = @stack.segments[lowest.segment].link() }
+  scope = @copy_segment(lowest)
+
+  // Each twin goes between the one above it and the scope.
+  var above = scope
+  while point.segment != id {
+    twin = @duplicate(point)
+    below = @stack.segments[replace(edit above, twin.segment)].relink(twin)
+    edit segment = @stack.segments[twin.segment]
+    segment.base = scope
+    point = segment.relink(below)
+  }
+
+  scope
 }
 
 // Makes a copied segment refer to the other copies, and not to their originals.
