@@ -2,6 +2,7 @@
 // locals become one, unless they ever need to have different values.
 
 import ./flow { Flow }
+import ./sets { each_bit }
 import ./source { Code, Instruction }
 
 // Each local that's considered has a bit of a word, so a larger function takes several rounds.
@@ -112,12 +113,4 @@ inline fn Candidates.name_of(self, local: Size) -> Size {
   var name = local
   each_bit(@group_of(local), index => { name = min(name, @locals[index]) })
   name
-}
-
-inline fn each_bit(bits: u64, visit: fn(Int)) {
-  var rest = bits
-  while rest != 0 {
-    visit(rest.trailing_zeros())
-    rest &= rest - 1
-  }
 }
