@@ -5,6 +5,7 @@
 
 import ./clauses { Clause }
 import ./links { Link, Site }
+import ./sets { SetId, Sets }
 import ./sizes { SizeClass }
 import ./source { Effect, Source }
 import ./word { Kind, Word }
@@ -116,9 +117,12 @@ pub data Ways { if_pair: Address, if_number: Address, if_continuation: Address }
 // Until every function is compiled, `entry` is the number of the routine.
 pub data Callee { entry: Address, extent: u32 = 0 }
 
-// A waiting frame that its link can't describe. `held` is the slots that may hold a pair or a
-// continuation.
-pub data LargeFrame { size: u32, held: List<u32> }
+// A waiting frame that its link can't describe. `held` is the locals that may hold a pair or a
+// continuation, besides any that the link has. They're found by that entry of `far_locals`.
+pub data LargeFrame { size: u32, held: SetId, far_locals: u32 }
+
+// A routine's sets of locals, and the slot of each local.
+pub data FarLocals { sets: Sets, slots: List<Size> }
 
 // What a clause that's running in place has for its continuation: the scope that it belongs to, and
 // the scope that made the request.
@@ -171,6 +175,7 @@ pub data Bytecode {
 
   // By the address where each one continues.
   large_frames: Map<Address, LargeFrame> = Map(),
+  far_locals: List<FarLocals> = [],
   routines: List<Routine> = [],
   names: List<Text> = [],
   origins: List<Origin> = [],
@@ -184,6 +189,14 @@ pub fn Bytecode.new(source: Source) -> Bytecode {
 // The name of the function that an op was compiled from.
 pub fn Bytecode.name_at(self, address: Size) -> Str {
   @names[@origins[@origins.partition_point(origin => origin.start <= address) - 1].function]
+}
+
+// Visits the slots of a large frame that may hold a pair or a continuation, and aren't in its link.
+pub fn Bytecode.each_far_slot(self, link: Link, visit: fn(Size)) {
+  frame = @large_frames[link.next()]
+  if frame.held == sets.empty { return }
+  far = @far_locals[frame.far_locals]
+  far.sets.each(frame.held, local => visit(far.slots[local]))
 }
 
 // The routine that an op is part of.

@@ -67,12 +67,10 @@ fn Candidates.find_conflicts(edit self, code: Code, flow: Flow) {
   var parameters: u64 = 0
   for local in 0..code.parameter_count { parameters |= @bits[local] }
   for local in 0..code.parameter_count { @add_conflicts(local, parameters) }
+  at_starts = flow.live.map(set => flow.sets.which_of(set, @locals))
   for block in flow.blocks {
     var live: u64 = 0
-    block.each_successor(next => {
-      for local in flow.live.get(next) { live |= @bits[local] }
-    })
-
+    block.each_successor(next => { live |= at_starts[next] })
     for at in reverse block.start..block.end {
       instruction = code.instructions[at]
       if instruction.action is :set and not flow.usage[at].is_read_later[0] { continue }

@@ -4,7 +4,9 @@
 // the count of a value's holders is exactly the number of places that may still use it.
 
 import ./groups { Groups, Member }
+import ./sets { SetId, Sets, empty }
 import ./source { Code }
+import ./worklist { Worklist }
 
 // A run of instructions that's entered only at its start, and left only at its end. `next` and
 // `target` are the blocks that it may fall into and jump to.
@@ -18,12 +20,16 @@ pub type Flow {
   pub readonly blocks: List<Block>,
   pub readonly predecessors: Groups,
 
-  // For each block, the locals that some path from its start reads before it sets them, in order.
-  pub readonly live: Groups,
-  pub readonly usage: List<Usage>,
+  // Each block comes after those that it leads to, unless that's by going round a loop.
+  pub readonly postorder: List<Size>,
+
+  // For each block, the locals that some path from its start reads before it sets them.
+  pub readonly live: List<SetId>,
+  pub readonly sets: Sets = Sets(),
+  pub readonly usage: List<Usage> = [],
 }
 
-// No path through the code may reach its end.
+// All of the code has to be reachable, and no path through it may reach its end.
 pub fn Flow.new(code: Code) -> Flow {
   blocks = find_blocks(code)
   var edges = List<Member>()
@@ -32,9 +38,11 @@ pub fn Flow.new(code: Code) -> Flow {
   }
 
   predecessors = Groups(blocks.size, edges)
-  live = find_live(code, blocks, predecessors)
-  usage = find_usage(code, blocks, live)
-  Flow { blocks, predecessors, live, usage }
+  postorder = find_postorder(blocks)
+  var flow = Flow { live: List.filled(blocks.size, empty), blocks, predecessors, postorder }
+  flow.find_live(code)
+  flow.find_usage(code)
+  flow
 }
 
 pub inline fn Block.each_successor(self, visit: fn(Size)) {
@@ -42,9 +50,13 @@ pub inline fn Block.each_successor(self, visit: fn(Size)) {
   if @target is some(target) { visit(target) }
 }
 
-pub fn Flow.is_live(self, block: Size, local: Size) -> Bool {
-  sorted = @live.get(block)
-  sorted.get(sorted.partition_point(each => each < local)) == local
+pub inline fn Flow.is_live(self, block: Size, local: Size) -> Bool {
+  @sets.has(@live[block], local)
+}
+
+inline fn Flow.is_live_after(self, block: Block, local: Size) -> Bool {
+  (block.next is some(next) and @is_live(next, local))
+    or (block.target is some(target) and @is_live(target, local))
 }
 
 // Returns the block and the position of the next instruction that's neither a label nor a jump,
@@ -103,71 +115,91 @@ fn find_blocks(code: Code) -> List<Block> {
   blocks
 }
 
-// Walks back from each block that needs a local to the blocks that set it. Taking one local at a
-// time keeps the work in proportion to the answer, however many short-lived locals there are.
-fn find_live(code: Code, blocks: [Block], predecessors: Groups) -> Groups {
-  // A local's group has 2b if block b reads it before it sets it, and 2b + 1 if b sets it.
+fn find_postorder(blocks: [Block]) -> List<Size> {
+  var order = List<Size>(), path: List<Size> = [0], is_seen = List.filled(blocks.size, false)
+  order.reserve(blocks.size)
+  path.reserve(blocks.size)
+  while path.last() is some(index) {
+    is_seen[index] = true
+    if blocks[index].target is some(target) and not is_seen[target] {
+      path.push(target)
+    } else if blocks[index].next is some(next) and not is_seen[next] {
+      path.push(next)
+    } else {
+      order.push(index)
+      _ = path.pop()
+    }
+  }
+
+  order
+}
+
+fn Flow.find_live(edit self, code: Code) {
+  mentions = find_first_mentions(code, @blocks)
+  var pending = Worklist(copy @postorder)
+  while pending.next() is some(index) {
+    var live = empty
+    block = @blocks[index]
+    block.each_successor(next => { live = @sets.union(live, @live[next]) })
+    for mention in mentions.get(index) {
+      local = mention / 2
+      live = if mention % 2 == 0 { @sets.adding(live, local) } else { @sets.without(live, local) }
+    }
+
+    live = @sets.union(@live[index], live)
+    if replace(edit @live[index], live) == live { continue }
+    for previous in @predecessors.get(index) { pending.add(previous) }
+  }
+}
+
+// A block's group has 2n if it reads local n before it sets it, and 2n + 1 if it sets it first.
+// Most locals never outlive a block, and those are left out.
+fn find_first_mentions(code: Code, blocks: [Block]) -> Groups {
   var mentions = List<Member>(), latest = List.filled(code.local_count, -1)
   var is_needed = List.filled(code.local_count, false)
   mentions.reserve(code.instructions.size)
   for index, block in blocks {
     for instruction in code.instructions[block.start..block.end] {
-      instruction.each_read(local => if latest[local] < 2 * index {
-        latest[local] = 2 * index
+      instruction.each_read(local => if replace(edit latest[local], index) != index {
         is_needed[local] = true
-        mentions.push(Member { group: local, item: 2 * index })
+        mentions.push(Member { group: index, item: 2 * local })
       })
 
-      instruction.each_written(local => {
-        latest[local] = 2 * index + 1
-        mentions.push(Member { group: local, item: 2 * index + 1 })
+      instruction.each_written(local => if replace(edit latest[local], index) != index {
+        mentions.push(Member { group: index, item: 2 * local + 1 })
       })
     }
   }
 
-  mentions.retain(mention => is_needed[mention.group])
-  by_local = Groups(code.local_count, mentions)
-  var last_set = List.filled(blocks.size, -1), last_live = List.filled(blocks.size, -1)
-  var live = List<Member>(), pending = List<Size>()
-  for local in 0..code.local_count {
-    for mention in by_local.get(local) {
-      if mention % 2 == 1 { last_set[mention / 2] = local } else { pending.push(mention / 2) }
-    }
-
-    while pending.pop() is some(block) {
-      if replace(edit last_live[block], local) == local { continue }
-      live.push(Member { group: block, item: local })
-      for previous in predecessors.get(block) {
-        if last_set[previous] != local { pending.push(previous) }
-      }
-    }
-  }
-
-  Groups(blocks.size, live)
+  mentions.retain(mention => is_needed[mention.item / 2])
+  Groups(blocks.size, mentions)
 }
 
-fn find_usage(code: Code, blocks: [Block], live: Groups) -> List<Usage> {
-  // While a block is being walked, a local is live if it's marked with that block.
+fn Flow.find_usage(edit self, code: Code) {
+  // While block b is walked backward, a local is marked 2b if it's read further on in the block,
+  // and 2b + 1 if it's set first.
   var marks = List.filled(code.local_count, -1), all = List.filled(code.instructions.size, Usage {})
-  for index, block in blocks {
-    block.each_successor(next => {
-      for local in live.get(next) { marks[local] = index }
-    })
-
+  for index, block in @blocks {
     for at in reverse block.start..block.end {
       edit usage = all[at]
       instruction = code.instructions[at]
       for position, output in instruction.outputs {
         local = output else break
-        usage.is_read_later[position] = replace(edit marks[local], -1) == index
+        mark = replace(edit marks[local], 2 * index + 1)
+        usage.is_read_later[position] = @is_read_later(index, local, mark)
       }
 
       for position, input in reverse instruction.inputs {
         :local(local) = input else continue
-        usage.is_last_read[position] = replace(edit marks[local], index) != index
+        mark = replace(edit marks[local], 2 * index)
+        usage.is_last_read[position] = not @is_read_later(index, local, mark)
       }
     }
   }
 
-  all
+  @usage = all
+}
+
+inline fn Flow.is_read_later(self, block: Size, local: Size, mark: Int) -> Bool {
+  if mark < 2 * block { @is_live_after(@blocks[block], local) } else { mark == 2 * block }
 }

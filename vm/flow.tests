@@ -1,5 +1,7 @@
+import random
 import ./body { Body, number }
 import ./builder { Builder }
+import ./holding { Holding }
 import ./simplify { Analyzed, checked }
 import ./slots { Layout }
 import ./source { BuildError, Function }
@@ -20,7 +22,7 @@ test "a local is live until its last read, and all the way round a loop that rea
     f.return_with(count)
   }))
 
-  expect flow.blocks.size == 2 and flow.live.get(0) == [0, 1] and flow.live.get(1) == [0]
+  expect flow.live.map(set => flow.sets.members(set)) == [[0, 1], [0]]
 
   // The subtraction replaces the count, and the return uses it up.
   expect flow.usage.map(usage => usage.is_last_read)
@@ -65,4 +67,81 @@ test "a long chain of temporaries shares one slot, and leaves a live parameter's
   layout = Layout(code, flow)
   expect layout.frame_size == 3 and layout.slots[0] == 1
   expect layout.slots[1..=100].all(slot => slot == 2)
+}
+
+// A function of 200 parameters that jumps anywhere, so its loops may have several ways in.
+fn tangle(seed: u64) -> Function {
+  var rng = random.new(seed)
+  function_of(200, (edit f) => {
+    locals = List.filled_by(12, _ => f.parameter(rng.below(200)))
+    labels = List.filled_by(30, _ => f.label())
+    for label in labels {
+      f.place(label)
+      (a, b, target) = (locals[rng.below(12)], locals[rng.below(12)], labels[rng.below(30)])
+      match rng.below(16) {
+        0 => f.return_with(a)
+        1..=2 => f.jump(target)
+        3..=5 => f.jump_if(:is_number(a), target)
+        6..=7 => f.jump_if(:less(a, b), target)
+        8..=10 => f.set(a, f.pair(b, b))
+        11..=12 => f.set(a, number(0))
+        else => f.set(a, b)
+      }
+    }
+
+    f.return_with(locals[0])
+  })
+}
+
+// The locals that are live before each instruction, found without blocks or shared sets.
+fn plainly_live(code: Code) -> List<Set<Size>> {
+  labels = code.label_positions()
+  var live = List.filled(code.instructions.size, Set<Size>()), has_changed = true
+  while replace(edit has_changed, false) {
+    for at, instruction in reverse code.instructions {
+      var locals = Set<Size>()
+      if instruction.action.falls_through() { locals.add_all(live[at + 1]) }
+      if instruction.action.target() is some(label) { locals.add_all(live[labels[label]]) }
+      locals.retain(local => not instruction.writes(local))
+      instruction.each_read(local => { locals.add(local) })
+      if locals != live[at] { has_changed = true }
+      live[at] = locals
+    }
+  }
+
+  live
+}
+
+test "whatever the jumps, just the needed locals are live, and each has its own slot" (seed: u64) {
+  Analyzed { code, flow } = checked(tangle(seed))
+  (live, slots) = (plainly_live(code), Layout(code, flow).slots)
+  for index, block in flow.blocks {
+    expect Set.of(flow.sets.members(flow.live[index])) == live[block.start]
+  }
+
+  for at, locals in live {
+    expect Set.of(locals.map(local => slots[local])).size == locals.size
+    code.instructions[at].each_written(written => {
+      expect live[at + 1].all(local => local == written or slots[local] != slots[written])
+    })
+  }
+}
+
+test "whatever the jumps, a holder is either released or still needed and counted" (seed: u64) {
+  Analyzed { code, flow } = checked(tangle(seed))
+  live = plainly_live(code)
+  var holding = Holding(code, flow)
+  for index, block in flow.blocks {
+    for (successor, is_taken) in [(block.next, false), (block.target, true)] {
+      next = successor else continue
+      holding.enter(index)
+      for at in block.start..block.end { holding.step(code.instructions[at], flow.usage[at]) }
+      shown = code.instructions[block.end - 1].number_shown(is_taken)
+      held = Set.of(holding.sets.members(holding.locals).filter(local => shown != local))
+      needed = live[flow.blocks[next].start]
+      expect Set.of(holding.dropped(code, flow, index, next, is_taken)) == held.difference(needed)
+      holding.enter(next)
+      expect held.intersection(needed).all(local => holding.has(local))
+    }
+  }
 }

@@ -14,7 +14,7 @@ const spare_count = 3
 const first_wide_spare = window - spare_count
 
 pub type Frame {
-  slots: List<Size>,
+  pub readonly slots: List<Size>,
   pub readonly size: Size,
   pub readonly is_wide: Bool,
   first_spare: Size,

@@ -2,55 +2,44 @@
 // Only those have to be counted as holders.
 
 import ./flow { Flow, Usage }
+import ./sets { SetId, Sets, empty }
 import ./source { Code, Instruction }
+import ./worklist { Worklist }
 
 // It's moved through a block an instruction at a time.
 pub type Holding {
-  // For each block's live locals in turn, whether that one may be holding as the block starts.
-  at_starts: List<Bool>,
+  // These start as the flow's, so that its sets of live locals are here too.
+  pub sets: Sets,
 
-  // The locals that may be holding now, and where each local is among them, or -1.
-  pub readonly locals: List<Size> = [],
-  places: List<Int>,
+  // The locals that may be holding as each block starts, and those that may be now.
+  at_starts: List<SetId>,
+  pub readonly locals: SetId = empty,
 }
 
 pub fn Holding.new(code: Code, flow: Flow) -> Holding {
-  var holding = Holding {
-    at_starts: List.filled(flow.live.offset(flow.blocks.size), false),
-    places: List.filled(code.local_count, -1),
-  }
-
-  holding.at_starts[..flow.live.offset(1)].fill(true)
-  var pending = Deque<Size>(), is_pending = List.filled(flow.blocks.size, true)
-  for index in 0..flow.blocks.size { pending.push_back(index) }
-  while pending.pop_front() is some(index) {
-    is_pending[index] = false
+  var holding = Holding { sets: flow.sets, at_starts: List.filled(flow.blocks.size, empty) }
+  holding.at_starts[0] = flow.live[0]
+  var pending = Worklist(flow.postorder.reversed())
+  while pending.next() is some(index) {
     block = flow.blocks[index]
-    holding.enter(flow, index)
+    if block.next is none and block.target is none { continue }
+    holding.enter(index)
     for at in block.start..block.end { holding.step(code.instructions[at], flow.usage[at]) }
-    last = code.instructions[block.end - 1]
     for (successor, is_taken) in [(block.next, false), (block.target, true)] {
       next = successor else continue
-      if holding.spread_to(flow, next, last.number_shown(is_taken))
-          and not replace(edit is_pending[next], true) {
-        pending.push_back(next)
-      }
+      kept = holding.kept(code, flow, index, next, holding.leaving(code, flow, index, is_taken))
+      merged = holding.sets.union(holding.at_starts[next], kept)
+      if replace(edit holding.at_starts[next], merged) != merged { pending.add(next) }
     }
   }
 
   holding
 }
 
-pub inline fn Holding.has(self, local: Size) -> Bool { @places[local] >= 0 }
+pub inline fn Holding.has(self, local: Size) -> Bool { @sets.has(@locals, local) }
 
 // Moves to the start of a block.
-pub fn Holding.enter(edit self, flow: Flow, block: Size) {
-  while @locals.pop() is some(local) { @places[local] = -1 }
-  offset = flow.live.offset(block)
-  for position, local in flow.live.get(block) {
-    if @at_starts[offset + position] { @add(local) }
-  }
-}
+pub fn Holding.enter(edit self, block: Size) { @locals = @at_starts[block] }
 
 // Whether an instruction that's about to run may give its outputs anything but numbers.
 pub inline fn Holding.may_fill(self, instruction: Instruction) -> Bool {
@@ -68,39 +57,48 @@ pub inline fn Holding.step(edit self, instruction: Instruction, usage: Usage) {
     :local(local) = input else continue
     if instruction.action.checks_numbers()
         or (usage.is_last_read[position] and instruction.action.takes_inputs()) {
-      @remove(local)
+      @locals = @sets.without(@locals, local)
     }
   }
 
   for position, output in instruction.outputs {
     local = output else break
-    if may_fill and usage.is_read_later[position] { @add(local) }
+    if may_fill and usage.is_read_later[position] { @locals = @sets.adding(@locals, local) }
   }
 }
 
-// Returns whether the block gains a local that may be holding.
-fn Holding.spread_to(edit self, flow: Flow, block: Size, number: Size?) -> Bool {
-  offset = flow.live.offset(block)
-  var has_gained = false
-  for position, local in flow.live.get(block) {
-    if @has(local) and number != local and not replace(edit @at_starts[offset + position], true) {
-      has_gained = true
-    }
-  }
-
-  has_gained
+// The locals to release on the way to another block, from the one that has just been gone through.
+pub fn Holding.dropped(
+  edit self,
+  code: Code,
+  flow: Flow,
+  from: Size,
+  to: Size,
+  is_taken: Bool,
+) -> List<Size> {
+  leaving = @leaving(code, flow, from, is_taken)
+  kept = @kept(code, flow, from, to, leaving)
+  @sets.members(@sets.difference(leaving, kept))
 }
 
-inline fn Holding.add(edit self, local: Size) {
-  if @has(local) { return }
-  @places[local] = @locals.size
-  @locals.push(local)
+// The locals that may be holding as a block ends, given whether it jumps.
+inline fn Holding.leaving(edit self, code: Code, flow: Flow, from: Size, is_taken: Bool) -> SetId {
+  last = code.instructions[flow.blocks[from].end - 1]
+  @sets.without(@locals, last.number_shown(is_taken) else return @locals)
 }
 
-inline fn Holding.remove(edit self, local: Size) {
-  place = @places[local]
-  if place < 0 { return }
-  @places[@locals[@locals.size - 1]] = place
-  @places[local] = -1
-  @locals.swap_remove(place)
+// Those of the leaving locals that are live in the next block. Any other is needed only by the way
+// that isn't taken, or has just been tested, so there's no need to look at them all.
+fn Holding.kept(edit self, code: Code, flow: Flow, from: Size, to: Size, leaving: SetId) -> SetId {
+  block = flow.blocks[from]
+  var kept = leaving
+  block.each_successor(other => if other != to {
+    kept = @sets.difference(kept, @sets.difference(flow.live[other], flow.live[to]))
+  })
+
+  code.instructions[block.end - 1].each_read(local => if not flow.is_live(to, local) {
+    kept = @sets.without(kept, local)
+  })
+
+  kept
 }

@@ -2,8 +2,8 @@
 
 import ./answers
 import ./bytecode {
-  Address, Bytecode, Callee, LargeFrame, Op, Operand, Origin, Request, Resumption, Routine, Slot,
-  Small, argument_slot,
+  Address, Bytecode, Callee, FarLocals, LargeFrame, Op, Operand, Origin, Request, Resumption,
+  Routine, Slot, Small, argument_slot,
 }
 import ./choosing
 import ./clauses { Clause, Row }
@@ -11,6 +11,7 @@ import ./flow { Flow }
 import ./frames { Frame }
 import ./holding { Holding }
 import ./links { Site, last_held_slot }
+import ./sets
 import ./shortcuts
 import ./simplify { Analyzed, Simplifier }
 import ./sizes
@@ -35,6 +36,7 @@ type Lowering {
   in_place: List<Bool>,
   marks: List<Address>,
   detours: List<(Address, Edge)> = [],
+  has_far_locals: Bool = false,
 }
 
 // One version of a block.
@@ -119,6 +121,10 @@ fn Lowering.finish(take self, function: Function, entry: Size) -> Bytecode {
     starts_in_place: @in_place[0],
   })
 
+  if @has_far_locals {
+    bytecode.far_locals.push(FarLocals { sets: take @holding.sets, slots: @frame.slots })
+  }
+
   bytecode
 }
 
@@ -142,7 +148,7 @@ fn Lowering.emit_blocks(edit self) {
 
 fn Lowering.emit_block(edit self, place: Place) {
   @marks[@mark_of(place)] = @next_address()
-  @holding.enter(@flow, place.block)
+  @holding.enter(place.block)
   block = @flow.blocks[place.block]
   for at in block.start..block.end {
     (instruction, usage) = (@code.instructions[at], @flow.usage[at])
@@ -190,10 +196,9 @@ fn Lowering.emit_detours(edit self) {
 }
 
 // Returns an edge from the block that has just been compiled.
-fn Lowering.edge(self, from: Place, block: Size, is_taken: Bool) -> Edge {
+fn Lowering.edge(edit self, from: Place, block: Size, is_taken: Bool) -> Edge {
   to = Place { block, is_in_place: from.is_in_place and @in_place[block] }
-  number = @code.instructions[@flow.blocks[from.block].end - 1].number_shown(is_taken)
-  dropped = @holding.locals.filter(local => number != local and not @flow.is_live(block, local))
+  dropped = @holding.dropped(@code, @flow, from.block, block, is_taken)
   Edge { to, captures: to.is_in_place != from.is_in_place, dropped }
 }
 
@@ -255,7 +260,11 @@ fn Lowering.emit_waiting(edit self, place: Place, at: Size) {
 
   if @frame.is_wide { @emit(:slide(@frame.slide())) }
   @emit(op)
-  if large_frame is some(frame) { @bytecode.large_frames[@next_address()] = frame }
+  if large_frame is some(frame) {
+    @bytecode.large_frames[@next_address()] = frame
+    if frame.held != sets.empty { @has_far_locals = true }
+  }
+
   if @frame.is_wide {
     @emit(:slide(-@frame.slide()))
     frames.move(edit @bytecode.ops, @frame.slot(instruction.output()), @frame.slide())
@@ -319,38 +328,38 @@ fn Lowering.emit_comparison(edit self, comparison: Comparison, a: Input, b: Inpu
 }
 
 // Describes the frame as it waits for an instruction, which `holding` has moved past.
-fn Lowering.site(self, place: Place, at: Size) -> (Site, LargeFrame?) {
+fn Lowering.site(edit self, place: Place, at: Size) -> (Site, LargeFrame?) {
   // Each local that may hold a pair or a continuation is listed, so that a copy becomes its holder
   // too.
-  claim every local in @holding.locals {
-    slot = @frame.slot(local)
-    local == @code.instructions[at].output()
+  claim every local: Size {
+    not (old @holding).has(local)
+      or local == @code.instructions[at].output()
       or (place.is_in_place and local == answers.continuation)
-      or result.0.holds_slot(slot)
-      or (result.0.is_large() and result.1 is some(large) and large.held.any(held => held == slot))
+      or result.0.holds_slot(@frame.slot(local))
+      or (result.0.is_large() and result.1 is some(large) and @holding.sets.has(large.held, local))
   }
 
   output = @code.instructions[at].output()
   result_slot = if @frame.is_wide { 0 } else { @frame.slot(output) }
-  var site = Site.new(u8(@frame.size - @frame.slide()), u8(result_slot)), far_held = List<u32>()
+  var site = Site.new(u8(@frame.size - @frame.slide()), u8(result_slot))
+  var held = @holding.sets.without(@holding.locals, output)
   if not @flow.usage[at].is_read_later[0] { site = site.discarding() }
-  if place.is_in_place { site = site.in_place() }
-  for index, local in @holding.locals {
-    invariant every earlier in @holding.locals[..index] {
-      slot = @frame.slot(earlier)
-      earlier == output
-        or (place.is_in_place and earlier == answers.continuation)
-        or site.holds_slot(slot)
-        or far_held.any(held => held == slot)
-    }
-
-    if local == output or (place.is_in_place and local == answers.continuation) { continue }
-    slot = @frame.slot(local)
-    if slot <= last_held_slot { site = site.holding(slot) } else { far_held.push(u32(slot)) }
+  if place.is_in_place {
+    site = site.in_place()
+    held = @holding.sets.without(held, answers.continuation)
   }
 
-  if far_held.is_empty() and not @frame.is_wide { return (site, none) }
-  (site.large(), LargeFrame { size: @frame_size(), held: far_held })
+  // The link takes locals from the set, until one doesn't fit.
+  while not @frame.is_wide {
+    local = @holding.sets.any_member(held) else return (site, none)
+    slot = @frame.slot(local)
+    if slot > last_held_slot { break }
+    site = site.holding(slot)
+    held = @holding.sets.without(held, local)
+  }
+
+  far_locals = u32(@bytecode.far_locals.size)
+  (site.large(), LargeFrame { size: @frame_size(), held, far_locals })
 }
 
 inline fn Lowering.in_slot(edit self, input: Input, spare: Size) -> Slot {

@@ -227,7 +227,9 @@ fn Census.visit_stack(edit self, machine: Machine, top: Point, last: SegmentId) 
       large = machine.bytecode.large_frames.get(link.next())
       frame -= large?.size else u32(link.site().frame_size())
       link.each_held(slot => @pending.push(words[frame + slot]))
-      if large is some(far) { @pending.append(far.held.map(slot => words[frame + slot])) }
+      if large is not none {
+        machine.bytecode.each_far_slot(link, slot => @pending.push(words[frame + slot]))
+      }
     }
 
     expect frame == segment.start()

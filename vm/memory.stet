@@ -301,9 +301,7 @@ inline fn Memory.each_held(edit self, top: Int, visit: fn(edit Memory, Word)) {
   @each_frame(top, (edit memory, frame, link) => {
     if link.is_large() {
       hint.cold_path()
-      for slot in bytecode.large_frames[link.next()].held {
-        visit(edit memory, memory.stack.words[frame + slot])
-      }
+      bytecode.each_far_slot(link, slot => visit(edit memory, memory.stack.words[frame + slot]))
     }
 
     link.each_held(slot => visit(edit memory, memory.stack.words[frame + slot]))

@@ -3,14 +3,18 @@
 // A set never changes. Making one that differs from it by a member adds a few nodes, however large
 // it is, so the compiler can keep a set of locals for each point in a function.
 
-// An id is good in the Sets that made it, and in any later copy of that.
-pub type SetId = u32
+// An id is good in the Sets that made it, and in any later copy of that. It has the bits for the
+// numbers below 64 itself, so most functions need no nodes.
+pub type SetId { low: u64, root: NodeId }
 
-pub const empty: SetId = 0
+pub const empty = SetId { low: 0, root: no_node }
 
 // A leaf has a bit for each of the 64 numbers in a *chunk*. A branch that's n below the root parts
 // its chunks by their bit n.
-type Node = nothing | leaf(chunk: u32, bits: u64) | branch(SetId, SetId)
+type Node = nothing | leaf(chunk: u32, bits: u64) | branch(NodeId, NodeId)
+type NodeId = u32
+
+const no_node: NodeId = 0
 
 type Combination = union | difference
 
@@ -19,11 +23,71 @@ pub type Sets { nodes: List<Node> }
 pub fn Sets.new() -> Sets { Sets { nodes: [:nothing] } }
 
 pub inline fn Sets.has(self, set: SetId, number: Size) -> Bool {
-  var id = set, path = number / 64
+  (@bits_of(set, number / 64) & bit_for(number)) != 0
+}
+
+// Returns a bit for each of up to 64 numbers, which is set if that one is a member.
+pub fn Sets.which_of(self, set: SetId, numbers: [Size]) -> u64 {
+  var found: u64 = 0, chunk = 0, bits = set.low
+  for position, number in numbers {
+    if replace(edit chunk, number / 64) != number / 64 { bits = @bits_of(set, chunk) }
+    if (bits & bit_for(number)) != 0 { found |= u64(1) << position }
+  }
+
+  found
+}
+
+// Visits a set's members, in no particular order.
+pub inline fn Sets.each(self, set: SetId, visit: fn(Size)) { @each_except(set, empty, visit) }
+
+// Visits those that aren't in another set, taking no time for a part that the two share.
+pub inline fn Sets.each_except(self, set: SetId, other: SetId, visit: fn(Size)) {
+  each_bit(set.low & ~other.low, bit => visit(bit))
+  if set.root != no_node { @each_under(set.root, other.root, 0, visit) }
+}
+
+pub inline fn Sets.members(self, set: SetId) -> List<Size> {
+  var members = List<Size>()
+  @each(set, number => members.push(number))
+  members
+}
+
+// Returns none only if the set is empty.
+pub inline fn Sets.any_member(self, set: SetId) -> Size? {
+  if set.low != 0 { set.low.trailing_zeros() } else { @any_under(set.root) }
+}
+
+pub inline fn Sets.adding(edit self, set: SetId, number: Size) -> SetId {
+  if number < 64 { return SetId { ..set, low: set.low | bit_for(number) } }
+  if @has(set, number) { set } else { @union(set, @single(number)) }
+}
+
+pub inline fn Sets.without(edit self, set: SetId, number: Size) -> SetId {
+  if number < 64 { return SetId { ..set, low: set.low & ~bit_for(number) } }
+  if @has(set, number) { @difference(set, @single(number)) } else { set }
+}
+
+// Returns `a` itself if `b` adds nothing to it.
+pub inline fn Sets.union(edit self, a: SetId, b: SetId) -> SetId {
+  root = if b.root == no_node { a.root } else { @combine(:union, a.root, b.root, 0) }
+  SetId { low: a.low | b.low, root }
+}
+
+pub inline fn Sets.difference(edit self, a: SetId, b: SetId) -> SetId {
+  root = if b.root == no_node { a.root } else { @combine(:difference, a.root, b.root, 0) }
+  SetId { low: a.low & ~b.low, root }
+}
+
+inline fn Sets.bits_of(self, set: SetId, chunk: Size) -> u64 {
+  if chunk == 0 { set.low } else { @bits_under(set.root, chunk, 0) }
+}
+
+inline fn Sets.bits_under(self, node: NodeId, wanted: Size, depth: Size) -> u64 {
+  var id = node, path = wanted >> depth
   loop {
     match @nodes[id] {
-      :nothing => return false
-      :leaf(chunk, bits) => return chunk == number / 64 and (bits & bit_for(number)) != 0
+      :nothing => return 0
+      :leaf(chunk, bits) => return if chunk == wanted { bits } else { 0 }
       :branch(even, odd) => id = if path % 2 == 0 { even } else { odd }
     }
 
@@ -31,51 +95,40 @@ pub inline fn Sets.has(self, set: SetId, number: Size) -> Bool {
   }
 }
 
-// Visits a set's members, in no particular order.
-pub fn Sets.each(self, set: SetId, visit: fn(Size)) {
-  match @nodes[set] {
+fn Sets.each_under(self, id: NodeId, other: NodeId, depth: Size, visit: fn(Size)) {
+  if id == other { return }
+  match @nodes[id] {
     :nothing => {}
-    :leaf(chunk, bits) => each_bit(bits, bit => visit(64 * Int(chunk) + bit))
+    :leaf(chunk, bits) =>
+      each_bit(bits & ~@bits_under(other, chunk, depth), bit => visit(64 * Int(chunk) + bit))
     :branch(even, odd) => {
-      @each(even, visit)
-      @each(odd, visit)
+      (other_even, other_odd) = @halves(other, depth)
+      @each_under(even, other_even, depth + 1, visit)
+      @each_under(odd, other_odd, depth + 1, visit)
     }
   }
 }
 
-pub fn Sets.members(self, set: SetId) -> List<Size> {
-  var members = List<Size>()
-  @each(set, number => members.push(number))
-  members
-}
-
-pub inline fn Sets.adding(edit self, set: SetId, number: Size) -> SetId {
-  if @has(set, number) { set } else { @union(set, @single(number)) }
-}
-
-pub inline fn Sets.without(edit self, set: SetId, number: Size) -> SetId {
-  if @has(set, number) { @difference(set, @single(number)) } else { set }
-}
-
-// Returns `a` itself if `b` adds nothing to it.
-pub inline fn Sets.union(edit self, a: SetId, b: SetId) -> SetId { @combine(:union, a, b, 0) }
-
-pub inline fn Sets.difference(edit self, a: SetId, b: SetId) -> SetId {
-  @combine(:difference, a, b, 0)
+fn Sets.any_under(self, id: NodeId) -> Size? {
+  match @nodes[id] {
+    :nothing => none
+    :leaf(chunk, bits) => 64 * Int(chunk) + bits.trailing_zeros()
+    :branch(even, odd) => @any_under(even) else @any_under(odd)
+  }
 }
 
 // This takes no time for a part that the two sets share, or that only one of them has.
-fn Sets.combine(edit self, how: Combination, a: SetId, b: SetId, depth: Size) -> SetId {
-  if b == empty { return a }
-  if a == empty or a == b {
-    return if how is :union { b } else { empty }
+fn Sets.combine(edit self, how: Combination, a: NodeId, b: NodeId, depth: Size) -> NodeId {
+  if b == no_node { return a }
+  if a == no_node or a == b {
+    return if how is :union { b } else { no_node }
   }
 
   if (@nodes[a], @nodes[b]) is (:leaf(chunk, a_bits), :leaf(other, b_bits)) and chunk == other {
     bits = if how is :union { a_bits | b_bits } else { a_bits & ~b_bits }
     if bits == a_bits { return a }
     if bits == b_bits { return b }
-    return if bits == 0 { empty } else { @add(:leaf(chunk, bits)) }
+    return if bits == 0 { no_node } else { @add(:leaf(chunk, bits)) }
   }
 
   (a_halves, b_halves) = (@halves(a, depth), @halves(b, depth))
@@ -85,24 +138,26 @@ fn Sets.combine(edit self, how: Combination, a: SetId, b: SetId, depth: Size) ->
   if (even, odd) == b_halves { return b }
 
   // A leaf that's alone needs no branch above it.
-  alone = if even == empty { odd } else { even }
+  alone = if even == no_node { odd } else { even }
   if @nodes[alone] is not :branch(_, _) and @halves(alone, depth) == (even, odd) { return alone }
   @add(:branch(even, odd))
 }
 
-inline fn Sets.halves(self, set: SetId, depth: Size) -> (SetId, SetId) {
+inline fn Sets.halves(self, set: NodeId, depth: Size) -> (NodeId, NodeId) {
   match @nodes[set] {
-    :nothing => (empty, empty)
-    :leaf(chunk, _) => if (chunk >> depth) % 2 == 0 { (set, empty) } else { (empty, set) }
+    :nothing => (no_node, no_node)
+    :leaf(chunk, _) => if (chunk >> depth) % 2 == 0 { (set, no_node) } else { (no_node, set) }
     :branch(even, odd) => (even, odd)
   }
 }
 
 inline fn Sets.single(edit self, number: Size) -> SetId {
-  @add(:leaf(u32(number / 64), bit_for(number)))
+  require number >= 64
+
+  SetId { low: 0, root: @add(:leaf(u32(number / 64), bit_for(number))) }
 }
 
-inline fn Sets.add(edit self, node: Node) -> SetId {
+inline fn Sets.add(edit self, node: Node) -> NodeId {
   @nodes.push(node)
   u32(@nodes.size - 1)
 }

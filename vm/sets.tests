@@ -23,11 +23,17 @@ test "every set that's made has the members of a plain one, and keeps them" (ste
     })
 
     expect (sets.union(a.id, b.id) == a.id) == a.model.has_all(b.model)
+    var visited = List<Size>()
+    sets.each_except(a.id, b.id, member => visited.push(member))
+    expect visited.sorted() == a.model.difference(b.model).keys().sorted()
   }
 
   for Made { id, model } in made {
     expect sets.members(id).sorted() == model.keys().sorted() and (id == empty) == model.is_empty()
     for n in 0..256 { expect sets.has(id, n * spacing) == model.has(n * spacing) }
+    expect if sets.any_member(id) is some(member) { model.has(member) } else { model.is_empty() }
+    found = sets.which_of(id, List.filled_by(64, n => Size(n * spacing)))
+    for n in 0..64 { expect ((found >> n) % 2 == 1) == model.has(n * spacing) }
   }
 }
 

@@ -94,7 +94,7 @@ pub fn checked(function: Function) -> Analyzed fails BuildError {
   if not drop_unreachable(edit code) { fail function.error(:missing_return) }
   drop_needless_sets(edit code)
   flow = Flow(code)
-  if flow.live.get(0).any(local => local >= code.parameter_count) {
+  if flow.sets.members(flow.live[0]).any(local => local >= code.parameter_count) {
     fail function.error(:unset_local)
   }
 

@@ -2,6 +2,7 @@
 // share one, which keeps frames small and so makes deep stacks and copies cheap.
 
 import ./flow { Flow }
+import ./sets { empty }
 import ./source { Code }
 
 // Slot 0 says where to return to, and the parameters come next. Past the frame are the link that it
@@ -64,16 +65,28 @@ fn Spans.new(code: Code, flow: Flow) -> Spans {
 
   spans.order.reserve(code.local_count)
   for local in 0..code.parameter_count { spans.extend(local, 0) }
+
+  // Only a jump backward makes a local live before its first mention, or after its last. One that's
+  // live in the neighboring block as well has its span extended past there anyway.
   for index, block in flow.blocks {
-    for local in flow.live.get(index) { spans.extend(local, 2 * block.start) }
+    if index > 0 and flow.predecessors.get(index).all(previous => previous >= index) {
+      before = flow.live[index - 1]
+      flow.sets.each_except(flow.live[index], before, local => spans.extend(local, 2 * block.start))
+    }
+
     for at in block.start..block.end {
       code.instructions[at].each_read(local => spans.extend(local, 2 * at))
       code.instructions[at].each_written(local => spans.extend(local, 2 * at + 1))
     }
 
-    block.each_successor(next => {
-      for local in flow.live.get(next) { spans.extend(local, 2 * block.end - 1) }
-    })
+    if block.target is some(target) and target <= index {
+      after = flow.live.get(index + 1) else empty
+      flow.sets.each_except(
+        flow.live[target],
+        after,
+        local => spans.extend(local, 2 * block.end - 1),
+      )
+    }
   }
 
   spans
