@@ -332,11 +332,13 @@ fn Lowering.site(edit self, place: Place, at: Size) -> (Site, LargeFrame?) {
   // Each local that may hold a pair or a continuation is listed, so that a copy becomes its holder
   // too.
   claim every local: Size {
-    not (old @holding).has(local)
+    not (old @holding.sets).includes(old @holding.locals, local)
       or local == @code.instructions[at].output()
       or (place.is_in_place and local == answers.continuation)
       or result.0.holds_slot(@frame.slot(local))
-      or (result.0.is_large() and result.1 is some(large) and @holding.sets.has(large.held, local))
+      or (result.0.is_large()
+        and result.1 is some(large)
+        and @holding.sets.includes(large.held, local))
   }
 
   output = @code.instructions[at].output()
@@ -350,7 +352,15 @@ fn Lowering.site(edit self, place: Place, at: Size) -> (Site, LargeFrame?) {
   }
 
   // The link takes locals from the set, until one doesn't fit.
+  spec first_sets = @holding.sets
+  spec all_held = held
   while not @frame.is_wide {
+    invariant every each: Size {
+      not first_sets.includes(all_held, each)
+        or site.holds_slot(@frame.slot(each))
+        or @holding.sets.includes(held, each)
+    }
+
     local = @holding.sets.any_member(held) else return (site, none)
     slot = @frame.slot(local)
     if slot > last_held_slot { break }

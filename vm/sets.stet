@@ -3,6 +3,8 @@
 // A set never changes. Making one that differs from it by a member adds a few nodes, however large
 // it is, so the compiler can keep a set of locals for each point in a function.
 
+part proofs/sets
+
 // An id is good in the Sets that made it, and in any later copy of that. It has the bits for the
 // numbers below 64 itself, so most functions need no nodes.
 pub type SetId { low: u64, root: NodeId }
@@ -19,10 +21,23 @@ const no_node: NodeId = 0
 type Combination = union | difference
 
 pub type Sets { nodes: List<Node> }
+  claim @nodes.first() == :nothing
+  claim every id, node in @nodes {
+    if node is :branch(even, odd) { even < id and odd < id }
+  }
 
 pub fn Sets.new() -> Sets { Sets { nodes: [:nothing] } }
 
+pub spec fn Sets.includes(self, set: SetId, number: Size) -> Bool {
+  has_bit(
+    if number < 64 { set.low } else { bits_in(@nodes, set.root, number / 64, 0) },
+    number % 64,
+  )
+}
+
 pub inline fn Sets.has(self, set: SetId, number: Size) -> Bool {
+  claim result == @includes(set, number)
+
   (@bits_of(set, number / 64) & bit_for(number)) != 0
 }
 
@@ -52,28 +67,48 @@ pub inline fn Sets.members(self, set: SetId) -> List<Size> {
   members
 }
 
-// Returns none only if the set is empty.
 pub inline fn Sets.any_member(self, set: SetId) -> Size? {
+  claim if result is none {
+    every number: Size { not @includes(set, number) }
+  }
+
+  if set == empty { return none }
   if set.low != 0 { set.low.trailing_zeros() } else { @any_under(set.root) }
 }
 
 pub inline fn Sets.adding(edit self, set: SetId, number: Size) -> SetId {
+  claim every n: Size {
+    @includes(result, n) == ((old self).includes(set, n) or n == number)
+  }
+
   if number < 64 { return SetId { ..set, low: set.low | bit_for(number) } }
   if @has(set, number) { set } else { @union(set, @single(number)) }
 }
 
 pub inline fn Sets.without(edit self, set: SetId, number: Size) -> SetId {
+  claim every n: Size {
+    @includes(result, n) == ((old self).includes(set, n) and n != number)
+  }
+
   if number < 64 { return SetId { ..set, low: set.low & ~bit_for(number) } }
   if @has(set, number) { @difference(set, @single(number)) } else { set }
 }
 
 // Returns `a` itself if `b` adds nothing to it.
 pub inline fn Sets.union(edit self, a: SetId, b: SetId) -> SetId {
+  claim every n: Size {
+    @includes(result, n) == ((old self).includes(a, n) or (old self).includes(b, n))
+  }
+
   root = if b.root == no_node { a.root } else { @combine(:union, a.root, b.root, 0) }
   SetId { low: a.low | b.low, root }
 }
 
 pub inline fn Sets.difference(edit self, a: SetId, b: SetId) -> SetId {
+  claim every n: Size {
+    @includes(result, n) == ((old self).includes(a, n) and not (old self).includes(b, n))
+  }
+
   root = if b.root == no_node { a.root } else { @combine(:difference, a.root, b.root, 0) }
   SetId { low: a.low & ~b.low, root }
 }
@@ -83,19 +118,28 @@ inline fn Sets.bits_of(self, set: SetId, chunk: Size) -> u64 {
 }
 
 inline fn Sets.bits_under(self, node: NodeId, wanted: Size, depth: Size) -> u64 {
-  var id = node, path = wanted >> depth
+  claim node < @nodes.size and result == bits_in(@nodes, node, wanted, depth)
+
+  var id = node, level = depth
   loop {
+    invariant bits_in(@nodes, id, wanted, level) == bits_in(@nodes, node, wanted, depth)
+    invariant id == node or node < @nodes.size
+    decreases id
+
     match @nodes[id] {
       :nothing => return 0
       :leaf(chunk, bits) => return if chunk == wanted { bits } else { 0 }
-      :branch(even, odd) => id = if path % 2 == 0 { even } else { odd }
+      :branch(even, odd) => id = if is_odd(wanted, level) { odd } else { even }
     }
 
-    path /= 2
+    level += 1
   }
 }
 
 fn Sets.each_under(self, id: NodeId, other: NodeId, depth: Size, visit: fn(Size)) {
+  claim terminates
+  decreases id
+
   if id == other { return }
   match @nodes[id] {
     :nothing => {}
@@ -103,22 +147,37 @@ fn Sets.each_under(self, id: NodeId, other: NodeId, depth: Size, visit: fn(Size)
       each_bit(bits & ~@bits_under(other, chunk, depth), bit => visit(64 * Int(chunk) + bit))
     :branch(even, odd) => {
       (other_even, other_odd) = @halves(other, depth)
+
+      // allow(deep-input): a set has at most one level for each bit of a chunk's number.
       @each_under(even, other_even, depth + 1, visit)
       @each_under(odd, other_odd, depth + 1, visit)
     }
   }
 }
 
-fn Sets.any_under(self, id: NodeId) -> Size? {
+fn Sets.any_under(self, id: NodeId) -> Size {
+  claim terminates
+  decreases id
+
   match @nodes[id] {
-    :nothing => none
+    :nothing => panic("a branch has a member")
     :leaf(chunk, bits) => 64 * Int(chunk) + bits.trailing_zeros()
-    :branch(even, odd) => @any_under(even) else @any_under(odd)
+    // allow(deep-input): a set has at most one level for each bit of a chunk's number.
+    :branch(even, odd) => @any_under(if even == no_node { odd } else { even })
   }
 }
 
 // This takes no time for a part that the two sets share, or that only one of them has.
 fn Sets.combine(edit self, how: Combination, a: NodeId, b: NodeId, depth: Size) -> NodeId {
+  require a < @nodes.size and b < @nodes.size and depth <= 32
+  claim result < @nodes.size and @keeps_all(old self)
+  claim every chunk: Size {
+    (in_a, in_b) = (bits_in(old @nodes, a, chunk, depth), bits_in(old @nodes, b, chunk, depth))
+    bits_in(@nodes, result, chunk, depth) == if how is :union { in_a | in_b } else { in_a & ~in_b }
+  }
+
+  decreases 32 - depth
+
   if b == no_node { return a }
   if a == no_node or a == b {
     return if how is :union { b } else { no_node }
@@ -146,7 +205,7 @@ fn Sets.combine(edit self, how: Combination, a: NodeId, b: NodeId, depth: Size) 
 inline fn Sets.halves(self, set: NodeId, depth: Size) -> (NodeId, NodeId) {
   match @nodes[set] {
     :nothing => (no_node, no_node)
-    :leaf(chunk, _) => if (chunk >> depth) % 2 == 0 { (set, no_node) } else { (no_node, set) }
+    :leaf(chunk, _) => if is_odd(chunk, depth) { (no_node, set) } else { (set, no_node) }
     :branch(even, odd) => (even, odd)
   }
 }
@@ -158,8 +217,28 @@ inline fn Sets.single(edit self, number: Size) -> SetId {
 }
 
 inline fn Sets.add(edit self, node: Node) -> NodeId {
+  proved require if node is :branch(even, odd) { even < @nodes.size and odd < @nodes.size }
+  claim @nodes == old @nodes + [node] and result == old @nodes.size and @keeps_all(old self)
+
+  prove every id: NodeId {
+    every chunk: Int {
+      every depth: Int {
+        id >= @nodes.size
+          or bits_in(@nodes + [node], id, chunk, depth) == bits_in(@nodes, id, chunk, depth)
+      }
+    }
+  } by {
+    new_node_changes_none(@nodes, node, id, chunk, depth)
+  }
+
   @nodes.push(node)
   u32(@nodes.size - 1)
+}
+
+inline fn is_odd(chunk: Size, depth: Size) -> Bool {
+  claim result == has_bit(u64(chunk), depth)
+
+  ((u64(chunk) >> depth) & 1) == 1
 }
 
 inline fn bit_for(number: Size) -> u64 { u64(1) << (number % 64) }
