@@ -31,3 +31,34 @@ test "a function with more is refused" {
     mistake: :too_many_parameters,
   }
 }
+
+type Way = at_once | declared | clause
+
+fn refusal(way: Way, count: Size) -> BuildError? {
+  var builder = Builder()
+  (handler, effect) = (builder.handler("h"), builder.effect("e", count))
+  declared = builder.declare("f", count)
+  {
+    match way {
+      :at_once => _ = builder.function("f", count, (edit f) => f.return_with(number(0)))
+      :declared => builder.define(declared, (edit f) => f.return_with(number(0)))
+      :clause => builder.on(handler, effect, (edit f, _) => f.return_with(number(0)))
+    }
+  } catch error {
+    return error
+  }
+
+  none
+}
+
+test "a count is refused just if it's over 100,000, however it's given" (drawn: Size) {
+  way = each(Way.all)
+  wanted = BuildError {
+    name: if way is :clause { "h.e" } else { "f" },
+    mistake: :too_many_parameters,
+  }
+
+  for count in [99_999, 100_000, 100_001, 100_002, drawn % 200_000, 1_000_000_000, drawn] {
+    expect refusal(way, count) == if count > 100_000 { wanted } else { none }
+  }
+}

@@ -38,6 +38,9 @@ pub type Body {
 pub fn number(value: Int) -> Operand { Operand { origin: :literal(value) } }
 
 internal fn Body.new(index: Size, function: Function) -> Body {
+  // Compiling takes memory for each parameter, even one that's never used.
+  proved require function.parameter_count <= 100_000 + clause_parameters
+
   count = function.parameter_count
   Body { index, function, code: Code { parameter_count: count, local_count: count } }
 }
