@@ -39,7 +39,6 @@
 - Division rounds toward zero, and a remainder has the sign of the dividend.
 - A function that could read a local before it's set, or could reach its end without returning, is
   refused. Every path counts, even one that its conditions rule out.
-- A function or a clause with more than 2^30 parameters is refused.
 - An id is only for its own builder. One from another is refused if it doesn't fit, but otherwise
   names whatever has the same number. A `PairId` is likewise only for its own outcome, and one from
   another may panic.

@@ -13,9 +13,8 @@ pub type HandlerId { internal index: Size }
 // including the handler.
 pub data Request { continuation: Operand, state: Operand, arguments: List<Operand> }
 
-// A frame's slots are numbered in 32 bits, and its locals and the arguments that it passes need
-// some too.
-const most_parameters = 1 << 30
+// A clause has its continuation and its state besides these.
+const most_parameters = 100_000
 
 pub type Builder { internal source: Source }
 
@@ -49,6 +48,17 @@ pub fn Builder.function<E>(
   write: fn(edit Body) fails BuildError | E,
 ) -> FunctionId fails BuildError | E {
   check_parameter_count(name, parameter_count)
+  @add_function(name, parameter_count, write)
+}
+
+fn Builder.add_function<E>(
+  edit self,
+  name: Str,
+  parameter_count: Size,
+  write: fn(edit Body) fails BuildError | E,
+) -> FunctionId fails BuildError | E {
+  proved require parameter_count <= clause_parameters + most_parameters
+
   declared = Function { name, parameter_count }
   var body = Body(@source.functions.size, declared)
   write(edit body)
@@ -85,8 +95,8 @@ pub fn Builder.on<E>(
   }
 
   count = argument_count
-  check_parameter_count(name, clause_parameters + count)
-  clause = @function(name, clause_parameters + count, (edit body) => {
+  check_parameter_count(name, count)
+  clause = @add_function(name, clause_parameters + count, (edit body) => {
     arguments = List.filled_by(count, position => body.parameter(clause_parameters + position))
     write(edit body, Request {
       continuation: body.parameter(0),
