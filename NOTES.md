@@ -1,15 +1,6 @@
 # Notes
 ## Open questions about the spec
-1. Does work that's resumed in a loop count as "could still be resumed again" on the last pass? Here
-   it does (rule 8), so n resumptions in a loop make n copies, even if n is 1. The alternative is for
-   the compiler to test the loop's condition before it resumes, where it can.
-2. Should an id from another builder or outcome always be refused? Here a `FunctionId` can silently
-   run another function, and a `PairId` can panic. Telling them apart would need a tag from the host,
-   or a source of random numbers, for each builder and run.
-3. Must a function that keeps thousands of values at once compile cheaply? Here that's quadratic. A
-   list of the results of 20,000 calls takes 1.1 GB, and 4,000 take 200 MB if each one branches.
-   Time alone is quadratic in a chain of else-ifs: about a second for 20,000. The alternatives are a
-   limit that the host sets, or another way to record what's live.
+None.
 
 ## Rules that must always hold
 1. My request goes to the nearest enclosing handler for its kind.
@@ -39,9 +30,8 @@
 - Division rounds toward zero, and a remainder has the sign of the dividend.
 - A function that could read a local before it's set, or could reach its end without returning, is
   refused. Every path counts, even one that its conditions rule out.
-- An id is only for its own builder. One from another is refused if it doesn't fit, but otherwise
-  names whatever has the same number. A `PairId` is likewise only for its own outcome, and one from
-  another may panic.
+- An id from another builder is refused if it doesn't fit, but otherwise names whatever has the same
+  number.
 - A `Body` that's put in the place of another function's is refused if it doesn't fit, as when it has
   a different number of parameters.
 - A run has no limit on time, and none on memory unless the host gives `max_bytes`. That's tested
