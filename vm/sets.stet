@@ -122,6 +122,7 @@ inline fn Sets.bits_under(self, node: NodeId, wanted: Size, depth: Size) -> u64 
 
   var id = node, level = depth
   loop {
+    // Each step goes to the half that would have the chunk.
     invariant bits_in(@nodes, id, wanted, level) == bits_in(@nodes, node, wanted, depth)
     invariant id == node or node < @nodes.size
     decreases id
