@@ -12,7 +12,8 @@ None.
 7. Overflow, a value of the wrong kind or a malformed function is reported to me, and never gives a
    wrong answer.
 8. Paused work "could still be resumed again" when something still holds its continuation: a local
-   that some path will read, a handler's state, or a pair or continuation that one of those holds.
+   that some path will read, a handler's state, my host, or a pair or continuation that one of those
+   holds.
 9. A handler is still in place once it has resumed (handlers are deep).
 10. Each installed handler has one value as its state, which its clause receives and `resume`
     replaces.
@@ -23,6 +24,18 @@ None.
 14. A kept copy takes about as much memory as a new task that's paused at the same place, whatever
     ran before. A run that keeps copies takes at most twice the `peak_bytes`, plus 100,000, of the
     same run with as many new tasks.
+15. A request comes to my host just when my host takes its effect and no enclosing handler does.
+16. Memory limits aside, a run gives the same result or fault as it would under an outermost handler
+    that gave my host's answers. Waiting and answering count as neither a capture nor a copy.
+17. A value that my host may still use never changes, and no use of a waiting run makes my host
+    panic. A value from another run is refused, or names one that my host may use in this one.
+18. My host may use a request's arguments until it answers, a kept value until it lets that go, and
+    any part of those. Any other pair or continuation is refused, even if its memory is reused.
+19. A mistake that's refused leaves the run as it was.
+20. A copy of a waiting run and its original never affect each other, and the values that my host
+    could use before work in both.
+21. A request to my host for a number and its answer cost at most 25 calls that aren't inlined,
+    however deep the run is and however much it holds. Waiting runs share their compiled program.
 
 ## Other rules
 - Overflow, division by zero, a value of the wrong kind and an unhandled request each stop the whole
@@ -35,13 +48,20 @@ None.
 - A `Body` that's put in the place of another function's is refused if it doesn't fit, as when it has
   a different number of parameters.
 - A run has no limit on time, and none on memory unless the host gives `max_bytes`. That's tested
-  just after each allocation, and leaves out the spare room in the machine's lists.
+  just after each allocation. It leaves out the spare room in the machine's lists, and the record of
+  which values the host may use.
 - Building and compiling have no limit on memory. If they, or a run with no `max_bytes`, need more
   than the computer has, the host stops as it would for any other allocation.
-- A continuation that's returned to the host can't be resumed there.
+- A continuation in a run's result can't be resumed.
+- A value that's kept twice has to be let go twice. Letting go of a pair or a continuation that isn't
+  itself kept is refused. Keeping or letting go of a number does nothing.
+- A part of a pair stays usable while the host may use any pair that it has read that part from, or
+  has built it into and kept. To have it outlast those, keep the part itself.
+- If the host's new pairs take a run past `max_bytes`, as it starts, answers or keeps them, the run
+  ends with `out_of_memory`. That's a fault, and not a refusal.
 - A run's statistics count what the machine did with the compiled program. Inlining can save a
   capture or a segment, so they aren't a count of the instructions as written. Work that has been
   moved to smaller segments may have more of them to copy.
-- The route to a handler is remembered if it's more than three handlers out. Each handler on the way
-  keeps room for up to 64 effects' routes. That doubles whenever they keep displacing each other,
-  until every effect has its own.
+- The route to a handler or to the host is remembered if it's more than three handlers out, so only
+  the first request pays for the search. Each handler on the way keeps room for up to 64 effects'
+  routes. That doubles whenever they keep displacing each other, until every effect has its own.
