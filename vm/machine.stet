@@ -298,7 +298,6 @@ spec fn Machine.is_settled(self, id: SegmentId) -> Bool {
   @memory.routes.are_sound(scopes, @clauses)
     and @memory.routes.are_current(scopes, id, scopes.size)
     and scopes.first() is some(last)
-    and last.memo == no_memo
     and last.parent == outermost
     and last.row == no_clauses
     and every clause in @clauses { clause.row != no_clauses }

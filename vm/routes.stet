@@ -1,7 +1,8 @@
 // Finds the scope that takes a request.
 //
 // A search that goes far leaves a memo in each scope that it passed, so that a distant handler
-// costs no more than a near one. Other scopes have no memo, and so take no memory here.
+// costs no more than a near one. Other scopes have no memo, and so take no memory here. A route to
+// the host is one to `outermost`.
 
 part proofs/routes
 
@@ -36,6 +37,8 @@ const unknown = Route { effect: u32.max_value(), scope: outermost }
 data Told { stamp: Int, route: Route }
 
 pub type Routes {
+  // The effects that the host takes.
+  pub readonly hosted: Set<u32>,
   width: Width,
 
   // How many times a route has taken the place of another effect's.
@@ -52,10 +55,10 @@ pub type Routes {
   told: ProofOnly<List<Told>> = proof_only([]),
 }
 
-pub fn Routes.new(effect_count: Size) -> Routes {
+pub fn Routes.new(effect_count: Size, take hosted: Set<u32> = Set()) -> Routes {
   claim every table: List<Clause> { result.are_sound([], table) }
 
-  Routes { width: u32(min(1 << max(effect_count - 1, 0).bit_width(), widest_at_first)) }
+  Routes { hosted, width: u32(min(1 << max(effect_count - 1, 0).bit_width(), widest_at_first)) }
 }
 
 // Whether the memos agree with each other. This doesn't depend on how the scopes are linked, so
@@ -69,7 +72,7 @@ pub spec fn Routes.are_sound(self, scopes: [Segment], table: [Clause]) -> Bool {
 // under the parent that it has now.
 pub spec fn Routes.are_current(self, scopes: [Segment], id: SegmentId, steps: Int) -> Bool {
   scope = scopes.get(id) else return false
-  if id == outermost { return scope.memo == no_memo }
+  if id == outermost { return true }
   steps > 0 and @fit_parent(scopes, id) and @are_current(scopes, scope.parent, steps - 1)
 }
 
@@ -79,15 +82,14 @@ pub spec fn Routes.fit_parent(self, scopes: [Segment], id: Int) -> Bool {
   if @parent_stamp_of(scope) is some(stamp) { stamp == @stamp_of(parent) } else { true }
 }
 
-// Whether the scopes whose routes fitted their parents before still do, and the outermost has
-// gained no memo.
+// Whether the scopes whose routes fitted their parents before still do.
 pub spec fn Routes.still_fit(
   self,
   scopes: [Segment],
   before: Routes,
   scopes_before: [Segment],
 ) -> Bool {
-  scopes.first()?.memo == scopes_before.first()?.memo and every id in 0..scopes.size {
+  every id in 0..scopes.size {
     if before.fit_parent(scopes_before, id) { @fit_parent(scopes, id) }
   }
 }
@@ -106,6 +108,9 @@ pub fn Routes.search(
   spec is_ready =
     (old self).are_sound(old scopes, table) and (old self).are_current(old scopes, from, steps)
 
+  // An empty place would pass for this effect's route to the host.
+  require effect != unknown.effect
+
   claim if is_ready { result == nearest(old scopes, table, from, effect, steps) }
   claim if is_ready {
     @are_sound(scopes, table) and @still_fit(scopes, old self, old scopes)
@@ -115,7 +120,7 @@ pub fn Routes.search(
 
   var id = from, passed = 0
   spec var path: [SegmentId] = [from]
-  while id != outermost {
+  loop {
     invariant if is_ready {
       @are_current(scopes, id, steps - passed)
         and nearest(scopes, table, id, effect, steps - passed)
@@ -127,19 +132,20 @@ pub fn Routes.search(
     invariant every at in 0..path.size - 1 { path[at] != outermost }
 
     scope = scopes[id]
-    found = if clauses.has(table, scope.row, column_of(effect)) {
-      id
+    known = if id == outermost or clauses.has(table, scope.row, column_of(effect)) {
+      some(id)
     } else {
-      @recall(scope.memo, effect, outermost)
+      @recall(scope.memo, effect)
     }
 
-    if found != outermost {
+    if known is some(found) {
       route = Route { effect, scope: found }
-      proof if is_ready and not takes(table, scope, effect) {
+      proof if is_ready and id != outermost and not takes(table, scope, effect) {
         told_is_nearest(self, scopes, table, id, route, steps - passed)
       }
 
-      if passed + Int(found != id) > near {
+      // Memos for an unhandled request could only turn its fault into `out_of_memory`.
+      if passed + Int(found != id) > near and (found != outermost or @hosted.has(effect)) {
         @remember(edit scopes, from, id, route, proof_only(table), proof_only(path))
         if @displaced > @places.size { @widen() }
       }
@@ -151,13 +157,11 @@ pub fn Routes.search(
     passed += 1
     spec path = path + [id]
   }
-
-  outermost
 }
 
 // Returns the scope to ask after one that doesn't take an effect.
 pub inline fn Routes.next(self, scope: Segment, effect: u32) -> SegmentId {
-  @recall(scope.memo, effect, scope.parent)
+  @recall(scope.memo, effect) else scope.parent
 }
 
 // Whether a scope's routes are good, if its parent is to be the scope that has `parent_memo`.
@@ -177,13 +181,9 @@ pub inline fn Routes.forget(edit self, edit scopes: [Segment], id: SegmentId) {
   @vacant.push(replace(edit scopes[id].memo, no_memo))
 }
 
-inline fn Routes.recall(self, memo: MemoId, effect: u32, otherwise: SegmentId) -> SegmentId {
+inline fn Routes.recall(self, memo: MemoId, effect: u32) -> SegmentId? {
   place = @place_of(memo, effect)
-  if place < @places.size and @places[place].effect == effect {
-    @places[place].scope
-  } else {
-    otherwise
-  }
+  if place < @places.size and @places[place].effect == effect { @places[place].scope } else { none }
 }
 
 // Tells a route to each scope from `from` out to `last`, which knows it already. `path` is those
@@ -200,7 +200,7 @@ fn Routes.remember(
   spec is_ready = (old self).are_sound(old scopes, table)
     and (old self).lead_past(old scopes, table, path, route.effect)
     and path.size > 0
-    and not path.has(outermost)
+    and (every at in 0..path.size - 1 { path[at] != outermost })
     and path[0] == from
     and path[path.size - 1] == last
     and (old self).has_grounds(old scopes, table, last, route)
@@ -257,6 +257,7 @@ inline fn Routes.tell(
   claim if is_ready and (old self).are_all_told(scopes) { @are_all_told(scopes) }
   claim if is_ready
       and (old self).are_grounded_but(scopes, table, id, route)
+      and id != outermost
       and not takes(table, scopes[id], route.effect) {
     @are_grounded_but(scopes, table, scopes[id].parent, route)
   }

@@ -61,3 +61,13 @@ test "memos grow only when routes keep displacing each other" {
   for _ in 0..200 { nest.ask([0, 64]) }
   expect nest.routes.bytes() < 2 * bytes
 }
+
+test "the way to the host is remembered, and the way to nothing isn't" {
+  var nest = Nest { ..Nest(1, 10), routes: Routes(3, Set.of([u32(1)])) }
+  expect nest.routes.search(edit nest.scopes, nest.table, 11, 2) == outermost
+  expect nest.routes.bytes() == 0
+
+  expect nest.routes.search(edit nest.scopes, nest.table, 11, 1) == outermost
+  expect nest.scopes.all(scope => nest.routes.next(scope, 1) == outermost)
+  expect nest.learns([0])
+}

@@ -1,8 +1,8 @@
 // Why a remembered route leads to the nearest handler.
 //
-// Each route that a memo has been told has grounds: its scope takes the effect, or else the memo
-// that it was learned under was told the same. So while each scope is still under that memo, the
-// grounds lead outward one scope at a time, as a plain search would.
+// Each route that a memo has been told has grounds: its scope takes the effect or is the outermost,
+// or else the memo that it was learned under was told the same. So while each scope is still under
+// that memo, the grounds lead outward one scope at a time, as a plain search would.
 
 part of routes
 
@@ -91,7 +91,7 @@ spec fn Routes.has_grounds(
   route: Route,
 ) -> Bool {
   scope = scopes.get(id) else return false
-  if takes(table, scope, route.effect) { return route.scope == id }
+  if id == outermost or takes(table, scope, route.effect) { return route.scope == id }
   @parent_stamp_of(scope) is some(stamp) and @was_told(stamp, route)
 }
 
@@ -110,9 +110,9 @@ proof fn told_is_nearest(
   require routes.are_sound(scopes, table), routes.are_current(scopes, id, steps)
   require routes.was_told(routes.stamp_of(scopes[id]), route)
   decreases max(steps, 0)
-  claim nearest(scopes, table, id, route.effect, steps) == route.scope and route.scope != outermost
+  claim nearest(scopes, table, id, route.effect, steps) == route.scope
 
-  if not takes(table, scopes[id], route.effect) {
+  if id != outermost and not takes(table, scopes[id], route.effect) {
     told_is_nearest(routes, scopes, table, scopes[id].parent, route, steps - 1)
   }
 }
