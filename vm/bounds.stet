@@ -13,13 +13,17 @@ import ./sizes { size_of }
 // wide frame that has slid has any before.
 pub data Room { behind: Int, ahead: Int }
 
-// Bytecode that has passed the check, and the room for each of its ops.
-pub type Checked { pub readonly bytecode: Bytecode, pub readonly rooms: ProofOnly<List<Room>> }
-  claim are_enough(@bytecode, @rooms)
+// Bytecode that has passed the check, and the room for each of its ops. Its copies share both.
+pub type Checked {
+  pub readonly bytecode: Frozen<Bytecode>,
+  pub readonly rooms: ProofOnly<List<Room>>,
+}
+  claim are_enough(@bytecode.value, @rooms)
 
 pub fn Checked.of(take bytecode: Bytecode) -> Checked? {
   rooms = rooms_of(bytecode)
-  if are_enough(bytecode, rooms) { Checked { bytecode, rooms: proof_only(rooms) } } else { none }
+  if not are_enough(bytecode, rooms) { return none }
+  Checked { bytecode: Frozen.of(bytecode), rooms: proof_only(rooms) }
 }
 
 // The machine's own ops, which come first, have no room.

@@ -49,13 +49,13 @@ pub type Machine {
 // The address of an op, and the position in the stack's words of the frame that runs it.
 data Cursor { address: Int, frame: Int }
 
-pub fn Machine.new(code: Checked, max_bytes: Int) -> Machine {
-  bytecode = code.bytecode
+pub fn Machine.new(code: Checked, take memory: Memory) -> Machine {
+  bytecode = code.bytecode.value
   Machine {
     routines: bytecode.routines,
     clauses: bytecode.clauses,
     bytecode,
-    memory: Memory(bytecode, max_bytes),
+    memory,
     rooms: code.rooms,
   }
 }

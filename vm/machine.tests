@@ -30,10 +30,10 @@ fn compile(seed: u64) -> (Checked, Size) {
 
 fn audit(seed: u64, edit tally: Tally) {
   (code, main) = compile(seed)
-  rooms = bounds.rooms_of(code.bytecode)
+  rooms = bounds.rooms_of(code.bytecode.value)
   expect code.bytecode.clauses.all(clause => clause.row != no_clauses)
 
-  var machine = Machine(code, Int.max_value())
+  var machine = Machine(code, Memory(code.bytecode, Int.max_value()))
   var at = machine.enter(main, [])
   for _ in 0..1500 {
     machine.expect_room(at, rooms[at.address])
@@ -287,8 +287,8 @@ test "repacking before every resumption changes no frame, no count of holders an
   var tally = Tally {}, moved = 0, finished = 0
   for seed in u64(0)..600 {
     (code, main) = compile(seed)
-    rooms = bounds.rooms_of(code.bytecode)
-    var machine = Machine(code, Int.max_value())
+    rooms = bounds.rooms_of(code.bytecode.value)
+    var machine = Machine(code, Memory(code.bytecode, Int.max_value()))
     var at = machine.enter(main, [])
     for _ in 0..1500 {
       if not machine.memory.stack.has_vacant(sizes.roomy) {
@@ -303,7 +303,7 @@ test "repacking before every resumption changes no frame, no count of holders an
     }
 
     if code.bytecode.ops[at.address] is not :halt { continue }
-    var plain = Machine(code, Int.max_value())
+    var plain = Machine(code, Memory(code.bytecode, Int.max_value()))
     result = plain.run(main, [])
     if word.is_number(result) { expect machine.get(at, 0) == result }
     expect machine.memory.continuations_copied == plain.memory.continuations_copied

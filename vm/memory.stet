@@ -12,8 +12,9 @@ import ./sizes { SizeClass }
 import ./stack { Point, SegmentId, Stack, outermost }
 import ./word { Kind, Word }
 
+// It borrows nothing, so that a waiting run can be stored anywhere.
 pub type Memory {
-  bytecode: read Bytecode,
+  bytecode: Frozen<Bytecode>,
   max_bytes: Int,
   pub routes: Routes,
   pub stack: Stack = Stack(),
@@ -30,8 +31,14 @@ pub type Memory {
   twins: List<SegmentId> = [],
 }
 
-pub fn Memory.new(bytecode: Bytecode, max_bytes: Int) -> Memory {
-  Memory { bytecode, max_bytes, routes: Routes(bytecode.effects.size) }
+// `hosted` is the effects that the host takes.
+pub fn Memory.new(
+  take bytecode: Frozen<Bytecode>,
+  max_bytes: Int,
+  take hosted: Set<u32> = Set(),
+) -> Memory {
+  routes = Routes(bytecode.effects.size, hosted)
+  Memory { bytecode, max_bytes, routes }
 }
 
 // The size of the stack, the pairs and the routes. Freed ones are kept for reuse, so it never
@@ -297,11 +304,14 @@ fn Memory.large_frame_size(self, link: Link) -> u32 {
 
 // Visits the values that a segment's frames hold, from `top` down.
 inline fn Memory.each_held(edit self, top: Int, visit: fn(edit Memory, Word)) {
-  bytecode = @bytecode
   @each_frame(top, (edit memory, frame, link) => {
     if link.is_large() {
       hint.cold_path()
-      bytecode.each_far_slot(link, slot => visit(edit memory, memory.stack.words[frame + slot]))
+      bytecode = copy memory.bytecode
+      bytecode.value.each_far_slot(
+        link,
+        slot => visit(edit memory, memory.stack.words[frame + slot]),
+      )
     }
 
     link.each_held(slot => visit(edit memory, memory.stack.words[frame + slot]))

@@ -6,6 +6,7 @@ import ./fault { Fault }
 import ./fusing
 import ./lower
 import ./machine { Machine }
+import ./memory { Memory }
 import ./outcome { Outcome }
 import ./source { BuildError }
 import ./word { Number }
@@ -40,7 +41,7 @@ pub fn Program.run(
     word.of_number(Number.of(argument) else fail Fault { name, cause: :number_out_of_range })
   })
 
-  var machine = Machine(@code, max_bytes)
+  var machine = Machine(@code, Memory(bytecode, max_bytes))
   result = machine.run(function.index, words)
   Outcome(result, take machine.memory)
 }
