@@ -71,6 +71,11 @@ pub fn careless_script(seed: u64) -> Script {
   script
 }
 
+// Takes the clauses for requests away from a script's last handler, so that those reach the host.
+pub fn leave_to_host(edit script: Script) {
+  for edit clause in script.handlers[script.handlers.size - 1].clauses { clause = none }
+}
+
 fn maybe_clause(edit rng: Rng, edit code: List<Code>, argument_count: Int?) -> Int? {
   if rng.chance(0.4) { return none }
 

@@ -1,4 +1,5 @@
-// Runs bytecode. A Machine is used for one run, so nothing has to be tidied up after a fault.
+// Runs bytecode. A Machine is used until its run ends or waits for the host, so nothing has to be
+// tidied up after a fault.
 
 part control, rare, proofs/requests, proofs/resuming, proofs/writes
 
@@ -34,7 +35,10 @@ pub type Machine {
   segment: SegmentId = outermost,
   limit: Int = 0,
 
-  // Where that segment starts, and the room that each op counts on.
+  // This is set as the machine stops, if the run isn't over.
+  question: Question? = none,
+
+  // Where the running segment starts, and the room that each op counts on.
   start: ProofOnly<Int> = proof_only(0),
   rooms: ProofOnly<List<Room>>,
 
@@ -49,6 +53,16 @@ pub type Machine {
 // The address of an op, and the position in the stack's words of the frame that runs it.
 data Cursor { address: Int, frame: Int }
 
+// A request that waits for the host. With the memory, it's all that a new machine needs to go on.
+pub type Question { pub readonly effect: u32, argument: Word, requester: SegmentId, point: Point }
+
+pub type Stop = returned(Word) | waiting(Question)
+
+// The request holds each of its arguments, which are where a clause would have found them.
+pub fn Question.argument_at(self, memory: Memory, position: Size) -> Word {
+  if position == 0 { @argument } else { memory.stack.words[@point.top + argument_slot + position] }
+}
+
 pub fn Machine.new(code: Checked, take memory: Memory) -> Machine {
   bytecode = code.bytecode.value
   Machine {
@@ -60,9 +74,28 @@ pub fn Machine.new(code: Checked, take memory: Memory) -> Machine {
   }
 }
 
-pub fn Machine.run(edit self, function: Size, arguments: [Word]) -> Word fails Fault {
+pub fn Machine.run(edit self, function: Size, arguments: [Word]) -> Stop fails Fault {
+  @run_from(@enter(function, arguments))
+}
+
+// Goes on with a run that has been waiting, which takes over the answer.
+pub fn Machine.go_on(edit self, question: Question, answer: Word) -> Stop fails Fault {
+  @run_from(@take_answer(question, answer))
+}
+
+inline fn Machine.take_answer(edit self, question: Question, answer: Word) -> Cursor {
+  claim @is_in_bounds(result)
+
+  @scope = question.requester
+  @switch_to(question.point.segment)
+  @deliver(question.point.top, answer)
+}
+
+fn Machine.run_from(edit self, first: Cursor) -> Stop {
+  proved require @is_in_bounds(first)
+
   ops = @bytecode.ops
-  var at = @enter(function, arguments)
+  var at = first
   loop {
     // Each op has its room, which is how each write is proved to stay in the running segment.
     invariant @is_in_bounds(at)
@@ -73,8 +106,9 @@ pub fn Machine.run(edit self, function: Size, arguments: [Word]) -> Word fails F
     at = @run_rare(at.address, at.frame) else break
   }
 
+  if @question.take() is some(question) { return :waiting(question) }
   @memory.free_segment(@segment)
-  @get(at, 0)
+  :returned(@get(at, 0))
 }
 
 // Starts the run's first frame.

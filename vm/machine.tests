@@ -11,16 +11,17 @@ import ./fusing
 import ./lower
 
 // How much there was to check, so that a test can tell that it was enough.
-data Tally { ops: Int = 0, routes: Int = 0, counts: Int = 0, copies: Int = 0 }
+data Tally { ops: Int = 0, routes: Int = 0, counts: Int = 0, copies: Int = 0, questions: Int = 0 }
 
 // Returns a random program, and the number of its main function.
-fn compile(seed: u64) -> (Checked, Size) {
-  script = match seed % 4 {
+fn compile(seed: u64, is_hosted: Bool = false) -> (Checked, Size) {
+  var script = match seed % 4 {
     0 => idioms.idiomatic_script(seed)
     1 => scripts.careless_script(seed)
     else => scripts.random_script(seed)
   }
 
+  if is_hosted { scripts.leave_to_host(edit script) }
   shaping = Shaping { seed, wide_share: if seed % 7 == 0 { 0.3 } else { 0.0 } }
   (builder, main) = building.build(script, shaping)
   var bytecode = lower.lower(builder.source)
@@ -28,12 +29,13 @@ fn compile(seed: u64) -> (Checked, Size) {
   (Checked.of(bytecode) else panic("compiled code keeps to its frames"), main.index)
 }
 
-fn audit(seed: u64, edit tally: Tally) {
-  (code, main) = compile(seed)
+fn audit(seed: u64, edit tally: Tally, is_hosted: Bool = false) {
+  (code, main) = compile(seed, is_hosted)
   rooms = bounds.rooms_of(code.bytecode.value)
   expect code.bytecode.clauses.all(clause => clause.row != no_clauses)
 
-  var machine = Machine(code, Memory(code.bytecode, Int.max_value()))
+  hosted = if is_hosted { Set.of([u32(0), 1, 2, 3]) } else { Set<u32>() }
+  var machine = Machine(code, Memory(code.bytecode, Int.max_value(), hosted))
   var at = machine.enter(main, [])
   for _ in 0..1500 {
     machine.expect_room(at, rooms[at.address])
@@ -42,7 +44,15 @@ fn audit(seed: u64, edit tally: Tally) {
     machine.expect_counts_at(at, edit tally)
     (words, segment) = (copy machine.memory.stack.words, machine.segment)
     copied = machine.memory.segments_copied
-    at = machine.run_one(at) else break
+    if machine.run_one(at) is some(next) {
+      at = next
+    } else {
+      question = machine.question else break
+      machine = Machine(code, machine.memory)
+      at = machine.echo(question)
+      tally.questions += 1
+    }
+
     machine.expect_only_changed(words, segment, machine.memory.segments_copied - copied)
     tally.ops += 1
   }
@@ -50,7 +60,16 @@ fn audit(seed: u64, edit tally: Tally) {
   tally.copies += machine.memory.continuations_copied
 }
 
-// Returns none if the run is over. The tests against the model check how it ended.
+// Answers as a host might, with the first argument.
+fn Machine.echo(edit self, question: Question) -> Cursor {
+  for position in 1..@bytecode.effects[question.effect].argument_count {
+    @memory.release(question.argument_at(@memory, position))
+  }
+
+  @take_answer(question, question.argument)
+}
+
+// Returns none if the run is over or waits. The tests against the model check how it ended.
 fn Machine.run_one(edit self, at: Cursor) -> Cursor? {
   next = @run_op(@bytecode.ops, at) catch Fault(_) { return none }
   if next is not none { return next }
@@ -134,7 +153,8 @@ fn Machine.expect_only_changed(self, before: [Word], first: SegmentId, copied: I
 fn Machine.expect_settled(self, edit tally: Tally) {
   (scopes, running) = (@memory.stack.segments, @running_segments())
   last = scopes[outermost]
-  expect last.memo == no_memo and last.parent == outermost and last.row == no_clauses
+  expect last.memo == no_memo or not @memory.routes.hosted.is_empty()
+  expect last.parent == outermost and last.row == no_clauses
   var id = @scope
   while id != outermost {
     scope = scopes[id]
@@ -251,6 +271,13 @@ test "so do some fixed ones, which remember routes and make copies" {
   expect tally.ops > 50_000 and tally.routes > 1000 and tally.counts > 1000 and tally.copies > 1000
 }
 
+test "so do some that leave their requests to a host, and go on in a new machine after each" {
+  set_time_limit(120s)
+  var tally = Tally {}
+  for seed in u64(0)..300 { audit(seed, edit tally, is_hosted: true) }
+  expect tally.questions > 1000 and tally.routes > 1000 and tally.counts > 500
+}
+
 // What a waiting frame goes on with, and the scope whose body it's part of.
 data Saved { next: Address, locals: List<Word>, scope: SegmentId }
 
@@ -304,7 +331,7 @@ test "repacking before every resumption changes no frame, no count of holders an
 
     if code.bytecode.ops[at.address] is not :halt { continue }
     var plain = Machine(code, Memory(code.bytecode, Int.max_value()))
-    result = plain.run(main, [])
+    :returned(result) = plain.run(main, []) else panic("there is no host")
     if word.is_number(result) { expect machine.get(at, 0) == result }
     expect machine.memory.continuations_copied == plain.memory.continuations_copied
     expect machine.memory.pairs.in_use == plain.memory.pairs.in_use

@@ -42,6 +42,6 @@ pub fn Program.run(
   })
 
   var machine = Machine(@code, Memory(bytecode, max_bytes))
-  result = machine.run(function.index, words)
+  :returned(result) = machine.run(function.index, words) else panic("the host takes no effect")
   Outcome(result, take machine.memory)
 }

@@ -3,7 +3,7 @@
 part of machine
 
 // Returns the next op, which is the same one if all that it lacked was memory, or none if the run
-// is over.
+// is over or waits for the host.
 fn Machine.run_rare(edit self, address: Int, frame: Int) -> Cursor? {
   proved require @is_in_bounds(Cursor { address, frame })
   claim if succeeds and result is some(next) { @is_in_bounds(next) }
@@ -105,7 +105,8 @@ fn Machine.leave_scope(edit self, value: Word) -> Cursor {
   at
 }
 
-// Makes any request, which waits at `top`. `address` is the op to blame if it's unhandled.
+// Makes any request, which waits at `top`. `address` is the op to blame if it's unhandled. Returns
+// none if it's for the host.
 fn Machine.ask(
   edit self,
   address: Int,
@@ -113,9 +114,9 @@ fn Machine.ask(
   requester: SegmentId,
   effect: u32,
   argument: Word,
-) -> Cursor {
+) -> Cursor? {
   proved require @may_write(top, 1)
-  claim if succeeds { @is_in_bounds(result) }
+  claim if succeeds and result is some(next) { @is_in_bounds(next) }
 
   // Whichever way the request is met, it's by the scope that the search found.
   claim before Machine.start_clause(asker: given) {
@@ -131,6 +132,11 @@ fn Machine.ask(
   }
 
   id = @find_receiver(address, effect, argument)
+  if id == outermost {
+    @question = Question { effect, argument, requester, point: Point { segment: @segment, top } }
+    return none
+  }
+
   asker = Asker { scope: id, requester }
   (clause, state) = (@clause(id, effect), @memory.stack.segments[id].state)
   proof clause_is_checked(self, id, effect)
@@ -189,21 +195,30 @@ inline fn Machine.start_clause(
 }
 
 // Returns the scope whose clause a request starts. That's the nearest that takes the effect, unless
-// the request can go past that and some others, which would only pass it on.
+// the request can go past that and some others, which would only pass it on. It's `outermost` if
+// the request is for the host.
 inline fn Machine.find_receiver(edit self, address: Int, effect: u32, argument: Word) -> SegmentId {
   spec before = old self
   spec is_settled = before.is_settled(before.scope)
   spec nearest = before.nearest(before.scope, effect)
 
   claim nesting.differ_only_in_memos(@memory.stack.segments, before.memory.stack.segments)
-  claim if is_settled and fails Fault { cause: :unhandled(_), .. } { nearest == outermost }
-  claim if is_settled and succeeds {
+  claim if is_settled and fails Fault { cause: :unhandled(_), .. } {
+    nearest == outermost and not before.memory.routes.hosted.has(effect)
+  }
+
+  // The host gets just the requests that it takes and no handler does.
+  claim if succeeds and result == outermost { before.memory.routes.hosted.has(effect) }
+  claim if is_settled and succeeds { (result == outermost) == (nearest == outermost) }
+
+  claim if is_settled and succeeds and nearest != outermost {
     before.may_start(result, before.scope, effect, argument)
       and (result == nearest or before.filter_at(nearest, effect) is not none)
   }
 
   id = @search(@scope, effect)
   if id == outermost {
+    if @memory.routes.hosted.has(effect) { return outermost }
     fail @fault(address, :unhandled(@bytecode.effects[effect].name))
   }
 
@@ -220,7 +235,7 @@ inline fn Machine.find_receiver(edit self, address: Int, effect: u32, argument: 
 }
 
 // Returns the first scope, from `first` outward, whose clause has to run. If nothing takes the
-// request, that's the last relay, so that the fault is its own.
+// request, that's the last relay, so that the fault or the question for the host is its own.
 fn Machine.past_relays(edit self, first: SegmentId, effect: u32, argument: Word) -> SegmentId {
   spec before = old self
   spec is_ready = argument % 2 == 0
