@@ -1,5 +1,6 @@
 import effects {
-  Body, BuildError, Builder, EffectId, FunctionId, HandlerId, Outcome, Program, number,
+  Body, BuildError, Builder, EffectId, FunctionId, HandlerId, HostValue, Outcome, Program, Run,
+  number,
 }
 
 // Adds a function called main, and runs it.
@@ -100,4 +101,18 @@ pub fn add_down(edit builder: Builder) -> FunctionId {
   })
 
   down
+}
+
+// The arguments of the request that a run has to be waiting at.
+pub fn asked(run: Run, effect: EffectId) -> List<HostValue> {
+  request = run.request() else panic("the run is waiting")
+  expect request.effect == effect
+  request.arguments
+}
+
+pub fn ended(run: Run) -> Outcome { run.outcome() else panic("the run has ended") }
+
+pub fn halves(edit run: Run, value: HostValue) -> (HostValue, HostValue) {
+  :pair(pair) = value else panic("the value is a pair")
+  run.split(pair)
 }

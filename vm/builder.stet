@@ -9,6 +9,8 @@ pub type FunctionId { internal index: Size }
 pub type EffectId { internal index: Size }
 pub type HandlerId { internal index: Size }
 
+pub EffectId is Equal
+
 // What a clause is given. The continuation is the paused work, from the request out to and
 // including the handler.
 pub data Request { continuation: Operand, state: Operand, arguments: List<Operand> }

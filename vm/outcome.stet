@@ -57,16 +57,7 @@ pub fn Outcome.number(self) -> Int? {
 }
 
 // The result, if it's a list of numbers that ends with 0.
-pub fn Outcome.numbers(self) -> List<Int>? {
-  var numbers = List<Int>(), rest = @value()
-  while rest is :pair(id) {
-    (:number(number), next) = @split(id) else return none
-    numbers.push(number)
-    rest = next
-  }
-
-  if rest is :number(0) { numbers } else { none }
-}
+pub fn Outcome.numbers(self) -> List<Int>? { pairs.numbers_in(@pairs, @result) }
 
 fn value_of(value: Word) -> Value {
   match word.kind_of(value) {

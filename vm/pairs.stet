@@ -1,7 +1,7 @@
 // The heap of pairs. A pair never changes, so there are no cycles, and counting each one's holders
 // is enough to free it as soon as nothing can reach it.
 
-import ./word { Word }
+import ./word { Kind, Word }
 
 pub data Pair { first: Word, second: Word, holders: Int }
 
@@ -32,4 +32,17 @@ pub inline fn Pairs.add(edit self, first: Word, second: Word) -> Size {
 pub inline fn Pairs.free(edit self, index: Int) {
   @cells[index].first = replace(edit @vacant, index)
   @in_use -= 1
+}
+
+// A value's items, if it's a list of numbers that ends with 0.
+pub fn numbers_in(cells: [Pair], list: Word) -> List<Int>? {
+  var numbers = List<Int>(), rest = list
+  while Kind.pair.includes(rest) {
+    Pair { first, second, .. } = cells[word.index_in(rest)]
+    if not word.is_number(first) { return none }
+    numbers.push(word.number_in(first))
+    rest = second
+  }
+
+  if rest == word.of_number(0) { numbers } else { none }
 }

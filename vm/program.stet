@@ -1,13 +1,16 @@
 // A compiled program.
 
 import ./bounds { Checked }
-import ./builder { Builder, FunctionId }
+import ./builder { Builder, EffectId, FunctionId }
 import ./fault { Fault }
 import ./fusing
+import ./given { Given }
 import ./lower
 import ./machine { Machine }
 import ./memory { Memory }
 import ./outcome { Outcome }
+import ./refusal { Refusal }
+import ./run { Run }
 import ./source { BuildError }
 import ./word { Number }
 
@@ -30,7 +33,7 @@ pub fn Program.run(
   max_bytes: Int = Int.max_value(),
 ) -> Outcome fails Fault {
   bytecode = @code.bytecode
-  if function.index >= bytecode.routines.size or bytecode.routines[function.index].is_clause {
+  if not @has(function) {
     fail Fault { name: "the function to run", cause: :foreign_function }
   }
 
@@ -44,4 +47,28 @@ pub fn Program.run(
   var machine = Machine(@code, Memory(bytecode, max_bytes))
   :returned(result) = machine.run(function.index, words) else panic("the host takes no effect")
   Outcome(result, take machine.memory)
+}
+
+// Like `run`, but a request for one of `effects` that no handler takes waits for the host. This
+// goes on until the run returns, has a fault or waits, and fails only if it can't be started.
+pub fn Program.start(
+  self,
+  function: FunctionId,
+  arguments: [Given],
+  effects: [EffectId],
+  max_bytes: Int = Int.max_value(),
+) -> Run fails Refusal {
+  bytecode = @code.bytecode
+  if not @has(function) { fail :foreign_function }
+  if arguments.size != bytecode.routines[function.index].parameter_count {
+    fail :wrong_argument_count
+  }
+
+  if effects.any(effect => effect.index >= bytecode.effects.size) { fail :foreign_effect }
+  hosted = Set.of(effects.map(effect => u32(effect.index)))
+  Run(@code, Memory(bytecode, max_bytes, hosted), function.index, arguments)
+}
+
+fn Program.has(self, function: FunctionId) -> Bool {
+  @code.bytecode.routines.get(function.index) is some(routine) and not routine.is_clause
 }

@@ -1,0 +1,113 @@
+// A run whose outermost handler is the host.
+
+import ./access { Access, HostValue, PairHandle }
+import ./bounds { Checked }
+import ./builder { EffectId }
+import ./fault { Fault }
+import ./given { Given, Plan }
+import ./machine { Machine, Question, Stop }
+import ./memory { Memory }
+import ./outcome { Outcome }
+import ./pairs
+import ./refusal { Refusal }
+
+pub data HostRequest { effect: EffectId, arguments: List<HostValue> }
+
+// This is an ordinary value. A copy goes on by itself, and dropping a run frees it.
+pub type Run { code: Checked, state: State }
+
+// It's `running` only during a call of `answer`.
+type State = running | waiting(Waiting) | returned(Outcome) | faulted(Fault)
+
+data Waiting { memory: Memory, access: Access, question: Question, request: HostRequest }
+
+internal fn Run.new(
+  take code: Checked,
+  take memory: Memory,
+  function: Size,
+  arguments: [Given],
+) -> Run fails Refusal {
+  access = Access()
+  plans = arguments.map(argument => Plan(argument, access))
+  state = run_until_stop(code, memory, access, (edit machine) => {
+    words = plans.map(plan => plan.build(edit machine.memory))
+    machine.run(function, words)
+  })
+
+  Run { code, state }
+}
+
+// What the run is waiting for, or none if it has ended.
+pub fn Run.request(self) -> read HostRequest? {
+  if @state is :waiting(waiting) { waiting.request } else { none }
+}
+
+// What the run returned, or none if it's still waiting. It fails if the run had a fault.
+pub fn Run.outcome(self) -> read Outcome? fails Fault {
+  match @state {
+    :running | :waiting(_) => none
+    :returned(outcome) => outcome
+    :faulted(fault) => fail fault
+  }
+}
+
+// Returns a pair's halves. It edits the run only to note that the host may use those too.
+pub fn Run.split(edit self, pair: PairHandle) -> (HostValue, HostValue) fails Refusal {
+  :waiting(waiting) = edit @state else fail :run_ended
+  waiting.access.split(waiting.memory.pairs.cells, waiting.access.word_of(:pair(pair)))
+}
+
+// Returns a value's items, if it's a list of numbers that ends with 0.
+pub fn Run.numbers(self, list: HostValue) -> List<Int>? fails Refusal {
+  :waiting(waiting) = @state else fail :run_ended
+  pairs.numbers_in(waiting.memory.pairs.cells, waiting.access.word_of(list))
+}
+
+// Lets go of the request's arguments, and goes on until the run returns, has a fault or waits
+// again.
+pub fn Run.answer(edit self, answer: Given) fails Refusal {
+  :waiting(before) = @state else fail :run_ended
+  plan = Plan(answer, before.access)
+
+  :waiting(waiting) = replace(edit @state, :running) else never
+  @state = waiting.answered(@code, plan)
+}
+
+inline fn Waiting.answered(take self, code: Checked, plan: Plan) -> State {
+  plan.retain(edit @memory)
+  for position in 0..@request.arguments.size {
+    argument = @question.argument_at(@memory, position)
+    @access.revoke(@memory.pairs.cells, argument)
+    @memory.release(argument)
+  }
+
+  Waiting { memory, access, question, .. } = take self
+  run_until_stop(code, memory, access, (edit machine) => {
+    machine.go_on(question, plan.build(edit machine.memory))
+  })
+}
+
+inline fn run_until_stop(
+  code: Checked,
+  take memory: Memory,
+  take access: Access,
+  run: fn(edit Machine) -> Stop fails Fault,
+) -> State {
+  var machine = Machine(code, memory)
+  stop = run(edit machine) catch fault { return :faulted(fault) }
+  match stop {
+    :returned(result) => :returned(Outcome(result, take machine.memory))
+    :waiting(question) => {
+      count = code.bytecode.effects[question.effect].argument_count
+      request = HostRequest {
+        effect: EffectId { index: question.effect },
+        arguments: List.filled_by(
+          count,
+          at => access.grant(question.argument_at(machine.memory, at)),
+        ),
+      }
+
+      :waiting(Waiting { memory: take machine.memory, access, question, request })
+    }
+  }
+}
