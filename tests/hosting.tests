@@ -1,6 +1,6 @@
 // A host that starts runs, and answers their requests.
 
-import effects { Builder, EffectId, Fault, FunctionId, Given, Program, Run, number }
+import effects { Builder, EffectId, Fault, FunctionId, Given, Program, Refusal, Run, number }
 import ./helpers { asked, ended, halves, holds_nothing, widen_frame, wrap }
 
 // Main reads numbers until it gets 0, prints the total after each other one, and returns their
@@ -213,4 +213,48 @@ test "a start is refused for an effect or a function that isn't in the program, 
   ) fails :foreign_effect
   expect echo.program.start(echo.main, [], []) fails :wrong_argument_count
   expect Program(Builder()).start(echo.main, [], []) fails :foreign_function
+}
+
+test "a kept value and its parts can be used until it's let go as often as it was kept" {
+  echo = Echo()
+  var run = echo.start(Given.list([1, 2, 3]))
+  list = asked(run, echo.print)[0]
+  tail = halves(edit run, list).1
+  for _ in 0..2 { expect run.keep(:value(list)) == list }
+  run.answer(Given.list([8, 9]))
+
+  run.let_go(list)
+  expect run.let_go(tail) fails :not_kept
+  expect run.answer(:number(0), letting_go: [list, list]) fails :not_kept
+  expect run.numbers(list) == [1, 2, 3] and run.numbers(tail) == [2, 3]
+
+  last = run.keep(:value(halves(edit run, tail).1))
+  run.let_go(list)
+  for stale in [list, tail] {
+    expect run.keep(:value(stale)) fails Refusal(:already_let_go)
+    expect run.let_go(stale) fails :already_let_go
+  }
+
+  run.answer(:value(last))
+  expect ended(run).numbers() == [3] and ended(run).statistics.pairs_left == 1
+}
+
+test "new pairs can be kept, along with what they're made of" {
+  echo = Echo()
+  var run = echo.start(Given.list([3]))
+  argument = asked(run, echo.print)[0]
+  kept = run.keep(:pair(:number(1), :pair(:number(2), :value(argument))))
+  run.let_go(run.keep(:number(5)))
+  run.answer(:number(0))
+  expect run.numbers(kept) == [1, 2, 3] and run.numbers(argument) == [3]
+  run.answer(:number(0))
+  expect holds_nothing(ended(run))
+  expect run.numbers(kept) fails :run_ended
+}
+
+test "keeping more new pairs than max_bytes allows ends the run" {
+  var run = Echo().start(:number(0), max_bytes: 20_000)
+  expect run.keep(Given.list(List.filled(1000, 1))) fails Fault { cause: :out_of_memory, .. }
+  expect run.outcome() fails Fault { cause: :out_of_memory, .. }
+  expect run.keep(:number(0)) fails Refusal(:run_ended)
 }

@@ -18,8 +18,9 @@ pub PairHandle is Equal
 pub ContinuationHandle is Equal
 
 // No stamp is used twice, which tells a value from an earlier one in the same memory. A pair that
-// has been split grants its halves for as long as it has grants of its own.
-data Entry { stamp: Int, grants: Int = 0, is_split: Bool = false }
+// has been split grants its halves for as long as it has grants of its own. `keeps` is
+// how many of the grants are for keeping it.
+data Entry { stamp: Int, grants: Int = 0, keeps: Int = 0, is_split: Bool = false }
 
 pub type Access { entries: Map<Word, Entry> = Map(), last_stamp: Int = 0 }
 
@@ -70,6 +71,39 @@ pub fn Access.split(edit self, cells: [Pair], pair: Word) -> ignorable (HostValu
     (@value_of(first), @value_of(second))
   } else {
     (@grant(first), @grant(second))
+  }
+}
+
+// Grants a value until it's let go.
+pub fn Access.keep(edit self, value: Word) -> HostValue {
+  kept = @grant(value)
+  if not word.is_number(value) { @entries[value].keeps += 1 }
+  kept
+}
+
+// The words for some values other than numbers, if each is kept as many times as it's listed.
+pub fn Access.kept_words(self, values: [HostValue]) -> List<Word> fails Refusal {
+  var words = List<Word>(), counts = Map<Word, Int>()
+  for value in values {
+    named = @word_of(value)
+    if word.is_number(named) { continue }
+    counts.increment(named)
+    if counts[named] > @entries[named].keeps { fail :not_kept }
+    words.push(named)
+  }
+
+  words
+}
+
+pub fn Access.let_go(edit self, cells: [Pair], kept: Word) {
+  @entries[kept].keeps -= 1
+  @revoke(cells, kept)
+}
+
+// Visits each value as many times as it's kept.
+pub fn Access.each_kept(self, visit: fn(Word)) {
+  for value, entry in @entries {
+    for _ in 0..entry.keeps { visit(value) }
   }
 }
 

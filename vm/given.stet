@@ -50,8 +50,9 @@ pub fn Plan.retain(self, edit memory: Memory) {
   }
 }
 
-// Makes the new pairs out of what `retain` has held, and returns the whole value.
-pub fn Plan.build(self, edit memory: Memory) -> Word fails Fault {
+// Makes the new pairs out of what `retain` has held, and returns the whole value. `made` is told
+// of each pair, after any that are inside it.
+pub fn Plan.build(self, edit memory: Memory, made: fn(Word)) -> Word fails Fault {
   var top = @last, below = List<Word>()
   for piece in reverse @pieces {
     match piece {
@@ -59,6 +60,7 @@ pub fn Plan.build(self, edit memory: Memory) -> Word fails Fault {
       :pair => {
         if not memory.pairs.has_vacant() { memory.grow_pairs() }
         top = memory.pair(top, below.pop() else panic("a pair has two halves"))
+        made(top)
       }
     }
   }

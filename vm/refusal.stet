@@ -6,6 +6,7 @@ pub type Refusal =
   | wrong_argument_count
   | number_out_of_range
   | already_let_go
+  | not_kept
   | run_ended
 
 Refusal is Shown {
@@ -16,6 +17,7 @@ Refusal is Shown {
       :wrong_argument_count => "the function to start is given the wrong number of arguments"
       :number_out_of_range => "a number needs more than 63 bits"
       :already_let_go => "a pair or a continuation has been let go, or is from another run"
+      :not_kept => "a pair or a continuation is let go more often than it was kept"
       :run_ended => "the run has returned or had a fault"
     }
   }

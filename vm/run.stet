@@ -10,6 +10,7 @@ import ./memory { Memory }
 import ./outcome { Outcome }
 import ./pairs
 import ./refusal { Refusal }
+import ./word { Word }
 
 pub data HostRequest { effect: EffectId, arguments: List<HostValue> }
 
@@ -30,7 +31,7 @@ internal fn Run.new(
   access = Access()
   plans = arguments.map(argument => Plan(argument, access))
   state = run_until_stop(code, memory, access, (edit machine) => {
-    words = plans.map(plan => plan.build(edit machine.memory))
+    words = plans.map(plan => plan.build(edit machine.memory, _ => {}))
     machine.run(function, words)
   })
 
@@ -63,18 +64,55 @@ pub fn Run.numbers(self, list: HostValue) -> List<Int>? fails Refusal {
   pairs.numbers_in(waiting.memory.pairs.cells, waiting.access.word_of(list))
 }
 
-// Lets go of the request's arguments, and goes on until the run returns, has a fault or waits
-// again.
-pub fn Run.answer(edit self, answer: Given) fails Refusal {
-  :waiting(before) = @state else fail :run_ended
-  plan = Plan(answer, before.access)
-
-  :waiting(waiting) = replace(edit @state, :running) else never
-  @state = waiting.answered(@code, plan)
+// Makes the host a holder of a value, so that it and its parts can be used at later requests. If
+// new pairs take the run past `max_bytes`, that ends it, and this fails with its fault.
+pub fn Run.keep(edit self, value: Given) -> ignorable HostValue fails Refusal | Fault {
+  :waiting(waiting) = edit @state else fail Refusal.run_ended
+  plan = Plan(value, waiting.access)
+  waiting.keep(plan) catch fault {
+    @state = :faulted(fault)
+    fail fault
+  }
 }
 
-inline fn Waiting.answered(take self, code: Checked, plan: Plan) -> State {
+// Undoes one `keep`.
+pub fn Run.let_go(edit self, value: HostValue) fails Refusal {
+  :waiting(waiting) = edit @state else fail :run_ended
+  waiting.let_go(waiting.access.kept_words([value]))
+}
+
+// Goes on until the run returns, has a fault or waits again. The host first lets go of the
+// request's arguments, and of the kept values in `letting_go`, though the answer may use any of
+// them.
+pub fn Run.answer(edit self, answer: Given, letting_go: [HostValue] = []) fails Refusal {
+  :waiting(before) = @state else fail :run_ended
+  plan = Plan(answer, before.access)
+  kept = before.access.kept_words(letting_go)
+
+  :waiting(waiting) = replace(edit @state, :running) else never
+  @state = waiting.answered(@code, plan, kept)
+}
+
+fn Waiting.keep(edit self, plan: Plan) -> HostValue {
+  var made = List<Word>()
   plan.retain(edit @memory)
+  kept = @access.keep(plan.build(edit @memory, pair => made.push(pair)))
+
+  // The host has handles for what it built the pairs from, and those are now parts of a kept value.
+  for pair in reverse made { @access.split(@memory.pairs.cells, pair) }
+  kept
+}
+
+fn Waiting.let_go(edit self, kept: [Word]) {
+  for value in kept {
+    @access.let_go(@memory.pairs.cells, value)
+    @memory.release(value)
+  }
+}
+
+inline fn Waiting.answered(take self, code: Checked, plan: Plan, kept: [Word]) -> State {
+  plan.retain(edit @memory)
+  @let_go(kept)
   for position in 0..@request.arguments.size {
     argument = @question.argument_at(@memory, position)
     @access.revoke(@memory.pairs.cells, argument)
@@ -83,7 +121,7 @@ inline fn Waiting.answered(take self, code: Checked, plan: Plan) -> State {
 
   Waiting { memory, access, question, .. } = take self
   run_until_stop(code, memory, access, (edit machine) => {
-    machine.go_on(question, plan.build(edit machine.memory))
+    machine.go_on(question, plan.build(edit machine.memory, _ => {}))
   })
 }
 
@@ -96,7 +134,10 @@ inline fn run_until_stop(
   var machine = Machine(code, memory)
   stop = run(edit machine) catch fault { return :faulted(fault) }
   match stop {
-    :returned(result) => :returned(Outcome(result, take machine.memory))
+    :returned(result) => {
+      access.each_kept(value => machine.memory.release(value))
+      :returned(Outcome(result, take machine.memory))
+    }
     :waiting(question) => {
       count = code.bytecode.effects[question.effect].argument_count
       request = HostRequest {
