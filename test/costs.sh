@@ -4,3 +4,5 @@ set -eu
 
 stet build bench/costs.stet -o tmp/costs
 tmp/costs
+stet build bench/hosting.stet -o tmp/hosting
+tmp/hosting

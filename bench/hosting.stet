@@ -1,0 +1,204 @@
+// Checks what a host pays in time and memory to answer requests, for test/costs.sh.
+
+import effects {
+  Body, BuildError, Builder, EffectId, Fault, FunctionId, Given, HostValue, Operand, Outcome,
+  Program, Run, number,
+}
+import unix
+import ./workloads { Workload }
+
+data Failed { what: Text }
+
+fn check(holds: Bool, what: Str) {
+  if not holds { fail Failed { what } }
+  Console.print("ok: {what}")
+}
+
+fn argument(run: Run) -> HostValue {
+  (run.request() else panic("the run is waiting")).arguments[0]
+}
+
+fn ended(run: Run) -> read Outcome { run.outcome() else panic("the run has ended") }
+
+fn repeat(edit f: Body, times: Int, step: fn(edit Body) fails BuildError) {
+  left = f.variable(number(times))
+  f.repeat_while(:less(number(0), left), (edit each_time) => {
+    step(edit each_time)
+    each_time.set(left, each_time.subtract(left, number(1)))
+  })
+}
+
+// Adds a function that reads numbers until it gets 0, and prints the total after each other one.
+fn add_adder(edit builder: Builder, input: EffectId, print: EffectId) -> FunctionId {
+  builder.function("adder", 0, (edit f) => {
+    (total, count, n) = (f.variable(number(0)), f.variable(number(0)), f.perform(input, []))
+    f.repeat_while(:not_equal(n, number(0)), (edit step) => {
+      step.set(total, step.add(total, n))
+      step.set(count, step.add(count, number(1)))
+      step.perform(print, [total])
+      step.set(n, step.perform(input, []))
+    })
+
+    f.return_with(count)
+  })
+}
+
+// This measures the whole process, so it has to come first.
+fn check_many_runs() {
+  var builder = Builder()
+  (input, print) = (builder.effect("read", 0), builder.effect("print", 1))
+  functions = List.filled_by(2001, _ => add_adder(edit builder, input, print))
+  program = Program(builder)
+  var runs = List.filled_by(10_000, _ => program.start(functions[0], [], [input, print]))
+  for index in reverse 0..runs.size { runs[index].answer(:number(index + 1)) }
+  check(
+    runs.size.all_below(index => argument(runs[index]) == :number(index + 1)),
+    "10,000 runs wait at once",
+  )
+  :ok(_, _, peak) = Process.resource_usage() else fail Failed { what: "measuring the memory" }
+  check(peak <= 200_000_000, "they take under 200 MB ({peak / 1_000_000})")
+}
+
+fn check_long_list() {
+  var builder = Builder()
+  print = builder.effect("print", 1)
+  main = builder.function("main", 1, (edit f) => {
+    (list, sum) = (f.perform(print, [f.parameter(0)]), f.variable(number(0)))
+    f.repeat_while(:is_pair(list), (edit step) => {
+      (head, tail) = step.split(list)
+      step.set(sum, step.add(sum, head))
+      step.set(list, tail)
+    })
+
+    f.return_with(sum)
+  })
+
+  (program, items) = (Program(builder), List.filled_by(1_000_000, at => at + 1))
+  var run = program.start(main, [Given.list(items)], [print])
+  var seen = List<Int>(), rest = argument(run)
+  while rest is :pair(pair) and run.split(pair) is (:number(head), tail) {
+    seen.push(head)
+    rest = tail
+  }
+
+  check(seen == items and run.numbers(argument(run)) == items, "a list of a million is read back")
+  :pair(whole) = argument(run) else panic("the list isn't empty")
+  second = run.split(whole).1
+  run.answer(:pair(:number(7), :value(second)))
+  check(
+    ended(run).number() == 500_000_500_006 and ended(run).statistics.pairs_left == 0,
+    "its second half is part of an answer",
+  )
+
+  _ = program.start(main, [Given.list(items)], [print], max_bytes: 1_000_000)
+      .outcome() catch Fault(fault) {
+    return check(fault.cause is :out_of_memory, "it counts toward max_bytes")
+  }
+
+  fail Failed { what: "a million pairs fit in a million bytes" }
+}
+
+fn check_churn() {
+  var builder = Builder()
+  (print, ten) = (builder.effect("print", 1), List.filled_by(10, at => at + 1))
+  main = builder.function("main", 0, (edit f) => {
+    repeat(edit f, 1_000_000, (edit step) => {
+      var list = number(0)
+      for n in reverse ten { list = step.pair(number(n), list) }
+      step.perform(print, [list])
+    })
+
+    f.return_with(number(0))
+  })
+
+  var run = Program(builder).start(main, [], [print], max_bytes: 100_000)
+  var kept = run.keep(Given.list(ten))
+  while run.request() is not none {
+    if run.numbers(kept) != ten { fail Failed { what: "a kept list has changed" } }
+    run.let_go(kept)
+    kept = run.keep(:value(argument(run)))
+    run.answer(Given.list([0; 10]))
+  }
+
+  check(ended(run).statistics.pairs_left == 0, "a million lists go each way in 100 KB")
+}
+
+// Adds a function that calls `bottom` from under `depth` levels of what `descend` writes.
+fn add_descent(
+  edit builder: Builder,
+  depth: Int,
+  bottom: FunctionId,
+  descend: fn(edit Body, FunctionId, Operand) -> Operand fails BuildError,
+) -> FunctionId {
+  down = builder.declare("down", 1)
+  builder.define(down, (edit f) => {
+    f.when(
+      :equal(f.parameter(0), number(0)),
+      (edit then) => then.return_with(then.call(bottom, [])),
+    )
+    below = descend(edit f, down, f.subtract(f.parameter(0), number(1)))
+    f.return_with(f.add(below, number(0)))
+  })
+
+  builder.function("bury", 0, (edit f) => f.return_with(f.call(down, [number(depth)])))
+}
+
+fn check_deep_reads() {
+  (rounds, each_round) = (200, 50_000)
+  var builder = Builder()
+  (input, flip, coin) =
+    (builder.effect("read", 0), builder.effect("flip", 0), builder.handler("coin"))
+  builder.on(coin, flip, (edit f, request) => {
+    f.return_with(f.resume(request.continuation, number(0), request.state))
+  })
+
+  reader = builder.function("reader", 0, (edit f) => {
+    sum = f.variable(number(0))
+    repeat(
+      edit f,
+      rounds * each_round,
+      (edit step) => step.set(sum, step.add(sum, step.perform(input, []))),
+    )
+    f.return_with(sum)
+  })
+
+  deep = add_descent(edit builder, 100_000, reader, (edit f, down, left) => f.call(down, [left]))
+  nested = add_descent(edit builder, 1000, deep, (edit f, down, left) => {
+    f.handle(coin, number(0), down, [left])
+  })
+
+  main = builder.function("main", 1, (edit f) => {
+    sum = f.call(nested, [])
+    f.return_with(f.add(sum, f.split(f.parameter(0)).0))
+  })
+
+  // Short rounds, and many, so that some go undisturbed on a busy computer.
+  var run = Program(builder).start(main, [Given.list(List.filled(1_000_000, 0))], [input])
+  var call = F64.infinity(), request = F64.infinity()
+  calling = Workload.call.compile()
+  for _ in 0..rounds {
+    call = min(call, calling.time(10 * each_round))
+    start = Clock.monotonic()
+    for _ in 0..each_round {
+      if run.request()?.effect == input { run.answer(:number(1)) }
+    }
+
+    request = min(request, (Clock.monotonic() - start).float_seconds() * 1e9 / F64(each_round))
+  }
+
+  check(
+    ended(run).number() == 10_000_000,
+    "ten million reads, from under 100,000 calls and 1,000 handlers",
+  )
+  check(
+    request <= 25.0 * call,
+    "each costs at most 25 calls ({request.to_fixed(1)} ns against {call.to_fixed(1)})",
+  )
+}
+
+fn main() {
+  check_many_runs()
+  check_long_list()
+  check_churn()
+  check_deep_reads()
+}
