@@ -13,7 +13,13 @@ fn run_on_machine(script: Script, shaping: Shaping) -> Outcome {
 }
 
 // Pairs may share their halves, so they're compared only so far down.
-fn are_alike(outcome: Outcome, got: Value, plain: Model, wanted: model.Value, depth: Int) -> Bool {
+pub fn are_alike(
+  outcome: Outcome,
+  got: Value,
+  plain: Model,
+  wanted: model.Value,
+  depth: Int,
+) -> Bool {
   match (got, wanted) {
     (:number(a), :number(b)) => a == b
     (:continuation, :continuation(_)) => true
@@ -36,7 +42,7 @@ fn compare(seed: u64) -> Outcome? {
 }
 
 // The name that the machine gives to a piece of the script's code.
-fn name_of(script: Script, code: Int) -> Text {
+pub fn name_of(script: Script, code: Int) -> Text {
   for index, handler in script.handlers {
     if handler.on_return == code { return "handler {index}.return" }
     if handler.clauses.find(code) is some(effect) { return "handler {index}.effect {effect}" }
@@ -45,7 +51,7 @@ fn name_of(script: Script, code: Int) -> Text {
   "function {code}"
 }
 
-fn stop_for(cause: Cause) -> Stop? {
+pub fn stop_for(cause: Cause) -> Stop? {
   match cause {
     :not_a_number | :not_a_pair | :not_a_continuation => :wrong_kind
     :overflow => :overflow

@@ -60,18 +60,37 @@ pub type Model {
 
   // The code that took the last step.
   pub readonly running: Int = 0,
+
+  // The effects that the host takes, what it's keeping, and the request that it has yet to answer.
+  hosted: List<Int>,
+  pub kept: List<Value> = [],
+  pub readonly request: (Int, List<Value>)? = none,
 }
 
-pub fn Model.new(script: Script) -> Model { Model { script } }
+pub fn Model.new(script: Script, hosted: [Int] = []) -> Model {
+  var model = Model { script, hosted }
+  model.start(0, [])
+  model
+}
 
 pub fn Model.run(edit self, fuel: Int) -> Value fails Stop {
-  @start(0, [])
+  @go_on(fuel) else panic("the host takes no effect")
+}
+
+// Returns the result, or none if the run waits for the host.
+pub fn Model.go_on(edit self, fuel: Int) -> Value? fails Stop {
   for _ in 0..fuel {
     some(:frame(frame)) = @stack.pop() else panic("a frame is always on top")
     if @step(frame) is some(result) { return result }
+    if @request is not none { return none }
   }
 
   fail :out_of_fuel
+}
+
+pub fn Model.answer(edit self, value: Value) {
+  @request = none
+  _ = @give(value)
 }
 
 // Takes one step of a frame that's been popped. Returns the result if the run is over.
@@ -155,12 +174,13 @@ fn Model.perform(edit self, effect: Int, arguments: [Value]) {
     return @start(clause, given)
   }
 
-  fail Stop.unhandled
+  if not @hosted.has(effect) { fail Stop.unhandled }
+  @request = (effect, copy arguments)
 }
 
 fn Model.resume(edit self, continuation: Value, value: Value, state: Value) {
   :continuation(index) = continuation else fail Stop.wrong_kind
-  if @reaches(@held_by(@stack) + [value, state], continuation) { @resumed_while_held += 1 }
+  if @reaches(@held_by(@stack) + @kept + [value, state], continuation) { @resumed_while_held += 1 }
 
   :handler(handler, _) = copy @continuations[index][0] else panic("it begins with its handler")
   @stack.push(:handler(handler, state))
@@ -240,7 +260,7 @@ fn Model.evaluate(edit self, frame: Frame, argument: Argument) -> Value {
   }
 }
 
-fn Model.pair(edit self, first: Value, second: Value) -> Value {
+pub fn Model.pair(edit self, first: Value, second: Value) -> Value {
   @pairs.push((first, second))
   :pair(@pairs.size - 1)
 }
