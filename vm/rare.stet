@@ -208,7 +208,10 @@ inline fn Machine.find_receiver(edit self, address: Int, effect: u32, argument: 
   }
 
   // The host gets just the requests that it takes and no handler does.
-  claim if succeeds and result == outermost { before.memory.routes.hosted.has(effect) }
+  claim if is_settled and succeeds and result == outermost {
+    before.memory.routes.hosted.has(effect)
+  }
+
   claim if is_settled and succeeds { (result == outermost) == (nearest == outermost) }
 
   claim if is_settled and succeeds and nearest != outermost {
