@@ -119,7 +119,8 @@ pub data Callee { entry: Address, extent: u32 = 0 }
 
 // A waiting frame that its link can't describe. `held` is the locals that may hold a pair or a
 // continuation, besides any that the link has. They're found by that entry of `far_locals`.
-pub data LargeFrame { size: u32, held: SetId, far_locals: u32 }
+// `original` is the sets and slots that the compiler had when it described the frame.
+pub data LargeFrame { size: u32, held: SetId, far_locals: u32, original: ProofOnly<FarLocals> }
 
 // A routine's sets of locals, and the slot of each local.
 pub data FarLocals { sets: Sets, slots: List<Size> }
@@ -191,12 +192,34 @@ pub fn Bytecode.name_at(self, address: Size) -> Str {
   @names[@origins[@origins.partition_point(origin => origin.start <= address) - 1].function]
 }
 
+// Whether a large frame's entry of `far_locals` still says what the compiler meant.
+pub spec fn has_far_locals(all: [FarLocals], frame: LargeFrame) -> Bool {
+  frame.held == sets.empty
+    or (all.get(frame.far_locals) is some(far) and frame.is_described_by(far.sets, far.slots))
+}
+
+pub spec fn LargeFrame.is_described_by(self, all_sets: Sets, slots: [Size]) -> Bool {
+  slots == @original.slots and all_sets.keeps_all(@original.sets)
+}
+
+pub spec fn Bytecode.has_all_far_locals(self) -> Bool {
+  every _, frame in @large_frames { has_far_locals(@far_locals, frame) }
+}
+
 // Visits the slots of a large frame that may hold a pair or a continuation, and aren't in its link.
 pub fn Bytecode.each_far_slot(self, link: Link, visit: fn(Size)) {
+  claim if @has_all_far_locals() {
+    large = @large_frames[link.next()]
+    every local: Size {
+      not large.original.sets.includes(large.held, local)
+        or sets.was_visited(large.original.slots, local)
+    }
+  }
+
   frame = @large_frames[link.next()]
   if frame.held == sets.empty { return }
   far = @far_locals[frame.far_locals]
-  far.sets.each(frame.held, local => visit(far.slots[local]))
+  far.sets.each_entry(frame.held, far.slots, visit)
 }
 
 // The routine that an op is part of.

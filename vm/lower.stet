@@ -38,6 +38,13 @@ type Lowering {
   detours: List<(Address, Edge)> = [],
   has_far_locals: Bool = false,
 }
+  // A large frame's slots can be found already, or will be by the entry that `finish` adds.
+  claim every _, large in @bytecode.large_frames {
+    bytecode.has_far_locals(@bytecode.far_locals, large)
+      or (@has_far_locals
+        and large.far_locals == @bytecode.far_locals.size
+        and large.is_described_by(@holding.sets, @frame.slots))
+  }
 
 // One version of a block.
 data Place { block: Size, is_in_place: Bool }
@@ -47,6 +54,8 @@ data Place { block: Size, is_in_place: Bool }
 data Edge { to: Place, captures: Bool, dropped: List<Size> }
 
 pub fn lower(source: Source) -> Bytecode fails BuildError {
+  claim if succeeds { result.has_all_far_locals() }
+
   var bytecode = Bytecode.new(source)
   rows = clauses.choose_rows(source.handlers)
   var simplifier = Simplifier(source.functions)
@@ -83,6 +92,9 @@ fn with_function(
   function: Function,
   analyzed: Analyzed,
 ) -> Bytecode {
+  proved require bytecode.has_all_far_locals()
+  claim result.has_all_far_locals()
+
   Analyzed { code, flow } = analyzed
   size = flow.blocks.size
   entry = bytecode.ops.size
@@ -108,6 +120,8 @@ fn with_function(
 }
 
 fn Lowering.finish(take self, function: Function, entry: Size) -> Bytecode {
+  claim result.has_all_far_locals()
+
   var bytecode = take @bytecode
   for edit op in bytecode.ops[entry..] { op.resolve(@marks) }
   bytecode.names.push(function.name)
@@ -329,8 +343,8 @@ fn Lowering.emit_comparison(edit self, comparison: Comparison, a: Input, b: Inpu
 
 // Describes the frame as it waits for an instruction, which `holding` has moved past.
 fn Lowering.site(edit self, place: Place, at: Size) -> (Site, LargeFrame?) {
-  // Each local that may hold a pair or a continuation is listed, so that a copy becomes its holder
-  // too.
+  // The slot of each local that may hold a pair or a continuation is listed, so that a copy becomes
+  // its holder too.
   claim every local: Size {
     not (old @holding.sets).includes(old @holding.locals, local)
       or local == @code.instructions[at].output()
@@ -338,7 +352,13 @@ fn Lowering.site(edit self, place: Place, at: Size) -> (Site, LargeFrame?) {
       or result.0.holds_slot(@frame.slot(local))
       or (result.0.is_large()
         and result.1 is some(large)
-        and @holding.sets.includes(large.held, local))
+        and large.original.sets.includes(large.held, local)
+        and large.original.slots == @frame.slots)
+  }
+
+  claim if result.1 is some(large) {
+    large.far_locals == @bytecode.far_locals.size
+      and large.is_described_by(@holding.sets, @frame.slots)
   }
 
   output = @code.instructions[at].output()
@@ -355,6 +375,7 @@ fn Lowering.site(edit self, place: Place, at: Size) -> (Site, LargeFrame?) {
   spec first_sets = @holding.sets
   spec all_held = held
   while not @frame.is_wide {
+    invariant @holding.sets.keeps_all(old @holding.sets)
     invariant every each: Size {
       not first_sets.includes(all_held, each)
         or site.holds_slot(@frame.slot(each))
@@ -369,7 +390,11 @@ fn Lowering.site(edit self, place: Place, at: Size) -> (Site, LargeFrame?) {
   }
 
   far_locals = u32(@bytecode.far_locals.size)
-  (site.large(), LargeFrame { size: @frame_size(), held, far_locals })
+  spec original = FarLocals { sets: @holding.sets, slots: @frame.slots }
+  (
+    site.large(),
+    LargeFrame { size: @frame_size(), held, far_locals, original: proof_only(original) },
+  )
 }
 
 inline fn Lowering.in_slot(edit self, input: Input, spare: Size) -> Slot {

@@ -16,6 +16,7 @@ import ./word { Number }
 
 // Running a program doesn't change it, so it can be run any number of times.
 pub type Program { code: Checked }
+  claim @code.bytecode.value.has_all_far_locals()
 
 // Compiles everything that the builder has been given.
 pub fn Program.new(builder: Builder) -> Program fails BuildError {

@@ -61,6 +61,21 @@ pub inline fn Sets.each_except(self, set: SetId, other: SetId, visit: fn(Size)) 
   if set.root != no_node { @each_under(set.root, other.root, 0, visit) }
 }
 
+// Visits a table's entry for each of a set's members.
+pub inline fn Sets.each_entry(self, set: SetId, table: [Size], visit: fn(Size)) {
+  claim every n: Size { not @includes(set, n) or was_visited(table, n) }
+
+  each_entry_in_chunk(set.low, 0, table, visit)
+  if set.root != no_node { @each_entry_under(set.root, 0, table, visit) }
+}
+
+pub spec fn was_visited(table: [Size], n: Size) -> Bool {
+  n < table.size and visit_entry(entry: table[n]) called
+}
+
+// A claim can't name a closure's calls, so they go through this.
+pub inline fn visit_entry(entry: Size, visit: fn(Size)) { visit(entry) }
+
 pub inline fn Sets.members(self, set: SetId) -> List<Size> {
   var members = List<Size>()
   @each(set, number => members.push(number))
@@ -89,6 +104,8 @@ pub inline fn Sets.without(edit self, set: SetId, number: Size) -> SetId {
   claim every n: Size {
     @includes(result, n) == ((old self).includes(set, n) and n != number)
   }
+
+  claim @keeps_all(old self)
 
   if number < 64 { return SetId { ..set, low: set.low & ~bit_for(number) } }
   if @has(set, number) { @difference(set, @single(number)) } else { set }
@@ -154,6 +171,56 @@ fn Sets.each_under(self, id: NodeId, other: NodeId, depth: Size, visit: fn(Size)
       @each_under(odd, other_odd, depth + 1, visit)
     }
   }
+}
+
+fn Sets.each_entry_under(self, id: NodeId, depth: Size, table: [Size], visit: fn(Size)) {
+  claim every n: Size {
+    not has_bit(bits_in(@nodes, id, n / 64, depth), n % 64) or was_visited(table, n)
+  }
+
+  claim terminates
+  decreases id
+
+  match @nodes[id] {
+    :nothing => {}
+    :leaf(chunk, bits) => each_entry_in_chunk(bits, chunk, table, visit)
+    :branch(even, odd) => {
+      // allow(deep-input): a set has at most one level for each bit of a chunk's number.
+      @each_entry_under(even, depth + 1, table, visit)
+      @each_entry_under(odd, depth + 1, table, visit)
+    }
+  }
+}
+
+inline fn each_entry_in_chunk(bits: u64, chunk: u32, table: [Size], visit: fn(Size)) {
+  claim every n: Size {
+    not (n / 64 == chunk and has_bit(bits, n % 64)) or was_visited(table, n)
+  }
+
+  var rest = bits
+  while rest != 0 {
+    invariant every n: Size {
+      not (n / 64 == chunk and has_bit(bits, n % 64))
+        or has_bit(rest, n % 64)
+        or was_visited(table, n)
+    }
+
+    decreases rest
+
+    visit_entry(table[64 * Int(chunk) + take_lowest(edit rest)], visit)
+  }
+}
+
+inline fn take_lowest(edit bits: u64) -> Int {
+  require bits != 0
+  claim bits < old bits by bits
+  claim every bit in 0..64 {
+    bit == result or has_bit(bits, bit) == has_bit(old bits, bit)
+  } by bits
+
+  lowest = bits.trailing_zeros()
+  bits &= bits - 1
+  lowest
 }
 
 fn Sets.any_under(self, id: NodeId) -> Size {

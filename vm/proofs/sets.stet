@@ -18,7 +18,7 @@ spec fn bits_in(nodes: [Node], id: NodeId, wanted: Int, depth: Int) -> u64 {
 }
 
 // Whether each set that there was has the same members.
-spec fn Sets.keeps_all(self, before: Sets) -> Bool {
+pub spec fn Sets.keeps_all(self, before: Sets) -> Bool {
   @nodes.size >= before.nodes.size and every id: NodeId {
     every chunk: Int {
       every depth: Int {
