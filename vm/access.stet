@@ -23,11 +23,38 @@ pub ContinuationHandle is Equal
 data Entry { stamp: Int, grants: Int = 0, keeps: Int = 0, is_split: Bool = false }
 
 pub type Access { entries: Map<Word, Entry> = Map(), last_stamp: Int = 0 }
+  claim every _, entry in @entries { entry.stamp <= @last_stamp }
+
+  // A handle that has been given out, and has stopped working, never works again.
+  claim every pub method {
+    @last_stamp >= old @last_stamp and every value: HostValue {
+      if (old self).has_issued(value) and @allows(value) { (old self).allows(value) }
+    }
+  }
 
 pub fn Access.new() -> Access { Access {} }
 
+pub spec fn Access.allows(self, value: HostValue) -> Bool {
+  match value {
+    :number(number) => -(1 << 62) <= number < 1 << 62
+    :pair(handle) => @entries.get(4 * handle.index + 1)?.stamp == handle.stamp
+    :continuation(handle) => @entries.get(4 * handle.index + 3)?.stamp == handle.stamp
+  }
+}
+
+pub spec fn Access.has_issued(self, value: HostValue) -> Bool {
+  match value {
+    :number(_) => true
+    :pair(handle) => handle.stamp <= @last_stamp
+    :continuation(handle) => handle.stamp <= @last_stamp
+  }
+}
+
 // The word for a value that the host may use.
 pub fn Access.word_of(self, value: HostValue) -> Word fails Refusal {
+  claim succeeds == @allows(value)
+  claim if succeeds { @has_issued(value) and @value_of(result) == value }
+
   (named, stamp) = match value {
     :number(number) => return word.of_number(Number.of(number) else fail :number_out_of_range)
     :pair(handle) => (word.of_pair(handle.index), handle.stamp)
@@ -40,6 +67,11 @@ pub fn Access.word_of(self, value: HostValue) -> Word fails Refusal {
 
 // Lets the host use a value. Something has to hold it until the grant is revoked.
 pub fn Access.grant(edit self, value: Word) -> ignorable HostValue {
+  claim @allows(result)
+  claim every other: HostValue {
+    if (old self).allows(other) { @allows(other) }
+  }
+
   if not word.is_number(value) {
     @last_stamp += 1
     @entries.get_or_insert(value, Entry { stamp: @last_stamp }).grants += 1

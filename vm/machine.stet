@@ -86,6 +86,12 @@ pub fn Machine.go_on(edit self, question: Question, answer: Word) -> Stop fails 
 inline fn Machine.take_answer(edit self, question: Question, answer: Word) -> Cursor {
   claim @is_in_bounds(result)
 
+  // The request gets its result under the handlers that it had, and their states are as they were.
+  claim @scope == question.requester and @segment == question.point.segment
+  claim @state_at(result)
+    .continues(old @memory.stack.words[question.point.top], question.point.top, answer)
+  claim if answer % 2 == 0 { @memory.stack.segments == old @memory.stack.segments }
+
   @scope = question.requester
   @switch_to(question.point.segment)
   @deliver(question.point.top, answer)

@@ -118,6 +118,19 @@ fn Machine.ask(
   proved require @may_write(top, 1)
   claim if succeeds and result is some(next) { @is_in_bounds(next) }
 
+  // A run waits just if no handler takes the request, and that changes no local and no handler.
+  claim if succeeds and (old self).is_settled(old @scope) {
+    (result is none) == ((old self).nearest(old @scope, effect) == outermost)
+  }
+
+  claim if succeeds and result is none {
+    @question
+        == Question { effect, argument, requester, point: Point { segment: old @segment, top } }
+      and @memory.stack.words == old @memory.stack.words
+      and nesting.differ_only_in_memos(@memory.stack.segments, old @memory.stack.segments)
+      and @memory.continuations_captured == old @memory.continuations_captured
+  }
+
   // Whichever way the request is met, it's by the scope that the search found.
   claim before Machine.start_clause(asker: given) {
     given.requester == requester and Machine.find_receiver returned given.scope

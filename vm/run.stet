@@ -54,6 +54,8 @@ pub fn Run.outcome(self) -> read Outcome? fails Fault {
 
 // Returns a pair's halves. It edits the run only to note that the host may use those too.
 pub fn Run.split(edit self, pair: PairHandle) -> (HostValue, HostValue) fails Refusal {
+  claim if fails { identical(self, old self) }
+
   :waiting(waiting) = edit @state else fail :run_ended
   waiting.access.split(waiting.memory.pairs.cells, waiting.access.word_of(:pair(pair)))
 }
@@ -67,6 +69,8 @@ pub fn Run.numbers(self, list: HostValue) -> List<Int>? fails Refusal {
 // Makes the host a holder of a value, so that it and its parts can be used at later requests. If
 // new pairs take the run past `max_bytes`, that ends it, and this fails with its fault.
 pub fn Run.keep(edit self, value: Given) -> ignorable HostValue fails Refusal | Fault {
+  claim if fails Refusal(_) { identical(self, old self) }
+
   :waiting(waiting) = edit @state else fail Refusal.run_ended
   plan = Plan(value, waiting.access)
   waiting.keep(plan) catch fault {
@@ -77,6 +81,8 @@ pub fn Run.keep(edit self, value: Given) -> ignorable HostValue fails Refusal | 
 
 // Undoes one `keep`.
 pub fn Run.let_go(edit self, value: HostValue) fails Refusal {
+  claim if fails { identical(self, old self) }
+
   :waiting(waiting) = edit @state else fail :run_ended
   waiting.let_go(waiting.access.kept_words([value]))
 }
@@ -85,6 +91,9 @@ pub fn Run.let_go(edit self, value: HostValue) fails Refusal {
 // request's arguments, and of the kept values in `letting_go`, though the answer may use any of
 // them.
 pub fn Run.answer(edit self, answer: Given, letting_go: [HostValue] = []) fails Refusal {
+  claim if fails { identical(self, old self) }
+  claim if old @state is not :waiting(_) { fails :run_ended }
+
   :waiting(before) = @state else fail :run_ended
   plan = Plan(answer, before.access)
   kept = before.access.kept_words(letting_go)
