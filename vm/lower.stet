@@ -375,7 +375,9 @@ fn Lowering.site(edit self, place: Place, at: Size) -> (Site, LargeFrame?) {
   spec first_sets = @holding.sets
   spec all_held = held
   while not @frame.is_wide {
+    // The sets that earlier frames name keep their members.
     invariant @holding.sets.keeps_all(old @holding.sets)
+
     invariant every each: Size {
       not first_sets.includes(all_held, each)
         or site.holds_slot(@frame.slot(each))
