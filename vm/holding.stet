@@ -52,6 +52,8 @@ pub inline fn Holding.may_fill(self, instruction: Instruction) -> Bool {
 
 // Moves past an instruction. A local whose kind it tests stays, even if that's its last use.
 pub inline fn Holding.step(edit self, instruction: Instruction, usage: Usage) {
+  claim @sets.keeps_all(old @sets)
+
   may_fill = @may_fill(instruction)
   for position, input in instruction.inputs {
     :local(local) = input else continue
@@ -76,6 +78,8 @@ pub fn Holding.dropped(
   to: Size,
   is_taken: Bool,
 ) -> List<Size> {
+  claim @sets.keeps_all(old @sets)
+
   leaving = @leaving(code, flow, from, is_taken)
   kept = @kept(code, flow, from, to, leaving)
   @sets.members(@sets.difference(leaving, kept))

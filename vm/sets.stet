@@ -96,6 +96,8 @@ pub inline fn Sets.adding(edit self, set: SetId, number: Size) -> SetId {
     @includes(result, n) == ((old self).includes(set, n) or n == number)
   }
 
+  claim @keeps_all(old self)
+
   if number < 64 { return SetId { ..set, low: set.low | bit_for(number) } }
   if @has(set, number) { set } else { @union(set, @single(number)) }
 }
@@ -117,6 +119,8 @@ pub inline fn Sets.union(edit self, a: SetId, b: SetId) -> SetId {
     @includes(result, n) == ((old self).includes(a, n) or (old self).includes(b, n))
   }
 
+  claim @keeps_all(old self)
+
   root = if b.root == no_node { a.root } else { @combine(:union, a.root, b.root, 0) }
   SetId { low: a.low | b.low, root }
 }
@@ -125,6 +129,8 @@ pub inline fn Sets.difference(edit self, a: SetId, b: SetId) -> SetId {
   claim every n: Size {
     @includes(result, n) == ((old self).includes(a, n) and not (old self).includes(b, n))
   }
+
+  claim @keeps_all(old self)
 
   root = if b.root == no_node { a.root } else { @combine(:difference, a.root, b.root, 0) }
   SetId { low: a.low & ~b.low, root }
