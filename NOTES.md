@@ -36,6 +36,12 @@ None.
     could use before work in both.
 21. A request to my host for a number and its answer cost at most 25 calls that aren't inlined,
     however deep the run is and however much it holds. Waiting runs share their compiled program.
+22. My host's new pairs never end a run that's waiting. An answer or a kept value is refused with
+    `too_large` just when its new pairs would take the run past `max_bytes`, and it has no other
+    mistake. A value with no new pairs is never too large.
+23. An answer may use the room of every pair that answering frees, whether an argument, a value that's
+    let go with it or a continuation in one of those held the pair. Finding out whether it fits
+    takes no longer for whatever else the run holds.
 
 ## Other rules
 - Overflow, division by zero, a value of the wrong kind and an unhandled request each stop the whole
@@ -57,8 +63,8 @@ None.
   itself kept is refused. Keeping or letting go of a number does nothing.
 - A part of a pair stays usable while the host may use any pair that it has read that part from, or
   has built it into and kept. To have it outlast those, keep the part itself.
-- If the host's new pairs take a run past `max_bytes`, as it starts, answers or keeps them, the run
-  ends with `out_of_memory`. That's a fault, and not a refusal.
+- A freed pair makes room only for another pair, and a freed segment only for another segment.
+- An answer has to fit even if the program never reads it.
 - A run's statistics count what the machine did with the compiled program. Inlining can save a
   capture or a segment, so they aren't a count of the instructions as written. Work that has been
   moved to smaller segments may have more of them to copy.
