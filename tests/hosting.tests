@@ -252,9 +252,29 @@ test "new pairs can be kept, along with what they're made of" {
   expect run.numbers(kept) fails :run_ended
 }
 
-test "keeping more new pairs than max_bytes allows ends the run" {
+test "keeping more new pairs than max_bytes allows is refused, and the run goes on" {
   var run = Echo().start(:number(0), max_bytes: 20_000)
-  expect run.keep(Given.list(List.filled(1000, 1))) fails Fault { cause: :out_of_memory, .. }
-  expect run.outcome() fails Fault { cause: :out_of_memory, .. }
-  expect run.keep(:number(0)) fails Refusal(:run_ended)
+  expect run.keep(Given.list(List.filled(1000, 1))) fails :too_large
+  expect run.keep(Given.list(List.filled(1000, 1) + [1 << 62])) fails :number_out_of_range
+  expect run.keep(:number(0)) == :number(0)
+  for _ in 0..2 { run.answer(:number(0)) }
+  expect holds_nothing(ended(run)) and ended(run).statistics.peak_bytes < 1000
+}
+
+test "a kept value may take the last byte, and then one with no new pairs can still be kept" {
+  (echo, ten) = (Echo(), Given.list([1; 10]))
+  var unlimited = echo.start(ten)
+  unlimited.keep(ten)
+  for _ in 0..2 { unlimited.answer(:number(0)) }
+  needed = ended(unlimited).statistics.peak_bytes
+
+  var run = echo.start(ten, max_bytes: needed - 1)
+  expect run.keep(ten) fails :too_large
+
+  run = echo.start(ten, max_bytes: needed + each(0, 23))
+  kept = run.keep(ten)
+  expect run.keep(Given.list([1])) fails :too_large
+  for value in [kept, asked(run, echo.print)[0], :number(1)] {
+    expect run.keep(:value(value)) == value
+  }
 }

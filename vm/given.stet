@@ -42,6 +42,14 @@ pub fn Plan.new(given: Given, access: Access) -> Plan fails Refusal {
   }
 }
 
+// There's one more value than there are new pairs, and that's `last`.
+pub fn Plan.pair_count(self) -> Size { @pieces.size / 2 }
+
+// Whether there's room for the new pairs, with nothing freed.
+pub inline fn Plan.fits(self, memory: Memory) -> Bool {
+  @pair_count() == 0 or @pair_count() <= memory.room_for_pairs()
+}
+
 // Becomes a holder of the values that are in the run already.
 pub fn Plan.retain(self, edit memory: Memory) {
   memory.retain(@last)
@@ -53,12 +61,12 @@ pub fn Plan.retain(self, edit memory: Memory) {
 // Makes the new pairs out of what `retain` has held, and returns the whole value. `made` is told
 // of each pair, after any that are inside it.
 pub fn Plan.build(self, edit memory: Memory, made: fn(Word)) -> Word fails Fault {
+  memory.reserve_pairs(@pair_count())
   var top = @last, below = List<Word>()
   for piece in reverse @pieces {
     match piece {
       :value(value) => below.push(replace(edit top, value))
       :pair => {
-        if not memory.pairs.has_vacant() { memory.grow_pairs() }
         top = memory.pair(top, below.pop() else panic("a pair has two halves"))
         made(top)
       }

@@ -12,6 +12,8 @@ import ./sizes { SizeClass }
 import ./stack { Point, SegmentId, Stack, outermost }
 import ./word { Kind, Word }
 
+const pair_bytes = 24
+
 // It borrows nothing, so that a waiting run can be stored anywhere.
 pub type Memory {
   bytecode: Frozen<Bytecode>,
@@ -43,7 +45,14 @@ pub fn Memory.new(
 
 // The size of the stack, the pairs and the routes. Freed ones are kept for reuse, so it never
 // falls.
-pub fn Memory.bytes(self) -> Int { @stack.bytes() + 24 * @pairs.cells.size + @routes.bytes() }
+pub fn Memory.bytes(self) -> Int {
+  @stack.bytes() + pair_bytes * @pairs.cells.size + @routes.bytes()
+}
+
+// How many more pairs a run can have without passing `max_bytes`, if it hasn't already.
+pub fn Memory.room_for_pairs(self) -> Int {
+  @pairs.vacant_count() + (@max_bytes - @bytes()) / pair_bytes
+}
 
 // Call this after anything that may have grown the memory.
 pub inline fn Memory.check_size(self) fails Fault {
@@ -183,6 +192,11 @@ pub fn Memory.grow_pairs(edit self) fails Fault {
   hint.no_inline()
   @pairs.grow()
   @check_size()
+}
+
+// Makes sure that `count` cells are vacant.
+pub inline fn Memory.reserve_pairs(edit self, count: Size) fails Fault {
+  while @pairs.vacant_count() < count { @grow_pairs() }
 }
 
 // Returns the same point in a copy of a segment, whose frames are holders of their values too.

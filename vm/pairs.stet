@@ -17,6 +17,8 @@ pub fn Pairs.new() -> Pairs { Pairs {} }
 
 pub inline fn Pairs.has_vacant(self) -> Bool { @vacant >= 0 }
 
+pub inline fn Pairs.vacant_count(self) -> Int { @cells.size - @in_use }
+
 pub fn Pairs.grow(edit self) {
   @cells.push(Pair { first: replace(edit @vacant, @cells.size), second: 0, holders: 0 })
 }

@@ -8,6 +8,7 @@ pub type Refusal =
   | already_let_go
   | not_kept
   | run_ended
+  | too_large
 
 Refusal is Shown {
   fn text(self) -> Text {
@@ -19,6 +20,7 @@ Refusal is Shown {
       :already_let_go => "a pair or a continuation has been let go, or is from another run"
       :not_kept => "a pair or a continuation is let go more often than it was kept"
       :run_ended => "the run has returned or had a fault"
+      :too_large => "the new pairs need more memory than max_bytes allows"
     }
   }
 }

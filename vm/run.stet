@@ -66,17 +66,14 @@ pub fn Run.numbers(self, list: HostValue) -> List<Int>? fails Refusal {
   pairs.numbers_in(waiting.memory.pairs.cells, waiting.access.word_of(list))
 }
 
-// Makes the host a holder of a value, so that it and its parts can be used at later requests. If
-// new pairs take the run past `max_bytes`, that ends it, and this fails with its fault.
-pub fn Run.keep(edit self, value: Given) -> ignorable HostValue fails Refusal | Fault {
-  claim if fails Refusal(_) { identical(self, old self) }
+// Makes the host a holder of a value, so that it and its parts can be used at later requests.
+pub fn Run.keep(edit self, value: Given) -> ignorable HostValue fails Refusal {
+  claim if fails { identical(self, old self) }
 
-  :waiting(waiting) = edit @state else fail Refusal.run_ended
+  :waiting(waiting) = edit @state else fail :run_ended
   plan = Plan(value, waiting.access)
-  waiting.keep(plan) catch fault {
-    @state = :faulted(fault)
-    fail fault
-  }
+  if not plan.fits(waiting.memory) { fail :too_large }
+  waiting.keep(plan) catch _ { panic("pairs that fit can be built") }
 }
 
 // Undoes one `keep`.
