@@ -194,8 +194,8 @@ test "the host's pairs count toward max_bytes and the statistics" {
   expect echo.start(long, max_bytes: 20_000).outcome() fails Fault { cause: :out_of_memory, .. }
 
   var run = echo.start(:number(0), max_bytes: 20_000)
-  run.answer(long)
-  expect run.outcome() fails Fault { cause: :out_of_memory, .. }
+  expect run.answer(long) fails :too_large
+  expect run.outcome() is none
 
   // The argument's pairs are reused for the answer.
   run = echo.start(long, max_bytes: 25_000)

@@ -50,13 +50,16 @@ pub inline fn Plan.fits(self, memory: Memory) -> Bool {
   @pair_count() == 0 or @pair_count() <= memory.room_for_pairs()
 }
 
-// Becomes a holder of the values that are in the run already.
-pub fn Plan.retain(self, edit memory: Memory) {
-  memory.retain(@last)
+// Visits all that isn't a new pair, as many times as it's used.
+pub inline fn Plan.each_value(self, visit: fn(Word)) {
+  visit(@last)
   for piece in @pieces {
-    if piece is :value(value) { memory.retain(value) }
+    if piece is :value(value) { visit(value) }
   }
 }
+
+// Becomes a holder of the values that are in the run already.
+pub fn Plan.retain(self, edit memory: Memory) { @each_value(value => memory.retain(value)) }
 
 // Makes the new pairs out of what `retain` has held, and returns the whole value. `made` is told
 // of each pair, after any that are inside it.

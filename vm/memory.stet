@@ -1,6 +1,6 @@
 // All that a run allocates, and the counting of who holds it.
 
-part repacking
+part forecast, repacking
 
 import hint
 import ./bytecode { Asker, Bytecode, continuation_slot }
@@ -332,16 +332,25 @@ inline fn Memory.each_held(edit self, top: Int, visit: fn(edit Memory, Word)) {
   })
 }
 
+// Visits the values that one segment of a continuation holds, in its frames and as a state.
+inline fn Memory.each_paused(edit self, id: SegmentId, point: Point, visit: fn(edit Memory, Word)) {
+  @each_held(point.top, visit)
+  if point.segment != id { visit(edit self, @stack.segments[point.segment].state) }
+}
+
 // Returns whether that was the value's last holder.
 inline fn Memory.lose_holder(edit self, value: Word) -> Bool {
-  edit holders = if Kind.pair.includes(value) {
+  edit holders = @holders_of(value)
+  holders -= 1
+  holders == 0
+}
+
+inline fn Memory.holders_of(self, value: Word) -> edit Int {
+  if Kind.pair.includes(value) {
     @pairs.cells[word.index_in(value)].holders
   } else {
     @stack.segments[word.index_in(value)].holders()
   }
-
-  holders -= 1
-  holders == 0
 }
 
 // Frees a value that has no holders, and then all that's left without one.
@@ -364,11 +373,7 @@ inline fn Memory.free_pair(edit self, index: Int) {
 
 inline fn Memory.free_continuation(edit self, id: SegmentId) {
   @each_segment(id, (edit memory, point) => {
-    memory.each_held(point.top, Memory.release_later)
-    if point.segment != id {
-      memory.release_later(memory.stack.segments[point.segment].state)
-    }
-
+    memory.each_paused(id, point, Memory.release_later)
     memory.free_segment(point.segment)
   })
 }

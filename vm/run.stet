@@ -6,7 +6,7 @@ import ./builder { EffectId }
 import ./fault { Fault }
 import ./given { Given, Plan }
 import ./machine { Machine, Question, Stop }
-import ./memory { Memory }
+import ./memory { Forecast, Memory }
 import ./outcome { Outcome }
 import ./pairs
 import ./refusal { Refusal }
@@ -86,14 +86,15 @@ pub fn Run.let_go(edit self, value: HostValue) fails Refusal {
 
 // Goes on until the run returns, has a fault or waits again. The host first lets go of the
 // request's arguments, and of the kept values in `letting_go`, though the answer may use any of
-// them.
+// them. Its new pairs may use the room that this frees.
 pub fn Run.answer(edit self, answer: Given, letting_go: [HostValue] = []) fails Refusal {
   claim if fails { identical(self, old self) }
   claim if old @state is not :waiting(_) { fails :run_ended }
 
-  :waiting(before) = @state else fail :run_ended
+  :waiting(before) = edit @state else fail :run_ended
   plan = Plan(answer, before.access)
   kept = before.access.kept_words(letting_go)
+  if not plan.fits(before.memory) and not before.makes_room_for(plan, kept) { fail :too_large }
 
   :waiting(waiting) = replace(edit @state, :running) else never
   @state = waiting.answered(@code, plan, kept)
@@ -116,7 +117,21 @@ fn Waiting.let_go(edit self, kept: [Word]) {
   }
 }
 
-inline fn Waiting.answered(take self, code: Checked, plan: Plan, kept: [Word]) -> State {
+// Whether an answer would fit after `exchange`.
+fn Waiting.makes_room_for(edit self, plan: Plan, kept: [Word]) -> Bool {
+  var forecast = Forecast()
+  plan.each_value(value => forecast.retain(value))
+  for value in kept { forecast.release(@memory, value) }
+  for position in 0..@request.arguments.size {
+    forecast.release(@memory, @question.argument_at(@memory, position))
+  }
+
+  lacking = plan.pair_count() - @memory.room_for_pairs()
+  forecast.frees(edit @memory, lacking)
+}
+
+// Gives up the arguments and some kept values, in exchange for what an answer is made of.
+inline fn Waiting.exchange(edit self, plan: Plan, kept: [Word]) {
   plan.retain(edit @memory)
   @let_go(kept)
   for position in 0..@request.arguments.size {
@@ -124,7 +139,10 @@ inline fn Waiting.answered(take self, code: Checked, plan: Plan, kept: [Word]) -
     @access.revoke(@memory.pairs.cells, argument)
     @memory.release(argument)
   }
+}
 
+inline fn Waiting.answered(take self, code: Checked, plan: Plan, kept: [Word]) -> State {
+  @exchange(plan, kept)
   Waiting { memory, access, question, .. } = take self
   run_until_stop(code, memory, access, (edit machine) => {
     machine.go_on(question, plan.build(edit machine.memory, _ => {}))
