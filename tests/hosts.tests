@@ -12,7 +12,7 @@ import ./model { Code, Model, Script, Value }
 import ./scripts
 
 // How much there was to check, so that a test can tell that it was enough.
-data Tally {
+pub data Tally {
   answers: Int = 0,
   stale: Int = 0,
   continuations: Int = 0,
@@ -96,7 +96,12 @@ fn Host.advance(edit self, edit tally: Tally, go: fn(edit Run) fails Refusal) ->
   false
 }
 
-fn Host.play(edit self, edit tally: Tally, requests: Int) {
+fn Host.play(
+  edit self,
+  edit tally: Tally,
+  requests: Int,
+  inspect: fn(Run, Given, [HostValue]) fails Refusal,
+) {
   for _ in 0..requests {
     (effect, arguments) = copy (@plain.request else panic("the model is waiting"))
     seen = asked(@run, effect_ids()[effect])
@@ -105,12 +110,12 @@ fn Host.play(edit self, edit tally: Tally, requests: Int) {
     for _ in 0..@rng.below(6) { @act(edit tally) }
     if @rng.chance(0.05) {
       var other = Host { ..self, rng: random.new(@rng.next()) }
-      other.play(edit tally, requests / 8)
+      other.play(edit tally, requests / 8, inspect)
       @foreign.extend(other.usable.values() + other.stale.last_items(8))
     }
 
     @make_mistakes(edit tally)
-    if not @answer(edit tally) { return }
+    if not @answer(edit tally, inspect) { return }
   }
 }
 
@@ -183,10 +188,15 @@ fn Host.make_mistakes(edit self, edit tally: Tally) {
   }
 }
 
-fn Host.answer(edit self, edit tally: Tally) -> Bool {
+fn Host.answer(
+  edit self,
+  edit tally: Tally,
+  inspect: fn(Run, Given, [HostValue]) fails Refusal,
+) -> Bool {
   (value, given) = @invent(edit tally)
   var letting_go = List<HostValue>()
   while @rng.chance(0.3) { letting_go.push(@stop_keeping() else break) }
+  inspect(@run, given, letting_go)
   @plain.answer(value)
   @forget_unreachable()
   tally.answers += 1
@@ -212,22 +222,26 @@ fn Host.forget_unreachable(edit self) {
   @opened.retain(value => reached.has(value))
 }
 
-fn compare(seed: u64, edit tally: Tally) {
+// `inspect` is shown each answer, and what's let go with it, before the run is.
+pub fn compare(seed: u64, edit tally: Tally, inspect: fn(Run, Given, [HostValue]) fails Refusal) {
   var host = Host.start(seed) else return
-  if host.advance(edit tally, (edit _) => {}) { host.play(edit tally, 60) }
+  if host.advance(edit tally, (edit _) => {}) { host.play(edit tally, 60, inspect) }
 }
 
 test "a random host sees what it would on the model, and can use just what it hasn't let go" (
   seed: u64,
 ) {
   var tally = Tally {}
-  compare(seed, edit tally)
+  compare(seed, edit tally, (_, _, _) => {})
 }
 
 test "so do some fixed ones, which give back continuations and end in both ways" {
   set_time_limit(120s)
   var tally = Tally {}
-  for seed in u64(0)..600 { compare(seed, edit tally) }
+  for seed in u64(0)..600 {
+    compare(seed, edit tally, (_, _, _) => {})
+  }
+
   expect tally.answers > 3000 and tally.stale > 3000 and tally.continuations > 200
   expect tally.results > 300 and tally.faults > 50
 }
