@@ -1,54 +1,48 @@
 // Finds out how many pairs a release would free, and changes nothing.
 //
-// This goes only where freeing would, so it takes no longer for whatever else the run holds.
+// It counts holders down as freeing would, but frees nothing, and then counts them back up. So it
+// takes no longer for whatever else the run holds. A table of counts on the side would double the
+// time of an answer whose arguments share many of their parts.
 
 part of memory
 
-// `lost` is how many holders each value has lost so far, less those that it has gained. `unheld`
-// has those that have lost them all, and have yet to give up their own parts.
-pub type Forecast { lost: Map<Word, Int> = Map(), unheld: List<Word> = [] }
+// Whether retaining some values, and then releasing others, would free at least `wanted` pairs.
+pub fn Memory.would_free(
+  edit self,
+  wanted: Int,
+  retained: [Word],
+  take released: List<Word>,
+) -> Bool {
+  @add_holders(retained, 1)
+  var done: Size = 0, freed = 0
+  while freed < wanted and done < released.size {
+    value = released[done]
+    done += 1
+    if word.is_number(value) or not @lose_holder(value) { continue }
+    freed += Int(Kind.pair.includes(value))
+    @each_part(value, part => if not word.is_number(part) { released.push(part) })
+  }
 
-pub fn Forecast.new() -> Forecast { Forecast {} }
-
-// Supposes that a value gains a holder. This has to come before any `release`.
-pub inline fn Forecast.retain(edit self, value: Word) {
-  if not word.is_number(value) { @lost.get_or_insert(value, 0) -= 1 }
+  @add_holders(released[..done], 1)
+  @add_holders(retained, -1)
+  freed >= wanted
 }
 
-// Supposes that a value loses a holder.
-pub inline fn Forecast.release(edit self, memory: Memory, value: Word) {
-  if not word.is_number(value) and @lose_holder(value, memory.holders_of(value)) {
-    @unheld.push(value)
+fn Memory.add_holders(edit self, values: [Word], change: Int) {
+  for value in values {
+    if not word.is_number(value) { @holders_of(value) += change }
   }
 }
 
-// Whether at least `wanted` pairs would be freed. The memory is `edit` only because the walks that
-// this shares with freeing need that.
-pub fn Forecast.frees(take self, edit memory: Memory, wanted: Int) -> Bool {
-  var freed = 0
-  while freed < wanted {
-    value = @unheld.pop() else return false
-    index = word.index_in(value)
-    if Kind.pair.includes(value) {
-      Pair { first, second, .. } = memory.pairs.cells[index]
-      freed += 1
-      @release(memory, first)
-      @release(memory, second)
-    } else {
-      memory.each_segment(u32(index), (edit walked, point) => {
-        walked.each_paused(u32(index), point, (edit holder, held) => @release(holder, held))
-      })
-    }
+// Visits what a pair or a continuation holds.
+inline fn Memory.each_part(edit self, value: Word, visit: fn(Word)) {
+  index = word.index_in(value)
+  if Kind.pair.includes(value) {
+    visit(@pairs.cells[index].first)
+    visit(@pairs.cells[index].second)
+  } else {
+    @each_segment(u32(index), (edit memory, point) => {
+      memory.each_paused(u32(index), point, (edit _, held) => visit(held))
+    })
   }
-
-  true
-}
-
-// Returns whether that was the value's last holder.
-inline fn Forecast.lose_holder(edit self, value: Word, holders: Int) -> Bool {
-  // Most values have one holder, so they won't come up again and need no entry.
-  if holders == 1 { return not @lost.has(value) }
-  edit lost = @lost.get_or_insert(value, 0)
-  lost += 1
-  lost == holders
 }

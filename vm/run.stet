@@ -6,7 +6,7 @@ import ./builder { EffectId }
 import ./fault { Fault }
 import ./given { Given, Plan }
 import ./machine { Machine, Question, Stop }
-import ./memory { Forecast, Memory }
+import ./memory { Memory }
 import ./outcome { Outcome }
 import ./pairs
 import ./refusal { Refusal }
@@ -119,15 +119,10 @@ fn Waiting.let_go(edit self, kept: [Word]) {
 
 // Whether an answer would fit after `exchange`.
 fn Waiting.makes_room_for(edit self, plan: Plan, kept: [Word]) -> Bool {
-  var forecast = Forecast()
-  plan.each_value(value => forecast.retain(value))
-  for value in kept { forecast.release(@memory, value) }
-  for position in 0..@request.arguments.size {
-    forecast.release(@memory, @question.argument_at(@memory, position))
-  }
-
-  lacking = plan.pair_count() - @memory.room_for_pairs()
-  forecast.frees(edit @memory, lacking)
+  var retained = List<Word>()
+  plan.each_value(value => if not word.is_number(value) { retained.push(value) })
+  arguments = List.filled_by(@request.arguments.size, at => @question.argument_at(@memory, at))
+  @memory.would_free(plan.pair_count() - @memory.room_for_pairs(), retained, arguments + kept)
 }
 
 // Gives up the arguments and some kept values, in exchange for what an answer is made of.
