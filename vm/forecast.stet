@@ -13,9 +13,14 @@ pub fn Memory.would_free(
   retained: [Word],
   take released: List<Word>,
 ) -> Bool {
+  claim identical(self, old self)
+
   @add_holders(retained, 1)
+  spec before = self
   var done: Size = 0, freed = 0
   while freed < wanted and done < released.size {
+    invariant done <= released.size and @has_added(before, released[..done], -1)
+
     value = released[done]
     done += 1
     if word.is_number(value) or not @lose_holder(value) { continue }
@@ -28,8 +33,29 @@ pub fn Memory.would_free(
   freed >= wanted
 }
 
+// Whether the pairs and segments are as they were, but for `change` more holders each time that one
+// is listed.
+spec fn Memory.has_added(self, before: Memory, values: [Word], change: Int) -> Bool {
+  @pairs.cells.size == before.pairs.cells.size
+    and @stack.segments.size == before.stack.segments.size
+    and (every index, was in before.pairs.cells {
+      now = @pairs.cells[index]
+      now == Pair { ..was, holders: now.holders }
+        and now.holders == was.holders + change * values.count(value => value == 4 * index + 1)
+    })
+    and every id, was in before.stack.segments {
+      now = @stack.segments[id]
+      now == Segment { ..was, state: now.state }
+        and now.state == was.state + change * values.count(value => value == 4 * id + 3)
+    }
+}
+
 fn Memory.add_holders(edit self, values: [Word], change: Int) {
-  for value in values {
+  claim @has_added(old self, values, change)
+
+  for at, value in values {
+    invariant @has_added(old self, values[..at], change)
+
     if not word.is_number(value) { @holders_of(value) += change }
   }
 }

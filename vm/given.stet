@@ -24,6 +24,9 @@ type Piece = value(Word) | pair
 
 // This doesn't recurse, since a list nests as deeply as it's long.
 pub fn Plan.new(given: Given, access: Access) -> Plan fails Refusal {
+  claim never fails :too_large
+  claim if succeeds and given is not :pair(_, _) { result.pair_count() == 0 }
+
   var pieces = List<Piece>(), later = List<read Given>(), next: read Given = given
   loop {
     value = match next {
@@ -64,6 +67,13 @@ pub fn Plan.retain(self, edit memory: Memory) { @each_value(value => memory.reta
 // Makes the new pairs out of what `retain` has held, and returns the whole value. `made` is told
 // of each pair, after any that are inside it.
 pub fn Plan.build(self, edit memory: Memory, made: fn(Word)) -> Word fails Fault {
+  // `fits` says just when the pairs can be built without passing `max_bytes`.
+  claim if @fits(old memory) { succeeds }
+  claim if succeeds and (old memory).is_within_limit() {
+    @fits(old memory) and memory.is_within_limit()
+  }
+
+  if @pair_count() == 0 { return @last }
   memory.reserve_pairs(@pair_count())
   var top = @last, below = List<Word>()
   for piece in reverse @pieces {

@@ -9,7 +9,7 @@ import ./links { Link }
 import ./pairs { Pair, Pairs }
 import ./routes { Routes, no_memo }
 import ./sizes { SizeClass }
-import ./stack { Point, SegmentId, Stack, outermost }
+import ./stack { Point, Segment, SegmentId, Stack, outermost }
 import ./word { Kind, Word }
 
 const pair_bytes = 24
@@ -48,6 +48,8 @@ pub fn Memory.new(
 pub fn Memory.bytes(self) -> Int {
   @stack.bytes() + pair_bytes * @pairs.cells.size + @routes.bytes()
 }
+
+pub spec fn Memory.is_within_limit(self) -> Bool { @bytes() <= @max_bytes }
 
 // How many more pairs a run can have without passing `max_bytes`, if it hasn't already.
 pub fn Memory.room_for_pairs(self) -> Int {
@@ -196,6 +198,11 @@ pub fn Memory.grow_pairs(edit self) fails Fault {
 
 // Makes sure that `count` cells are vacant.
 pub inline fn Memory.reserve_pairs(edit self, count: Size) fails Fault {
+  claim if count <= (old self).room_for_pairs() { succeeds }
+  claim if succeeds and (old self).is_within_limit() {
+    count <= (old self).room_for_pairs() and @is_within_limit()
+  }
+
   while @pairs.vacant_count() < count { @grow_pairs() }
 }
 

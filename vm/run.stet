@@ -69,6 +69,8 @@ pub fn Run.numbers(self, list: HostValue) -> List<Int>? fails Refusal {
 // Makes the host a holder of a value, so that it and its parts can be used at later requests.
 pub fn Run.keep(edit self, value: Given) -> ignorable HostValue fails Refusal {
   claim if fails { identical(self, old self) }
+  claim if fails :too_large { value is :pair(_, _) and Plan.new returned _ }
+  claim if old @state is :waiting(_) { @state is :waiting(_) }
 
   :waiting(waiting) = edit @state else fail :run_ended
   plan = Plan(value, waiting.access)
@@ -91,6 +93,11 @@ pub fn Run.answer(edit self, answer: Given, letting_go: [HostValue] = []) fails 
   claim if fails { identical(self, old self) }
   claim if old @state is not :waiting(_) { fails :run_ended }
 
+  // Any other mistake is reported first.
+  claim if fails :too_large {
+    answer is :pair(_, _) and Plan.new returned _ and Access.kept_words returned _
+  }
+
   :waiting(before) = edit @state else fail :run_ended
   plan = Plan(answer, before.access)
   kept = before.access.kept_words(letting_go)
@@ -101,6 +108,8 @@ pub fn Run.answer(edit self, answer: Given, letting_go: [HostValue] = []) fails 
 }
 
 fn Waiting.keep(edit self, plan: Plan) -> HostValue {
+  claim if plan.fits(old @memory) { succeeds }
+
   var made = List<Word>()
   plan.retain(edit @memory)
   kept = @access.keep(plan.build(edit @memory, pair => made.push(pair)))
