@@ -196,9 +196,48 @@ fn check_deep_reads() {
   )
 }
 
+// Returns the nanoseconds for each of some answers that are a new list.
+fn time_answers(edit run: Run, items: [Int], count: Size) -> F64 {
+  start = Clock.monotonic()
+  for _ in 0..count { run.answer(Given.list(items)) }
+  (Clock.monotonic() - start).float_seconds() * 1e9 / F64(count)
+}
+
+// Main holds its parameter, and prints each answer until one is a number.
+fn check_full_run() {
+  var builder = Builder()
+  print = builder.effect("print", 1)
+  main = builder.function("main", 1, (edit f) => {
+    list = f.perform(print, [number(0)])
+    f.repeat_while(:is_pair(list), (edit step) => step.set(list, step.perform(print, [list])))
+    f.return_with(f.split(f.parameter(0)).0)
+  })
+
+  (program, million, hundred) = (Program(builder), List.filled(1_000_000, 1), List.filled(100, 1))
+  var full = program.start(main, [Given.list(million)], [print], max_bytes: 24_003_000)
+  var roomy = program.start(main, [Given.list(million)], [print])
+  var tight = F64.infinity(), loose = F64.infinity()
+  for _ in 0..200 {
+    tight = min(tight, time_answers(edit full, hundred, 200))
+    loose = min(loose, time_answers(edit roomy, hundred, 200))
+  }
+
+  check(
+    tight <= 2.0 * loose,
+    "an answer that needs its argument's room costs little more ({(tight / loose).to_fixed(2)}x)",
+  )
+
+  full.answer(Given.list(million)) catch :too_large {
+    return check(full.numbers(argument(full)) == hundred, "a second million is refused")
+  }
+
+  fail Failed { what: "two million pairs fit in the room for one" }
+}
+
 fn main() {
   check_many_runs()
   check_long_list()
   check_churn()
   check_deep_reads()
+  check_full_run()
 }
