@@ -39,9 +39,8 @@ None.
 22. My host's new pairs never end a run that's waiting. An answer or a kept value is refused with
     `too_large` just when its new pairs would take the run past `max_bytes`, and it has no other
     mistake. A value with no new pairs is never too large.
-23. An answer may use the room of every pair that answering frees, whether an argument, a value that's
-    let go with it or a continuation in one of those held the pair. Finding out whether it fits
-    takes no longer for whatever else the run holds.
+23. An answer may use the room of every pair that answering frees, even one that paused work held.
+    The time to find out whether it fits doesn't depend on what else the run holds.
 
 ## Other rules
 - Overflow, division by zero, a value of the wrong kind and an unhandled request each stop the whole

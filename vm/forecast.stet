@@ -1,7 +1,7 @@
 // Finds out how many pairs a release would free, and changes nothing.
 //
-// It counts holders down as freeing would, but frees nothing, and then counts them back up. So it
-// takes no longer for whatever else the run holds. A table of counts on the side would double the
+// It counts holders down as freeing would, but frees nothing, and then counts them back up. So its
+// time doesn't depend on what else the run holds. A table of counts on the side would double the
 // time of an answer whose arguments share many of their parts.
 
 part of memory
