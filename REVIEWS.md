@@ -58,3 +58,74 @@ README.md or NOTES.md names each of these, but each could hurt a user.
 5. **A program that loops for ever never gives control back,** from `answer` either, whatever its
    `max_bytes`. Should a host be able to limit its steps?
 6. **Many early exits** take 503 MB to compile for 4,000 items, and four times that for each doubling.
+
+## 2027-01-08, a second review, at 1e06a31
+Three more bugs, of which the first is serious and the others are small. The code hasn't changed
+since the review above. No well-formed program got a wrong result or leaked.
+
+I read the compiler and the machine, and tried these from callers that aren't committed:
+- 207,000 programs from a new generator, against the model, for results and leaks. They had up to 262
+  parameters, arguments and locals in real use, blocks in shuffled order, and loops with two ways in.
+  Each also ran with `max_bytes` at its `peak_bytes`, and at three lower limits. For 10,000 of them I
+  compared the number of copies too. All agreed.
+- How much a copy takes with it, which the model doesn't measure.
+- The limits of inlining, building on after a failure, and ids from another builder or outcome.
+- Compiling state machines, dispatch loops and 80,000 handlers, and the host's memory at `max_bytes`.
+
+### Bug 3: work that's resumed once is copied 100,000 times, so 21 ms becomes 139 s
+**Input.** A clause picks its answer by a search, for a request that comes from deep in a recursion.
+Neither effect has arguments, and both states are 0. In outline, with n = 100,000:
+```
+down(d):           if d == 0 return perform pick; return down(d - 1) + d
+picker on pick:    x = perform choose; if x != n return 0; return resume(k, x)
+search on choose:  return the sum of resume(k, i) for each i below n, in a loop, plus resume(k, n)
+inner():           return handle picker around down(1,000,000)
+start():           return handle search around inner()
+```
+**Right answer.** 500,000,600,000, in milliseconds. `picker` resumes `down`'s frames just once, on the
+last choice, when nothing else holds them. SPEC.md opens by saying that segments are copied "only when
+they're resumed again". If `picker` ends with `return resume(k, x) + 0`, the run takes 21 ms, and
+`segments_copied` is 100,000, which is one for each rejected choice.
+
+**What it did.** It gave that result after 139 s, and `segments_copied` was 53,100,000. So every
+rejected choice copied all of `down`'s frames, and dropped them unused. With `down(100,000)` it took
+10 s, against 7 ms. `continuations_copied` is 100,000 either way.
+
+It costs memory too. Take `down(100,000)` and n = 1,000, have `picker` pause just after `choose`, and
+have `search` keep each paused branch in a list. `peak_bytes` is 1,740,921,752, though `down` is never
+resumed at all. With the `+ 0` it's 2,098,488.
+
+### Bug 4: a local of a function that failed is accepted in the next one, and reads another value
+**Input.** In `builder.function("a", 0, …)`, save `stale = f.variable(number(111))` in a variable of the
+host's, and then fail with the host's own error. Catch that. On the same builder, add function `b`,
+which does `_ = f.variable(number(222))` and `f.return_with(stale)`. Run `b`.
+
+**Right answer.** `b` is refused with `foreign_name`, as it is when `a` succeeds. NOTES.md's rule 7 says
+that a malformed function is reported, and its exception is only for another builder's ids.
+
+**What it did.** `b` was accepted, and returned 222.
+
+### Bug 5: a clause that resumes through a small helper can capture on every request
+**Input.** `mix(x)` adds 1 to x 25 times, and `reply(k, x)` returns `resume(k, x, x)`. A clause sets x to
+its state, which is 0. If x is below 0, it does `x = mix(x)` seven times in a row. It then returns
+`reply(k, x)`. Request its effect 10 million times.
+
+**Right answer.** `continuations_captured` is 0. README.md says, with no exception, that functions of up
+to 32 instructions are inlined, "so a clause that resumes through a small helper still answers in place".
+
+**What it did.** It captured 10,000,000 times, although the calls of `mix` never ran. With six of them
+it captured nothing, and took about half as long.
+
+### For the owner to decide
+README.md or NOTES.md names each of these too.
+1. **Kept lists take the host to over three times `max_bytes`.** With a limit of 100 MB, keeping lists of
+   1,000 numbers until `too_large` took the host to 329 MB. A program that fills the same limit with its
+   own pairs takes 99 MB. Should the record of the host's values count?
+2. **A row of states that can each go back one compiles like a deep nest of loops.** State i adds a pair
+   to its own variable, which starts as 0, makes a request, and by the answer goes back a state or on.
+   1,000 states take 166 MB to compile, 2,000 take 812 MB, and 4,000 take 3.8 GB and 18 s. A user might
+   not know that for the "very deeply nested loops" that README.md warns of.
+3. **Routes can take quadratic memory.** Nest 8,000 handlers that each take their own effect, and
+   request each effect just once from inside them all. `peak_bytes` is 134 MB, and 34 MB for 4,000.
+4. **Another builder's function id runs the wrong function, with no error,** and another outcome's pair
+   id can make `split` panic. I saw both with two programs of one function each.
