@@ -1,20 +1,7 @@
 // Clauses that answer and resume, and so run in place.
 
 import effects { Builder, EffectId, Fault, FunctionId, Program, number }
-import ./helpers { asker, counter, holds_nothing, repeater, run_under, wrap }
-
-// Adds a function that adds up the answers to `times` requests.
-fn summer(edit builder: Builder, effect: EffectId, times: Int) -> FunctionId {
-  builder.function("summer", 0, (edit f) => {
-    (asked, sum) = (f.variable(number(0)), f.variable(number(0)))
-    f.repeat_while(:less(asked, number(times)), (edit step) => {
-      step.set(sum, step.add(sum, step.perform(effect, [])))
-      step.set(asked, step.add(asked, number(1)))
-    })
-
-    f.return_with(sum)
-  })
-}
+import ./helpers { asker, counter, holds_nothing, repeater, run_under, summer, wrap }
 
 test "a handler that simply answers captures nothing" {
   var builder = Builder()

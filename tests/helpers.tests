@@ -1,6 +1,6 @@
 import effects {
-  Body, BuildError, Builder, EffectId, FunctionId, HandlerId, HostValue, Outcome, Program, Run,
-  number,
+  Body, BuildError, Builder, EffectId, FunctionId, HandlerId, HostValue, Operand, Outcome, Program,
+  Run, number,
 }
 
 // Adds a function called main, and runs it.
@@ -79,6 +79,28 @@ pub fn counter(edit builder: Builder, effect: EffectId) -> HandlerId {
 
 pub fn asker(edit builder: Builder, effect: EffectId) -> FunctionId {
   builder.function("asker", 0, (edit f) => f.return_with(f.perform(effect, [])))
+}
+
+// Adds a function that adds up the answers to `times` requests.
+pub fn summer(edit builder: Builder, effect: EffectId, times: Int) -> FunctionId {
+  builder.function("summer", 0, (edit f) => {
+    (asked, sum) = (f.variable(number(0)), f.variable(number(0)))
+    f.repeat_while(:less(asked, number(times)), (edit step) => {
+      step.set(sum, step.add(sum, step.perform(effect, [])))
+      step.set(asked, step.add(asked, number(1)))
+    })
+
+    f.return_with(sum)
+  })
+}
+
+// Writes a loop that uses up a list.
+pub fn drain(edit f: Body, list: Operand, visit: fn(edit Body, Operand) fails BuildError) {
+  f.repeat_while(:is_pair(list), (edit step) => {
+    (item, rest) = step.split(list)
+    step.set(list, rest)
+    visit(edit step, item)
+  })
 }
 
 // Makes a function's frame larger, by needing `count` more locals at once.

@@ -4,7 +4,7 @@ import effects {
   Body, BuildError, Builder, EffectId, FunctionId, HandlerId, Operand, Outcome, Program, number,
 }
 import random { Rng }
-import ./helpers { add_down, asker, holds_nothing, keep_from_inlining, widen_frame, wrap }
+import ./helpers { add_down, asker, drain, holds_nothing, keep_from_inlining, widen_frame, wrap }
 
 // `keeper` returns the continuation of a `pause`.
 data Parts { pause: EffectId, keeper: HandlerId, down: FunctionId }
@@ -28,15 +28,6 @@ fn list_of(
   })
 
   list
-}
-
-// Writes a loop that uses up a list.
-fn drain(edit f: Body, list: Operand, visit: fn(edit Body, Operand) fails BuildError) {
-  f.repeat_while(:is_pair(list), (edit step) => {
-    (item, rest) = step.split(list)
-    step.set(list, rest)
-    visit(edit step, item)
-  })
 }
 
 // Resumes each continuation in a list with 0, and returns the sum of the results.

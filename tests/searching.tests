@@ -1,0 +1,113 @@
+// Clauses that may answer, and whose own requests are captured and resumed many times.
+
+import effects { Body, Builder, EffectId, FunctionId, HandlerId, Operand, Outcome, Program, number }
+import ./helpers { drain, holds_nothing, run_under, summer, wrap }
+
+// `search` resumes a request for `choose` with each number from 0 to n, and adds up the results. If
+// it's keeping branches, it first lets each one run as far as a `pause`.
+data Search { choose: EffectId, pause: EffectId, handler: HandlerId }
+
+fn add_search(edit builder: Builder, n: Int, keeps_branches: Bool) -> Search {
+  (choose, pause) = (builder.effect("choose", 0), builder.effect("pause", 0))
+  handler = builder.handler("search")
+  builder.on(handler, pause, (edit f, request) => f.return_with(request.continuation))
+  builder.on(handler, choose, (edit f, request) => {
+    (i, found) = (f.variable(number(0)), f.variable(number(0)))
+    f.repeat_while(:less(i, number(n)), (edit step) => {
+      gather(edit step, found, step.resume(request.continuation, i, number(0)), keeps_branches)
+      step.set(i, step.add(i, number(1)))
+    })
+
+    gather(edit f, found, f.resume(request.continuation, number(n), number(0)), keeps_branches)
+    f.return_with(if keeps_branches { finish_oldest_first(edit f, found) } else { found })
+  })
+
+  Search { choose, pause, handler }
+}
+
+fn gather(edit f: Body, found: Operand, next: Operand, is_list: Bool) {
+  f.set(found, if is_list { f.pair(next, found) } else { f.add(found, next) })
+}
+
+fn finish_oldest_first(edit f: Body, newest_first: Operand) -> Operand {
+  (branches, sum) = (f.variable(number(0)), f.variable(number(0)))
+  drain(edit f, newest_first, (edit step, branch) => gather(edit step, branches, branch, true))
+  drain(edit f, branches, (edit step, branch) => {
+    gather(edit step, sum, step.resume(branch, number(0), number(0)), false)
+  })
+
+  sum
+}
+
+// Adds a function that requests an effect from `depth` calls down, each of which adds its own
+// depth.
+fn add_descent(edit builder: Builder, effect: EffectId, depth: Int) -> FunctionId {
+  down = builder.declare("down", 1)
+  builder.define(down, (edit f) => {
+    d = f.parameter(0)
+    f.when(:equal(d, number(0)), (edit then) => then.return_with(then.perform(effect, [])))
+    f.return_with(f.add(f.call(down, [f.subtract(d, number(1))]), d))
+  })
+
+  builder.function("descent", 0, (edit f) => f.return_with(f.call(down, [number(depth)])))
+}
+
+// `picker` rejects the choices below `least`, and asks for one from `choice_depth` calls down.
+data Picking { n: Int, depth: Int, least: Int, choice_depth: Int = 0, keeps_branches: Bool = false }
+
+fn Picking.run(self, max_bytes: Int = Int.max_value()) -> Outcome {
+  var builder = Builder()
+  search = add_search(edit builder, @n, @keeps_branches)
+  (pick, picker) = (builder.effect("pick", 0), builder.handler("picker"))
+  chooser = add_descent(edit builder, search.choose, @choice_depth)
+  builder.on(picker, pick, (edit f, request) => {
+    x = if @choice_depth == 0 {
+      f.perform(search.choose, [])
+    } else {
+      f.subtract(f.call(chooser, []), number(@choice_depth * (@choice_depth + 1) / 2))
+    }
+
+    if @keeps_branches { f.perform(search.pause, []) }
+    f.when(:less(x, number(@least)), (edit then) => then.return_with(number(0)))
+    f.return_with(f.resume(request.continuation, x, number(0)))
+  })
+
+  inner = wrap(edit builder, picker, 0, add_descent(edit builder, pick, @depth))
+  start = wrap(edit builder, search.handler, 0, inner)
+  Program(builder).run(start, [], max_bytes)
+}
+
+test "a choice that's rejected doesn't copy the work that asked for it" {
+  n = 100_000
+  outcome = Picking { n, depth: 100_000, least: n, choice_depth: each(0, 3) }.run()
+  expect outcome.number() == 5_000_150_000 and holds_nothing(outcome)
+  expect outcome.statistics.segments_copied <= 300_000
+}
+
+test "nor does a branch that's kept" {
+  outcome = Picking { n: 1000, depth: 100_000, least: 1000, keeps_branches: true }.run(5_000_000)
+  expect outcome.number() == 5_000_051_000 and holds_nothing(outcome)
+}
+
+test "each choice that's accepted resumes the work as it was" {
+  outcome = Picking { n: 3, depth: 1000, least: 0 }.run()
+  expect outcome.number() == 2_002_006 and holds_nothing(outcome)
+}
+
+test "a clause whose own requests are simply answered captures nothing" {
+  var builder = Builder()
+  (choose, pick) = (builder.effect("choose", 0), builder.effect("pick", 0))
+  (search, picker) = (builder.handler("search"), builder.handler("picker"))
+  builder.on(search, choose, (edit f, request) => {
+    f.return_with(f.resume(request.continuation, number(1), number(0)))
+  })
+
+  builder.on(picker, pick, (edit f, request) => {
+    x = f.add(f.perform(choose, []), number(1))
+    f.return_with(f.resume(request.continuation, x, number(0)))
+  })
+
+  inner = wrap(edit builder, picker, 0, summer(edit builder, pick, 10_000_000))
+  outcome = run_under(builder, search, inner)
+  expect outcome.number() == 20_000_000 and outcome.statistics.continuations_captured == 0
+}
