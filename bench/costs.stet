@@ -30,6 +30,8 @@ fn main() {
   check_under_twice(pair, call, "so does reading a state that's a pair")
   check_under_twice(deep, shallow, "capturing 100,000 frames costs about as much as capturing one")
 
-  [moved, moved_deep] = workloads.best_times([:move_once, :move_deep], 500_000, 15) else never
+  moves = [Workload.move_once, :move_deep, :move_clause, :move_clause_deep]
+  [moved, moved_deep, clause, clause_deep] = workloads.best_times(moves, 500_000, 15) else never
   check_under_twice(moved_deep, moved, "so does resuming a million under other handlers")
+  check_under_twice(clause_deep, clause, "resuming a clause costs nothing for its requester's work")
 }

@@ -16,6 +16,8 @@ pub table Workload | title: Str {
   resume_deep      | "the same, 100,000 calls deep"
   move_once        | "ask far out, pause, and resume under four new handlers"
   move_deep        | "the same, a million calls deep"
+  move_clause      | "the same, by a clause that will answer"
+  move_clause_deep | "the same, for a request from under 1,000 handlers"
   resume_copy      | "resume a copy"
   early_exit       | "handle, request and abandon"
   recursion        | "call and return, all nested"
@@ -41,8 +43,10 @@ pub fn Workload.compile(self) -> Compiled {
     :pair_state => kit.reading_pair()
     :resume_once => kit.pulling(kit.requesting())
     :resume_deep => kit.pulling(kit.under_calls(100_000, kit.requesting()))
-    :move_once => kit.moving(0)
-    :move_deep => kit.moving(1_000_000)
+    :move_once => kit.moving((edit own, task) => own.under_calls(0, task))
+    :move_deep => kit.moving((edit own, task) => own.under_calls(1_000_000, task))
+    :move_clause => kit.moving((edit own, task) => own.in_clause(0, task))
+    :move_clause_deep => kit.moving((edit own, task) => own.in_clause(1000, task))
     :resume_copy => kit.replaying()
     :early_exit => kit.exiting()
     :recursion => kit.recursing()
@@ -188,7 +192,10 @@ fn Kit.pulling(edit self, body: FunctionId) -> FunctionId {
 }
 
 // The work learns a route each time that it runs, which is no good where it's next resumed.
-fn Kit.moving(edit self, depth: Int) -> FunctionId {
+fn Kit.moving(
+  edit self,
+  wrap: fn(edit Kit, FunctionId) -> FunctionId fails BuildError,
+) -> FunctionId {
   (step, pause, keeper) = (@step, @builder.effect("pause", 0), @builder.handler("keeper"))
   @builder.on(keeper, pause, (edit f, request) => f.return_with(request.continuation))
   task = @counting((edit f, count) => {
@@ -200,7 +207,7 @@ fn Kit.moving(edit self, depth: Int) -> FunctionId {
     f.return_with(f.resume(f.parameter(0), number(0), number(0)))
   })
 
-  (body, go_on) = (@under_calls(depth, task), @under_idle_handlers(4, resume))
+  (body, go_on) = (wrap(edit self, task), @under_idle_handlers(4, resume))
   move = @builder.function("move", 1, (edit f) => {
     paused = f.handle(keeper, number(0), body, [f.parameter(0)])
     f.repeat_while(:is_continuation(paused), (edit each_time) => {
@@ -288,4 +295,16 @@ fn Kit.under_calls(edit self, depth: Int, body: FunctionId) -> FunctionId {
   @builder.function("bury", 1, (edit f) => {
     f.return_with(f.call(descend, [number(depth), f.parameter(0)]))
   })
+}
+
+// Calls `body` from a clause, which answers a request from under some idle handlers with the
+// result.
+fn Kit.in_clause(edit self, idle_count: Int, body: FunctionId) -> FunctionId {
+  (work, worker) = (@builder.effect("work", 1), @builder.handler("worker"))
+  @builder.on(worker, work, (edit f, request) => {
+    f.return_with(f.resume(request.continuation, f.call(body, request.arguments), request.state))
+  })
+
+  ask = @builder.function("ask", 1, (edit f) => f.return_with(f.perform(work, [f.parameter(0)])))
+  @under(worker, @under_idle_handlers(idle_count, ask))
 }

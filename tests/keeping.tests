@@ -3,8 +3,9 @@
 import effects {
   Body, BuildError, Builder, EffectId, FunctionId, HandlerId, Operand, Outcome, Program, number,
 }
-import random { Rng }
-import ./helpers { add_down, asker, drain, holds_nothing, keep_from_inlining, widen_frame, wrap }
+import random
+import ./helpers { add_down, asker, drain, holds_nothing, wrap }
+import ./layers { Layer, add_layers, draw_layer }
 
 // `keeper` returns the continuation of a `pause`.
 data Parts { pause: EffectId, keeper: HandlerId, down: FunctionId }
@@ -102,10 +103,6 @@ test "a small copy can still go deep" {
   expect keep_copies(30, 1000, 80_000_000).number() == 5_100_050_000
 }
 
-// Something that a task does on its way to a pause. A call and a tail call are made by a frame with
-// that many more locals.
-type Layer = recursion(u8) | call(u8) | tail_call(u8) | pair | handler | clause
-
 // A task pauses once by way of `first`, and then by way of `later` until it's answered with 0. It
 // does all that inside `outer`. Before it starts, a recursion and some other tasks have finished.
 data Keeping {
@@ -122,55 +119,6 @@ const kept_count = 300
 
 // The answer that makes a task pause again. It's more than the layers add to an answer.
 const again = 1_000_000
-
-// Adds a function that reaches `inner` by way of a layer.
-fn Layer.around(self, edit builder: Builder, inner: FunctionId) -> FunctionId {
-  match self {
-    :recursion(depth) => {
-      descend = builder.declare("descend", 1)
-      builder.define(descend, (edit f) => {
-        keep_from_inlining(edit f)
-        n = f.parameter(0)
-        f.when(:equal(n, number(0)), (edit then) => then.return_with(then.call(inner, [])))
-        f.return_with(f.add(f.call(descend, [f.subtract(n, number(1))]), n))
-      })
-
-      builder.function("start", 0, (edit f) => f.return_with(f.call(descend, [number(depth)])))
-    }
-    :call(count) => builder.function("call", 0, (edit f) => {
-      locals = List.filled_by(count, n => f.variable(number(n)))
-      var sum = f.call(inner, [])
-      for local in locals { sum = f.add(sum, local) }
-      f.return_with(sum)
-    })
-    :tail_call(count) => builder.function("tail_call", 0, (edit f) => {
-      widen_frame(edit f, count)
-      f.return_with(f.call(inner, []))
-    })
-    :pair => builder.function("pair", 0, (edit f) => {
-      held = f.pair(number(7), number(0))
-      f.return_with(f.add(f.call(inner, []), f.split(held).0))
-    })
-    :handler => wrap(edit builder, builder.handler("idle"), 0, inner)
-    :clause => {
-      (ask, answerer) = (builder.effect("ask", 0), builder.handler("answerer"))
-      builder.on(answerer, ask, (edit f, request) => {
-        f.return_with(f.resume(request.continuation, f.call(inner, []), request.state))
-      })
-
-      wrap(edit builder, answerer, 0, asker(edit builder, ask))
-    }
-  }
-}
-
-fn add_layers(edit builder: Builder, layers: [Layer?], inner: FunctionId) -> FunctionId {
-  var function = inner
-  for place in reverse layers {
-    if place is some(layer) { function = layer.around(edit builder, function) }
-  }
-
-  function
-}
 
 fn Keeping.add_task(self, edit builder: Builder, pause: EffectId) -> FunctionId {
   pauser = asker(edit builder, pause)
@@ -226,12 +174,6 @@ test "kept copies take about as much memory as new tasks, wherever they're pause
   keeping: Keeping,
 ) {
   keeping.expect_small_copies()
-}
-
-fn draw_layer(edit rng: Rng) -> Layer? {
-  size = u8(rng.below(if rng.chance(0.5) { 40 } else { 256 }))
-  layers: List<Layer> = [:recursion(size), :call(size), :tail_call(size), :pair, :handler, :clause]
-  if rng.chance(0.5) { layers[rng.below(layers.size)] } else { none }
 }
 
 test "so do those of some fixed tasks, which start after a short recursion" {

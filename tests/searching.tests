@@ -1,7 +1,9 @@
 // Clauses that may answer, and whose own requests are captured and resumed many times.
 
 import effects { Body, Builder, EffectId, FunctionId, HandlerId, Operand, Outcome, Program, number }
-import ./helpers { drain, holds_nothing, run_under, summer, wrap }
+import random
+import ./helpers { asker, drain, holds_nothing, run_under, summer, wrap }
+import ./layers { Layer, add_layers, draw_layer }
 
 // `search` resumes a request for `choose` with each number from 0 to n, and adds up the results. If
 // it's keeping branches, it first lets each one run as far as a `pause`.
@@ -110,4 +112,87 @@ test "a clause whose own requests are simply answered captures nothing" {
   inner = wrap(edit builder, picker, 0, summer(edit builder, pick, 10_000_000))
   outcome = run_under(builder, search, inner)
   expect outcome.number() == 20_000_000 and outcome.statistics.continuations_captured == 0
+}
+
+// A handler whose clause asks further out by way of some layers. Unless it `accepts_all`, it then
+// answers only the last choice. `outside` is what's between it and the handler that it asks.
+data Picker { way: [Layer?; 2], outside: Layer?, accepts_all: Bool }
+
+// Deep work asks the first picker, each picker asks the next, and the last asks a search.
+data Chain { work: [Layer?; 2], first: Picker, others: [Picker?; 2], keeps_branches: Bool }
+
+const last_choice = 40
+
+// A choice is counted in millions, which is more than the layers add to it.
+fn Chain.run(self, adds_zero: Bool) -> Outcome {
+  var builder = Builder()
+  search = add_search(edit builder, last_choice, @keeps_branches)
+  choose = builder.function("choose", 0, (edit f) => {
+    x = f.perform(search.choose, [])
+    if @keeps_branches { f.perform(search.pause, []) }
+    f.return_with(f.multiply(x, number(1_000_000)))
+  })
+
+  var effect = builder.effect("pick", 0)
+  var body = add_layers(edit builder, @work, add_descent(edit builder, effect, 5000))
+  pickers = [@first] + @others.filter_map(other => other)
+  for index, picker in pickers {
+    (handler, next) = (builder.handler("picker"), builder.effect("pick", 0))
+    is_last = index == pickers.size - 1
+    ask = add_layers(
+      edit builder,
+      picker.way,
+      if is_last { choose } else { asker(edit builder, next) },
+    )
+
+    builder.on(handler, effect, (edit f, request) => {
+      x = f.call(ask, [])
+      if not picker.accepts_all {
+        f.when(:less(x, number(last_choice * 1_000_000)), (edit then) => then.return_with(x))
+      }
+
+      sum = f.resume(request.continuation, x, request.state)
+      f.return_with(if adds_zero { f.add(sum, number(0)) } else { sum })
+    })
+
+    body = add_layers(edit builder, [picker.outside], wrap(edit builder, handler, 0, body))
+    effect = next
+  }
+
+  run_under(builder, search.handler, body)
+}
+
+fn Chain.expect_no_dearer(self) {
+  (at_once, plain) = (@run(false), @run(true))
+  expect at_once.number() == plain.number() and holds_nothing(at_once)
+  expect at_once.statistics.segments_copied <= plain.statistics.segments_copied + 100
+  expect at_once.statistics.peak_bytes <= 2 * plain.statistics.peak_bytes
+}
+
+test "returning a resumption's result at once copies no more than adding 0 to it" (chain: Chain) {
+  chain.expect_no_dearer()
+}
+
+fn draw_picker(edit rng: random.Rng) -> Picker {
+  Picker {
+    way: [draw_layer(edit rng), draw_layer(edit rng)],
+    outside: draw_layer(edit rng),
+    accepts_all: rng.chance(0.3),
+  }
+}
+
+test "nor does it in some fixed programs" {
+  set_time_limit(120s)
+  var rng = random.new(1)
+  for _ in 0..200 {
+    Chain {
+      work: [draw_layer(edit rng), draw_layer(edit rng)],
+      first: draw_picker(edit rng),
+      others: [
+        if rng.chance(0.5) { draw_picker(edit rng) } else { none },
+        if rng.chance(0.5) { draw_picker(edit rng) } else { none },
+      ],
+      keeps_branches: rng.chance(0.5),
+    }.expect_no_dearer()
+  }
 }
