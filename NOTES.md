@@ -41,6 +41,8 @@ None.
     mistake. A value with no new pairs is never too large.
 23. An answer may use the room of every pair that answering frees, even one that paused work held.
     The time to find out whether it fits doesn't depend on what else the run holds.
+24. My paused work is copied only for a branch that resumes it, so returning a resumption's result at
+    once never costs much more than adding 0 to it.
 
 ## Other rules
 - Overflow, division by zero, a value of the wrong kind and an unhandled request each stop the whole
@@ -66,7 +68,7 @@ None.
 - An answer has to fit even if the program never reads it.
 - A run's statistics count what the machine did with the compiled program. Inlining can save a
   capture or a segment, so they aren't a count of the instructions as written. Work that has been
-  moved to smaller segments may have more of them to copy.
+  moved to smaller segments may have more of them to copy. Detaching a clause counts as a capture.
 - The route to a handler or to the host is remembered if it's more than three handlers out, so only
   the first request pays for the search. Each handler on the way keeps room for up to 64 effects'
   routes. That doubles whenever they keep displacing each other, until every effect has its own.

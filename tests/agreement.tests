@@ -63,9 +63,9 @@ pub fn stop_for(cause: Cause) -> Stop? {
 
 // If the model stops at a fault, the machine has to as well, in the same function, and then this
 // fails with that stop.
-fn compare_script(script: Script, shaping: Shaping) -> Outcome {
+fn compare_script(script: Script, shaping: Shaping, fuel: Int = 3000) -> Outcome {
   var plain = Model(script)
-  wanted = plain.run(3000) catch stop {
+  wanted = plain.run(fuel) catch stop {
     if stop != :out_of_fuel {
       expect run_on_machine(script, shaping) fails Fault { name, cause }
         and stop_for(cause) == stop
@@ -138,6 +138,25 @@ test "so do two thousand fixed ones, which end in every way" {
   for fault in [Stop.wrong_kind, :overflow, :division_by_zero] {
     expect stops.count(stop => stop == fault) > 10
   }
+}
+
+// The model is slow to find out who holds so many continuations, so these have less fuel.
+test "so does a program whose clauses are paused and copied" (seed: u64) {
+  _ = compare_script(scripts.searching_script(seed), Shaping { seed }, 600) catch Stop(_) {}
+}
+
+test "so do three hundred fixed ones, many of which finish" {
+  set_time_limit(120s)
+  var finished = 0
+  for seed in u64(0)..300 {
+    _ = compare_script(scripts.searching_script(seed), Shaping { seed }, 600) catch Stop(_) {
+      continue
+    }
+
+    finished += 1
+  }
+
+  expect finished > 100
 }
 
 test "so do programs in which half of the frames are wide" {

@@ -162,10 +162,13 @@ fn Keeping.run(self, kept: Kept) -> Outcome {
 fn Keeping.expect_small_copies(self) {
   fresh = @run(:new_tasks)
   expect fresh.statistics.continuations_copied == 0
+
+  // The work that's waiting for a paused clause may be copied by itself, as each copy answers.
+  clauses = (@outer[..] + @first[..] + @later[..]).count(layer => layer == :clause)
   for (kept, count) in [(Kept.copies, kept_count), (:copies_of_copies, kept_count - 1)] {
     copied = @run(kept)
     expect copied.number() == fresh.number() and holds_nothing(copied)
-    expect copied.statistics.continuations_copied == count
+    expect count <= copied.statistics.continuations_copied <= count * (1 + clauses)
     expect copied.statistics.peak_bytes <= 2 * fresh.statistics.peak_bytes + 100_000
   }
 }

@@ -71,6 +71,38 @@ pub fn careless_script(seed: u64) -> Script {
   script
 }
 
+// A random script whose clauses each start with a request for one more effect. Only the last
+// handler takes that, and it resumes twice if its state is even.
+pub fn searching_script(seed: u64) -> Script {
+  var script = random_script(seed)
+  for edit handler in script.handlers[..handler_count] {
+    for clause in handler.clauses {
+      script.code[clause else continue].steps[0] = :perform(digest, argument_counts.size, [])
+    }
+
+    handler.clauses.push(none)
+  }
+
+  script.argument_counts.push(0)
+  script.handlers[handler_count].clauses.push(script.code.size)
+  script.code.push(Code {
+    parameter_count: 2,
+    steps: [
+      :compute(2, :remainder, :local(1), :number(2)),
+      :compute(1, :add, :local(1), :number(1)),
+      :jump_if(:not_equal, :local(2), :number(0), 7),
+      :resume(2, [:local(0), :number(1), :local(1)]),
+      :resume(3, [:local(0), :number(3000), :local(1)]),
+      :pair(0, :local(2), :local(3)),
+      :return_with(:local(0)),
+      :resume(0, [:local(0), :local(1), :local(1)]),
+      :return_with(:local(0)),
+    ],
+  })
+
+  script
+}
+
 // Takes the clauses for requests away from a script's last handler, so that those reach the host.
 pub fn leave_to_host(edit script: Script) {
   for edit clause in script.handlers[script.handlers.size - 1].clauses { clause = none }

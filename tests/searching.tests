@@ -165,11 +165,15 @@ fn Chain.run(self, adds_zero: Bool) -> Outcome {
 fn Chain.expect_no_dearer(self) {
   (at_once, plain) = (@run(false), @run(true))
   expect at_once.number() == plain.number() and holds_nothing(at_once)
-  expect at_once.statistics.segments_copied <= plain.statistics.segments_copied + 100
+
+  // Frames that have been moved may take three small segments in place of a borrowed one.
+  expect at_once.statistics.segments_copied <= 3 * plain.statistics.segments_copied
   expect at_once.statistics.peak_bytes <= 2 * plain.statistics.peak_bytes
 }
 
-test "returning a resumption's result at once copies no more than adding 0 to it" (chain: Chain) {
+test "returning a resumption's result at once copies little more than adding 0 to it" (
+  chain: Chain,
+) {
   chain.expect_no_dearer()
 }
 

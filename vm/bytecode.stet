@@ -177,6 +177,10 @@ pub data Bytecode {
   // By the address where each one continues.
   large_frames: Map<Address, LargeFrame> = Map(),
   far_locals: List<FarLocals> = [],
+
+  // For each address where a clause that's running in place continues, the link that it waits by
+  // once it has been detached.
+  detached_links: Map<Address, Link> = Map(),
   routines: List<Routine> = [],
   names: List<Text> = [],
   origins: List<Origin> = [],

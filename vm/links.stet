@@ -36,7 +36,7 @@ pub fn Site.new(frame_size: Slot, result_slot: Slot) -> Site {
 
 pub fn Site.discarding(self) -> Site { @with_bits(discards) }
 
-pub fn Site.in_place(self) -> Site { @with_bits(in_place | holds) }
+pub fn Site.in_place(self) -> Site { @with_bits(in_place) }
 
 pub fn Site.large(self) -> Site {
   claim result.is_large() by bits

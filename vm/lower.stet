@@ -10,7 +10,7 @@ import ./clauses { Clause, Row }
 import ./flow { Flow }
 import ./frames { Frame }
 import ./holding { Holding }
-import ./links { Site, last_held_slot }
+import ./links { Link, Site, last_held_slot }
 import ./sets
 import ./shortcuts
 import ./simplify { Analyzed, Simplifier }
@@ -34,6 +34,9 @@ type Lowering {
 
   // The blocks that get a second version, which runs in place (see answers.stet).
   in_place: List<Bool>,
+
+  // For each instruction that the in-place version waits for, the address where that continues.
+  in_place_waits: Map<Size, Address> = Map(),
   marks: List<Address>,
   detours: List<(Address, Edge)> = [],
   has_far_locals: Bool = false,
@@ -156,7 +159,8 @@ fn Lowering.emit_blocks(edit self) {
     }
   }
 
-  if @in_place.all(is_in_place => is_in_place) { return }
+  // A clause that waits may be detached, even if it always answers.
+  if @in_place.all(is_in_place => is_in_place) and @in_place_waits.is_empty() { return }
   for block in 0..@in_place.size { @emit_block(Place { block, is_in_place: false }) }
 }
 
@@ -274,6 +278,12 @@ fn Lowering.emit_waiting(edit self, place: Place, at: Size) {
 
   if @frame.is_wide { @emit(:slide(@frame.slide())) }
   @emit(op)
+  if place.is_in_place {
+    @in_place_waits[at] = @next_address()
+  } else if @in_place_waits.get(at) is some(address) {
+    @bytecode.detached_links[address] = Link.new(site, @next_address(), Link(0))
+  }
+
   if large_frame is some(frame) {
     @bytecode.large_frames[@next_address()] = frame
     if frame.held != sets.empty { @has_far_locals = true }

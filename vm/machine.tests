@@ -11,13 +11,21 @@ import ./fusing
 import ./lower
 
 // How much there was to check, so that a test can tell that it was enough.
-data Tally { ops: Int = 0, routes: Int = 0, counts: Int = 0, copies: Int = 0, questions: Int = 0 }
+data Tally {
+  ops: Int = 0,
+  routes: Int = 0,
+  counts: Int = 0,
+  copies: Int = 0,
+  questions: Int = 0,
+  detached: Int = 0,
+}
 
 // Returns a random program, and the number of its main function.
 fn compile(seed: u64, is_hosted: Bool = false) -> (Checked, Size) {
   var script = match seed % 4 {
     0 => idioms.idiomatic_script(seed)
     1 => scripts.careless_script(seed)
+    2 if seed % 8 == 2 => scripts.searching_script(seed)
     else => scripts.random_script(seed)
   }
 
@@ -34,7 +42,7 @@ fn audit(seed: u64, edit tally: Tally, is_hosted: Bool = false) {
   rooms = bounds.rooms_of(code.bytecode.value)
   expect code.bytecode.clauses.all(clause => clause.row != no_clauses)
 
-  hosted = if is_hosted { Set.of([u32(0), 1, 2, 3]) } else { Set<u32>() }
+  hosted = if is_hosted { Set.of([u32(0), 1, 2, 3, 4]) } else { Set<u32>() }
   var machine = Machine(code, Memory(code.bytecode, Int.max_value(), hosted))
   var at = machine.enter(main, [])
   for _ in 0..1500 {
@@ -42,8 +50,7 @@ fn audit(seed: u64, edit tally: Tally, is_hosted: Bool = false) {
     machine.expect_bases()
     machine.expect_settled(edit tally)
     machine.expect_counts_at(at, edit tally)
-    (words, segment) = (copy machine.memory.stack.words, machine.segment)
-    copied = machine.memory.segments_copied
+    before = Snapshot(machine, at)
     if machine.run_one(at) is some(next) {
       at = next
     } else {
@@ -53,7 +60,7 @@ fn audit(seed: u64, edit tally: Tally, is_hosted: Bool = false) {
       tally.questions += 1
     }
 
-    machine.expect_only_changed(words, segment, machine.memory.segments_copied - copied)
+    machine.expect_only_changed(before, edit tally)
     tally.ops += 1
   }
 
@@ -133,9 +140,41 @@ fn Machine.expect_bases(self) {
   }
 }
 
-// An op may write in the segments where it started and ended, and in the copies that it made.
-fn Machine.expect_only_changed(self, before: [Word], first: SegmentId, copied: Int) {
-  allowed = [first] + @running_segments()[..max(copied, 1)]
+// The continuation that an op resumes, if it's a resumption.
+fn Machine.resumed_at(self, at: Cursor) -> SegmentId? {
+  (:resume(resumption, _) | :tail_resume(resumption)) = @bytecode.ops[at.address] else return none
+  @continuation(at, resumption.continuation) catch _ { return none }
+}
+
+// The machine just before an op.
+data Snapshot { memory: Memory, segment: SegmentId, resumed: SegmentId? }
+
+fn Snapshot.new(machine: Machine, at: Cursor) -> Snapshot {
+  Snapshot { memory: machine.memory, segment: machine.segment, resumed: machine.resumed_at(at) }
+}
+
+// The segments of a continuation, innermost first.
+fn segments_of(stack: Stack, id: SegmentId) -> List<SegmentId> {
+  var ids: List<SegmentId> = [stack.segments[id].link_segment]
+  while ids[ids.size - 1] != id { ids.push(stack.segments[ids[ids.size - 1]].link_segment) }
+  ids
+}
+
+// An op may write in the segments where it started and ended, and in the copies that it made. One
+// that detaches a clause may also write in the continuation that it resumes.
+fn Machine.expect_only_changed(self, snapshot: Snapshot, edit tally: Tally) {
+  (before, running) = (snapshot.memory.stack.words, @running_segments())
+  copied = @memory.segments_copied - snapshot.memory.segments_copied
+  detached = @memory.continuations_captured - snapshot.memory.continuations_captured
+  var allowed = [snapshot.segment] + running[..max(copied, 1)]
+  if snapshot.resumed is some(id) and detached > 0 {
+    tally.detached += detached
+    allowed.extend(segments_of(snapshot.memory.stack, id))
+    allowed.extend(
+      if running.find(id) is some(at) { running[..at] } else { segments_of(@memory.stack, id) }
+    )
+  }
+
   var start = 0
   for id, segment in @memory.stack.segments {
     expect segment.start() == start
@@ -269,6 +308,7 @@ test "so do some fixed ones, which remember routes and make copies" {
   var tally = Tally {}
   for seed in u64(0)..600 { audit(seed, edit tally) }
   expect tally.ops > 50_000 and tally.routes > 1000 and tally.counts > 1000 and tally.copies > 1000
+  expect tally.detached > 50
 }
 
 test "so do some that leave their requests to a host, and go on in a new machine after each" {
@@ -299,18 +339,45 @@ fn Machine.saved_frames(self, id: SegmentId) -> List<Saved> {
   }
 }
 
-// If the op is a resumption, repacks its continuation. Returns whether that moved its top frame.
-fn Machine.repack_at(edit self, at: Cursor) -> Bool {
-  (:resume(resumption, _) | :tail_resume(resumption)) = @bytecode.ops[at.address] else return false
-  id = @continuation(at, resumption.continuation) catch _ { return false }
+// Repacks a continuation. Returns whether that moved its top frame.
+fn Machine.repack(edit self, id: SegmentId) -> Bool {
   (frames, top) = (@saved_frames(id), @memory.stack.segments[id].link())
   @memory.repack(id)
   expect @saved_frames(id) == frames and not @memory.stack.segments[id].is_borrowed()
   @memory.stack.segments[id].link() != top
 }
 
-test "repacking before every resumption changes no frame, no count of holders and no result" {
+// Detaches a continuation's clauses. Returns whether it had any.
+fn Machine.detach(edit self, id: SegmentId) -> Bool {
+  (frames, captured) = (@saved_frames(id), @memory.continuations_captured)
+  @memory.detach_clauses(id)
+  expect @take_frames(frames, id).is_empty()
+  @memory.continuations_captured > captured
+}
+
+// Expects some frames to start with a continuation's, each detached clause being followed by those
+// of its requester. Returns the rest.
+fn Machine.take_frames(self, frames: [Saved], id: SegmentId) -> List<Saved> {
+  var rest = copy frames
+  for now in @saved_frames(id) {
+    was = rest.remove(0)
+    if now.next == was.next {
+      expect now.locals == was.locals
+    } else {
+      requester = Asker.of(was.locals[0]).scope
+      expect now.locals == [word.of_continuation(requester)] + was.locals[1..]
+      rest = @take_frames(rest, requester)
+    }
+  }
+
+  rest
+}
+
+type Moving = repacking | detaching
+
+test "moving paused frames before every resumption changes no local, holder or result" {
   set_time_limit(120s)
+  moving = each(Moving.all)
   var tally = Tally {}, moved = 0, finished = 0
   for seed in u64(0)..600 {
     (code, main) = compile(seed)
@@ -322,7 +389,10 @@ test "repacking before every resumption changes no frame, no count of holders an
         machine.memory.stack.carve(sizes.roomy)
       }
 
-      moved += Int(machine.repack_at(at))
+      if machine.resumed_at(at) is some(id) {
+        moved += Int(if moving is :repacking { machine.repack(id) } else { machine.detach(id) })
+      }
+
       machine.expect_room(at, rooms[at.address])
       machine.expect_bases()
       machine.expect_counts_at(at, edit tally)

@@ -1,6 +1,6 @@
 // All that a run allocates, and the counting of who holds it.
 
-part forecast, repacking
+part detaching, forecast, repacking
 
 import hint
 import ./bytecode { Asker, Bytecode, continuation_slot }
@@ -126,13 +126,14 @@ pub inline fn Memory.claim_continuation(edit self, id: SegmentId, parent: Segmen
 
   claim @continuations_copied == old @continuations_copied + Int(holders > 1)
   claim if holders <= 1 { Stack.duplicate never called }
-  claim if holders <= 1 {
-    succeeds and result == id and @stack.words == old @stack.words
+  claim if holders <= 1 and succeeds { result == id }
+  claim if holders <= 1 and Memory.move_clauses never called {
+    succeeds and @stack.words == old @stack.words
   }
 
   claim if holders > 1 and succeeds { Stack.duplicate called }
 
-  // Without a copy, it makes no difference how many calls deep the work is.
+  // Without a copy, or a clause to detach, it makes no difference how many calls deep the work is.
   claim if holders <= 1 {
     Memory.each_segment never called and Memory.each_frame never called
   }
@@ -154,18 +155,18 @@ pub inline fn Memory.claim_continuation(edit self, id: SegmentId, parent: Segmen
 
   if paused.memo != no_memo
       and not @routes.are_good_under(paused.memo, @stack.segments[parent].memo) {
+    @detach_clauses(id)
     @forget_routes(id)
   }
 
   id
 }
 
-// Forgets the routes of each of a continuation's scopes. Going by their parents would miss those
-// that a clause is running on top of.
+// Forgets the routes of each of a continuation's scopes.
 fn Memory.forget_routes(edit self, id: SegmentId) {
   var scope = id
   loop {
-    scope = @stack.segments[@stack.segments[scope].link_segment].base
+    scope = @stack.segments[scope].parent
     @routes.forget(edit @stack.segments, scope)
     if scope == id { return }
   }
@@ -235,6 +236,7 @@ inline fn Memory.copy_segment(edit self, point: Point) -> SegmentId {
 
 fn Memory.copy_segments(edit self, id: SegmentId) -> SegmentId {
   hint.no_inline()
+  @detach_clauses(id)
   if not @stack.can_lend_to_copy(@count_borrowed(id)) { @repack(id) }
   if @stack.segments[@stack.segments[id].link_segment].base == id { return @copy_body(id) }
 
@@ -249,8 +251,7 @@ fn Memory.copy_segments(edit self, id: SegmentId) -> SegmentId {
   @twins[id]
 }
 
-// Copies a continuation that has no other scope inside it, and so no clause that's running in
-// place.
+// Copies a continuation that has no other scope inside it.
 inline fn Memory.copy_body(edit self, id: SegmentId) -> SegmentId {
   var point = @stack.segments[id].link(), lowest = point
   while lowest.segment != id { lowest = @stack.segments[lowest.segment].link() }
@@ -275,11 +276,6 @@ fn Memory.finish_twin(edit self, twin: Point) {
   edit segment = @stack.segments[twin.segment]
   segment.relink(link)
   (segment.base, segment.parent) = (@twins[segment.base], @twins[segment.parent])
-  @each_frame(twin.top, (edit memory, frame, waiting) => if waiting.is_in_place() {
-    edit slot = memory.stack.words[frame + continuation_slot]
-    Asker { scope, requester } = Asker.of(slot)
-    slot = Asker { scope: memory.twins[scope], requester: memory.twins[requester] }.word()
-  })
 }
 
 fn Memory.twin_of(self, point: Point) -> Point {

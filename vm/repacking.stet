@@ -10,6 +10,9 @@ part of memory
 // A waiting frame, whose link is at `top`.
 data Waiting { top: Int, size: u32, extent: u32 }
 
+// The frames between two positions in one segment.
+data Span { top: Int, bottom: Int }
+
 inline fn Memory.count_borrowed(edit self, id: SegmentId) -> Size {
   var count: Size = 0
   @each_segment(id, (edit memory, point) => {
@@ -36,7 +39,11 @@ fn Memory.repack_body(edit self, top: Point) -> Point {
   scope = @stack.segments[top.segment].base
   var frames = List<Waiting>(), emptied = List<SegmentId>(), point = top
   loop {
-    frames.append(@frames_below(point))
+    frames.append(@frames_in(Span {
+      top: point.top,
+      bottom: @stack.segments[point.segment].start(),
+    }))
+
     if point.segment == scope { break }
     emptied.push(point.segment)
     point = @stack.segments[point.segment].link()
@@ -49,17 +56,21 @@ fn Memory.repack_body(edit self, top: Point) -> Point {
   point
 }
 
-// The frames of one segment, innermost first.
-fn Memory.frames_below(self, point: Point) -> List<Waiting> {
-  var frames = List<Waiting>(), top = point.top
-  while top > @stack.segments[point.segment].start() {
-    link = Link(@stack.words[top])
-    size = @frame_size(link)
-    frames.push(Waiting { top, size, extent: @bytecode.routine_at(link.next()).extent })
-    top -= size
+// The innermost comes first.
+fn Memory.frames_in(self, span: Span) -> List<Waiting> {
+  var frames = List<Waiting>(), top = span.top
+  while top > span.bottom {
+    frame = @waiting_at(top)
+    frames.push(frame)
+    top -= frame.size
   }
 
   frames
+}
+
+fn Memory.waiting_at(self, top: Int) -> Waiting {
+  link = Link(@stack.words[top])
+  Waiting { top, size: @frame_size(link), extent: @bytecode.routine_at(link.next()).extent }
 }
 
 // Moves a frame to the top of a stack, and returns the new top.
