@@ -1,12 +1,23 @@
 // Runs a program that's greedy for memory, and fails if that takes the host far past `max_bytes`.
 // It's given the kind of program. The whole process is measured, so a run has one program.
 
-import effects { Builder, Fault, FunctionId, Program, number }
+import effects { Body, BuildError, Builder, Fault, FunctionId, HandlerId, Operand, Program, number }
 import unix
+import ./workloads { keep_from_inlining }
 
-table Greed   | max_bytes: Int | most_bytes: Int | answer: Int {
-  wide_routes | 20_000_000     | 40_000_000      | 4002
-  deep_routes | 200_000_000    | 250_000_000     | 2
+// One with no answer would go on for ever.
+table Greed       | max_bytes: Int | most_bytes: Int | answer: Int? {
+  wide_routes     | 20_000_000     | 40_000_000      | 4002
+  the_same_freely | 1 << 60        | 2_000_000_000   | 4002
+  deep_routes     | 200_000_000    | 250_000_000     | 2
+  widening_routes | 100_000_000    | 110_000_000     | 2000
+  calls           | 100_000_000    | 110_000_000     | none
+  handlers        | 100_000_000    | 110_000_000     | none
+  pairs           | 100_000_000    | 110_000_000     | none
+  freed_pairs     | 100_000_000    | 110_000_000     | 0
+  copies          | 100_000_000    | 110_000_000     | none
+  repacked_calls  | 100_000_000    | 110_000_000     | 0
+  detached_calls  | 100_000_000    | 110_000_000     | 0
 }
 
 type Problem = bad_arguments | wrong_ending | unmeasured | too_much_memory
@@ -53,10 +64,107 @@ fn add_nests(edit builder: Builder, effect_count: Size, nests: [(Int, Int)]) -> 
   builder.function("main", 0, (edit f) => f.return_with(f.handle(top, number(0), body, [])))
 }
 
+// Adds a function that calls itself for ever, by what `recurse` writes.
+fn add_endless(
+  edit builder: Builder,
+  recurse: fn(edit Body, FunctionId, Operand) -> Operand fails BuildError,
+) -> FunctionId {
+  again = builder.declare("again", 1)
+  builder.define(again, (edit f) => f.return_with(recurse(edit f, again, f.parameter(0))))
+  builder.function("main", 0, (edit f) => f.return_with(f.call(again, [number(0)])))
+}
+
+// Writes a loop that lists `count` of what `item` makes.
+fn list_of(edit f: Body, count: Int, item: fn(edit Body) -> Operand fails BuildError) -> Operand {
+  (list, left) = (f.variable(number(0)), f.variable(number(count)))
+  f.repeat_while(:less(number(0), left), (edit step) => {
+    step.set(list, step.pair(item(edit step), list))
+    step.set(left, step.subtract(left, number(1)))
+  })
+
+  list
+}
+
+// `task(depth)` pauses twice from that many calls down, and `keeper` returns its continuation.
+data Tasks { keeper: HandlerId, task: FunctionId }
+
+fn add_tasks(edit builder: Builder) -> Tasks {
+  (pause, keeper) = (builder.effect("pause", 0), builder.handler("keeper"))
+  builder.on(keeper, pause, (edit f, request) => f.return_with(request.continuation))
+  task = builder.declare("task", 1)
+  builder.define(task, (edit f) => {
+    keep_from_inlining(edit f)
+    f.when(:equal(f.parameter(0), number(0)), (edit then) => {
+      then.perform(pause, [])
+      then.return_with(then.perform(pause, []))
+    })
+
+    f.call(task, [f.subtract(f.parameter(0), number(1))])
+    f.return_with(number(0))
+  })
+
+  Tasks { keeper, task }
+}
+
+// Pauses `body` at a depth, and keeps some copies of it. Enough copies of a small task come in
+// between that no more segments can be borrowed.
+fn Tasks.add_copying(
+  self,
+  edit builder: Builder,
+  body: FunctionId,
+  depth: Int,
+  count: Int,
+) -> FunctionId {
+  builder.function("main", 0, (edit f) => {
+    deep = f.handle(@keeper, number(0), body, [number(depth)])
+    small = f.handle(@keeper, number(0), @task, [number(50)])
+    kept = list_of(edit f, 100, (edit step) => step.resume(small, number(0), number(0)))
+    _ = f.pair(kept, list_of(edit f, count, (edit step) => step.resume(deep, number(0), number(0))))
+    f.return_with(number(0))
+  })
+}
+
+// Adds a function that has a clause call `body`, and answer with the result.
+fn add_in_clause(edit builder: Builder, body: FunctionId) -> FunctionId {
+  (work, worker) = (builder.effect("work", 1), builder.handler("worker"))
+  builder.on(worker, work, (edit f, request) => {
+    f.return_with(f.resume(request.continuation, f.call(body, request.arguments), request.state))
+  })
+
+  ask = builder.function("ask", 1, (edit f) => f.return_with(f.perform(work, [f.parameter(0)])))
+  builder.function("under", 1, (edit f) => {
+    f.return_with(f.handle(worker, number(0), ask, [f.parameter(0)]))
+  })
+}
+
 fn Greed.add_to(self, edit builder: Builder) -> FunctionId {
   match self {
-    :wide_routes => add_nests(edit builder, 2049, [(4, 2000), (50_000, 1)])
+    :wide_routes | :the_same_freely => add_nests(edit builder, 2049, [(4, 2000), (50_000, 1)])
     :deep_routes => add_nests(edit builder, 40, [(500_000, 1)])
+    :widening_routes => add_nests(edit builder, 2049, [(50_000, 1000)])
+    :calls => add_endless(edit builder, (edit f, again, x) => f.add(f.call(again, [x]), x))
+    :handlers => {
+      idle = builder.handler("idle")
+      add_endless(edit builder, (edit f, again, x) => f.handle(idle, x, again, [x]))
+    }
+    :pairs => add_endless(edit builder, (edit f, again, x) => f.call(again, [f.pair(x, x)]))
+    :freed_pairs => builder.function("main", 0, (edit f) => {
+      _ = list_of(edit f, 2_080_000, (edit step) => step.pair(number(0), number(0)))
+      f.return_with(number(0))
+    })
+    :copies => {
+      tasks = add_tasks(edit builder)
+      tasks.add_copying(edit builder, tasks.task, 0, 1 << 60)
+    }
+    :repacked_calls => {
+      tasks = add_tasks(edit builder)
+      tasks.add_copying(edit builder, tasks.task, 3_000_000, 1)
+    }
+    :detached_calls => {
+      tasks = add_tasks(edit builder)
+      body = add_in_clause(edit builder, tasks.task)
+      tasks.add_copying(edit builder, body, 3_000_000, 1)
+    }
   }
 }
 

@@ -75,11 +75,15 @@ pub fn Machine.new(code: Checked, take memory: Memory) -> Machine {
 }
 
 pub fn Machine.run(edit self, function: Size, arguments: [Word]) -> Stop fails Fault {
+  claim @memory.keeps_to_limit(old @memory)
+
   @run_from(@enter(function, arguments))
 }
 
 // Goes on with a run that has been waiting, which takes over the answer.
 pub fn Machine.go_on(edit self, question: Question, answer: Word) -> Stop fails Fault {
+  claim @memory.keeps_to_limit(old @memory)
+
   @run_from(@take_answer(question, answer))
 }
 

@@ -51,6 +51,12 @@ pub fn Memory.bytes(self) -> Int {
 
 pub spec fn Memory.is_within_limit(self) -> Bool { @bytes() <= @max_bytes }
 
+// Whether the memory is still within the limit that it had. This holds even of a run that stops
+// with `out_of_memory`, since nothing is allocated unless it fits.
+pub spec fn Memory.keeps_to_limit(self, before: Memory) -> Bool {
+  @max_bytes == before.max_bytes and if before.is_within_limit() { @is_within_limit() }
+}
+
 // How many more pairs a run can have without passing `max_bytes`, if it hasn't already.
 pub fn Memory.room_for_pairs(self) -> Int {
   @pairs.vacant_count() + (@max_bytes - @bytes()) / pair_bytes
