@@ -43,6 +43,7 @@ None.
     The time to find out whether it fits doesn't depend on what else the run holds.
 24. My paused work is copied only for a branch that resumes it, so returning a resumption's result at
     once never costs much more than adding 0 to it.
+25. No program takes its run far past `max_bytes`.
 
 ## Other rules
 - Overflow, division by zero, a value of the wrong kind and an unhandled request each stop the whole
@@ -55,7 +56,7 @@ None.
 - A `Body` that's put in the place of another function's is refused if it doesn't fit, as when it has
   a different number of parameters.
 - A run has no limit on time, and none on memory unless the host gives `max_bytes`. That's tested
-  just after each allocation. It leaves out the spare room in the machine's lists, and the record of
+  just before each allocation. It leaves out the spare room in the machine's lists, and the record of
   which values the host may use.
 - Building and compiling have no limit on memory. If they, or a run with no `max_bytes`, need more
   than the computer has, the host stops as it would for any other allocation.

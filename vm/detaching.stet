@@ -10,6 +10,7 @@ part of memory
 // Detaches each clause that's running in place in a continuation.
 pub fn Memory.detach_clauses(edit self, id: SegmentId) fails Fault {
   claim if Memory.move_clauses never called { succeeds and identical(self, old self) }
+  claim @keeps_to_limit(old self)
 
   hint.no_inline()
   var above = id
@@ -38,18 +39,13 @@ fn Memory.move_clauses(edit self, top: Point, scope: SegmentId) -> Point {
       spans.push(Span { top: point.top, bottom })
       point = @capture_below(clause, Point { segment: point.segment, top: bottom })
     } else {
-      spans.push(Span { top: point.top, bottom: @stack.segments[point.segment].start() })
+      spans.push(@span_below(point))
       emptied.push(point.segment)
       point = @stack.segments[point.segment].link()
     }
   }
 
-  for span in reverse spans {
-    for frame in reverse @frames_in(span) { point = @restack(frame, point) }
-  }
-
-  for id in emptied { @free_segment(id) }
-  point
+  @restack_all(spans, emptied, point)
 }
 
 // The innermost frame that's running in place, from a point down to the floor of its segment.

@@ -31,3 +31,5 @@ Fault is Shown {
     }
   }
 }
+
+pub fn out_of_memory() -> Fault { Fault { name: "the program", cause: :out_of_memory } }

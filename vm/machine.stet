@@ -103,12 +103,14 @@ inline fn Machine.take_answer(edit self, question: Question, answer: Word) -> Cu
 
 fn Machine.run_from(edit self, first: Cursor) -> Stop {
   proved require @is_in_bounds(first)
+  claim @memory.keeps_to_limit(old @memory)
 
   ops = @bytecode.ops
   var at = first
   loop {
     // Each op has its room, which is how each write is proved to stay in the running segment.
     invariant @is_in_bounds(at)
+    invariant @memory.keeps_to_limit(old @memory)
 
     at = @execute(ops, at.address, at.frame)
 

@@ -25,9 +25,9 @@ pub type Memory {
   pub readonly continuations_copied: Int = 0,
   pub readonly segments_copied: Int = 0,
 
-  // Values that have lost their last holder, and have yet to be freed. A list of any length is
-  // freed without recursion.
-  pending: List<Word> = [],
+  // The first of the values that have lost their last holder, and have yet to be freed, or else 0.
+  // Each has the next in place of its count of holders, so freeing needs no memory or recursion.
+  pending: Word = 0,
 
   // While a continuation is being copied, the segment that stands for each of its own in the copy.
   twins: List<SegmentId> = [],
@@ -62,10 +62,13 @@ pub fn Memory.room_for_pairs(self) -> Int {
   @pairs.vacant_count() + (@max_bytes - @bytes()) / pair_bytes
 }
 
-// Call this after anything that may have grown the memory.
-pub inline fn Memory.check_size(self) fails Fault {
-  if @bytes() > @max_bytes { fail Fault { name: "the program", cause: :out_of_memory } }
+// Call this before growing the memory.
+inline fn Memory.check_room(self, bytes: Int) {
+  if @bytes() + bytes > @max_bytes { fail fault.out_of_memory() }
 }
+
+// The most that the routes may take, beside the stack and the pairs that there are now.
+pub inline fn Memory.room_for_routes(self) -> Int { @max_bytes - (@bytes() - @routes.bytes()) }
 
 // There has to be a vacant cell, which `grow_pairs` adds.
 pub inline fn Memory.pair(edit self, first: Word, second: Word) -> Word {
@@ -193,14 +196,14 @@ pub inline fn Memory.make_vacant(edit self, class: SizeClass) fails Fault {
 
 fn Memory.grow_stack(edit self, class: SizeClass) {
   hint.no_inline()
+  @check_room(stack.bytes_of(class))
   @stack.carve(class)
-  @check_size()
 }
 
 pub fn Memory.grow_pairs(edit self) fails Fault {
   hint.no_inline()
+  @check_room(pair_bytes)
   @pairs.grow()
-  @check_size()
 }
 
 // Makes sure that `count` cells are vacant.
@@ -241,6 +244,8 @@ inline fn Memory.copy_segment(edit self, point: Point) -> SegmentId {
 }
 
 fn Memory.copy_segments(edit self, id: SegmentId) -> SegmentId {
+  claim @keeps_to_limit(old self)
+
   hint.no_inline()
   @detach_clauses(id)
   if not @stack.can_lend_to_copy(@count_borrowed(id)) { @repack(id) }
@@ -369,7 +374,9 @@ fn Memory.free_all(edit self, first: Word) {
   loop {
     index = word.index_in(value)
     if Kind.pair.includes(value) { @free_pair(index) } else { @free_continuation(u32(index)) }
-    value = @pending.pop() else return
+    if @pending == 0 { return }
+    value = @pending
+    @pending = replace(edit @holders_of(value), 0)
   }
 }
 
@@ -388,5 +395,8 @@ inline fn Memory.free_continuation(edit self, id: SegmentId) {
 }
 
 inline fn Memory.release_later(edit self, value: Word) {
-  if not word.is_number(value) and @lose_holder(value) { @pending.push(value) }
+  if not word.is_number(value) and @lose_holder(value) {
+    next = replace(edit @pending, value)
+    @holders_of(value) = next
+  }
 }

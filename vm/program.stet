@@ -25,7 +25,7 @@ pub fn Program.new(builder: Builder) -> Program fails BuildError {
   Program { code: Checked.of(bytecode) else panic("compiled code keeps to its frames") }
 }
 
-// Calls a function on a new machine. The run stops as soon as its `peak_bytes` passes `max_bytes`,
+// Calls a function on a new machine. The run stops if its `peak_bytes` would pass `max_bytes`,
 // so set that if the program might recurse or allocate for ever.
 pub fn Program.run(
   self,

@@ -7,6 +7,7 @@ part of machine
 fn Machine.run_rare(edit self, address: Int, frame: Int) -> Cursor? {
   proved require @is_in_bounds(Cursor { address, frame })
   claim if succeeds and result is some(next) { @is_in_bounds(next) }
+  claim @memory.keeps_to_limit(old @memory)
   claim if @bytecode.ops[address] is not (:resume(_, _) | :tail_resume(_)) {
     Stack.duplicate never called
   }
@@ -117,6 +118,7 @@ fn Machine.ask(
 ) -> Cursor? {
   proved require @may_write(top, 1)
   claim if succeeds and result is some(next) { @is_in_bounds(next) }
+  claim @memory.keeps_to_limit(old @memory)
 
   // A run waits just if no handler takes the request, and that changes no local and no handler.
   claim if succeeds and (old self).is_settled(old @scope) {
@@ -261,10 +263,12 @@ fn Machine.past_relays(edit self, first: SegmentId, effect: u32, argument: Word)
   claim nesting.differ_only_in_memos(@memory.stack.segments, before.memory.stack.segments)
   claim if is_ready and succeeds { before.may_start(result, first, effect, argument) }
   claim never fails Fault { cause: :unhandled(_), .. }
+  claim @memory.keeps_to_limit(old @memory)
 
   hint.no_inline()
   var id = first
   while @clause(id, effect).start is :relay(filter) {
+    invariant @memory.keeps_to_limit(old @memory)
     invariant if is_ready {
       @is_settled(id) and before.may_start(id, first, effect, argument)
     }
@@ -299,11 +303,12 @@ inline fn Machine.search(edit self, from: SegmentId, effect: u32) -> SegmentId {
   claim nesting.differ_only_in_memos(@memory.stack.segments, old @memory.stack.segments)
   claim if succeeds and (old self).is_settled(from) { result == (old self).nearest(from, effect) }
   claim every id: SegmentId {
-    if (old self).is_settled(from) and (old self).is_settled(id) { @is_settled(id) }
+    if succeeds and (old self).is_settled(from) and (old self).is_settled(id) { @is_settled(id) }
   }
 
   if clauses.has(@clauses, @memory.stack.segments[from].row, column_of(effect)) { return from }
-  id = @memory.routes.search(edit @memory.stack.segments, @clauses, from, effect)
+  room = @memory.room_for_routes()
+  id = @memory.routes.search(edit @memory.stack.segments, @clauses, from, effect, room)
   prove every other: SegmentId {
     if (old self).is_settled(from) and (old self).is_settled(other) { @is_settled(other) }
   } by {
@@ -317,7 +322,6 @@ inline fn Machine.search(edit self, from: SegmentId, effect: u32) -> SegmentId {
     )
   }
 
-  @memory.check_size()
   id
 }
 

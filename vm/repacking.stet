@@ -24,6 +24,8 @@ inline fn Memory.count_borrowed(edit self, id: SegmentId) -> Size {
 
 // The continuation's scopes keep their ids, so nothing that refers to one has to change.
 pub fn Memory.repack(edit self, id: SegmentId) fails Fault {
+  claim @keeps_to_limit(old self)
+
   hint.no_inline()
   var above = id
   loop {
@@ -37,21 +39,33 @@ pub fn Memory.repack(edit self, id: SegmentId) fails Fault {
 // Repacks the frames from `top` down to the floor of their scope, and returns their new top.
 fn Memory.repack_body(edit self, top: Point) -> Point {
   scope = @stack.segments[top.segment].base
-  var frames = List<Waiting>(), emptied = List<SegmentId>(), point = top
+  var spans = List<Span>(), emptied = List<SegmentId>(), point = top
   loop {
-    frames.append(@frames_in(Span {
-      top: point.top,
-      bottom: @stack.segments[point.segment].start(),
-    }))
-
+    spans.push(@span_below(point))
     if point.segment == scope { break }
     emptied.push(point.segment)
     point = @stack.segments[point.segment].link()
   }
 
   @stack.trim(scope)
-  point.top = @stack.segments[scope].start()
-  for frame in reverse frames { point = @restack(frame, point) }
+  @restack_all(spans, emptied, Point { segment: scope, top: @stack.segments[scope].start() })
+}
+
+// The frames from a point down to the floor of its segment.
+fn Memory.span_below(self, point: Point) -> Span {
+  Span { top: point.top, bottom: @stack.segments[point.segment].start() }
+}
+
+// Moves some spans, which come innermost first, to the top of a stack, and frees the segments that
+// this empties. Returns the new top. A list of all their frames could be larger than the stack.
+fn Memory.restack_all(edit self, spans: [Span], emptied: [SegmentId], below: Point) -> Point {
+  claim @keeps_to_limit(old self)
+
+  var point = below
+  for span in reverse spans {
+    for frame in reverse @frames_in(span) { point = @restack(frame, point) }
+  }
+
   for id in emptied { @free_segment(id) }
   point
 }

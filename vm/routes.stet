@@ -8,6 +8,7 @@ part proofs/routes
 
 import hint
 import ./clauses { Clause, column_of }
+import ./fault { Fault }
 import ./nesting { differ_only_in_memos, is_nested, nearest, takes }
 import ./stack { Segment, SegmentId, outermost }
 
@@ -54,6 +55,7 @@ pub type Routes {
   // this.
   told: ProofOnly<List<Told>> = proof_only([]),
 }
+  claim @places.size == @memos.size * @width
 
 pub fn Routes.new(effect_count: Size, take hosted: Set<u32> = Set()) -> Routes {
   claim every table: List<Clause> { result.are_sound([], table) }
@@ -94,16 +96,20 @@ pub spec fn Routes.still_fit(
   }
 }
 
-pub fn Routes.bytes(self) -> Int { 24 * @memos.size + 8 * @places.size }
+pub fn Routes.bytes(self) -> Int { bytes_for(@memos.size, @places.size) }
 
-// Returns the nearest scope that takes an effect, starting with `from`, or else `outermost`.
+fn bytes_for(memo_count: Size, place_count: Size) -> Int { 24 * memo_count + 8 * place_count }
+
+// Returns the nearest scope that takes an effect, starting with `from`, or else `outermost`. It
+// fails if remembering the way would take the routes past `max_bytes`.
 pub fn Routes.search(
   edit self,
   edit scopes: [Segment],
   table: [Clause],
   from: SegmentId,
   effect: u32,
-) -> SegmentId {
+  max_bytes: Int,
+) -> SegmentId fails Fault {
   spec steps = (old scopes).size
   spec is_ready =
     (old self).are_sound(old scopes, table) and (old self).are_current(old scopes, from, steps)
@@ -111,8 +117,10 @@ pub fn Routes.search(
   // An empty place would pass for this effect's route to the host.
   require effect != unknown.effect
 
-  claim if is_ready { result == nearest(old scopes, table, from, effect, steps) }
-  claim if is_ready {
+  claim @bytes() <= max((old self).bytes(), max_bytes)
+  claim if fails Fault(stop) { stop.cause is :out_of_memory }
+  claim if is_ready and succeeds { result == nearest(old scopes, table, from, effect, steps) }
+  claim if is_ready and succeeds {
     @are_sound(scopes, table) and @still_fit(scopes, old self, old scopes)
   }
 
@@ -146,8 +154,8 @@ pub fn Routes.search(
 
       // Memos for an unhandled request could only turn its fault into `out_of_memory`.
       if passed + Int(found != id) > near and (found != outermost or @hosted.has(effect)) {
-        @remember(edit scopes, from, id, route, proof_only(table), proof_only(path))
-        if @displaced > @places.size { @widen() }
+        @remember(edit scopes, from, id, route, max_bytes, proof_only(table), proof_only(path))
+        if @displaced > @places.size { @widen(max_bytes) }
       }
 
       return found
@@ -194,6 +202,7 @@ fn Routes.remember(
   from: SegmentId,
   last: SegmentId,
   route: Route,
+  max_bytes: Int,
   table: ProofOnly<[Clause]>,
   path: ProofOnly<[SegmentId]>,
 ) {
@@ -205,7 +214,8 @@ fn Routes.remember(
     and path[path.size - 1] == last
     and (old self).has_grounds(old scopes, table, last, route)
 
-  claim if is_ready {
+  claim @bytes() <= max((old self).bytes(), max_bytes)
+  claim if is_ready and succeeds {
     @are_sound(scopes, table) and @still_fit(scopes, old self, old scopes)
   }
 
@@ -228,8 +238,8 @@ fn Routes.remember(
       @fit_parent(scopes, id) and not takes(table, scopes[id], route.effect)
     }
 
-    @give_memo(edit scopes, id)
-    @give_memo(edit scopes, parent)
+    @give_memo(edit scopes, id, max_bytes)
+    @give_memo(edit scopes, parent, max_bytes)
     prove if is_ready { @still_fit(scopes, earlier, earlier_scopes) }
     prove if is_ready { @are_grounded_but(scopes, table, id, route) }
     prove if is_ready { @has_grounds(scopes, table, last, route) }
@@ -279,13 +289,14 @@ inline fn Routes.tell(
 }
 
 // Gives a scope a new memo, unless it has one.
-fn Routes.give_memo(edit self, edit scopes: [Segment], id: SegmentId) {
+fn Routes.give_memo(edit self, edit scopes: [Segment], id: SegmentId, max_bytes: Int) {
   spec was_tidy = (old self).are_tidy(old scopes)
 
+  claim @bytes() <= max((old self).bytes(), max_bytes)
   claim differ_only_in_memos(scopes, old scopes) and @told == old @told
-  claim if was_tidy { @are_tidy(scopes) and scopes[id].memo != no_memo }
+  claim if was_tidy and succeeds { @are_tidy(scopes) and scopes[id].memo != no_memo }
   claim if was_tidy and (old self).are_all_told(old scopes) { @are_all_told(scopes) }
-  claim if was_tidy {
+  claim if was_tidy and succeeds {
     every other in 0..scopes.size {
       (before, after) = ((old scopes)[other], scopes[other])
       @parent_stamp_of(after) == (old self).parent_stamp_of(before)
@@ -300,7 +311,7 @@ fn Routes.give_memo(edit self, edit scopes: [Segment], id: SegmentId) {
   claim @last_stamp >= old @last_stamp
 
   if scopes[id].memo != no_memo { return }
-  memo = @vacant.pop() else @grow()
+  memo = @vacant.pop() else @grow(max_bytes)
   scopes[id].memo = memo
   @last_stamp += 1
   @memos[memo] = Memo { stamp: @last_stamp }
@@ -310,16 +321,25 @@ fn Routes.give_memo(edit self, edit scopes: [Segment], id: SegmentId) {
 
 // Doubles each memo's places, and forgets the routes that they had. None is displaced once every
 // effect has a place of its own, so it stops there.
-fn Routes.widen(edit self) {
+fn Routes.widen(edit self, max_bytes: Int) {
   hint.no_inline()
-  @width *= 2
-  @places = List.filled(@memos.size * @width, unknown)
+  @resize(@memos.size, 2 * @width, max_bytes)
+  @places.fill(unknown)
 }
 
-fn Routes.grow(edit self) -> MemoId {
-  @memos.grow_to(max(@memos.size, 1) + 1, Memo {})
-  @places.grow_to(@memos.size * @width, unknown)
+fn Routes.grow(edit self, max_bytes: Int) -> MemoId {
+  @resize(max(@memos.size, 1) + 1, @width, max_bytes)
   u32(@memos.size - 1)
+}
+
+inline fn Routes.resize(edit self, memo_count: Size, width: Width, max_bytes: Int) {
+  proved require memo_count >= @memos.size and width >= @width
+
+  place_count = memo_count * width
+  if bytes_for(memo_count, place_count) > max_bytes { fail fault.out_of_memory() }
+  @width = width
+  @memos.grow_to(memo_count, Memo {})
+  @places.grow_to(place_count, unknown)
 }
 
 inline fn Routes.place_of(self, memo: MemoId, effect: u32) -> Int {

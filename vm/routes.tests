@@ -1,4 +1,5 @@
 const handler: SegmentId = 1
+const no_limit = Int.max_value()
 
 // One handler that takes every effect, and some idle ones inside it.
 type Nest { routes: Routes, scopes: List<Segment>, table: List<Clause> }
@@ -17,7 +18,7 @@ fn Nest.ask(edit self, effects: [u32]) -> ignorable Bool {
   var were_known = true
   for effect in effects {
     if @routes.next(@scopes[innermost], effect) != handler { were_known = false }
-    expect @routes.search(edit @scopes, @table, innermost, effect) == handler
+    expect @routes.search(edit @scopes, @table, innermost, effect, no_limit) == handler
   }
 
   were_known
@@ -64,10 +65,10 @@ test "memos grow only when routes keep displacing each other" {
 
 test "the way to the host is remembered, and the way to nothing isn't" {
   var nest = Nest { ..Nest(1, 10), routes: Routes(3, Set.of([u32(1)])) }
-  expect nest.routes.search(edit nest.scopes, nest.table, 11, 2) == outermost
+  expect nest.routes.search(edit nest.scopes, nest.table, 11, 2, no_limit) == outermost
   expect nest.routes.bytes() == 0
 
-  expect nest.routes.search(edit nest.scopes, nest.table, 11, 1) == outermost
+  expect nest.routes.search(edit nest.scopes, nest.table, 11, 1, no_limit) == outermost
   expect nest.scopes.all(scope => nest.routes.next(scope, 1) == outermost)
   expect nest.learns([0])
 }

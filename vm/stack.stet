@@ -126,6 +126,9 @@ pub spec fn Stack.keeps_words_outside(self, before: Stack, from: Int, to: Int) -
 
 pub fn Stack.bytes(self) -> Int { 8 * (@words.size - window) + 48 * @segments.size }
 
+// How much carving a segment adds to a stack's bytes.
+pub fn bytes_of(class: SizeClass) -> Int { 8 * size_of(class) + 48 }
+
 // Links a vacant segment to `below`, and returns where its first frame goes.
 pub inline fn Stack.begin(
   edit self,
@@ -254,6 +257,7 @@ pub inline fn Stack.has_vacant(self, class: SizeClass) -> Bool { @vacant[class] 
 // Adds a vacant segment. The first is `outermost`, and has to be used at once.
 pub fn Stack.carve(edit self, class: SizeClass) {
   claim @keeps_layout(old self)
+  claim @bytes() == (old self).bytes() + bytes_of(class)
 
   @words.grow_by(size_of(class), 0)
   @segments.push(Segment { end: @words.size - window, class, wanted: class })
