@@ -52,3 +52,60 @@ fn write_b(
   builder.define(id, write)
   id
 }
+
+// The ways to write a function. Several writings may be tries at the same one.
+type Way = function | define(Bool) | on(Bool) | on_return(Bool)
+
+// One that's `empty` succeeds, but leaves a declared function to be defined again.
+type Ending = returns | empty | host_fails | is_refused
+
+// Expects each earlier name to be refused wherever it could be used, and then adds its own.
+fn try_names(edit f: Body, ending: Ending, edit earlier: List<Names>) {
+  if ending is :empty {
+    return earlier.push(Names { local: f.parameter(0), label: f.label() })
+  }
+
+  own = List.filled_by(4, value => make_names(edit f, value))
+  for names in earlier {
+    expect f.return_with(names.local) fails BuildError { mistake: :foreign_name, .. }
+    expect f.set(names.local, number(0)) fails BuildError { mistake: :foreign_name, .. }
+    expect f.jump(names.label) fails BuildError { mistake: :foreign_name, .. }
+    expect f.place(names.label) fails BuildError { mistake: :foreign_name, .. }
+  }
+
+  for names in own { f.jump_if(:is_pair(names.local), names.label) }
+  earlier.push(own[0])
+  if ending is :host_fails { fail HostError {} }
+  if ending is :is_refused { f.jump(f.label()) } else { f.return_with(own[0].local) }
+}
+
+test "a local or a label works only in the writing that made it" (writings: List<(Way, Ending)>) {
+  var builder = Builder(), earlier = List<Names>()
+  ask = builder.effect("ask", 0)
+  declared = [builder.declare("first", 2), builder.declare("second", 2)]
+  handlers = [builder.handler("first"), builder.handler("second")]
+  for (way, ending) in writings {
+    {
+      match way {
+        :function =>
+          _ = builder.function("f", 2, (edit f) => try_names(edit f, ending, edit earlier))
+        :define(is_second) => builder.define(
+          declared[Int(is_second)],
+          (edit f) => try_names(edit f, ending, edit earlier),
+        )
+        :on(is_second) => builder.on(
+          handlers[Int(is_second)],
+          ask,
+          (edit f, _) => try_names(edit f, ending, edit earlier),
+        )
+        :on_return(is_second) => builder.on_return(
+          handlers[Int(is_second)],
+          (edit f, _, _) => try_names(edit f, ending, edit earlier),
+        )
+      }
+    } catch error {
+      expect error is (HostError(_)
+        | BuildError { mistake: :defined_twice | :label_never_placed, .. })
+    }
+  }
+}
