@@ -44,6 +44,7 @@ None.
 24. My paused work is copied only for a branch that resumes it, so returning a resumption's result at
     once never costs much more than adding 0 to it.
 25. No program takes its run far past `max_bytes`.
+26. A local or a label works only in the one writing of a function that made it, even if that failed.
 
 ## Other rules
 - Overflow, division by zero, a value of the wrong kind and an unhandled request each stop the whole
@@ -51,10 +52,10 @@ None.
 - Division rounds toward zero, and a remainder has the sign of the dividend.
 - A function that could read a local before it's set, or could reach its end without returning, is
   refused. Every path counts, even one that its conditions rule out.
-- An id from another builder is refused if it doesn't fit, but otherwise names whatever has the same
-  number.
+- An id, a local or a label from another builder is refused if it doesn't fit, but otherwise names
+  whatever has the same number.
 - A `Body` that's put in the place of another function's is refused if it doesn't fit, as when it has
-  a different number of parameters.
+  a different number of parameters. Otherwise it goes on with its own writing, locals and labels.
 - A run has no limit on time, and none on memory unless the host gives `max_bytes`. That's tested
   just before each allocation. It leaves out the spare room in the machine's lists, and the record of
   which values the host may use.

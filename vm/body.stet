@@ -11,8 +11,9 @@ pub type Operand { origin: Origin }
 
 type Origin = literal(Int) | local(Name)
 
-// A local or a label remembers its function, so that using it in another one can be refused.
-data Name { function: Size, index: Size }
+// A local or a label remembers which writing of a function made it, so that using it in another one
+// can be refused.
+data Name { writing: Size, index: Size }
 
 pub type Label { label: Name }
 
@@ -29,7 +30,7 @@ pub type Condition =
 // A function that's being written. Each method appends to it, and one that computes a value returns
 // a new local that holds the value.
 pub type Body {
-  index: Size,
+  writing: Size,
   internal function: Function,
   internal code: Code,
   is_placed: List<Bool> = [],
@@ -37,12 +38,12 @@ pub type Body {
 
 pub fn number(value: Int) -> Operand { Operand { origin: :literal(value) } }
 
-internal fn Body.new(index: Size, function: Function) -> Body {
+internal fn Body.new(writing: Size, function: Function) -> Body {
   // Compiling takes memory for each parameter, even one that's never used.
   proved require function.parameter_count <= 100_000 + clause_parameters
 
   count = function.parameter_count
-  Body { index, function, code: Code { parameter_count: count, local_count: count } }
+  Body { writing, function, code: Code { parameter_count: count, local_count: count } }
 }
 
 // Returns a parameter, counting from 0.
@@ -145,7 +146,7 @@ pub fn Body.return_with(edit self, value: Operand) fails BuildError {
 pub fn Body.label(edit self) -> Label {
   @is_placed.push(false)
   @code.label_count += 1
-  Label { label: Name { function: @index, index: @is_placed.size - 1 } }
+  Label { label: Name { writing: @writing, index: @is_placed.size - 1 } }
 }
 
 pub fn Body.place(edit self, label: Label) fails BuildError {
@@ -229,7 +230,7 @@ fn Body.append(edit self, action: Action, operands: [Operand], outputs: [Size?; 
 }
 
 fn Body.operand(self, local: Size) -> Operand {
-  Operand { origin: :local(Name { function: @index, index: local }) }
+  Operand { origin: :local(Name { writing: @writing, index: local }) }
 }
 
 fn Body.input(self, operand: Operand) -> Input {
@@ -242,6 +243,6 @@ fn Body.input(self, operand: Operand) -> Input {
 fn Body.label_index(self, label: Label) -> Size { @own_index(label.label, @is_placed.size) }
 
 fn Body.own_index(self, name: Name, count: Size) -> Size {
-  if name.function != @index or name.index >= count { fail @function.error(:foreign_name) }
+  if name.writing != @writing or name.index >= count { fail @function.error(:foreign_name) }
   name.index
 }

@@ -18,7 +18,8 @@ pub data Request { continuation: Operand, state: Operand, arguments: List<Operan
 // A clause has its continuation and its state besides these.
 const most_parameters = 100_000
 
-pub type Builder { internal source: Source }
+// `writings` counts the bodies that it has started, including those that failed.
+pub type Builder { internal source: Source, writings: Size = 0 }
 
 pub fn Builder.new() -> Builder { Builder { source: Source {} } }
 
@@ -37,7 +38,7 @@ pub fn Builder.define<E>(edit self, id: FunctionId, write: fn(edit Body) fails B
 
   if declared.packed is not none { fail declared.error(:defined_twice) }
   check_parameter_count(declared.name, declared.parameter_count)
-  var body = Body(id.index, declared)
+  var body = Body(@next_writing(), declared)
   write(edit body)
   @source.functions[id.index] = @checked(declared, body)
 }
@@ -62,7 +63,7 @@ fn Builder.add_function<E>(
   proved require parameter_count <= clause_parameters + most_parameters
 
   declared = Function { name, parameter_count }
-  var body = Body(@source.functions.size, declared)
+  var body = Body(@next_writing(), declared)
   write(edit body)
   @source.functions.push(@checked(declared, body))
   FunctionId { index: @source.functions.size - 1 }
@@ -127,6 +128,8 @@ pub fn Builder.on_return<E>(
 
   @source.handlers[handler.index].on_return = clause.index
 }
+
+fn Builder.next_writing(edit self) -> Size { replace(edit @writings, @writings + 1) }
 
 fn check_parameter_count(name: Str, count: Int) {
   if count > most_parameters { fail BuildError { name, mistake: :too_many_parameters } }
