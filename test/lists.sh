@@ -7,3 +7,9 @@ tmp/lists call 20000
 for item in branch if_else kind_test inlined_branch loop_of_pairs request handled mixed; do
   tmp/lists "$item" 8000
 done
+
+stet build bench/shifts.stet -o tmp/shifts
+for count in 4000 20000; do
+  tmp/shifts plain "$count"
+  tmp/shifts conditional "$count"
+done
