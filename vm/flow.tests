@@ -1,7 +1,8 @@
 import random
-import ./body { Body, number }
+import ./body { Body, Operand, number }
 import ./builder { Builder }
 import ./holding { Holding }
+import ./sets { node_count }
 import ./simplify { Analyzed, checked }
 import ./slots { Layout }
 import ./source { BuildError, Function }
@@ -127,8 +128,8 @@ test "whatever the jumps, just the needed locals are live, and each has its own 
   }
 }
 
-test "whatever the jumps, a holder is either released or still needed and counted" (seed: u64) {
-  Analyzed { code, flow } = checked(tangle(seed))
+fn expect_holders_counted(function: Function) {
+  Analyzed { code, flow } = checked(function)
   live = plainly_live(code)
   var holding = Holding(code, flow)
   for index, block in flow.blocks {
@@ -144,4 +145,67 @@ test "whatever the jumps, a holder is either released or still needed and counte
       expect held.intersection(needed).all(local => holding.has(local))
     }
   }
+}
+
+test "whatever the jumps, a holder is either released or still needed and counted" (seed: u64) {
+  expect_holders_counted(tangle(seed))
+}
+
+// A way for a value to get from one local to another.
+type Hop = direct | conditional | by_temporary | unless_number | in_own_loop | after_exit
+
+fn Hop.write(self, edit f: Body, to: Operand, from: Operand) {
+  (given, zero) = (f.parameter(0), number(0))
+  match self {
+    :direct => f.set(to, from)
+    :conditional => f.when(:equal(given, zero), (edit then) => then.set(to, from))
+    :by_temporary => {
+      temporary = f.variable(from)
+      f.set(from, zero)
+      f.set(to, temporary)
+    }
+    :unless_number => f.when(:is_pair(from), (edit then) => then.set(to, from))
+    :in_own_loop => f.repeat_while(:equal(given, zero), (edit step) => step.set(to, from))
+    :after_exit => {
+      f.when(:equal(given, zero), (edit then) => then.return_with(zero))
+      f.set(to, from)
+    }
+  }
+}
+
+// A loop that hands a pair along a chain of locals, which start as numbers. The hops take turns
+// among `kinds`, and are written from the end of the chain back to its start, unless they're
+// shuffled.
+data Chain { first: Hop, kinds: List<Hop>, shuffle_seed: u64? }
+
+fn Chain.function(self, length: Size) -> Function {
+  kinds = [@first] + @kinds
+  var order = List.filled_by(length - 1, at => at)
+  if @shuffle_seed is some(seed) {
+    var rng = random.new(seed)
+    rng.shuffle(edit order)
+  }
+
+  function_of(1, (edit f) => {
+    line = List.filled_by(length, _ => f.variable(number(0)))
+    f.repeat_while(:is_number(line[0]), (edit step) => {
+      for at in order {
+        kinds[at % kinds.size].write(edit step, line[at], line[at + 1])
+      }
+
+      step.set(line[length - 1], step.pair(number(1), number(0)))
+    })
+
+    f.return_with(line[0])
+  })
+}
+
+test "so it is however many turns of a loop a pair takes to reach a local" (chain: Chain) {
+  expect_holders_counted(chain.function(24))
+}
+
+test "finding the holders takes memory in proportion to the length of any chain" (chain: Chain) {
+  set_time_limit(120s)
+  Analyzed { code, flow } = checked(chain.function(1000))
+  expect node_count(Holding(code, flow).sets) <= 50 * code.instructions.size
 }
