@@ -1,5 +1,5 @@
 import effects { Body, Builder, Fault, Operand, number }
-import ./helpers { evaluate, run_main }
+import ./helpers { evaluate, holds_nothing, run_main }
 
 // Writes a loop that makes the list 1, 2, ... n.
 fn count_to(edit f: Body, n: Operand) -> Operand {
@@ -81,4 +81,26 @@ test "a value of the wrong kind is a fault" {
     f.when(:equal(f.pair(number(1), number(2)), number(0)), (edit _) => {})
     f.return_with(number(0))
   }) fails Fault { cause: :not_a_number, .. }
+}
+
+test "pairs that are shifted along many variables, among numbers, are each freed once" {
+  (length, turns) = (each(2, 30), each(1, 29, 100))
+  outcome = run_main(Builder(), [], (edit f) => {
+    (line, sum) = (List.filled_by(length, _ => f.variable(number(0))), f.variable(number(0)))
+    turn = f.variable(number(0))
+    f.repeat_while(:less(turn, number(turns)), (edit step) => {
+      step.set(turn, step.add(turn, number(1)))
+      for at in 0..length - 1 { step.set(line[at], line[at + 1]) }
+      step.set(line[length - 1], step.pair(turn, number(0)))
+      step.when(
+        :is_pair(line[0]),
+        (edit then) => then.set(sum, then.add(sum, then.split(line[0]).0)),
+      )
+    })
+
+    f.return_with(sum)
+  })
+
+  arrived = max(turns - length + 1, 0)
+  expect outcome.number() == arrived * (arrived + 1) / 2 and holds_nothing(outcome)
 }

@@ -2,6 +2,7 @@
 // locals become one, unless they ever need to have different values.
 
 import ./flow { Flow }
+import ./groups { Groups, Member }
 import ./sets { each_bit }
 import ./source { Code, Instruction }
 
@@ -51,6 +52,29 @@ pub fn drop_copies(edit code: Code, flow: Flow) -> Bool {
 
   code.keep_where(at => is_needed[at])
   code.instructions.size < size
+}
+
+// Some locals, and then each other one that their values may be copied to, whatever the order of
+// the instructions.
+pub fn carriers(code: Code, take locals: List<Size>) -> Set<Size> {
+  var sets = List<Member>()
+  for instruction in code.instructions {
+    if instruction.action is :set and instruction.inputs[0] is :local(from) {
+      sets.push(Member { group: from, item: instruction.output() })
+    }
+  }
+
+  copies = Groups(code.local_count, sets)
+  var found = Set.of(locals), done = 0
+  while done < locals.size {
+    for to in copies.get(locals[done]) {
+      if found.add(to) { locals.push(to) }
+    }
+
+    done += 1
+  }
+
+  found
 }
 
 // Returns false if there's no bit left for the local.

@@ -1,10 +1,15 @@
 // Finds the live locals that aren't known to be numbers, and so may hold a pair or a continuation.
 // Only those have to be counted as holders.
 
+import ./copies
 import ./flow { Flow, Usage }
 import ./sets { SetId, Sets, empty }
 import ./source { Code, Instruction }
 import ./worklist { Worklist }
+
+// A chain of copies in a loop may take a round for each copy. After this many, the search starts
+// again, and presumes that a copy fills its local if its original could be holding anywhere.
+const most_exact_rounds = 6
 
 // It's moved through a block an instruction at a time.
 pub type Holding {
@@ -14,13 +19,40 @@ pub type Holding {
   // The locals that may be holding as each block starts, and those that may be now.
   at_starts: List<SetId>,
   pub readonly locals: SetId = empty,
+
+  // The locals whose copies are presumed to be holding.
+  presumed: Set<Size>,
 }
 
 pub fn Holding.new(code: Code, flow: Flow) -> Holding {
-  var holding = Holding { sets: flow.sets, at_starts: List.filled(flow.blocks.size, empty) }
+  settle(code, flow, Set(), most_exact_rounds)
+    else settle(code, flow, possible_holders(code), none)
+    else panic("it has no limit")
+}
+
+// The locals that are ever given anything but a number, whatever the order of the instructions.
+fn possible_holders(code: Code) -> Set<Size> {
+  var filled = List<Size>.filled_by(code.parameter_count, local => local)
+  for instruction in code.instructions {
+    if instruction.action is (:set | :compute(_)) { continue }
+    instruction.each_written(local => filled.push(local))
+  }
+
+  copies.carriers(code, filled)
+}
+
+// Returns none if it takes too many rounds.
+fn settle(code: Code, flow: Flow, take presumed: Set<Size>, most_rounds: Int?) -> Holding? {
+  var holding = Holding {
+    sets: flow.sets,
+    at_starts: List.filled(flow.blocks.size, empty),
+    presumed,
+  }
+
   holding.at_starts[0] = flow.live[0]
   var pending = Worklist(flow.postorder.reversed())
   while pending.next() is some(index) {
+    if pending.rounds_done() == most_rounds { return none }
     block = flow.blocks[index]
     if block.next is none and block.target is none { continue }
     holding.enter(index)
@@ -44,7 +76,7 @@ pub fn Holding.enter(edit self, block: Size) { @locals = @at_starts[block] }
 // Whether an instruction that's about to run may give its outputs anything but numbers.
 pub inline fn Holding.may_fill(self, instruction: Instruction) -> Bool {
   match instruction.action {
-    :set => instruction.inputs[0] is :local(local) and @has(local)
+    :set => instruction.inputs[0] is :local(local) and (@has(local) or @presumed.has(local))
     :compute(_) => false
     else => true
   }

@@ -27,6 +27,8 @@ pub inline fn Worklist.next(edit self) -> Size? {
   block
 }
 
+pub inline fn Worklist.rounds_done(self) -> Int { @turn / @order.size }
+
 pub inline fn Worklist.add(edit self, block: Size) {
   if replace(edit @is_pending[block], true) { return }
   wait = (@positions[block] - @turn - 1).floor_mod(@order.size)
