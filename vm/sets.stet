@@ -20,7 +20,16 @@ const no_node: NodeId = 0
 
 type Combination = union | difference
 
-pub type Sets { nodes: List<Node> }
+// What came of combining two nodes. Two large sets may have little in common, but the two at the
+// next point in a function are then nearly the same two, so most of that work needn't be done
+// again.
+data Combined { how: Combination, a: NodeId, b: NodeId, depth: u8, node: NodeId }
+
+// `recent` doubles whenever there are more nodes than this for each of its places.
+const nodes_per_place = 64
+
+pub type Sets { nodes: List<Node>, recent: List<Combined> = [] }
+  claim every combined in @recent { combined.is_right(@nodes) }
   claim @nodes.first() == :nothing
   claim every id, node in @nodes {
     if node is :branch(even, odd) { even < id and odd < id }
@@ -264,11 +273,34 @@ fn Sets.combine(edit self, how: Combination, a: NodeId, b: NodeId, depth: Size) 
     return if bits == 0 { no_node } else { @add(:leaf(chunk, bits)) }
   }
 
+  if @recent.get(@place_of(a, b)) is some(known)
+      and known == Combined { how, a, b, depth: u8(depth), node: known.node } {
+    return known.node
+  }
+
   (a_halves, b_halves) = (@halves(a, depth), @halves(b, depth))
   even = @combine(how, a_halves.0, b_halves.0, depth + 1)
   odd = @combine(how, a_halves.1, b_halves.1, depth + 1)
-  if (even, odd) == a_halves { return a }
-  if (even, odd) == b_halves { return b }
+  node = if (even, odd) == a_halves {
+    a
+  } else if (even, odd) == b_halves {
+    b
+  } else {
+    @joined(even, odd, depth)
+  }
+
+  combined = Combined { how, a, b, depth: u8(depth), node }
+  if @nodes.size > nodes_per_place * @recent.size { @recent.grow_by(@recent.size + 1, combined) }
+  @recent[@place_of(a, b)] = combined
+  node
+}
+
+inline fn Sets.place_of(self, a: NodeId, b: NodeId) -> Size {
+  (31 * Int(a) + Int(b)) % max(@recent.size, 1)
+}
+
+inline fn Sets.joined(edit self, even: NodeId, odd: NodeId, depth: Size) -> NodeId {
+  proved require even < @nodes.size and odd < @nodes.size
 
   // A leaf that's alone needs no branch above it.
   alone = if even == no_node { odd } else { even }

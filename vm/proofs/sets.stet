@@ -17,6 +17,13 @@ spec fn bits_in(nodes: [Node], id: NodeId, wanted: Int, depth: Int) -> u64 {
   }
 }
 
+spec fn Combined.is_right(self, nodes: [Node]) -> Bool {
+  @a < nodes.size and @b < nodes.size and @node < nodes.size and every chunk: Size {
+    (in_a, in_b) = (bits_in(nodes, @a, chunk, @depth), bits_in(nodes, @b, chunk, @depth))
+    bits_in(nodes, @node, chunk, @depth) == if @how is :union { in_a | in_b } else { in_a & ~in_b }
+  }
+}
+
 // Whether each set that there was has the same members.
 pub spec fn Sets.keeps_all(self, before: Sets) -> Bool {
   @nodes.size >= before.nodes.size and every id: NodeId {
