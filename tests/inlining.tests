@@ -1,7 +1,7 @@
 // Calls that the compiler replaces with the callee's code, or with a jump.
 
-import effects { BuildError, Builder, Program, number }
-import ./helpers { asker, holds_nothing, run_main, run_under }
+import effects { BuildError, Builder, FunctionId, Program, number }
+import ./helpers { asker, holds_nothing, run_main, run_under, summer }
 
 test "a clause that resumes through a helper captures nothing" {
   var builder = Builder()
@@ -17,6 +17,45 @@ test "a clause that resumes through a helper captures nothing" {
   body = asker(edit builder, ask)
   outcome = run_under(builder, handler, body)
   expect outcome.number() == 42 and outcome.statistics.continuations_captured == 0
+}
+
+// Adds a function that adds 1 to its parameter some number of times.
+fn add_mix(edit builder: Builder, times: Int) -> FunctionId {
+  builder.function("mix", 1, (edit f) => {
+    var x = f.parameter(0)
+    for _ in 0..times { x = f.add(x, number(1)) }
+    f.return_with(x)
+  })
+}
+
+test "so does one that also has many calls of another small function" {
+  var builder = Builder()
+  (ask, handler) = (builder.effect("ask", 0), builder.handler("handler"))
+  (mix, calls) = (add_mix(edit builder, 25), each(7, 100))
+  reply = builder.function("reply", 2, (edit f) => {
+    f.return_with(f.resume(f.parameter(0), f.parameter(1), f.parameter(1)))
+  })
+
+  builder.on(handler, ask, (edit f, request) => {
+    x = f.variable(request.state)
+    f.when(:less(x, number(0)), (edit then) => {
+      for _ in 0..calls { then.set(x, then.call(mix, [x])) }
+    })
+
+    f.return_with(f.call(reply, [request.continuation, x]))
+  })
+
+  body = builder.function("body", 0, (edit f) => {
+    sum = f.variable(number(0))
+    f.repeat_while(:less(sum, number(10_000_000)), (edit step) => {
+      step.set(sum, step.add(sum, step.add(step.perform(ask, []), number(1))))
+    })
+
+    f.return_with(sum)
+  })
+
+  outcome = run_under(builder, handler, body)
+  expect outcome.number() == 10_000_000 and outcome.statistics.continuations_captured == 0
 }
 
 test "a callee that sets its parameter leaves the caller's local alone" {
