@@ -1,7 +1,7 @@
 // Calls that the compiler replaces with the callee's code, or with a jump.
 
-import effects { BuildError, Builder, FunctionId, Program, number }
-import ./helpers { asker, holds_nothing, run_main, run_under, summer }
+import effects { BuildError, Body, Builder, FunctionId, Operand, Program, number }
+import ./helpers { summer, asker, holds_nothing, run_main, run_under }
 
 test "a clause that resumes through a helper captures nothing" {
   var builder = Builder()
@@ -56,6 +56,82 @@ test "so does one that also has many calls of another small function" {
 
   outcome = run_under(builder, handler, body)
   expect outcome.number() == 10_000_000 and outcome.statistics.continuations_captured == 0
+}
+
+// How a helper passes its continuation on, to a resumption or to the next helper.
+type Helper = directly | by_variable | reusing_parameter | after_other_calls | after_a_loop
+
+// What else a clause or a helper does, some number of times. Each leaves x as it was.
+type Other = small_calls(u8) | swaps | nested_calls
+
+// A clause has some `others`, and then `ways` branches that each resume through a chain of helpers.
+data Helped { others: [(Other, u8); 2], ways: u8, first: Helper, rest: [Helper?; 7], saves: Bool }
+
+fn Other.write(self, edit f: Body, callee: FunctionId, x: Operand) {
+  result = f.call(callee, [x])
+  if self is :swaps {
+    was = f.variable(x)
+    f.set(x, f.add(result, x))
+    f.set(x, f.subtract(f.add(was, x), x))
+  }
+}
+
+fn Other.add_callee(self, edit builder: Builder) -> FunctionId {
+  if self is :small_calls(size) { return add_mix(edit builder, size % 30) }
+  var callee = add_mix(edit builder, 1)
+  for _ in 0..if self is :nested_calls { 8 } else { 0 } {
+    callee = builder.function("nested", 1, (edit f) => {
+      f.return_with(f.call(callee, [f.call(callee, [f.parameter(0)])]))
+    })
+  }
+
+  callee
+}
+
+// Adds a helper of a continuation and a value, which adds 1 to the value.
+fn Helper.add_to(self, edit builder: Builder, next: FunctionId?) -> FunctionId {
+  mix = add_mix(edit builder, 25)
+  builder.function("helper", 2, (edit f) => {
+    var k = f.parameter(0)
+    x = f.add(f.parameter(1), number(1))
+    match self {
+      :directly | :reusing_parameter => {}
+      :by_variable => k = f.variable(k)
+      :after_other_calls => for _ in 0..10 { f.call(mix, [x]) }
+      :after_a_loop => f.repeat_while(:less(x, number(0)), (edit step) => step.set(x, number(0)))
+    }
+
+    result = if next is some(helper) { f.call(helper, [k, x]) } else { f.resume(k, x, x) }
+    if self is :reusing_parameter { f.set(k, result) }
+    f.return_with(if self is :reusing_parameter { k } else { result })
+  })
+}
+
+test "so does any that resumes through small helpers, whatever else it calls" (helped: Helped) {
+  var builder = Builder()
+  (ask, handler) = (builder.effect("ask", 0), builder.handler("handler"))
+  chain = helped.rest.filter_map(helper => helper)
+  var first = helped.first.add_to(edit builder, none)
+  for helper in chain { first = helper.add_to(edit builder, first) }
+  callees = helped.others.map(((other, _)) => other.add_callee(edit builder))
+  builder.on(handler, ask, (edit f, request) => {
+    x = f.variable(request.state)
+    for index, (other, times) in helped.others {
+      for _ in 0..times { other.write(edit f, callees[index], x) }
+    }
+
+    k = if helped.saves { f.variable(request.continuation) } else { request.continuation }
+    for way in 0..Int(helped.ways % 6) {
+      f.when(:equal(x, number(way)), (edit then) => then.return_with(then.call(first, [k, x])))
+    }
+
+    f.return_with(f.call(first, [k, x]))
+  })
+
+  body = summer(edit builder, ask, 10)
+  outcome = run_under(builder, handler, body)
+  expect outcome.number() == 55 * (1 + chain.size) and holds_nothing(outcome)
+  expect outcome.statistics.continuations_captured == 0
 }
 
 test "a callee that sets its parameter leaves the caller's local alone" {
