@@ -1,6 +1,6 @@
 // Calls that the compiler replaces with the callee's code, or with a jump.
 
-import effects { BuildError, Body, Builder, FunctionId, Operand, Program, number }
+import effects { BuildError, Body, Builder, FunctionId, Operand, Outcome, Program, number }
 import ./helpers { summer, asker, holds_nothing, run_main, run_under }
 
 test "a clause that resumes through a helper captures nothing" {
@@ -132,6 +132,60 @@ test "so does any that resumes through small helpers, whatever else it calls" (h
   outcome = run_under(builder, handler, body)
   expect outcome.number() == 55 * (1 + chain.size) and holds_nothing(outcome)
   expect outcome.statistics.continuations_captured == 0
+}
+
+// Runs a clause that has `ways` calls of a helper, after many copies of its own.
+fn run_helped(take builder: Builder, helper: FunctionId, ways: Int) -> Outcome {
+  (ask, handler) = (builder.effect("ask", 0), builder.handler("handler"))
+  mix = add_mix(edit builder, 1)
+  builder.on(handler, ask, (edit f, request) => {
+    (k, x) = (request.continuation, request.state)
+    for _ in 0..200 { Other.swaps.write(edit f, mix, x) }
+    for way in reverse 0..ways {
+      f.when(:equal(x, number(way)), (edit then) => then.return_with(then.call(helper, [k, x])))
+    }
+
+    f.return_with(x)
+  })
+
+  body = asker(edit builder, ask)
+  run_under(builder, handler, body)
+}
+
+test "the limits that README.md gives for helpers can be reached" {
+  (kind, depth, ways) = each(
+    (Helper.directly, 16, 1),
+    (Helper.directly, 16, 100),
+    (Helper.reusing_parameter, 1, 60),
+    (Helper.reusing_parameter, 15, 4),
+  )
+
+  var builder = Builder()
+  var helper = kind.add_to(edit builder, none)
+  for _ in 1..depth { helper = kind.add_to(edit builder, helper) }
+  outcome = run_helped(builder, helper, ways)
+  expect outcome.number() == depth and outcome.statistics.continuations_captured == 0
+}
+
+test "helpers that each call several more don't take exponential time to compile" {
+  var builder = Builder()
+  var helper = Helper.directly.add_to(edit builder, none)
+  for _ in 0..40 {
+    helper = builder.function("fork", 2, (edit f) => {
+      given = [f.parameter(0), f.parameter(1)]
+      for n in 1..4 {
+        f.when(
+          :equal(given[1], number(n)),
+          (edit then) => then.return_with(then.call(helper, given)),
+        )
+      }
+
+      f.return_with(f.call(helper, given))
+    })
+  }
+
+  outcome = run_helped(builder, helper, 1)
+  expect outcome.number() == 1 and holds_nothing(outcome)
 }
 
 test "a callee that sets its parameter leaves the caller's local alone" {

@@ -1,6 +1,7 @@
 // Gets rid of `set` instructions. One whose local is never read is dropped. Otherwise its two
 // locals become one, unless they ever need to have different values.
 
+import ./answers
 import ./flow { Flow }
 import ./groups { Groups, Member }
 import ./sets { each_bit }
@@ -21,9 +22,15 @@ type Candidates {
 }
 
 // Returns whether it changed anything.
-pub fn drop_copies(edit code: Code, flow: Flow) -> Bool {
+pub fn drop_copies(edit code: Code, flow: Flow, is_clause: Bool) -> Bool {
   if not code.instructions.any(each => each.action is :set) { return false }
   var candidates = Candidates { bits: List<u64>.filled(code.local_count, 0) }
+
+  // A clause can't answer in place through a copy of its continuation, so those come first.
+  if is_clause {
+    for local in carriers(code, [answers.continuation]) { _ = candidates.consider(local) }
+  }
+
   var copies = List<(Size, Size)>()
   for at, instruction in code.instructions {
     if instruction.action is :set

@@ -2,6 +2,8 @@
 //
 // That saves the calls, and lets a clause that resumes through a helper answer in place.
 
+import ./answers
+import ./copies
 import ./flow { Flow }
 import ./source { Code, Input, Instruction }
 
@@ -10,6 +12,10 @@ const hot_allowance = 160
 
 // How deep inlined calls may nest.
 const most_rounds = 6
+
+// How many helpers may be inlined for each one that a clause calls itself, and how deep they may
+// nest. Helpers that each call several others could otherwise make it exponentially longer.
+const most_helpers = 16
 
 // Turns a function's tail calls of itself into jumps to its start. Returns whether there were any.
 pub fn make_loops(edit code: Code, flow: Flow, function: Size) -> Bool {
@@ -49,16 +55,59 @@ pub fn make_loops(edit code: Code, flow: Flow, function: Size) -> Bool {
 pub fn inline_calls(edit code: Code, is_hot: Bool, code_of: fn(Size) -> Code?) -> Bool {
   most_size = 2 * code.instructions.size + if is_hot { hot_allowance } else { 0 }
   for round in 0..most_rounds {
-    if not inline_once(edit code, most_size, code_of) { return round > 0 }
+    if not inline_once(edit code, find_calls(code, _ => true), most_size, code_of) {
+      return round > 0
+    }
   }
 
   true
 }
 
-fn inline_once(edit code: Code, most_size: Int, code_of: fn(Size) -> Code?) -> Bool {
+// The same for a clause's *helpers*, which are the callees that it passes its continuation to. The
+// clause can't answer in place without them, so they don't compete with its other calls for room.
+pub fn inline_helpers(edit code: Code, code_of: fn(Size) -> Code?) -> Bool {
+  var calls = find_helper_calls(code), allowance = most_helpers * calls.size
+  for round in 0..most_helpers {
+    has_inlined = inline_once(edit code, calls, Int.max_value(), function => {
+      if allowance == 0 { return none }
+      callee = try code_of(function)
+      allowance -= 1
+      callee
+    })
+
+    if not has_inlined { return round > 0 }
+    calls = find_helper_calls(code)
+  }
+
+  true
+}
+
+fn find_helper_calls(code: Code) -> List<Size> {
+  carriers = copies.carriers(code, [answers.continuation])
+  find_calls(
+    code,
+    passes => passes.any(pass => pass.inputs[0] is :local(local) and carriers.has(local)),
+  )
+}
+
+// The positions of the calls whose `pass` instructions meet a test.
+fn find_calls(code: Code, is_wanted: fn([Instruction]) -> Bool) -> List<Size> {
+  var calls = List<Size>(), first_pass: Size = 0
+  for at, instruction in code.instructions {
+    if instruction.action is :call(_) and is_wanted(code.instructions[first_pass..at]) {
+      calls.push(at)
+    }
+
+    if instruction.action is not :pass(_) { first_pass = at + 1 }
+  }
+
+  calls
+}
+
+fn inline_once(edit code: Code, calls: [Size], most_size: Int, code_of: fn(Size) -> Code?) -> Bool {
   var written = List<Instruction>(), copied: Size = 0
-  for at in 0..code.instructions.size {
-    :call(function) = code.instructions[at].action else continue
+  for at in calls {
+    :call(function) = code.instructions[at].action else panic("there's a call there")
     callee = code_of(function) else continue
     if written.size + code.instructions.size - copied + callee.instructions.size > most_size {
       break

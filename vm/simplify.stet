@@ -26,12 +26,14 @@ pub fn Simplifier.new(functions: [Function]) -> Simplifier {
 
 pub fn Simplifier.simplified(edit self, index: Size) -> Analyzed fails BuildError {
   var analyzed = with_loops(@functions[index], index)
-  is_hot = @functions[index].is_clause or analyzed.has_loop() or analyzed.code.calls(index)
-  if inlining.inline_calls(edit analyzed.code, is_hot, callee => @code_to_inline(callee, index)) {
-    analyzed.refresh()
-  }
-
-  analyzed.shorten()
+  is_clause = @functions[index].is_clause
+  is_hot = is_clause or analyzed.has_loop() or analyzed.code.calls(index)
+  has_helpers = is_clause
+    and inlining.inline_helpers(edit analyzed.code, callee => @code_to_inline(callee, index))
+  has_others =
+    inlining.inline_calls(edit analyzed.code, is_hot, callee => @code_to_inline(callee, index))
+  if has_helpers or has_others { analyzed.refresh() }
+  analyzed.shorten(is_clause)
   analyzed
 }
 
@@ -48,7 +50,7 @@ fn prepare(function: Function, index: Size) -> Callee {
 
   // One that's malformed is refused when its own turn comes.
   var analyzed = with_loops(function, index) catch _ { return :kept }
-  analyzed.shorten()
+  analyzed.shorten(false)
   :inlined(packing.pack(analyzed.code), analyzed.code.calls(index))
 }
 
@@ -64,10 +66,10 @@ fn Analyzed.has_loop(self) -> Bool {
   )
 }
 
-fn Analyzed.shorten(edit self) {
+fn Analyzed.shorten(edit self, is_clause: Bool) {
   for _ in 0..most_rounds {
     @straighten()
-    if not copies.drop_copies(edit @code, @flow) { break }
+    if not copies.drop_copies(edit @code, @flow, is_clause) { break }
     @flow = Flow(@code)
   }
 }
