@@ -170,3 +170,15 @@ test "so do programs in which half of the frames are wide" {
 
   expect finished > 60
 }
+
+test "a random program finishes within its own peak_bytes, and is stopped a byte below" (
+  seed: u64,
+) {
+  script = if seed % 2 == 0 { scripts.random_script(seed) } else { scripts.searching_script(seed) }
+  outcome = compare_script(script, Shaping { seed }, 600) catch Stop(_) { return }
+  statistics = outcome.statistics
+  (builder, main) = building.build(script, Shaping { seed })
+  (program, peak) = (Program(builder), statistics.peak_bytes)
+  expect program.run(main, max_bytes: peak).statistics == statistics
+  expect program.run(main, max_bytes: peak - 1) fails Fault { cause: :out_of_memory, .. }
+}
