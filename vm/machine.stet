@@ -110,7 +110,6 @@ fn Machine.run_from(edit self, first: Cursor) -> Stop {
   loop {
     // Each op has its room, which is how each write is proved to stay in the running segment.
     invariant @is_in_bounds(at)
-    invariant @memory.keeps_to_limit(old @memory)
 
     at = @execute(ops, at.address, at.frame)
 

@@ -268,7 +268,6 @@ fn Machine.past_relays(edit self, first: SegmentId, effect: u32, argument: Word)
   hint.no_inline()
   var id = first
   while @clause(id, effect).start is :relay(filter) {
-    invariant @memory.keeps_to_limit(old @memory)
     invariant if is_ready {
       @is_settled(id) and before.may_start(id, first, effect, argument)
     }
