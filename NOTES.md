@@ -1,6 +1,9 @@
 # Notes
 ## Open questions about the spec
-None.
+- Should the check that an answer fits count toward `max_bytes`? If the answer needs the room of
+  paused work that it frees, the check briefly takes a word for each local there that holds a pair
+  or a continuation, which could be nearly the size of that work. It isn't counted, since an answer
+  that fits would then be refused, against rule 22.
 
 ## Rules that must always hold
 1. My request goes to the nearest enclosing handler for its kind.

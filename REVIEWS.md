@@ -1,4 +1,6 @@
 # Reviews
+Bugs 1 to 5 below have been fixed. The points for the owner to decide are still open.
+
 ## 2027-01-08, at 0c96ffc
 Two bugs, both about memory. I found no wrong result, needless copy or leak.
 
