@@ -3,7 +3,7 @@
 
 import effects { Body, BuildError, Builder, Fault, FunctionId, HandlerId, Operand, Program, number }
 import unix
-import ./workloads { keep_from_inlining }
+import ../support/programs { add_keeper, keep_from_inlining }
 
 // One with no answer would go on for ever.
 table Greed       | max_bytes: Int | most_bytes: Int | answer: Int? {
@@ -89,8 +89,8 @@ fn list_of(edit f: Body, count: Int, item: fn(edit Body) -> Operand fails BuildE
 data Tasks { keeper: HandlerId, task: FunctionId }
 
 fn add_tasks(edit builder: Builder) -> Tasks {
-  (pause, keeper) = (builder.effect("pause", 0), builder.handler("keeper"))
-  builder.on(keeper, pause, (edit f, request) => f.return_with(request.continuation))
+  pause = builder.effect("pause", 0)
+  keeper = add_keeper(edit builder, pause)
   task = builder.declare("task", 1)
   builder.define(task, (edit f) => {
     keep_from_inlining(edit f)

@@ -3,6 +3,7 @@
 import effects {
   Body, BuildError, Builder, EffectId, FunctionId, HandlerId, Operand, Program, number,
 }
+import ../support/programs { add_keeper, keep_from_inlining }
 
 pub table Workload | title: Str {
   empty_loop       | "the loop alone"
@@ -76,11 +77,6 @@ pub fn best_times(chosen: [Workload], n: Int, rounds: Int) -> List<F64> {
   }
 
   best
-}
-
-// Makes a function too long to be inlined, without changing what it compiles to.
-pub fn keep_from_inlining(edit f: Body) {
-  for _ in 0..40 { f.place(f.label()) }
 }
 
 // Adds a function that counts to its argument, by what `increment` writes.
@@ -171,15 +167,8 @@ fn Kit.reading_pair(edit self) -> FunctionId {
   })
 }
 
-// A handler that returns the paused work.
-fn Kit.pauser(edit self) -> HandlerId {
-  handler = @builder.handler("pauser")
-  @builder.on(handler, @step, (edit f, request) => f.return_with(request.continuation))
-  handler
-}
-
 fn Kit.pulling(edit self, body: FunctionId) -> FunctionId {
-  handler = @pauser()
+  handler = add_keeper(edit @builder, @step)
   @builder.function("pull", 1, (edit f) => {
     (paused, count) = (f.handle(handler, number(0), body, [f.parameter(0)]), f.variable(number(0)))
     f.repeat_while(:is_continuation(paused), (edit each_time) => {
@@ -196,8 +185,8 @@ fn Kit.moving(
   edit self,
   wrap: fn(edit Kit, FunctionId) -> FunctionId fails BuildError,
 ) -> FunctionId {
-  (step, pause, keeper) = (@step, @builder.effect("pause", 0), @builder.handler("keeper"))
-  @builder.on(keeper, pause, (edit f, request) => f.return_with(request.continuation))
+  (step, pause) = (@step, @builder.effect("pause", 0))
+  keeper = add_keeper(edit @builder, pause)
   task = @counting((edit f, count) => {
     f.perform(pause, [])
     f.perform(step, [count])
@@ -228,7 +217,7 @@ fn Kit.asking_once(edit self) -> FunctionId {
 }
 
 fn Kit.replaying(edit self) -> FunctionId {
-  (handler, body) = (@pauser(), @asking_once())
+  (handler, body) = (add_keeper(edit @builder, @step), @asking_once())
   @builder.function("replay", 1, (edit f) => {
     (paused, count) = (f.handle(handler, number(0), body, [number(0)]), f.variable(number(0)))
     f.repeat_while(:less(count, f.parameter(0)), (edit each_time) => {

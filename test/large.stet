@@ -2,6 +2,7 @@
 
 import effects { Builder, Program, number }
 import ../bench/workloads { Workload }
+import ../support/programs { add_keeper, keep_from_inlining }
 
 data Failed { what: Text }
 
@@ -26,8 +27,8 @@ fn check_sizes() {
 // Each continuation is in a frame of the next, so freeing the last frees them all.
 fn check_long_chain() {
   var builder = Builder()
-  (pause, keeper) = (builder.effect("pause", 0), builder.handler("keeper"))
-  builder.on(keeper, pause, (edit f, request) => f.return_with(request.continuation))
+  pause = builder.effect("pause", 0)
+  keeper = add_keeper(edit builder, pause)
   link = builder.function("link", 1, (edit f) => {
     f.perform(pause, [])
     f.return_with(f.parameter(0))
@@ -73,13 +74,13 @@ fn check_reading(argument_count: Size, depth: Int) {
   })
 
   ask = builder.function("ask", 0, (edit f) => {
-    workloads.keep_from_inlining(edit f)
+    keep_from_inlining(edit f)
     f.return_with(f.perform(get, List.filled_by(argument_count, number)))
   })
 
   sum = builder.declare("sum", 1)
   builder.define(sum, (edit f) => {
-    workloads.keep_from_inlining(edit f)
+    keep_from_inlining(edit f)
     n = f.parameter(0)
     f.when(:equal(n, number(0)), (edit then) => then.return_with(n))
     read_state = f.call(ask, [])

@@ -2,7 +2,8 @@
 // each limit, in each place that a constant can go.
 
 import effects { Body, Builder, Condition, Fault, Operand, Program, number }
-import ./helpers { asker, holds_nothing, keep_from_inlining, run_main, run_under }
+import ../support/programs { keep_from_inlining }
+import ./helpers { asker, holds_nothing, run_main, run_under }
 
 const largest = (1 << 62) - 1
 const smallest = -(1 << 62)

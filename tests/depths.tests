@@ -1,7 +1,8 @@
 // Reading state from inside a recursion, whose depth decides where in a segment that happens.
 
 import effects { Builder, FunctionId, HandlerId, Outcome, Program, number }
-import ./helpers { asker, holds_nothing, keep_from_inlining }
+import ../support/programs { add_keeper, keep_from_inlining }
+import ./helpers { asker, holds_nothing }
 
 // `cell` answers with its state. `sum(n)` asks it from n calls down, and adds n + 1 to the answer.
 data Reading { cell: HandlerId, sum: FunctionId }
@@ -57,8 +58,8 @@ test "reading state at any depth leaves a paused task as it was" {
   (argument_count, state) = (each(0, 1, 3), each(1, 0, 7))
   var builder = Builder()
   Reading { cell, sum } = add_reading(edit builder, argument_count, false)
-  (pause, keep) = (builder.effect("pause", 0), builder.handler("keep"))
-  builder.on(keep, pause, (edit f, request) => f.return_with(request.continuation))
+  pause = builder.effect("pause", 0)
+  keep = add_keeper(edit builder, pause)
   builder.on_return(keep, (edit f, _, value) => f.return_with(f.add(value, number(500))))
   task = asker(edit builder, pause)
   both = builder.function("both", 3, (edit f) => {

@@ -3,7 +3,8 @@
 // when there's no next segment.
 
 import effects { Body, BuildError, Builder, HandlerId, Operand, number }
-import ./helpers { asker, holds_nothing, keep_from_inlining, run_under, widen_frame }
+import ../support/programs { add_keeper, keep_from_inlining }
+import ./helpers { asker, holds_nothing, run_under, widen_frame }
 
 // Each of these passes arguments. The last three are requests, named for what their clause does.
 type Passing = call | handle | answer | capture_at_once | capture_later
@@ -19,8 +20,8 @@ fn expect_at_every_edge(
   wanted: Int,
   write: fn(edit Body) -> Operand fails BuildError,
 ) {
-  (pause, keeper) = (builder.effect("pause", 0), builder.handler("keeper"))
-  builder.on(keeper, pause, (edit f, request) => f.return_with(request.continuation))
+  pause = builder.effect("pause", 0)
+  keeper = add_keeper(edit builder, pause)
   builder.on_return(keeper, (edit f, _, value) => f.return_with(f.add(value, number(500))))
   task = asker(edit builder, pause)
   is_tail = each(false, true)

@@ -2,6 +2,7 @@ import effects {
   Body, BuildError, Builder, EffectId, FunctionId, HandlerId, HostValue, Operand, Outcome, Program,
   Run, number,
 }
+import ../support/programs { keep_from_inlining }
 
 // Adds a function called main, and runs it.
 pub fn run_main(
@@ -107,11 +108,6 @@ pub fn drain(edit f: Body, list: Operand, visit: fn(edit Body, Operand) fails Bu
 pub fn widen_frame(edit f: Body, count: Size) {
   locals = List.filled_by(count, _ => f.variable(number(1)))
   for local in locals { _ = f.add(local, local) }
-}
-
-// Makes a function too long to be inlined, without changing what it compiles to.
-pub fn keep_from_inlining(edit f: Body) {
-  for _ in 0..40 { f.place(f.label()) }
 }
 
 // Adds `down(n)`, which returns n from that many nested calls.

@@ -4,6 +4,7 @@ import effects {
   Body, BuildError, Builder, EffectId, FunctionId, HandlerId, Operand, Outcome, Program, number,
 }
 import random
+import ../support/programs { add_keeper }
 import ./helpers { add_down, asker, drain, holds_nothing, wrap }
 import ./layers { Layer, add_layers, draw_layer }
 
@@ -11,8 +12,8 @@ import ./layers { Layer, add_layers, draw_layer }
 data Parts { pause: EffectId, keeper: HandlerId, down: FunctionId }
 
 fn add_parts(edit builder: Builder) -> Parts {
-  (pause, keeper) = (builder.effect("pause", 0), builder.handler("keeper"))
-  builder.on(keeper, pause, (edit f, request) => f.return_with(request.continuation))
+  pause = builder.effect("pause", 0)
+  keeper = add_keeper(edit builder, pause)
   Parts { pause, keeper, down: add_down(edit builder) }
 }
 

@@ -2,7 +2,8 @@
 
 import effects { Builder, FunctionId, number }
 import random { Rng }
-import ./helpers { asker, keep_from_inlining, widen_frame, wrap }
+import ../support/programs { keep_from_inlining }
+import ./helpers { asker, widen_frame, wrap }
 
 // Something that work does on its way to a request. A call and a tail call are made by a frame with
 // that many more locals.

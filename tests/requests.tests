@@ -1,6 +1,7 @@
 // Where a request goes.
 
 import effects { BuildError, Builder, EffectId, Fault, FunctionId, HandlerId, Program, number }
+import ../support/programs { add_keeper }
 import ./helpers { bury, counter, holds_nothing, run_main, run_under, wrap }
 
 // A handler that never resumes, and returns its state plus the request's argument.
@@ -130,8 +131,7 @@ test "they still do when they're asked so often that each needs a route of its o
 test "work that's moved, without a copy, stops asking the handler that it used to" {
   var builder = Builder()
   (next, pause) = (builder.effect("next", 0), builder.effect("pause", 0))
-  (count, escape) = (counter(edit builder, next), builder.handler("escape"))
-  builder.on(escape, pause, (edit f, request) => f.return_with(request.continuation))
+  (count, escape) = (counter(edit builder, next), add_keeper(edit builder, pause))
   body = builder.function("body", 0, (edit f) => {
     before = f.perform(next, [])
     f.perform(pause, [])
@@ -161,8 +161,7 @@ test "so does deep work that was paused by one of its own handlers' clauses" {
   var builder = Builder()
   (next, tell) = (builder.effect("next", 0), builder.effect("tell", 0))
   (count, pause) = (counter(edit builder, next), builder.effect("pause", 0))
-  (escape, listener) = (builder.handler("escape"), builder.handler("listener"))
-  builder.on(escape, pause, (edit f, request) => f.return_with(request.continuation))
+  (escape, listener) = (add_keeper(edit builder, pause), builder.handler("listener"))
 
   // This runs in place, on top of the handlers that have the routes.
   builder.on(listener, tell, (edit f, request) => {

@@ -1,6 +1,7 @@
 // What a resumption starts with, and when that takes a copy.
 
 import effects { Builder, Fault, FunctionId, Program, number }
+import ../support/programs { add_keeper }
 import ./helpers {
   asker, bury, counter, evaluate, holds_nothing, repeater, run_main, run_under, wrap,
 }
@@ -51,8 +52,8 @@ test "a state inside the paused work is restored with it, and one outside goes o
 
 // Adds a function that returns a continuation. Resuming it goes on to `after`, and adds the value.
 fn pauser(edit builder: Builder, after: FunctionId) -> FunctionId {
-  (pause, escape) = (builder.effect("pause", 0), builder.handler("escape"))
-  builder.on(escape, pause, (edit f, request) => f.return_with(request.continuation))
+  pause = builder.effect("pause", 0)
+  escape = add_keeper(edit builder, pause)
   body = builder.function("body", 0, (edit f) => {
     value = f.perform(pause, [])
     f.return_with(f.add(value, f.call(after, [])))

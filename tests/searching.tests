@@ -2,17 +2,17 @@
 
 import effects { Body, Builder, EffectId, FunctionId, HandlerId, Operand, Outcome, Program, number }
 import random
+import ../support/programs { add_keeper }
 import ./helpers { asker, drain, holds_nothing, run_under, summer, wrap }
 import ./layers { Layer, add_layers, draw_layer }
 
-// `search` resumes a request for `choose` with each number from 0 to n, and adds up the results. If
-// it's keeping branches, it first lets each one run as far as a `pause`.
+// The handler resumes a request for `choose` with each number from 0 to n, and adds up the results.
+// If it's keeping branches, it first lets each one run as far as a `pause`.
 data Search { choose: EffectId, pause: EffectId, handler: HandlerId }
 
 fn add_search(edit builder: Builder, n: Int, keeps_branches: Bool) -> Search {
   (choose, pause) = (builder.effect("choose", 0), builder.effect("pause", 0))
-  handler = builder.handler("search")
-  builder.on(handler, pause, (edit f, request) => f.return_with(request.continuation))
+  handler = add_keeper(edit builder, pause)
   builder.on(handler, choose, (edit f, request) => {
     (i, found) = (f.variable(number(0)), f.variable(number(0)))
     f.repeat_while(:less(i, number(n)), (edit step) => {

@@ -1,6 +1,7 @@
 // How much memory a program takes.
 
 import effects { Builder, Fault, FunctionId, Program, number }
+import ../support/programs { add_keeper }
 import ./helpers { asker, bury, counter, run_under, wrap }
 
 // Expects `function` to return its argument, and to need no more memory for a larger one.
@@ -86,8 +87,8 @@ test "two coroutines can take turns for ever" {
 test "a paused task takes little more than its frame, even if it has been deeper" {
   (depth, most_bytes) = each((0, 150), (100, 500))
   var builder = Builder()
-  (pause, keeper) = (builder.effect("pause", 0), builder.handler("keeper"))
-  builder.on(keeper, pause, (edit f, request) => f.return_with(request.continuation))
+  pause = builder.effect("pause", 0)
+  keeper = add_keeper(edit builder, pause)
   zero = builder.function("zero", 0, (edit f) => f.return_with(number(0)))
   dive = bury(edit builder, depth, zero)
   task = builder.function("task", 0, (edit f) => {
@@ -150,8 +151,8 @@ type Runaway = calls | handlers | pairs | copies
 test "a program that would take all of the memory is stopped at max_bytes" {
   runaway = each(Runaway.all)
   var builder = Builder()
-  (pause, keeper) = (builder.effect("pause", 0), builder.handler("keeper"))
-  builder.on(keeper, pause, (edit f, request) => f.return_with(request.continuation))
+  pause = builder.effect("pause", 0)
+  keeper = add_keeper(edit builder, pause)
 
   // It resumes what it's given, with the same again, and so runs inside a copy of itself.
   echo = builder.function("echo", 0, (edit f) => {

@@ -2,9 +2,8 @@
 // 250. Each local has a value of its own, so one that's lost or overwritten shows.
 
 import effects { Body, Builder, Operand, number }
-import ./helpers {
-  asker, holds_nothing, keep_from_inlining, repeater, run_main, run_under, widen_frame, wrap,
-}
+import ../support/programs { keep_from_inlining }
+import ./helpers { asker, holds_nothing, repeater, run_main, run_under, widen_frame, wrap }
 
 const widths: List<Int> = [11, 12, 13, 247, 248, 249, 250, 251, 252, 253, 254, 255, 256, 257, 600]
 

@@ -1,3 +1,4 @@
+import ../support/programs { keep_from_inlining }
 import ./body { number }
 import ./builder { Builder }
 import ./lower
@@ -8,8 +9,7 @@ fn sample() -> Bytecode {
   (ask, handler) = (builder.effect("ask", 2), builder.handler("handler"))
   main = builder.declare("main", 2)
   builder.define(main, (edit f) => {
-    // These make it too long to inline.
-    for _ in 0..40 { f.place(f.label()) }
+    keep_from_inlining(edit f)
     answer = f.perform(ask, [f.parameter(0), f.parameter(1)])
     f.return_with(f.pair(f.call(main, [answer, number(1)]), answer))
   })

@@ -1,3 +1,4 @@
+import ../support/programs { keep_from_inlining }
 import ./body { Body, number }
 import ./builder { Builder }
 
@@ -37,8 +38,7 @@ test "a result goes straight to the variable or the argument that it's for" {
   var builder = Builder()
   id = builder.declare("f", 1)
   builder.define(id, (edit f) => {
-    // These make it too long to inline.
-    for _ in 0..40 { f.place(f.label()) }
+    keep_from_inlining(edit f)
     n = f.parameter(0)
     f.set(n, f.call(id, [f.add(n, number(1))]))
     f.return_with(f.add(n, n))

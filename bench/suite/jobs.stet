@@ -1,6 +1,7 @@
 // The jobs of a language designer's benchmark suite. Each is a function that takes its size.
 
 import effects { Body, BuildError, Builder, FunctionId, HandlerId, Operand, number }
+import ../../support/programs { add_keeper }
 
 pub table Job    | size: Int  | answer: Int {
   counter        | 20_000_000 | 20_000_000
@@ -160,8 +161,8 @@ fn generator(edit builder: Builder) -> FunctionId {
 
 // Resumes n tasks in turn, and adds up the number of turns that each of them had.
 fn tasks(edit builder: Builder) -> FunctionId {
-  (pause, keeper) = (builder.effect("pause", 0), builder.handler("keeper"))
-  builder.on(keeper, pause, (edit f, request) => f.return_with(request.continuation))
+  pause = builder.effect("pause", 0)
+  keeper = add_keeper(edit builder, pause)
   task = builder.function("task", 1, (edit f) => {
     turns = f.variable(number(0))
     repeat(edit f, f.parameter(0), (edit step, _) => {
