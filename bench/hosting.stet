@@ -5,6 +5,7 @@ import effects {
   Program, Run, number,
 }
 import unix
+import ../support/programs { Descent, add_descent }
 import ./workloads { Workload }
 
 data Failed { what: Text }
@@ -123,26 +124,6 @@ fn check_churn() {
   check(ended(run).statistics.pairs_left == 0, "a million lists go each way in 100 KB")
 }
 
-// Adds a function that calls `bottom` from under `depth` levels of what `descend` writes.
-fn add_descent(
-  edit builder: Builder,
-  depth: Int,
-  bottom: FunctionId,
-  descend: fn(edit Body, FunctionId, Operand) -> Operand fails BuildError,
-) -> FunctionId {
-  down = builder.declare("down", 1)
-  builder.define(down, (edit f) => {
-    f.when(
-      :equal(f.parameter(0), number(0)),
-      (edit then) => then.return_with(then.call(bottom, [])),
-    )
-    below = descend(edit f, down, f.subtract(f.parameter(0), number(1)))
-    f.return_with(f.add(below, number(0)))
-  })
-
-  builder.function("bury", 0, (edit f) => f.return_with(f.call(down, [number(depth)])))
-}
-
 fn check_deep_reads() {
   (rounds, each_round) = (200, 50_000)
   var builder = Builder()
@@ -162,11 +143,9 @@ fn check_deep_reads() {
     f.return_with(sum)
   })
 
-  deep = add_descent(edit builder, 100_000, reader, (edit f, down, left) => f.call(down, [left]))
-  nested = add_descent(edit builder, 1000, deep, (edit f, down, left) => {
-    f.handle(coin, number(0), down, [left])
-  })
-
+  (calls, handlers) = (Descent { level: :adding(0) }, Descent { level: :handling(coin) })
+  deep = add_descent(edit builder, calls, 100_000, (edit f) => f.call(reader, []))
+  nested = add_descent(edit builder, handlers, 1000, (edit f) => f.call(deep, []))
   main = builder.function("main", 1, (edit f) => {
     sum = f.call(nested, [])
     f.return_with(f.add(sum, f.split(f.parameter(0)).0))

@@ -5,6 +5,7 @@
 import effects { Body, Builder, EffectId, FunctionId, HandlerId, Operand, Program, number }
 import random
 import unix
+import ../support/programs { Descent, add_down }
 
 const most_bytes = 200_000_000
 
@@ -25,12 +26,7 @@ type Problem = bad_arguments | wrong_list | unmeasured | too_much_memory
 data Callees { down: FunctionId, or_three: FunctionId, echo: EffectId, echoer: HandlerId }
 
 fn add_callees(edit builder: Builder) -> Callees {
-  down = builder.declare("down", 1)
-  builder.define(down, (edit f) => {
-    f.when(:equal(f.parameter(0), number(0)), (edit then) => then.return_with(number(0)))
-    f.return_with(f.add(f.call(down, [f.subtract(f.parameter(0), number(1))]), number(1)))
-  })
-
+  down = add_down(edit builder, Descent {}, (edit _) => number(0))
   or_three = builder.function("or_three", 1, (edit f) => {
     f.when(:equal(f.parameter(0), number(0)), (edit then) => then.return_with(number(3)))
     f.return_with(f.parameter(0))

@@ -3,7 +3,7 @@
 import effects {
   Body, BuildError, Builder, EffectId, FunctionId, HandlerId, Operand, Program, number,
 }
-import ../support/programs { add_keeper, keep_from_inlining }
+import ../support/programs { Descent, add_descent, add_down, add_keeper, keep_from_inlining }
 
 pub table Workload | title: Str {
   empty_loop       | "the loop alone"
@@ -50,7 +50,7 @@ pub fn Workload.compile(self) -> Compiled {
     :move_clause_deep => kit.moving((edit own, task) => own.in_clause(1000, task))
     :resume_copy => kit.replaying()
     :early_exit => kit.exiting()
-    :recursion => kit.recursing()
+    :recursion => add_down(edit kit.builder, Descent { may_inline: false }, (edit _) => number(0))
     :nested_handlers => kit.under(kit.answerer(), kit.nesting())
   }
 
@@ -237,17 +237,6 @@ fn Kit.exiting(edit self) -> FunctionId {
   @counting((edit f, count) => f.handle(handler, number(0), body, [count]))
 }
 
-fn Kit.recursing(edit self) -> FunctionId {
-  descend = @builder.declare("descend", 1)
-  @builder.define(descend, (edit f) => {
-    keep_from_inlining(edit f)
-    f.when(:equal(f.parameter(0), number(0)), (edit then) => then.return_with(number(0)))
-    f.return_with(f.add(f.call(descend, [f.subtract(f.parameter(0), number(1))]), number(1)))
-  })
-
-  descend
-}
-
 fn Kit.nesting(edit self) -> FunctionId {
   (step, idle, descend) = (@step, @builder.handler("idle"), @builder.declare("descend", 1))
   @builder.define(descend, (edit f) => {
@@ -273,17 +262,8 @@ fn Kit.under_idle_handlers(edit self, count: Int, body: FunctionId) -> FunctionI
 }
 
 fn Kit.under_calls(edit self, depth: Int, body: FunctionId) -> FunctionId {
-  descend = @builder.declare("descend", 2)
-  @builder.define(descend, (edit f) => {
-    keep_from_inlining(edit f)
-    (left, n) = (f.parameter(0), f.parameter(1))
-    f.when(:equal(left, number(0)), (edit then) => then.return_with(then.call(body, [n])))
-    f.return_with(f.add(f.call(descend, [f.subtract(left, number(1)), n]), number(0)))
-  })
-
-  @builder.function("bury", 1, (edit f) => {
-    f.return_with(f.call(descend, [number(depth), f.parameter(0)]))
-  })
+  descent = Descent { level: :adding(0), may_inline: false, passed: 1 }
+  add_descent(edit @builder, descent, depth, (edit f) => f.call(body, [f.parameter(1)]))
 }
 
 // Calls `body` from a clause, which answers a request from under some idle handlers with the

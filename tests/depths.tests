@@ -1,7 +1,7 @@
 // Reading state from inside a recursion, whose depth decides where in a segment that happens.
 
 import effects { Builder, FunctionId, HandlerId, Outcome, Program, number }
-import ../support/programs { add_keeper, keep_from_inlining }
+import ../support/programs { Descent, add_down, add_keeper, keep_from_inlining }
 import ./helpers { asker, holds_nothing }
 
 // `cell` answers with its state. `sum(n)` asks it from n calls down, and adds n + 1 to the answer.
@@ -20,15 +20,8 @@ fn add_reading(edit builder: Builder, argument_count: Size, captures: Bool) -> R
     f.return_with(f.perform(get, List.filled_by(argument_count, number)))
   })
 
-  sum = builder.declare("sum", 1)
-  builder.define(sum, (edit f) => {
-    if not is_inlined { keep_from_inlining(edit f) }
-    n = f.parameter(0)
-    f.when(:equal(n, number(0)), (edit then) => {
-      then.return_with(then.add(then.call(ask, []), number(1)))
-    })
-
-    f.return_with(f.add(f.call(sum, [f.subtract(n, number(1))]), number(1)))
+  sum = add_down(edit builder, Descent { may_inline: is_inlined }, (edit f) => {
+    f.add(f.call(ask, []), number(1))
   })
 
   Reading { cell, sum }

@@ -1,7 +1,7 @@
 // A host whose new pairs may not fit in `max_bytes`.
 
 import effects { Builder, Fault, Given, HostValue, Program, Run, number }
-import ./helpers { asked, bury, ended, halves, holds_nothing, widen_frame }
+import ./helpers { asked, deep_caller, ended, halves, holds_nothing, widen_frame }
 
 const limit = 100_000
 
@@ -178,7 +178,7 @@ test "that includes the pairs in a paused task's frames and states" {
     f.return_with(sum)
   })
 
-  deep = bury(edit builder, 50, bottom)
+  deep = deep_caller(edit builder, 50, bottom)
   task = builder.function("task", 1, (edit f) => {
     f.return_with(f.handle(inner, f.parameter(0), deep, []))
   })

@@ -2,7 +2,7 @@ import effects {
   Body, BuildError, Builder, EffectId, FunctionId, HandlerId, HostValue, Operand, Outcome, Program,
   Run, number,
 }
-import ../support/programs { keep_from_inlining }
+import ../support/programs { Descent, add_descent, keep_from_inlining }
 
 // Adds a function called main, and runs it.
 pub fn run_main(
@@ -33,20 +33,16 @@ pub fn wrap(edit builder: Builder, handler: HandlerId, state: Int, body: Functio
 
 // Adds a function that goes `depth` calls down, each holding a pair, and calls `bottom` there. It
 // returns that result plus `depth`.
-pub fn bury(edit builder: Builder, depth: Int, bottom: FunctionId) -> FunctionId {
-  descend = builder.declare("descend", 1)
-  builder.define(descend, (edit f) => {
-    keep_from_inlining(edit f)
-    f.when(
-      :equal(f.parameter(0), number(0)),
-      (edit then) => then.return_with(then.call(bottom, [])),
-    )
-    held = f.pair(number(1), number(0))
-    below = f.call(descend, [f.subtract(f.parameter(0), number(1))])
-    f.return_with(f.add(below, f.split(held).0))
-  })
+pub fn deep_caller(edit builder: Builder, depth: Int, bottom: FunctionId) -> FunctionId {
+  descent = Descent { level: :holding_pair, may_inline: false }
+  add_descent(edit builder, descent, depth, (edit f) => f.call(bottom, []))
+}
 
-  builder.function("bury", 0, (edit f) => f.return_with(f.call(descend, [number(depth)])))
+// Adds a function that requests an effect from `depth` calls down, each of which adds its own
+// depth.
+pub fn deep_asker(edit builder: Builder, depth: Int, effect: EffectId) -> FunctionId {
+  descent = Descent { level: :adding_depth }
+  add_descent(edit builder, descent, depth, (edit f) => f.perform(effect, []))
 }
 
 pub fn holds_nothing(outcome: Outcome) -> Bool {
@@ -108,17 +104,6 @@ pub fn drain(edit f: Body, list: Operand, visit: fn(edit Body, Operand) fails Bu
 pub fn widen_frame(edit f: Body, count: Size) {
   locals = List.filled_by(count, _ => f.variable(number(1)))
   for local in locals { _ = f.add(local, local) }
-}
-
-// Adds `down(n)`, which returns n from that many nested calls.
-pub fn add_down(edit builder: Builder) -> FunctionId {
-  down = builder.declare("down", 1)
-  builder.define(down, (edit f) => {
-    f.when(:equal(f.parameter(0), number(0)), (edit then) => then.return_with(number(0)))
-    f.return_with(f.add(f.call(down, [f.subtract(f.parameter(0), number(1))]), number(1)))
-  })
-
-  down
 }
 
 // The arguments of the request that a run has to be waiting at.

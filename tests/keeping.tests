@@ -4,8 +4,8 @@ import effects {
   Body, BuildError, Builder, EffectId, FunctionId, HandlerId, Operand, Outcome, Program, number,
 }
 import random
-import ../support/programs { add_keeper }
-import ./helpers { add_down, asker, drain, holds_nothing, wrap }
+import ../support/programs { Descent, add_down, add_keeper }
+import ./helpers { asker, drain, holds_nothing, wrap }
 import ./layers { Layer, add_layers, draw_layer }
 
 // `keeper` returns the continuation of a `pause`.
@@ -14,7 +14,7 @@ data Parts { pause: EffectId, keeper: HandlerId, down: FunctionId }
 fn add_parts(edit builder: Builder) -> Parts {
   pause = builder.effect("pause", 0)
   keeper = add_keeper(edit builder, pause)
-  Parts { pause, keeper, down: add_down(edit builder) }
+  Parts { pause, keeper, down: add_down(edit builder, Descent {}, (edit _) => number(0)) }
 }
 
 // Writes a loop that lists what `item` makes of each number from 1 to `count`.

@@ -2,7 +2,7 @@
 
 import effects { Builder, FunctionId, number }
 import random { Rng }
-import ../support/programs { keep_from_inlining }
+import ../support/programs { Descent, add_descent, keep_from_inlining }
 import ./helpers { asker, widen_frame, wrap }
 
 // Something that work does on its way to a request. A call and a tail call are made by a frame with
@@ -13,15 +13,8 @@ pub type Layer = recursion(u8) | call(u8) | tail_call(u8) | pair | handler | cla
 fn Layer.around(self, edit builder: Builder, inner: FunctionId) -> FunctionId {
   match self {
     :recursion(depth) => {
-      descend = builder.declare("descend", 1)
-      builder.define(descend, (edit f) => {
-        keep_from_inlining(edit f)
-        n = f.parameter(0)
-        f.when(:equal(n, number(0)), (edit then) => then.return_with(then.call(inner, [])))
-        f.return_with(f.add(f.call(descend, [f.subtract(n, number(1))]), n))
-      })
-
-      builder.function("start", 0, (edit f) => f.return_with(f.call(descend, [number(depth)])))
+      descent = Descent { level: :adding_depth, may_inline: false }
+      add_descent(edit builder, descent, depth, (edit f) => f.call(inner, []))
     }
     :call(count) => builder.function("call", 0, (edit f) => {
       locals = List.filled_by(count, n => f.variable(number(n)))

@@ -2,7 +2,7 @@
 
 import effects { BuildError, Builder, EffectId, Fault, FunctionId, HandlerId, Program, number }
 import ../support/programs { add_keeper }
-import ./helpers { bury, counter, holds_nothing, run_main, run_under, wrap }
+import ./helpers { counter, deep_caller, holds_nothing, run_main, run_under, wrap }
 
 // A handler that never resumes, and returns its state plus the request's argument.
 fn catcher(edit builder: Builder, effect: EffectId) -> HandlerId {
@@ -77,12 +77,12 @@ test "work that's never resumed is freed without being copied, with all that it 
   var builder = Builder()
   throw = builder.effect("throw", 1)
   idle = builder.handler("idle")
-  inner = bury(edit builder, 3000, thrower(edit builder, throw))
+  inner = deep_caller(edit builder, 3000, thrower(edit builder, throw))
   middle = builder.function("middle", 0, (edit f) => {
     f.return_with(f.handle(idle, f.pair(number(1), number(2)), inner, []))
   })
 
-  body = bury(edit builder, 3000, middle)
+  body = deep_caller(edit builder, 3000, middle)
   handler = catcher(edit builder, throw)
   outcome = run_under(builder, handler, body)
   expect outcome.number() == 1 and holds_nothing(outcome)
@@ -177,7 +177,7 @@ test "so does deep work that was paused by one of its own handlers' clauses" {
 
   depth = each(0, 200)
   for _ in 0..5 {
-    buried = bury(edit builder, depth, inner)
+    buried = deep_caller(edit builder, depth, inner)
     inner = wrap(edit builder, builder.handler("idle"), 0, buried)
   }
 

@@ -3,7 +3,7 @@
 import effects { Builder, Fault, FunctionId, Program, number }
 import ../support/programs { add_keeper }
 import ./helpers {
-  asker, bury, counter, evaluate, holds_nothing, repeater, run_main, run_under, wrap,
+  asker, counter, deep_caller, evaluate, holds_nothing, repeater, run_main, run_under, wrap,
 }
 
 test "each resumption starts with the locals as they were captured" {
@@ -26,7 +26,7 @@ test "every resumption but the last makes a copy, however many segments there ar
   (times, depth) = (each(0, 1, 2, 5), each(0, 2000))
   var builder = Builder()
   pick = builder.effect("pick", 0)
-  body = bury(edit builder, depth, asker(edit builder, pick))
+  body = deep_caller(edit builder, depth, asker(edit builder, pick))
   handler = repeater(edit builder, pick, times)
   outcome = run_under(builder, handler, body)
   expect outcome.number() == times * depth + times * (times + 1) / 2 and holds_nothing(outcome)

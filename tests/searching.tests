@@ -3,7 +3,7 @@
 import effects { Body, Builder, EffectId, FunctionId, HandlerId, Operand, Outcome, Program, number }
 import random
 import ../support/programs { add_keeper }
-import ./helpers { asker, drain, holds_nothing, run_under, summer, wrap }
+import ./helpers { asker, deep_asker, drain, holds_nothing, run_under, summer, wrap }
 import ./layers { Layer, add_layers, draw_layer }
 
 // The handler resumes a request for `choose` with each number from 0 to n, and adds up the results.
@@ -41,19 +41,6 @@ fn finish_oldest_first(edit f: Body, newest_first: Operand) -> Operand {
   sum
 }
 
-// Adds a function that requests an effect from `depth` calls down, each of which adds its own
-// depth.
-fn add_descent(edit builder: Builder, effect: EffectId, depth: Int) -> FunctionId {
-  down = builder.declare("down", 1)
-  builder.define(down, (edit f) => {
-    d = f.parameter(0)
-    f.when(:equal(d, number(0)), (edit then) => then.return_with(then.perform(effect, [])))
-    f.return_with(f.add(f.call(down, [f.subtract(d, number(1))]), d))
-  })
-
-  builder.function("descent", 0, (edit f) => f.return_with(f.call(down, [number(depth)])))
-}
-
 // `picker` rejects the choices below `least`, and asks for one from `choice_depth` calls down.
 data Picking { n: Int, depth: Int, least: Int, choice_depth: Int = 0, keeps_branches: Bool = false }
 
@@ -61,7 +48,7 @@ fn Picking.run(self, max_bytes: Int = Int.max_value()) -> Outcome {
   var builder = Builder()
   search = add_search(edit builder, @n, @keeps_branches)
   (pick, picker) = (builder.effect("pick", 0), builder.handler("picker"))
-  chooser = add_descent(edit builder, search.choose, @choice_depth)
+  chooser = deep_asker(edit builder, @choice_depth, search.choose)
   builder.on(picker, pick, (edit f, request) => {
     x = if @choice_depth == 0 {
       f.perform(search.choose, [])
@@ -74,7 +61,7 @@ fn Picking.run(self, max_bytes: Int = Int.max_value()) -> Outcome {
     f.return_with(f.resume(request.continuation, x, number(0)))
   })
 
-  inner = wrap(edit builder, picker, 0, add_descent(edit builder, pick, @depth))
+  inner = wrap(edit builder, picker, 0, deep_asker(edit builder, @depth, pick))
   start = wrap(edit builder, search.handler, 0, inner)
   Program(builder).run(start, [], max_bytes)
 }
@@ -134,7 +121,7 @@ fn Chain.run(self, adds_zero: Bool) -> Outcome {
   })
 
   var effect = builder.effect("pick", 0)
-  var body = add_layers(edit builder, @work, add_descent(edit builder, effect, 5000))
+  var body = add_layers(edit builder, @work, deep_asker(edit builder, 5000, effect))
   pickers = [@first] + @others.filter_map(other => other)
   for index, picker in pickers {
     (handler, next) = (builder.handler("picker"), builder.effect("pick", 0))

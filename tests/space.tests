@@ -2,7 +2,7 @@
 
 import effects { Builder, Fault, FunctionId, Program, number }
 import ../support/programs { add_keeper }
-import ./helpers { asker, bury, counter, run_under, wrap }
+import ./helpers { asker, counter, deep_caller, run_under, wrap }
 
 // Expects `function` to return its argument, and to need no more memory for a larger one.
 fn expect_constant_space(builder: Builder, function: FunctionId) {
@@ -90,7 +90,7 @@ test "a paused task takes little more than its frame, even if it has been deeper
   pause = builder.effect("pause", 0)
   keeper = add_keeper(edit builder, pause)
   zero = builder.function("zero", 0, (edit f) => f.return_with(number(0)))
-  dive = bury(edit builder, depth, zero)
+  dive = deep_caller(edit builder, depth, zero)
   task = builder.function("task", 0, (edit f) => {
     if depth > 0 { f.call(dive, []) }
     f.return_with(f.perform(pause, []))

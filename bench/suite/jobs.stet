@@ -1,7 +1,7 @@
 // The jobs of a language designer's benchmark suite. Each is a function that takes its size.
 
 import effects { Body, BuildError, Builder, FunctionId, HandlerId, Operand, number }
-import ../../support/programs { add_keeper }
+import ../../support/programs { Descent, add_down, add_keeper }
 
 pub table Job    | size: Int  | answer: Int {
   counter        | 20_000_000 | 20_000_000
@@ -201,12 +201,8 @@ fn tasks(edit builder: Builder) -> FunctionId {
 fn exits(edit builder: Builder) -> FunctionId {
   (exit, block) = (builder.effect("exit", 1), builder.handler("block"))
   builder.on(block, exit, (edit f, request) => f.return_with(request.arguments[0]))
-  descend = builder.declare("descend", 2)
-  builder.define(descend, (edit f) => {
-    (depth, value) = (f.parameter(0), f.parameter(1))
-    f.when(:equal(depth, number(0)), (edit then) => then.return_with(then.perform(exit, [value])))
-    f.return_with(f.add(f.call(descend, [f.subtract(depth, number(1)), value]), number(1)))
-  })
+  descend =
+    add_down(edit builder, Descent { passed: 1 }, (edit f) => { f.perform(exit, [f.parameter(1)]) })
 
   builder.function("exits", 1, (edit f) => {
     sum = f.variable(number(0))
