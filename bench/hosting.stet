@@ -5,7 +5,7 @@ import effects {
   Program, Run, number,
 }
 import unix
-import ../support/programs { Descent, add_descent }
+import ../support/programs { Descent, add_adder, add_descent, drain, repeat }
 import ./workloads { Workload }
 
 data Failed { what: Text }
@@ -20,29 +20,6 @@ fn argument(run: Run) -> HostValue {
 }
 
 fn ended(run: Run) -> read Outcome { run.outcome() else panic("the run has ended") }
-
-fn repeat(edit f: Body, times: Int, step: fn(edit Body) fails BuildError) {
-  left = f.variable(number(times))
-  f.repeat_while(:less(number(0), left), (edit each_time) => {
-    step(edit each_time)
-    each_time.set(left, each_time.subtract(left, number(1)))
-  })
-}
-
-// Adds a function that reads numbers until it gets 0, and prints the total after each other one.
-fn add_adder(edit builder: Builder, input: EffectId, print: EffectId) -> FunctionId {
-  builder.function("adder", 0, (edit f) => {
-    (total, count, n) = (f.variable(number(0)), f.variable(number(0)), f.perform(input, []))
-    f.repeat_while(:not_equal(n, number(0)), (edit step) => {
-      step.set(total, step.add(total, n))
-      step.set(count, step.add(count, number(1)))
-      step.perform(print, [total])
-      step.set(n, step.perform(input, []))
-    })
-
-    f.return_with(count)
-  })
-}
 
 // This measures the whole process, so it has to come first.
 fn check_many_runs() {
@@ -65,12 +42,7 @@ fn check_long_list() {
   print = builder.effect("print", 1)
   main = builder.function("main", 1, (edit f) => {
     (list, sum) = (f.perform(print, [f.parameter(0)]), f.variable(number(0)))
-    f.repeat_while(:is_pair(list), (edit step) => {
-      (head, tail) = step.split(list)
-      step.set(sum, step.add(sum, head))
-      step.set(list, tail)
-    })
-
+    drain(edit f, list, (edit step, item) => step.set(sum, step.add(sum, item)))
     f.return_with(sum)
   })
 
@@ -103,7 +75,7 @@ fn check_churn() {
   var builder = Builder()
   (print, ten) = (builder.effect("print", 1), List.filled_by(10, at => at + 1))
   main = builder.function("main", 0, (edit f) => {
-    repeat(edit f, 1_000_000, (edit step) => {
+    repeat(edit f, number(1_000_000), (edit step, _) => {
       var list = number(0)
       for n in reverse ten { list = step.pair(number(n), list) }
       step.perform(print, [list])
@@ -135,11 +107,10 @@ fn check_deep_reads() {
 
   reader = builder.function("reader", 0, (edit f) => {
     sum = f.variable(number(0))
-    repeat(
-      edit f,
-      rounds * each_round,
-      (edit step) => step.set(sum, step.add(sum, step.perform(input, []))),
-    )
+    repeat(edit f, number(rounds * each_round), (edit step, _) => {
+      step.set(sum, step.add(sum, step.perform(input, [])))
+    })
+
     f.return_with(sum)
   })
 

@@ -3,7 +3,7 @@
 
 import effects { Body, BuildError, Builder, Fault, FunctionId, HandlerId, Operand, Program, number }
 import unix
-import ../support/programs { add_keeper, keep_from_inlining }
+import ../support/programs { add_keeper, in_clause, keep_from_inlining, list_of }
 
 // One with no answer would go on for ever.
 table Greed       | max_bytes: Int | most_bytes: Int | answer: Int? {
@@ -74,17 +74,6 @@ fn add_endless(
   builder.function("main", 0, (edit f) => f.return_with(f.call(again, [number(0)])))
 }
 
-// Writes a loop that lists `count` of what `item` makes.
-fn list_of(edit f: Body, count: Int, item: fn(edit Body) -> Operand fails BuildError) -> Operand {
-  (list, left) = (f.variable(number(0)), f.variable(number(count)))
-  f.repeat_while(:less(number(0), left), (edit step) => {
-    step.set(list, step.pair(item(edit step), list))
-    step.set(left, step.subtract(left, number(1)))
-  })
-
-  list
-}
-
 // `task(depth)` pauses twice from that many calls down, and `keeper` returns its continuation.
 data Tasks { keeper: HandlerId, task: FunctionId }
 
@@ -118,22 +107,10 @@ fn Tasks.add_copying(
   builder.function("main", 0, (edit f) => {
     deep = f.handle(@keeper, number(0), body, [number(depth)])
     small = f.handle(@keeper, number(0), @task, [number(50)])
-    kept = list_of(edit f, 100, (edit step) => step.resume(small, number(0), number(0)))
-    _ = f.pair(kept, list_of(edit f, count, (edit step) => step.resume(deep, number(0), number(0))))
+    kept = list_of(edit f, 100, (edit step, _) => step.resume(small, number(0), number(0)))
+    copies = list_of(edit f, count, (edit step, _) => step.resume(deep, number(0), number(0)))
+    _ = f.pair(kept, copies)
     f.return_with(number(0))
-  })
-}
-
-// Adds a function that has a clause call `body`, and answer with the result.
-fn add_in_clause(edit builder: Builder, body: FunctionId) -> FunctionId {
-  (work, worker) = (builder.effect("work", 1), builder.handler("worker"))
-  builder.on(worker, work, (edit f, request) => {
-    f.return_with(f.resume(request.continuation, f.call(body, request.arguments), request.state))
-  })
-
-  ask = builder.function("ask", 1, (edit f) => f.return_with(f.perform(work, [f.parameter(0)])))
-  builder.function("under", 1, (edit f) => {
-    f.return_with(f.handle(worker, number(0), ask, [f.parameter(0)]))
   })
 }
 
@@ -149,7 +126,7 @@ fn Greed.add_to(self, edit builder: Builder) -> FunctionId {
     }
     :pairs => add_endless(edit builder, (edit f, again, x) => f.call(again, [f.pair(x, x)]))
     :freed_pairs => builder.function("main", 0, (edit f) => {
-      _ = list_of(edit f, 2_080_000, (edit step) => step.pair(number(0), number(0)))
+      _ = list_of(edit f, 2_080_000, (edit step, _) => step.pair(number(0), number(0)))
       f.return_with(number(0))
     })
     :copies => {
@@ -162,7 +139,7 @@ fn Greed.add_to(self, edit builder: Builder) -> FunctionId {
     }
     :detached_calls => {
       tasks = add_tasks(edit builder)
-      body = add_in_clause(edit builder, tasks.task)
+      body = in_clause(edit builder, 0, tasks.task)
       tasks.add_copying(edit builder, body, 3_000_000, 1)
     }
   }

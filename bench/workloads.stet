@@ -3,7 +3,10 @@
 import effects {
   Body, BuildError, Builder, EffectId, FunctionId, HandlerId, Operand, Program, number,
 }
-import ../support/programs { Descent, add_descent, add_down, add_keeper, keep_from_inlining }
+import ../support/programs {
+  Descent, add_descent, add_down, add_keeper, in_clause, keep_from_inlining, under,
+  under_idle_handlers,
+}
 
 pub table Workload | title: Str {
   empty_loop       | "the loop alone"
@@ -38,20 +41,23 @@ pub fn Workload.compile(self) -> Compiled {
     :empty_loop => kit.counting((edit f, count) => f.add(count, number(1)))
     :call => kit.calling()
     :crossing_call => kit.crossing()
-    :answer => kit.under(kit.answerer(), kit.requesting())
-    :distant_answer => kit.under(kit.answerer(), kit.under_idle_handlers(1000, kit.requesting()))
-    :keyed_answer => kit.under(kit.keyed_answerer(), kit.requesting())
+    :answer => under(edit kit.builder, kit.answerer(), kit.requesting())
+    :distant_answer => {
+      (answerer, body) = (kit.answerer(), kit.requesting())
+      under(edit kit.builder, answerer, under_idle_handlers(edit kit.builder, 1000, body))
+    }
+    :keyed_answer => under(edit kit.builder, kit.keyed_answerer(), kit.requesting())
     :pair_state => kit.reading_pair()
     :resume_once => kit.pulling(kit.requesting())
     :resume_deep => kit.pulling(kit.under_calls(100_000, kit.requesting()))
     :move_once => kit.moving((edit own, task) => own.under_calls(0, task))
     :move_deep => kit.moving((edit own, task) => own.under_calls(1_000_000, task))
-    :move_clause => kit.moving((edit own, task) => own.in_clause(0, task))
-    :move_clause_deep => kit.moving((edit own, task) => own.in_clause(1000, task))
+    :move_clause => kit.moving((edit own, task) => in_clause(edit own.builder, 0, task))
+    :move_clause_deep => kit.moving((edit own, task) => in_clause(edit own.builder, 1000, task))
     :resume_copy => kit.replaying()
     :early_exit => kit.exiting()
     :recursion => add_down(edit kit.builder, Descent { may_inline: false }, (edit _) => number(0))
-    :nested_handlers => kit.under(kit.answerer(), kit.nesting())
+    :nested_handlers => under(edit kit.builder, kit.answerer(), kit.nesting())
   }
 
   Compiled { program: Program(kit.builder), main }
@@ -196,7 +202,7 @@ fn Kit.moving(
     f.return_with(f.resume(f.parameter(0), number(0), number(0)))
   })
 
-  (body, go_on) = (wrap(edit self, task), @under_idle_handlers(4, resume))
+  (body, go_on) = (wrap(edit self, task), under_idle_handlers(edit @builder, 4, resume))
   move = @builder.function("move", 1, (edit f) => {
     paused = f.handle(keeper, number(0), body, [f.parameter(0)])
     f.repeat_while(:is_continuation(paused), (edit each_time) => {
@@ -206,7 +212,7 @@ fn Kit.moving(
     f.return_with(paused)
   })
 
-  @under(@answerer(), move)
+  under(edit @builder, @answerer(), move)
 }
 
 fn Kit.asking_once(edit self) -> FunctionId {
@@ -248,32 +254,7 @@ fn Kit.nesting(edit self) -> FunctionId {
   descend
 }
 
-fn Kit.under(edit self, handler: HandlerId, body: FunctionId) -> FunctionId {
-  @builder.function("under", 1, (edit f) => {
-    f.return_with(f.handle(handler, number(0), body, [f.parameter(0)]))
-  })
-}
-
-fn Kit.under_idle_handlers(edit self, count: Int, body: FunctionId) -> FunctionId {
-  idle = @builder.handler("idle")
-  var wrapped = body
-  for _ in 0..count { wrapped = @under(idle, wrapped) }
-  wrapped
-}
-
 fn Kit.under_calls(edit self, depth: Int, body: FunctionId) -> FunctionId {
   descent = Descent { level: :adding(0), may_inline: false, passed: 1 }
   add_descent(edit @builder, descent, depth, (edit f) => f.call(body, [f.parameter(1)]))
-}
-
-// Calls `body` from a clause, which answers a request from under some idle handlers with the
-// result.
-fn Kit.in_clause(edit self, idle_count: Int, body: FunctionId) -> FunctionId {
-  (work, worker) = (@builder.effect("work", 1), @builder.handler("worker"))
-  @builder.on(worker, work, (edit f, request) => {
-    f.return_with(f.resume(request.continuation, f.call(body, request.arguments), request.state))
-  })
-
-  ask = @builder.function("ask", 1, (edit f) => f.return_with(f.perform(work, [f.parameter(0)])))
-  @under(worker, @under_idle_handlers(idle_count, ask))
 }

@@ -91,15 +91,6 @@ pub fn summer(edit builder: Builder, effect: EffectId, times: Int) -> FunctionId
   })
 }
 
-// Writes a loop that uses up a list.
-pub fn drain(edit f: Body, list: Operand, visit: fn(edit Body, Operand) fails BuildError) {
-  f.repeat_while(:is_pair(list), (edit step) => {
-    (item, rest) = step.split(list)
-    step.set(list, rest)
-    visit(edit step, item)
-  })
-}
-
 // Makes a function's frame larger, by needing `count` more locals at once.
 pub fn widen_frame(edit f: Body, count: Size) {
   locals = List.filled_by(count, _ => f.variable(number(1)))

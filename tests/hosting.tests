@@ -1,27 +1,15 @@
 // A host that starts runs, and answers their requests.
 
 import effects { Builder, EffectId, Fault, FunctionId, Given, Program, Refusal, Run, number }
+import ../support/programs { add_adder }
 import ./helpers { asked, ended, halves, holds_nothing, widen_frame, wrap }
 
-// Main reads numbers until it gets 0, prints the total after each other one, and returns their
-// count.
 data Adder { program: Program, main: FunctionId, input: EffectId, print: EffectId }
 
 fn Adder.new() -> Adder {
   var builder = Builder()
   (input, print) = (builder.effect("read", 0), builder.effect("print", 1))
-  main = builder.function("main", 0, (edit f) => {
-    (total, count, n) = (f.variable(number(0)), f.variable(number(0)), f.perform(input, []))
-    f.repeat_while(:not_equal(n, number(0)), (edit step) => {
-      step.set(total, step.add(total, n))
-      step.set(count, step.add(count, number(1)))
-      step.perform(print, [total])
-      step.set(n, step.perform(input, []))
-    })
-
-    f.return_with(count)
-  })
-
+  main = add_adder(edit builder, input, print)
   Adder { program: Program(builder), main, input, print }
 }
 
@@ -58,7 +46,7 @@ test "an effect that the host doesn't take is unhandled" {
   run.answer(:number(5))
   expect run.answer(:number(0)) fails :run_ended
   expect run.request() is none
-  expect run.outcome() fails Fault { name: "main", cause: :unhandled("print") }
+  expect run.outcome() fails Fault { name: "adder", cause: :unhandled("print") }
 }
 
 test "a copy of a waiting run is answered by itself" {

@@ -4,8 +4,8 @@ import effects {
   Body, BuildError, Builder, EffectId, FunctionId, HandlerId, Operand, Outcome, Program, number,
 }
 import random
-import ../support/programs { Descent, add_down, add_keeper }
-import ./helpers { asker, drain, holds_nothing, wrap }
+import ../support/programs { Descent, add_down, add_keeper, drain, list_of }
+import ./helpers { asker, holds_nothing, wrap }
 import ./layers { Layer, add_layers, draw_layer }
 
 // `keeper` returns the continuation of a `pause`.
@@ -15,21 +15,6 @@ fn add_parts(edit builder: Builder) -> Parts {
   pause = builder.effect("pause", 0)
   keeper = add_keeper(edit builder, pause)
   Parts { pause, keeper, down: add_down(edit builder, Descent {}, (edit _) => number(0)) }
-}
-
-// Writes a loop that lists what `item` makes of each number from 1 to `count`.
-fn list_of(
-  edit f: Body,
-  count: Int,
-  item: fn(edit Body, Operand) -> Operand fails BuildError,
-) -> Operand {
-  (list, n) = (f.variable(number(0)), f.variable(number(1)))
-  f.repeat_while(:at_most(n, number(count)), (edit step) => {
-    step.set(list, step.pair(item(edit step, n), list))
-    step.set(n, step.add(n, number(1)))
-  })
-
-  list
 }
 
 // Resumes each continuation in a list with 0, and returns the sum of the results.

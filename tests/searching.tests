@@ -2,8 +2,8 @@
 
 import effects { Body, Builder, EffectId, FunctionId, HandlerId, Operand, Outcome, Program, number }
 import random
-import ../support/programs { add_keeper }
-import ./helpers { asker, deep_asker, drain, holds_nothing, run_under, summer, wrap }
+import ../support/programs { add_keeper, drain }
+import ./helpers { asker, deep_asker, holds_nothing, run_under, summer, wrap }
 import ./layers { Layer, add_layers, draw_layer }
 
 // The handler resumes a request for `choose` with each number from 0 to n, and adds up the results.

@@ -1,7 +1,7 @@
 // The jobs of a language designer's benchmark suite. Each is a function that takes its size.
 
 import effects { Body, BuildError, Builder, FunctionId, HandlerId, Operand, number }
-import ../../support/programs { Descent, add_down, add_keeper }
+import ../../support/programs { Descent, add_down, add_keeper, repeat, under }
 
 pub table Job    | size: Int  | answer: Int {
   counter        | 20_000_000 | 20_000_000
@@ -246,20 +246,5 @@ fn sieve(edit builder: Builder) -> FunctionId {
 
   builder.function("sieve", 1, (edit f) => {
     f.return_with(f.handle(trust, number(0), primes, [number(2), f.parameter(0), number(0)]))
-  })
-}
-
-// Writes a loop whose step is given each number from 0 up to `count`.
-fn repeat(edit f: Body, count: Operand, write: fn(edit Body, Operand) fails BuildError) {
-  i = f.variable(number(0))
-  f.repeat_while(:less(i, count), (edit step) => {
-    write(edit step, i)
-    step.set(i, step.add(i, number(1)))
-  })
-}
-
-fn under(edit builder: Builder, handler: HandlerId, body: FunctionId) -> FunctionId {
-  builder.function("under", 1, (edit f) => {
-    f.return_with(f.handle(handler, number(0), body, [f.parameter(0)]))
   })
 }
