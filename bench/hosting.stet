@@ -4,16 +4,9 @@ import effects {
   Body, BuildError, Builder, EffectId, Fault, FunctionId, Given, HostValue, Operand, Outcome,
   Program, Run, number,
 }
-import unix
+import ../support/checks { Failed, check, peak_memory }
 import ../support/programs { Descent, add_adder, add_descent, drain, repeat }
 import ./workloads { Workload }
-
-data Failed { what: Text }
-
-fn check(holds: Bool, what: Str) {
-  if not holds { fail Failed { what } }
-  Console.print("ok: {what}")
-}
 
 fn argument(run: Run) -> HostValue {
   (run.request() else panic("the run is waiting")).arguments[0]
@@ -33,7 +26,7 @@ fn check_many_runs() {
     runs.size.all_below(index => argument(runs[index]) == :number(index + 1)),
     "10,000 runs wait at once",
   )
-  :ok(_, _, peak) = Process.resource_usage() else fail Failed { what: "measuring the memory" }
+  peak = peak_memory()
   check(peak <= 200_000_000, "they take under 200 MB ({peak / 1_000_000})")
 }
 

@@ -2,7 +2,7 @@
 // It's given the kind of program. The whole process is measured, so a run has one program.
 
 import effects { Body, BuildError, Builder, Fault, FunctionId, HandlerId, Operand, Program, number }
-import unix
+import ../support/checks { peak_memory }
 import ../support/programs { add_keeper, in_clause, keep_from_inlining, list_of }
 
 // One with no answer would go on for ever.
@@ -20,7 +20,7 @@ table Greed       | max_bytes: Int | most_bytes: Int | answer: Int? {
   detached_calls  | 100_000_000    | 110_000_000     | 0
 }
 
-type Problem = bad_arguments | wrong_ending | unmeasured | too_much_memory
+type Problem = bad_arguments | wrong_ending | too_much_memory
 
 // For each of some depths, goes that many handlers deep, and there requests the first and the last
 // effect in turn for some rounds. The result is the number of requests.
@@ -161,7 +161,7 @@ fn main() {
   [name] = Env.args() else fail Problem.bad_arguments
   greed = Greed.all.first_where(kind => name == kind.name) else fail Problem.bad_arguments
   if not greed.ends_well() { fail Problem.wrong_ending }
-  :ok(_, _, peak) = Process.resource_usage() else fail Problem.unmeasured
+  peak = peak_memory()
   Console.print("{name}: {peak / 1_000_000} MB, with a limit of {greed.max_bytes / 1_000_000}")
   if peak > greed.most_bytes { fail Problem.too_much_memory }
 }

@@ -4,7 +4,7 @@
 
 import effects { Body, Builder, EffectId, FunctionId, HandlerId, Operand, Program, number }
 import random
-import unix
+import ../support/checks { peak_memory }
 import ../support/programs { Descent, add_down }
 
 const most_bytes = 200_000_000
@@ -21,7 +21,7 @@ table Item       | if_zero: Int {
   handled        | 0
 }
 
-type Problem = bad_arguments | wrong_list | unmeasured | too_much_memory
+type Problem = bad_arguments | wrong_list | too_much_memory
 
 data Callees { down: FunctionId, or_three: FunctionId, echo: EffectId, echoer: HandlerId }
 
@@ -101,7 +101,7 @@ fn main() {
   start = Clock.monotonic()
   run(List.filled_by(count, _ => kinds[rng.below(kinds.size)]))
   elapsed = Clock.monotonic() - start
-  :ok(_, _, peak) = Process.resource_usage() else fail Problem.unmeasured
+  peak = peak_memory()
   Console.print("{count} items, {name}: {peak / 1_000_000} MB, {elapsed.ms()} ms")
   if peak > most_bytes { fail Problem.too_much_memory }
 }

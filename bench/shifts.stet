@@ -3,11 +3,11 @@
 // much memory or time. The whole process is measured, so a run has one loop.
 
 import effects { Body, Builder, Operand, Program, number }
-import unix
+import ../support/checks { peak_memory }
 
 type Shift = plain | conditional
 
-type Problem = bad_arguments | wrong_result | unmeasured | too_much_memory | too_slow
+type Problem = bad_arguments | wrong_result | too_much_memory | too_slow
 
 fn Shift.write(self, edit f: Body, to: Operand, from: Operand) {
   match self {
@@ -50,7 +50,7 @@ fn main() {
   count = size.to_int() else fail Problem.bad_arguments
   shift = Shift.all.first_where(kind => name == kind.name) else fail Problem.bad_arguments
   elapsed = run(shift, count)
-  :ok(_, _, peak) = Process.resource_usage() else fail Problem.unmeasured
+  peak = peak_memory()
   Console.print("{count} variables, {name}: {peak / 1_000_000} MB, {elapsed.ms()} ms to compile")
   if peak > if count <= 4000 { 50_000_000 } else { 200_000_000 } { fail Problem.too_much_memory }
   if count <= 4000 and elapsed > 500ms { fail Problem.too_slow }

@@ -2,14 +2,8 @@
 
 import effects { Builder, Program, number }
 import ../bench/workloads { Workload }
+import ../support/checks { check }
 import ../support/programs { add_keeper, keep_from_inlining }
-
-data Failed { what: Text }
-
-fn check(holds: Bool, what: Str) {
-  if not holds { fail Failed { what } }
-  Console.print("ok: {what}")
-}
 
 fn check_sizes() {
   for (workload, n) in [(Workload.recursion, 20_000_000), (:nested_handlers, 1_000_000)] {

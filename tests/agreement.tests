@@ -42,7 +42,7 @@ fn compare(seed: u64) -> Outcome? {
 }
 
 // The name that the machine gives to a piece of the script's code.
-pub fn name_of(script: Script, code: Int) -> Text {
+fn name_of(script: Script, code: Int) -> Text {
   for index, handler in script.handlers {
     if handler.on_return == code { return "handler {index}.return" }
     if handler.clauses.find(code) is some(effect) { return "handler {index}.effect {effect}" }
@@ -51,7 +51,7 @@ pub fn name_of(script: Script, code: Int) -> Text {
   "function {code}"
 }
 
-pub fn stop_for(cause: Cause) -> Stop? {
+fn stop_for(cause: Cause) -> Stop? {
   match cause {
     :not_a_number | :not_a_pair | :not_a_continuation => :wrong_kind
     :overflow => :overflow
@@ -61,21 +61,13 @@ pub fn stop_for(cause: Cause) -> Stop? {
   }
 }
 
-// If the model stops at a fault, the machine has to as well, in the same function, and then this
-// fails with that stop.
-fn compare_script(script: Script, shaping: Shaping, fuel: Int = 3000) -> Outcome {
-  var plain = Model(script)
-  wanted = plain.run(fuel) catch stop {
-    if stop != :out_of_fuel {
-      expect run_on_machine(script, shaping) fails Fault { name, cause }
-        and stop_for(cause) == stop
-        and name == name_of(script, plain.running)
-    }
+// Whether the machine stopped for the model's reason, and in the same function.
+pub fn is_same_fault(fault: Fault, script: Script, plain: Model, stop: Stop) -> Bool {
+  stop_for(fault.cause) == stop and fault.name == name_of(script, plain.running)
+}
 
-    fail stop
-  }
-
-  outcome = run_on_machine(script, shaping)
+// Expects the model's result, with no needless copy and no leak.
+pub fn expect_same_outcome(outcome: Outcome, plain: Model, wanted: model.Value) {
   expect are_alike(outcome, outcome.value(), plain, wanted, 8)
   expect outcome.statistics.continuations_copied <= plain.resumed_while_held
 
@@ -84,7 +76,23 @@ fn compare_script(script: Script, shaping: Shaping, fuel: Int = 3000) -> Outcome
   if outcome.value() is :pair(id) and outcome.split(id) is (:number(_), :number(_)) {
     expect outcome.statistics.pairs_left == 1 and outcome.statistics.segments_left == 0
   }
+}
 
+// If the model stops at a fault, the machine has to as well, in the same function, and then this
+// fails with that stop.
+fn compare_script(script: Script, shaping: Shaping, fuel: Int = 3000) -> Outcome {
+  var plain = Model(script)
+  wanted = plain.run(fuel) catch stop {
+    if stop != :out_of_fuel {
+      expect run_on_machine(script, shaping) fails Fault(fault)
+        and is_same_fault(fault, script, plain, stop)
+    }
+
+    fail stop
+  }
+
+  outcome = run_on_machine(script, shaping)
+  expect_same_outcome(outcome, plain, wanted)
   outcome
 }
 

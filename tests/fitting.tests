@@ -1,7 +1,7 @@
 // A host whose new pairs may not fit in `max_bytes`.
 
 import effects { Builder, Fault, Given, HostValue, Program, Run, number }
-import ./helpers { asked, deep_caller, ended, halves, holds_nothing, widen_frame }
+import ./helpers { asked, deep_caller, ended, halves, holds_nothing, padded, widen_frame }
 
 const limit = 100_000
 
@@ -113,13 +113,6 @@ fn fill(edit run: Run) {
   }
 }
 
-// Puts `count` new pairs in front of a value.
-fn padded(count: Size, value: HostValue) -> Given {
-  var given = Given.value(value)
-  for _ in 0..count { given = :pair(:number(1), given) }
-  given
-}
-
 // The most new pairs that a full run takes in front of a value, as its last answer.
 fn most_accepted(
   take run: Run,
@@ -128,7 +121,7 @@ fn most_accepted(
 ) -> Int {
   fill(edit run)
   for count in reverse 0..100 {
-    run.answer(padded(count, value), letting_go) catch :too_large { continue }
+    run.answer(padded(count, :value(value)), letting_go) catch :too_large { continue }
     expect holds_nothing(ended(run)) and limit - 24 < ended(run).statistics.peak_bytes <= limit
     return count
   }
@@ -151,7 +144,7 @@ test "an answer has the room of just those pairs that it frees" {
   expect most_accepted(run) == 10
   expect most_accepted(run, tail) == 1 and most_accepted(run, list) == 0
 
-  other = run.keep(padded(5, tail))
+  other = run.keep(padded(5, :value(tail)))
   expect most_accepted(run) == 1 and most_accepted(run, letting_go: [other]) == 15
   expect most_accepted(run, tail, [other]) == 6 and most_accepted(run, other, [other]) == 1
 

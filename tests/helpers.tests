@@ -1,6 +1,6 @@
 import effects {
-  Body, BuildError, Builder, EffectId, FunctionId, HandlerId, HostValue, Operand, Outcome, Program,
-  Run, number,
+  Body, BuildError, Builder, EffectId, FunctionId, Given, HandlerId, HostValue, Operand, Outcome,
+  Program, Run, number,
 }
 import ../support/programs { Descent, add_descent, keep_from_inlining }
 
@@ -109,4 +109,10 @@ pub fn ended(run: Run) -> Outcome { run.outcome() else panic("the run has ended"
 pub fn halves(edit run: Run, value: HostValue) -> (HostValue, HostValue) {
   :pair(pair) = value else panic("the value is a pair")
   run.split(pair)
+}
+
+// Puts `count` new pairs in front of a value.
+pub fn padded(count: Size, take given: Given) -> Given {
+  for _ in 0..count { given = :pair(:number(1), given) }
+  given
 }

@@ -4,7 +4,7 @@ import effects {
   Builder, EffectId, Fault, Given, HandlerId, HostValue, Program, Refusal, Run, number,
 }
 import random { Rng }
-import ./agreement { are_alike, name_of, stop_for }
+import ./agreement { are_alike, expect_same_outcome, is_same_fault }
 import ./building { Shaping }
 import ./helpers { asked, ended, halves, holds_nothing }
 import ./idioms
@@ -75,23 +75,14 @@ fn Host.advance(edit self, edit tally: Tally, go: fn(edit Run) fails Refusal) ->
   result = @plain.go_on(1000) catch stop {
     if stop is :out_of_fuel { return false }
     go(edit @run)
-    expect @run.outcome() fails Fault { name, cause }
-      and stop_for(cause) == stop
-      and name == name_of(@script, @plain.running)
+    expect @run.outcome() fails Fault(fault) and is_same_fault(fault, @script, @plain, stop)
     tally.faults += 1
     return false
   }
 
   go(edit @run)
   wanted = result else return true
-  outcome = ended(@run)
-  expect are_alike(outcome, outcome.value(), @plain, wanted, 8)
-  expect outcome.statistics.continuations_copied <= @plain.resumed_while_held
-  if outcome.value() is :number(_) { expect holds_nothing(outcome) }
-  if outcome.value() is :pair(id) and outcome.split(id) is (:number(_), :number(_)) {
-    expect outcome.statistics.pairs_left == 1 and outcome.statistics.segments_left == 0
-  }
-
+  expect_same_outcome(ended(@run), @plain, wanted)
   tally.results += 1
   false
 }

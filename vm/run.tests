@@ -1,16 +1,12 @@
 // Brings random hosts' runs to their limit, and compares each refusal with what happens if the
 // value is simply built.
 
+import ../tests/helpers { padded }
 import ../tests/hosts { Tally }
 import ./memory { leave_spare }
 
 // How many answers freed pairs, and how many of those freed paused work too.
 data Freeing { pairs: Int = 0, work: Int = 0 }
-
-fn padded(count: Size, take given: Given) -> Given {
-  for _ in 0..count { given = :pair(:number(1), given) }
-  given
-}
 
 fn can_build(take memory: Memory, plan: Plan) -> Bool {
   _ = plan.build(edit memory, _ => {}) catch _ { return false }
