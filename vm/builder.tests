@@ -140,31 +140,3 @@ test "an id that a builder never gave out is refused" {
 }
 
 expect "{BuildError { name: "f", mistake: :unset_local }}" == "f can read a local before it's set"
-
-test "a function with more parameters than a frame could have is refused" {
-  var builder = Builder()
-  expect builder.function("f", 1 << 56, (edit f) => {
-    f.return_with(f.add(number(1), number(1)))
-  }) fails BuildError { name: "f", mistake: :too_many_parameters }
-}
-
-test "so is any such count, however it's given" (past: Size) {
-  count = each(1 << 32, (1 << 56) - 2, 1 << 56, max(past, 1 << 32))
-  var builder = Builder()
-  expect builder.function("f", count, (edit f) => f.return_with(number(0))) fails BuildError {
-    name: "f",
-    ..,
-  }
-
-  later = builder.declare("later", count)
-  expect builder.define(later, (edit f) => f.return_with(number(0))) fails BuildError {
-    name: "later",
-    ..,
-  }
-
-  (handler, effect) = (builder.handler("h"), builder.effect("e", count))
-  expect builder.on(handler, effect, (edit f, _) => f.return_with(number(0))) fails BuildError {
-    name: "h.e",
-    ..,
-  }
-}

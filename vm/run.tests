@@ -2,7 +2,7 @@
 // value is simply built.
 
 import ../tests/helpers { padded }
-import ../tests/hosts { Tally }
+import ../tests/random_hosts { Tally }
 import ./memory { leave_spare }
 
 // How many answers freed pairs, and how many of those freed paused work too.
@@ -57,7 +57,7 @@ fn check_limit(
 
 fn check_host(seed: u64, edit freeing: Freeing) {
   var tally = Tally {}
-  hosts.compare(seed, edit tally, (run, given, letting_go) => {
+  random_hosts.compare(seed, edit tally, (run, given, letting_go) => {
     check_limit(run, given, letting_go, Int(seed % 49), edit freeing)
   })
 }

@@ -1,6 +1,7 @@
-// A host whose new pairs may not fit in `max_bytes`.
+// A host whose new pairs may not fit in `max_bytes`, and are then refused with `too_large`.
 
 import effects { Builder, Fault, Given, HostValue, Program, Run, number }
+import ./echo { Echo }
 import ./helpers { asked, deep_caller, ended, halves, holds_nothing, padded, widen_frame }
 
 const limit = 100_000
@@ -102,6 +103,48 @@ test "so does a run whose starting arguments don't fit" {
   main = builder.function("main", 1, (edit f) => f.return_with(f.parameter(0)))
   run = Program(builder).start(main, [one_to(10_000)], [], each(limit, 0, Int.min_value()))
   expect run.outcome() fails Fault { cause: :out_of_memory, .. }
+}
+
+test "the host's pairs count toward max_bytes and the statistics" {
+  (echo, long) = (Echo(), Given.list(List.filled(1000, 1)))
+  expect echo.start(long, max_bytes: 20_000).outcome() fails Fault { cause: :out_of_memory, .. }
+
+  var run = echo.start(:number(0), max_bytes: 20_000)
+  expect run.answer(long) fails :too_large
+  expect run.outcome() is none
+
+  // The argument's pairs are reused for the answer.
+  run = echo.start(long, max_bytes: 25_000)
+  run.answer(long)
+  run.answer(:number(0))
+  expect ended(run).statistics.peak_bytes > 24_000
+}
+
+test "keeping more new pairs than max_bytes allows is refused, and the run goes on" {
+  var run = Echo().start(:number(0), max_bytes: 20_000)
+  expect run.keep(Given.list(List.filled(1000, 1))) fails :too_large
+  expect run.keep(Given.list(List.filled(1000, 1) + [1 << 62])) fails :number_out_of_range
+  expect run.keep(:number(0)) == :number(0)
+  for _ in 0..2 { run.answer(:number(0)) }
+  expect holds_nothing(ended(run)) and ended(run).statistics.peak_bytes < 1000
+}
+
+test "a kept value may take the last byte, and then one with no new pairs can still be kept" {
+  (echo, ten) = (Echo(), Given.list([1; 10]))
+  var unlimited = echo.start(ten)
+  unlimited.keep(ten)
+  for _ in 0..2 { unlimited.answer(:number(0)) }
+  needed = ended(unlimited).statistics.peak_bytes
+
+  var run = echo.start(ten, max_bytes: needed - 1)
+  expect run.keep(ten) fails :too_large
+
+  run = echo.start(ten, max_bytes: needed + each(0, 23))
+  kept = run.keep(ten)
+  expect run.keep(Given.list([1])) fails :too_large
+  for value in [kept, asked(run, echo.print)[0], :number(1)] {
+    expect run.keep(:value(value)) == value
+  }
 }
 
 // Keeps new pairs until there's no room for another.

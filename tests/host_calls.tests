@@ -1,7 +1,9 @@
-// A host that starts runs, and answers their requests.
+// Worked examples of each call that a host makes to start a run and answer its requests. Those
+// about `max_bytes` are in too_large.tests.
 
 import effects { Builder, EffectId, Fault, FunctionId, Given, Program, Refusal, Run, number }
 import ../support/programs { add_adder }
+import ./echo { Echo }
 import ./helpers { asked, ended, halves, holds_nothing, widen_frame, wrap }
 
 data Adder { program: Program, main: FunctionId, input: EffectId, print: EffectId }
@@ -123,23 +125,6 @@ test "the host sees all of a request's arguments, from a frame of any size" {
   expect ended(run).number() == 9 and holds_nothing(ended(run))
 }
 
-// Main prints its parameter, then prints the answer, and returns the answer to that.
-data Echo { program: Program, main: FunctionId, print: EffectId }
-
-fn Echo.new() -> Echo {
-  var builder = Builder()
-  print = builder.effect("print", 1)
-  main = builder.function("main", 1, (edit f) => {
-    f.return_with(f.perform(print, [f.perform(print, [f.parameter(0)])]))
-  })
-
-  Echo { program: Program(builder), main, print }
-}
-
-fn Echo.start(self, take given: Given, max_bytes: Int = Int.max_value()) -> Run {
-  @program.start(@main, [given], [@print], max_bytes)
-}
-
 test "an answer is made of new pairs and parts of an argument, and the rest is let go" {
   echo = Echo()
   var run = echo.start(Given.list([1, 2, 3]))
@@ -175,21 +160,6 @@ test "a number is refused just if it needs more than 63 bits, even inside a pair
   expect run.numbers(asked(run, echo.print)[0]) == [(1 << 62) - 1, -(1 << 62)]
   run.answer(:number(0))
   expect holds_nothing(ended(run))
-}
-
-test "the host's pairs count toward max_bytes and the statistics" {
-  (echo, long) = (Echo(), Given.list(List.filled(1000, 1)))
-  expect echo.start(long, max_bytes: 20_000).outcome() fails Fault { cause: :out_of_memory, .. }
-
-  var run = echo.start(:number(0), max_bytes: 20_000)
-  expect run.answer(long) fails :too_large
-  expect run.outcome() is none
-
-  // The argument's pairs are reused for the answer.
-  run = echo.start(long, max_bytes: 25_000)
-  run.answer(long)
-  run.answer(:number(0))
-  expect ended(run).statistics.peak_bytes > 24_000
 }
 
 test "a start is refused for an effect or a function that isn't in the program, or a wrong count" {
@@ -238,31 +208,4 @@ test "new pairs can be kept, along with what they're made of" {
   run.answer(:number(0))
   expect holds_nothing(ended(run))
   expect run.numbers(kept) fails :run_ended
-}
-
-test "keeping more new pairs than max_bytes allows is refused, and the run goes on" {
-  var run = Echo().start(:number(0), max_bytes: 20_000)
-  expect run.keep(Given.list(List.filled(1000, 1))) fails :too_large
-  expect run.keep(Given.list(List.filled(1000, 1) + [1 << 62])) fails :number_out_of_range
-  expect run.keep(:number(0)) == :number(0)
-  for _ in 0..2 { run.answer(:number(0)) }
-  expect holds_nothing(ended(run)) and ended(run).statistics.peak_bytes < 1000
-}
-
-test "a kept value may take the last byte, and then one with no new pairs can still be kept" {
-  (echo, ten) = (Echo(), Given.list([1; 10]))
-  var unlimited = echo.start(ten)
-  unlimited.keep(ten)
-  for _ in 0..2 { unlimited.answer(:number(0)) }
-  needed = ended(unlimited).statistics.peak_bytes
-
-  var run = echo.start(ten, max_bytes: needed - 1)
-  expect run.keep(ten) fails :too_large
-
-  run = echo.start(ten, max_bytes: needed + each(0, 23))
-  kept = run.keep(ten)
-  expect run.keep(Given.list([1])) fails :too_large
-  for value in [kept, asked(run, echo.print)[0], :number(1)] {
-    expect run.keep(:value(value)) == value
-  }
 }

@@ -25,7 +25,7 @@ test "a clause can have 100,000 arguments" {
 
 test "a function with more is refused" {
   var builder = Builder()
-  count = each(100_001, 1_000_000_000)
+  count = each(100_001, 1_000_000_000, 1 << 56)
   expect builder.function("f", count, (edit f) => f.return_with(number(0))) fails BuildError {
     name: "f",
     mistake: :too_many_parameters,
@@ -58,7 +58,9 @@ test "a count is refused just if it's over 100,000, however it's given" (drawn: 
     mistake: :too_many_parameters,
   }
 
-  for count in [99_999, 100_000, 100_001, 100_002, drawn % 200_000, 1_000_000_000, drawn] {
+  near: List<Size> = [99_999, 100_000, 100_001, 100_002, drawn % 200_000]
+  far: List<Size> = [1_000_000_000, 1 << 32, (1 << 56) - 2, 1 << 56, max(drawn, 1 << 32), drawn]
+  for count in near + far {
     expect refusal(way, count) == if count > 100_000 { wanted } else { none }
   }
 }
