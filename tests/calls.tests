@@ -1,4 +1,4 @@
-import effects { Builder, Condition, Fault, Operand, Program, number }
+import effects { BuildError, Builder, Condition, Fault, Operand, Program, number }
 import ./helpers { evaluate, run_main }
 
 const largest = (1 << 62) - 1
@@ -119,6 +119,15 @@ test "a call that's followed by an endless loop compiles" {
     f.place(again)
     f.jump(again)
   }) fails Fault { name: "stop", .. }
+}
+
+test "a function is refused if it could reach its end, even by a jump that's never taken" {
+  expect evaluate([], (edit f) => {
+    end = f.label()
+    f.jump_if(:at_most(number(1), number(0)), end)
+    f.return_with(number(1))
+    f.place(end)
+  }) fails BuildError { name: "main", mistake: :missing_return }
 }
 
 expect "{Fault { name: "main", cause: :unhandled("get") }}"

@@ -85,6 +85,32 @@ test "a clause's request reaches the host once it has passed every handler" {
   expect ended(run).number() == 102
 }
 
+test "a handler can take every request for an effect, and ask the host once as it returns" {
+  var builder = Builder()
+  (print, buffer) = (builder.effect("print", 1), builder.handler("buffer"))
+  builder.on(buffer, print, (edit f, request) => {
+    total = f.add(request.state, request.arguments[0])
+    f.return_with(f.resume(request.continuation, number(0), total))
+  })
+
+  builder.on_return(buffer, (edit f, total, value) => {
+    f.return_with(f.add(f.perform(print, [total]), value))
+  })
+
+  body = builder.function("body", 0, (edit f) => {
+    for n in [3, 4] { f.perform(print, [number(n)]) }
+    f.return_with(number(5))
+  })
+
+  main = wrap(edit builder, buffer, 0, body)
+  var run = Program(builder).start(main, [], [print])
+  expect asked(run, print) == [:number(7)]
+  run.answer(:number(100))
+  expect ended(run).number() == 105
+  counts = ended(run).statistics
+  expect counts.continuations_captured == 0 and counts.continuations_copied == 0
+}
+
 test "each resumption makes its own requests of the host" {
   var builder = Builder()
   (flip, print, both) =

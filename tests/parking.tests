@@ -1,7 +1,8 @@
 // A host that holds paused tasks, and gives them back as an event loop would.
 
 import effects { Builder, EffectId, Given, HostValue, Outcome, Program, Run, number }
-import ./helpers { asked, ended, holds_nothing }
+import ../support/programs { add_keeper }
+import ./helpers { asked, deep_asker, ended, holds_nothing, wrap }
 
 data EventLoop { run: Run, print: EffectId, next: EffectId, tasks: List<HostValue> }
 
@@ -93,4 +94,31 @@ test "kept tasks work in a run and in its copy" {
   expect host.finish().statistics.continuations_copied == 0
   expect other.wake(2, 4) == 8
   expect other.finish().statistics.continuations_copied == 0
+}
+
+test "a clause that's parked on top of deep work can be given back twice" {
+  var builder = Builder()
+  (pick, choose) = (builder.effect("pick", 0), builder.effect("choose", 0))
+  (park, next) = (builder.effect("park", 1), builder.effect("next", 0))
+  (picker, keeper) = (builder.handler("picker"), add_keeper(edit builder, choose))
+  builder.on(picker, pick, (edit f, request) => {
+    answer = f.add(f.perform(choose, []), number(1))
+    f.return_with(f.resume(request.continuation, answer, request.state))
+  })
+
+  body = wrap(edit builder, picker, 0, deep_asker(edit builder, 1000, pick))
+  main = builder.function("main", 0, (edit f) => {
+    f.perform(park, [f.handle(keeper, number(0), body, [])])
+    first = f.resume(f.perform(next, []), number(10), number(0))
+    f.return_with(f.add(first, f.resume(f.perform(next, []), number(20), number(0))))
+  })
+
+  var run = Program(builder).start(main, [], [park, next])
+  task = run.keep(:value(asked(run, park)[0]))
+  run.answer(:number(0))
+  run.answer(:value(task))
+  run.answer(:value(task), letting_go: [task])
+  expect ended(run).number() == 1_001_032 and holds_nothing(ended(run))
+  counts = ended(run).statistics
+  expect counts.continuations_captured == 2 and counts.continuations_copied == 2
 }

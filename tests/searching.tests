@@ -1,6 +1,8 @@
 // Clauses that may answer, and whose own requests are captured and resumed many times.
 
-import effects { Body, Builder, EffectId, FunctionId, HandlerId, Operand, Outcome, Program, number }
+import effects {
+  Body, Builder, EffectId, Fault, FunctionId, HandlerId, Operand, Outcome, Program, number,
+}
 import random
 import ../support/programs { add_keeper, drain }
 import ./helpers { asker, deep_asker, holds_nothing, run_under, summer, wrap }
@@ -81,6 +83,30 @@ test "nor does a branch that's kept" {
 test "each choice that's accepted resumes the work as it was" {
   outcome = Picking { n: 3, depth: 1000, least: 0 }.run()
   expect outcome.number() == 2_002_006 and holds_nothing(outcome)
+}
+
+// `picker` answers with 10 divided by a choice, which is first 1 and then `second`.
+fn divide_by_choices(second: Int) -> Outcome {
+  var builder = Builder()
+  (choose, pick) = (builder.effect("choose", 0), builder.effect("pick", 0))
+  (both, picker) = (builder.handler("both"), builder.handler("picker"))
+  builder.on(both, choose, (edit f, request) => {
+    first = f.resume(request.continuation, number(1), request.state)
+    f.return_with(f.add(first, f.resume(request.continuation, number(second), request.state)))
+  })
+
+  builder.on(picker, pick, (edit f, request) => {
+    answer = f.divide(number(10), f.perform(choose, []))
+    f.return_with(f.resume(request.continuation, answer, request.state))
+  })
+
+  body = wrap(edit builder, picker, 0, deep_asker(edit builder, 1000, pick))
+  run_under(builder, both, body)
+}
+
+test "a clause that has been detached computes with each choice, and its faults are its own" {
+  expect divide_by_choices(2).number() == 1_001_015
+  expect divide_by_choices(0) fails Fault { name: "picker.pick", cause: :division_by_zero }
 }
 
 test "a clause whose own requests are simply answered captures nothing" {

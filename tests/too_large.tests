@@ -1,6 +1,7 @@
 // A host whose new pairs may not fit in `max_bytes`, and are then refused with `too_large`.
 
 import effects { Builder, Fault, Given, HostValue, Program, Run, number }
+import ../support/programs { Descent, add_down }
 import ./echo { Echo }
 import ./helpers { asked, deep_caller, ended, halves, holds_nothing, padded, widen_frame }
 
@@ -103,6 +104,26 @@ test "so does a run whose starting arguments don't fit" {
   main = builder.function("main", 1, (edit f) => f.return_with(f.parameter(0)))
   run = Program(builder).start(main, [one_to(10_000)], [], each(limit, 0, Int.min_value()))
   expect run.outcome() fails Fault { cause: :out_of_memory, .. }
+}
+
+test "an answer that's never read has to fit, and its freed pairs make no room for calls" {
+  var builder = Builder()
+  input = builder.effect("read", 0)
+  sum = add_down(edit builder, Descent { level: :adding_depth }, (edit _) => number(0))
+  main = builder.function("main", 0, (edit f) => {
+    f.perform(input, [])
+    f.return_with(f.call(sum, [number(3000)]))
+  })
+
+  program = Program(builder)
+  var run = program.start(main, [], [input], limit)
+  run.answer(one_to(4000))
+  expect run.outcome() fails Fault { cause: :out_of_memory, .. }
+
+  run = program.start(main, [], [input], limit)
+  expect run.answer(one_to(5000)) fails :too_large
+  run.answer(:number(0))
+  expect ended(run).number() == 4_501_500
 }
 
 test "the host's pairs count toward max_bytes and the statistics" {
