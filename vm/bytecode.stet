@@ -21,12 +21,16 @@ pub type Small = i32
 
 // A slot, or the word of a tiny number. Either is read as `(frame[slot] & mask) | number`, which
 // needs no branch.
-pub type Operand { pub readonly slot: Slot, pub readonly mask: i8, pub readonly number: i8 }
+pub type SlotOrNumber { pub readonly slot: Slot, pub readonly mask: i8, pub readonly number: i8 }
   claim (@mask == 0 and @slot == 0) or (@mask == -1 and @number == 0)
 
-pub fn Operand.of_slot(slot: Slot) -> Operand { Operand { slot, mask: -1, number: 0 } }
+pub fn SlotOrNumber.of_slot(slot: Slot) -> SlotOrNumber {
+  SlotOrNumber { slot, mask: -1, number: 0 }
+}
 
-pub fn Operand.of_number(number: i8) -> Operand { Operand { slot: 0, mask: 0, number } }
+pub fn SlotOrNumber.of_number(number: i8) -> SlotOrNumber {
+  SlotOrNumber { slot: 0, mask: 0, number }
+}
 
 // An op's first fields are the slots that it writes. One that stores or passes a value takes it
 // over from its slot, so a value that's needed again is retained first.
@@ -44,7 +48,7 @@ pub type Op =
   | remainder(Slot, Slot, Slot)
   | retain(Slot)
   | release(Slot)
-  | pair(Slot, Operand, Operand)
+  | pair(Slot, SlotOrNumber, SlotOrNumber)
   | split(Slot, Slot, Slot)
   | jump(Address)
   | jump_if_less(Slot, Slot, Address)
@@ -58,25 +62,26 @@ pub type Op =
   | jump_if_kind(Kind, Slot, Address)
   | jump_unless_kind(Kind, Slot, Address)
   | call(Site, Callee)
-  | handle(Operand, Site, u32, u32)  // A state, a site, a handler's row and its body.
-  | perform(Request)
+  | handle(SlotOrNumber, Site, u32, u32)  // A state, a site, a handler's row and its body.
+  | perform(CompiledRequest)
   // These are for an effect that has a clause with that shortcut.
-  | perform_read(Request)
-  | perform_write(Request)
-  | perform_pause(Request)
-  | perform_pause_with(Request)
-  | perform_exit(Request)
+  | perform_read(CompiledRequest)
+  | perform_write(CompiledRequest)
+  | perform_pause(CompiledRequest)
+  | perform_pause_with(CompiledRequest)
+  | perform_exit(CompiledRequest)
   | resume(Resumption, Site)
   | return_with(Slot)
   | return_number(Word)
   // These end their frame first. They have its size in place of a site, to find their arguments.
   | tail_call(u32, u32)
-  | tail_handle(Operand, u32, u32, u32)
+  | tail_handle(SlotOrNumber, u32, u32, u32)
   | tail_resume(Resumption)
   // The ways that a clause stops running in place.
-  | answer(Operand, Operand)        // A value and a state.
-  | forward(Operand, Operand, u32)  // An argument, a state and the effect to ask for the answer.
-  | capture(u32, u32)               // The size of the clause's frame, and its routine.
+  | answer(SlotOrNumber, SlotOrNumber)  // A value and a state.
+  // An argument, a state and the effect to ask for the answer.
+  | forward(SlotOrNumber, SlotOrNumber, u32)
+  | capture(u32, u32)  // The size of the clause's frame, and its routine.
   // These are fused (see fusing.stet), and most are named for their two ops. A `step` adds a small
   // number.
   | step_below(Step, Small, Address)
@@ -86,7 +91,7 @@ pub type Op =
   | step_less(Step, Slot, Address)
   | step_at_most(Step, Slot, Address)
   | step_return(Step)
-  | step_answer(Step, Operand)  // The sum is the answer, and the other is the state.
+  | step_answer(Step, SlotOrNumber)  // The sum is the answer, and the other is the state.
   | step_call(Slot, Slot, i8, Site, Callee)
   | add_return(Slot, Slot)
   | add_jump(Slot, Slot, Slot, Match)
@@ -104,9 +109,9 @@ pub type Op =
   | halt
 
 // Only the first argument is here. Any others are past the frame.
-pub data Request { argument: Operand, site: Site, effect: u32 }
+pub data CompiledRequest { argument: SlotOrNumber, site: Site, effect: u32 }
 
-pub data Resumption { continuation: Slot, value: Operand, state: Operand }
+pub data Resumption { continuation: Slot, value: SlotOrNumber, state: SlotOrNumber }
 pub data Step { to: Slot, from: Slot, by: i16 }
 
 // A jump that's taken if whether a result equals the `other` slot is as `wanted`.
@@ -243,7 +248,7 @@ pub inline fn Op.visitor(self) -> Visitor? {
   match self {
     :call(_, callee) => :callee(callee.entry)
     :tail_call(_, callee) => :callee(callee)
-    :perform(Request { effect, .. }) | :forward(_, _, effect) => :clause_for(effect)
+    :perform(CompiledRequest { effect, .. }) | :forward(_, _, effect) => :clause_for(effect)
     :handle(_, _, _, _) | :tail_handle(_, _, _, _) | :resume(_, _) | :tail_resume(_) => :any_clause
     else => none
   }

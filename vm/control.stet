@@ -161,7 +161,7 @@ inline fn Machine.asker(self, taker: Taker) -> Asker {
 }
 
 // Any arguments after the first are already in their places past the frame.
-inline fn Machine.perform(edit self, at: Cursor, request: Request) -> Cursor? {
+inline fn Machine.perform(edit self, at: Cursor, request: CompiledRequest) -> Cursor? {
   proved require @may_wait(at, request.site)
   claim @is_in_bounds(result else at)
   claim if (old self).has_window(at) { @has_window(result else at) }
@@ -184,7 +184,7 @@ inline fn Machine.can_call(self, taker: Taker, top: Int, argument: Word) -> Bool
 
 // These are `perform` for an effect that's likely to have a certain shortcut (see shortcuts.stet).
 
-inline fn Machine.perform_read(edit self, at: Cursor, request: Request) -> Cursor? {
+inline fn Machine.perform_read(edit self, at: Cursor, request: CompiledRequest) -> Cursor? {
   proved require @may_wait(at, request.site)
   claim @is_in_bounds(result else at)
   claim if (old self).has_window(at) { @has_window(result else at) }
@@ -204,7 +204,7 @@ inline fn Machine.perform_read(edit self, at: Cursor, request: Request) -> Curso
   @put(at, request.site.result_slot(), taker.state)
 }
 
-inline fn Machine.perform_write(edit self, at: Cursor, request: Request) -> Cursor? {
+inline fn Machine.perform_write(edit self, at: Cursor, request: CompiledRequest) -> Cursor? {
   proved require @may_wait(at, request.site)
   claim @is_in_bounds(result else at)
   claim if (old self).has_window(at) { @has_window(result else at) }
@@ -228,7 +228,7 @@ inline fn Machine.perform_write(edit self, at: Cursor, request: Request) -> Curs
   @put(at, request.site.result_slot(), value)
 }
 
-inline fn Machine.perform_pause(edit self, at: Cursor, request: Request) -> Cursor? {
+inline fn Machine.perform_pause(edit self, at: Cursor, request: CompiledRequest) -> Cursor? {
   proved require @may_wait(at, request.site)
   claim @is_in_bounds(result else at)
   claim if (old self).has_window(at) { @has_window(result else at) }
@@ -238,7 +238,7 @@ inline fn Machine.perform_pause(edit self, at: Cursor, request: Request) -> Curs
   @pause(@wait(at, request.site), @asker(taker))
 }
 
-inline fn Machine.perform_pause_with(edit self, at: Cursor, request: Request) -> Cursor? {
+inline fn Machine.perform_pause_with(edit self, at: Cursor, request: CompiledRequest) -> Cursor? {
   proved require @may_wait(at, request.site)
   claim @is_in_bounds(result else at)
   claim if (old self).has_window(at) { @has_window(result else at) }
@@ -252,7 +252,7 @@ inline fn Machine.perform_pause_with(edit self, at: Cursor, request: Request) ->
   @deliver(@capture(@wait(at, request.site), @asker(taker)), pair)
 }
 
-inline fn Machine.perform_exit(edit self, at: Cursor, request: Request) -> Cursor? {
+inline fn Machine.perform_exit(edit self, at: Cursor, request: CompiledRequest) -> Cursor? {
   proved require @may_wait(at, request.site)
   claim @is_in_bounds(result else at)
   claim if (old self).has_window(at) { @has_window(result else at) }

@@ -49,7 +49,7 @@ fn Memory.move_clauses(edit self, top: Point, scope: SegmentId) -> Point {
 }
 
 // The innermost frame that's running in place, from a point down to the floor of its segment.
-fn Memory.find_clause(self, point: Point) -> Waiting? {
+fn Memory.find_clause(self, point: Point) -> WaitingFrame? {
   var top = point.top
   while top > @stack.segments[point.segment].start() {
     frame = @waiting_at(top)
@@ -62,7 +62,7 @@ fn Memory.find_clause(self, point: Point) -> Waiting? {
 
 // Captures the work that's waiting below a clause's frame, and has the clause go on in the version
 // of its ops that holds a continuation. Returns the top of what's left.
-fn Memory.capture_below(edit self, clause: Waiting, below: Point) -> Point {
+fn Memory.capture_below(edit self, clause: WaitingFrame, below: Point) -> Point {
   edit slot = @stack.words[below.top + continuation_slot]
   Asker { scope, requester } = Asker.of(slot)
   slot = word.of_continuation(scope)

@@ -4,7 +4,7 @@
 // more than that, a far slot's value is moved through one of three spare slots that are near. Those
 // are also where a constant goes if it doesn't fit in its op.
 
-import ./bytecode { Op, Operand, Slot, window }
+import ./bytecode { Op, SlotOrNumber, Slot, window }
 import ./meaning { State }
 import ./slots { Layout }
 import ./source { Code, Input }
@@ -85,8 +85,8 @@ pub inline fn Frame.near(edit self, edit ops: List<Op>, input: Input, spare: Siz
   u8(slot)
 }
 
-pub fn Frame.operand(edit self, edit ops: List<Op>, input: Input, spare: Size) -> Operand {
-  tiny(input) else Operand.of_slot(@near(edit ops, input, spare))
+pub fn Frame.operand(edit self, edit ops: List<Op>, input: Input, spare: Size) -> SlotOrNumber {
+  tiny(input) else SlotOrNumber.of_slot(@near(edit ops, input, spare))
 }
 
 // Returns a near slot for an op to write a local to. Call `store` after the op.
@@ -111,8 +111,13 @@ pub fn Frame.wait_slot(edit self, edit ops: List<Op>, input: Input, spare: Size)
   u8(spare)
 }
 
-pub fn Frame.wait_operand(edit self, edit ops: List<Op>, input: Input, spare: Size) -> Operand {
-  tiny(input) else Operand.of_slot(@wait_slot(edit ops, input, spare))
+pub fn Frame.wait_operand(
+  edit self,
+  edit ops: List<Op>,
+  input: Input,
+  spare: Size,
+) -> SlotOrNumber {
+  tiny(input) else SlotOrNumber.of_slot(@wait_slot(edit ops, input, spare))
 }
 
 pub inline fn move(edit ops: List<Op>, to: Size, from: Size) {
@@ -122,14 +127,14 @@ pub inline fn move(edit ops: List<Op>, to: Size, from: Size) {
   )
 }
 
-fn tiny(input: Input) -> Operand? {
+fn tiny(input: Input) -> SlotOrNumber? {
   claim if input is :number(n) and result is some(operand) {
     every state: State { state.value(operand) == 2 * n }
   }
 
   match input {
-    :number(number) => Operand.of_number(try i8.of(word.of_number(number)))
+    :number(number) => SlotOrNumber.of_number(try i8.of(word.of_number(number)))
     :local(_) => none
-    :unused => Operand.of_number(0)
+    :unused => SlotOrNumber.of_number(0)
   }
 }

@@ -3,7 +3,7 @@
 // A fused op does its own work and the next one's, and then skips that one. The next op stays where
 // it is, so a jump may still go there, and a fault still has its own address.
 
-import ./bytecode { Address, Match, Op, Operand, Slot, Step, Ways }
+import ./bytecode { Address, Match, Op, SlotOrNumber, Slot, Step, Ways }
 import ./meaning { State, parts_of }
 import ./word { Kind }
 
@@ -81,7 +81,7 @@ fn after_add_small(to: Slot, a: Slot, n: i16, next: Op) -> Op? {
     :jump_if_less(tested, limit, target) if tested == to => :step_less(step, limit, target)
     :jump_if_at_most(tested, limit, target) if tested == to => :step_at_most(step, limit, target)
     :return_with(value) if value == to => :step_return(step)
-    :answer(value, state) if value == Operand.of_slot(to) => :step_answer(step, state)
+    :answer(value, state) if value == SlotOrNumber.of_slot(to) => :step_answer(step, state)
     :call(site, callee) => :step_call(to, a, try i8.of(n), site, callee)
     else => none
   }

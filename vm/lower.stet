@@ -2,8 +2,8 @@
 
 import ./answers
 import ./bytecode {
-  Address, Bytecode, Callee, FarLocals, LargeFrame, Op, Operand, Origin, Request, Resumption,
-  Routine, Slot, Small, argument_slot,
+  Address, Bytecode, Callee, FarLocals, LargeFrame, Op, SlotOrNumber, Origin, CompiledRequest,
+  Resumption, Routine, Slot, Small, argument_slot,
 }
 import ./choosing
 import ./clauses { Clause, Row }
@@ -267,8 +267,11 @@ fn Lowering.emit_waiting(edit self, place: Place, at: Size) {
     :call(callee) => :call(site, Callee { entry: u32(callee) })
     :handle(handler, body) =>
       :handle(@wait_operand(instruction, 0), site, @rows[handler], u32(body))
-    :perform(effect) =>
-      :perform(Request { argument: @wait_operand(instruction, 0), site, effect: u32(effect) })
+    :perform(effect) => :perform(CompiledRequest {
+      argument: @wait_operand(instruction, 0),
+      site,
+      effect: u32(effect),
+    })
     else => {
       continuation = @frame.wait_slot(edit @bytecode.ops, instruction.inputs[0], 0)
       (value, state) = (@wait_operand(instruction, 1), @wait_operand(instruction, 2))
@@ -413,11 +416,11 @@ inline fn Lowering.in_slot(edit self, input: Input, spare: Size) -> Slot {
   @frame.near(edit @bytecode.ops, input, spare)
 }
 
-fn Lowering.operand(edit self, input: Input, spare: Size) -> Operand {
+fn Lowering.operand(edit self, input: Input, spare: Size) -> SlotOrNumber {
   @frame.operand(edit @bytecode.ops, input, spare)
 }
 
-fn Lowering.wait_operand(edit self, instruction: Instruction, position: Size) -> Operand {
+fn Lowering.wait_operand(edit self, instruction: Instruction, position: Size) -> SlotOrNumber {
   @frame.wait_operand(edit @bytecode.ops, instruction.inputs[position], position)
 }
 

@@ -6,8 +6,8 @@ part control, rare, proofs/requests, proofs/resuming, proofs/writes
 import hint
 import ./bounds { Checked, Room }
 import ./bytecode {
-  Address, Asker, Bytecode, Callee, Match, Op, Operand, Request, Resumption, Routine, Slot, Step,
-  argument_slot, continuation_slot, state_slot, window,
+  Address, Asker, Bytecode, Callee, Match, Op, SlotOrNumber, CompiledRequest, Resumption, Routine,
+  Slot, Step, argument_slot, continuation_slot, state_slot, window,
 }
 import ./clauses { Clause, Row, column_of, no_clauses, return_column }
 import ./fault { Cause, Fault }
@@ -432,7 +432,7 @@ inline fn Machine.put(edit self, at: Cursor, slot: Slot, value: Word) -> Cursor 
   at.advanced()
 }
 
-inline fn Machine.value(self, at: Cursor, operand: Operand) -> Word {
+inline fn Machine.value(self, at: Cursor, operand: SlotOrNumber) -> Word {
   claim result == @state_at(at).value(operand)
 
   (@get(at, operand.slot) & operand.mask) | operand.number

@@ -4,7 +4,7 @@
 //
 // A fused op has no meaning of its own. It means one plain op and then another.
 
-import ./bytecode { Callee, Match, Op, Operand, Slot, Step }
+import ./bytecode { Callee, Match, Op, SlotOrNumber, Slot, Step }
 import ./fault { Cause }
 import ./links { Link, Site }
 import ./source { Arithmetic, Comparison }
@@ -67,7 +67,7 @@ pub spec fn parts_of(op: Op) -> (Op, Op)? {
     :step_less(step, b, target) => (op_of(step), :jump_if_less(step.to, b, target))
     :step_at_most(step, b, target) => (op_of(step), :jump_if_at_most(step.to, b, target))
     :step_return(step) => (op_of(step), :return_with(step.to))
-    :step_answer(step, state) => (op_of(step), :answer(Operand.of_slot(step.to), state))
+    :step_answer(step, state) => (op_of(step), :answer(SlotOrNumber.of_slot(step.to), state))
     :step_call(to, a, n, site, callee) => (:add_small(to, a, n), :call(site, callee))
     :add_return(a, b) => (:add(1, a, b), :return_with(1))
     :add_jump(to, a, b, jump) => (:add(to, a, b), jump_of(to, jump))
@@ -188,6 +188,6 @@ pub spec fn State.get(self, slot: Slot) -> Int {
   if @has(slot) { @words[@frame + slot] } else { 0 }
 }
 
-pub spec fn State.value(self, operand: Operand) -> Int {
+pub spec fn State.value(self, operand: SlotOrNumber) -> Int {
   if operand.mask == 0 { operand.number } else { @get(operand.slot) }
 }

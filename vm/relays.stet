@@ -2,7 +2,7 @@
 // its own outward unchanged. A request can go past a long run of those without starting any.
 
 import hint
-import ./bytecode { Address, Op, Operand, argument_slot, state_slot }
+import ./bytecode { Address, Op, SlotOrNumber, argument_slot, state_slot }
 import ./meaning { State }
 import ./stack { Segment, SegmentId }
 import ./word { Word }
@@ -23,8 +23,8 @@ spec fn forwards(ops: [Op], from: State, effect: u32, steps: Int) -> Bool {
   op = ops.get(from.address) else return false
   if op is :forward(argument, state, asked) {
     return asked == effect
-      and argument == Operand.of_slot(argument_slot)
-      and state == Operand.of_slot(state_slot)
+      and argument == SlotOrNumber.of_slot(argument_slot)
+      and state == SlotOrNumber.of_slot(state_slot)
   }
 
   :goes_on(next) = from.plainly(op) else return false
@@ -60,7 +60,8 @@ pub fn filter_of(ops: [Op], entry: Address, effect: u32) -> Filter? {
     else => return none
   }
 
-  unchanged = Op.forward(Operand.of_slot(argument_slot), Operand.of_slot(state_slot), effect)
+  unchanged =
+    Op.forward(SlotOrNumber.of_slot(argument_slot), SlotOrNumber.of_slot(state_slot), effect)
   if ops[passing] == unchanged { filter } else { none }
 }
 

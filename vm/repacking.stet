@@ -8,7 +8,7 @@
 part of memory
 
 // A waiting frame, whose link is at `top`.
-data Waiting { top: Int, size: u32, extent: u32 }
+data WaitingFrame { top: Int, size: u32, extent: u32 }
 
 // The frames between two positions in one segment.
 data Span { top: Int, bottom: Int }
@@ -71,8 +71,8 @@ fn Memory.restack_all(edit self, spans: [Span], emptied: [SegmentId], below: Poi
 }
 
 // The innermost comes first.
-fn Memory.frames_in(self, span: Span) -> List<Waiting> {
-  var frames = List<Waiting>(), top = span.top
+fn Memory.frames_in(self, span: Span) -> List<WaitingFrame> {
+  var frames = List<WaitingFrame>(), top = span.top
   while top > span.bottom {
     frame = @waiting_at(top)
     frames.push(frame)
@@ -82,13 +82,13 @@ fn Memory.frames_in(self, span: Span) -> List<Waiting> {
   frames
 }
 
-fn Memory.waiting_at(self, top: Int) -> Waiting {
+fn Memory.waiting_at(self, top: Int) -> WaitingFrame {
   link = Link(@stack.words[top])
-  Waiting { top, size: @frame_size(link), extent: @bytecode.routine_at(link.next()).extent }
+  WaitingFrame { top, size: @frame_size(link), extent: @bytecode.routine_at(link.next()).extent }
 }
 
 // Moves a frame to the top of a stack, and returns the new top.
-fn Memory.restack(edit self, frame: Waiting, below: Point) -> Point {
+fn Memory.restack(edit self, frame: WaitingFrame, below: Point) -> Point {
   start = @room_above(below, frame.extent)
   link = Link(@stack.words[frame.top])
   @stack.move_words(frame.top - frame.size + 1, start.top + 1, frame.size - 1)

@@ -101,14 +101,15 @@ pub fn Routes.bytes(self) -> Int { bytes_for(@memos.size, @places.size) }
 fn bytes_for(memo_count: Size, place_count: Size) -> Int { 24 * memo_count + 8 * place_count }
 
 // Returns the nearest scope that takes an effect, starting with `from`, or else `outermost`. It
-// fails if remembering the way would take the routes past `max_bytes`.
+// fails if remembering the way would take the routes past `room`, which is the most bytes that they
+// may have in all.
 pub fn Routes.search(
   edit self,
   edit scopes: [Segment],
   table: [Clause],
   from: SegmentId,
   effect: u32,
-  max_bytes: Int,
+  room: Int,
 ) -> SegmentId fails Fault {
   spec steps = (old scopes).size
   spec is_ready =
@@ -117,7 +118,7 @@ pub fn Routes.search(
   // An empty place would pass for this effect's route to the host.
   require effect != unknown.effect
 
-  claim @bytes() <= max((old self).bytes(), max_bytes)
+  claim @bytes() <= max((old self).bytes(), room)
   claim if fails Fault(stop) { stop.cause is :out_of_memory }
   claim if is_ready and succeeds { result == nearest(old scopes, table, from, effect, steps) }
   claim if is_ready and succeeds {
@@ -154,8 +155,8 @@ pub fn Routes.search(
 
       // Memos for an unhandled request could only turn its fault into `out_of_memory`.
       if passed + Int(found != id) > near and (found != outermost or @hosted.has(effect)) {
-        @remember(edit scopes, from, id, route, max_bytes, proof_only(table), proof_only(path))
-        if @displaced > @places.size { @widen(max_bytes) }
+        @remember(edit scopes, from, id, route, room, proof_only(table), proof_only(path))
+        if @displaced > @places.size { @widen(room) }
       }
 
       return found
@@ -202,7 +203,7 @@ fn Routes.remember(
   from: SegmentId,
   last: SegmentId,
   route: Route,
-  max_bytes: Int,
+  room: Int,
   table: ProofOnly<[Clause]>,
   path: ProofOnly<[SegmentId]>,
 ) {
@@ -214,7 +215,7 @@ fn Routes.remember(
     and path[path.size - 1] == last
     and (old self).has_grounds(old scopes, table, last, route)
 
-  claim @bytes() <= max((old self).bytes(), max_bytes)
+  claim @bytes() <= max((old self).bytes(), room)
   claim if is_ready and succeeds {
     @are_sound(scopes, table) and @still_fit(scopes, old self, old scopes)
   }
@@ -238,8 +239,8 @@ fn Routes.remember(
       @fit_parent(scopes, id) and not takes(table, scopes[id], route.effect)
     }
 
-    @give_memo(edit scopes, id, max_bytes)
-    @give_memo(edit scopes, parent, max_bytes)
+    @give_memo(edit scopes, id, room)
+    @give_memo(edit scopes, parent, room)
     prove if is_ready { @still_fit(scopes, earlier, earlier_scopes) }
     prove if is_ready { @are_grounded_but(scopes, table, id, route) }
     prove if is_ready { @has_grounds(scopes, table, last, route) }
@@ -289,10 +290,10 @@ inline fn Routes.tell(
 }
 
 // Gives a scope a new memo, unless it has one.
-fn Routes.give_memo(edit self, edit scopes: [Segment], id: SegmentId, max_bytes: Int) {
+fn Routes.give_memo(edit self, edit scopes: [Segment], id: SegmentId, room: Int) {
   spec was_tidy = (old self).are_tidy(old scopes)
 
-  claim @bytes() <= max((old self).bytes(), max_bytes)
+  claim @bytes() <= max((old self).bytes(), room)
   claim differ_only_in_memos(scopes, old scopes) and @told == old @told
   claim if was_tidy and succeeds { @are_tidy(scopes) and scopes[id].memo != no_memo }
   claim if was_tidy and (old self).are_all_told(old scopes) { @are_all_told(scopes) }
@@ -311,7 +312,7 @@ fn Routes.give_memo(edit self, edit scopes: [Segment], id: SegmentId, max_bytes:
   claim @last_stamp >= old @last_stamp
 
   if scopes[id].memo != no_memo { return }
-  memo = @vacant.pop() else @grow(max_bytes)
+  memo = @vacant.pop() else @grow(room)
   scopes[id].memo = memo
   @last_stamp += 1
   @memos[memo] = Memo { stamp: @last_stamp }
@@ -321,22 +322,22 @@ fn Routes.give_memo(edit self, edit scopes: [Segment], id: SegmentId, max_bytes:
 
 // Doubles each memo's places, and forgets the routes that they had. None is displaced once every
 // effect has a place of its own, so it stops there.
-fn Routes.widen(edit self, max_bytes: Int) {
+fn Routes.widen(edit self, room: Int) {
   hint.no_inline()
-  @resize(@memos.size, 2 * @width, max_bytes)
+  @resize(@memos.size, 2 * @width, room)
   @places.fill(unknown)
 }
 
-fn Routes.grow(edit self, max_bytes: Int) -> MemoId {
-  @resize(max(@memos.size, 1) + 1, @width, max_bytes)
+fn Routes.grow(edit self, room: Int) -> MemoId {
+  @resize(max(@memos.size, 1) + 1, @width, room)
   u32(@memos.size - 1)
 }
 
-inline fn Routes.resize(edit self, memo_count: Size, width: Width, max_bytes: Int) {
+inline fn Routes.resize(edit self, memo_count: Size, width: Width, room: Int) {
   proved require memo_count >= @memos.size and width >= @width
 
   place_count = memo_count * width
-  if bytes_for(memo_count, place_count) > max_bytes { fail fault.out_of_memory() }
+  if bytes_for(memo_count, place_count) > room { fail fault.out_of_memory() }
   @width = width
   @memos.grow_to(memo_count, Memo {})
   @places.grow_to(place_count, unknown)

@@ -18,9 +18,9 @@ pub data HostRequest { effect: EffectId, arguments: List<HostValue> }
 pub type Run { code: Checked, state: State }
 
 // It's `running` only during a call of `answer`.
-type State = running | waiting(Waiting) | returned(Outcome) | faulted(Fault)
+type State = running | waiting(WaitingRun) | returned(Outcome) | faulted(Fault)
 
-data Waiting { memory: Memory, access: Access, question: Question, request: HostRequest }
+data WaitingRun { memory: Memory, access: Access, question: Question, request: HostRequest }
 
 internal fn Run.new(
   take code: Checked,
@@ -107,7 +107,7 @@ pub fn Run.answer(edit self, answer: Given, letting_go: [HostValue] = []) fails 
   @state = waiting.answered(@code, plan, kept)
 }
 
-fn Waiting.keep(edit self, plan: Plan) -> HostValue {
+fn WaitingRun.keep(edit self, plan: Plan) -> HostValue {
   claim if plan.fits(old @memory) { succeeds }
 
   var made = List<Word>()
@@ -119,7 +119,7 @@ fn Waiting.keep(edit self, plan: Plan) -> HostValue {
   kept
 }
 
-fn Waiting.let_go(edit self, kept: [Word]) {
+fn WaitingRun.let_go(edit self, kept: [Word]) {
   for value in kept {
     @access.let_go(@memory.pairs.cells, value)
     @memory.release(value)
@@ -127,7 +127,7 @@ fn Waiting.let_go(edit self, kept: [Word]) {
 }
 
 // Whether an answer would fit after `exchange`.
-fn Waiting.makes_room_for(edit self, plan: Plan, kept: [Word]) -> Bool {
+fn WaitingRun.makes_room_for(edit self, plan: Plan, kept: [Word]) -> Bool {
   var retained = List<Word>()
   plan.each_value(value => if not word.is_number(value) { retained.push(value) })
   arguments = List.filled_by(@request.arguments.size, at => @question.argument_at(@memory, at))
@@ -135,7 +135,7 @@ fn Waiting.makes_room_for(edit self, plan: Plan, kept: [Word]) -> Bool {
 }
 
 // Gives up the arguments and some kept values, in exchange for what an answer is made of.
-inline fn Waiting.exchange(edit self, plan: Plan, kept: [Word]) {
+inline fn WaitingRun.exchange(edit self, plan: Plan, kept: [Word]) {
   plan.retain(edit @memory)
   @let_go(kept)
   for position in 0..@request.arguments.size {
@@ -145,9 +145,9 @@ inline fn Waiting.exchange(edit self, plan: Plan, kept: [Word]) {
   }
 }
 
-inline fn Waiting.answered(take self, code: Checked, plan: Plan, kept: [Word]) -> State {
+inline fn WaitingRun.answered(take self, code: Checked, plan: Plan, kept: [Word]) -> State {
   @exchange(plan, kept)
-  Waiting { memory, access, question, .. } = take self
+  WaitingRun { memory, access, question, .. } = take self
   run_until_stop(code, memory, access, (edit machine) => {
     machine.go_on(question, plan.build(edit machine.memory, _ => {}))
   })
@@ -176,7 +176,7 @@ inline fn run_until_stop(
         ),
       }
 
-      :waiting(Waiting { memory: take machine.memory, access, question, request })
+      :waiting(WaitingRun { memory: take machine.memory, access, question, request })
     }
   }
 }

@@ -5,7 +5,9 @@
 // request runs the clause's ops.
 
 import hint
-import ./bytecode { Bytecode, Op, Operand, Routine, argument_slot, continuation_slot, state_slot }
+import ./bytecode {
+  Bytecode, Op, SlotOrNumber, Routine, argument_slot, continuation_slot, state_slot,
+}
 import ./clauses { Row, column_of }
 import ./meaning { State }
 import ./relays { Filter }
@@ -128,13 +130,14 @@ fn find(ops: [Op]) -> Start? {
     rest = rest[1..]
   }
 
-  (continuation, state) = (Operand.of_slot(continuation_slot), Operand.of_slot(state_slot))
+  (continuation, state) =
+    (SlotOrNumber.of_slot(continuation_slot), SlotOrNumber.of_slot(state_slot))
   match rest {
     [:return_number(value), ..] if is_abandoned => :exit(:number(try i8.of(value)))
-    [:return_with(slot), ..] if is_abandoned => :exit(try piece_in(Operand.of_slot(slot)))
+    [:return_with(slot), ..] if is_abandoned => :exit(try piece_in(SlotOrNumber.of_slot(slot)))
     _ if is_abandoned => none
     [:answer(value, next), ..] if value == state and next == state => :read
-    [:answer(value, next), ..] if value.mask == 0 and next == Operand.of_slot(argument_slot) =>
+    [:answer(value, next), ..] if value.mask == 0 and next == SlotOrNumber.of_slot(argument_slot) =>
       :write(value.number)
     [:return_with(slot), ..] if slot == continuation_slot => :pause
     [:pair(to, a, b), :return_with(from), ..] if from == to and [a, b].has(continuation) => {
@@ -145,7 +148,7 @@ fn find(ops: [Op]) -> Start? {
   }
 }
 
-fn piece_in(operand: Operand) -> Piece? {
+fn piece_in(operand: SlotOrNumber) -> Piece? {
   if operand.mask == 0 { return :number(operand.number) }
   if operand.slot == state_slot { return :state }
   if operand.slot == argument_slot { :argument } else { none }
