@@ -3,6 +3,7 @@
 import ./builder { EffectId, FunctionId, HandlerId }
 import ./source {
   Action, Arithmetic, BuildError, Code, Function, Input, Instruction, Test, clause_parameters,
+  most_parameters,
 }
 import ./word { Number }
 
@@ -40,7 +41,7 @@ pub fn number(value: Int) -> Operand { Operand { origin: :literal(value) } }
 
 internal fn Body.new(writing: Size, function: Function) -> Body {
   // Compiling takes memory for each parameter, even one that's never used.
-  proved require function.parameter_count <= 100_000 + clause_parameters
+  proved require function.parameter_count <= most_parameters + clause_parameters
 
   count = function.parameter_count
   Body { writing, function, code: Code { parameter_count: count, local_count: count } }

@@ -2,7 +2,9 @@
 
 import ./body { Body, Operand }
 import ./packing
-import ./source { Action, BuildError, Effect, Function, Handler, Source, clause_parameters }
+import ./source {
+  Action, BuildError, Effect, Function, Handler, Source, clause_parameters, most_parameters,
+}
 
 // An id is only for the builder that made it, and for the programs compiled from that builder.
 pub type FunctionId { internal index: Size }
@@ -14,9 +16,6 @@ pub EffectId is Equal
 // What a clause is given. The continuation is the paused work, from the request out to and
 // including the handler.
 pub data Request { continuation: Operand, state: Operand, arguments: List<Operand> }
-
-// A clause has its continuation and its state besides these.
-const most_parameters = 100_000
 
 // `writings` counts the bodies that it has started, including those that failed.
 pub type Builder { internal source: Source, writings: Size = 0 }

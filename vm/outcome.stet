@@ -11,14 +11,18 @@ pub type Value = number(Int) | pair(PairId) | continuation
 pub type PairId { index: Int }
 
 pub data Statistics {
-  // How many requests cut the stack. One whose clause simply answers and resumes doesn't.
+  // How many requests cut the stack. One whose clause simply answers and resumes doesn't, unless
+  // the clause is itself paused and then *detached* from its requester's work. That happens before
+  // it's first copied, and may happen when it's resumed under other handlers.
   continuations_captured: Int,
 
   // How many resumptions had to copy their continuation, and how many segments those had in all.
+  // A detached clause and its requester's work are two continuations, and are copied separately.
   continuations_copied: Int,
   segments_copied: Int,
 
-  // The memory that the run needed for its segments, pairs and handlers.
+  // The memory that the run needed for its segments, its pairs, and the routes that it remembered
+  // to distant handlers. This is what `max_bytes` limits.
   peak_bytes: Int,
 
   // What was still allocated at the end, which is just what the result holds.

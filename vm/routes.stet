@@ -32,6 +32,10 @@ data Memo { stamp: Int = 0, parent_stamp: Int? = none }
 
 data Route { effect: u32, scope: SegmentId }
 
+// What each of those counts for in a run's `peak_bytes`.
+const memo_bytes = 24
+const route_bytes = 8
+
 const unknown = Route { effect: u32.max_value(), scope: outermost }
 
 // A route that the memo with some stamp has been told.
@@ -98,7 +102,9 @@ pub spec fn Routes.still_fit(
 
 pub fn Routes.bytes(self) -> Int { bytes_for(@memos.size, @places.size) }
 
-fn bytes_for(memo_count: Size, place_count: Size) -> Int { 24 * memo_count + 8 * place_count }
+fn bytes_for(memo_count: Size, place_count: Size) -> Int {
+  memo_bytes * memo_count + route_bytes * place_count
+}
 
 // Returns the nearest scope that takes an effect, starting with `from`, or else `outermost`. It
 // fails if remembering the way would take the routes past `room`, which is the most bytes that they

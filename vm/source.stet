@@ -62,6 +62,9 @@ pub data Handler { name: Text, clauses: Map<Size, Size> = Map(), on_return: Size
 
 pub const clause_parameters = 2
 
+// The most parameters of a function, or arguments of a clause, which has `clause_parameters` too.
+pub const most_parameters = 100_000
+
 pub data Source {
   functions: List<Function> = [],
   effects: List<Effect> = [],

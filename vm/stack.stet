@@ -22,6 +22,10 @@ const most_borrowed = 16
 // only one for each choice that it's in the middle of.
 const most_borrowed_by_copies = 40
 
+// What a word and a `Segment` record count for in a run's `peak_bytes`.
+const word_bytes = 8
+const segment_bytes = 48
+
 pub type SegmentId = u32
 
 // The segment and the scope that a run starts in. It has no handler.
@@ -124,10 +128,12 @@ pub spec fn Stack.keeps_words_outside(self, before: Stack, from: Int, to: Int) -
   }
 }
 
-pub fn Stack.bytes(self) -> Int { 8 * (@words.size - window) + 48 * @segments.size }
+pub fn Stack.bytes(self) -> Int {
+  word_bytes * (@words.size - window) + segment_bytes * @segments.size
+}
 
 // How much carving a segment adds to a stack's bytes.
-pub fn bytes_of(class: SizeClass) -> Int { 8 * size_of(class) + 48 }
+pub fn bytes_of(class: SizeClass) -> Int { word_bytes * size_of(class) + segment_bytes }
 
 // Links a vacant segment to `below`, and returns where its first frame goes.
 pub inline fn Stack.begin(
