@@ -346,20 +346,13 @@ inline fn Machine.capture(edit self, top: Int, asker: Asker) -> Int {
 
   // The work is left just as it was, and only its handler's scope records where it stopped.
   claim @memory.stack.words == old @memory.stack.words
-  claim @memory.stack.segments == before.with_item_at(asker.scope, Segment {
-    ..scope,
-    link_segment: old @segment,
-    link_top: top,
-    parent: asker.requester,
-    state: 1,
-  })
+  claim @memory.stack.segments.get(asker.scope) is some(paused)
+    and paused.is_cut_from(scope, Point { segment: old @segment, top }, asker.requester)
+    and @memory.stack.segments == before.with_item_at(asker.scope, paused)
 
-  edit scope = @memory.stack.segments[asker.scope]
-  below = scope.relink(Point { segment: @segment, top })
-  @scope = replace(edit scope.parent, asker.requester)
-  scope.holders() = 1
-  @memory.continuations_captured += 1
-  @return_to(below)
+  left = @memory.capture(asker, Point { segment: @segment, top })
+  @scope = left.parent
+  @return_to(left.below)
 }
 
 // The resumption's result goes to `top`.
@@ -376,7 +369,7 @@ inline fn Machine.resume(edit self, at: Cursor, top: Int, resumption: Resumption
   // stale.
   claim if succeeds and result is not none {
     resumed = (old @memory.stack.segments)[(old self).get(at, resumption.continuation) / 4]
-    resumed.state == 1 and resumed.memo == no_memo
+    resumed.holders() == 1 and resumed.memo == no_memo
   }
 
   id = @continuation(at, resumption.continuation)
@@ -390,24 +383,19 @@ inline fn Machine.resume(edit self, at: Cursor, top: Int, resumption: Resumption
 inline fn Machine.link(edit self, top: Int, id: SegmentId, value: Word, state: Word) -> Cursor {
   spec before = old @memory.stack.segments
   spec paused = before[id]
+  spec waiting = paused.paused_at()
 
-  claim @scope == paused.parent and @segment == paused.link_segment
-  claim @state_at(result)
-    .continues(old @memory.stack.words[paused.link_top], paused.link_top, value)
+  claim @scope == paused.requester() and @segment == waiting.segment
+  claim @state_at(result).continues(old @memory.stack.words[waiting.top], waiting.top, value)
   claim if value % 2 == 0 {
-    @memory.stack.segments == before.with_item_at(id, Segment {
-      ..paused,
-      link_segment: old @segment,
-      link_top: top,
-      parent: old @scope,
-      state,
-    })
+    scope = paused.as_scope(Point { segment: old @segment, top }, old @scope, state)
+    @memory.stack.segments == before.with_item_at(id, scope)
   }
 
-  edit scope = @memory.stack.segments[id]
-  scope.state = state
-  swap(edit scope.parent, edit @scope)
-  paused_at = scope.relink(Point { segment: @segment, top })
+  edit resumed = @memory.stack.segments[id]
+  (paused_at, requester) = (resumed.paused_at(), resumed.requester())
+  resumed.put_back(Surroundings { below: Point { segment: @segment, top }, parent: @scope }, state)
+  @scope = requester
   @switch_to(paused_at.segment)
   @deliver(paused_at.top, value)
 }

@@ -13,27 +13,37 @@ pub fn Memory.detach_clauses(edit self, id: SegmentId) fails Fault {
   claim @keeps_to_limit(old self)
 
   hint.no_inline()
-  var above = id
-  loop {
-    // Work is on top of the body of the scope that it asks first, unless a clause is in between.
-    (top, scope) = (@stack.segments[above].link(), @stack.segments[above].parent)
-    if @stack.segments[top.segment].base != scope {
-      moved = @move_clauses(top, scope)
-      @stack.segments[above].relink(moved)
+  paused_at = @stack.segments[id].paused_at()
+  var scope = @stack.segments[id].requester()
+  if @is_in_clause(paused_at, scope) {
+    moved = @move_clauses(paused_at, scope)
+    @stack.segments[id].set_paused_at(moved)
+  }
+
+  // A clause may also have installed any of the handlers that are inside the continuation.
+  while scope != id {
+    (below, parent) = (@stack.segments[scope].link(), @stack.segments[scope].parent)
+    if @is_in_clause(below, parent) {
+      moved = @move_clauses(below, parent)
+      @stack.segments[scope].relink(moved)
     }
 
-    if scope == id { return }
-    above = scope
+    scope = parent
   }
+}
+
+// Work is on top of the body of the scope that it asks first, unless a clause is in between.
+inline fn Memory.is_in_clause(self, work: Point, asks: SegmentId) -> Bool {
+  @stack.segments[work.segment].base != asks
 }
 
 // Moves the frames of some clauses, and of their callees, from `top` to the body of the scope that
 // they run under. Returns their new top.
 fn Memory.move_clauses(edit self, top: Point, scope: SegmentId) -> Point {
-  require @stack.segments[top.segment].base != scope
+  require @is_in_clause(top, scope)
 
   var spans = List<Span>(), emptied = List<SegmentId>(), point = top
-  while @stack.segments[point.segment].base != scope {
+  while @is_in_clause(point, scope) {
     if @find_clause(point) is some(clause) {
       bottom = clause.top - clause.size
       spans.push(Span { top: point.top, bottom })
@@ -64,14 +74,9 @@ fn Memory.find_clause(self, point: Point) -> WaitingFrame? {
 // of its ops that holds a continuation. Returns the top of what's left.
 fn Memory.capture_below(edit self, clause: WaitingFrame, below: Point) -> Point {
   edit slot = @stack.words[below.top + continuation_slot]
-  Asker { scope, requester } = Asker.of(slot)
-  slot = word.of_continuation(scope)
+  asker = Asker.of(slot)
+  slot = word.of_continuation(asker.scope)
   edit link = @stack.words[clause.top]
   link = @bytecode.detached_links[Link(link).next()].word()
-
-  edit paused = @stack.segments[scope]
-  paused.parent = requester
-  paused.holders() = 1
-  @continuations_captured += 1
-  paused.relink(below)
+  @capture(asker, below).below
 }

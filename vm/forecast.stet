@@ -45,8 +45,8 @@ spec fn Memory.has_added(self, before: Memory, values: [Word], change: Int) -> B
     })
     and every id, was in before.stack.segments {
       now = @stack.segments[id]
-      now == Segment { ..was, state: now.state }
-        and now.state == was.state + change * values.count(value => value == 4 * id + 3)
+      now.differs_only_in_holders(was)
+        and now.holders() == was.holders() + change * values.count(value => value == 4 * id + 3)
     }
 }
 

@@ -19,7 +19,7 @@ import ./relays { Filter, Skipped }
 import ./routes { Routes, no_memo }
 import ./sizes { size_of }
 import ./source { Arithmetic }
-import ./stack { Point, Segment, SegmentId, Stack, outermost }
+import ./stack { Point, Segment, SegmentId, Stack, Surroundings, outermost }
 import ./word { Kind, Word }
 
 pub type Machine {

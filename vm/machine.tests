@@ -155,7 +155,7 @@ fn Snapshot.new(machine: Machine, at: Cursor) -> Snapshot {
 
 // The segments of a continuation, innermost first.
 fn segments_of(stack: Stack, id: SegmentId) -> List<SegmentId> {
-  var ids: List<SegmentId> = [stack.segments[id].link_segment]
+  var ids: List<SegmentId> = [stack.segments[id].paused_at().segment]
   while ids[ids.size - 1] != id { ids.push(stack.segments[ids[ids.size - 1]].link_segment) }
   ids
 }
@@ -242,7 +242,7 @@ fn Machine.expect_counts_at(edit self, at: Cursor, edit tally: Tally) {
       == if Kind.pair.includes(value) {
         @memory.pairs.cells[index].holders
       } else {
-        @memory.stack.segments[index].state
+        @memory.stack.segments[index].holders()
       }
   }
 
@@ -268,7 +268,7 @@ fn Census.visit_pending(edit self, machine: Machine) {
       pair = machine.memory.pairs.cells[index]
       @pending.extend([pair.first, pair.second])
     } else {
-      @visit_stack(machine, machine.memory.stack.segments[index].link(), u32(index))
+      @visit_stack(machine, machine.memory.stack.segments[index].paused_at(), u32(index))
     }
   }
 }
@@ -323,7 +323,7 @@ data Saved { next: Address, locals: List<Word>, scope: SegmentId }
 
 fn Machine.saved_frames(self, id: SegmentId) -> List<Saved> {
   stack = @memory.stack
-  var frames = List<Saved>(), point = stack.segments[id].link()
+  var frames = List<Saved>(), point = stack.segments[id].paused_at()
   loop {
     segment = stack.segments[point.segment]
     while point.top > segment.start() {
@@ -341,10 +341,10 @@ fn Machine.saved_frames(self, id: SegmentId) -> List<Saved> {
 
 // Repacks a continuation. Returns whether that moved its top frame.
 fn Machine.repack(edit self, id: SegmentId) -> Bool {
-  (frames, top) = (@saved_frames(id), @memory.stack.segments[id].link())
+  (frames, top) = (@saved_frames(id), @memory.stack.segments[id].paused_at())
   @memory.repack(id)
   expect @saved_frames(id) == frames and not @memory.stack.segments[id].is_borrowed()
-  @memory.stack.segments[id].link() != top
+  @memory.stack.segments[id].paused_at() != top
 }
 
 // Detaches a continuation's clauses. Returns whether it had any.

@@ -9,7 +9,7 @@ import ./links { Link }
 import ./pairs { Pair, Pairs }
 import ./routes { Routes, no_memo }
 import ./sizes { SizeClass }
-import ./stack { Point, Segment, SegmentId, Stack, outermost }
+import ./stack { Point, Segment, SegmentId, Stack, Surroundings, outermost }
 import ./word { Kind, Word }
 
 const pair_bytes = 24
@@ -21,7 +21,7 @@ pub type Memory {
   pub routes: Routes,
   pub stack: Stack = Stack(),
   pub pairs: Pairs = Pairs(),
-  pub continuations_captured: Int = 0,
+  pub readonly continuations_captured: Int = 0,
   pub readonly continuations_copied: Int = 0,
   pub readonly segments_copied: Int = 0,
 
@@ -95,9 +95,16 @@ pub fn Memory.discard(edit self, value: Word) {
   @release(value)
 }
 
+// Makes a continuation of the work from a request out to its handler. Returns what was around that.
+pub inline fn Memory.capture(edit self, asker: Asker, paused_at: Point) -> Surroundings {
+  left = @stack.segments[asker.scope].cut_off(paused_at, asker.requester)
+  @continuations_captured += 1
+  left
+}
+
 // Frees a continuation that has just been captured, and so has one holder.
 pub inline fn Memory.abandon(edit self, id: SegmentId) {
-  paused_at = @stack.segments[id].link()
+  paused_at = @stack.segments[id].paused_at()
   if paused_at.segment == id and not Link(@stack.words[paused_at.top]).holds() {
     return @free_segment(id)
   }
@@ -131,7 +138,7 @@ pub inline fn Memory.share_halves(edit self, index: Int) -> (Word, Word) {
 // routes are good under `parent`. That's the continuation itself unless it has another holder.
 pub inline fn Memory.claim_continuation(edit self, id: SegmentId, parent: SegmentId) -> SegmentId
     fails Fault {
-  spec holders = (old @stack.segments)[id].state
+  spec holders = (old @stack.segments)[id].holders()
 
   claim @continuations_copied == old @continuations_copied + Int(holders > 1)
   claim if holders <= 1 { Stack.duplicate never called }
@@ -157,7 +164,7 @@ pub inline fn Memory.claim_continuation(edit self, id: SegmentId, parent: Segmen
   if paused.holders() > 1 {
     paused.holders() -= 1
     @continuations_copied += 1
-    (top, borrowed) = (paused.link(), Int(paused.is_borrowed()))
+    (top, borrowed) = (paused.paused_at(), Int(paused.is_borrowed()))
     is_simple = top.segment == id and @stack.can_lend_to_copy(borrowed)
     return if is_simple { @copy_segment(top) } else { @copy_segments(id) }
   }
@@ -173,11 +180,11 @@ pub inline fn Memory.claim_continuation(edit self, id: SegmentId, parent: Segmen
 
 // Forgets the routes of each of a continuation's scopes.
 fn Memory.forget_routes(edit self, id: SegmentId) {
-  var scope = id
+  var scope = @stack.segments[id].requester()
   loop {
-    scope = @stack.segments[scope].parent
     @routes.forget(edit @stack.segments, scope)
     if scope == id { return }
+    scope = @stack.segments[scope].parent
   }
 }
 
@@ -229,17 +236,18 @@ inline fn Memory.copy_segment(edit self, point: Point) -> SegmentId {
   // The copy stops at its own top, asks its own handler first, and has no routes.
   claim if succeeds {
     (original, twin) = ((old @stack.segments)[point.segment], @stack.segments[result])
-    twin.link_segment == result
-      and twin.parent == result
+    twin.paused_at().segment == result
+      and twin.requester() == result
       and twin.base == result
       and twin.memo == no_memo
-      and twin.end - twin.link_top == original.end - point.top
+      and twin.end - twin.paused_at().top == original.end - point.top
   }
 
   twin = @duplicate(point)
   edit segment = @stack.segments[twin.segment]
-  segment.relink(twin)
-  (segment.base, segment.parent) = (twin.segment, twin.segment)
+  segment.set_paused_at(twin)
+  segment.requester() = twin.segment
+  segment.base = twin.segment
   twin.segment
 }
 
@@ -249,7 +257,7 @@ fn Memory.copy_segments(edit self, id: SegmentId) -> SegmentId {
   hint.no_inline()
   @detach_clauses(id)
   if not @stack.can_lend_to_copy(@count_borrowed(id)) { @repack(id) }
-  if @stack.segments[@stack.segments[id].link_segment].base == id { return @copy_body(id) }
+  if @stack.segments[@stack.segments[id].paused_at().segment].base == id { return @copy_body(id) }
 
   // The segments refer to each other, so their twins are all made first.
   @twins.grow_to(@stack.segments.size, outermost)
@@ -258,35 +266,48 @@ fn Memory.copy_segments(edit self, id: SegmentId) -> SegmentId {
     if point.segment != id { memory.retain(memory.stack.segments[point.segment].state) }
   })
 
-  @each_segment(id, (edit memory, point) => memory.finish_twin(memory.twin_of(point)))
+  @each_segment(id, (edit memory, point) => memory.finish_twin(id, point.segment))
   @twins[id]
 }
 
 // Copies a continuation that has no other scope inside it.
 inline fn Memory.copy_body(edit self, id: SegmentId) -> SegmentId {
-  var point = @stack.segments[id].link(), lowest = point
+  var point = @stack.segments[id].paused_at(), lowest = point
   while lowest.segment != id { lowest = @stack.segments[lowest.segment].link() }
   scope = @copy_segment(lowest)
 
-  // Each twin goes between the one above it and the scope.
-  var above = scope
+  // Each twin goes on top of the scope's segment, and so below the twins that there are already.
+  bottom = @stack.segments[scope].paused_at()
+  var above: SegmentId? = none
   while point.segment != id {
     twin = @duplicate(point)
-    below = @stack.segments[replace(edit above, twin.segment)].relink(twin)
+    if above is some(previous) {
+      @stack.segments[previous].relink(twin)
+    } else {
+      @stack.segments[scope].set_paused_at(twin)
+    }
+
+    above = twin.segment
     edit segment = @stack.segments[twin.segment]
     segment.base = scope
-    point = segment.relink(below)
+    point = segment.relink(bottom)
   }
 
   scope
 }
 
-// Makes a copied segment refer to the other copies, and not to their originals.
-fn Memory.finish_twin(edit self, twin: Point) {
-  link = @twin_of(@stack.segments[twin.segment].link())
-  edit segment = @stack.segments[twin.segment]
-  segment.relink(link)
-  (segment.base, segment.parent) = (@twins[segment.base], @twins[segment.parent])
+// Makes the twin of one of a continuation's segments refer to the other twins.
+fn Memory.finish_twin(edit self, id: SegmentId, segment: SegmentId) {
+  (original, twin) = (@stack.segments[segment], @twins[segment])
+  if segment == id {
+    @stack.segments[twin].set_paused_at(@twin_of(original.paused_at()))
+    @stack.segments[twin].requester() = @twins[original.requester()]
+  } else {
+    @stack.segments[twin].relink(@twin_of(original.link()))
+    @stack.segments[twin].parent = @twins[original.parent]
+  }
+
+  @stack.segments[twin].base = @twins[original.base]
 }
 
 fn Memory.twin_of(self, point: Point) -> Point {
@@ -300,7 +321,7 @@ fn Memory.twin_of(self, point: Point) -> Point {
 // Visits the top of each of a continuation's segments, innermost first. `visit` may free it.
 inline fn Memory.each_segment<E>(edit self, id: SegmentId, visit: fn(edit Memory, Point) fails E)
     fails E {
-  var point = @stack.segments[id].link()
+  var point = @stack.segments[id].paused_at()
   loop {
     below = @stack.segments[point.segment].link()
     visit(edit self, point)

@@ -356,8 +356,8 @@ inline fn Machine.resume_any(edit self, at: Cursor, top: Int, resumption: Resump
   spec named = (old self).get(at, resumption.continuation) / 4
 
   claim if succeeds { @is_in_bounds(result) }
-  claim if Stack.duplicate called { (old @memory.stack.segments)[named].state > 1 }
-  claim if succeeds and (old @memory.stack.segments)[named].state > 1 { Stack.duplicate called }
+  claim if Stack.duplicate called { (old @memory.stack.segments)[named].holders() > 1 }
+  claim if succeeds and (old @memory.stack.segments)[named].holders() > 1 { Stack.duplicate called }
 
   // What runs is what was claimed, with routes that are good under the scope that resumes it.
   claim before Machine.link(id: linked) {

@@ -27,12 +27,12 @@ pub fn Memory.repack(edit self, id: SegmentId) fails Fault {
   claim @keeps_to_limit(old self)
 
   hint.no_inline()
-  var above = id
-  loop {
-    top = @repack_body(@stack.segments[above].link())
-    @stack.segments[above].relink(top)
-    above = @stack.segments[top.segment].base
-    if above == id { return }
+  var top = @repack_body(@stack.segments[id].paused_at())
+  @stack.segments[id].set_paused_at(top)
+  while @stack.segments[top.segment].base != id {
+    scope = @stack.segments[top.segment].base
+    top = @repack_body(@stack.segments[scope].link())
+    @stack.segments[scope].relink(top)
   }
 }
 

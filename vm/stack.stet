@@ -8,6 +8,8 @@
 // the scope, so a request can cut the stack there by changing one link. A *continuation* is a scope
 // that has been cut off, along with everything above it, so capturing one allocates nothing.
 
+part continuations
+
 import ./bytecode { Floor, window }
 import ./clauses { Row, no_clauses }
 import ./routes { MemoId, no_memo }
@@ -35,9 +37,8 @@ pub const outermost: SegmentId = 0
 // also slot 0 of any frame that's pushed there.
 pub data Point { segment: SegmentId, top: Int }
 
-// A continuation has nothing below it, no parent and no state, so it reuses those fields. It links
-// to where the request was made, `parent` is the scope that made it, and `state` counts its
-// holders.
+// If the segment is a continuation's own, it has no link, parent or state. Use the methods in
+// continuations.stet in place of those.
 pub data Segment {
   end: Int,
   class: SizeClass,
@@ -69,8 +70,6 @@ pub inline fn Segment.relink(edit self, point: Point) -> ignorable Point {
     top: replace(edit @link_top, point.top),
   }
 }
-
-pub inline fn Segment.holders(self) -> edit Int { @state }
 
 pub inline fn Segment.start(self) -> Int { @end - size_of(@class) }
 
