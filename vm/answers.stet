@@ -3,7 +3,8 @@
 // A clause *answers* if it ends by resuming its own continuation. Until it does anything else with
 // the continuation, it makes no difference whether that has been cut off the stack. So the cut is
 // put off for as long as the clause may still answer, and an answer is then just a return. If the
-// clause is itself paused before then, the machine may have to make the cut (see detaching.stet).
+// clause is itself paused before then, the machine may have to make the cut (see
+// memory/detaching.stet).
 
 import ./flow { Flow }
 import ./source { Code, Input }
