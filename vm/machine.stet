@@ -161,7 +161,7 @@ inline fn Machine.run_op(edit self, ops: [Op], at: Cursor) -> Cursor? {
   proved require ops == @bytecode.ops and @is_in_bounds(at)
   claim if succeeds { @is_in_bounds(result else at) }
   claim if (old self).has_window(at) and succeeds { @has_window(result else at) }
-  claim Stack.duplicate never called
+  claim Stack.make_twin never called
 
   claim if meaning is :goes_on(state) {
     succeeds and result is some(next) and @state_at(next) == state

@@ -9,7 +9,7 @@ fn Machine.run_rare(edit self, address: Int, frame: Int) -> Cursor? {
   claim if succeeds and result is some(next) { @is_in_bounds(next) }
   claim @memory.keeps_to_limit(old @memory)
   claim if @bytecode.ops[address] is not (:resume(_, _) | :tail_resume(_)) {
-    Stack.duplicate never called
+    Stack.make_twin never called
   }
 
   hint.no_inline()
@@ -356,19 +356,15 @@ inline fn Machine.resume_any(edit self, at: Cursor, top: Int, resumption: Resump
   spec named = (old self).get(at, resumption.continuation) / 4
 
   claim if succeeds { @is_in_bounds(result) }
-  claim if Stack.duplicate called { (old @memory.stack.segments)[named].holders() > 1 }
-  claim if succeeds and (old @memory.stack.segments)[named].holders() > 1 { Stack.duplicate called }
+  claim if Stack.make_twin called { (old @memory.stack.segments)[named].holders() > 1 }
+  claim if succeeds and (old @memory.stack.segments)[named].holders() > 1 { Stack.make_twin called }
 
-  // What runs is what was claimed, with routes that are good under the scope that resumes it.
+  // What runs is what was prepared, with routes that are good under the scope that resumes it.
   claim before Machine.link(id: linked) {
-    Memory.claim_continuation(parent: old @scope) returned linked
+    Memory.prepare_to_resume(parent: old @scope) returned linked
   }
 
   (value, state) = (@value(at, resumption.value), @value(at, resumption.state))
-  @link(
-    top,
-    @memory.claim_continuation(@continuation(at, resumption.continuation), @scope),
-    value,
-    state,
-  )
+  id = @memory.prepare_to_resume(@continuation(at, resumption.continuation), @scope)
+  @link(top, id, value, state)
 }

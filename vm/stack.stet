@@ -210,7 +210,7 @@ pub fn Stack.trim(edit self, id: SegmentId) {
 
 // Copies the part of a segment that's in use, which ends at `point`, to a vacant one. Returns the
 // same point in the copy. That has the same links, and no memo.
-pub inline fn Stack.duplicate(edit self, point: Point) -> Point {
+pub inline fn Stack.make_twin(edit self, point: Point) -> Point {
   spec original = (old @segments)[point.segment]
 
   claim @keeps_layout(old self)

@@ -11,18 +11,18 @@ pub inline fn Memory.capture(edit self, asker: Asker, paused_at: Point) -> Surro
 
 // Gives up a continuation in exchange for paused work that nothing else can resume, and whose
 // routes are good under `parent`. That's the continuation itself unless it has another holder.
-pub inline fn Memory.claim_continuation(edit self, id: SegmentId, parent: SegmentId) -> SegmentId
+pub inline fn Memory.prepare_to_resume(edit self, id: SegmentId, parent: SegmentId) -> SegmentId
     fails Fault {
   spec holders = (old @stack.segments)[id].holders()
 
   claim @continuations_copied == old @continuations_copied + Int(holders > 1)
-  claim if holders <= 1 { Stack.duplicate never called }
+  claim if holders <= 1 { Stack.make_twin never called }
   claim if holders <= 1 and succeeds { result == id }
   claim if holders <= 1 and Memory.move_clauses never called {
     succeeds and @stack.words == old @stack.words
   }
 
-  claim if holders > 1 and succeeds { Stack.duplicate called }
+  claim if holders > 1 and succeeds { Stack.make_twin called }
 
   // Without a copy, or a clause to detach, it makes no difference how many calls deep the work is.
   claim if holders <= 1 {
@@ -38,14 +38,13 @@ pub inline fn Memory.claim_continuation(edit self, id: SegmentId, parent: Segmen
   edit paused = @stack.segments[id]
   if paused.holders() > 1 {
     paused.holders() -= 1
-    @continuations_copied += 1
-    (top, borrowed) = (paused.paused_at(), Int(paused.is_borrowed()))
-    is_simple = top.segment == id and @stack.can_lend_to_copy(borrowed)
-    return if is_simple { @copy_segment(top) } else { @copy_segments(id) }
+    return @copy_continuation(id)
   }
 
   if paused.memo != no_memo
       and not @routes.are_good_under(paused.memo, @stack.segments[parent].memo) {
+    // The scopes below a clause that's running in place have routes too. Once it's detached, those
+    // are another continuation's, and are checked when that's resumed.
     @detach_clauses(id)
     @forget_routes(id)
   }
