@@ -1,9 +1,8 @@
 // Gets rid of `set` instructions. One whose local is never read is dropped. Otherwise its two
 // locals become one, unless they ever need to have different values.
 
-import ./answers
+import ./carriers
 import ./flow { Flow }
-import ./groups { Groups, Member }
 import ./sets { each_bit }
 import ./source { Code, Instruction }
 
@@ -28,7 +27,7 @@ pub fn drop_copies(edit code: Code, flow: Flow, is_clause: Bool) -> Bool {
 
   // A clause can't answer in place through a copy of its continuation, so those come first.
   if is_clause {
-    for local in carriers(code, [answers.continuation]) { _ = candidates.consider(local) }
+    for local in carriers.of_continuation(code) { _ = candidates.consider(local) }
   }
 
   var copies = List<(Size, Size)>()
@@ -59,29 +58,6 @@ pub fn drop_copies(edit code: Code, flow: Flow, is_clause: Bool) -> Bool {
 
   code.keep_where(at => is_needed[at])
   code.instructions.size < size
-}
-
-// Some locals, and then each other one that their values may be copied to, whatever the order of
-// the instructions.
-pub fn carriers(code: Code, take locals: List<Size>) -> Set<Size> {
-  var sets = List<Member>()
-  for instruction in code.instructions {
-    if instruction.action is :set and instruction.inputs[0] is :local(from) {
-      sets.push(Member { group: from, item: instruction.output() })
-    }
-  }
-
-  copies = Groups(code.local_count, sets)
-  var found = Set.of(locals), done = 0
-  while done < locals.size {
-    for to in copies.get(locals[done]) {
-      if found.add(to) { locals.push(to) }
-    }
-
-    done += 1
-  }
-
-  found
 }
 
 // Returns false if there's no bit left for the local.

@@ -1,7 +1,7 @@
 // Finds the live locals that aren't known to be numbers, and so may hold a pair or a continuation.
 // Only those have to be counted as holders.
 
-import ./copies
+import ./carriers
 import ./flow { Flow, Usage }
 import ./sets { SetId, Sets, empty }
 import ./source { Code, Instruction }
@@ -38,7 +38,7 @@ fn possible_holders(code: Code) -> Set<Size> {
     instruction.each_written(local => filled.push(local))
   }
 
-  copies.carriers(code, filled)
+  carriers.of(code, filled)
 }
 
 // Returns none if it takes too many rounds.

@@ -2,8 +2,7 @@
 //
 // That saves the calls, and lets a clause that resumes through a helper answer in place.
 
-import ./answers
-import ./copies
+import ./carriers
 import ./flow { Flow }
 import ./source { Code, Input, Instruction }
 
@@ -83,10 +82,10 @@ pub fn inline_helpers(edit code: Code, code_of: fn(Size) -> Code?) -> Bool {
 }
 
 fn find_helper_calls(code: Code) -> List<Size> {
-  carriers = copies.carriers(code, [answers.continuation])
+  locals = carriers.of_continuation(code)
   find_calls(
     code,
-    passes => passes.any(pass => pass.inputs[0] is :local(local) and carriers.has(local)),
+    passes => passes.any(pass => pass.inputs[0] is :local(local) and locals.has(local)),
   )
 }
 
