@@ -6,15 +6,24 @@ import ./carriers
 import ./flow { Flow }
 import ./source { Code, Input, Instruction }
 
-// A function may double in size. One that's likely to run often may grow by this much more.
+// Which of a function's calls to inline, and how deep those may nest. A clause's *helpers* are the
+// callees that it passes its continuation to. It can't answer in place without them, so they don't
+// compete with its other calls for room. A function is *hot* if it's likely to run often.
+pub table Calls | deepest: Int {
+  to_helpers    | 16
+  in_hot_code   | 6
+  in_cold_code  | 6
+}
+
+// How long the function may become, or how many more calls may be inlined.
+type Budget = instructions(Int) | calls(Int)
+
+// A function may double in size, and a hot one may grow by this much more.
 const hot_allowance = 160
 
-// How deep inlined calls may nest.
-const most_rounds = 6
-
-// How many helpers may be inlined for each one that a clause calls itself, and how deep they may
-// nest. Helpers that each call several others could otherwise make it exponentially longer.
-const most_helpers = 16
+// How many helpers may be inlined for each one that a clause calls itself. Helpers that each call
+// several others could otherwise make it exponentially longer.
+const helpers_per_call = 16
 
 // Turns a function's tail calls of itself into jumps to its start. Returns whether there were any.
 pub fn make_loops(edit code: Code, flow: Flow, function: Size) -> Bool {
@@ -51,42 +60,42 @@ pub fn make_loops(edit code: Code, flow: Flow, function: Size) -> Bool {
 }
 
 // `code_of` returns a callee's code, if it may be inlined. Returns whether any call was.
-pub fn inline_calls(edit code: Code, is_hot: Bool, code_of: fn(Size) -> Code?) -> Bool {
-  most_size = 2 * code.instructions.size + if is_hot { hot_allowance } else { 0 }
-  for round in 0..most_rounds {
-    if not inline_once(edit code, find_calls(code, _ => true), most_size, code_of) {
-      return round > 0
+pub fn inline_calls(edit code: Code, wanted: Calls, code_of: fn(Size) -> Code?) -> Bool {
+  var calls = wanted.find_in(code), budget = wanted.budget(code, calls.size)
+  for depth in 0..wanted.deepest {
+    if depth > 0 { calls = wanted.find_in(code) }
+    if not inline_once(edit code, calls, edit budget, code_of) { return depth > 0 }
+  }
+
+  true
+}
+
+fn Calls.budget(self, code: Code, call_count: Size) -> Budget {
+  match self {
+    :to_helpers => :calls(helpers_per_call * call_count)
+    :in_hot_code => :instructions(2 * code.instructions.size + hot_allowance)
+    :in_cold_code => :instructions(2 * code.instructions.size)
+  }
+}
+
+// Pays for inlining a call, which would leave `new_size` instructions. Returns false if it can't.
+fn Budget.spend(edit self, new_size: Int) -> Bool {
+  match edit self {
+    :instructions(most) => new_size <= most
+    :calls(0) => false
+    :calls(left) => {
+      left -= 1
+      true
     }
   }
-
-  true
 }
 
-// The same for a clause's *helpers*, which are the callees that it passes its continuation to. The
-// clause can't answer in place without them, so they don't compete with its other calls for room.
-pub fn inline_helpers(edit code: Code, code_of: fn(Size) -> Code?) -> Bool {
-  var calls = find_helper_calls(code), allowance = most_helpers * calls.size
-  for round in 0..most_helpers {
-    has_inlined = inline_once(edit code, calls, Int.max_value(), function => {
-      if allowance == 0 { return none }
-      callee = try code_of(function)
-      allowance -= 1
-      callee
-    })
-
-    if not has_inlined { return round > 0 }
-    calls = find_helper_calls(code)
-  }
-
-  true
-}
-
-fn find_helper_calls(code: Code) -> List<Size> {
+fn Calls.find_in(self, code: Code) -> List<Size> {
+  if self is not :to_helpers { return find_calls(code, _ => true) }
   locals = carriers.of_continuation(code)
-  find_calls(
-    code,
-    passes => passes.any(pass => pass.inputs[0] is :local(local) and locals.has(local)),
-  )
+  find_calls(code, passes => {
+    passes.any(pass => pass.inputs[0] is :local(local) and locals.has(local))
+  })
 }
 
 // The positions of the calls whose `pass` instructions meet a test.
@@ -103,15 +112,18 @@ fn find_calls(code: Code, is_wanted: fn([Instruction]) -> Bool) -> List<Size> {
   calls
 }
 
-fn inline_once(edit code: Code, calls: [Size], most_size: Int, code_of: fn(Size) -> Code?) -> Bool {
+fn inline_once(
+  edit code: Code,
+  calls: [Size],
+  edit budget: Budget,
+  code_of: fn(Size) -> Code?,
+) -> Bool {
   var written = List<Instruction>(), copied: Size = 0
   for at in calls {
     :call(function) = code.instructions[at].action else panic("there's a call there")
     callee = code_of(function) else continue
-    if written.size + code.instructions.size - copied + callee.instructions.size > most_size {
-      break
-    }
-
+    new_size = written.size + code.instructions.size - copied + callee.instructions.size
+    if not budget.spend(new_size) { break }
     first_pass = at - callee.parameter_count
     written.extend(code.instructions[copied..first_pass])
     arguments = code.instructions[first_pass..at].map(pass => pass.inputs[0])

@@ -2,7 +2,7 @@
 
 import ./copies
 import ./flow { Flow }
-import ./inlining
+import ./inlining { Calls }
 import ./jumps
 import ./packing { Packed }
 import ./source { BuildError, Code, Function }
@@ -28,13 +28,16 @@ pub fn Simplifier.simplified(edit self, index: Size) -> Analyzed fails BuildErro
   var analyzed = with_loops(@functions[index], index)
   is_clause = @functions[index].is_clause
   is_hot = is_clause or analyzed.has_loop() or analyzed.code.calls(index)
-  has_helpers = is_clause
-    and inlining.inline_helpers(edit analyzed.code, callee => @code_to_inline(callee, index))
-  has_others =
-    inlining.inline_calls(edit analyzed.code, is_hot, callee => @code_to_inline(callee, index))
+  others: Calls = if is_hot { :in_hot_code } else { :in_cold_code }
+  has_helpers = is_clause and @inline_calls(edit analyzed.code, index, :to_helpers)
+  has_others = @inline_calls(edit analyzed.code, index, others)
   if has_helpers or has_others { analyzed.refresh() }
   analyzed.shorten(is_clause)
   analyzed
+}
+
+fn Simplifier.inline_calls(edit self, edit code: Code, caller: Size, wanted: Calls) -> Bool {
+  inlining.inline_calls(edit code, wanted, callee => @code_to_inline(callee, caller))
 }
 
 // A recursive function is only inlined in itself.
