@@ -7,8 +7,8 @@ import ./sets { SetId, Sets, empty }
 import ./source { Code, Instruction }
 import ./worklist { Worklist }
 
-// A chain of copies in a loop may take a round for each copy. After this many, the search starts
-// again, and presumes that a copy fills its local if its original could be holding anywhere.
+// A chain of copies in a loop may take a round for each copy, so the exact search gives up after
+// this many.
 const most_exact_rounds = 6
 
 // It's moved through a block an instruction at a time.
@@ -25,9 +25,27 @@ pub type Holding {
 }
 
 pub fn Holding.new(code: Code, flow: Flow) -> Holding {
-  settle(code, flow, Set(), most_exact_rounds)
-    else settle(code, flow, possible_holders(code), none)
-    else panic("it has no limit")
+  find_exactly(code, flow) else find_by_presuming(code, flow)
+}
+
+// Returns none if it takes too many rounds.
+fn find_exactly(code: Code, flow: Flow) -> Holding? {
+  var holding = Holding.at_entry(flow, Set()), pending = Worklist(flow.postorder.reversed())
+  while pending.next() is some(block) {
+    if pending.rounds_done() == most_exact_rounds { return none }
+    holding.spread_from(code, flow, block, edit pending)
+  }
+
+  holding
+}
+
+// Presumes that a copy fills its local if its original could be holding anywhere, so a chain of
+// copies needs no more rounds than one copy does.
+fn find_by_presuming(code: Code, flow: Flow) -> Holding {
+  var holding = Holding.at_entry(flow, possible_holders(code))
+  var pending = Worklist(flow.postorder.reversed())
+  while pending.next() is some(block) { holding.spread_from(code, flow, block, edit pending) }
+  holding
 }
 
 // The locals that are ever given anything but a number, whatever the order of the instructions.
@@ -41,31 +59,26 @@ fn possible_holders(code: Code) -> Set<Size> {
   carriers.of(code, filled)
 }
 
-// Returns none if it takes too many rounds.
-fn settle(code: Code, flow: Flow, take presumed: Set<Size>, most_rounds: Int?) -> Holding? {
-  var holding = Holding {
-    sets: flow.sets,
-    at_starts: List.filled(flow.blocks.size, empty),
-    presumed,
-  }
+// A search starts by knowing only of the parameters.
+fn Holding.at_entry(flow: Flow, take presumed: Set<Size>) -> Holding {
+  var at_starts = List.filled(flow.blocks.size, empty)
+  at_starts[0] = flow.live[0]
+  Holding { sets: flow.sets, at_starts, presumed }
+}
 
-  holding.at_starts[0] = flow.live[0]
-  var pending = Worklist(flow.postorder.reversed())
-  while pending.next() is some(index) {
-    if pending.rounds_done() == most_rounds { return none }
-    block = flow.blocks[index]
-    if block.next is none and block.target is none { continue }
-    holding.enter(index)
-    for at in block.start..block.end { holding.step(code.instructions[at], flow.usage[at]) }
-    for (successor, is_taken) in [(block.next, false), (block.target, true)] {
-      next = successor else continue
-      kept = holding.kept(code, flow, index, next, holding.leaving(code, flow, index, is_taken))
-      merged = holding.sets.union(holding.at_starts[next], kept)
-      if replace(edit holding.at_starts[next], merged) != merged { pending.add(next) }
-    }
+// Passes on what a block leaves holding to the blocks that follow it. Each that gains a local is
+// visited again.
+fn Holding.spread_from(edit self, code: Code, flow: Flow, index: Size, edit pending: Worklist) {
+  block = flow.blocks[index]
+  if block.next is none and block.target is none { return }
+  @enter(index)
+  for at in block.start..block.end { @step(code.instructions[at], flow.usage[at]) }
+  for (successor, is_taken) in [(block.next, false), (block.target, true)] {
+    next = successor else continue
+    kept = @kept(code, flow, index, next, @leaving(code, flow, index, is_taken))
+    merged = @sets.union(@at_starts[next], kept)
+    if replace(edit @at_starts[next], merged) != merged { pending.add(next) }
   }
-
-  holding
 }
 
 pub inline fn Holding.has(self, local: Size) -> Bool { @sets.has(@locals, local) }
