@@ -19,6 +19,7 @@ import ./slots { Layout }
 import ./source {
   Arithmetic, BuildError, Code, Comparison, Function, Input, Instruction, Source, Test,
 }
+import ./waits { Waits }
 import ./word
 
 // The state of compiling one function. Until it ends, a jump's target is an index into `marks`,
@@ -35,8 +36,8 @@ type Lowering {
   // The blocks that get a second version, which runs in place (see answers.stet).
   in_place: List<Bool>,
 
-  // For each instruction that the in-place version waits for, the address where that continues.
-  in_place_waits: Map<Size, Address> = Map(),
+  // Where each version of those blocks waits.
+  waits: Waits = Waits(),
   marks: List<Address>,
   detours: List<(Address, Edge)> = [],
   has_far_locals: Bool = false,
@@ -127,6 +128,7 @@ fn Lowering.finish(take self, function: Function, entry: Size) -> Bytecode {
 
   var bytecode = take @bytecode
   for edit op in bytecode.ops[entry..] { op.resolve(@marks) }
+  @waits.add_to(edit bytecode.detached_links)
   bytecode.names.push(function.name)
   bytecode.routines.push(Routine {
     entry: u32(entry),
@@ -153,6 +155,7 @@ fn Lowering.emit_entry(edit self) {
 }
 
 fn Lowering.emit_blocks(edit self) {
+  // The version that a clause starts in has to follow its entry.
   if @in_place[0] {
     for block in 0..@in_place.size {
       if @in_place[block] { @emit_block(Place { block, is_in_place: true }) }
@@ -160,7 +163,7 @@ fn Lowering.emit_blocks(edit self) {
   }
 
   // A clause that waits may be detached, even if it always answers.
-  if @in_place.all(is_in_place => is_in_place) and @in_place_waits.is_empty() { return }
+  if @in_place.all(is_in_place => is_in_place) and not @waits.has_any_in_place() { return }
   for block in 0..@in_place.size { @emit_block(Place { block, is_in_place: false }) }
 }
 
@@ -181,7 +184,8 @@ fn Lowering.emit_block(edit self, place: Place) {
 
     if place.is_in_place and @emit_forward(place.block, at) { return }
     if instruction.action is (:call(_) | :handle(_, _) | :perform(_) | :resume) {
-      @emit_waiting(place, at)
+      link = @emit_waiting(place, at)
+      if @in_place[place.block] { @waits.record(at, link) }
       continue
     }
 
@@ -259,8 +263,8 @@ fn Lowering.emit_instruction(edit self, place: Place, instruction: Instruction) 
   }
 }
 
-// Emits a call, a handle, a request or a resumption, which the frame waits for.
-fn Lowering.emit_waiting(edit self, place: Place, at: Size) {
+// Emits a call, a handle, a request or a resumption, and returns the link that the frame waits by.
+fn Lowering.emit_waiting(edit self, place: Place, at: Size) -> Link {
   instruction = @code.instructions[at]
   (site, large_frame) = @site(place, at)
   op: Op = match instruction.action {
@@ -281,12 +285,7 @@ fn Lowering.emit_waiting(edit self, place: Place, at: Size) {
 
   if @frame.is_wide { @emit(:slide(@frame.slide())) }
   @emit(op)
-  if place.is_in_place {
-    @in_place_waits[at] = @next_address()
-  } else if @in_place_waits.get(at) is some(address) {
-    @bytecode.detached_links[address] = Link.new(site, @next_address(), Link(0))
-  }
-
+  link = Link.new(site, @next_address(), Link(0))
   if large_frame is some(frame) {
     @bytecode.large_frames[@next_address()] = frame
     if frame.held != sets.empty { @has_far_locals = true }
@@ -296,6 +295,8 @@ fn Lowering.emit_waiting(edit self, place: Place, at: Size) {
     @emit(:slide(-@frame.slide()))
     frames.move(edit @bytecode.ops, @frame.slot(instruction.output()), @frame.slide())
   }
+
+  link
 }
 
 // Emits the end of a clause that passes a request outward, if that's what the instruction does.
