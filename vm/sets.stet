@@ -20,16 +20,18 @@ const no_node: NodeId = 0
 
 type Combination = union | difference
 
-// What came of combining two nodes. Two large sets may have little in common, but the two at the
-// next point in a function are then nearly the same two, so most of that work needn't be done
-// again.
-data Combined { how: Combination, a: NodeId, b: NodeId, depth: u8, node: NodeId }
+// Two nodes to combine, which are `depth` below their roots.
+data Job { how: Combination, depth: u8, a: NodeId, b: NodeId }
+
+// What came of a job. Two large sets may have little in common, but the two at the next point in a
+// function are then nearly the same two, so most of that work needn't be done again.
+data Done { job: Job, node: NodeId }
 
 // `recent` doubles whenever there are more nodes than this for each of its places.
 const nodes_per_place = 64
 
-pub type Sets { nodes: List<Node>, recent: List<Combined> = [] }
-  claim every combined in @recent { combined.is_right(@nodes) }
+pub type Sets { nodes: List<Node>, recent: List<Done> = [] }
+  claim every done in @recent { done.job.gives(done.node, @nodes) }
   claim @nodes.first() == :nothing
   claim every id, node in @nodes {
     if node is :branch(even, odd) { even < id and odd < id }
@@ -255,11 +257,10 @@ fn Sets.combine(edit self, how: Combination, a: NodeId, b: NodeId, depth: Size) 
   require a < @nodes.size and b < @nodes.size and depth <= 32
   claim result < @nodes.size and @keeps_all(old self)
   claim every chunk: Size {
-    (in_a, in_b) = (bits_in(old @nodes, a, chunk, depth), bits_in(old @nodes, b, chunk, depth))
-    bits_in(@nodes, result, chunk, depth) == if how is :union { in_a | in_b } else { in_a & ~in_b }
+    bits_in(@nodes, result, chunk, depth) == how.bits_of(old @nodes, a, b, chunk, depth)
   }
 
-  decreases 32 - depth
+  decreases 2 * (32 - depth) + 1
 
   if b == no_node { return a }
   if a == no_node or a == b {
@@ -273,30 +274,44 @@ fn Sets.combine(edit self, how: Combination, a: NodeId, b: NodeId, depth: Size) 
     return if bits == 0 { no_node } else { @add(:leaf(chunk, bits)) }
   }
 
-  if @recent.get(@place_of(a, b)) is some(known)
-      and known == Combined { how, a, b, depth: u8(depth), node: known.node } {
-    return known.node
+  job = Job { how, a, b, depth: u8(depth) }
+  @recall(job) else @remember(job, @combine_halves(how, a, b, depth))
+}
+
+fn Sets.combine_halves(edit self, how: Combination, a: NodeId, b: NodeId, depth: Size) -> NodeId {
+  require a < @nodes.size and b < @nodes.size and depth < 32
+  claim result < @nodes.size and @keeps_all(old self)
+  claim every chunk: Size {
+    bits_in(@nodes, result, chunk, depth) == how.bits_of(old @nodes, a, b, chunk, depth)
   }
+
+  decreases 2 * (32 - depth)
 
   (a_halves, b_halves) = (@halves(a, depth), @halves(b, depth))
   even = @combine(how, a_halves.0, b_halves.0, depth + 1)
   odd = @combine(how, a_halves.1, b_halves.1, depth + 1)
-  node = if (even, odd) == a_halves {
-    a
-  } else if (even, odd) == b_halves {
-    b
-  } else {
-    @joined(even, odd, depth)
-  }
+  if (even, odd) == a_halves { return a }
+  if (even, odd) == b_halves { return b }
+  @joined(even, odd, depth)
+}
 
-  combined = Combined { how, a, b, depth: u8(depth), node }
-  if @nodes.size > nodes_per_place * @recent.size { @recent.grow_by(@recent.size + 1, combined) }
-  @recent[@place_of(a, b)] = combined
+inline fn Sets.recall(self, job: Job) -> NodeId? {
+  known = try @recent.get(@place_of(job))
+  if known.job == job { known.node } else { none }
+}
+
+// Returns the node that it's given.
+inline fn Sets.remember(edit self, job: Job, node: NodeId) -> NodeId {
+  proved require job.gives(node, @nodes)
+
+  done = Done { job, node }
+  if @nodes.size > nodes_per_place * @recent.size { @recent.grow_by(@recent.size + 1, done) }
+  @recent[@place_of(job)] = done
   node
 }
 
-inline fn Sets.place_of(self, a: NodeId, b: NodeId) -> Size {
-  (31 * Int(a) + Int(b)) % max(@recent.size, 1)
+inline fn Sets.place_of(self, job: Job) -> Size {
+  (31 * Int(job.a) + Int(job.b)) % max(@recent.size, 1)
 }
 
 inline fn Sets.joined(edit self, even: NodeId, odd: NodeId, depth: Size) -> NodeId {

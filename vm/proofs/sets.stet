@@ -17,10 +17,22 @@ spec fn bits_in(nodes: [Node], id: NodeId, wanted: Int, depth: Int) -> u64 {
   }
 }
 
-spec fn Combined.is_right(self, nodes: [Node]) -> Bool {
-  @a < nodes.size and @b < nodes.size and @node < nodes.size and every chunk: Size {
-    (in_a, in_b) = (bits_in(nodes, @a, chunk, @depth), bits_in(nodes, @b, chunk, @depth))
-    bits_in(nodes, @node, chunk, @depth) == if @how is :union { in_a | in_b } else { in_a & ~in_b }
+// The bits that combining two nodes should give for a chunk.
+spec fn Combination.bits_of(
+  self,
+  nodes: [Node],
+  a: NodeId,
+  b: NodeId,
+  chunk: Int,
+  depth: Int,
+) -> u64 {
+  (in_a, in_b) = (bits_in(nodes, a, chunk, depth), bits_in(nodes, b, chunk, depth))
+  if self is :union { in_a | in_b } else { in_a & ~in_b }
+}
+
+spec fn Job.gives(self, node: NodeId, nodes: [Node]) -> Bool {
+  @a < nodes.size and @b < nodes.size and node < nodes.size and every chunk: Size {
+    bits_in(nodes, node, chunk, @depth) == @how.bits_of(nodes, @a, @b, chunk, @depth)
   }
 }
 
