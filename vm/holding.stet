@@ -68,7 +68,13 @@ fn Holding.at_entry(flow: Flow, take presumed: Set<Size>) -> Holding {
 
 // Passes on what a block leaves holding to the blocks that follow it. Each that gains a local is
 // visited again.
-fn Holding.spread_from(edit self, code: Code, flow: Flow, index: Size, edit pending: Worklist) {
+inline fn Holding.spread_from(
+  edit self,
+  code: Code,
+  flow: Flow,
+  index: Size,
+  edit pending: Worklist,
+) {
   block = flow.blocks[index]
   if block.next is none and block.target is none { return }
   @enter(index)

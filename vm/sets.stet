@@ -21,7 +21,7 @@ const no_node: NodeId = 0
 type Combination = union | difference
 
 // Two nodes to combine, which are `depth` below their roots.
-data Job { how: Combination, depth: u8, a: NodeId, b: NodeId }
+data Job { how: Combination, a: NodeId, b: NodeId, depth: u8 }
 
 // What came of a job. Two large sets may have little in common, but the two at the next point in a
 // function are then nearly the same two, so most of that work needn't be done again.
@@ -275,11 +275,21 @@ fn Sets.combine(edit self, how: Combination, a: NodeId, b: NodeId, depth: Size) 
   }
 
   job = Job { how, a, b, depth: u8(depth) }
-  @recall(job) else @remember(job, @combine_halves(how, a, b, depth))
+  if @recall(job) is some(known) { return known }
+  node = @combine_halves(how, a, b, depth)
+  @remember(Done { job, node })
+  node
 }
 
-fn Sets.combine_halves(edit self, how: Combination, a: NodeId, b: NodeId, depth: Size) -> NodeId {
-  require a < @nodes.size and b < @nodes.size and depth < 32
+inline fn Sets.combine_halves(
+  edit self,
+  how: Combination,
+  a: NodeId,
+  b: NodeId,
+  depth: Size,
+) -> NodeId {
+  require depth < 32
+  proved require a < @nodes.size and b < @nodes.size
   claim result < @nodes.size and @keeps_all(old self)
   claim every chunk: Size {
     bits_in(@nodes, result, chunk, depth) == how.bits_of(old @nodes, a, b, chunk, depth)
@@ -300,14 +310,11 @@ inline fn Sets.recall(self, job: Job) -> NodeId? {
   if known.job == job { known.node } else { none }
 }
 
-// Returns the node that it's given.
-inline fn Sets.remember(edit self, job: Job, node: NodeId) -> NodeId {
-  proved require job.gives(node, @nodes)
+inline fn Sets.remember(edit self, done: Done) {
+  proved require done.job.gives(done.node, @nodes)
 
-  done = Done { job, node }
   if @nodes.size > nodes_per_place * @recent.size { @recent.grow_by(@recent.size + 1, done) }
-  @recent[@place_of(job)] = done
-  node
+  @recent[@place_of(done.job)] = done
 }
 
 inline fn Sets.place_of(self, job: Job) -> Size {
