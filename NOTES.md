@@ -65,17 +65,11 @@ These are in the words of someone who uses the package.
 - Division rounds toward zero, and a remainder has the sign of the dividend.
 - A function that could read a local before it's set, or could reach its end without returning, is
   refused. Every path counts, even one that its conditions rule out.
-- An id, a local or a label from another builder is refused if it doesn't fit, but otherwise names
-  whatever has the same number.
 - A `Body` that's put in the place of another function's is refused if it doesn't fit, as when it has
   a different number of parameters. Otherwise it goes on with its own writing, locals and labels.
-- A run has no limit on time, and none on memory unless the host gives `max_bytes`.
-- Building and compiling have no limit on memory. If they, or a run with no `max_bytes`, need more
-  than the computer has, the host stops as it would for any other allocation.
 - A continuation in a run's result can't be resumed.
 - A value that's kept twice has to be let go twice. Letting go of a pair or a continuation that isn't
   itself kept is refused. Keeping or letting go of a number does nothing.
-- A freed pair makes room only for a pair, and a freed segment only for one of its size.
 - A run's statistics count what the machine did with the compiled program. Inlining can save a
   capture or a segment, so they aren't a count of the instructions as written. Work that has been
   moved to smaller segments may have more of them to copy. Detaching a clause counts as a capture.

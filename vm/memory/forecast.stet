@@ -3,6 +3,9 @@
 // It counts holders down as freeing would, but frees nothing, and then counts them back up. So its
 // time doesn't depend on what else the run holds. A table of counts on the side would double the
 // time of an answer whose arguments share many of their parts.
+//
+// The list of what it has counted down is outside `max_bytes`, or an answer that fits could be
+// refused.
 
 part of memory
 
